@@ -1,0 +1,13 @@
+# Notes
+
+## Open questions about the spec
+- **What is the accuracy relative to?** The spec doesn't say. The error is taken to be the largest miss among the spot checks, divided by the largest true total among them.
+- **What does a source do to a target at the same place?** That pair counts like any other, so the kernel is asked about a displacement of (0, 0). A kernel that's infinite there has to say what it wants, which is usually 0.
+
+## Rules that must always hold
+1. Every source acts on every target exactly once, either directly or through a summary.
+2. Boxes that touch, even at a corner, never use summaries with each other.
+3. I never get an answer as a success if its spot checks missed my tolerance. The order is raised, or I'm told of the shortfall.
+4. The error that I'm told is the one that was measured, on the totals that I'm given.
+5. I get one total for each target, in the order of my targets, and none is infinite or NaN.
+6. The same input gives the same answer, on any number of cores.

@@ -1,0 +1,3 @@
+// Adds up the influence of many sources on many targets in the plane.
+
+pub module
