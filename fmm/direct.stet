@@ -1,0 +1,17 @@
+// Sums that call the kernel for every pair.
+import math
+import ./points { Point, Source }
+
+const block_size = 256
+
+// Returns one target's total. Short blocks are summed in the ordinary way and then added exactly,
+// so that rounding doesn't grow with the number of sources.
+pub fn careful_total(sources: [Source], target: Point, kernel: pure fn(F64, F64) -> F64) -> F64 {
+  var sum = math.ExactSum.new()
+  for block in sources.chunks(block_size) { sum.add(total(block, target, kernel)) }
+  sum.value()
+}
+
+simd fn total(sources: [Source], target: Point, kernel: pure fn(F64, F64) -> F64) -> F64 {
+  math.sum_of(sources, source => source.strength * kernel(target.x - source.x, target.y - source.y))
+}

@@ -1,0 +1,13 @@
+// The points that a user passes in.
+
+pub data Point { x: F64, y: F64 }
+pub data Source { x: F64, y: F64, strength: F64 }
+
+// Past this, the distance across a box that holds all the points could overflow.
+pub const max_coordinate = 1e300
+
+pub fn Point.is_valid(self) -> Bool { @x.abs() <= max_coordinate and @y.abs() <= max_coordinate }
+
+pub fn Source.position(self) -> Point { Point { x: @x, y: @y } }
+
+pub fn Source.is_valid(self) -> Bool { @position().is_valid() and @strength.is_finite() }
