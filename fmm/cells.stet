@@ -1,0 +1,42 @@
+// The squares that boxes occupy. They're measured in whole units, so that rounding can't affect
+// whether two of them touch.
+import ./points { Point }
+
+const reach_bits = 60
+const reach = 1 << reach_bits
+
+pub type Coordinate = Int where -reach <= it <= reach
+pub type Width = Int where 1 <= it <= 2 * reach
+
+// Holds the positions from its left and bottom edges up to, but not including, the other two.
+pub data Cell { left: Coordinate, bottom: Coordinate, width: Width }
+
+pub const root = Cell { left: -reach, bottom: -reach, width: 2 * reach }
+
+// The distance between two cells, along the axis on which they're further apart. It's 0 if they
+// share an edge or a corner, and negative if they overlap.
+pub fn Cell.gap_to(self, other: Cell) -> Int {
+  across = max(other.left - (@left + @width), @left - (other.left + other.width))
+  up = max(other.bottom - (@bottom + @width), @bottom - (other.bottom + other.width))
+  max(across, up)
+}
+
+// Converts between the user's coordinates and whole units. A unit is a power of two, so the edges
+// of a cell that holds a point are exact floats, even far from the origin.
+pub type Scale { unit: F64 }
+
+// Returns the finest scale at which the root holds every coordinate up to this magnitude.
+pub fn Scale.covering(magnitude: F64) -> Scale {
+  (_, exponent) = magnitude.frexp()
+  Scale { unit: max(F64(1).ldexp(exponent - reach_bits), F64.smallest_normal()) }
+}
+
+pub fn Scale.to_units(self, coordinate: F64) -> Coordinate {
+  (coordinate / @unit).floor().to_int(-reach, reach) else panic("the scale covers every point")
+}
+
+pub fn Scale.length(self, units: Int) -> F64 { F64(units) * @unit }
+
+pub fn Scale.corner(self, cell: Cell) -> Point {
+  Point { x: @length(cell.left), y: @length(cell.bottom) }
+}

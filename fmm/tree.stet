@@ -1,0 +1,80 @@
+// Sorts points into a tree of boxes, by cutting each crowded box into quarters.
+import ./cells { Cell, Coordinate, Scale }
+import ./points { Point }
+
+// A point, in whole units, and where it was in the user's list.
+pub data Entry { x: Coordinate, y: Coordinate, index: Int }
+
+// A box holds the entries in start..end, and its children are the boxes in first_child..end_child.
+pub data Node {
+  cell: Cell,
+  start: Size,
+  end: Size,
+  parent: Size? = none,
+  first_child: Size = 0,
+  end_child: Size = 0,
+}
+
+pub fn Node.is_leaf(self) -> Bool { @first_child >= @end_child }
+
+pub fn Node.size(self) -> Int { @end - @start }
+
+// The root is box 0, and larger boxes come before smaller ones. Only the root can be empty.
+pub type Tree { pub readonly entries: List<Entry>, pub readonly boxes: List<Node> }
+
+// A leaf gets more than `leaf_size` points only if they're too close for the scale to tell apart.
+pub fn Tree.new(points: [Point], scale: Scale, leaf_size: Int) -> Tree {
+  var entries = List.filled_by(points.size, index => {
+    Entry { x: scale.to_units(points[index].x), y: scale.to_units(points[index].y), index }
+  })
+
+  var boxes: List<Node> = [Node { cell: cells.root, start: 0, end: points.size }], at = 0
+  while at < boxes.size {
+    if boxes[at].size() > leaf_size and boxes[at].cell.width > 1 {
+      split(edit boxes, at, edit entries)
+    }
+
+    at += 1
+  }
+
+  Tree { entries, boxes }
+}
+
+// Sorts a box's entries by quarter, and adds a child for each quarter that has any.
+fn split(edit boxes: List<Node>, at: Size, edit entries: [Entry]) {
+  Node { cell, start, end, .. } = boxes[at]
+  half = cell.width / 2
+  (middle_x, middle_y) = (cell.left + half, cell.bottom + half)
+  top = partition(edit entries, start, end, entry => entry.y < middle_y)
+  bottom_right = partition(edit entries, start, top, entry => entry.x < middle_x)
+  top_right = partition(edit entries, top, end, entry => entry.x < middle_x)
+
+  bounds = [start, bottom_right, top, top_right, end]
+  first_child = boxes.size
+  for quarter in 0..4 {
+    if bounds[quarter] == bounds[quarter + 1] { continue }
+    left = if quarter % 2 == 0 { cell.left } else { middle_x }
+    bottom = if quarter < 2 { cell.bottom } else { middle_y }
+    boxes.push(Node {
+      cell: Cell { left, bottom, width: half },
+      start: bounds[quarter],
+      end: bounds[quarter + 1],
+      parent: at,
+    })
+  }
+
+  boxes[at] = Node { ..boxes[at], first_child, end_child: boxes.size }
+}
+
+// Moves the entries of start..end that pass a test before the others, and returns where they end.
+fn partition(edit entries: [Entry], start: Size, end: Size, goes_first: fn(Entry) -> Bool) -> Size {
+  var boundary = start
+  for at in start..end {
+    // Swapping every time is faster than a branch that can't be predicted.
+    passes = goes_first(entries[at])
+    entries.swap(at, boundary)
+    boundary += Int(passes)
+  }
+
+  boundary
+}
