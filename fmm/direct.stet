@@ -12,6 +12,18 @@ pub fn careful_total(sources: [Source], target: Point, kernel: pure fn(F64, F64)
   sum.value()
 }
 
+// Adds every source's influence to every target's total.
+pub simd fn add_totals(
+  sources: [Source],
+  targets: [Point],
+  kernel: pure fn(F64, F64) -> F64,
+  edit totals: [F64],
+) {
+  require totals.size == targets.size
+
+  for k, target in targets { totals[k] += total(sources, target, kernel) }
+}
+
 simd fn total(sources: [Source], target: Point, kernel: pure fn(F64, F64) -> F64) -> F64 {
   math.sum_of(sources, source => source.strength * kernel(target.x - source.x, target.y - source.y))
 }

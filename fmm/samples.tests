@@ -33,3 +33,33 @@ pub fn sources_in(shape: Shape, count: Size, seed: Int) -> List<Source> {
   var rng = random.stream(seed, 1)
   points_in(shape, count, seed).map(Point { x, y } => Source { x, y, strength: rng.normal() })
 }
+
+pub fn gravity(dx: F64, dy: F64) -> F64 {
+  squared = dx * dx + dy * dy
+  if squared == 0.0 { 0.0 } else { 1.0 / squared.sqrt() }
+}
+
+// The plainest way to get the totals, which shares no code with the package.
+pub fn plain_totals(sources: [Source], targets: [Point], kernel: fn(F64, F64) -> F64) -> List<F64> {
+  targets.map(target => {
+    var total = 0.0
+    for source in sources {
+      total += source.strength * kernel(target.x - source.x, target.y - source.y)
+    }
+
+    total
+  })
+}
+
+// The largest miss at any target, as a fraction of the largest true total.
+pub fn true_error(totals: [F64], expected: [F64]) -> F64 {
+  require totals.size == expected.size
+
+  var miss = 0.0, largest = 0.0
+  for k, total in totals {
+    miss = max(miss, (total - expected[k]).abs())
+    largest = max(largest, expected[k].abs())
+  }
+
+  if miss == 0.0 { 0.0 } else { miss / largest }
+}

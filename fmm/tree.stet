@@ -40,6 +40,19 @@ pub fn Tree.new(points: [Point], scale: Scale, leaf_size: Int) -> Tree {
   Tree { entries, boxes }
 }
 
+// Returns the range of the boxes of each size, from the root down.
+pub fn Tree.levels(self) -> List<(Size, Size)> {
+  var levels = List<(Size, Size)>(), first: Size = 0
+  for end in 1..=@boxes.size {
+    if end == @boxes.size or @boxes[end].cell.width != @boxes[first].cell.width {
+      levels.push((first, end))
+      first = end
+    }
+  }
+
+  levels
+}
+
 // Sorts a box's entries by quarter, and adds a child for each quarter that has any.
 fn split(edit boxes: List<Node>, at: Size, edit entries: [Entry]) {
   Node { cell, start, end, .. } = boxes[at]
