@@ -1,0 +1,61 @@
+// Measures an answer's error at a few targets, whose totals are summed directly.
+import parallel
+import random
+import ./direct
+import ./points { Point, Source }
+import ./tree { Tree }
+
+// A target, by its position in the user's list, and its true total.
+pub data Spot { target: Int, total: F64 }
+
+// The largest miss at any spot, and that as a fraction of the largest true total at any spot.
+pub data Miss { absolute: F64, relative: F64 }
+
+// Picks at most `count` targets, in rising order, and all of them if there are no more than that.
+// Half are spread evenly over the targets. The rest come from random walks down the tree, which
+// favor outliers and thinly filled regions that the first half would seldom reach.
+pub fn choose(tree: Tree, count: Size) -> List<Int> {
+  size = tree.entries.size
+  if size <= count { return List.filled_by(size, target => target) }
+
+  // The seed is fixed so that the same input always gives the same answer.
+  var rng = random.new(0), chosen = Set<Int>()
+  stretches = count.ceil_div(2)
+  for stretch in 0..stretches {
+    (start, end) = (stretch * size / stretches, (stretch + 1) * size / stretches)
+    chosen.add(tree.entries[start + rng.below(end - start)].index)
+  }
+
+  for _ in stretches..count {
+    var box = tree.boxes[0]
+    while not box.is_leaf() {
+      box = tree.boxes[box.first_child + rng.below(box.end_child - box.first_child)]
+    }
+
+    chosen.add(tree.entries[box.start + rng.below(box.size())].index)
+  }
+
+  chosen.keys().sorted()
+}
+
+// Sums the chosen targets from the user's own lists, so that a fault in the trees can't hide.
+pub fn sum_at(
+  chosen: [Int],
+  sources: [Source],
+  targets: [Point],
+  kernel: pure fn(F64, F64) -> F64,
+) -> List<Spot> {
+  parallel.map(chosen, target => {
+    Spot { target, total: direct.careful_total(sources, targets[target], kernel) }
+  })
+}
+
+pub fn measure(spots: [Spot], totals: [F64]) -> Miss {
+  var absolute = 0.0, largest = 0.0
+  for spot in spots {
+    absolute = max(absolute, (totals[spot.target] - spot.total).abs())
+    largest = max(largest, spot.total.abs())
+  }
+
+  Miss { absolute, relative: if absolute == 0.0 { 0.0 } else { absolute / largest } }
+}
