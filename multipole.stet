@@ -7,13 +7,47 @@ pub module
 
 import parallel
 import ./fmm/direct
+import ./fmm/grid
+import ./fmm/layout { Layout }
+import ./fmm/passes
 import ./fmm/points
+import ./fmm/spot_checks { Spot }
 
 pub type Point = points.Point
 pub type Source = points.Source
 
-// Each number is a position in the list of sources or of targets.
-pub type Problem = bad_source(Int) | bad_target(Int) | total_not_finite(Int)
+// The number of nodes along each side of a summary's grid, from 2 to 32.
+pub type Order = grid.Order
+pub type Tolerance = F64 where it >= 0.0
+pub type Count = Size where it >= 1
+
+pub data Options {
+  // The most that the answer's `error` may be.
+  tolerance: Tolerance = 1e-6,
+  // An `absolute_error` this small is accepted too. Set it if the totals may all cancel or vanish.
+  absolute_tolerance: Tolerance = 0.0,
+  max_order: Order = 24,
+  // The most targets to check. Each costs one call of the kernel for every source.
+  spot_checks: Count = 128,
+  // A box with more points than this is split.
+  leaf_size: Count = 64,
+}
+
+pub data Sums {
+  // One for each target, in the targets' order.
+  totals: List<F64>,
+  // The positions of the targets that were also summed directly.
+  checked: List<Int>,
+  // The largest miss at a checked target.
+  absolute_error: F64,
+  // That miss, as a fraction of the largest true total at a checked target.
+  error: F64,
+  order: Order,
+}
+
+// Each number is a position in the list of sources or of targets. A shortfall means that even
+// `max_order` missed the tolerance, and it holds the closest answer that was found.
+pub type Problem = bad_source(Int) | bad_target(Int) | total_not_finite(Int) | shortfall(Sums)
 
 Problem is Shown {
   fn text(self) -> Text {
@@ -22,7 +56,37 @@ Problem is Shown {
       :bad_target(i) => "target {i} needs coordinates within 1e300 of 0"
       :total_not_finite(i) =>
         "the total for target {i} isn't finite (is the kernel infinite where two points coincide?)"
+      :shortfall(best) =>
+        "no order up to max_order met the tolerance, and the best error was {best.error}"
     }
+  }
+}
+
+// Returns each target's total, in time that grows about as sources + targets. The kernel has to be
+// smooth everywhere except at (0, 0).
+pub fn sum(
+  sources: [Source],
+  targets: [Point],
+  kernel: pure fn(F64, F64) -> F64,
+  options: Options = Options {},
+) -> Sums fails Problem {
+  check_points(sources, targets)
+  layout = Layout.new(sources, targets, options.leaf_size)
+  chosen = spot_checks.choose(layout.target_tree, options.spot_checks)
+  spots = spot_checks.sum_at(chosen, sources, targets, kernel)
+  if spots.first_where(spot => not spot.total.is_finite()) is some(spot) {
+    fail :total_not_finite(spot.target)
+  }
+
+  var order = first_order(options), best: Sums? = none
+  loop {
+    sums = measured(passes.evaluate(layout, order, kernel), order, spots)
+    if options.accepts(sums) { return sums }
+
+    next = next_order(sums, options)
+    closest = if take best is some(earlier) and earlier.error < sums.error { earlier } else { sums }
+    order = next else fail :shortfall(closest)
+    best = closest
   }
 }
 
@@ -36,6 +100,36 @@ pub fn sum_directly(
   totals = parallel.map(targets, target => direct.careful_total(sources, target, kernel))
   check_totals(totals)
   totals
+}
+
+fn measured(take totals: List<F64>, order: Order, spots: [Spot]) -> Sums fails Problem {
+  check_totals(totals)
+  miss = spot_checks.measure(spots, totals)
+  checked = spots.map(spot => spot.target)
+  Sums { totals, checked, absolute_error: miss.absolute, error: miss.relative, order }
+}
+
+fn Options.accepts(self, sums: Sums) -> Bool {
+  sums.error <= @tolerance or sums.absolute_error <= @absolute_tolerance
+}
+
+// On a kernel such as 1/r, each order divides the error by about 5.8.
+const digits_per_order = 0.76
+
+// Aims a little past the tolerance, since the targets that aren't checked may do worse.
+fn first_order(options: Options) -> Order {
+  digits = -max(options.tolerance, F64.epsilon()).log10()
+  ((digits / digits_per_order).ceil() + 1.0).to_int_clamped(2, options.max_order)
+}
+
+// Returns the order to try after a miss, or none if there's no higher one. A kernel that missed may
+// gain slowly, so small steps would waste whole passes. It may also be far off until its grid can
+// follow its wiggles and then gain quickly, so the order no more than doubles.
+fn next_order(missed: Sums, options: Options) -> Order? {
+  if missed.order >= options.max_order { return none }
+  digits = (missed.error / options.tolerance).log10()
+  step = ((digits / digits_per_order).ceil() + 2.0).to_int_clamped(2, missed.order)
+  min(missed.order + step, options.max_order)
 }
 
 fn check_points(sources: [Source], targets: [Point]) fails Problem {

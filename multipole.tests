@@ -1,3 +1,5 @@
+import ./fmm/samples { Shape, gravity, plain_totals, points_in, sources_in, true_error }
+
 const origin = Point { x: 0.0, y: 0.0 }
 const unit_source = Source { x: 0.0, y: 0.0, strength: 1.0 }
 
@@ -19,6 +21,8 @@ test "a bad point is refused, and named" {
   sources = [unit_source, Source { x: point.x, y: point.y, strength: 1.0 }]
   expect sum_directly(sources, [origin], (_, _) => 1.0) fails :bad_source(1)
   expect sum_directly([unit_source], [origin, origin, point], (_, _) => 1.0) fails :bad_target(2)
+  expect sum(sources, [origin], gravity) fails :bad_source(1)
+  expect sum([unit_source], [origin, origin, point], gravity) fails :bad_target(2)
 }
 
 test "a strength has to be finite" {
@@ -33,4 +37,114 @@ test "a kernel that's infinite for some pair is reported" {
     targets,
     (dx, dy) => 1.0 / dx.hypot(dy),
   ) fails :total_not_finite(1)
+}
+
+test "an infinite total is reported even if that target isn't checked" {
+  at = each(3, 150)
+  var targets = points_in(:square, 200, 1)
+  targets[at] = origin
+  expect sum([unit_source], targets, (dx, dy) => 1.0 / dx.hypot(dy), Options {
+    spot_checks: 1,
+  }) fails :total_not_finite(at)
+}
+
+test "no sources give zeros, and no targets give nothing" {
+  expect sum([], points_in(:square, 100, 1), gravity).totals == List.filled(100, 0.0)
+  expect sum(sources_in(:square, 100, 1), [], gravity).totals == []
+  expect sum([], [], gravity).error == 0.0
+}
+
+type Kernel = inverse_distance | logarithm | electric_field | gaussian | thin_plate
+
+fn Kernel.at(self, dx: F64, dy: F64) -> F64 {
+  squared = dx * dx + dy * dy
+  if self is :gaussian { return (-20.0 * squared).exp() }
+  if squared == 0.0 { return 0.0 }
+  match self {
+    :logarithm => 0.5 * squared.ln()
+    :electric_field => dx / squared
+    :thin_plate => squared * squared.ln()
+    else => gravity(dx, dy)
+  }
+}
+
+test "the usual kernels meet the tolerance at every target, and not just the checked ones" {
+  (kernel, shape) = (each(Kernel.all), each(Shape.all))
+  sources = sources_in(shape, 500, 1)
+  targets = sources.map(source => source.position())
+  options = Options { tolerance: 1e-3, spot_checks: 32, leaf_size: 16 }
+  sums = sum(sources, targets, (dx, dy) => kernel.at(dx, dy), options)
+  expected = plain_totals(sources, targets, (dx, dy) => kernel.at(dx, dy))
+  expect sums.error <= 1e-3 and true_error(sums.totals, expected) <= 1e-3
+}
+
+test "the size of the coordinates doesn't matter" {
+  size = each(1e-280, 1e-9, 1e9, points.max_coordinate)
+  sources = sources_in(:ring, 600, 1).map(it => Source { ..it, x: it.x * size, y: it.y * size })
+  targets = points_in(:line, 600, 2).map(it => Point { x: it.x * size, y: it.y * size })
+  sums =
+    sum(sources, targets, (dx, dy) => gravity(dx / size, dy / size), Options { tolerance: 1e-3 })
+  expected = plain_totals(sources, targets, (dx, dy) => gravity(dx / size, dy / size))
+  expect 1e-12 < true_error(sums.totals, expected) <= 1e-3
+}
+
+fn wave(dx: F64, dy: F64) -> F64 { (25.0 * dx + 10.0 * dy).cos() }
+
+// The error that the answer should report, from its own totals and the targets that it checked.
+fn remeasured(sums: Sums, expected: [F64]) -> F64 {
+  true_error(sums.checked.map(at => sums.totals[at]), sums.checked.map(at => expected[at]))
+}
+
+test "the order is raised when a spot check misses" {
+  (sources, targets) = (sources_in(:square, 1500, 1), points_in(:square, 1500, 2))
+  options = Options { tolerance: 1e-2 }
+  sums = sum(sources, targets, wave, options)
+  expect sums.order > first_order(options)
+  expect 1e-9 < sums.error <= 1e-2
+  expect sums.error.is_near(remeasured(sums, plain_totals(sources, targets, wave)), 1e-12)
+}
+
+fn shortfall_of(
+  sources: [Source],
+  targets: [Point],
+  kernel: pure fn(F64, F64) -> F64,
+  options: Options,
+) -> Sums {
+  _ = sum(sources, targets, kernel, options) catch :shortfall(best) { return best }
+  panic("the tolerance was met")
+}
+
+test "a shortfall is reported with the closest answer and its true error" {
+  (sources, targets) = (sources_in(:square, 800, 1), points_in(:square, 800, 2))
+  best = shortfall_of(sources, targets, wave, Options { tolerance: 1e-2, max_order: 5 })
+  expect best.order == 5 and best.error > 1e-2
+  expect best.error.is_near(remeasured(best, plain_totals(sources, targets, wave)), 1e-12)
+  expect "{Problem.shortfall(best)}".contains("max_order")
+}
+
+test "a kernel with a jump doesn't pass for a smooth one" {
+  (sources, targets) = (sources_in(:square, 1500, 1), points_in(:square, 1500, 2))
+  options = Options { tolerance: 1e-3, max_order: 7 }
+  expect sum(
+    sources,
+    targets,
+    (dx, dy) => F64(Int(dx * dx + dy * dy < 0.3)),
+    options,
+  ) fails :shortfall(_)
+}
+
+fn field_across(dx: F64, dy: F64) -> F64 { Kernel.electric_field.at(dx, dy) }
+
+test "totals that cancel need an absolute tolerance" {
+  // Inside a charged ring there's no field.
+  sources = List.filled_by(600, k => {
+    angle = F64(k).to_radians() * 0.6
+    Source { x: 2.0 * angle.cos(), y: 2.0 * angle.sin(), strength: 1.0 / 600.0 }
+  })
+
+  targets = points_in(:square, 600, 1)
+  options = Options { tolerance: 1e-3, max_order: 6 }
+  expect sum(sources, targets, field_across, options) fails :shortfall(_)
+  sums = sum(sources, targets, field_across, Options { ..options, absolute_tolerance: 1e-4 })
+  expect sums.absolute_error <= 1e-4 and sums.totals.all(total => total.abs() <= 1e-4)
 }
