@@ -80,7 +80,8 @@ pub fn sum(
 
   var order = first_order(options), best: Sums? = none
   loop {
-    sums = measured(passes.evaluate(layout, order, kernel), order, spots)
+    totals = passes.evaluate(layout, order, passes.precision_at(order), kernel)
+    sums = measured(totals, order, spots)
     if options.accepts(sums) { return sums }
 
     next = next_order(sums, options)

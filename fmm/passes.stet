@@ -13,7 +13,7 @@ import ./points { Point, Source }
 import ./transfer { Transfer }
 import ./tree { Node }
 
-type Method { layout: read Layout, grid: Grid, nesting: Nesting, plan: Plan }
+type Method { layout: read Layout, grid: Grid, nesting: Nesting, plan: Plan, precision: F64 }
 
 // From one box to another of the same size, in widths across and up.
 type Offset = (Int, Int)
@@ -27,11 +27,17 @@ type Level {
   transfers: Map<Offset, Transfer>,
 }
 
-// Returns each target's total, in the user's order.
-pub fn evaluate(layout: Layout, order: Order, kernel: pure fn(F64, F64) -> F64) -> List<F64> {
+// Returns each target's total, in the user's order. The matrices that are used most are compressed
+// to the given precision.
+pub fn evaluate(
+  layout: Layout,
+  order: Order,
+  precision: F64,
+  kernel: pure fn(F64, F64) -> F64,
+) -> List<F64> {
   grid = Grid.new(order)
   plan = Plan.new(layout.target_tree, layout.source_tree, costs_at(order))
-  method = Method { layout, nesting: Nesting.new(grid), grid, plan }
+  method = Method { layout, nesting: Nesting.new(grid), grid, plan, precision }
   sorted_totals = method.pass_down(method.pass_up(), kernel)
 
   var totals = List.filled(sorted_totals.size, 0.0)
@@ -41,8 +47,11 @@ pub fn evaluate(layout: Layout, order: Order, kernel: pure fn(F64, F64) -> F64) 
 
 fn costs_at(order: Order) -> Costs {
   size = F64(order * order)
-  Costs { point_and_grid: size, two_grids: size * size / 8.0 }
+  Costs { point_and_grid: size, two_grids: size * F64(order) / 3.0 }
 }
+
+// Compression has to lose less than interpolation does, so that a higher order always helps.
+pub fn precision_at(order: Order) -> F64 { max(F64(0.125).powi(order), 8.0 * F64.epsilon()) }
 
 // Returns the strengths on each source box's grid.
 fn Method.pass_up(self) -> List<List<F64>> {
@@ -104,18 +113,26 @@ fn Method.transfers_for(
   end: Size,
   kernel: pure fn(F64, F64) -> F64,
 ) -> Map<Offset, Transfer> {
-  var offsets = Set<Offset>()
+  var use_counts = Map<Offset, Int>()
   for at in first..end {
     for interaction in @plan.acting_on(at) {
-      if interaction.route is :both_summaries { offsets.add(@offset_of(interaction)) }
+      if interaction.route is :both_summaries { use_counts.increment(@offset_of(interaction)) }
     }
   }
 
   cell = @layout.target_tree.boxes[first].cell
   (nodes, width) = (@nodes_in(cell), @layout.scale.length(cell.width))
-  Map.of_pairs(parallel.map(offsets.keys(), offset => {
+  Map.of_pairs(parallel.map(use_counts.entry_list(), MapEntry { key: offset, value: use_count } => {
     shift = Point { x: F64(offset.0) * width, y: F64(offset.1) * width }
-    (offset, Transfer.new(nodes, shift, kernel))
+
+    // Compressing a matrix takes about as long as applying it this many times.
+    transfer = if use_count > 4 * @grid.order {
+      Transfer.compressed(nodes, shift, kernel, @precision)
+    } else {
+      Transfer.new(nodes, shift, kernel)
+    }
+
+    (offset, transfer)
   }))
 }
 

@@ -1,5 +1,8 @@
 import ./samples { Shape, gravity, plain_totals, points_in, sources_in, true_error }
 
+// Compression at this precision drops nothing but rounding.
+const rounding = 1e-15
+
 // Any grid of order 3 holds this exactly, so a pair that's lost, repeated or misplaced shows up as
 // more than rounding. It has no symmetry to hide a swapped axis or sign.
 fn lopsided(dx: F64, dy: F64) -> F64 { 1.0 + 2.0 * dx - 3.0 * dy + dx * dy * (dy + 0.5 * dx * dy) }
@@ -7,7 +10,7 @@ fn lopsided(dx: F64, dy: F64) -> F64 { 1.0 + 2.0 * dx - 3.0 * dy + dx * dy * (dy
 test "a polynomial kernel is summed exactly, for any mix of shapes" {
   sources = sources_in(each(Shape.all), 300, 1)
   targets = points_in(each(Shape.all), 250, 2)
-  totals = evaluate(Layout.new(sources, targets, 12), 3, lopsided)
+  totals = evaluate(Layout.new(sources, targets, 12), 3, rounding, lopsided)
   expect true_error(totals, plain_totals(sources, targets, lopsided)) < 1e-12
 }
 
@@ -23,7 +26,8 @@ test "each target feels each source's strength once" (from: List<(Spot, u8)>, to
     Source { x: spot.point().x, y: spot.point().y, strength: F64(strength) }
   })
 
-  totals = evaluate(Layout.new(sources, to.map(spot => spot.point()), 1), 2, (_, _) => 1.0)
+  totals =
+    evaluate(Layout.new(sources, to.map(spot => spot.point()), 1), 2, rounding, (_, _) => 1.0)
   expect totals.size == to.size
   expect totals.all(total => total.is_near(F64(from.sum(((_, strength)) => Int(strength))), 1e-6))
 }
@@ -33,6 +37,18 @@ test "a higher order is more accurate" {
   (sources, targets) = (sources_in(shape, 1200, 1), points_in(shape, 1200, 2))
   layout = Layout.new(sources, targets, 32)
   expected = plain_totals(sources, targets, gravity)
-  errors = [3, 6].map(order => true_error(evaluate(layout, order, gravity), expected))
+  errors = [3, 6].map(order => {
+    true_error(evaluate(layout, order, precision_at(order), gravity), expected)
+  })
+
   expect 0.0 < errors[1] < errors[0] / 30.0 and errors[1] < 1e-5
+}
+
+test "compression costs little accuracy" {
+  (sources, targets) = (sources_in(:square, 2000, 1), points_in(:square, 2000, 2))
+  layout = Layout.new(sources, targets, 32)
+  compressed = evaluate(layout, 5, precision_at(5), gravity)
+  whole = evaluate(layout, 5, 0.0, gravity)
+  loss = true_error(compressed, whole)
+  expect 0.0 < loss < true_error(whole, plain_totals(sources, targets, gravity))
 }
