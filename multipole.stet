@@ -78,17 +78,15 @@ pub fn sum(
     fail :total_not_finite(spot.target)
   }
 
-  var order = first_order(options), best: Sums? = none
-  loop {
-    totals = passes.evaluate(layout, order, passes.precision_at(order), kernel)
-    sums = measured(totals, order, spots)
-    if options.accepts(sums) { return sums }
-
-    next = next_order(sums, options)
-    closest = if take best is some(earlier) and earlier.error < sums.error { earlier } else { sums }
-    order = next else fail :shortfall(closest)
-    best = closest
+  var latest = attempt(layout, first_order(options), kernel, spots)
+  var best = copy latest
+  while latest.order < options.max_order and not options.accepts(best, margin) {
+    latest = attempt(layout, next_order(latest, options), kernel, spots)
+    if latest.absolute_error <= best.absolute_error { best = latest }
   }
+
+  if not options.accepts(best, 1.0) { fail :shortfall(best) }
+  best
 }
 
 // Returns each target's total by visiting every pair, in time that grows as sources × targets.
@@ -103,33 +101,36 @@ pub fn sum_directly(
   totals
 }
 
-fn measured(take totals: List<F64>, order: Order, spots: [Spot]) -> Sums fails Problem {
+fn attempt(layout: Layout, order: Order, kernel: pure fn(F64, F64) -> F64, spots: [Spot]) -> Sums
+    fails Problem {
+  totals = passes.evaluate(layout, order, passes.precision_at(order), kernel)
   check_totals(totals)
   miss = spot_checks.measure(spots, totals)
   checked = spots.map(spot => spot.target)
   Sums { totals, checked, absolute_error: miss.absolute, error: miss.relative, order }
 }
 
-fn Options.accepts(self, sums: Sums) -> Bool {
-  sums.error <= @tolerance or sums.absolute_error <= @absolute_tolerance
+// The worst target often misses by two or three times as much as the worst that's checked. So while
+// there's a higher order to try, the checks have to pass by this factor.
+const margin = 4.0
+
+fn Options.accepts(self, sums: Sums, factor: F64) -> Bool {
+  factor * sums.error <= @tolerance or factor * sums.absolute_error <= @absolute_tolerance
 }
 
 // On a kernel such as 1/r, each order divides the error by about 5.8.
 const digits_per_order = 0.76
 
-// Aims a little past the tolerance, since the targets that aren't checked may do worse.
 fn first_order(options: Options) -> Order {
-  digits = -max(options.tolerance, F64.epsilon()).log10()
+  digits = -max(options.tolerance / margin, F64.epsilon()).log10()
   ((digits / digits_per_order).ceil() + 1.0).to_int_clamped(2, options.max_order)
 }
 
-// Returns the order to try after a miss, or none if there's no higher one. A kernel that missed may
-// gain slowly, so small steps would waste whole passes. It may also be far off until its grid can
-// follow its wiggles and then gain quickly, so the order no more than doubles.
-fn next_order(missed: Sums, options: Options) -> Order? {
-  if missed.order >= options.max_order { return none }
-  digits = (missed.error / options.tolerance).log10()
-  step = ((digits / digits_per_order).ceil() + 2.0).to_int_clamped(2, missed.order)
+// A kernel that missed may gain slowly, so small steps would waste whole passes. It may also be far
+// off until its grid can follow its wiggles and then gain quickly, so the order at most doubles.
+fn next_order(missed: Sums, options: Options) -> Order {
+  digits = (margin * missed.error / options.tolerance).log10()
+  step = ((digits / digits_per_order).ceil() + 1.0).to_int_clamped(2, missed.order)
   min(missed.order + step, options.max_order)
 }
 

@@ -122,6 +122,13 @@ test "a shortfall is reported with the closest answer and its true error" {
   expect "{Problem.shortfall(best)}".contains("max_order")
 }
 
+test "a narrow pass raises the order if it can, and is accepted if it can't" {
+  (sources, targets) = (sources_in(:square, 800, 1), points_in(:square, 800, 2))
+  tolerance = shortfall_of(sources, targets, wave, Options { tolerance: 0.0, max_order: 6 }).error
+  expect sum(sources, targets, wave, Options { tolerance, max_order: 6 }).error == tolerance
+  expect sum(sources, targets, wave, Options { tolerance }).error <= tolerance / 4.0
+}
+
 test "a kernel with a jump doesn't pass for a smooth one" {
   (sources, targets) = (sources_in(:square, 1500, 1), points_in(:square, 1500, 2))
   options = Options { tolerance: 1e-3, max_order: 7 }
