@@ -70,6 +70,28 @@ pub fn sum(
   kernel: pure fn(F64, F64) -> F64,
   options: Options = Options {},
 ) -> Sums fails Problem {
+  // An answer only succeeds if it was checked, and its checks met a tolerance.
+  claim if succeeds { targets.is_empty() or not result.checked.is_empty() }
+  claim if succeeds {
+    result.error <= options.tolerance or result.absolute_error <= options.absolute_tolerance
+  }
+
+  claim if succeeds {
+    result.totals.size == targets.size
+      and result.order <= options.max_order
+      and is_measured(result, spot_checks.sum_at(result.checked, sources, targets, kernel))
+  }
+
+  // A shortfall is a real miss, and is only reported once the highest order has been tried.
+  claim if fails :shortfall(closest) {
+    not closest.error <= options.tolerance and attempt(order: options.max_order) returned _
+  }
+
+  claim if fails :shortfall(closest) {
+    closest.totals.size == targets.size
+      and is_measured(closest, spot_checks.sum_at(closest.checked, sources, targets, kernel))
+  }
+
   check_points(sources, targets)
   layout = Layout.new(sources, targets, options.leaf_size)
   chosen = spot_checks.choose(layout.target_tree, options.spot_checks)
@@ -80,12 +102,17 @@ pub fn sum(
 
   var latest = attempt(layout, first_order(options), kernel, spots)
   var best = copy latest
-  while latest.order < options.max_order and not options.accepts(best, margin) {
+  while latest.order < options.max_order and not options.is_well_within(best) {
+    decreases options.max_order - latest.order
+    invariant best.order <= latest.order <= options.max_order
+      and attempt(order: latest.order) returned _
+    invariant is_measured(best, spots) and best.totals.size == targets.size
+
     latest = attempt(layout, next_order(latest, options), kernel, spots)
     if latest.absolute_error <= best.absolute_error { best = latest }
   }
 
-  if not options.accepts(best, 1.0) { fail :shortfall(best) }
+  if not options.accepts(best) { fail :shortfall(best) }
   best
 }
 
@@ -103,6 +130,14 @@ pub fn sum_directly(
 
 fn attempt(layout: Layout, order: Order, kernel: pure fn(F64, F64) -> F64, spots: [Spot]) -> Sums
     fails Problem {
+  claim if succeeds {
+    result.order == order
+      and result.totals.size == layout.target_tree.entries.size
+      and is_measured(result, spots)
+  }
+
+  claim never fails :shortfall(_)
+
   totals = passes.evaluate(layout, order, passes.precision_at(order), kernel)
   check_totals(totals)
   miss = spot_checks.measure(spots, totals)
@@ -110,18 +145,34 @@ fn attempt(layout: Layout, order: Order, kernel: pure fn(F64, F64) -> F64, spots
   Sums { totals, checked, absolute_error: miss.absolute, error: miss.relative, order }
 }
 
+// Whether an answer's totals are finite, and its errors are those that they have at these spots.
+spec fn is_measured(sums: Sums, spots: [Spot]) -> Bool {
+  miss = spot_checks.measure(spots, sums.totals)
+  sums.totals.all(total => total.is_finite())
+    and sums.checked == spots.map(spot => spot.target)
+    and identical(sums.absolute_error, miss.absolute)
+    and identical(sums.error, miss.relative)
+}
+
+fn Options.accepts(self, sums: Sums) -> Bool {
+  sums.error <= @tolerance or sums.absolute_error <= @absolute_tolerance
+}
+
 // The worst target often misses by two or three times as much as the worst that's checked. So while
 // there's a higher order to try, the checks have to pass by this factor.
 const margin = 4.0
 
-fn Options.accepts(self, sums: Sums, factor: F64) -> Bool {
-  factor * sums.error <= @tolerance or factor * sums.absolute_error <= @absolute_tolerance
+fn Options.is_well_within(self, sums: Sums) -> Bool {
+  @accepts(sums)
+    and (margin * sums.error <= @tolerance or margin * sums.absolute_error <= @absolute_tolerance)
 }
 
 // On a kernel such as 1/r, each order divides the error by about 5.8.
 const digits_per_order = 0.76
 
 fn first_order(options: Options) -> Order {
+  claim result <= options.max_order
+
   digits = -max(options.tolerance / margin, F64.epsilon()).log10()
   ((digits / digits_per_order).ceil() + 1.0).to_int_clamped(2, options.max_order)
 }
@@ -129,6 +180,10 @@ fn first_order(options: Options) -> Order {
 // A kernel that missed may gain slowly, so small steps would waste whole passes. It may also be far
 // off until its grid can follow its wiggles and then gain quickly, so the order at most doubles.
 fn next_order(missed: Sums, options: Options) -> Order {
+  require missed.order < options.max_order
+
+  claim missed.order < result <= options.max_order
+
   digits = (margin * missed.error / options.tolerance).log10()
   step = ((digits / digits_per_order).ceil() + 1.0).to_int_clamped(2, missed.order)
   min(missed.order + step, options.max_order)

@@ -14,6 +14,9 @@ pub type Layout {
 }
 
 pub fn Layout.new(sources: [Source], targets: [Point], leaf_size: Int) -> Layout {
+  claim result.source_tree.entries.size == sources.size
+  claim result.target_tree.entries.size == targets.size
+
   positions = sources.map(source => source.position())
   scale = Scale.covering(max(largest_coordinate(positions), largest_coordinate(targets)))
   (source_tree, target_tree) = parallel.both_complete(

@@ -35,12 +35,14 @@ pub fn evaluate(
   precision: F64,
   kernel: pure fn(F64, F64) -> F64,
 ) -> List<F64> {
+  claim result.size == layout.target_tree.entries.size
+
   grid = Grid.new(order)
   plan = Plan.new(layout.target_tree, layout.source_tree, costs_at(order))
   method = Method { layout, nesting: Nesting.new(grid), grid, plan, precision }
   sorted_totals = method.pass_down(method.pass_up(), kernel)
 
-  var totals = List.filled(sorted_totals.size, 0.0)
+  var totals = List.filled(layout.target_tree.entries.size, 0.0)
   for at, entry in layout.target_tree.entries { totals[entry.index] = sorted_totals[at] }
   totals
 }

@@ -93,6 +93,7 @@ fn pair_up(
           )
       }
 
+      // allow(deep-input): each call halves a box, and the root can only be halved 61 times.
       pair_up(targets, target_part, sources, source_part, costs, edit interactions)
     }
   }

@@ -3,7 +3,7 @@ import parallel
 import random
 import ./direct
 import ./points { Point, Source }
-import ./tree { Tree }
+import ./tree { Node, Tree }
 
 // A target, by its position in the user's list, and its true total.
 pub data Spot { target: Int, total: F64 }
@@ -15,6 +15,8 @@ pub data Miss { absolute: F64, relative: F64 }
 // Half are spread evenly over the targets. The rest come from random walks down the tree, which
 // favor outliers and thinly filled regions that the first half would seldom reach.
 pub fn choose(tree: Tree, count: Size) -> List<Int> {
+  claim if tree.entries.size > 0 and count > 0 { result.size > 0 }
+
   size = tree.entries.size
   if size <= count { return List.filled_by(size, target => target) }
 
@@ -22,20 +24,33 @@ pub fn choose(tree: Tree, count: Size) -> List<Int> {
   var rng = random.new(0), chosen = Set<Int>()
   stretches = count.ceil_div(2)
   for stretch in 0..stretches {
+    invariant stretch == 0 or chosen.size > 0
+
     (start, end) = (stretch * size / stretches, (stretch + 1) * size / stretches)
     chosen.add(tree.entries[start + rng.below(end - start)].index)
   }
 
   for _ in stretches..count {
-    var box = tree.boxes[0]
-    while not box.is_leaf() {
-      box = tree.boxes[box.first_child + rng.below(box.end_child - box.first_child)]
-    }
+    invariant count == 0 or chosen.size > 0
 
+    box = random_leaf(tree, edit rng)
     chosen.add(tree.entries[box.start + rng.below(box.size())].index)
   }
 
   chosen.keys().sorted()
+}
+
+fn random_leaf(tree: Tree, edit rng: random.Rng) -> Node {
+  claim terminates
+
+  var at = 0
+  while not tree.boxes[at].is_leaf() {
+    decreases tree.boxes.size - at
+
+    at = rng.between(tree.boxes[at].first_child, tree.boxes[at].end_child - 1)
+  }
+
+  tree.boxes[at]
 }
 
 // Sums the chosen targets from the user's own lists, so that a fault in the trees can't hide.
@@ -45,12 +60,22 @@ pub fn sum_at(
   targets: [Point],
   kernel: pure fn(F64, F64) -> F64,
 ) -> List<Spot> {
+  claim result.size == chosen.size
+  claim every k, spot in result {
+    spot.target == chosen[k]
+      and identical(spot.total, direct.careful_total(sources, targets[spot.target], kernel))
+  }
+
   parallel.map(chosen, target => {
     Spot { target, total: direct.careful_total(sources, targets[target], kernel) }
   })
 }
 
 pub fn measure(spots: [Spot], totals: [F64]) -> Miss {
+  claim every spot in spots {
+    not ((totals[spot.target] - spot.total).abs() > result.absolute)
+  }
+
   var absolute = 0.0, largest = 0.0
   for spot in spots {
     absolute = max(absolute, (totals[spot.target] - spot.total).abs())
