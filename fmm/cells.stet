@@ -13,6 +13,16 @@ pub data Cell { left: Coordinate, bottom: Coordinate, width: Width }
 
 pub const root = Cell { left: -reach, bottom: -reach, width: 2 * reach }
 
+// Returns the bottom left quarter for 0, and then the bottom right, top left and top right.
+pub fn Cell.quarter(self, number: Int) -> Cell {
+  require 0 <= number < 4, @width > 1
+
+  half = @width / 2
+  left = if number % 2 == 0 { @left } else { @left + half }
+  bottom = if number < 2 { @bottom } else { @bottom + half }
+  Cell { left, bottom, width: half }
+}
+
 // The distance between two cells, along the axis on which they're further apart. It's 0 if they
 // share an edge or a corner, and negative if they overlap.
 pub fn Cell.gap_to(self, other: Cell) -> Int {
