@@ -155,3 +155,12 @@ test "totals that cancel need an absolute tolerance" {
   sums = sum(sources, targets, field_across, Options { ..options, absolute_tolerance: 1e-4 })
   expect sums.absolute_error <= 1e-4 and sums.totals.all(total => total.abs() <= 1e-4)
 }
+
+test "a pile of points at one place doesn't take quadratic time" {
+  sources = List.filled(50_000, unit_source) + [Source { x: 1.0, y: 0.0, strength: 2.0 }]
+  targets = sources.map(source => source.position())
+  options = Options { tolerance: 1e-2, spot_checks: 2 }
+  totals = sum(sources, targets, (dx, _) => 1.0 + dx, options).totals
+  expect totals[..50_000].all(total => total.is_near(50_000.0, 1e-6))
+  expect totals[50_000].is_near(100_002.0, 1e-6)
+}

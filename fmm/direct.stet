@@ -21,7 +21,13 @@ pub simd fn add_totals(
 ) {
   require totals.size == targets.size
 
-  for k, target in targets { totals[k] += total(sources, target, kernel) }
+  // No box can separate a pile of points at one place. Summing for it only once keeps a pile of
+  // targets on a pile of sources from taking quadratic time.
+  var latest = 0.0
+  for k, target in targets {
+    if k == 0 or target != targets[k - 1] { latest = total(sources, target, kernel) }
+    totals[k] += latest
+  }
 }
 
 simd fn total(sources: [Source], target: Point, kernel: pure fn(F64, F64) -> F64) -> F64 {
