@@ -1,0 +1,48 @@
+// Runs a million points through the built package, and compares totals that it didn't spot check
+// with direct sums. Quadratic work at this size would take about ten minutes.
+import cores
+import math { tau }
+import multipole { Options, Point, Source }
+import random
+
+const count = 1_000_000
+
+fn gravity(dx: F64, dy: F64) -> F64 {
+  squared = dx * dx + dy * dy
+  if squared == 0.0 { 0.0 } else { 1.0 / squared.sqrt() }
+}
+
+// A disk with a dense core, a pile of points at one place, and one point that's far away.
+fn galaxy(size: Size) -> List<Source> {
+  var rng = random.new(1)
+  var sources = List.filled_by(size, _ => {
+    (radius, angle) = (rng.float().powi(2), tau * rng.float())
+    Source { x: radius * angle.cos(), y: radius * angle.sin(), strength: rng.float() }
+  })
+
+  sources[size - size / 5..].fill(Source { x: 0.3, y: 0.4, strength: 0.5 })
+  sources[0] = Source { x: 1e9, y: -1e9, strength: 1.0 }
+  sources
+}
+
+fn positions(sources: [Source]) -> List<Point> { sources.map(it => Point { x: it.x, y: it.y }) }
+
+fn main() {
+  sources = galaxy(count)
+  targets = positions(sources)
+  sums = multipole.sum(sources, targets, gravity, Options { tolerance: 1e-7 })
+  sample = List.filled_by(500, k => k * (count / 500))
+  expected = multipole.sum_directly(sources, sample.map(at => targets[at]), gravity)
+  for k, at in sample {
+    if not sums.totals[at].is_near(expected[k], 1e-7 * expected[k]) {
+      panic("target {at} got {sums.totals[at]}, and should have got {expected[k]}")
+    }
+  }
+
+  fewer = galaxy(50_000)
+  on_all_cores = multipole.sum(fewer, positions(fewer), gravity)
+  cores.at_most(1)
+  if multipole.sum(fewer, positions(fewer), gravity) != on_all_cores {
+    panic("the answer depends on the number of cores")
+  }
+}
