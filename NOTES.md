@@ -11,3 +11,12 @@
 4. The error that I'm told is the one that was measured, on the totals that I'm given.
 5. I get one total for each target, in the order of my targets, and none is infinite or NaN.
 6. The same input gives the same answer, on any number of cores.
+
+## Other rules
+- While there's a higher order to try, the spot checks have to pass by a factor of 4, since unchecked targets may do worse. Once `max_order` has been tried, meeting the tolerance is enough.
+- The first order follows from `tolerance` alone. A loose `absolute_tolerance` doesn't lower it, since the checked totals may be much smaller than the rest.
+- If several orders were tried, the answer is the one with the smallest miss, which may not be the last.
+- Half of the spot checks are spread evenly over the targets, and the rest favor outliers and thinly filled regions. One that's picked twice is checked once, and every order uses the same ones.
+- With no sources every total is 0, and with no targets there are no totals. The error is 0 in both cases.
+- If every checked total is truly 0, `error` is 0 for an exact match and infinite otherwise.
+- An option that's outside its range is the caller's mistake, and panics.
