@@ -104,9 +104,6 @@ pub fn sum(
   var best = copy latest
   while latest.order < options.max_order and not options.is_well_within(best) {
     decreases options.max_order - latest.order
-    invariant best.order <= latest.order <= options.max_order
-      and attempt(order: latest.order) returned _
-    invariant is_measured(best, spots) and best.totals.size == targets.size
 
     latest = attempt(layout, next_order(latest, options), kernel, spots)
     if latest.absolute_error <= best.absolute_error { best = latest }

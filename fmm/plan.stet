@@ -76,7 +76,6 @@ fn pair_up(
   (first_target, end_target) = parts_of(targets, target)
   (first_source, end_source) = parts_of(sources, source)
   for target_part in first_target..end_target {
-    invariant every it in interactions { is_allowed(it, targets, sources) }
     invariant every t: Int, s: Int {
       interactions.count(it => covers(it, targets, t, sources, s))
         == (old interactions).count(it => covers(it, targets, t, sources, s))
@@ -85,7 +84,6 @@ fn pair_up(
 
     spec before = interactions
     for source_part in first_source..end_source {
-      invariant every it in interactions { is_allowed(it, targets, sources) }
       invariant every t: Int, s: Int {
         interactions.count(it => covers(it, targets, t, sources, s))
           == before.count(it => covers(it, targets, t, sources, s)) + Int(

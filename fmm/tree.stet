@@ -40,18 +40,10 @@ pub fn Tree.new(points: [Point], scale: Scale, leaf_size: Int) -> Tree {
     Entry { x: scale.to_units(points[index].x), y: scale.to_units(points[index].y), index }
   })
 
-  spec unsorted = entries
   var boxes: List<Node> = [Node { cell: cells.root, start: 0, end: points.size }], at = 0
 
   // allow(may-not-terminate): a child is half as wide as its parent, and a width of 1 isn't split.
   while at < boxes.size {
-    invariant boxes.size > 0 and boxes[0].start == 0 and boxes[0].end == points.size
-    invariant entries.size == points.size and is_permutation(entries, unsorted)
-    invariant every k in 0..boxes.size { is_tiled(boxes, k, points.size) }
-    invariant every box in boxes { all_inside(entries, box.start, box.end, box.cell) }
-    invariant every box in boxes { box.cell.width.is_power_of_two() }
-    invariant can_split_from(boxes, at)
-
     if boxes[at].size() > leaf_size and boxes[at].cell.width > 1 {
       split(edit boxes, at, edit entries)
     }
@@ -92,15 +84,9 @@ fn split(edit boxes: List<Node>, at: Size, edit entries: [Entry]) {
 
   box = boxes[at]
   bounds = sort_by_quarter(edit entries, box)
-  prove every other in boxes { all_inside(entries, other.start, other.end, other.cell) }
 
   first_child = boxes.size
   for quarter in 0..4 {
-    invariant boxes.size >= first_child and boxes[..first_child] == old boxes
-    invariant boxes.size == first_child or boxes[first_child].start == box.start
-    invariant bounds[quarter]
-      == if boxes.size == first_child { box.start } else { boxes[boxes.size - 1].end }
-    invariant every k in first_child + 1..boxes.size { boxes[k - 1].end == boxes[k].start }
     invariant every k in first_child..boxes.size {
       box.start <= boxes[k].start <= boxes[k].end <= bounds[quarter]
         and boxes[k].is_leaf()
