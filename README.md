@@ -68,6 +68,6 @@ The proofs about `sum` are checked for the kernels in demo/ and bench/.
 ## What's only tested
 - That the passes carry out the plan, and return the totals in the targets' order. With polynomial kernels, which grids hold exactly, they match a plain double loop to rounding.
 - The arithmetic of interpolation, compression and direct sums, and the division that gives `error`.
-- That the tolerance is reached, at unchecked targets too, for five common kernels on eight shapes of input.
+- That a tolerance of 1e-3 is reached, at unchecked targets too, for five common kernels on eight shapes of input.
 - That bad points are refused.
-- A million awkward points, and that the answer is the same on one core as on several (test/large.stet).
+- That 1/r reaches 1e-7 on a million awkward points and 1e-12 on fewer, and that the answer is the same on one core as on several (test/large.stet).

@@ -2,10 +2,8 @@
 // with direct sums. Quadratic work at this size would take about ten minutes.
 import cores
 import math { tau }
-import multipole { Options, Point, Source }
+import multipole { Options, Point, Source, Tolerance }
 import random
-
-const count = 1_000_000
 
 fn gravity(dx: F64, dy: F64) -> F64 {
   squared = dx * dx + dy * dy
@@ -27,22 +25,32 @@ fn galaxy(size: Size) -> List<Source> {
 
 fn positions(sources: [Source]) -> List<Point> { sources.map(it => Point { x: it.x, y: it.y }) }
 
-fn main() {
-  sources = galaxy(count)
+// The strengths are positive, so each total can be held to the tolerance on its own.
+fn check_accuracy(size: Size, tolerance: Tolerance) {
+  sources = galaxy(size)
   targets = positions(sources)
-  sums = multipole.sum(sources, targets, gravity, Options { tolerance: 1e-7 })
-  sample = List.filled_by(500, k => k * (count / 500))
+  sums = multipole.sum(sources, targets, gravity, Options { tolerance })
+  sample = List.filled_by(500, k => k * (size / 500))
   expected = multipole.sum_directly(sources, sample.map(at => targets[at]), gravity)
   for k, at in sample {
-    if not sums.totals[at].is_near(expected[k], 1e-7 * expected[k]) {
+    if not sums.totals[at].is_near(expected[k], tolerance * expected[k]) {
       panic("target {at} got {sums.totals[at]}, and should have got {expected[k]}")
     }
   }
+}
 
-  fewer = galaxy(50_000)
-  on_all_cores = multipole.sum(fewer, positions(fewer), gravity)
+// This has to come last, since the number of cores can't be raised again.
+fn check_one_core() {
+  sources = galaxy(50_000)
+  on_all_cores = multipole.sum(sources, positions(sources), gravity)
   cores.at_most(1)
-  if multipole.sum(fewer, positions(fewer), gravity) != on_all_cores {
+  if multipole.sum(sources, positions(sources), gravity) != on_all_cores {
     panic("the answer depends on the number of cores")
   }
+}
+
+fn main() {
+  check_accuracy(1_000_000, 1e-7)
+  check_accuracy(50_000, 1e-12)
+  check_one_core()
 }
