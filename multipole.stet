@@ -5,7 +5,6 @@
 
 pub module
 
-import parallel
 import ./fmm/direct
 import ./fmm/grid
 import ./fmm/layout { Layout }
@@ -120,7 +119,7 @@ pub fn sum_directly(
   kernel: pure fn(F64, F64) -> F64,
 ) -> List<F64> fails Problem {
   check_points(sources, targets)
-  totals = parallel.map(targets, target => direct.careful_total(sources, target, kernel))
+  totals = direct.careful_totals(sources, targets, kernel)
   check_totals(totals)
   totals
 }

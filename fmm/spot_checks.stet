@@ -1,5 +1,4 @@
 // Measures an answer's error at a few targets, whose totals are summed directly.
-import parallel
 import random
 import ./direct
 import ./points { Point, Source }
@@ -60,15 +59,13 @@ pub fn sum_at(
   targets: [Point],
   kernel: pure fn(F64, F64) -> F64,
 ) -> List<Spot> {
-  claim result.size == chosen.size
-  claim every k, spot in result {
-    spot.target == chosen[k]
-      and identical(spot.total, direct.careful_total(sources, targets[spot.target], kernel))
-  }
+  spec exact = direct.careful_totals(sources, chosen.map(target => targets[target]), kernel)
 
-  parallel.map(chosen, target => {
-    Spot { target, total: direct.careful_total(sources, targets[target], kernel) }
-  })
+  claim result.size == chosen.size
+  claim every k, spot in result { spot.target == chosen[k] and identical(spot.total, exact[k]) }
+
+  totals = direct.careful_totals(sources, chosen.map(target => targets[target]), kernel)
+  List.filled_by(chosen.size, k => Spot { target: chosen[k], total: totals[k] })
 }
 
 pub fn measure(spots: [Spot], totals: [F64]) -> Miss {
