@@ -93,7 +93,7 @@ pub fn sum(
 
   check_points(sources, targets)
   layout = Layout.new(sources, targets, options.leaf_size)
-  chosen = spot_checks.choose(layout.target_tree, options.spot_checks)
+  chosen = spot_checks.choose(layout.target_tree(), options.spot_checks)
   spots = spot_checks.sum_at(chosen, sources, targets, kernel)
   if spots.first_where(spot => not spot.total.is_finite()) is some(spot) {
     fail :total_not_finite(spot.target)
@@ -128,7 +128,7 @@ fn attempt(layout: Layout, order: Order, kernel: pure fn(F64, F64) -> F64, spots
     fails Problem {
   claim if succeeds {
     result.order == order
-      and result.totals.size == layout.target_tree.entries.size
+      and result.totals.size == layout.target_tree().indexes.size
       and is_measured(result, spots)
   }
 

@@ -11,6 +11,8 @@ pub type Width = Int where 1 <= it <= 2 * reach
 // Holds the positions from its left and bottom edges up to, but not including, the other two.
 pub data Cell { left: Coordinate, bottom: Coordinate, width: Width }
 
+// A cell at level n is 2^n units wide.
+pub const root_level = reach_bits + 1
 pub const root = Cell { left: -reach, bottom: -reach, width: 2 * reach }
 
 // Returns the bottom left quarter for 0, and then the bottom right, top left and top right.
@@ -33,16 +35,17 @@ pub fn Cell.gap_to(self, other: Cell) -> Int {
 
 // Converts between the user's coordinates and whole units. A unit is a power of two, so the edges
 // of a cell that holds a point are exact floats, even far from the origin.
-pub type Scale { unit: F64 }
+pub type Scale { unit: F64, per_unit: F64 }
 
 // Returns the finest scale at which the root holds every coordinate up to this magnitude.
 pub fn Scale.covering(magnitude: F64) -> Scale {
   (_, exponent) = magnitude.frexp()
-  Scale { unit: max(F64(1).ldexp(exponent - reach_bits), F64.smallest_normal()) }
+  unit = max(F64(1).ldexp(exponent - reach_bits), F64.smallest_normal())
+  Scale { unit, per_unit: 1.0 / unit }
 }
 
 pub fn Scale.to_units(self, coordinate: F64) -> Coordinate {
-  (coordinate / @unit).floor().to_int(-reach, reach) else panic("the scale covers every point")
+  (coordinate * @per_unit).floor().to_int(-reach, reach) else panic("the scale covers every point")
 }
 
 pub fn Scale.length(self, units: Int) -> F64 { F64(units) * @unit }

@@ -35,15 +35,15 @@ pub fn evaluate(
   precision: F64,
   kernel: pure fn(F64, F64) -> F64,
 ) -> List<F64> {
-  claim result.size == layout.target_tree.entries.size
+  claim result.size == layout.target_tree().indexes.size
 
   grid = Grid.new(order)
-  plan = Plan.new(layout.target_tree, layout.source_tree, costs_at(order))
+  plan = Plan.new(layout.target_tree(), layout.source_tree, costs_at(order))
   method = Method { layout, nesting: Nesting.new(grid), grid, plan, precision }
   sorted_totals = method.pass_down(method.pass_up(), kernel)
 
-  var totals = List.filled(layout.target_tree.entries.size, 0.0)
-  for at, entry in layout.target_tree.entries { totals[entry.index] = sorted_totals[at] }
+  var totals = List.filled(layout.target_tree().indexes.size, 0.0)
+  for at, index in layout.target_tree().indexes { totals[index] = sorted_totals[at] }
   totals
 }
 
@@ -87,8 +87,8 @@ fn Method.summarize(self, box: Node, summaries: [List<F64>]) -> List<F64> {
 
 // Returns each target's total, in the tree's order.
 fn Method.pass_down(self, summaries: [List<F64>], kernel: pure fn(F64, F64) -> F64) -> List<F64> {
-  tree = @layout.target_tree
-  var totals = List.filled(tree.entries.size, 0.0)
+  tree = @layout.target_tree()
+  var totals = List.filled(tree.indexes.size, 0.0)
   var parent_grids = List<List<F64>>(), first_parent: Size = 0
   for (first, end) in tree.levels() {
     transfers = @transfers_for(first, end, kernel)
@@ -122,7 +122,7 @@ fn Method.transfers_for(
     }
   }
 
-  cell = @layout.target_tree.boxes[first].cell
+  cell = @layout.target_tree().boxes[first].cell
   (nodes, width) = (@nodes_in(cell), @layout.scale.length(cell.width))
   Map.of_pairs(parallel.map(use_counts.entry_list(), MapEntry { key: offset, value: use_count } => {
     shift = Point { x: F64(offset.0) * width, y: F64(offset.1) * width }
@@ -145,10 +145,10 @@ fn Method.totals_on_grid(
   level: Level,
   kernel: pure fn(F64, F64) -> F64,
 ) -> List<F64> {
-  box = @layout.target_tree.boxes[at]
+  box = @layout.target_tree().boxes[at]
   var totals = List.filled(@grid.size(), 0.0)
   if box.parent is some(parent) {
-    quarter = quarter_of(box.cell, @layout.target_tree.boxes[parent].cell)
+    quarter = quarter_of(box.cell, @layout.target_tree().boxes[parent].cell)
     @nesting.add_to_child(quarter, level.parent_grids[parent - level.first_parent], edit totals)
   }
 
@@ -180,7 +180,7 @@ fn Method.totals_at_targets(
   summaries: [List<F64>],
   kernel: pure fn(F64, F64) -> F64,
 ) -> List<F64>? {
-  box = @layout.target_tree.boxes[at]
+  box = @layout.target_tree().boxes[at]
   interactions = @plan.acting_on(at)
   if not box.is_leaf() and not interactions.any(it => it.route is :direct | :source_summary) {
     return none
@@ -229,7 +229,7 @@ fn Method.nodes_in(self, cell: Cell) -> List<Point> {
 }
 
 fn Method.offset_of(self, interaction: Interaction) -> Offset {
-  target = @layout.target_tree.boxes[interaction.target].cell
+  target = @layout.target_tree().boxes[interaction.target].cell
   source = @layout.source_tree.boxes[interaction.source].cell
   ((target.left - source.left) / target.width, (target.bottom - source.bottom) / target.width)
 }

@@ -18,8 +18,8 @@ pub type Plan { pub readonly interactions: List<Interaction> }
 
 pub fn Plan.new(targets: Tree, sources: Tree, costs: Costs) -> Plan {
   // Every pair is accounted for exactly once.
-  claim every t in 0..targets.entries.size {
-    every s in 0..sources.entries.size {
+  claim every t in 0..targets.indexes.size {
+    every s in 0..sources.indexes.size {
       result.interactions.count(it => covers(it, targets, t, sources, s)) == 1
     }
   }

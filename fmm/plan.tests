@@ -4,7 +4,7 @@ import ./samples { Shape, points_in }
 const cheap_grids = Costs { point_and_grid: 4.0, two_grids: 10.0 }
 
 fn tree_of(shape: Shape, count: Size, seed: Int, leaf_size: Int) -> Tree {
-  Tree.new(points_in(shape, count, seed), Scale.covering(2e12), leaf_size)
+  Tree.new(points_in(shape, count, seed), point => point, Scale.covering(2e12), leaf_size)
 }
 
 test "every pair is accounted for once, and boxes that touch are summed directly" {
@@ -16,8 +16,8 @@ test "every pair is accounted for once, and boxes that touch are summed directly
     for interaction in plan.acting_on(at) {
       source = sources.boxes[interaction.source]
       expect interaction.route is :direct or target.cell.gap_to(source.cell) > 0
-      for t in targets.entries[target.start..target.end] {
-        for s in sources.entries[source.start..source.end] { visits[t.index * 50 + s.index] += 1 }
+      for t in targets.indexes[target.start..target.end] {
+        for s in sources.indexes[source.start..source.end] { visits[t * 50 + s] += 1 }
       }
     }
   }

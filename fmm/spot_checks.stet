@@ -14,9 +14,9 @@ pub data Miss { absolute: F64, relative: F64 }
 // Half are spread evenly over the targets. The rest come from random walks down the tree, which
 // favor outliers and thinly filled regions that the first half would seldom reach.
 pub fn choose(tree: Tree, count: Size) -> List<Int> {
-  claim if tree.entries.size > 0 and count > 0 { result.size > 0 }
+  claim if tree.indexes.size > 0 and count > 0 { result.size > 0 }
 
-  size = tree.entries.size
+  size = tree.indexes.size
   if size <= count { return List.filled_by(size, target => target) }
 
   // The seed is fixed so that the same input always gives the same answer.
@@ -26,14 +26,14 @@ pub fn choose(tree: Tree, count: Size) -> List<Int> {
     invariant stretch == 0 or chosen.size > 0
 
     (start, end) = (stretch * size / stretches, (stretch + 1) * size / stretches)
-    chosen.add(tree.entries[start + rng.below(end - start)].index)
+    chosen.add(tree.indexes[start + rng.below(end - start)])
   }
 
   for _ in stretches..count {
     invariant count == 0 or chosen.size > 0
 
     box = random_leaf(tree, edit rng)
-    chosen.add(tree.entries[box.start + rng.below(box.size())].index)
+    chosen.add(tree.indexes[box.start + rng.below(box.size())])
   }
 
   chosen.keys().sorted()

@@ -2,7 +2,7 @@ import ./cells { Scale }
 import ./samples { Shape, points_in }
 
 fn tree_of(shape: Shape, count: Size) -> Tree {
-  Tree.new(points_in(shape, count, 1), Scale.covering(2e12), 16)
+  Tree.new(points_in(shape, count, 1), point => point, Scale.covering(2e12), 16)
 }
 
 test "a few targets are all checked" {

@@ -1,11 +1,11 @@
 // Sorts points into a tree of boxes, by cutting each crowded box into quarters.
-import ./cells { Cell, Coordinate, Scale }
+import parallel
+import ./cells { Cell, Scale }
+import ./curve
 import ./points { Point }
+import ./rows { lanes }
 
-// A point, in whole units, and where it was in the user's list.
-pub data Entry { x: Coordinate, y: Coordinate, index: Int }
-
-// A box holds the entries in start..end, and its children are the boxes in first_child..end_child.
+// A box holds the points in start..end, and its children are the boxes in first_child..end_child.
 pub data Node {
   cell: Cell,
   start: Size,
@@ -20,39 +20,57 @@ pub fn Node.is_leaf(self) -> Bool { @first_child >= @end_child }
 pub fn Node.size(self) -> Int { @end - @start }
 
 // The root is box 0, and larger boxes come before smaller ones. Only the root can be empty.
-pub type Tree { pub readonly entries: List<Entry>, pub readonly boxes: List<Node> }
-  claim @boxes.size > 0 and @boxes[0].start == 0 and @boxes[0].end == @entries.size
-  claim every at in 0..@boxes.size { is_tiled(@boxes, at, @entries.size) }
-  claim every box in @boxes { all_inside(@entries, box.start, box.end, box.cell) }
+pub type Tree {
+  pub readonly scale: Scale,
+  // Where each point was in the user's list.
+  pub readonly indexes: List<Int>,
+  // These have a row of spare places at the end, so that a row can be read from any point on.
+  pub readonly xs: List<F64>,
+  pub readonly ys: List<F64>,
+  pub readonly boxes: List<Node>,
+}
 
 // A leaf gets more than `leaf_size` points only if they're too close for the scale to tell apart.
-pub fn Tree.new(points: [Point], scale: Scale, leaf_size: Int) -> Tree {
-  // Sorting neither loses a point nor repeats one.
-  claim is_permutation(result.entries.map(entry => entry.index), range_list(0, points.size))
-  claim result.entries.size == points.size
-  claim every entry in result.entries {
-    0 <= entry.index < points.size
-      and entry.x == scale.to_units(points[entry.index].x)
-      and entry.y == scale.to_units(points[entry.index].y)
-  }
+pub fn Tree.new<T: Plain>(
+  items: [T],
+  place: pure fn(T) -> Point,
+  scale: Scale,
+  leaf_size: Int,
+) -> Tree {
+  claim result.indexes.size == items.size
 
-  var entries = List.filled_by(points.size, index => {
-    Entry { x: scale.to_units(points[index].x), y: scale.to_units(points[index].y), index }
+  // Sorting neither loses a point nor repeats one.
+  tested claim result.indexes.sorted() == List.filled_by(items.size, index => index)
+  tested claim every at, index in result.indexes { result.point(at) == place(items[index]) }
+  tested claim result.boxes[0].start == 0 and result.boxes[0].end == items.size
+  tested claim every at in 0..result.boxes.size { is_tiled(result.boxes, at, items.size) }
+  tested claim every box in result.boxes { result.is_inside(box.start, box.end, box.cell) }
+
+  indexes = curve.order(items, place, scale)
+  var xs = List.filled(items.size + lanes, 0.0), ys = List.filled(items.size + lanes, 0.0)
+  parallel.each_index(items.size.ceil_div(chunk_size), k => {
+    edit part_xs = xs.chunk_up_to(k, chunk_size)
+    edit part_ys = ys.chunk_up_to(k, chunk_size)
+    for at, index in indexes.chunk_up_to(k, chunk_size) {
+      point = place(items[index])
+      (part_xs[at], part_ys[at]) = (point.x, point.y)
+    }
   })
 
-  var boxes: List<Node> = [Node { cell: cells.root, start: 0, end: points.size }], at = 0
-
-  // allow(may-not-terminate): a child is half as wide as its parent, and a width of 1 isn't split.
-  while at < boxes.size {
-    if boxes[at].size() > leaf_size and boxes[at].cell.width > 1 {
-      split(edit boxes, at, edit entries)
-    }
-
-    at += 1
+  root = Node { cell: cells.root, start: 0, end: items.size }
+  var tree = Tree { scale, indexes, xs, ys, boxes: [root] }, first: Size = 0
+  for _ in 0..cells.root_level {
+    end = tree.boxes.size
+    tree.split_level(first, leaf_size)
+    first = end
   }
 
-  Tree { entries, boxes }
+  tree
 }
+
+const chunk_size = 2048
+
+pub fn Tree.point(self, at: Size) -> Point { Point { x: @xs[at], y: @ys[at] } }
 
 // Returns the range of the boxes of each size, from the root down.
 pub fn Tree.levels(self) -> List<(Size, Size)> {
@@ -67,105 +85,54 @@ pub fn Tree.levels(self) -> List<(Size, Size)> {
   levels
 }
 
-// Sorts a box's entries by quarter, and adds a child for each quarter that has any.
-fn split(edit boxes: List<Node>, at: Size, edit entries: [Entry]) {
-  proved require at < boxes.size and every k in 0..boxes.size { is_tiled(boxes, k, entries.size) }
-  proved require every box in boxes { all_inside(entries, box.start, box.end, box.cell) }
-  proved require every box in boxes { box.cell.width.is_power_of_two() }
-  proved require boxes[at].cell.width > 1 and can_split_from(boxes, at)
+// Gives each crowded box from `first` on a child for each of its quarters that has any points.
+fn Tree.split_level(edit self, first: Size, leaf_size: Int) {
+  claim @indexes.size == old @indexes.size
 
-  claim every box in boxes { all_inside(entries, box.start, box.end, box.cell) }
-  claim every box in boxes { box.cell.width.is_power_of_two() }
-  claim can_split_from(boxes, at + 1)
-  claim is_permutation(entries, old entries)
-  claim boxes.size >= old boxes.size
-  claim every k, box in old boxes { boxes[k].start == box.start and boxes[k].end == box.end }
-  claim every k in 0..boxes.size { is_tiled(boxes, k, entries.size) }
-
-  box = boxes[at]
-  bounds = sort_by_quarter(edit entries, box)
-
-  first_child = boxes.size
-  for quarter in 0..4 {
-    invariant every k in first_child..boxes.size {
-      box.start <= boxes[k].start <= boxes[k].end <= bounds[quarter]
-        and boxes[k].is_leaf()
-        and encloses(box.cell, boxes[k].cell)
-        and boxes[k].cell.width.is_power_of_two()
-        and all_inside(entries, boxes[k].start, boxes[k].end, boxes[k].cell)
-        and every j in first_child..k { boxes[j].end <= boxes[k].start }
+  crowded =
+    List.filled_by(@boxes.size - first, k => first + k).filter(at => @boxes[at].size() > leaf_size)
+  cuts = parallel.map(crowded, at => @quarters(@boxes[at].cell, @boxes[at].start, @boxes[at].end))
+  for k, at in crowded {
+    (box, first_child) = (@boxes[at], @boxes.size)
+    for quarter in 0..4 {
+      (start, end) = (cuts[k][quarter], cuts[k][quarter + 1])
+      if start < end {
+        @boxes.push(Node { cell: box.cell.quarter(quarter), start, end, parent: at })
+      }
     }
 
-    (start, end) = (bounds[quarter], bounds[quarter + 1])
-    if start < end {
-      boxes.push(Node { cell: box.cell.quarter(quarter), start, end, parent: at })
-    }
+    @boxes[at] = Node { ..box, first_child, end_child: @boxes.size }
   }
-
-  boxes[at] = Node { ..box, first_child, end_child: boxes.size }
 }
 
-// Sorts a box's entries, and returns where each quarter's begin and where the last one's end.
-fn sort_by_quarter(edit entries: [Entry], box: Node) -> [Size; 5] {
-  proved require box.start <= box.end <= entries.size
-  proved require box.cell.width > 1 and box.cell.width % 2 == 0
-  proved require all_inside(entries, box.start, box.end, box.cell)
-
-  claim box.start == result[0] <= result[1] <= result[2] <= result[3] <= result[4] == box.end
-  claim every k in 0..4 {
-    all_inside(entries, result[k], result[k + 1], box.cell.quarter(k))
-  }
-
-  claim all_inside(entries, box.start, box.end, box.cell) and is_permutation(entries, old entries)
-  claim every k in 0..entries.size { box.start <= k < box.end or entries[k] == (old entries)[k] }
-
-  middle = box.cell.quarter(3)
-  top = partition(edit entries, box.start, box.end, entry => entry.y < middle.bottom)
-  bottom_right = partition(edit entries, box.start, top, entry => entry.x < middle.left)
-  top_right = partition(edit entries, top, box.end, entry => entry.x < middle.left)
-  [box.start, bottom_right, top, top_right, box.end]
+// Takes some of a cell's points, and returns where each quarter's begin and where the last one's
+// end.
+pub fn Tree.quarters(self, cell: Cell, start: Size, end: Size) -> [Size; 5] {
+  middle = cell.quarter(3)
+  top = start + @count_below(@ys[start..end], middle.bottom)
+  bottom_right = start + @count_below(@xs[start..top], middle.left)
+  top_right = top + @count_below(@xs[top..end], middle.left)
+  [start, bottom_right, top, top_right, end]
 }
 
-// Moves the entries of start..end that pass a test before the others, and returns where they end.
-fn partition(edit entries: [Entry], start: Size, end: Size, goes_first: fn(Entry) -> Bool) -> Size {
-  require start <= end <= entries.size
-
-  claim start <= result <= end and is_permutation(entries, old entries)
-  claim every k in start..end { goes_first(entries[k]) == (k < result) }
-  claim every k in 0..entries.size { start <= k < end or entries[k] == (old entries)[k] }
-  claim every k in start..end {
-    any j in start..end { entries[k] == (old entries)[j] }
-  }
-
-  var boundary = start
-  for at in start..end {
-    // Swapping every time is faster than a branch that can't be predicted.
-    passes = goes_first(entries[at])
-    entries.swap(at, boundary)
-    boundary += Int(passes)
-  }
-
-  boundary
+fn Tree.count_below(self, coordinates: [F64], edge: Int) -> Size {
+  coordinates.partition_point(coordinate => @scale.to_units(coordinate) < edge)
 }
 
 // The claims above are written in these terms.
 
-pub spec fn is_inside(entry: Entry, cell: Cell) -> Bool {
-  cell.left <= entry.x <= cell.left + cell.width
-    and cell.bottom <= entry.y <= cell.bottom + cell.width
-}
-
-pub spec fn all_inside(entries: [Entry], start: Int, end: Int, cell: Cell) -> Bool {
-  every at, entry in entries {
-    if start <= at < end { is_inside(entry, cell) }
+pub spec fn Tree.is_inside(self, start: Int, end: Int, cell: Cell) -> Bool {
+  every at in start..end {
+    cell.left <= @scale.to_units(@xs[at]) < cell.left + cell.width
+      and cell.bottom <= @scale.to_units(@ys[at]) < cell.bottom + cell.width
   }
 }
 
-// A box's children come after it, and share out its entries with no gap or overlap.
-pub spec fn is_tiled(boxes: [Node], at: Int, entry_count: Int) -> Bool {
+// A box's children come after it, and share out its points with no gap or overlap.
+pub spec fn is_tiled(boxes: [Node], at: Int, point_count: Int) -> Bool {
   if at < 0 or at >= boxes.size { return false }
   box = boxes[at]
-  if not box.start <= box.end <= entry_count { return false }
+  if not box.start <= box.end <= point_count { return false }
   if box.first_child >= box.end_child { return true }
 
   at < box.first_child
@@ -173,25 +140,4 @@ pub spec fn is_tiled(boxes: [Node], at: Int, entry_count: Int) -> Bool {
     and boxes[box.first_child].start == box.start
     and boxes[box.end_child - 1].end == box.end
     and every k in box.first_child + 1..box.end_child { boxes[k - 1].end == boxes[k].start }
-}
-
-spec fn encloses(outer: Cell, inner: Cell) -> Bool {
-  outer.left <= inner.left
-    and inner.left + inner.width <= outer.left + outer.width
-    and outer.bottom <= inner.bottom
-    and inner.bottom + inner.width <= outer.bottom + outer.width
-}
-
-// The boxes from `next` on have yet to be split. Doing so only moves entries that belong to no
-// other box, or to one that encloses it, so it can't take an entry out of any box's cell.
-spec fn can_split_from(boxes: [Node], next: Int) -> Bool {
-  every k, waiting in boxes {
-    every j, other in boxes {
-      k < next
-        or j == k
-        or other.end <= waiting.start
-        or waiting.end <= other.start
-        or (j < next and encloses(other.cell, waiting.cell))
-    }
-  }
 }
