@@ -8,3 +8,18 @@ pub inline fn sum_of_lanes(row: Row) -> F64 {
   for k in 0..4 { halves[k] = row[k] + row[k + 4] }
   (halves[0] + halves[2]) + (halves[1] + halves[3])
 }
+
+// Returns the sum of each row's lanes, in far fewer steps than one row at a time would take.
+pub inline fn sums_of_rows(rows: [Row; lanes]) -> Row {
+  low = add_neighbors(add_neighbors(rows[0], rows[1]), add_neighbors(rows[2], rows[3]))
+  high = add_neighbors(add_neighbors(rows[4], rows[5]), add_neighbors(rows[6], rows[7]))
+  add_neighbors(low, high)
+}
+
+inline fn add_neighbors(a: Row, b: Row) -> Row {
+  evens = [a[0], a[2], a[4], a[6], b[0], b[2], b[4], b[6]]
+  odds = [a[1], a[3], a[5], a[7], b[1], b[3], b[5], b[7]]
+  var sums: Row = [0.0; lanes]
+  for k in 0..lanes { sums[k] = evens[k] + odds[k] }
+  sums
+}
