@@ -1,0 +1,94 @@
+// Applies one matrix between many pairs of grids, using only as much of it as matters.
+import ./rows { Row, lanes }
+
+// A band gives one row of outputs. It has a row of weights for each input, and may stop early if
+// the rest are too small to matter.
+pub type Band = List<Row>
+pub data Matrix { bands: List<Band> }
+
+// The part to use of two neighboring bands, which are applied together so that they share their
+// loads. Both use the inputs in start..middle, and the first goes on to `end`.
+pub data Cut { start: Size, middle: Size, end: Size } where start <= middle <= end
+
+// Where a source's numbers begin among the inputs, and a target's among the outputs.
+pub data Pair { target: u32, source: u32 }
+
+// Adds the matrix's product with each pair's source to its target. Bands past the cuts are left
+// out.
+pub simd fn Matrix.apply(self, cuts: [Cut], pairs: [Pair], inputs: [F64], edit outputs: [F64]) {
+  if pairs.is_empty() { return }
+  for number, cut in cuts {
+    low = @bands[2 * number][cut.start..cut.end]
+    high = if cut.middle > cut.start {
+      @bands[2 * number + 1][cut.start..cut.middle]
+    } else {
+      low[..0]
+    }
+
+    from = inputs[cut.start..]
+    edit to = outputs[2 * number * lanes..]
+    var at: Size = 0
+    while at + 8 <= pairs.size {
+      apply_bands<8>(low, high, pairs[at..at + 8], from, edit to)
+      at += 8
+    }
+
+    if at + 4 <= pairs.size {
+      apply_bands<4>(low, high, pairs[at..at + 4], from, edit to)
+      at += 4
+    }
+
+    if at + 2 <= pairs.size {
+      apply_bands<2>(low, high, pairs[at..at + 2], from, edit to)
+      at += 2
+    }
+
+    if at < pairs.size { apply_bands<1>(low, high, pairs[at..at + 1], from, edit to) }
+  }
+}
+
+inline fn apply_bands<n>(
+  low: [Row],
+  high: [Row],
+  pairs: [Pair],
+  inputs: [F64],
+  edit outputs: [F64],
+) {
+  require pairs.size == n, high.size <= low.size
+
+  var sources = [inputs_of(inputs, pairs[0], low.size); n]
+  for p in 1..n { sources[p] = inputs_of(inputs, pairs[p], low.size) }
+  var low_sums: [Row; n] = [[0.0; lanes]; n]
+  if not high.is_empty() {
+    var high_sums: [Row; n] = [[0.0; lanes]; n]
+    for j in 0..high.size {
+      for p in 0..n {
+        input = sources[p][j]
+        for k in 0..lanes { low_sums[p][k] = low[j][k].mul_add(input, low_sums[p][k]) }
+        for k in 0..lanes { high_sums[p][k] = high[j][k].mul_add(input, high_sums[p][k]) }
+      }
+    }
+
+    for p in 0..n {
+      add_row(edit outputs, Int(pairs[p].target) + lanes, high_sums[p])
+    }
+  }
+
+  for j in high.size..low.size {
+    for p in 0..n {
+      input = sources[p][j]
+      for k in 0..lanes { low_sums[p][k] = low[j][k].mul_add(input, low_sums[p][k]) }
+    }
+  }
+
+  for p in 0..n { add_row(edit outputs, pairs[p].target, low_sums[p]) }
+}
+
+inline fn inputs_of(inputs: [F64], pair: Pair, count: Size) -> [F64] {
+  inputs[pair.source..Int(pair.source) + count]
+}
+
+inline fn add_row(edit values: [F64], at: Size, row: Row) {
+  edit part = values[at..at + lanes]
+  for k in 0..lanes { part[k] += row[k] }
+}
