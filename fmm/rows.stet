@@ -23,3 +23,25 @@ inline fn add_neighbors(a: Row, b: Row) -> Row {
   for k in 0..lanes { sums[k] = evens[k] + odds[k] }
   sums
 }
+
+// Unlike `max`, this is one instruction. It keeps the first number if the second is NaN.
+pub inline fn larger(a: F64, b: F64) -> F64 {
+  if b > a { b } else { a }
+}
+
+pub inline fn largest_lane(row: Row) -> F64 {
+  var halves = [0.0; 4]
+  for k in 0..4 { halves[k] = larger(row[k], row[k + 4]) }
+  larger(larger(halves[0], halves[2]), larger(halves[1], halves[3]))
+}
+
+// Returns the largest magnitude in some whole rows, apart from any NaN.
+pub simd fn peak(values: [F64]) -> F64 {
+  var largest: Row = [0.0; lanes]
+  for at in 0..values.size by lanes {
+    row = values[at..at + lanes]
+    for k in 0..lanes { largest[k] = larger(largest[k], row[k].abs()) }
+  }
+
+  largest_lane(largest)
+}

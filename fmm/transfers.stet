@@ -1,0 +1,287 @@
+// Makes the matrices that turn the moments of one grid into coefficients on another of its size.
+//
+// An entry depends on four coordinates, but the kernel only on the two of the displacement. So the
+// kernel is sampled on one finer grid of displacements, which takes far fewer calls than there are
+// entries, and that series is rewritten in the terms of the two boxes.
+import ./matrix { Band, Cut, Matrix }
+import ./rows { Row, lanes, larger, largest_lane, peak }
+import ./series { Grid, max_order }
+
+// From one box to another of the same size, in widths.
+pub data Offset { across: Int, up: Int }
+
+pub type Transfer {
+  pub readonly matrix: Matrix,
+  // For each band, one for each degree of input that it has, from 0 up.
+  steps: List<List<Step>>,
+}
+
+// Where the inputs of one degree end, and the largest entry from their start on, in this band or
+// any later one.
+data Step { end: Size, largest: F64 }
+
+// Lists the part of the matrix that has all the entries above a size. The first entry, which is the
+// box's whole strength acting from afar, is never left out.
+pub fn Transfer.cut(self, negligible: F64, edit cuts: List<Cut>) {
+  cuts.clear()
+  for band in 0..@steps.size by 2 {
+    end = @inputs_above(band, negligible)
+    if end == 0 { break }
+    cuts.push(Cut { start: 0, middle: @inputs_above(band + 1, negligible), end })
+  }
+
+  if cuts.is_empty() { cuts.push(Cut { start: 0, middle: 0, end: 1 }) }
+}
+
+fn Transfer.inputs_above(self, band: Size, negligible: F64) -> Size {
+  steps = @steps.get(band) else return 0
+  steps.last_where(step => step.largest > negligible)?.end else 0
+}
+
+// What the transfers at one order have in common. Its tables have a row of numbers for each sample
+// or for each degree of the displacement's series.
+//
+// Along an axis, an entry depends on the target's degree and the source's, and only its sign
+// changes if they're swapped. So those are numbered as unordered couples, with the lowest sums
+// first.
+pub type Sampler {
+  grid: Grid,
+  // The displacements along an axis, in widths from the offset.
+  nodes: List<F64>,
+  // Each sample's share in each degree.
+  fit: Table,
+  // Each degree's share in each couple.
+  shares: Table,
+  // The sum of each couple's degrees.
+  couple_degrees: List<F64>,
+  // For each band and input, where its lanes are in a table of couples across by couples up.
+  places: List<List<[u32; lanes]>>,
+  // The number of terms up to each degree.
+  ends: List<Size>,
+}
+
+// Each line has a whole number of rows. A table that's used on the right of a product lists, for
+// each of those rows, the first line in which it isn't zero.
+data Table { width: Size, values: List<F64>, firsts: List<Size> = [] }
+
+pub fn Sampler.new(grid: Grid) -> Sampler {
+  // Displacements span two boxes and come as close to 0 as one's width, so they need more nodes.
+  order = grid.order
+  count = (order * 8).ceil_div(5).round_up(lanes)
+  fit = series.fitting_matrix(count)
+  var couples = List<(Size, Size)>(), numbers = [[0; max_order + 1]; max_order + 1]
+  for degree in 0..2 * order - 1 {
+    for low in max(degree - order + 1, 0)..=degree / 2 {
+      (numbers[low][degree - low], numbers[degree - low][low]) = (couples.size, couples.size)
+      couples.push((low, degree - low))
+    }
+  }
+
+  // One more couple has no share in anything. It stands for the terms that only fill up a row.
+  for degree in 0..=order {
+    (numbers[order][degree], numbers[degree][order]) = (couples.size, couples.size)
+  }
+
+  width = (couples.size + 1).round_up(lanes)
+  var couple_degrees = couples.map(((low, high)) => F64(low + high))
+  couple_degrees.grow_to(width, 0.0)
+  places = grid.terms.chunks(lanes).map(outputs => {
+    grid.terms.map(input => {
+      var row = [u32(0); lanes]
+      for k in 0..lanes {
+        (across, up) = (numbers[outputs[k].across][input.across], numbers[outputs[k].up][input.up])
+        row[k] = u32(across * width + up)
+      }
+
+      row
+    })
+  })
+
+  Sampler {
+    nodes: series.nodes(count),
+    fit: Table {
+      width: count,
+      values: List.filled_by(count * count, k => fit[k % count * count + k / count]),
+      firsts: List.filled(count / lanes, 0),
+    },
+    shares: shares_of(couples, width, order, count),
+    couple_degrees,
+    places,
+    ends: List.filled_by(2 * order - 1, degree => grid.terms.count(it => it.degree() <= degree)),
+    grid,
+  }
+}
+
+// Interpolates T_m((x + y) / 2) at the nodes of two boxes, for each m below `count`.
+fn shares_of(couples: [(Size, Size)], width: Size, order: Size, count: Size) -> Table {
+  (nodes, fit) = (series.nodes(order), series.fitting_matrix(order))
+  at_nodes = nodes.map(x => nodes.map(y => series.polynomials_at(0.5 * (x + y), count)))
+  halfway = at_nodes.map(
+    line => List.filled_by(order, degree => blend(fit.chunk(degree, order), j => line[j][..]))
+  )
+  var values = List.filled(count * width, 0.0)
+  for number, (low, high) in couples {
+    column = blend(fit.chunk(low, order), i => halfway[i][high][..])
+
+    // The rest are zero but for rounding.
+    for m in low + high..count by 2 { values[m * width + number] = column[m] }
+  }
+
+  firsts: List<Size> = List.filled_by(width / lanes, row => {
+    if couples.get(row * lanes) is some((low, high)) { low + high } else { count }
+  })
+
+  Table { width, values, firsts }
+}
+
+fn blend(weights: [F64], list_at: fn(Size) -> [F64]) -> List<F64> {
+  var sum = List.filled(list_at(0).size, 0.0)
+  for k, weight in weights {
+    for m, value in list_at(k) { sum[m] += weight * value }
+  }
+
+  sum
+}
+
+// Entries below `precision` times the kernel's largest value may be left out.
+pub fn Sampler.transfer(
+  self,
+  offset: Offset,
+  width: F64,
+  precision: F64,
+  kernel: pure fn(F64, F64) -> F64,
+) -> Transfer {
+  count = @nodes.size
+  samples = @sample(offset, width, kernel)
+  negligible = precision * peak(samples.values)
+
+  // Each product swaps the axes, so two in a row treat both and leave them as they were.
+  coefficients = product(product(samples, @fit, count, count), @fit, count, count)
+  reach = reach_of(coefficients, 0.25 * negligible)
+  height = lanes * @shares.firsts.count(first => first < reach)
+  entries = product(product(coefficients, @shares, reach, reach), @shares, reach, height)
+  @arrange(entries.values, @highest_degree(entries, height, negligible))
+}
+
+simd fn Sampler.sample(
+  self,
+  offset: Offset,
+  width: F64,
+  kernel: pure fn(F64, F64) -> F64,
+) -> Table {
+  count = @nodes.size
+  var values = List.filled(count * count, 0.0)
+  for line, node in @nodes {
+    dx = (F64(offset.across) + node) * width
+    for at in 0..count by lanes {
+      nodes = @nodes[at..at + lanes]
+      var row: Row = [0.0; lanes]
+      for k in 0..lanes { row[k] = kernel(dx, (F64(offset.up) + nodes[k]) * width) }
+      values[line * count + at..][..lanes].copy_from(row)
+    }
+  }
+
+  Table { width: count, values }
+}
+
+// Multiplies the transpose of one table by another, using only their first lines. The result has a
+// line for each of the left's columns, but only those before `height` are worked out.
+simd fn product(left: Table, right: Table, lines: Size, height: Size) -> Table {
+  var values = List.filled(left.width * right.width, 0.0)
+  for column in 0..height by lanes {
+    for row, first in right.firsts {
+      if first >= lines { break }
+      var sums: [Row; lanes] = [[0.0; lanes]; lanes]
+      for line in first..lines {
+        factors = left.values[line * left.width + column..][..lanes]
+        terms = right.values[line * right.width + row * lanes..][..lanes]
+        for i in 0..lanes {
+          for k in 0..lanes { sums[i][k] = terms[k].mul_add(factors[i], sums[i][k]) }
+        }
+      }
+
+      for i in 0..lanes {
+        edit part = values[(column + i) * right.width + row * lanes..][..lanes]
+        for k in 0..lanes { part[k] = sums[i][k] }
+      }
+    }
+  }
+
+  Table { width: right.width, values }
+}
+
+// Returns the number of degrees, along either axis, that hold all the coefficients above a size.
+simd fn reach_of(coefficients: Table, negligible: F64) -> Size {
+  var reach: Size = 1
+  for m in 0..coefficients.width {
+    for n, value in coefficients.values.chunk(m, coefficients.width) {
+      reach = max(reach, if value.abs() > negligible { max(m, n) + 1 } else { 0 })
+    }
+  }
+
+  reach
+}
+
+// Returns the highest sum of a target's degree and a source's whose entry is above a size.
+simd fn Sampler.highest_degree(self, entries: Table, height: Size, negligible: F64) -> Size {
+  var highest: Row = [0.0; lanes]
+  for line, degree in @couple_degrees[..height] {
+    for at in 0..height by lanes {
+      (values, degrees) =
+        (entries.values[line * entries.width + at..][..lanes], @couple_degrees[at..][..lanes])
+      for k in 0..lanes {
+        found = if values[k].abs() > negligible { degree + degrees[k] } else { 0.0 }
+        highest[k] = larger(highest[k], found)
+      }
+    }
+  }
+
+  largest_lane(highest).to_int(0, 4 * max_order) else panic("degrees are small whole numbers")
+}
+
+// Copies the entries up to a degree into bands.
+simd fn Sampler.arrange(self, entries: [F64], highest: Size) -> Transfer {
+  var bands = List<Band>(), steps = List<List<Step>>()
+  for band, places in @places {
+    lowest = @grid.terms[band * lanes].degree()
+    if lowest > highest { break }
+    ends = @ends.first_items(highest - lowest + 1)
+    var rows: Band = List.filled(ends[ends.size - 1], [0.0; lanes]), start: Size = 0
+    var band_steps = List<Step>()
+    band_steps.reserve(ends.size)
+    for degree, end in ends {
+      // The source's coordinates count against the displacement.
+      sign = if degree % 2 == 0 { 1.0 } else { -1.0 }
+      var largest: Row = [0.0; lanes]
+      for j in start..end {
+        var row: Row = [0.0; lanes]
+        for k in 0..lanes { row[k] = entries[places[j][k]] }
+        for k in 0..lanes { rows[j][k] = sign * row[k] }
+        for k in 0..lanes { largest[k] = larger(largest[k], row[k].abs()) }
+      }
+
+      band_steps.push(Step { end, largest: largest_lane(largest) })
+      start = end
+    }
+
+    bands.push(rows)
+    steps.push(band_steps)
+  }
+
+  include_later_steps(edit steps)
+  Transfer { matrix: Matrix { bands }, steps }
+}
+
+fn include_later_steps(edit steps: [List<Step>]) {
+  for band in reverse 0..steps.size {
+    var largest = 0.0
+    for degree in reverse 0..steps[band].size {
+      largest = larger(largest, steps[band][degree].largest)
+      if steps.get(band + 1) is some(next) and next.get(degree) is some(step) {
+        largest = larger(largest, step.largest)
+      }
+
+      steps[band][degree].largest = largest
+    }
+  }
+}
