@@ -6,17 +6,17 @@
 pub module
 
 import ./fmm/direct
-import ./fmm/grid
 import ./fmm/layout { Layout }
 import ./fmm/passes
 import ./fmm/points
+import ./fmm/series
 import ./fmm/spot_checks { Spot }
 
 pub type Point = points.Point
 pub type Source = points.Source
 
 // The number of nodes along each side of a summary's grid, from 2 to 32.
-pub type Order = grid.Order
+pub type Order = series.Order
 pub type Tolerance = F64 where it >= 0.0
 pub type Count = Size where it >= 1
 

@@ -25,6 +25,11 @@ pub fn Cell.quarter(self, number: Int) -> Cell {
   Cell { left, bottom, width: half }
 }
 
+// Returns the number of the quarter that a child is.
+pub fn Cell.quarter_with(self, child: Cell) -> Size {
+  Int(child.left > @left) + 2 * Int(child.bottom > @bottom)
+}
+
 // The distance between two cells, along the axis on which they're further apart. It's 0 if they
 // share an edge or a corner, and negative if they overlap.
 pub fn Cell.gap_to(self, other: Cell) -> Int {

@@ -21,6 +21,20 @@ pub fn Batch.new() -> Batch {
   Batch { xs: zeros, ys: zeros, strengths: zeros, size: 0 }
 }
 
+// Whether there's no room for another row.
+pub fn Batch.is_full(self) -> Bool { @size > capacity - lanes }
+
+// Adds the first few sources in three lists, each of which has at least a row.
+pub inline fn Batch.add_row(edit self, xs: [F64], ys: [F64], strengths: [F64], count: Size) {
+  require not @is_full(), count <= lanes
+  require xs.size >= lanes, ys.size >= lanes, strengths.size >= lanes
+
+  for k in 0..lanes { @xs[@size + k] = xs[k] }
+  for k in 0..lanes { @ys[@size + k] = ys[k] }
+  for k in 0..lanes { @strengths[@size + k] = strengths[k] }
+  @size += count
+}
+
 // Adds the batch's influence to each target's total, and empties it.
 pub simd fn Batch.flush(
   edit self,
@@ -114,26 +128,4 @@ fn share_of(
   batch.size = sources.size
   batch.flush(xs, ys, kernel, edit totals[..xs.size])
   totals
-}
-
-// Adds every source's influence to every target's total.
-pub simd fn add_totals(
-  sources: [Source],
-  targets: [Point],
-  kernel: pure fn(F64, F64) -> F64,
-  edit totals: [F64],
-) {
-  require totals.size == targets.size
-
-  // No box can separate a pile of points at one place. Summing for it only once keeps a pile of
-  // targets on a pile of sources from taking quadratic time.
-  var latest = 0.0
-  for k, target in targets {
-    if k == 0 or target != targets[k - 1] { latest = total(sources, target, kernel) }
-    totals[k] += latest
-  }
-}
-
-simd fn total(sources: [Source], target: Point, kernel: pure fn(F64, F64) -> F64) -> F64 {
-  math.sum_of(sources, source => source.strength * kernel(target.x - source.x, target.y - source.y))
 }

@@ -1,17 +1,20 @@
 // The sources and the targets, each sorted into a tree on a scale that they share.
+import math
 import parallel
 import ./cells { Scale }
 import ./points { Point, Source }
-import ./tree { Node, Tree }
+import ./rows { lanes }
+import ./tree { Tree }
 
 pub type Layout {
   pub readonly scale: Scale,
   pub readonly source_tree: Tree,
   // This is none if the targets are the sources' own positions, so that one tree serves both.
   own_target_tree: Tree?,
-  // These are in the order of their trees.
-  sources: List<Source>,
-  targets: List<Point>,
+  // These are in the order of their tree, and end in a spare row. The first source in a pile has
+  // the strength of them all.
+  pub readonly strengths: List<F64>,
+  pub readonly leaf_size: Int,
 }
 
 pub fn Layout.new(sources: [Source], targets: [Point], leaf_size: Int) -> Layout {
@@ -29,20 +32,31 @@ pub fn Layout.new(sources: [Source], targets: [Point], leaf_size: Int) -> Layout
     () => if are_same { none } else { some(Tree.new(targets, target => target, scale, leaf_size)) },
   )
 
-  sorted_sources = parallel.map(source_tree.indexes, index => sources[index])
-  sorted_targets = parallel.map((own_target_tree else source_tree).indexes, index => targets[index])
-  Layout { scale, source_tree, own_target_tree, sources: sorted_sources, targets: sorted_targets }
+  strengths = strengths_in(source_tree, sources)
+  Layout { scale, source_tree, own_target_tree, strengths, leaf_size }
 }
 
 pub fn Layout.target_tree(self) -> read Tree {
   if @own_target_tree is some(tree) { tree } else { @source_tree }
 }
 
-pub fn Layout.sources_in(self, box: Node) -> [Source] { @sources[box.start..box.end] }
-
-pub fn Layout.targets_in(self, box: Node) -> [Point] { @targets[box.start..box.end] }
-
 const chunk_size = 4096
+
+fn strengths_in(tree: Tree, sources: [Source]) -> List<F64> {
+  var strengths = parallel.filled_by(sources.size + lanes, at => {
+    if tree.indexes.get(at) is some(index) { sources[index].strength } else { 0.0 }
+  })
+
+  for box in tree.boxes {
+    if not box.is_pile { continue }
+    edit pile = strengths[box.start..box.end]
+    total = math.exact_sum(pile)
+    pile.fill(0.0)
+    pile[0] = total
+  }
+
+  strengths
+}
 
 // It compares bits, since a kernel can tell 0 from -0.
 fn have_same_places(sources: [Source], targets: [Point]) -> Bool {

@@ -1,4 +1,5 @@
 import ./samples { Shape, gravity, plain_totals, points_in, sources_in, true_error }
+import ./points { Point, Source }
 
 // Compression at this precision drops nothing but rounding.
 const rounding = 1e-15

@@ -1,182 +1,171 @@
-// Decides which boxes of sources act on which boxes of targets, and how.
+// Decides which boxes of sources act on which boxes of targets, one level at a time.
+//
+// A box of targets is left with the sources in the nine boxes of its size that touch it, counting
+// its own place. It either sums those directly, or is split. Then they're split too, and each of
+// its children takes the summaries of those that don't touch it, and is left with the rest.
 import ./cells { Cell }
-import ./tree { Node, Tree }
+import ./layout { Layout }
+import ./matrix { Pair }
+import ./transfers { Offset }
+import ./tree { Tree }
 
-// Which of the two boxes, if either, has its points replaced by a summary on a grid.
-pub type Route = direct | source_summary | target_summary | both_summaries
+// The points in start..end of a tree. Boxes go on below the tree's leaves, where they have no node.
+pub data Box { cell: Cell, start: Size, end: Size, node: Size? }
 
-// Every source in one box acts on every target in another.
-pub data Interaction { target: Size, source: Size, route: Route }
+pub fn Box.size(self) -> Int { @end - @start }
 
-// The work of using summaries, in calls of the kernel: between one point and a grid, and between
-// two grids.
-pub data Costs { point_and_grid: F64, two_grids: F64 }
+// A box's position in its level's list. Box 0 is empty, and stands for any place that has no
+// points.
+pub type Id = u32
 
-// The interactions are in order of their target boxes.
-pub type Plan { pub readonly interactions: List<Interaction> }
-  claim @interactions.sorted((a, b) => a.target < b.target)
+const no_box = Box { cell: cells.root, start: 0, end: 0, node: none }
 
-pub fn Plan.new(targets: Tree, sources: Tree, costs: Costs) -> Plan {
-  // Every pair is accounted for exactly once.
-  claim every t in 0..targets.indexes.size {
-    every s in 0..sources.indexes.size {
-      result.interactions.count(it => covers(it, targets, t, sources, s)) == 1
-    }
-  }
+// The side of a family's window, in boxes.
+const side = 6
 
-  claim every it in result.interactions { is_allowed(it, targets, sources) }
+// The children of one box of targets, by quarter. The window has the children of the nine boxes of
+// sources that touched it, a row at a time, so the family is at its middle.
+pub data Family { parent: Id, children: [Id; 4], window: [Id; side * side] }
 
-  // Boxes that touch never use summaries with each other.
-  claim every it in result.interactions {
-    it.route is :direct or not touch(targets.boxes[it.target].cell, sources.boxes[it.source].cell)
-  }
-
-  var interactions = List<Interaction>()
-  pair_up(targets, 0, sources, 0, costs, edit interactions)
-  interactions.sort_by_int(interaction => interaction.target)
-  Plan { interactions }
+pub type Level {
+  pub readonly targets: List<Box>,
+  pub readonly sources: List<Box>,
+  pub readonly families: List<Family>,
 }
 
-// Returns what acts on a box of targets, apart from what acts on the boxes that contain it.
-pub fn Plan.acting_on(self, target: Size) -> [Interaction] {
-  claim result == @interactions.filter(it => it.target == target)
+// One of a level's boxes of targets, by its family and its quarter.
+pub data Member { family: Size, quarter: Quarter }
 
-  start = @interactions.partition_point(interaction => interaction.target < target)
-  end = @interactions.partition_point(interaction => interaction.target <= target)
-  @interactions[start..end]
+pub type Quarter = Int where 0 <= it < 4
+
+// Starts on the targets in start..end of their tree.
+pub fn Level.root(layout: Layout, start: Size, end: Size) -> Level {
+  var targets: List<Box> = [no_box], sources: List<Box> = [no_box], window = [Id(0); side * side]
+  window[middle_of(0)] = add(edit sources, box_at(layout.source_tree, 0))
+  child = add(edit targets, box_at(layout.target_tree(), 0).within(start, end))
+  Level { targets, sources, families: [Family { parent: 0, children: [child, 0, 0, 0], window }] }
 }
 
-// Adds interactions for all the pairs between two boxes. Boxes that are too close are both split at
-// once, which keeps them the same size until one of them is a leaf.
-fn pair_up(
-  targets: Tree,
-  target: Size,
-  sources: Tree,
-  source: Size,
-  costs: Costs,
-  edit interactions: List<Interaction>,
-) {
-  proved require target < targets.boxes.size and source < sources.boxes.size
-  proved require every it in interactions { is_allowed(it, targets, sources) }
-  decreases targets.boxes.size - target + sources.boxes.size - source
+// Splits some of the boxes of targets, and the boxes of sources that touch them.
+pub fn Level.split(self, layout: Layout, members: [Member]) -> Level {
+  var targets: List<Box> = [no_box], sources: List<Box> = [no_box], families = List<Family>()
+  targets.reserve(4 * members.size)
+  sources.reserve(4 * min(@sources.size, 9 * members.size))
+  families.reserve(members.size)
 
-  claim terminates
-  claim every it in interactions { is_allowed(it, targets, sources) }
-  claim every t: Int, s: Int {
-    interactions.count(it => covers(it, targets, t, sources, s))
-      == (old interactions).count(it => covers(it, targets, t, sources, s))
-        + Int(holds(targets, target, t) and holds(sources, source, s))
-  }
-
-  if choose_route(targets.boxes[target], sources.boxes[source], costs) is some(route) {
-    interactions.push(Interaction { target, source, route })
-    return
-  }
-
-  (first_target, end_target) = parts_of(targets, target)
-  (first_source, end_source) = parts_of(sources, source)
-  for target_part in first_target..end_target {
-    invariant every t: Int, s: Int {
-      interactions.count(it => covers(it, targets, t, sources, s))
-        == (old interactions).count(it => covers(it, targets, t, sources, s))
-          + Int(parts_hold(targets, first_target, target_part, t) and holds(sources, source, s))
-    }
-
-    spec before = interactions
-    for source_part in first_source..end_source {
-      invariant every t: Int, s: Int {
-        interactions.count(it => covers(it, targets, t, sources, s))
-          == before.count(it => covers(it, targets, t, sources, s)) + Int(
-            holds(targets, target_part, t) and parts_hold(sources, first_source, source_part, s)
-          )
+  // No box with points is split into four empty ones, so those mark a box that has yet to be.
+  var split_sources = List.filled(@sources.size, [Id(0); 4])
+  for member in members {
+    var window = [Id(0); side * side]
+    near = @families[member.family].touching(member.quarter)
+    for k in 0..9 {
+      if near[k] == 0 { continue }
+      edit parts = split_sources[near[k]]
+      if parts == [0, 0, 0, 0] {
+        parts = add_children(edit sources, layout.source_tree, @sources[near[k]])
       }
 
-      // allow(deep-input): each call halves a box, and the root can only be halved 61 times.
-      pair_up(targets, target_part, sources, source_part, costs, edit interactions)
+      corner = 2 * side * (k / 3) + 2 * (k % 3)
+      for quarter in 0..4 {
+        window[corner + side * (quarter / 2) + quarter % 2] = parts[quarter]
+      }
+    }
+
+    parent = @families[member.family].children[member.quarter]
+    children = add_children(edit targets, layout.target_tree(), @targets[parent])
+    families.push(Family { parent, children, window })
+  }
+
+  Level { targets, sources, families }
+}
+
+// Returns the boxes of sources that touch a child, a row at a time.
+pub inline fn Family.touching(self, quarter: Quarter) -> [Id; 9] {
+  var near = [Id(0); 9]
+  for k in 0..9 {
+    near[k] = @window[middle_of(quarter) + side * (k / 3 - 1) + k % 3 - 1]
+  }
+
+  near
+}
+
+inline fn middle_of(quarter: Quarter) -> Int { side * (2 + quarter / 2) + 2 + quarter % 2 }
+
+// Every way from a box in a window to a child that doesn't touch it.
+pub const far_offsets: List<Offset> = List
+  .filled_by(49, k => Offset { across: k % 7 - 3, up: k / 7 - 3 })
+  .filter(offset => max(offset.across.abs(), offset.up.abs()) > 1)
+
+// Writes the pairs of boxes that an offset leads between at the start of `pairs`, which needs room
+// for each child, and returns their number. A pair's ids are multiplied by the widths.
+pub fn list_far_pairs(
+  families: [Family],
+  offset: Offset,
+  target_width: u16,
+  source_width: u16,
+  edit pairs: [Pair],
+) -> Size {
+  var count: Size = 0
+  for quarter in 0..4 {
+    (column, row) = (2 + quarter % 2 - offset.across, 2 + quarter / 2 - offset.up)
+    if not (0 <= column < side and 0 <= row < side) { continue }
+    for family in families {
+      (target, source) = (family.children[quarter], family.window[side * row + column])
+      pairs[count] = Pair { target: target * u32(target_width), source: source * u32(source_width) }
+      count += Int(min(target, source) != 0)
     }
   }
+
+  count
 }
 
-// Returns the range of a box's children, or of the box alone if it's a leaf.
-fn parts_of(tree: Tree, at: Size) -> (Size, Size) {
-  proved require at < tree.boxes.size
+// The work here is counted in calls of a typical kernel.
+const box_work = 60.0
+const pair_work = 2.0
+const row_work = 0.12
 
-  claim at <= result.0 < result.1 <= tree.boxes.size
-  claim tree.boxes[at].is_leaf() or at < result.0
-  claim tree.boxes[result.0].start == tree.boxes[at].start
-  claim tree.boxes[result.1 - 1].end == tree.boxes[at].end
-  claim every k in result.0 + 1..result.1 { tree.boxes[k - 1].end == tree.boxes[k].start }
-  claim every k in result.0..result.1 {
-    tree.boxes[result.0].start <= tree.boxes[k].start <= tree.boxes[k].end
+// Whether splitting a box of targets beats summing the sources that touch it. `transfer_work` is
+// the number of rows that a transfer multiplies.
+pub fn should_split(box: Box, source_count: Int, transfer_work: F64, leaf_size: Int) -> Bool {
+  if source_count == 0 or box.cell.width == 1 { return false }
+
+  // The children would touch about a quarter of the sources.
+  far_sources = 0.75 * F64(source_count)
+  child_work = box_work + min(far_sources, 27.0) * (pair_work + row_work * transfer_work)
+  box.size() > leaf_size or F64(box.size()) * far_sources > F64(min(box.size(), 4)) * child_work
+}
+
+fn add_children(edit boxes: List<Box>, tree: Tree, parent: Box) -> [Id; 4] {
+  var ids = [Id(0); 4]
+  if parent.node is some(at) and not tree.boxes[at].is_leaf() {
+    for child in tree.boxes[at].first_child..tree.boxes[at].end_child {
+      box = box_at(tree, child).within(parent.start, parent.end)
+      ids[parent.cell.quarter_with(box.cell)] = add(edit boxes, box)
+    }
+  } else {
+    bounds = tree.quarters(parent.cell, parent.start, parent.end)
+    for k in 0..4 {
+      box = Box { cell: parent.cell.quarter(k), start: bounds[k], end: bounds[k + 1], node: none }
+      ids[k] = add(edit boxes, box)
+    }
   }
 
-  box = tree.boxes[at]
-  if box.is_leaf() { (at, at + 1) } else { (box.first_child, box.end_child) }
+  ids
 }
 
-// Returns the cheapest route that's accurate, or none if the boxes should be split instead. A
-// box's summary is only accurate from at least the box's own width away.
-fn choose_route(target: Node, source: Node, costs: Costs) -> Route? {
-  gap = target.cell.gap_to(source.cell)
-  can_summarize_sources = gap >= source.cell.width
-  can_summarize_targets = gap >= target.cell.width
-  if not can_summarize_sources and not can_summarize_targets {
-    return if target.is_leaf() and source.is_leaf() { :direct } else { none }
-  }
-
-  (target_count, source_count) = (F64(target.size()), F64(source.size()))
-  var best = Route.direct, least = target_count * source_count
-  if can_summarize_sources and target_count * costs.point_and_grid < least {
-    (best, least) = (:source_summary, target_count * costs.point_and_grid)
-  }
-
-  if can_summarize_targets and source_count * costs.point_and_grid < least {
-    (best, least) = (:target_summary, source_count * costs.point_and_grid)
-  }
-
-  // Grids only act on grids of their own size, so that a few matrices serve a whole level.
-  if target.cell.width == source.cell.width and costs.two_grids < least { best = :both_summaries }
-
-  best
+inline fn add(edit boxes: List<Box>, box: Box) -> Id {
+  if box.size() <= 0 { return 0 }
+  boxes.push(box)
+  Id(boxes.size - 1)
 }
 
-// The claims above are written in these terms. A point is named by its position in a tree's
-// entries.
-
-pub spec fn holds(tree: Tree, box: Int, point: Int) -> Bool {
-  0 <= box < tree.boxes.size and tree.boxes[box].start <= point < tree.boxes[box].end
+// A pile's first point stands for all of it.
+fn box_at(tree: Tree, at: Size) -> Box {
+  node = tree.boxes[at]
+  end = if node.is_pile { node.start + 1 } else { node.end }
+  Box { cell: node.cell, start: node.start, end, node: at }
 }
 
-// Whether a point is in one of the neighboring boxes first..end.
-spec fn parts_hold(tree: Tree, first: Int, end: Int, point: Int) -> Bool {
-  0 <= first < end <= tree.boxes.size and tree.boxes[first].start <= point < tree.boxes[end - 1].end
-}
-
-pub spec fn covers(it: Interaction, targets: Tree, t: Int, sources: Tree, s: Int) -> Bool {
-  holds(targets, it.target, t) and holds(sources, it.source, s)
-}
-
-// Whether two cells have any place in common, counting their edges and corners.
-pub spec fn touch(a: Cell, b: Cell) -> Bool {
-  max(a.left, b.left) <= min(a.left + a.width, b.left + b.width)
-    and max(a.bottom, b.bottom) <= min(a.bottom + a.width, b.bottom + b.width)
-}
-
-// Whether `other` stays out of the eight cells that surround `cell` and are as large as it.
-pub spec fn keeps_clear(cell: Cell, other: Cell) -> Bool {
-  other.left >= cell.left + 2 * cell.width
-    or other.left + other.width <= cell.left - cell.width
-    or other.bottom >= cell.bottom + 2 * cell.width
-    or other.bottom + other.width <= cell.bottom - cell.width
-}
-
-pub spec fn is_allowed(it: Interaction, targets: Tree, sources: Tree) -> Bool {
-  if it.target >= targets.boxes.size or it.source >= sources.boxes.size { return false }
-  (target, source) = (targets.boxes[it.target].cell, sources.boxes[it.source].cell)
-  match it.route {
-    :direct => true
-    :source_summary => keeps_clear(source, target)
-    :target_summary => keeps_clear(target, source)
-    :both_summaries => source.width == target.width and keeps_clear(source, target)
-  }
+fn Box.within(self, start: Size, end: Size) -> Box {
+  Box { ..self, start: max(@start, start), end: min(@end, end) }
 }

@@ -10,9 +10,10 @@ pub data Node {
   cell: Cell,
   start: Size,
   end: Size,
-  parent: Size? = none,
   first_child: Size = 0,
   end_child: Size = 0,
+  // Whether it's crowded with points that are all at one place, which no split could separate.
+  is_pile: Bool = false,
 }
 
 pub fn Node.is_leaf(self) -> Bool { @first_child >= @end_child }
@@ -94,15 +95,42 @@ fn Tree.split_level(edit self, first: Size, leaf_size: Int) {
   cuts = parallel.map(crowded, at => @quarters(@boxes[at].cell, @boxes[at].start, @boxes[at].end))
   for k, at in crowded {
     (box, first_child) = (@boxes[at], @boxes.size)
+    if @are_at_one_place(box.start, box.end) {
+      @boxes[at].is_pile = true
+      continue
+    }
+
     for quarter in 0..4 {
       (start, end) = (cuts[k][quarter], cuts[k][quarter + 1])
       if start < end {
-        @boxes.push(Node { cell: box.cell.quarter(quarter), start, end, parent: at })
+        @boxes.push(Node { cell: box.cell.quarter(quarter), start, end })
       }
     }
 
     @boxes[at] = Node { ..box, first_child, end_child: @boxes.size }
   }
+}
+
+fn Tree.are_at_one_place(self, start: Size, end: Size) -> Bool {
+  first = @point(start)
+  for at in reverse start..end {
+    if @point(at) != first { return false }
+  }
+
+  true
+}
+
+// Takes values in the tree's order, of which a pile has only its first, and returns each point's.
+pub fn Tree.in_given_order(self, take values: List<F64>) -> List<F64> {
+  claim result.size == @indexes.size
+
+  for box in @boxes {
+    if box.is_pile { values[box.start..box.end].fill(values[box.start]) }
+  }
+
+  var given = List.filled(@indexes.size, 0.0)
+  for at, index in @indexes { given[index] = values[at] }
+  given
 }
 
 // Takes some of a cell's points, and returns where each quarter's begin and where the last one's

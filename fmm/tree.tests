@@ -5,11 +5,13 @@ test "each box holds points that are inside it, and only crowded boxes are split
   scale = Scale.covering(2e12)
   tree = Tree.new(points, point => point, scale, 8)
   expect tree.indexes.sorted() == List.filled_by(points.size, i => i)
-  for at, box in tree.boxes {
+  for box in tree.boxes {
     expect box.size() > 0
-    expect box.is_leaf() == (box.size() <= 8 or box.cell.width == 1)
+    expect box.is_leaf() == (box.size() <= 8 or box.is_pile or box.cell.width == 1)
+    places = tree.indexes[box.start..box.end].map(index => points[index])
+    expect box.is_pile == (box.size() > 8 and places.all(place => place == places[0]))
     for child in tree.boxes[box.first_child..box.end_child] {
-      expect child.parent == at and 2 * child.cell.width == box.cell.width
+      expect child.cell == box.cell.quarter(box.cell.quarter_with(child.cell))
     }
 
     corner = scale.corner(box.cell)
