@@ -7,6 +7,7 @@ pub module
 
 import ./fmm/direct
 import ./fmm/layout { Layout }
+import ./fmm/method { Accuracy }
 import ./fmm/passes
 import ./fmm/points
 import ./fmm/series
@@ -134,7 +135,9 @@ fn attempt(layout: Layout, order: Order, kernel: pure fn(F64, F64) -> F64, spots
 
   claim never fails :shortfall(_)
 
-  totals = passes.evaluate(layout, order, passes.precision_at(order), kernel)
+  largest_total = spots.map(spot => spot.total.abs()).max() else 0.0
+  accuracy = Accuracy { order, precision: method.precision_at(order), largest_total }
+  totals = passes.evaluate(layout, accuracy, kernel)
   check_totals(totals)
   miss = spot_checks.measure(spots, totals)
   checked = spots.map(spot => spot.target)

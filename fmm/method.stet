@@ -3,31 +3,38 @@ import parallel
 import ./cells { Cell, Scale }
 import ./layout { Layout }
 import ./nesting { Nesting }
-import ./plan { far_offsets }
+import ./plan { Box, far_offsets }
+import ./rows { larger }
 import ./series { Frame, Grid, Order, Span, Tables }
 import ./transfers { Offset, Sampler, Transfer }
 import ./tree { Node, Tree }
+
+pub data Accuracy {
+  order: Order,
+  // The share of the totals around a box that any one term may be, and still be left out.
+  precision: F64,
+  // The largest true total at a spot check, or 0 if there's none to go by.
+  largest_total: F64 = 0.0,
+}
+
+// Cutting series short loses about as much as interpolating does, so that a higher order always
+// helps.
+pub fn precision_at(order: Order) -> F64 { max(0.2 * F64(0.172).powi(order), 2.0 * F64.epsilon()) }
 
 pub type Method {
   pub readonly layout: read Layout,
   pub readonly grid: Grid,
   pub readonly nesting: Nesting,
-  // The share of the totals around a box that any one term may be, and still be left out.
-  pub readonly precision: F64,
+  accuracy: Accuracy,
   // The moments of each box in the sources' tree, apart from its leaves.
-  pub readonly summaries: List<List<F64>>,
+  summaries: List<List<F64>>,
   // For each depth, a transfer for each of the plan's offsets, or nothing if it has few boxes.
   pub readonly transfers: List<List<Transfer>>,
   sampler: Sampler,
 }
 
-pub fn Method.new(
-  layout: Layout,
-  order: Order,
-  precision: F64,
-  kernel: pure fn(F64, F64) -> F64,
-) -> Method {
-  grid = Grid.new(order)
+pub fn Method.new(layout: Layout, accuracy: Accuracy, kernel: pure fn(F64, F64) -> F64) -> Method {
+  grid = Grid.new(accuracy.order)
   ((nesting, summaries), (sampler, transfers)) = parallel.both_complete(
     () => {
       made = Nesting.new(grid)
@@ -36,13 +43,28 @@ pub fn Method.new(
     },
     () => {
       made = Sampler.new(grid)
-      common = common_transfers(layout, made, precision, kernel)
+      common = common_transfers(layout, made, accuracy.precision, kernel)
       (made, common)
     },
   )
 
-  Method { layout, grid, nesting, precision, summaries, transfers, sampler }
+  Method { layout, grid, nesting, accuracy, summaries, transfers, sampler }
 }
+
+// Returns the size of a term that can be left out, among totals of some size. The tolerance is
+// relative to the largest checked total, so far smaller ones can give up a little. They keep most
+// of their own digits even so.
+pub inline fn Method.negligible_beside(self, scale: F64) -> F64 {
+  @accuracy.precision * larger(scale, min(0.25 * @accuracy.largest_total, 8.0 * scale))
+}
+
+// Returns all the moments of a box of sources, or nothing if it's too small to have kept them.
+pub inline fn Method.summary_of(self, box: Box) -> [F64] {
+  if box.node is some(at) { @summaries[at][..] } else { @layout.strengths[..0] }
+}
+
+// Making a transfer takes about as long as this many calls of a kernel.
+pub fn Method.transfer_work(self) -> Int { @grid.order.pow(4) / 5 }
 
 pub fn Method.transfer(
   self,
@@ -50,7 +72,7 @@ pub fn Method.transfer(
   offset: Offset,
   kernel: pure fn(F64, F64) -> F64,
 ) -> Transfer {
-  @sampler.transfer(offset, width_at(@layout.scale, depth), @precision, kernel)
+  @sampler.transfer(offset, width_at(@layout.scale, depth), @accuracy.precision, kernel)
 }
 
 fn width_at(scale: Scale, depth: Size) -> F64 { scale.length(cells.root.width >> depth) }
@@ -96,34 +118,54 @@ fn pass_up(layout: Layout, grid: Grid, nesting: Nesting) -> List<List<F64>> {
     summaries.edit_split(end, (edit above, edit below) => {
       finished = below[..]
       above[first..].parallel_chunks(16, (start, edit chunk) => {
-        var tables = Tables.new()
+        var tables = Tables.new(grid)
         for k, edit moments in chunk {
           box = tree.boxes[first + start + k]
           if box.is_leaf() { continue }
-          moments = List.filled(grid.terms.size, 0.0)
-          for at in box.first_child..box.end_child {
-            child = tree.boxes[at]
-            if child.is_leaf() {
-              span = span_of(tree, child.start, child.end)
-              strengths = layout.strengths[child.start..]
-              grid.spread(
-                frame_of(tree.scale, box.cell),
-                span,
-                strengths,
-                edit tables,
-                edit moments,
-              )
-            } else {
-              quarter = box.cell.quarter_with(child.cell)
-              nesting.add_to_parent(quarter, finished[at - end], edit moments)
-            }
-          }
+          children = finished[box.first_child - end..box.end_child - end]
+          moments = summarize(layout, grid, nesting, box, children, edit tables)
         }
       })
     })
   }
 
   summaries
+}
+
+// Takes the summaries of a box's children. The sources in its leaves are spread straight onto its
+// grid.
+fn summarize(
+  layout: Layout,
+  grid: Grid,
+  nesting: Nesting,
+  box: Node,
+  summaries: [List<F64>],
+  edit tables: Tables,
+) -> List<F64> {
+  tree = layout.source_tree
+  frame = frame_of(tree.scale, box.cell)
+  var moments = List.filled(grid.terms.size, 0.0), start = box.start
+  for k, child in tree.boxes[box.first_child..box.end_child] {
+    if child.is_leaf() { continue }
+    grid.spread(
+      frame,
+      span_of(tree, start, child.start),
+      layout.strengths[start..],
+      edit tables,
+      edit moments,
+    )
+    nesting.add_to_parent(box.cell.quarter_with(child.cell), summaries[k], edit moments)
+    start = child.end
+  }
+
+  grid.spread(
+    frame,
+    span_of(tree, start, box.end),
+    layout.strengths[start..],
+    edit tables,
+    edit moments,
+  )
+  moments
 }
 
 pub inline fn frame_of(scale: Scale, cell: Cell) -> Frame {

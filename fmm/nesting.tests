@@ -11,7 +11,7 @@ fn child_in(quarter: Size) -> (Frame, Point) {
 
 // The moments of a strength of 1, which are also each term's value at its place.
 fn Grid.moments_of(self, frame: Frame, point: Point) -> List<F64> {
-  var moments = List.filled(@terms.size, 0.0), tables = Tables.new()
+  var moments = List.filled(@terms.size, 0.0), tables = Tables.new(self)
   (xs, ys) = ([point.x; lanes], [point.y; lanes])
   @spread(frame, Span { xs, ys, size: 1 }, [1.0; lanes], edit tables, edit moments)
   moments

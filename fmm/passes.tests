@@ -11,7 +11,8 @@ fn lopsided(dx: F64, dy: F64) -> F64 { 1.0 + 2.0 * dx - 3.0 * dy + dx * dy * (dy
 test "a polynomial kernel is summed exactly, for any mix of shapes" {
   sources = sources_in(each(Shape.all), 300, 1)
   targets = points_in(each(Shape.all), 250, 2)
-  totals = evaluate(Layout.new(sources, targets, 12), 3, rounding, lopsided)
+  totals =
+    evaluate(Layout.new(sources, targets, 12), Accuracy { order: 3, precision: rounding }, lopsided)
   expect true_error(totals, plain_totals(sources, targets, lopsided)) < 1e-12
 }
 
@@ -27,8 +28,11 @@ test "each target feels each source's strength once" (from: List<(Spot, u8)>, to
     Source { x: spot.point().x, y: spot.point().y, strength: F64(strength) }
   })
 
-  totals =
-    evaluate(Layout.new(sources, to.map(spot => spot.point()), 1), 2, rounding, (_, _) => 1.0)
+  totals = evaluate(
+    Layout.new(sources, to.map(spot => spot.point()), 1),
+    Accuracy { order: 2, precision: rounding },
+    (_, _) => 1.0,
+  )
   expect totals.size == to.size
   expect totals.all(total => total.is_near(F64(from.sum(((_, strength)) => Int(strength))), 1e-6))
 }
@@ -39,7 +43,10 @@ test "a higher order is more accurate" {
   layout = Layout.new(sources, targets, 32)
   expected = plain_totals(sources, targets, gravity)
   errors = [3, 6].map(order => {
-    true_error(evaluate(layout, order, precision_at(order), gravity), expected)
+    true_error(
+      evaluate(layout, Accuracy { order, precision: method.precision_at(order) }, gravity),
+      expected,
+    )
   })
 
   expect 0.0 < errors[1] < errors[0] / 30.0 and errors[1] < 1e-5
@@ -48,8 +55,8 @@ test "a higher order is more accurate" {
 test "compression costs little accuracy" {
   (sources, targets) = (sources_in(:square, 2000, 1), points_in(:square, 2000, 2))
   layout = Layout.new(sources, targets, 32)
-  compressed = evaluate(layout, 5, precision_at(5), gravity)
-  whole = evaluate(layout, 5, 0.0, gravity)
+  compressed = evaluate(layout, Accuracy { order: 5, precision: method.precision_at(5) }, gravity)
+  whole = evaluate(layout, Accuracy { order: 5, precision: 0.0 }, gravity)
   loss = true_error(compressed, whole)
   expect 0.0 < loss < true_error(whole, plain_totals(sources, targets, gravity))
 }

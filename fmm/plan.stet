@@ -124,14 +124,14 @@ const box_work = 60.0
 const pair_work = 2.0
 const row_work = 0.12
 
-// Whether splitting a box of targets beats summing the sources that touch it. `transfer_work` is
+// Whether splitting a box of targets beats summing the sources that touch it. `transfer_rows` is
 // the number of rows that a transfer multiplies.
-pub fn should_split(box: Box, source_count: Int, transfer_work: F64, leaf_size: Int) -> Bool {
+pub fn should_split(box: Box, source_count: Int, transfer_rows: F64, leaf_size: Int) -> Bool {
   if source_count == 0 or box.cell.width == 1 { return false }
 
   // The children would touch about a quarter of the sources.
   far_sources = 0.75 * F64(source_count)
-  child_work = box_work + min(far_sources, 27.0) * (pair_work + row_work * transfer_work)
+  child_work = box_work + min(far_sources, 27.0) * (pair_work + row_work * transfer_rows)
   box.size() > leaf_size or F64(box.size()) * far_sources > F64(min(box.size(), 4)) * child_work
 }
 

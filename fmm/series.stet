@@ -12,11 +12,10 @@ import ./rows { Row, lanes, sums_of_rows }
 // well before the limit, while a matrix between two grids grows as the order's fourth power.
 pub const max_order = 32
 pub type Order = Int where 2 <= it <= max_order
-pub type Degree = Int where 0 <= it <= max_order
 
-pub data Term { across: Degree, up: Degree }
+pub data Term { across: u8, up: u8 }
 
-pub fn Term.degree(self) -> Int { @across + @up }
+pub fn Term.degree(self) -> Int { Int(@across) + Int(@up) }
 
 pub type Grid {
   pub readonly order: Order,
@@ -26,9 +25,9 @@ pub type Grid {
 }
 
 pub fn Grid.new(order: Order) -> Grid {
-  var terms = List.filled_by(order * order, k => Term { across: k % order, up: k / order })
+  var terms = List.filled_by(order * order, k => Term { across: u8(k % order), up: u8(k / order) })
   terms.sort_by_int(term => term.degree())
-  terms.grow_to(terms.size.round_up(lanes), Term { across: order, up: order })
+  terms.grow_to(terms.size.round_up(lanes), Term { across: u8(order), up: u8(order) })
   Grid { order, terms }
 }
 
@@ -65,13 +64,16 @@ pub data Span { xs: [F64], ys: [F64], size: Size }
 
 const most_rows = 4
 
-// Scratch space for each polynomial's values at a few rows of points.
-pub type Tables {
-  across: [[Row; most_rows]; max_order + 1] = [[[0.0; lanes]; most_rows]; max_order + 1],
-  up: [[Row; most_rows]; max_order + 1] = [[[0.0; lanes]; most_rows]; max_order + 1],
-}
+// Scratch space for each polynomial's values at a few rows of points. It's a list so that its rows
+// line up with the cache's lines.
+pub type Tables { degrees: List<Values> }
 
-pub fn Tables.new() -> Tables { Tables {} }
+data Values { across: [Row; most_rows], up: [Row; most_rows] }
+
+pub fn Tables.new(grid: Grid) -> Tables {
+  zeros = [[0.0; lanes]; most_rows]
+  Tables { degrees: List.filled(grid.order + 1, Values { across: zeros, up: zeros }) }
+}
 
 // Adds some sources to the first moments of a box's grid, which fill whole rows.
 pub simd fn Grid.spread(
@@ -82,42 +84,35 @@ pub simd fn Grid.spread(
   edit tables: Tables,
   edit moments: [F64],
 ) {
-  var at: Size = 0
-  while at + 3 * lanes < span.size {
-    @spread_rows<4>(frame, span, at, strengths, edit tables, edit moments)
-    at += 4 * lanes
-  }
+  (terms, highest) = (@terms[..moments.size], @highest_among(moments.size))
+  edit table = tables.degrees[..]
+  for start in 0..span.size by most_rows * lanes {
+    count = min(most_rows, (span.size - start).ceil_div(lanes))
+    for row in 0..count {
+      at = start + row * lanes
+      weights = load(strengths, at, span.size, strength => strength)
+      fill(edit table[..=highest], row, frame, span, at, weights)
+    }
 
-  if at + lanes < span.size {
-    @spread_rows<2>(frame, span, at, strengths, edit tables, edit moments)
-    at += 2 * lanes
-  }
-
-  if at < span.size {
-    @spread_rows<1>(frame, span, at, strengths, edit tables, edit moments)
+    match count {
+      1 => add_moments<1>(terms, table, edit moments)
+      2 => add_moments<2>(terms, table, edit moments)
+      3 => add_moments<3>(terms, table, edit moments)
+      else => add_moments<most_rows>(terms, table, edit moments)
+    }
   }
 }
 
-inline fn Grid.spread_rows<n>(
-  self,
-  frame: Frame,
-  span: Span,
-  at: Size,
-  strengths: [F64],
-  edit tables: Tables,
-  edit moments: [F64],
-) {
-  weights = load<n>(strengths, at, span.size, strength => strength)
-  tables.fill<n>(frame, span, at, weights, @highest_among(moments.size))
+inline fn add_moments<n>(terms: [Term], table: [Values], edit moments: [F64]) {
   for first in 0..moments.size by lanes {
-    terms = @terms[first..first + lanes]
     var products: [Row; lanes] = [[0.0; lanes]; lanes]
+    part_terms = terms[first..first + lanes]
     for t in 0..lanes {
-      Term { across, up } = terms[t]
-      for row in 0..n {
+      (a, b) = (part_terms[t].across, part_terms[t].up)
+      for k in 0..lanes { products[t][k] = table[a].across[0][k] * table[b].up[0][k] }
+      for row in 1..n {
         for k in 0..lanes {
-          products[t][k] =
-            tables.across[across][row][k].mul_add(tables.up[up][row][k], products[t][k])
+          products[t][k] = table[a].across[row][k].mul_add(table[b].up[row][k], products[t][k])
         }
       }
     }
@@ -137,104 +132,84 @@ pub simd fn Grid.interpolate(
   edit tables: Tables,
   edit totals: [F64],
 ) {
-  var at: Size = 0
-  while at + 3 * lanes < span.size {
-    @interpolate_rows<4>(frame, span, at, coefficients, edit tables, edit totals)
-    at += 4 * lanes
-  }
+  (terms, highest) = (@terms[..coefficients.size], @highest_among(coefficients.size))
+  edit table = tables.degrees[..]
+  for start in 0..span.size by most_rows * lanes {
+    count = min(most_rows, (span.size - start).ceil_div(lanes))
+    for row in 0..count {
+      at = start + row * lanes
+      fill(edit table[..=highest], row, frame, span, at, load(span.xs, at, span.size, _ => 1.0))
+    }
 
-  if at + lanes < span.size {
-    @interpolate_rows<2>(frame, span, at, coefficients, edit tables, edit totals)
-    at += 2 * lanes
-  }
-
-  if at < span.size {
-    @interpolate_rows<1>(frame, span, at, coefficients, edit tables, edit totals)
+    edit part = totals[start..]
+    match count {
+      1 => add_values<1>(terms, table, coefficients, span.size - start, edit part)
+      2 => add_values<2>(terms, table, coefficients, span.size - start, edit part)
+      3 => add_values<3>(terms, table, coefficients, span.size - start, edit part)
+      else => add_values<most_rows>(terms, table, coefficients, span.size - start, edit part)
+    }
   }
 }
 
-inline fn Grid.interpolate_rows<n>(
-  self,
-  frame: Frame,
-  span: Span,
-  at: Size,
+inline fn add_values<n>(
+  terms: [Term],
+  table: [Values],
   coefficients: [F64],
-  edit tables: Tables,
+  count: Int,
   edit totals: [F64],
 ) {
-  weights = load<n>(span.xs, at, span.size, _ => 1.0)
-  tables.fill<n>(frame, span, at, weights, @highest_among(coefficients.size))
+  require terms.size == coefficients.size
+
   var sums: [Row; n] = [[0.0; lanes]; n]
-  for t, term in @terms[..coefficients.size] {
+  for t, term in terms {
     for row in 0..n {
       for k in 0..lanes {
-        product = tables.across[term.across][row][k] * tables.up[term.up][row][k]
+        product = table[term.across].across[row][k] * table[term.up].up[row][k]
         sums[row][k] = product.mul_add(coefficients[t], sums[row][k])
       }
     }
   }
 
-  edit part = totals[at..at + n * lanes]
+  edit part = totals[..n * lanes]
   for row in 0..n {
     for k in 0..lanes {
-      part[row * lanes + k] += if at + row * lanes + k < span.size { sums[row][k] } else { 0.0 }
+      part[row * lanes + k] += if row * lanes + k < count { sums[row][k] } else { 0.0 }
     }
   }
 }
 
 // No polynomial in the first terms has a higher degree than this.
-inline fn Grid.highest_among(self, count: Size) -> Degree {
+inline fn Grid.highest_among(self, count: Size) -> Size {
   min(@terms[count - 1].degree(), @order - 1)
 }
 
-// The weights are multiplied into one of the two tables.
-inline fn Tables.fill<n>(
-  edit self,
-  frame: Frame,
-  span: Span,
-  at: Size,
-  weights: [Row; n],
-  highest: Degree,
-) {
-  xs = load<n>(span.xs, at, span.size, x => (x - frame.corner.x) * frame.per_half_width - 1.0)
-  ys = load<n>(span.ys, at, span.size, y => (y - frame.corner.y) * frame.per_half_width - 1.0)
-  fill_table<n>(edit @across, xs, weights, highest)
-  fill_table<n>(edit @up, ys, [[1.0; lanes]; n], highest)
-}
+// Fills in a row of the table for the points from `at` on, with their weights multiplied in.
+inline fn fill(edit table: [Values], row: Size, frame: Frame, span: Span, at: Size, weights: Row) {
+  require row < most_rows
 
-inline fn fill_table<n>(
-  edit table: [[Row; most_rows]; max_order + 1],
-  xs: [Row; n],
-  weights: [Row; n],
-  highest: Degree,
-) {
-  var now = weights, next = weights
-  for row in 0..n {
-    for k in 0..lanes { next[row][k] *= xs[row][k] }
-  }
-
-  for degree in 0..=highest {
-    for row in 0..n {
-      for k in 0..lanes {
-        value = now[row][k]
-        table[degree][row][k] = value
-        now[row][k] = next[row][k]
-        next[row][k] = (2.0 * xs[row][k]).mul_add(next[row][k], -value)
-      }
-    }
-  }
-}
-
-// Reads rows of numbers through a function. Lanes from `end` on belong to another box, and get 0.
-inline fn load<n>(values: [F64], at: Size, end: Size, f: fn(F64) -> F64) -> [Row; n] {
-  var rows: [Row; n] = [[0.0; lanes]; n]
-  part = values[at..at + n * lanes]
-  for row in 0..n {
+  xs = load(span.xs, at, span.size, x => (x - frame.corner.x) * frame.per_half_width - 1.0)
+  ys = load(span.ys, at, span.size, y => (y - frame.corner.y) * frame.per_half_width - 1.0)
+  var across = weights, next_across = copy xs, up = [1.0; lanes], next_up = copy ys
+  for k in 0..lanes { next_across[k] *= weights[k] }
+  for edit values in table {
     for k in 0..lanes {
-      value = f(part[row * lanes + k])
-      rows[row][k] = if at + row * lanes + k < end { value } else { 0.0 }
+      (a, b) = (across[k], up[k])
+      (values.across[row][k], values.up[row][k]) = (a, b)
+      (across[k], up[k]) = (next_across[k], next_up[k])
+      next_across[k] = (2.0 * xs[k]).mul_add(next_across[k], -a)
+      next_up[k] = (2.0 * ys[k]).mul_add(next_up[k], -b)
     }
   }
+}
 
-  rows
+// Reads a row of numbers through a function. Lanes from `end` on belong to another box, and get 0.
+inline fn load(values: [F64], at: Size, end: Size, f: fn(F64) -> F64) -> Row {
+  var row: Row = [0.0; lanes]
+  (part, count) = (values[at..at + lanes], end - at)
+  for k in 0..lanes {
+    value = f(part[k])
+    row[k] = if k < count { value } else { 0.0 }
+  }
+
+  row
 }

@@ -30,7 +30,7 @@ test "spreading and interpolating match the terms' definition, for any number of
   points = points_in(:square, each(1, 8, 9, 17, 24, 25, 43), 1)
   (xs, ys) = (padded(points.map(point => point.x)), padded(points.map(point => point.y)))
   span = Span { xs, ys, size: points.size }
-  var tables = Tables.new()
+  var tables = Tables.new(grid)
 
   var moments = List.filled(size, 1.0)
   grid.spread(unit_frame, span, ys, edit tables, edit moments)

@@ -11,6 +11,7 @@ import ./series { Grid, max_order }
 pub data Offset { across: Int, up: Int }
 
 pub type Transfer {
+  pub readonly offset: Offset,
   pub readonly matrix: Matrix,
   // For each band, one for each degree of input that it has, from 0 up.
   steps: List<List<Step>>,
@@ -160,7 +161,7 @@ pub fn Sampler.transfer(
   reach = reach_of(coefficients, 0.25 * negligible)
   height = lanes * @shares.firsts.count(first => first < reach)
   entries = product(product(coefficients, @shares, reach, reach), @shares, reach, height)
-  @arrange(entries.values, @highest_degree(entries, height, negligible))
+  @arrange(offset, entries.values, @highest_degree(entries, height, negligible))
 }
 
 simd fn Sampler.sample(
@@ -240,7 +241,7 @@ simd fn Sampler.highest_degree(self, entries: Table, height: Size, negligible: F
 }
 
 // Copies the entries up to a degree into bands.
-simd fn Sampler.arrange(self, entries: [F64], highest: Size) -> Transfer {
+simd fn Sampler.arrange(self, offset: Offset, entries: [F64], highest: Size) -> Transfer {
   var bands = List<Band>(), steps = List<List<Step>>()
   for band, places in @places {
     lowest = @grid.terms[band * lanes].degree()
@@ -269,7 +270,7 @@ simd fn Sampler.arrange(self, entries: [F64], highest: Size) -> Transfer {
   }
 
   include_later_steps(edit steps)
-  Transfer { matrix: Matrix { bands }, steps }
+  Transfer { offset, matrix: Matrix { bands }, steps }
 }
 
 fn include_later_steps(edit steps: [List<Step>]) {

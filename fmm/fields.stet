@@ -1,0 +1,200 @@
+// The totals on the grids of one level's boxes of targets, from all the sources that don't touch
+// them.
+//
+// Small boxes add little to a total, so their transfers need few terms. An entry is left out if its
+// product with the strongest source box is negligible beside the totals around the target box.
+import ./matrix { Cut, Pair }
+import ./method { Method, frame_of, span_of }
+import ./plan { Box, Family, Id, Level }
+import ./rows { Row, lanes, larger, largest_lane, peak, sum_of_lanes }
+import ./series { Tables }
+import ./transfers { Transfer }
+
+// Each box has room for `width` coefficients.
+pub type Fields { width: Size, coefficients: List<F64>, pub readonly facts: List<Facts> }
+
+pub data Facts {
+  // The number of coefficients that matter, in whole rows.
+  count: Size = 0,
+  // The size of the totals around the box, going by its grid and its ancestors'.
+  scale: F64 = 0.0,
+  // The rows that a transfer to this box multiplied, on average.
+  transfer_rows: F64 = 0.0,
+}
+
+// Nothing acts on the root from afar.
+pub fn Fields.at_root() -> Fields {
+  Fields { width: 0, coefficients: [], facts: [Facts {}, Facts {}] }
+}
+
+pub inline fn Fields.of(self, id: Id) -> [F64] {
+  @coefficients[Int(id) * @width..][..@facts[id].count]
+}
+
+// Families are treated in groups, whose grids fit in the nearest cache.
+const group_size = 32
+
+// A family, and the size below which an entry of a transfer to it can be left out.
+data Need { family: Size, negligible: F64 }
+
+// Returns the fields of the level below, which come from these and from its transfers.
+pub fn Fields.descend(
+  self,
+  method: Method,
+  level: Level,
+  transfers: [Transfer],
+  edit tables: Tables,
+) -> Fields {
+  needs = @needs_of(method, level)
+  var cuts = List<Cut>(), width = lanes, source_width = 0
+  for transfer in transfers {
+    transfer.cut(needs.min_by(need => need.negligible)?.negligible else 0.0, edit cuts)
+    source_width = max(source_width, cuts[0].end.round_up(lanes))
+    width = max(width, lanes * (2 * cuts.size - Int(cuts[cuts.size - 1].middle == 0)))
+  }
+
+  for family in level.families { width = max(width, @facts[family.parent].count) }
+  moments = moments_of(method, level.sources, source_width, edit tables)
+  var below = Fields {
+    width,
+    coefficients: List.filled(level.targets.size * width, 0.0),
+    facts: List.filled(level.targets.size, Facts {}),
+  }
+
+  var pairs = [Pair { target: 0, source: 0 }; 4 * group_size], group = List<Family>()
+  for part in needs.chunks(group_size) {
+    group.clear()
+    var negligible = F64.infinity(), rows = 0
+    for need in part {
+      group.push(level.families[need.family])
+      negligible = min(negligible, need.negligible)
+    }
+
+    @hand_down(method, group, edit below)
+    for transfer in transfers {
+      count = plan.list_far_pairs(group, transfer.offset, u16(width), u16(source_width), edit pairs)
+      transfer.cut(negligible, edit cuts)
+      transfer.matrix.apply(cuts, pairs[..count], moments, edit below.coefficients)
+      rows += cuts.sum(cut => Int(cut.middle + cut.end))
+    }
+
+    transfer_rows = F64(rows) / F64(max(transfers.size, 1))
+    @note_facts(method, group, transfer_rows, edit below)
+  }
+
+  below
+}
+
+// Returns each family's need. Those that need about the same accuracy are put together.
+fn Fields.needs_of(self, method: Method, level: Level) -> List<Need> {
+  weights = weights_of(method, level.sources)
+  var needs = List.filled_by(level.families.size, at => {
+    family = level.families[at]
+    var heaviest = 0.0
+    for source in family.window { heaviest = larger(heaviest, weights[source]) }
+    ratio = method.negligible_beside(@facts[family.parent].scale) / heaviest
+    Need { family: at, negligible: if ratio.is_nan() { 0.0 } else { ratio } }
+  })
+
+  if needs.size > group_size { needs.sort_by_int(need => Int(need.negligible.bits() >> 52)) }
+  needs
+}
+
+// Returns how strongly each box of sources counts. None of a box's moments is larger than the sum
+// of its strengths' sizes. Those of a few scattered sources are usually several times smaller, and
+// their boxes are most of the work, so such a box gets a discount.
+simd fn weights_of(method: Method, boxes: [Box]) -> List<F64> {
+  var weights = List.filled(boxes.size, 0.0)
+  for id, box in boxes {
+    summary = method.summary_of(box)
+    bound = if summary.is_empty() {
+      sum_of_sizes(method.layout.strengths[box.start..], box.size())
+    } else {
+      peak(summary)
+    }
+
+    weights[id] = bound * (F64(box.size()) / 256.0).sqrt().clamp(0.25, 1.0)
+  }
+
+  weights
+}
+
+// The list goes on for a row past these values.
+inline fn sum_of_sizes(values: [F64], count: Int) -> F64 {
+  var sums: Row = [0.0; lanes]
+  for at in 0..count by lanes {
+    row = values[at..at + lanes]
+    for k in 0..lanes {
+      sums[k] += if k < count - at { row[k].abs() } else { 0.0 }
+    }
+  }
+
+  sum_of_lanes(sums)
+}
+
+// Returns the first moments of each box of sources, one box after another.
+fn moments_of(method: Method, boxes: [Box], width: Size, edit tables: Tables) -> List<F64> {
+  var moments = List.filled(boxes.size * width, 0.0)
+  if width == 0 { return moments }
+  tree = method.layout.source_tree
+  for id, box in boxes {
+    summary = method.summary_of(box)
+    edit own = moments.chunk(id, width)
+    if summary.is_empty() {
+      (frame, span) = (frame_of(tree.scale, box.cell), span_of(tree, box.start, box.end))
+      method.grid.spread(frame, span, method.layout.strengths[box.start..], edit tables, edit own)
+    } else {
+      own.copy_from(summary[..width])
+    }
+  }
+
+  moments
+}
+
+// Adds each family's parent's totals to its children's.
+fn Fields.hand_down(self, method: Method, families: [Family], edit below: Fields) {
+  var inherited = 0, pairs = [Pair { target: 0, source: 0 }; group_size]
+  for family in families { inherited = max(inherited, @facts[family.parent].count) }
+  for quarter in 0..4 {
+    var count: Size = 0
+    for family in families {
+      child = family.children[quarter]
+      pairs[count] = Pair { target: child * u32(below.width), source: family.parent * u32(@width) }
+      count += Int(child != 0)
+    }
+
+    method.nesting.add_to_children(
+      quarter,
+      inherited,
+      pairs[..count],
+      @coefficients,
+      edit below.coefficients,
+    )
+  }
+}
+
+// Fills in the facts of some families whose grids are finished.
+simd fn Fields.note_facts(
+  self,
+  method: Method,
+  families: [Family],
+  transfer_rows: F64,
+  edit below: Fields,
+) {
+  for family in families {
+    for child in family.children {
+      if child == 0 { continue }
+      coefficients = below.coefficients.chunk(child, below.width)
+      scale = larger(@facts[family.parent].scale, peak(coefficients[..lanes]))
+      negligible = method.negligible_beside(scale)
+      var count = coefficients.size
+      while count > lanes and peak(coefficients[count - lanes..count]) <= negligible {
+        decreases count
+
+        count -= lanes
+      }
+
+      below.facts[child] = Facts { count, scale, transfer_rows }
+    }
+  }
+}
