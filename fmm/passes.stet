@@ -1,5 +1,6 @@
-// The fast multipole method at one order. The targets are shared out among jobs, and each job goes
-// down the levels by itself, so that its grids stay in its core's cache and are soon dropped.
+// The fast multipole method at one order. The pass down forks as it goes, and each branch finishes
+// its own targets, so that its grids stay in its core's cache and are soon dropped.
+import parallel
 import ./cells
 import ./direct { Batch }
 import ./fields { Fields }
@@ -9,7 +10,7 @@ import ./method { Accuracy, Method, frame_of, span_of }
 import ./plan { Box, Level, Member, far_offsets }
 import ./rows { lanes }
 import ./series { Tables }
-import ./transfers { Offset, Transfer }
+import ./transfers { Transfer }
 
 // Returns each target's total, in the user's order.
 pub fn evaluate(layout: Layout, accuracy: Accuracy, kernel: pure fn(F64, F64) -> F64) -> List<F64> {
@@ -26,49 +27,47 @@ fn sorted_totals(
   method = Method.new(layout, accuracy, kernel)
   var totals = List.filled(layout.target_tree().indexes.size, 0.0)
 
-  // This mustn't depend on the number of cores, since the totals depend on it a little.
-  job_size = totals.size.ceil_div(12).clamp(1024, 8192)
-  totals.parallel_chunks(job_size, (start, edit chunk) => {
-    var job = Job {
-      method,
-      start,
-      totals: List.filled(chunk.size + lanes, 0.0),
-      batch: Batch.new(),
-      tables: Tables.new(method.grid),
-    }
-
-    job.run(kernel)
-    chunk.copy_from(job.totals[..chunk.size])
-  })
-
+  pass_down(method, Level.root(layout), Fields.at_root(), 0, edit totals, kernel)
   totals
 }
 
-// Works out the totals of the targets from `start` on. It has a spare row of them at the end.
-type Job { method: read Method, start: Size, totals: List<F64>, batch: Batch, tables: Tables }
+// Finishes the totals of a level's boxes, which are those from `start` on.
+fn pass_down(
+  method: Method,
+  level: Level,
+  fields: Fields,
+  start: Size,
+  edit totals: [F64],
+  kernel: pure fn(F64, F64) -> F64,
+) {
+  decreases cells.root_level - level.depth
 
-fn Job.run(edit self, kernel: pure fn(F64, F64) -> F64) {
-  method = @method
-  var level = Level.root(method.layout, @start, @start + @totals.size - lanes)
-  var fields = Fields.at_root()
-  for depth in 1..=cells.root_level + 1 {
-    members = @finish_boxes(level, fields, kernel)
-    if members.is_empty() { break }
-    level = level.split(method.layout, members)
-    fields = if method.transfers[depth].is_empty() {
-      own = @own_transfers(level, depth, kernel)
-      fields.descend(method, level, own, edit @tables)
-    } else {
-      fields.descend(method, level, method.transfers[depth], edit @tables)
-    }
-  }
+  var work = Work.new(method, start)
+  members = work.finish_boxes(level, fields, edit totals, kernel)
+  branches = level.branches_of(members, method.layout)
+  var bounds: List<Int> = branches.map(branch => level.target_of(branch[0]).start - start)
+  bounds.push(totals.size)
+  parallel.parts(edit totals, bounds, (k, edit part) => {
+    below = level.split(method.layout, branches[k])
+    var own = Work.new(method, start + bounds[k])
+    fields_below = own.descend(below, fields, edit part, kernel)
+    pass_down(method, below, fields_below, start + bounds[k], edit part, kernel)
+  })
+}
+
+// Scratch space for working on the totals of the targets from `start` on.
+type Work { method: read Method, start: Size, batch: Batch, tables: Tables }
+
+fn Work.new(method: Method, start: Size) -> Work {
+  Work { method, start, batch: Batch.new(), tables: Tables.new(method.grid) }
 }
 
 // Finishes each box of targets that isn't worth splitting, and returns the others.
-simd fn Job.finish_boxes(
+simd fn Work.finish_boxes(
   edit self,
   level: Level,
   fields: Fields,
+  edit totals: [F64],
   kernel: pure fn(F64, F64) -> F64,
 ) -> List<Member> {
   (layout, tree) = (@method.layout, @method.layout.target_tree())
@@ -87,26 +86,36 @@ simd fn Job.finish_boxes(
 
       if fields.facts[id].count > 0 {
         (frame, span) = (frame_of(tree.scale, box.cell), span_of(tree, box.start, box.end))
-        edit totals = @totals[box.start - @start..]
-        @method.grid.interpolate(frame, span, fields.of(id), edit @tables, edit totals)
+        edit rest = totals[box.start - @start..]
+        @method.grid.interpolate(frame, span, fields.of(id), edit @tables, edit rest)
       }
 
-      for source in near { @add_sources(level.sources[source], box, kernel) }
-      @flush(box, kernel)
+      for source in near {
+        @add_sources(level.sources[source], box, edit totals, kernel)
+      }
+
+      @flush(box, edit totals, kernel)
     }
   }
 
   members
 }
 
-// At a depth that has few boxes, an offset may have too little work to pay for its transfer. This
-// sums the pairs of those offsets directly, and returns transfers for the others.
-fn Job.own_transfers(
+// Returns a level's fields, given those of the level above.
+//
+// At a depth that has few boxes, an offset may have too little work to pay for its transfer. Its
+// pairs are then summed directly.
+fn Work.descend(
   edit self,
   level: Level,
-  depth: Size,
+  above: Fields,
+  edit totals: [F64],
   kernel: pure fn(F64, F64) -> F64,
-) -> List<Transfer> {
+) -> Fields {
+  method = @method
+  common = method.transfers[level.depth][..]
+  if not common.is_empty() { return above.descend(method, level, common, edit @tables) }
+
   var transfers = List<Transfer>()
   var room = List.filled(4 * level.families.size, Pair { target: 0, source: 0 })
   for offset in far_offsets {
@@ -115,32 +124,43 @@ fn Job.own_transfers(
       level.targets[pair.target].size() * (level.sources[pair.source].size() + lanes)
     })
 
-    if work > @method.transfer_work() {
-      transfers.push(@method.transfer(depth, offset, kernel))
+    if work > method.transfer_work() {
+      transfers.push(method.transfer(level.depth, offset, kernel))
       continue
     }
 
     for pair in room[..count] {
-      @add_sources(level.sources[pair.source], level.targets[pair.target], kernel)
-      @flush(level.targets[pair.target], kernel)
+      @add_sources(level.sources[pair.source], level.targets[pair.target], edit totals, kernel)
+      @flush(level.targets[pair.target], edit totals, kernel)
     }
   }
 
-  transfers
+  above.descend(method, level, transfers, edit @tables)
 }
 
 // Queues a box of sources to act directly on a box of targets.
-inline fn Job.add_sources(edit self, sources: Box, targets: Box, kernel: pure fn(F64, F64) -> F64) {
+inline fn Work.add_sources(
+  edit self,
+  sources: Box,
+  targets: Box,
+  edit totals: [F64],
+  kernel: pure fn(F64, F64) -> F64,
+) {
   (tree, strengths) = (@method.layout.source_tree, @method.layout.strengths[..])
   for at in sources.start..sources.end by lanes {
-    if @batch.is_full() { @flush(targets, kernel) }
+    if @batch.is_full() { @flush(targets, edit totals, kernel) }
     @batch.add_row(tree.xs[at..], tree.ys[at..], strengths[at..], min(sources.end - at, lanes))
   }
 }
 
-fn Job.flush(edit self, targets: Box, kernel: pure fn(F64, F64) -> F64) {
+inline fn Work.flush(
+  edit self,
+  targets: Box,
+  edit totals: [F64],
+  kernel: pure fn(F64, F64) -> F64,
+) {
   Box { start, end, .. } = targets
   tree = @method.layout.target_tree()
-  edit totals = @totals[start - @start..end - @start]
-  @batch.flush(tree.xs[start..end], tree.ys[start..end], kernel, edit totals)
+  edit own = totals[start - @start..end - @start]
+  @batch.flush(tree.xs[start..end], tree.ys[start..end], kernel, edit own)
 }

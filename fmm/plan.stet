@@ -28,6 +28,8 @@ const side = 6
 pub data Family { parent: Id, children: [Id; 4], window: [Id; side * side] }
 
 pub type Level {
+  // The number of times that the root was halved to make its boxes.
+  pub readonly depth: Size,
   pub readonly targets: List<Box>,
   pub readonly sources: List<Box>,
   pub readonly families: List<Family>,
@@ -38,12 +40,16 @@ pub data Member { family: Size, quarter: Quarter }
 
 pub type Quarter = Int where 0 <= it < 4
 
-// Starts on the targets in start..end of their tree.
-pub fn Level.root(layout: Layout, start: Size, end: Size) -> Level {
+pub fn Level.root(layout: Layout) -> Level {
   var targets: List<Box> = [no_box], sources: List<Box> = [no_box], window = [Id(0); side * side]
   window[middle_of(0)] = add(edit sources, box_at(layout.source_tree, 0))
-  child = add(edit targets, box_at(layout.target_tree(), 0).within(start, end))
-  Level { targets, sources, families: [Family { parent: 0, children: [child, 0, 0, 0], window }] }
+  child = add(edit targets, box_at(layout.target_tree(), 0))
+  Level {
+    depth: 0,
+    targets,
+    sources,
+    families: [Family { parent: 0, children: [child, 0, 0, 0], window }],
+  }
 }
 
 // Splits some of the boxes of targets, and the boxes of sources that touch them.
@@ -76,7 +82,27 @@ pub fn Level.split(self, layout: Layout, members: [Member]) -> Level {
     families.push(Family { parent, children, window })
   }
 
-  Level { targets, sources, families }
+  Level { depth: @depth + 1, targets, sources, families }
+}
+
+pub fn Level.target_of(self, member: Member) -> Box {
+  @targets[@families[member.family].children[member.quarter]]
+}
+
+// A branch with fewer families would spend longer on loading the transfers than on using them.
+const least_families = 12
+
+// The grids under this many targets fit in a core's own cache.
+const most_targets = 8192
+
+// Shares out the boxes that are to be split among up to four branches. This mustn't depend on the
+// number of cores, since the totals depend on it a little.
+pub fn Level.branches_of(self, members: [Member], layout: Layout) -> List<[Member]> {
+  if members.is_empty() { return [] }
+  enough = min(layout.target_tree().indexes.size / 16, most_targets)
+  by_targets = members.sum(member => @target_of(member).size()).ceil_div(max(enough, 1))
+  count = min(by_targets, members.size / least_families).clamp(1, 4)
+  members.chunks(members.size.ceil_div(count)).list()
 }
 
 // Returns the boxes of sources that touch a child, a row at a time.
@@ -127,7 +153,10 @@ const row_work = 0.12
 // Whether splitting a box of targets beats summing the sources that touch it. `transfer_rows` is
 // the number of rows that a transfer multiplies.
 pub fn should_split(box: Box, source_count: Int, transfer_rows: F64, leaf_size: Int) -> Bool {
-  if source_count == 0 or box.cell.width == 1 { return false }
+  if box.cell.width == 1 { return false }
+
+  // There's nothing to save then, but a large box's work can be shared among cores.
+  if source_count == 0 { return box.size() > most_targets }
 
   // The children would touch about a quarter of the sources.
   far_sources = 0.75 * F64(source_count)
@@ -139,7 +168,7 @@ fn add_children(edit boxes: List<Box>, tree: Tree, parent: Box) -> [Id; 4] {
   var ids = [Id(0); 4]
   if parent.node is some(at) and not tree.boxes[at].is_leaf() {
     for child in tree.boxes[at].first_child..tree.boxes[at].end_child {
-      box = box_at(tree, child).within(parent.start, parent.end)
+      box = box_at(tree, child)
       ids[parent.cell.quarter_with(box.cell)] = add(edit boxes, box)
     }
   } else {
@@ -164,8 +193,4 @@ fn box_at(tree: Tree, at: Size) -> Box {
   node = tree.boxes[at]
   end = if node.is_pile { node.start + 1 } else { node.end }
   Box { cell: node.cell, start: node.start, end, node: at }
-}
-
-fn Box.within(self, start: Size, end: Size) -> Box {
-  Box { ..self, start: max(@start, start), end: min(@end, end) }
 }

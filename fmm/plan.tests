@@ -3,43 +3,46 @@ import ./samples { Shape, points_in, sources_in }
 // Every source in one box acts on every target in another.
 data Interaction { target: Box, source: Box, is_direct: Bool }
 
-// Follows the plan all the way down for some of the targets.
-fn interactions_of(
+// Follows the plan all the way down from a level.
+fn follow(
+  level: Level,
   layout: Layout,
-  start: Size,
-  end: Size,
   splits: fn(Box, Int) -> Bool,
-) -> List<Interaction> {
-  var level = Level.root(layout, start, end), interactions = List<Interaction>()
-  while not level.families.is_empty() {
-    var pairs = List.filled(4 * level.families.size, Pair { target: 0, source: 0 })
-    for offset in far_offsets {
-      count = list_far_pairs(level.families, offset, 1, 1, edit pairs)
-      for pair in pairs[..count] {
-        (target, source) = (level.targets[pair.target], level.sources[pair.source])
-        expect target.cell.left - source.cell.left == offset.across * source.cell.width
-        expect target.cell.bottom - source.cell.bottom == offset.up * source.cell.width
-        interactions.push(Interaction { target, source, is_direct: false })
-      }
+  edit interactions: List<Interaction>,
+) {
+  var pairs = List.filled(4 * level.families.size, Pair { target: 0, source: 0 })
+  for offset in far_offsets {
+    count = list_far_pairs(level.families, offset, 1, 1, edit pairs)
+    for pair in pairs[..count] {
+      (target, source) = (level.targets[pair.target], level.sources[pair.source])
+      expect target.cell.left - source.cell.left == offset.across * source.cell.width
+      expect target.cell.bottom - source.cell.bottom == offset.up * source.cell.width
+      interactions.push(Interaction { target, source, is_direct: false })
     }
-
-    var members = List<Member>()
-    for at, family in level.families {
-      for quarter in 0..4 {
-        if family.children[quarter] == 0 { continue }
-        target = level.targets[family.children[quarter]]
-        near = family.touching(quarter).map(id => level.sources[id])
-        if splits(target, near.sum(source => source.size())) {
-          members.push(Member { family: at, quarter })
-        } else {
-          interactions.append(near.map(source => Interaction { target, source, is_direct: true }))
-        }
-      }
-    }
-
-    level = level.split(layout, members)
   }
 
+  var members = List<Member>()
+  for at, family in level.families {
+    for quarter in 0..4 {
+      if family.children[quarter] == 0 { continue }
+      target = level.targets[family.children[quarter]]
+      near = family.touching(quarter).map(id => level.sources[id])
+      if splits(target, near.sum(source => source.size())) {
+        members.push(Member { family: at, quarter })
+      } else {
+        interactions.append(near.map(source => Interaction { target, source, is_direct: true }))
+      }
+    }
+  }
+
+  for branch in level.branches_of(members, layout) {
+    follow(level.split(layout, branch), layout, splits, edit interactions)
+  }
+}
+
+fn interactions_of(layout: Layout, splits: fn(Box, Int) -> Bool) -> List<Interaction> {
+  var interactions = List<Interaction>()
+  follow(Level.root(layout), layout, splits, edit interactions)
   interactions
 }
 
@@ -56,15 +59,11 @@ fn splits_unevenly(box: Box, source_count: Int) -> Bool {
 test "every pair is accounted for once, and boxes that touch are summed directly" {
   layout = Layout.new(sources_in(each(Shape.all), 50, 2), points_in(each(Shape.all), 60, 1), 5)
   var visits = List.filled(60 * 50, 0)
-  for (start, end) in [(0, 23), (23, 60)] {
-    for Interaction { target, source, is_direct } in interactions_of(
-      layout, start, end, splits_unevenly,
-    ) {
-      expect is_direct or target.cell.gap_to(source.cell) >= source.cell.width
-      expect is_direct or target.cell.width == source.cell.width
-      for t in target.start..target.end {
-        for s in source.start..source.end { visits[t * 50 + s] += 1 }
-      }
+  for Interaction { target, source, is_direct } in interactions_of(layout, splits_unevenly) {
+    expect is_direct or target.cell.gap_to(source.cell) >= source.cell.width
+    expect is_direct or target.cell.width == source.cell.width
+    for t in target.start..target.end {
+      for s in source.start..source.end { visits[t * 50 + s] += 1 }
     }
   }
 
@@ -85,7 +84,7 @@ fn is_inside(tree: Tree, box: Box) -> Bool {
 test "each point is inside its boxes, below the leaves too" {
   shape = each(Shape.all)
   layout = Layout.new(sources_in(shape, 80, 1), points_in(shape, 80, 2), 20)
-  for it in interactions_of(layout, 0, 80, splits_unevenly) {
+  for it in interactions_of(layout, splits_unevenly) {
     expect is_inside(layout.target_tree(), it.target) and is_inside(layout.source_tree, it.source)
   }
 }
@@ -93,7 +92,6 @@ test "each point is inside its boxes, below the leaves too" {
 test "the pairs that are summed directly grow with the points, and not with their square" {
   shape = each(Shape.square, :ring, :line, :clusters, :outlier, :far_away)
   layout = Layout.new(sources_in(shape, 4000, 1), points_in(shape, 4000, 1), 8)
-  interactions =
-    interactions_of(layout, 0, 4000, (box, count) => should_split(box, count, 100.0, 8))
+  interactions = interactions_of(layout, (box, count) => should_split(box, count, 100.0, 8))
   expect interactions.sum(it => Int(it.is_direct) * it.target.size() * it.source.size()) < 80 * 4000
 }

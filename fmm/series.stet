@@ -123,7 +123,7 @@ inline fn add_moments<n>(terms: [Term], table: [Values], edit moments: [F64]) {
   }
 }
 
-// Adds a series' value at each of some points to their totals, which go on for a row past them.
+// Adds a series' value at each of some points to the first totals.
 pub simd fn Grid.interpolate(
   self,
   frame: Frame,
@@ -168,6 +168,12 @@ inline fn add_values<n>(
         sums[row][k] = product.mul_add(coefficients[t], sums[row][k])
       }
     }
+  }
+
+  // Writing whole rows is quicker, where there's room for them.
+  if totals.size < n * lanes {
+    for at in 0..count { totals[at] += sums[at / lanes][at % lanes] }
+    return
   }
 
   edit part = totals[..n * lanes]

@@ -39,7 +39,7 @@ test "spreading and interpolating match the terms' definition, for any number of
     expect moment.is_near(expected, 1e-12)
   }
 
-  var totals = List.filled(points.size + lanes, 1.0)
+  var totals = List.filled(points.size + each(0, lanes), 1.0)
   grid.interpolate(unit_frame, span, moments, edit tables, edit totals)
   for k, point in points {
     expected = math.sum_of_pairs(grid.terms[..size], moments, (term, by) => by * term.at(point))
