@@ -146,9 +146,9 @@ pub fn list_far_pairs(
 }
 
 // The work here is counted in calls of a typical kernel.
-const box_work = 60.0
-const pair_work = 2.0
-const row_work = 0.12
+const box_work = 130.0
+const pair_work = 3.0
+const row_work = 0.14
 
 // Whether splitting a box of targets beats summing the sources that touch it. `transfer_rows` is
 // the number of rows that a transfer multiplies.
