@@ -3,7 +3,7 @@
 //
 // Small boxes add little to a total, so their transfers need few terms. An entry is left out if its
 // product with the strongest source box is negligible beside the totals around the target box.
-import ./matrix { Cut, Pair }
+import ./matrix { Cut, Matrix, Pair }
 import ./method { Method, frame_of, span_of }
 import ./plan { Box, Family, Id, Level }
 import ./rows { Row, lanes, larger, largest_lane, peak, sum_of_lanes }
@@ -47,8 +47,9 @@ pub fn Fields.descend(
 ) -> Fields {
   needs = @needs_of(method, level)
   var cuts = List<Cut>(), width = lanes, source_width = 0
+  least = needs.min_by(need => need.negligible)?.negligible else 0.0
   for transfer in transfers {
-    transfer.cut(needs.min_by(need => need.negligible)?.negligible else 0.0, edit cuts)
+    transfer.cut(least, edit cuts)
     source_width = max(source_width, cuts[0].end.round_up(lanes))
     width = max(width, lanes * (2 * cuts.size - Int(cuts[cuts.size - 1].middle == 0)))
   }
@@ -62,6 +63,7 @@ pub fn Fields.descend(
   }
 
   var pairs = [Pair { target: 0, source: 0 }; 4 * group_size], group = List<Family>()
+  var scratch = Matrix { bands: [] }
   for part in needs.chunks(group_size) {
     group.clear()
     var negligible = F64.infinity(), rows = 0
@@ -71,14 +73,27 @@ pub fn Fields.descend(
     }
 
     @hand_down(method, group, edit below)
+    var use_count = 0
     for transfer in transfers {
-      count = plan.list_far_pairs(group, transfer.offset, u16(width), u16(source_width), edit pairs)
       transfer.cut(negligible, edit cuts)
-      transfer.matrix.apply(cuts, pairs[..count], moments, edit below.coefficients)
-      rows += cuts.sum(cut => Int(cut.middle + cut.end))
+      for use in transfer.uses {
+        count = plan.list_far_pairs(group, use.offset, u16(width), u16(source_width), edit pairs)
+        transfer.apply(
+          use,
+          method.grid,
+          cuts,
+          pairs[..count],
+          moments,
+          edit scratch,
+          edit below.coefficients,
+        )
+      }
+
+      rows += transfer.uses.size * cuts.sum(cut => Int(cut.middle + cut.end))
+      use_count += transfer.uses.size
     }
 
-    transfer_rows = F64(rows) / F64(max(transfers.size, 1))
+    transfer_rows = F64(rows) / F64(max(use_count, 1))
     @note_facts(method, group, transfer_rows, edit below)
   }
 

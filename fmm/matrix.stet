@@ -47,6 +47,23 @@ pub simd fn Matrix.apply(self, cuts: [Cut], pairs: [Pair], inputs: [F64], edit o
   }
 }
 
+// Copies the part of another matrix that's within some cuts. Each entry is multiplied by its
+// input's sign, its output's and one more.
+pub simd fn Matrix.copy_with_signs(edit self, from: Matrix, cuts: [Cut], signs: [F64], sign: F64) {
+  @bands.grow_to(2 * cuts.size, [])
+  for band in 0..2 * cuts.size {
+    size = if band % 2 == 0 { cuts[band / 2].end } else { cuts[band / 2].middle }
+    if size == 0 { continue }
+    @bands[band].grow_to(size, [0.0; lanes])
+    var factors: Row = [0.0; lanes]
+    for k in 0..lanes { factors[k] = sign * signs[band * lanes + k] }
+    (rows, input_signs) = (from.bands[band][..size], signs[..size])
+    for j, edit row in @bands[band][..size] {
+      for k in 0..lanes { row[k] = rows[j][k] * (factors[k] * input_signs[j]) }
+    }
+  }
+}
+
 inline fn apply_bands<n>(
   low: [Row],
   high: [Row],

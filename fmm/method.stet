@@ -28,7 +28,7 @@ pub type Method {
   accuracy: Accuracy,
   // The moments of each box in the sources' tree, apart from its leaves.
   summaries: List<List<F64>>,
-  // For each depth, a transfer for each of the plan's offsets, or nothing if it has few boxes.
+  // For each depth, transfers that serve all the plan's offsets, or nothing if it has few boxes.
   pub readonly transfers: List<List<Transfer>>,
   sampler: Sampler,
 }
@@ -66,13 +66,32 @@ pub inline fn Method.summary_of(self, box: Box) -> [F64] {
 // Making a transfer takes about as long as this many calls of a kernel.
 pub fn Method.transfer_work(self) -> Int { @grid.order.pow(4) / 5 }
 
-pub fn Method.transfer(
+pub fn Method.make_transfers(
   self,
   depth: Size,
-  offset: Offset,
+  offsets: [Offset],
   kernel: pure fn(F64, F64) -> F64,
-) -> Transfer {
-  @sampler.transfer(offset, width_at(@layout.scale, depth), @accuracy.precision, kernel)
+) -> List<Transfer> {
+  transfers_for(@sampler, offsets, width_at(@layout.scale, depth), @accuracy.precision, kernel)
+}
+
+fn transfers_for(
+  sampler: Sampler,
+  offsets: [Offset],
+  width: F64,
+  precision: F64,
+  kernel: pure fn(F64, F64) -> F64,
+) -> List<Transfer> {
+  images = offsets.group_by(offset => (offset.across.abs(), offset.up.abs())).values()
+  var transfers = List<Transfer>()
+  for made in take parallel.map(
+    images,
+    alike => sampler.transfers(alike, width, precision, kernel),
+  ) {
+    transfers.append(made)
+  }
+
+  transfers
 }
 
 fn width_at(scale: Scale, depth: Size) -> F64 { scale.length(cells.root.width >> depth) }
@@ -89,8 +108,7 @@ fn common_transfers(
   (sources, targets) = (likely_boxes(layout.source_tree), likely_boxes(layout.target_tree()))
   parallel.filled_by(cells.root_level + 1, depth => {
     if min(sources[depth], targets[depth]) < many_boxes { return List<Transfer>() }
-    width = width_at(layout.scale, depth)
-    parallel.map(far_offsets, offset => sampler.transfer(offset, width, precision, kernel))
+    transfers_for(sampler, far_offsets, width_at(layout.scale, depth), precision, kernel)
   })
 }
 

@@ -10,7 +10,7 @@ import ./method { Accuracy, Method, frame_of, span_of }
 import ./plan { Box, Level, Member, far_offsets }
 import ./rows { lanes }
 import ./series { Tables }
-import ./transfers { Transfer }
+import ./transfers { Offset }
 
 // Returns each target's total, in the user's order.
 pub fn evaluate(layout: Layout, accuracy: Accuracy, kernel: pure fn(F64, F64) -> F64) -> List<F64> {
@@ -116,7 +116,7 @@ fn Work.descend(
   common = method.transfers[level.depth][..]
   if not common.is_empty() { return above.descend(method, level, common, edit @tables) }
 
-  var transfers = List<Transfer>()
+  var busy = List<Offset>()
   var room = List.filled(4 * level.families.size, Pair { target: 0, source: 0 })
   for offset in far_offsets {
     count = plan.list_far_pairs(level.families, offset, 1, 1, edit room)
@@ -125,7 +125,7 @@ fn Work.descend(
     })
 
     if work > method.transfer_work() {
-      transfers.push(method.transfer(level.depth, offset, kernel))
+      busy.push(offset)
       continue
     }
 
@@ -135,7 +135,7 @@ fn Work.descend(
     }
   }
 
-  above.descend(method, level, transfers, edit @tables)
+  above.descend(method, level, method.make_transfers(level.depth, busy, kernel), edit @tables)
 }
 
 // Queues a box of sources to act directly on a box of targets.

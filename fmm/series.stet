@@ -17,23 +17,44 @@ pub data Term { across: u8, up: u8 }
 
 pub fn Term.degree(self) -> Int { Int(@across) + Int(@up) }
 
+pub table Mirror | flips_across: Bool | flips_up: Bool {
+  neither        | false              | false
+  across         | true               | false
+  up             | false              | true
+  both           | true               | true
+}
+
 pub type Grid {
   pub readonly order: Order,
   // The lowest degrees come first. The last row is filled up with terms whose degrees are the
   // order itself, which are left out of every matrix.
   pub readonly terms: List<Term>,
+  signs: List<List<F64>>,
 }
 
 pub fn Grid.new(order: Order) -> Grid {
   var terms = List.filled_by(order * order, k => Term { across: u8(k % order), up: u8(k / order) })
   terms.sort_by_int(term => term.degree())
   terms.grow_to(terms.size.round_up(lanes), Term { across: u8(order), up: u8(order) })
-  Grid { order, terms }
+  signs = Mirror.all.map(mirror => {
+    terms.map(term => {
+      flips = Int(mirror.flips_across) * Int(term.across) + Int(mirror.flips_up) * Int(term.up)
+      if flips % 2 == 0 { 1.0 } else { -1.0 }
+    })
+  })
+
+  Grid { order, terms, signs }
 }
 
-// Returns the Chebyshev nodes between -1 and 1.
+// Returns the factor by which a mirror changes each term.
+pub fn Grid.signs_in(self, mirror: Mirror) -> [F64] { @signs[Int(mirror)] }
+
+// Returns the Chebyshev nodes between -1 and 1, which are exactly each other's mirror images.
 pub fn nodes(count: Size) -> List<F64> {
-  List.filled_by(count, k => (pi * (F64(k) + 0.5) / F64(count)).cos())
+  List.filled_by(count, k => {
+    steps = F64(count - 1 - 2 * k)
+    (0.5 * pi * steps.abs() / F64(count)).sin().copysign(steps)
+  })
 }
 
 // Returns T_0(x) and the polynomials after it.

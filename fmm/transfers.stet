@@ -3,29 +3,30 @@
 // An entry depends on four coordinates, but the kernel only on the two of the displacement. So the
 // kernel is sampled on one finer grid of displacements, which takes far fewer calls than there are
 // entries, and that series is rewritten in the terms of the two boxes.
-import ./matrix { Band, Cut, Matrix }
+import ./matrix { Band, Cut, Matrix, Pair }
 import ./rows { Row, lanes, larger, largest_lane, peak }
-import ./series { Grid, max_order }
+import ./series { Grid, Mirror, max_order }
 
 // From one box to another of the same size, in widths.
 pub data Offset { across: Int, up: Int }
 
 pub type Transfer {
-  pub readonly offset: Offset,
+  // The offsets that it serves. The matrix is for the first.
+  pub readonly uses: List<Use>,
   pub readonly matrix: Matrix,
-  // For each band, one for each degree of input that it has, from 0 up.
-  steps: List<List<Step>>,
+  // For each band and input, the largest entry from there on, in this band or any later one.
+  largest: List<List<F64>>,
 }
 
-// Where the inputs of one degree end, and the largest entry from their start on, in this band or
-// any later one.
-data Step { end: Size, largest: F64 }
+// Most kernels stay the same in a mirror, or only change sign. If the samples for two offsets show
+// that, one matrix serves both.
+pub data Use { offset: Offset, mirror: Mirror, sign: F64 }
 
 // Lists the part of the matrix that has all the entries above a size. The first entry, which is the
 // box's whole strength acting from afar, is never left out.
 pub fn Transfer.cut(self, negligible: F64, edit cuts: List<Cut>) {
   cuts.clear()
-  for band in 0..@steps.size by 2 {
+  for band in 0..@largest.size by 2 {
     end = @inputs_above(band, negligible)
     if end == 0 { break }
     cuts.push(Cut { start: 0, middle: @inputs_above(band + 1, negligible), end })
@@ -35,8 +36,27 @@ pub fn Transfer.cut(self, negligible: F64, edit cuts: List<Cut>) {
 }
 
 fn Transfer.inputs_above(self, band: Size, negligible: F64) -> Size {
-  steps = @steps.get(band) else return 0
-  steps.last_where(step => step.largest > negligible)?.end else 0
+  @largest.get(band)?.partition_point(largest => largest > negligible) else 0
+}
+
+// Adds what some boxes' moments do to others' coefficients, at one of the transfer's offsets.
+pub fn Transfer.apply(
+  self,
+  use: Use,
+  grid: Grid,
+  cuts: [Cut],
+  pairs: [Pair],
+  moments: [F64],
+  edit scratch: Matrix,
+  edit coefficients: [F64],
+) {
+  if pairs.is_empty() { return }
+  if use.mirror is :neither {
+    @matrix.apply(cuts, pairs, moments, edit coefficients)
+  } else {
+    scratch.copy_with_signs(@matrix, cuts, grid.signs_in(use.mirror), use.sign)
+    scratch.apply(cuts, pairs, moments, edit coefficients)
+  }
 }
 
 // What the transfers at one order have in common. Its tables have a row of numbers for each sample
@@ -54,7 +74,7 @@ pub type Sampler {
   // Each degree's share in each couple.
   shares: Table,
   // The sum of each couple's degrees.
-  couple_degrees: List<F64>,
+  couple_degrees: List<Int>,
   // For each band and input, where its lanes are in a table of couples across by couples up.
   places: List<List<[u32; lanes]>>,
   // The number of terms up to each degree.
@@ -84,8 +104,8 @@ pub fn Sampler.new(grid: Grid) -> Sampler {
   }
 
   width = (couples.size + 1).round_up(lanes)
-  var couple_degrees = couples.map(((low, high)) => F64(low + high))
-  couple_degrees.grow_to(width, 0.0)
+  var couple_degrees = couples.map(((low, high)) => Int(low + high))
+  couple_degrees.grow_to(width, 0)
   places = grid.terms.chunks(lanes).map(outputs => {
     grid.terms.map(input => {
       var row = [u32(0); lanes]
@@ -144,16 +164,62 @@ fn blend(weights: [F64], list_at: fn(Size) -> [F64]) -> List<F64> {
   sum
 }
 
-// Entries below `precision` times the kernel's largest value may be left out.
-pub fn Sampler.transfer(
+// Returns transfers that serve some offsets, which differ only in their signs. Entries below
+// `precision` times the kernel's largest value may be left out.
+pub fn Sampler.transfers(
   self,
-  offset: Offset,
+  offsets: [Offset],
   width: F64,
   precision: F64,
   kernel: pure fn(F64, F64) -> F64,
-) -> Transfer {
+) -> List<Transfer> {
+  var transfers = List<Transfer>(), originals = List<Table>()
+  for offset in offsets {
+    samples = @sample(offset, width, kernel)
+    var is_served = false
+    for k, edit transfer in transfers {
+      mirror = mirror_between(transfer.uses[0].offset, offset)
+      sign = sign_in_mirror(originals[k], mirror, samples) else continue
+      transfer.uses.push(Use { offset, mirror, sign })
+      is_served = true
+      break
+    }
+
+    if is_served { continue }
+    transfers.push(@transfer_from(offset, samples, precision))
+    originals.push(samples)
+  }
+
+  transfers
+}
+
+table mirror_of(flips_across: Bool, flips_up: Bool) -> Mirror {
+  false | false => :neither
+  true  | false => :across
+  false | true  => :up
+  true  | true  => :both
+}
+
+fn mirror_between(a: Offset, b: Offset) -> Mirror { mirror_of(a.across != b.across, a.up != b.up) }
+
+// Returns the sign that makes the mirror image of some samples exactly match others, if one does.
+fn sign_in_mirror(original: Table, mirror: Mirror, samples: Table) -> F64? {
+  last = samples.width - 1
+  var are_same = true, are_opposite = true
+  for line in 0..=last {
+    image = original.values.chunk(if mirror.flips_across { last - line } else { line }, last + 1)
+    for at, value in samples.values.chunk(line, last + 1) {
+      expected = image[if mirror.flips_up { last - at } else { at }]
+      are_same &= value == expected
+      are_opposite &= value == -expected
+    }
+  }
+
+  if are_same { 1.0 } else if are_opposite { -1.0 } else { none }
+}
+
+fn Sampler.transfer_from(self, offset: Offset, samples: Table, precision: F64) -> Transfer {
   count = @nodes.size
-  samples = @sample(offset, width, kernel)
   negligible = precision * peak(samples.values)
 
   // Each product swaps the axes, so two in a row treat both and leave them as they were.
@@ -161,7 +227,10 @@ pub fn Sampler.transfer(
   reach = reach_of(coefficients, 0.25 * negligible)
   height = lanes * @shares.firsts.count(first => first < reach)
   entries = product(product(coefficients, @shares, reach, reach), @shares, reach, height)
-  @arrange(offset, entries.values, @highest_degree(entries, height, negligible))
+  bands = @bands_of(entries.values, @highest_degree(entries, height, negligible))
+  largest = largest_entries(bands, negligible)
+  uses: List<Use> = [Use { offset, mirror: :neither, sign: 1.0 }]
+  Transfer { uses, matrix: Matrix { bands }, largest }
 }
 
 simd fn Sampler.sample(
@@ -225,64 +294,53 @@ simd fn reach_of(coefficients: Table, negligible: F64) -> Size {
 
 // Returns the highest sum of a target's degree and a source's whose entry is above a size.
 simd fn Sampler.highest_degree(self, entries: Table, height: Size, negligible: F64) -> Size {
-  var highest: Row = [0.0; lanes]
+  var highest = 0
   for line, degree in @couple_degrees[..height] {
-    for at in 0..height by lanes {
-      (values, degrees) =
-        (entries.values[line * entries.width + at..][..lanes], @couple_degrees[at..][..lanes])
-      for k in 0..lanes {
-        found = if values[k].abs() > negligible { degree + degrees[k] } else { 0.0 }
-        highest[k] = larger(highest[k], found)
-      }
+    values = entries.values.chunk(line, entries.width)[..height]
+    var end = 0
+    for at, value in values {
+      end = max(end, if value.abs() > negligible { at + 1 } else { 0 })
     }
+
+    if end > 0 { highest = max(highest, degree + @couple_degrees[end - 1]) }
   }
 
-  largest_lane(highest).to_int(0, 4 * max_order) else panic("degrees are small whole numbers")
+  highest
 }
 
 // Copies the entries up to a degree into bands.
-simd fn Sampler.arrange(self, offset: Offset, entries: [F64], highest: Size) -> Transfer {
-  var bands = List<Band>(), steps = List<List<Step>>()
+simd fn Sampler.bands_of(self, entries: [F64], highest: Size) -> List<Band> {
+  // The source's coordinates count against the displacement.
+  signs = @grid.signs_in(:both)
+  var bands = List<Band>()
   for band, places in @places {
     lowest = @grid.terms[band * lanes].degree()
     if lowest > highest { break }
-    ends = @ends.first_items(highest - lowest + 1)
-    var rows: Band = List.filled(ends[ends.size - 1], [0.0; lanes]), start: Size = 0
-    var band_steps = List<Step>()
-    band_steps.reserve(ends.size)
-    for degree, end in ends {
-      // The source's coordinates count against the displacement.
-      sign = if degree % 2 == 0 { 1.0 } else { -1.0 }
-      var largest: Row = [0.0; lanes]
-      for j in start..end {
-        var row: Row = [0.0; lanes]
-        for k in 0..lanes { row[k] = entries[places[j][k]] }
-        for k in 0..lanes { rows[j][k] = sign * row[k] }
-        for k in 0..lanes { largest[k] = larger(largest[k], row[k].abs()) }
-      }
-
-      band_steps.push(Step { end, largest: largest_lane(largest) })
-      start = end
+    var rows: Band = List.filled(@ends[min(highest - lowest, @ends.size - 1)], [0.0; lanes])
+    for j, edit row in rows {
+      for k in 0..lanes { row[k] = signs[j] * entries[places[j][k]] }
     }
 
     bands.push(rows)
-    steps.push(band_steps)
   }
 
-  include_later_steps(edit steps)
-  Transfer { offset, matrix: Matrix { bands }, steps }
+  bands
 }
 
-fn include_later_steps(edit steps: [List<Step>]) {
-  for band in reverse 0..steps.size {
+// Returns a transfer's `largest`, as far as those that aren't negligible.
+simd fn largest_entries(bands: [Band], negligible: F64) -> List<List<F64>> {
+  var lists = List.filled(bands.size, List<F64>()), later = List.filled(bands[0].size, 0.0)
+  for band, rows in reverse bands {
     var largest = 0.0
-    for degree in reverse 0..steps[band].size {
-      largest = larger(largest, steps[band][degree].largest)
-      if steps.get(band + 1) is some(next) and next.get(degree) is some(step) {
-        largest = larger(largest, step.largest)
-      }
-
-      steps[band][degree].largest = largest
+    for j, row in reverse rows {
+      var sizes: Row = [0.0; lanes]
+      for k in 0..lanes { sizes[k] = row[k].abs() }
+      largest = larger(largest, larger(later[j], largest_lane(sizes)))
+      later[j] = largest
     }
+
+    lists[band] = copy later[..later.partition_point(size => size > negligible)]
   }
+
+  lists
 }
