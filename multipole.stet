@@ -5,6 +5,7 @@
 
 pub module
 
+import parallel
 import ./fmm/direct
 import ./fmm/layout { Layout }
 import ./fmm/method { Accuracy }
@@ -189,10 +190,17 @@ fn next_order(missed: Sums, options: Options) -> Order {
 }
 
 fn check_points(sources: [Source], targets: [Point]) fails Problem {
-  if sources.find_where(source => not source.is_valid()) is some(i) { fail :bad_source(i) }
-  if targets.find_where(target => not target.is_valid()) is some(i) { fail :bad_target(i) }
+  if parallel.find_where(sources, source => not source.is_valid()) is some(i) {
+    fail :bad_source(i)
+  }
+
+  if parallel.find_where(targets, target => not target.is_valid()) is some(i) {
+    fail :bad_target(i)
+  }
 }
 
 fn check_totals(totals: [F64]) fails Problem {
-  if totals.find_where(total => not total.is_finite()) is some(i) { fail :total_not_finite(i) }
+  if parallel.find_where(totals, total => not total.is_finite()) is some(i) {
+    fail :total_not_finite(i)
+  }
 }

@@ -4,25 +4,23 @@ import parallel
 import ./points { Point, Source }
 import ./rows { Row, lanes, sum_of_lanes }
 
-// A batch this large still fits in a core's nearest cache.
-const capacity = 1024
-
-// Sources that are about to be summed. Each field has its own array, so that a row of them loads
+// Sources that are about to be summed. Each field has its own list, so that a row of them loads
 // as one vector. There's room to fill up the last row.
-pub type Batch {
-  xs: [F64; capacity + lanes],
-  ys: [F64; capacity + lanes],
-  strengths: [F64; capacity + lanes],
-  size: Size where it <= capacity,
-}
+pub type Batch { xs: List<F64>, ys: List<F64>, strengths: List<F64>, size: Size }
+  where size + lanes <= xs.size and ys.size == xs.size and strengths.size == xs.size
 
-pub fn Batch.new() -> Batch {
-  zeros = [0.0; capacity + lanes]
-  Batch { xs: zeros, ys: zeros, strengths: zeros, size: 0 }
+pub fn Batch.new(room: Size) -> Batch {
+  size = room + lanes
+  Batch {
+    xs: List.filled(size, 0.0),
+    ys: List.filled(size, 0.0),
+    strengths: List.filled(size, 0.0),
+    size: 0,
+  }
 }
 
 // Whether there's no room for another row.
-pub fn Batch.is_full(self) -> Bool { @size > capacity - lanes }
+pub fn Batch.is_full(self) -> Bool { @size + 2 * lanes > @xs.size }
 
 // Adds the first few sources in three lists, each of which has at least a row.
 pub inline fn Batch.add_row(edit self, xs: [F64], ys: [F64], strengths: [F64], count: Size) {
@@ -88,6 +86,9 @@ inline fn Batch.totals_at<n>(
   totals
 }
 
+// A batch this large still fits in a core's nearest cache.
+const capacity = 1024
+
 // The number of targets that share the work of filling a batch.
 const group_size = 32
 
@@ -112,17 +113,17 @@ pub fn careful_totals(
 }
 
 // Returns what one batch of sources adds to each of a group of targets.
-fn share_of(
+simd fn share_of(
   sources: [Source],
   xs: [F64],
   ys: [F64],
   kernel: pure fn(F64, F64) -> F64,
 ) -> [F64; group_size] {
-  require sources.size <= capacity
-
-  var batch = Batch.new(), totals = [0.0; group_size]
+  var batch = Batch.new(sources.size), totals = [0.0; group_size]
   for k, source in sources {
-    (batch.xs[k], batch.ys[k], batch.strengths[k]) = (source.x, source.y, source.strength)
+    batch.xs[k] = source.x
+    batch.ys[k] = source.y
+    batch.strengths[k] = source.strength
   }
 
   batch.size = sources.size

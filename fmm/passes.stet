@@ -27,31 +27,31 @@ fn sorted_totals(
   method = Method.new(layout, accuracy, kernel)
   var totals = List.filled(layout.target_tree().indexes.size, 0.0)
 
-  pass_down(method, Level.root(layout), Fields.at_root(), 0, edit totals, kernel)
+  var work = Work.new(method, 0)
+  work.pass_down(Level.root(layout), Fields.at_root(), edit totals, kernel)
   totals
 }
 
-// Finishes the totals of a level's boxes, which are those from `start` on.
-fn pass_down(
-  method: Method,
+// Finishes the totals of a level's boxes.
+fn Work.pass_down(
+  edit self,
   level: Level,
   fields: Fields,
-  start: Size,
   edit totals: [F64],
   kernel: pure fn(F64, F64) -> F64,
 ) {
   decreases cells.root_level - level.depth
 
-  var work = Work.new(method, start)
-  members = work.finish_boxes(level, fields, edit totals, kernel)
+  (method, start) = (@method, @start)
+  members = @finish_boxes(level, fields, edit totals, kernel)
   branches = level.branches_of(members, method.layout)
   var bounds: List<Int> = branches.map(branch => level.target_of(branch[0]).start - start)
   bounds.push(totals.size)
   parallel.parts(edit totals, bounds, (k, edit part) => {
+    var work = Work.new(method, start + bounds[k])
     below = level.split(method.layout, branches[k])
-    var own = Work.new(method, start + bounds[k])
-    fields_below = own.descend(below, fields, edit part, kernel)
-    pass_down(method, below, fields_below, start + bounds[k], edit part, kernel)
+    fields_below = work.descend(below, fields, edit part, kernel)
+    work.pass_down(below, fields_below, edit part, kernel)
   })
 }
 
@@ -59,7 +59,7 @@ fn pass_down(
 type Work { method: read Method, start: Size, batch: Batch, tables: Tables }
 
 fn Work.new(method: Method, start: Size) -> Work {
-  Work { method, start, batch: Batch.new(), tables: Tables.new(method.grid) }
+  Work { method, start, batch: Batch.new(256), tables: Tables.new(method.grid) }
 }
 
 // Finishes each box of targets that isn't worth splitting, and returns the others.

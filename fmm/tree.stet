@@ -52,7 +52,9 @@ pub fn Tree.new<T: Plain>(
   parallel.each_index(items.size.ceil_div(chunk_size), k => {
     edit part_xs = xs.chunk_up_to(k, chunk_size)
     edit part_ys = ys.chunk_up_to(k, chunk_size)
-    for at, index in indexes.chunk_up_to(k, chunk_size) {
+    part = indexes.chunk_up_to(k, chunk_size)
+    for at, index in part {
+      items.prefetch(part[min(at + 24, part.size - 1)])
       point = place(items[index])
       (part_xs[at], part_ys[at]) = (point.x, point.y)
     }
@@ -129,8 +131,26 @@ pub fn Tree.in_given_order(self, take values: List<F64>) -> List<F64> {
   }
 
   var given = List.filled(@indexes.size, 0.0)
-  for at, index in @indexes { given[index] = values[at] }
+  given.parallel_chunks(max(given.size.ceil_div(4), 65_536), (first, edit part) => {
+    scatter(@indexes, values, first, edit part)
+  })
+
   given
+}
+
+// Puts each value at its index, if that's in the part of a list that begins at `first`. A core that
+// keeps to one part reads every index, but its writes stay in its own cache.
+fn scatter(indexes: [Int], values: [F64], first: Size, edit part: [F64]) {
+  var chosen = [0; 256]
+  for start in 0..indexes.size by 256 {
+    var count: Size = 0
+    for k, index in indexes[start..].first_items(256) {
+      chosen[count] = start + k
+      count += Int((index >= first) & (index < first + part.size))
+    }
+
+    for at in chosen[..count] { part[indexes[at] - first] = values[at] }
+  }
 }
 
 // Takes some of a cell's points, and returns where each quarter's begin and where the last one's
