@@ -164,3 +164,12 @@ test "a pile of points at one place doesn't take quadratic time" {
   expect totals[..50_000].all(total => total.is_near(50_000.0, 1e-6))
   expect totals[50_000].is_near(100_002.0, 1e-6)
 }
+
+test "nor does a pile with a point beside it that no box can part from it" {
+  sources = List.filled(20_000, unit_source)
+    + [Source { x: 1e-30, y: 0.0, strength: 1.0 }, Source { x: 1.0, y: 0.0, strength: 0.0 }]
+  targets = sources.map(source => source.position())
+  options = Options { tolerance: 1e-2, spot_checks: 2 }
+  totals = sum(sources, targets, (dx, _) => F64(Int(dx.abs() < 1e-31)), options).totals
+  expect totals[..20_000].all(total => total == 20_000.0) and totals[20_000] == 1.0
+}

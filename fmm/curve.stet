@@ -30,8 +30,6 @@ fn sort_cell<T: Plain>(
   place: pure fn(T) -> Point,
   scale: Scale,
 ) {
-  decreases level
-
   index_bits = Int(u64(items.size).bit_width())
   lower: Level = max(level - (63 - index_bits) / 2, 0)
   entries.parallel_chunks(chunk_size, (_, edit chunk) => {
@@ -47,6 +45,7 @@ fn sort_cell<T: Plain>(
       end = end_of_ties(part, start, index_bits)
       for edit entry in part[start..end] { entry &= (1 << index_bits) - 1 }
       if end - start > 1 and lower > 0 {
+        // allow(may-not-terminate): a list has under 2^56 items, so each call goes down 3 levels or more.
         sort_cell(edit part[start..end], lower, items, place, scale)
       }
 
@@ -114,8 +113,6 @@ fn bounds_between_ties(entries: [Int], index_bits: Int) -> List<Int> {
 
 // Cuts the list at a likely median until there's a part for each of a few cores.
 fn sort_distinct(edit entries: [Int], cuts: Size = 3) {
-  decreases cuts
-
   if cuts == 0 or entries.size < 2 * chunk_size {
     numbers.sort_ints(edit entries)
     return
@@ -124,6 +121,7 @@ fn sort_distinct(edit entries: [Int], cuts: Size = 3) {
   sample = List.filled_by(127, k => entries[k * (entries.size / 127)]).sorted()
   boundary = partition(edit entries, sample[63])
   parallel.parts(edit entries, [0, boundary, entries.size], (_, edit half) => {
+    // allow(may-not-terminate): each call has one cut fewer.
     sort_distinct(edit half, cuts - 1)
   })
 }

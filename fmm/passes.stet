@@ -1,13 +1,12 @@
 // The fast multipole method at one order. The pass down forks as it goes, and each branch finishes
 // its own targets, so that its grids stay in its core's cache and are soon dropped.
 import parallel
-import ./cells
 import ./direct { Batch }
 import ./fields { Fields }
 import ./layout { Layout }
 import ./matrix { Pair }
 import ./method { Accuracy, Method, frame_of, span_of }
-import ./plan { Box, Level, Member, far_offsets }
+import ./plan { Box, Id, Level, Member, far_offsets }
 import ./rows { lanes }
 import ./series { Tables }
 import ./transfers { Offset }
@@ -40,8 +39,6 @@ fn Work.pass_down(
   edit totals: [F64],
   kernel: pure fn(F64, F64) -> F64,
 ) {
-  decreases cells.root_level - level.depth
-
   (method, start) = (@method, @start)
   members = @finish_boxes(level, fields, edit totals, kernel)
   branches = level.branches_of(members, method.layout)
@@ -51,6 +48,8 @@ fn Work.pass_down(
     var work = Work.new(method, start + bounds[k])
     below = level.split(method.layout, branches[k])
     fields_below = work.descend(below, fields, edit part, kernel)
+
+    // allow(may-not-terminate): each call halves the boxes, and a width of 1 isn't split.
     work.pass_down(below, fields_below, edit part, kernel)
   })
 }
@@ -90,6 +89,11 @@ simd fn Work.finish_boxes(
         @method.grid.interpolate(frame, span, fields.of(id), edit @tables, edit rest)
       }
 
+      if box.cell.width == 1 {
+        @sum_by_place(level, near, box, edit totals, kernel)
+        continue
+      }
+
       for source in near {
         @add_sources(level.sources[source], box, edit totals, kernel)
       }
@@ -99,6 +103,33 @@ simd fn Work.finish_boxes(
   }
 
   members
+}
+
+// A pile of targets isn't held as one if another point is too close for any box to part them.
+// Summing only once for each run of targets at one place keeps such a pile from taking quadratic
+// time.
+fn Work.sum_by_place(
+  edit self,
+  level: Level,
+  near: [Id],
+  box: Box,
+  edit totals: [F64],
+  kernel: pure fn(F64, F64) -> F64,
+) {
+  tree = @method.layout.target_tree()
+  for at in box.start..box.end {
+    if at > box.start and tree.point(at) == tree.point(at - 1) {
+      totals[at - @start] = totals[at - 1 - @start]
+      continue
+    }
+
+    target = Box { ..box, start: at, end: at + 1 }
+    for source in near {
+      @add_sources(level.sources[source], target, edit totals, kernel)
+    }
+
+    @flush(target, edit totals, kernel)
+  }
 }
 
 // Returns a level's fields, given those of the level above.

@@ -1,5 +1,6 @@
 // Measures an answer's error at a few targets, whose totals are summed directly.
 import random
+import ./cells
 import ./direct
 import ./points { Point, Source }
 import ./tree { Node, Tree }
@@ -43,9 +44,8 @@ fn random_leaf(tree: Tree, edit rng: random.Rng) -> Node {
   claim terminates
 
   var at = 0
-  while not tree.boxes[at].is_leaf() {
-    decreases tree.boxes.size - at
-
+  for _ in 0..cells.root_level {
+    if tree.boxes[at].is_leaf() { break }
     at = rng.between(tree.boxes[at].first_child, tree.boxes[at].end_child - 1)
   }
 
