@@ -15,6 +15,7 @@
 ## Other rules
 - While there's a higher order to try, the spot checks have to pass by a factor of 4, since unchecked targets may do worse. Once `max_order` has been tried, meeting the tolerance is enough.
 - The first order follows from `tolerance` alone. A loose `absolute_tolerance` doesn't lower it, since the checked totals may be much smaller than the rest.
+- Terms of a summary are left out where they're negligible beside the totals around the target. Where those are far below the largest checked total, up to 8 times as much is left out, so which targets are checked has a slight effect on the totals.
 - If several orders were tried, the answer is the one with the smallest miss, which may not be the last.
 - Half of the spot checks are spread evenly over the targets, and the rest favor outliers and thinly filled regions. One that's picked twice is checked once, and every order uses the same ones.
 - With no sources every total is 0, and with no targets there are no totals. The error is 0 in both cases.

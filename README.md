@@ -1,5 +1,5 @@
 # multipole
-Adds up the influence of many sources on many targets in the plane, as gravity, electric fields and smooth blending all need. It uses a fast multipole method that works with any smooth kernel of your own, so the time grows with the number of points and not with the number of pairs. On four cores, a million sources on a million targets take one to two seconds at the default tolerance, where visiting every pair takes ten to twenty minutes.
+Adds up the influence of many sources on many targets in the plane, as gravity, electric fields and smooth blending all need. It uses a fast multipole method that works with any smooth kernel of your own, so the time grows with the number of points and not with the number of pairs. On four cores, a million sources on a million targets take 0.2 to 0.4 seconds at the default tolerance, of which a third or so is the spot checks. Visiting every pair takes ten to fifteen minutes.
 
 Add it to a project with `stet add DIR local/multipole`, where DIR is this folder.
 
@@ -20,7 +20,7 @@ fn main() {
 }
 ```
 
-demo/main.stet draws the gravity of a galaxy, and bench/main.stet times the package. Build either as in `stet build demo/main.stet -o tmp/demo`.
+demo/main.stet draws the gravity of a galaxy, bench/main.stet times the package at any size, and bench/load.stet times a simulation's and a map maker's calls. Build any of them as in `stet build demo/main.stet -o tmp/demo`.
 
 ## Calls
 `sum(sources, targets, kernel, options)` gives each target the total of `strength * kernel(target.x - source.x, target.y - source.y)` over all the sources. `sum_directly(sources, targets, kernel)` gives just those totals, by visiting every pair. For a vector such as a force, make one call for each component.
@@ -39,7 +39,7 @@ demo/main.stet draws the gravity of a galaxy, and bench/main.stet times the pack
 | `absolute_tolerance` | 0 | An `absolute_error` this small is accepted too. Set it if the totals may all cancel or vanish |
 | `max_order` | 24 | The highest order to try, from 2 to 32 |
 | `spot_checks` | 128 | The most targets to check. With as many as there are targets, all are checked |
-| `leaf_size` | 64 | A box with more points than this is split |
+| `leaf_size` | 64 | A box with more points than this is split. A smaller one is too, where that's quicker |
 
 | A call fails with | When |
 |-|-|
@@ -53,21 +53,23 @@ demo/main.stet draws the gravity of a galaxy, and bench/main.stet times the pack
 - **Boxes go down to about 1e-18 of the largest coordinate.** Different points that are closer than that are summed directly, which is right but slow. So don't mark a missing position with a number such as 1e30.
 
 ## How it works
-The sources and the targets are each sorted into a quadtree (fmm/tree.stet). A plan pairs up their boxes, and gives each pair the cheapest route that's accurate (fmm/plan.stet). Near boxes are summed directly. Otherwise one or both are summarized on a grid of Chebyshev nodes (fmm/grid.stet), and the matrices between grids are compressed (fmm/transfer.stet). A pass up and a pass down carry out the plan (fmm/passes.stet). If the spot checks miss, the plan and the passes run again at a higher order.
+The sources and the targets are each sorted along a Z curve and into a quadtree (fmm/curve.stet, fmm/tree.stet), or into one if they're the same points. Boxes are summarized on grids of Chebyshev nodes, which are held by the terms of their Chebyshev series (fmm/series.stet). A pass up summarizes the larger boxes of sources, and the matrices between grids are made from samples of the kernel (fmm/method.stet, fmm/transfers.stet).
+
+The pass down forks over the cores (fmm/passes.stet). At each level, a box of targets either sums the nine boxes that touch it directly, or is split if that's cheaper. Its children then take the summaries of the boxes that no longer touch them (fmm/plan.stet). Each summary is cut to the terms that matter beside the totals around its target, so small boxes use few (fmm/fields.stet). If the spot checks miss, the passes run again at a higher order.
 
 ## What's proved
-- Sorting into a tree neither loses nor repeats a point, and each point, rounded to the tree's finest unit, lies inside every box that holds it.
-- The plan accounts for every pair of a source and a target exactly once.
-- The plan never uses a summary between boxes that touch. A box is only summarized for one that's at least its own width away.
 - If `sum` succeeds, it has one finite total for each target, it checked at least one target if there were any, and its `error` or `absolute_error` is within your tolerance. That holds because the answer is checked on every call.
 - It only reports a shortfall after it has tried `max_order`, and only with an answer whose `error` misses the tolerance.
 - In both cases, the errors come from comparing the totals that you're given with direct sums over your own lists, and no checked target misses by more than `absolute_error`.
 
-The proofs about `sum` are checked for the kernels in demo/ and bench/.
+These proofs are checked for the kernels in demo/ and bench/.
 
 ## What's only tested
+- That sorting into a tree neither loses nor repeats a point, and that each point, rounded to the tree's finest unit, lies inside every box that holds it.
+- That the plan accounts for every pair of a source and a target exactly once, with a crowd of points at one place counted as one.
+- That the plan never uses a summary between boxes that touch. A box is only summarized for one that's at least its own width away.
 - That the passes carry out the plan, and return the totals in the targets' order. With polynomial kernels, which grids hold exactly, they match a plain double loop to rounding.
-- The arithmetic of interpolation, compression and direct sums, and the division that gives `error`.
+- The arithmetic of interpolation, transfers and direct sums, and the division that gives `error`.
 - That a tolerance of 1e-3 is reached, at unchecked targets too, for five common kernels on eight shapes of input.
 - That bad points are refused.
-- That 1/r reaches 1e-7 on a million awkward points and 1e-12 on fewer, and that the answer is the same on one core as on several (test/large.stet).
+- In the built package (test/large.stet): that 1/r reaches 1e-7 on a million awkward points and 1e-12 on fewer, that a Gaussian and a kernel with no symmetry reach the default tolerance at every pixel of a map, and that the answer is the same on one core as on several.

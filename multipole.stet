@@ -30,7 +30,7 @@ pub data Options {
   max_order: Order = 24,
   // The most targets to check. Each costs one call of the kernel for every source.
   spot_checks: Count = 128,
-  // A box with more points than this is split.
+  // A box with more points than this is split. A smaller one is too, where that's quicker.
   leaf_size: Count = 64,
 }
 

@@ -1,9 +1,14 @@
-import arrays
 import random
+
+fn random_row(edit rng: random.Rng) -> Row {
+  var row: Row = [0.0; lanes]
+  for edit entry in row { entry = rng.float() }
+  row
+}
 
 test "a matrix acts within its cuts, for any number of pairs" {
   var rng = random.new(1)
-  bands = List.filled_by(4, _ => List.filled_by(6, _ => arrays.map([0; lanes], _ => rng.float())))
+  bands = List.filled_by(4, _ => List.filled_by(6, _ => random_row(edit rng)))
   cuts = [Cut { start: 1, middle: 4, end: 6 }, Cut { start: 0, middle: each(0, 2), end: 2 }]
   pairs = List.filled_by(each(0, 1, 15, 16), k => Pair { target: u32(32 * k), source: u32(k % 5) })
   inputs = List.filled_by(10, _ => rng.float())

@@ -16,6 +16,16 @@ test "a polynomial kernel is summed exactly, for any mix of shapes" {
   expect true_error(totals, plain_totals(sources, targets, lopsided)) < 1e-12
 }
 
+// This many points fork the pass down, and use transfers that were made for a whole level.
+test "a polynomial kernel is summed exactly at the sources' own positions" {
+  sources = sources_in(each(Shape.square, :clusters, :few_places), 1500, 1)
+  targets = sources.map(source => source.position())
+  layout = Layout.new(sources, targets, 12)
+  totals = evaluate(layout, Accuracy { order: 3, precision: rounding }, lopsided)
+  expect layout.target_tree().indexes == layout.source_tree.indexes
+  expect true_error(totals, plain_totals(sources, targets, lopsided)) < 1e-12
+}
+
 type Spot { x: i8, y: i8, shrink: u8 }
 
 // Spreads the spots over many scales, with many of them on the edges of boxes.

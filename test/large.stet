@@ -39,6 +39,33 @@ fn check_accuracy(size: Size, tolerance: Tolerance) {
   }
 }
 
+// A mirror changes this kernel, so each offset needs a matrix of its own.
+fn lopsided(dx: F64, dy: F64) -> F64 {
+  (1.0 + dx - 0.3 * dy) / (dx * dx + 0.8 * dx * dy + 2.0 * dy * dy + 1e-6).sqrt()
+}
+
+// Compares every pixel of a map with its direct sum. The strengths have both signs, and the sources
+// are in clusters of very different sizes.
+fn check_map(kernel: pure fn(F64, F64) -> F64) {
+  var rng = random.new(2)
+  sources = List.filled_by(30_000, k => {
+    (center, width) = (0.1 + 0.16 * F64(k % 6), 0.1 * F64(0.25).powi(k % 6))
+    (x, y) = (center + width * rng.normal(), center * center + width * rng.normal())
+    Source { x, y, strength: rng.normal() }
+  })
+
+  pixels =
+    List.filled_by(150 * 150, k => Point { x: F64(k % 150) / 150.0, y: F64(k / 150) / 150.0 })
+  totals = multipole.sum(sources, pixels, kernel).totals
+  expected = multipole.sum_directly(sources, pixels, kernel)
+  largest = expected.map(total => total.abs()).max() else panic("the map has pixels")
+  for at, total in totals {
+    if not total.is_near(expected[at], 1e-6 * largest) {
+      panic("pixel {at} got {total}, and should have got {expected[at]}")
+    }
+  }
+}
+
 // This has to come last, since the number of cores can't be raised again.
 fn check_one_core() {
   sources = galaxy(50_000)
@@ -52,5 +79,7 @@ fn check_one_core() {
 fn main() {
   check_accuracy(1_000_000, 1e-7)
   check_accuracy(50_000, 1e-12)
+  check_map(lopsided)
+  check_map((dx, dy) => (-5000.0 * (dx * dx + dy * dy)).exp())
   check_one_core()
 }
