@@ -101,12 +101,12 @@ pub fn sum(
     fail :total_not_finite(spot.target)
   }
 
-  var latest = attempt(layout, first_order(options), kernel, spots)
+  var latest = attempt(sources, targets, layout, first_order(options), kernel, spots)
   var best = copy latest
   while latest.order < options.max_order and not options.is_well_within(best) {
     decreases options.max_order - latest.order
 
-    latest = attempt(layout, next_order(latest, options), kernel, spots)
+    latest = attempt(sources, targets, layout, next_order(latest, options), kernel, spots)
     if latest.absolute_error <= best.absolute_error { best = latest }
   }
 
@@ -126,19 +126,33 @@ pub fn sum_directly(
   totals
 }
 
-fn attempt(layout: Layout, order: Order, kernel: pure fn(F64, F64) -> F64, spots: [Spot]) -> Sums
-    fails Problem {
+// Up to this many pairs, visiting them all is quicker than preparing the grids.
+const few_pairs = 100_000.0
+
+fn attempt(
+  sources: [Source],
+  targets: [Point],
+  layout: Layout,
+  order: Order,
+  kernel: pure fn(F64, F64) -> F64,
+  spots: [Spot],
+) -> Sums fails Problem {
+  require layout.target_tree().indexes.size == targets.size
+
   claim if succeeds {
-    result.order == order
-      and result.totals.size == layout.target_tree().indexes.size
-      and is_measured(result, spots)
+    result.order == order and result.totals.size == targets.size and is_measured(result, spots)
   }
 
   claim never fails :shortfall(_)
 
-  largest_total = spots.map(spot => spot.total.abs()).max() else 0.0
-  accuracy = Accuracy { order, precision: method.precision_at(order), largest_total }
-  totals = passes.evaluate(layout, accuracy, kernel)
+  totals = if F64(sources.size) * F64(targets.size) <= few_pairs {
+    direct.careful_totals(sources, targets, kernel)
+  } else {
+    largest_total = spots.map(spot => spot.total.abs()).max() else 0.0
+    accuracy = Accuracy { order, precision: method.precision_at(order), largest_total }
+    passes.evaluate(layout, accuracy, kernel)
+  }
+
   check_totals(totals)
   miss = spot_checks.measure(spots, totals)
   checked = spots.map(spot => spot.target)

@@ -54,6 +54,12 @@ test "no sources give zeros, and no targets give nothing" {
   expect sum([], [], gravity).error == 0.0
 }
 
+test "a few points are summed directly, which meets any tolerance" {
+  (sources, targets) = (sources_in(:square, 40, 1), points_in(:square, 200, 2))
+  sums = sum(sources, targets, gravity, Options { tolerance: 0.0 })
+  expect sums.totals == sum_directly(sources, targets, gravity)
+}
+
 type Kernel = inverse_distance | logarithm | electric_field | gaussian | thin_plate
 
 fn Kernel.at(self, dx: F64, dy: F64) -> F64 {

@@ -66,6 +66,20 @@ fn check_map(kernel: pure fn(F64, F64) -> F64) {
   }
 }
 
+// Only the passes see a target that isn't checked, so they have to carry an infinity through to it.
+fn check_infinite_total() {
+  var targets = positions(galaxy(50_000)).map(it => Point { x: it.x + 1e-6, y: it.y })
+  sources = galaxy(50_000)
+  targets[777] = Point { x: sources[5].x, y: sources[5].y }
+  _ = multipole.sum(sources, targets, (dx, dy) => 1.0 / dx.hypot(dy), Options {
+    spot_checks: 1,
+  }) catch :total_not_finite(777) {
+    return
+  }
+
+  panic("an infinite total wasn't reported")
+}
+
 // This has to come last, since the number of cores can't be raised again.
 fn check_one_core() {
   sources = galaxy(50_000)
@@ -81,5 +95,6 @@ fn main() {
   check_accuracy(50_000, 1e-12)
   check_map(lopsided)
   check_map((dx, dy) => (-5000.0 * (dx * dx + dy * dy)).exp())
+  check_infinite_total()
   check_one_core()
 }
