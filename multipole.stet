@@ -101,12 +101,13 @@ pub fn sum(
     fail :total_not_finite(spot.target)
   }
 
-  var latest = attempt(sources, targets, layout, first_order(options), kernel, spots)
-  var best = copy latest
-  while latest.order < options.max_order and not options.is_well_within(best) {
-    decreases options.max_order - latest.order
+  var best = attempt(sources, targets, layout, first_order(options), kernel, spots)
+  var order = best.order, error = best.error
+  while order < options.max_order and not options.is_well_within(best) {
+    decreases options.max_order - order
 
-    latest = attempt(sources, targets, layout, next_order(latest, options), kernel, spots)
+    latest = attempt(sources, targets, layout, next_order(order, error, options), kernel, spots)
+    (order, error) = (latest.order, latest.error)
     if latest.absolute_error <= best.absolute_error { best = latest }
   }
 
@@ -193,14 +194,14 @@ fn first_order(options: Options) -> Order {
 
 // A kernel that missed may gain slowly, so small steps would waste whole passes. It may also be far
 // off until its grid can follow its wiggles and then gain quickly, so the order at most doubles.
-fn next_order(missed: Sums, options: Options) -> Order {
-  require missed.order < options.max_order
+fn next_order(missed: Order, error: F64, options: Options) -> Order {
+  require missed < options.max_order
 
-  claim missed.order < result <= options.max_order
+  claim missed < result <= options.max_order
 
-  digits = (margin * missed.error / options.tolerance).log10()
-  step = ((digits / digits_per_order).ceil() + 1.0).to_int_clamped(2, missed.order)
-  min(missed.order + step, options.max_order)
+  digits = (margin * error / options.tolerance).log10()
+  step = ((digits / digits_per_order).ceil() + 1.0).to_int_clamped(2, missed)
+  min(missed + step, options.max_order)
 }
 
 fn check_points(sources: [Source], targets: [Point]) fails Problem {

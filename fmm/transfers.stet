@@ -227,8 +227,9 @@ fn Sampler.transfer_from(self, offset: Offset, samples: Table, precision: F64) -
   reach = reach_of(coefficients, 0.25 * negligible)
   height = lanes * @shares.firsts.count(first => first < reach)
   entries = product(product(coefficients, @shares, reach, reach), @shares, reach, height)
-  bands = @bands_of(entries.values, @highest_degree(entries, height, negligible))
-  largest = largest_entries(bands, negligible)
+  whole = @bands_of(entries.values, @highest_degree(entries, height, negligible))
+  largest = largest_entries(whole, negligible)
+  bands = List.filled_by(whole.size, band => copy whole[band][..max(largest[band].size, 1)])
   uses: List<Use> = [Use { offset, mirror: :neither, sign: 1.0 }]
   Transfer { uses, matrix: Matrix { bands }, largest }
 }
