@@ -86,9 +86,10 @@ pub type Sampler {
 data Table { width: Size, values: List<F64>, firsts: List<Size> = [] }
 
 pub fn Sampler.new(grid: Grid) -> Sampler {
-  // Displacements span two boxes and come as close to 0 as one's width, so they need more nodes.
+  // Displacements span two boxes and come as close to 0 as one's width, so they need nearly twice
+  // the nodes to be as accurate as a box's grid.
   order = grid.order
-  count = (order * 8).ceil_div(5).round_up(lanes)
+  count = max((order * 8).ceil_div(5), 2 * order - 4).round_up(lanes)
   fit = series.fitting_matrix(count)
   var couples = List<(Size, Size)>(), numbers = [[0; max_order + 1]; max_order + 1]
   for degree in 0..2 * order - 1 {
