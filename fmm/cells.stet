@@ -50,7 +50,8 @@ pub fn Scale.covering(magnitude: F64) -> Scale {
 }
 
 pub fn Scale.to_units(self, coordinate: F64) -> Coordinate {
-  (coordinate * @per_unit).floor().to_int(-reach, reach) else panic("the scale covers every point")
+  (coordinate * @per_unit).floor().to_int(-reach, reach - 1)
+    else panic("the scale covers every point")
 }
 
 pub fn Scale.length(self, units: Int) -> F64 { F64(units) * @unit }

@@ -43,7 +43,7 @@ pub fn Tree.new<T: Plain>(
   // Sorting neither loses a point nor repeats one.
   tested claim result.indexes.sorted() == List.filled_by(items.size, index => index)
   tested claim every at, index in result.indexes { result.point(at) == place(items[index]) }
-  tested claim result.boxes[0].start == 0 and result.boxes[0].end == items.size
+  claim result.boxes[0].start == 0 and result.boxes[0].end == items.size
   tested claim every at in 0..result.boxes.size { is_tiled(result.boxes, at, items.size) }
   tested claim every box in result.boxes { result.is_inside(box.start, box.end, box.cell) }
 
