@@ -37,7 +37,8 @@ const group_size = 32
 // A family, and the size below which an entry of a transfer to it can be left out.
 data Need { family: Size, negligible: F64 }
 
-// Returns the fields of the level below, which come from these and from its transfers.
+// Returns the fields of the level below, which come from these and from its transfers. Its lists
+// are only as wide as its most demanding family needs.
 pub fn Fields.descend(
   self,
   method: Method,

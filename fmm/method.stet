@@ -35,17 +35,10 @@ pub type Method {
 
 pub fn Method.new(layout: Layout, accuracy: Accuracy, kernel: pure fn(F64, F64) -> F64) -> Method {
   grid = Grid.new(accuracy.order)
-  ((nesting, summaries), (sampler, transfers)) = parallel.both_complete(
-    () => {
-      made = Nesting.new(grid)
-      moments = pass_up(layout, grid, made)
-      (made, moments)
-    },
-    () => {
-      made = Sampler.new(grid)
-      common = common_transfers(layout, made, accuracy.precision, kernel)
-      (made, common)
-    },
+  (nesting, sampler) = parallel.both_complete(() => Nesting.new(grid), () => Sampler.new(grid))
+  (summaries, transfers) = parallel.both_complete(
+    () => pass_up(layout, grid, nesting),
+    () => common_transfers(layout, sampler, accuracy.precision, kernel),
   )
 
   Method { layout, grid, nesting, accuracy, summaries, transfers, sampler }
@@ -75,6 +68,7 @@ pub fn Method.make_transfers(
   transfers_for(@sampler, offsets, width_at(@layout.scale, depth), @accuracy.precision, kernel)
 }
 
+// Mirror images are made together, since they can usually share a matrix.
 fn transfers_for(
   sampler: Sampler,
   offsets: [Offset],
@@ -83,14 +77,9 @@ fn transfers_for(
   kernel: pure fn(F64, F64) -> F64,
 ) -> List<Transfer> {
   images = offsets.group_by(offset => (offset.across.abs(), offset.up.abs())).values()
+  lists = parallel.map(images, alike => sampler.transfers(alike, width, precision, kernel))
   var transfers = List<Transfer>()
-  for made in take parallel.map(
-    images,
-    alike => sampler.transfers(alike, width, precision, kernel),
-  ) {
-    transfers.append(made)
-  }
-
+  for list in take lists { transfers.append(list) }
   transfers
 }
 
