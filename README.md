@@ -55,7 +55,7 @@ demo/main.stet draws the gravity of a galaxy, bench/main.stet times the package 
 ## How it works
 The sources and the targets are each sorted along a Z curve and into a quadtree (fmm/curve.stet, fmm/tree.stet), or into one if they're the same points. Boxes are summarized on grids of Chebyshev nodes, which are held by the terms of their Chebyshev series (fmm/series.stet). A pass up summarizes the larger boxes of sources, and the matrices between grids are made from samples of the kernel (fmm/method.stet, fmm/transfers.stet).
 
-The pass down forks over the cores (fmm/passes.stet). At each level, a box of targets either sums the nine boxes that touch it directly, or is split if that's cheaper. Its children then take the summaries of the boxes that no longer touch them (fmm/plan.stet). Each summary is cut to the terms that matter beside the totals around its target, so small boxes use few (fmm/fields.stet). If the spot checks miss, the passes run again at a higher order. A call with at most 100,000 pairs skips the passes, and visits them all.
+The pass down forks over the cores (fmm/passes.stet). At each level, a box of targets either sums the nine boxes that touch it directly, or is split if that's cheaper. Its children then take the summaries of the boxes that no longer touch them (fmm/plan.stet). Each summary is cut to the terms that matter beside the totals around its target, so small boxes use few (fmm/fields.stet). Terms that barely matter are multiplied in single precision (fmm/singles.stet). If the spot checks miss, the passes run again at a higher order. A call with at most 100,000 pairs skips the passes, and visits them all.
 
 ## What's proved
 - If `sum` succeeds, it has one finite total for each target, it checked at least one target if there were any, and its `error` or `absolute_error` is within your tolerance. That holds because the answer is checked on every call.

@@ -3,11 +3,13 @@
 //
 // Small boxes add little to a total, so their transfers need few terms. An entry is left out if its
 // product with the strongest source box is negligible beside the totals around the target box.
-import ./matrix { Cut, Matrix, Pair }
+import ./far_sources { FarSources, group_size }
+import ./matrix { Cut, Pair }
 import ./method { Method, frame_of, span_of }
 import ./plan { Box, Family, Id, Level }
 import ./rows { Row, lanes, larger, largest_lane, peak, sum_of_lanes }
 import ./series { Tables }
+import ./singles
 import ./transfers { Transfer }
 
 // Each box has room for `width` coefficients.
@@ -31,9 +33,6 @@ pub inline fn Fields.of(self, id: Id) -> [F64] {
   @coefficients[Int(id) * @width..][..@facts[id].count]
 }
 
-// Families are treated in groups, whose grids fit in the nearest cache.
-const group_size = 32
-
 // A family, and the size below which an entry of a transfer to it can be left out.
 data Need { family: Size, negligible: F64 }
 
@@ -46,7 +45,8 @@ pub fn Fields.descend(
   transfers: [Transfer],
   edit tables: Tables,
 ) -> Fields {
-  needs = @needs_of(method, level)
+  weights = weights_of(method, level.sources)
+  needs = @needs_of(method, level, weights)
   var cuts = List<Cut>(), width = lanes, source_width = 0
   least = needs.min_by(need => need.negligible)?.negligible else 0.0
   for transfer in transfers {
@@ -56,45 +56,26 @@ pub fn Fields.descend(
   }
 
   for family in level.families { width = max(width, @facts[family.parent].count) }
-  moments = moments_of(method, level.sources, source_width, edit tables)
+  width = width.round_up(singles.wide)
   var below = Fields {
     width,
     coefficients: List.filled(level.targets.size * width, 0.0),
     facts: List.filled(level.targets.size, Facts {}),
   }
 
-  var pairs = [Pair { target: 0, source: 0 }; 4 * group_size], group = List<Family>()
-  var scratch = Matrix { bands: [] }
+  moments = moments_of(method, level.sources, source_width, edit tables)
+  var sources = FarSources.new(method.grid, source_width, moments, weights, below.coefficients.size)
+  var group = List<Family>()
   for part in needs.chunks(group_size) {
     group.clear()
-    var negligible = F64.infinity(), rows = 0
+    var negligible = F64.infinity()
     for need in part {
       group.push(level.families[need.family])
       negligible = min(negligible, need.negligible)
     }
 
     @hand_down(method, group, edit below)
-    var use_count = 0
-    for transfer in transfers {
-      transfer.cut(negligible, edit cuts)
-      for use in transfer.uses {
-        count = plan.list_far_pairs(group, use.offset, u16(width), u16(source_width), edit pairs)
-        transfer.apply(
-          use,
-          method.grid,
-          cuts,
-          pairs[..count],
-          moments,
-          edit scratch,
-          edit below.coefficients,
-        )
-      }
-
-      rows += transfer.uses.size * cuts.sum(cut => Int(cut.middle + cut.end))
-      use_count += transfer.uses.size
-    }
-
-    transfer_rows = F64(rows) / F64(max(use_count, 1))
+    transfer_rows = sources.act_on(group, transfers, negligible, width, edit below.coefficients)
     @note_facts(method, group, transfer_rows, edit below)
   }
 
@@ -102,8 +83,7 @@ pub fn Fields.descend(
 }
 
 // Returns each family's need. Those that need about the same accuracy are put together.
-fn Fields.needs_of(self, method: Method, level: Level) -> List<Need> {
-  weights = weights_of(method, level.sources)
+fn Fields.needs_of(self, method: Method, level: Level, weights: [F64]) -> List<Need> {
   var needs = List.filled_by(level.families.size, at => {
     family = level.families[at]
     var heaviest = 0.0
@@ -203,7 +183,7 @@ simd fn Fields.note_facts(
       coefficients = below.coefficients.chunk(child, below.width)
       scale = larger(@facts[family.parent].scale, peak(coefficients[..lanes]))
       negligible = method.negligible_beside(scale)
-      var count = coefficients.size
+      var count = min(coefficients.size, method.grid.terms.size)
       while count > lanes and peak(coefficients[count - lanes..count]) <= negligible {
         decreases count
 

@@ -25,14 +25,18 @@ pub data Use { offset: Offset, mirror: Mirror, sign: F64 }
 // Lists the part of the matrix that has all the entries above a size. The first entry, which is the
 // box's whole strength acting from afar, is never left out.
 pub fn Transfer.cut(self, negligible: F64, edit cuts: List<Cut>) {
+  @cut_above(negligible, edit cuts)
+  if cuts.is_empty() { cuts.push(Cut { start: 0, middle: 0, end: 1 }) }
+}
+
+// Does the same, but may list nothing.
+pub fn Transfer.cut_above(self, negligible: F64, edit cuts: List<Cut>) {
   cuts.clear()
   for band in 0..@largest.size by 2 {
     end = @inputs_above(band, negligible)
     if end == 0 { break }
     cuts.push(Cut { start: 0, middle: @inputs_above(band + 1, negligible), end })
   }
-
-  if cuts.is_empty() { cuts.push(Cut { start: 0, middle: 0, end: 1 }) }
 }
 
 fn Transfer.inputs_above(self, band: Size, negligible: F64) -> Size {
@@ -50,7 +54,7 @@ pub fn Transfer.apply(
   edit scratch: Matrix,
   edit coefficients: [F64],
 ) {
-  if pairs.is_empty() { return }
+  if pairs.is_empty() or cuts.is_empty() { return }
   if use.mirror is :neither {
     @matrix.apply(cuts, pairs, moments, edit coefficients)
   } else {
