@@ -1,5 +1,5 @@
 # multipole
-Adds up the influence of many sources on many targets in the plane, as gravity, electric fields and smooth blending all need. It uses a fast multipole method that works with any smooth kernel of your own, so the time grows with the number of points and not with the number of pairs. On four cores, a million sources on a million targets take 0.2 to 0.4 seconds at the default tolerance, of which a third or so is the spot checks. Visiting every pair takes ten to fifteen minutes.
+Adds up the influence of many sources on many targets in the plane, as gravity, electric fields and smooth blending all need. It uses a fast multipole method that works with any smooth kernel of your own, so the time grows with the number of points and not with the number of pairs. On four cores, a million sources on a million targets take 0.2 to 0.4 seconds at the default tolerance, of which a quarter to a third is the spot checks. Visiting every pair takes ten to fifteen minutes.
 
 Add it to a project with `stet add DIR local/multipole`, where DIR is this folder.
 
