@@ -59,8 +59,8 @@ The pass down forks over the cores (fmm/passes.stet). At each level, a box of ta
 
 ## What's proved
 - If `sum` succeeds, it has one finite total for each target, it checked at least one target if there were any, and its `error` or `absolute_error` is within your tolerance. That holds because the answer is checked on every call.
-- It only reports a shortfall after it has tried `max_order`, and only with an answer whose `error` misses the tolerance.
-- In both cases, the errors come from comparing the totals that you're given with direct sums over your own lists, and no checked target misses by more than `absolute_error`.
+- It only reports a shortfall after it has tried `max_order`, and only with an answer that misses both `tolerance` and `absolute_tolerance`.
+- In both cases, the errors come from comparing the totals that you're given with direct sums over your own lists, `absolute_error` is the largest miss at a checked target, and `error` is that miss divided by the largest direct sum there.
 
 These proofs are checked for the kernels in demo/ and bench/.
 
@@ -69,7 +69,7 @@ These proofs are checked for the kernels in demo/ and bench/.
 - That the plan accounts for every pair of a source and a target exactly once, with a crowd of points at one place counted as one.
 - That the plan never uses a summary between boxes that touch. A box is only summarized for one that's at least its own width away.
 - That the passes carry out the plan, and return the totals in the targets' order. With polynomial kernels, which grids hold exactly, they match a plain double loop to rounding.
-- The arithmetic of interpolation, transfers and direct sums, and the division that gives `error`.
+- The arithmetic of interpolation, transfers and direct sums.
 - That a tolerance of 1e-3 is reached, at unchecked targets too, for five common kernels on eight shapes of input.
 - That bad points are refused.
 - In the built package (test/large.stet): that 1/r reaches 1e-7 on a million awkward points and 1e-12 on fewer, that a Gaussian and a kernel with no symmetry reach the default tolerance at every pixel of a map, and that the answer is the same on one core as on several.

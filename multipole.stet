@@ -83,9 +83,11 @@ pub fn sum(
       and is_measured(result, spot_checks.sum_at(result.checked, sources, targets, kernel))
   }
 
-  // A shortfall is a real miss, and is only reported once the highest order has been tried.
+  // A shortfall misses both tolerances, and is only reported once the highest order has been tried.
   claim if fails :shortfall(closest) {
-    not closest.error <= options.tolerance and attempt(order: options.max_order) returned _
+    not closest.error <= options.tolerance
+      and not closest.absolute_error <= options.absolute_tolerance
+      and attempt(order: options.max_order) returned _
   }
 
   claim if fails :shortfall(closest) {
@@ -162,11 +164,9 @@ fn attempt(
 
 // Whether an answer's totals are finite, and its errors are those that they have at these spots.
 spec fn is_measured(sums: Sums, spots: [Spot]) -> Bool {
-  miss = spot_checks.measure(spots, sums.totals)
   sums.totals.all(total => total.is_finite())
     and sums.checked == spots.map(spot => spot.target)
-    and identical(sums.absolute_error, miss.absolute)
-    and identical(sums.error, miss.relative)
+    and spot_checks.are_errors_at(spots, sums.totals, sums.absolute_error, sums.error)
 }
 
 fn Options.accepts(self, sums: Sums) -> Bool {

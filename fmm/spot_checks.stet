@@ -69,15 +69,47 @@ pub fn sum_at(
 }
 
 pub fn measure(spots: [Spot], totals: [F64]) -> Miss {
+  claim are_errors_at(spots, totals, result.absolute, result.relative)
   claim every spot in spots {
     not ((totals[spot.target] - spot.total).abs() > result.absolute)
   }
 
   var absolute = 0.0, largest = 0.0
-  for spot in spots {
+  for at, spot in spots {
+    invariant every done in spots[..at] { 0 <= done.target < totals.size }
+    invariant identical(absolute, largest_size(misses_at(spots[..at], totals)))
+    invariant identical(largest, largest_size(spots[..at].map(done => done.total)))
+
     absolute = max(absolute, (totals[spot.target] - spot.total).abs())
     largest = max(largest, spot.total.abs())
   }
 
   Miss { absolute, relative: if absolute == 0.0 { 0.0 } else { absolute / largest } }
+}
+
+// The claims above are written in these terms, which call none of the code.
+
+// Whether one error is the largest miss at some spots, and the other is that miss divided by the
+// largest of their true totals.
+pub spec fn are_errors_at(spots: [Spot], totals: [F64], absolute: F64, relative: F64) -> Bool {
+  largest = largest_size(spots.map(spot => spot.total))
+  (every spot in spots { 0 <= spot.target < totals.size })
+    and identical(absolute, largest_size(misses_at(spots, totals)))
+    and identical(relative, if absolute == 0.0 { 0.0 } else { absolute / largest })
+}
+
+spec fn misses_at(spots: [Spot], totals: [F64]) -> [F64] {
+  spots.map(spot => (totals.get(spot.target) else F64.nan()) - spot.total)
+}
+
+// A NaN among the values isn't passed over, but makes the result NaN.
+spec fn largest_size(values: [F64]) -> F64 {
+  claim result.is_nan() or every value in values { value.abs() <= result }
+  claim result == 0.0 or result.is_nan() or any value in values { value.abs() == result }
+  claim if result.is_nan() {
+    any value in values { value.is_nan() }
+  }
+
+  last = values.last() else return 0.0
+  max(largest_size(values[..values.size - 1]), last.abs())
 }
