@@ -1,5 +1,7 @@
 // Sorts points along a Z-shaped curve, which finishes each quarter of a cell before it starts on
 // the next. So the points in any cell, of any size, end up next to each other.
+part proofs/curve
+
 import parallel
 import sorted/numbers
 import ./cells { Coordinate, Scale }
@@ -11,11 +13,10 @@ const chunk_size = 4096
 // Returns the positions of the items in the list, in the order that the curve visits them. Items
 // in the same unit keep their order.
 pub fn order<T: Plain>(items: [T], place: pure fn(T) -> Point, scale: Scale) -> List<Int> {
-  claim result.size == items.size
-  tested claim result.sorted() == List.filled_by(items.size, index => index)
+  claim result.size == items.size and is_permutation(result, range_list(0, items.size))
 
   var entries = parallel.filled_by(items.size, index => index)
-  sort_cell(edit entries, cells.root_level, items, place, scale)
+  sort_cell(edit entries, cells.root_level, proof_only(cells.root_level + 1), items, place, scale)
   entries
 }
 
@@ -26,32 +27,85 @@ pub fn order<T: Plain>(items: [T], place: pure fn(T) -> Point, scale: Scale) -> 
 fn sort_cell<T: Plain>(
   edit entries: [Int],
   level: Level,
+  outer_level: ProofOnly<Int>,
   items: [T],
   place: pure fn(T) -> Point,
   scale: Scale,
 ) {
+  // So the recursion ends. `claim terminates` can't follow one through a parallel loop, unless
+  // nothing in it can panic.
+  proved require 0 < level < outer_level
+
+  claim is_permutation(entries, old entries)
+
   index_bits = Int(u64(items.size).bit_width())
   lower: Level = max(level - (63 - index_bits) / 2, 0)
-  entries.parallel_chunks(chunk_size, (_, edit chunk) => {
+  entries.parallel_chunks(chunk_size, (done, edit chunk) => {
+    invariant every at in 0..min(done, entries.size) {
+      index_in(entries[at], index_bits) == (old entries)[at]
+    }
+
     add_keys(edit chunk, level, lower, index_bits, items, place, scale)
   })
 
+  prove indexes_in(entries, index_bits) == old entries
+  spec unsorted = entries
   sort_distinct(edit entries)
-  parallel.parts(edit entries, bounds_between_ties(entries, index_bits), (_, edit part) => {
-    var start: Size = 0
-    while start < part.size {
-      decreases part.size - start
+  proof permutation_map(entries, unsorted, entry => index_in(entry, index_bits))
+  spec keyed = entries
+  bounds = bounds_between_ties(entries, index_bits)
+  parallel.parts(edit entries, bounds, (k, edit part) => {
+    invariant is_done_to(entries, keyed, bounds[k], index_bits)
 
-      end = end_of_ties(part, start, index_bits)
-      for edit entry in part[start..end] { entry &= (1 << index_bits) - 1 }
-      if end - start > 1 and lower > 0 {
-        // allow(may-not-terminate): a list has under 2^56 items, so each call goes down 3 levels or more.
-        sort_cell(edit part[start..end], lower, items, place, scale)
-      }
+    spec before = entries
 
-      start = end
-    }
+    // allow(may-not-terminate): each nested call is proved to be for a lower level.
+    sort_ties(edit part, level, lower, index_bits, items, place, scale)
+    proof one_more_part(entries, before, keyed, bounds[k], bounds[k + 1], index_bits)
   })
+}
+
+// Takes the keys off some sorted entries, and sorts each run that tied.
+fn sort_ties<T: Plain>(
+  edit entries: [Int],
+  level: Level,
+  lower: Level,
+  index_bits: Int,
+  items: [T],
+  place: pure fn(T) -> Point,
+  scale: Scale,
+) {
+  require 0 <= index_bits < 63
+  proved require lower < level
+
+  claim is_permutation(entries, indexes_in(old entries, index_bits))
+
+  var start: Size = 0
+  while start < entries.size {
+    invariant is_done_to(entries, old entries, start, index_bits)
+    decreases entries.size - start
+
+    spec before = entries
+    end = end_of_ties(entries, start, index_bits)
+    prove entries[start..end] == (old entries)[start..end]
+    edit run = entries[start..end]
+    drop_keys(edit run, index_bits)
+    if run.size > 1 and lower > 0 {
+      sort_cell(edit run, lower, proof_only(level), items, place, scale)
+    }
+
+    prove is_permutation(run, indexes_in((old entries)[start..end], index_bits))
+    proof one_more_part(entries, before, old entries, start, end, index_bits)
+    start = end
+  }
+}
+
+inline fn drop_keys(edit entries: [Int], index_bits: Int) {
+  require 0 <= index_bits < 63
+
+  claim entries == indexes_in(old entries, index_bits)
+
+  for edit entry in entries { entry &= (1 << index_bits) - 1 }
 }
 
 type Level = Int where 0 <= it <= cells.root_level
@@ -66,13 +120,28 @@ simd fn add_keys<T: Plain>(
   scale: Scale,
 ) {
   require 0 <= index_bits < 63
+  proved require items.size <= 1 << index_bits
 
-  for edit entry in entries {
+  claim every at, entry in entries { index_in(entry, index_bits) == (old entries)[at] }
+
+  for at, edit entry in entries {
+    invariant entries[at..] == (old entries)[at..]
+    invariant every k in 0..at { index_in(entries[k], index_bits) == (old entries)[k] }
+
     point = place(items[entry])
     across = turns(scale.to_units(point.x), level, lower)
     up = turns(scale.to_units(point.y), level, lower)
-    entry |= Int((across | (up <<% 1)) <<% index_bits)
+    entry = with_key(entry, across | (up <<% 1), index_bits)
   }
+}
+
+inline fn with_key(index: Int, key: u64, index_bits: Int) -> Int {
+  require 0 <= index_bits < 63
+  proved require 0 <= index < 1 << index_bits
+
+  claim index_in(result, index_bits) == index
+
+  index | Int(key <<% index_bits)
 }
 
 // Returns which half a coordinate is in at each level between these two, in every other bit.
@@ -100,6 +169,8 @@ inline fn end_of_ties(entries: [Int], start: Size, index_bits: Int) -> Size {
 
 // Cuts sorted entries into parts of about `chunk_size`, without parting any that tie.
 fn bounds_between_ties(entries: [Int], index_bits: Int) -> List<Int> {
+  claim result.size > 0 and result[0] == 0 and result[result.size - 1] == entries.size
+
   var bounds: List<Int> = [0], end: Size = 0
   while end < entries.size {
     decreases entries.size - end
@@ -113,6 +184,12 @@ fn bounds_between_ties(entries: [Int], index_bits: Int) -> List<Int> {
 
 // Cuts the list at a likely median until there's a part for each of a few cores.
 fn sort_distinct(edit entries: [Int], cuts: Size = 3) {
+  decreases cuts
+
+  claim terminates
+  claim is_permutation(entries, old entries)
+  claim entries.sorted((a, b) => a < b)
+
   if cuts == 0 or entries.size < 2 * chunk_size {
     numbers.sort_ints(edit entries)
     return
@@ -120,16 +197,29 @@ fn sort_distinct(edit entries: [Int], cuts: Size = 3) {
 
   sample = List.filled_by(127, k => entries[k * (entries.size / 127)]).sorted()
   boundary = partition(edit entries, sample[63])
-  parallel.parts(edit entries, [0, boundary, entries.size], (_, edit half) => {
-    // allow(may-not-terminate): each call has one cut fewer.
+  spec parted = entries
+  parallel.parts(edit entries, [0, boundary, entries.size], (k, edit half) => {
+    invariant entries.size == parted.size
+    invariant is_permutation(entries[..boundary], parted[..boundary])
+    invariant is_permutation(entries[boundary..], parted[boundary..])
+    invariant k < 1 or entries[..boundary].sorted((a, b) => a < b)
+    invariant k < 2 or entries[boundary..].sorted((a, b) => a < b)
+
+    // allow(deep-input): each call has one cut fewer.
     sort_distinct(edit half, cuts - 1)
   })
 }
 
 // Moves the entries below a pivot before the others, and returns where they end.
 fn partition(edit entries: [Int], pivot: Int) -> Size {
+  claim result <= entries.size and is_permutation(entries, old entries)
+  claim every at, entry in entries { (entry < pivot) == (at < result) }
+
   var boundary: Size = 0
   for at in 0..entries.size {
+    invariant boundary <= at and is_permutation(entries, old entries)
+    invariant every k in 0..at { (entries[k] < pivot) == (k < boundary) }
+
     // Swapping every time is faster than a branch that can't be predicted.
     is_below = entries[at] < pivot
     entries.swap(at, boundary)

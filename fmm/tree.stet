@@ -41,7 +41,7 @@ pub fn Tree.new<T: Plain>(
   claim result.indexes.size == items.size
 
   // Sorting neither loses a point nor repeats one.
-  tested claim result.indexes.sorted() == List.filled_by(items.size, index => index)
+  claim is_permutation(result.indexes, range_list(0, items.size))
   tested claim every at, index in result.indexes { result.point(at) == place(items[index]) }
   claim result.boxes[0].start == 0 and result.boxes[0].end == items.size
   tested claim every at in 0..result.boxes.size { is_tiled(result.boxes, at, items.size) }
@@ -90,7 +90,7 @@ pub fn Tree.levels(self) -> List<(Size, Size)> {
 
 // Gives each crowded box from `first` on a child for each of its quarters that has any points.
 fn Tree.split_level(edit self, first: Size, leaf_size: Int) {
-  claim @indexes.size == old @indexes.size
+  claim @indexes == old @indexes
 
   crowded =
     List.filled_by(@boxes.size - first, k => first + k).filter(at => @boxes[at].size() > leaf_size)
