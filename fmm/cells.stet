@@ -50,6 +50,8 @@ pub fn Scale.covering(magnitude: F64) -> Scale {
 }
 
 pub fn Scale.to_units(self, coordinate: F64) -> Coordinate {
+  claim result == @units_in(coordinate)
+
   (coordinate * @per_unit).floor().to_int(-reach, reach - 1)
     else panic("the scale covers every point")
 }
@@ -58,4 +60,54 @@ pub fn Scale.length(self, units: Int) -> F64 { F64(units) * @unit }
 
 pub fn Scale.corner(self, cell: Cell) -> Point {
   Point { x: @length(cell.left), y: @length(cell.bottom) }
+}
+
+// Claims about cells are written in the terms below.
+
+// A square among all those that are 2^level units wide, counted from the root's bottom left.
+pub spec data Site { level: Int, column: Int, row: Int }
+
+// They're numbered as a cell's quarters are.
+pub spec fn Site.quarter(self, number: Int) -> Site {
+  Site { level: @level - 1, column: 2 * @column + number % 2, row: 2 * @row + number / 2 }
+}
+
+// Which of its parent's quarters a site is.
+pub spec fn Site.number(self) -> Int { @column % 2 + 2 * (@row % 2) }
+
+// A position, rounded down to whole units.
+pub spec data Unit { x: Coordinate, y: Coordinate }
+
+pub spec fn Scale.unit_of(self, point: Point) -> Unit {
+  opaque
+
+  claim root.holds(result)
+
+  Unit { x: @units_in(point.x), y: @units_in(point.y) }
+}
+
+// This is 0 where `to_units` would panic.
+pub spec fn Scale.units_in(self, coordinate: F64) -> Coordinate {
+  opaque
+
+  claim result < reach
+
+  (coordinate * @per_unit).floor().to_int(-reach, reach - 1) else 0
+}
+
+pub spec fn Cell.holds(self, unit: Unit) -> Bool {
+  @left <= unit.x < @left + @width and @bottom <= unit.y < @bottom + @width
+}
+
+pub spec fn Unit.site(self, level: Int) -> Site {
+  Site { level, column: line_of(@x, level), row: line_of(@y, level) }
+}
+
+// The column or the row that a coordinate is in.
+pub spec fn line_of(coordinate: Coordinate, level: Int) -> Int {
+  opaque
+
+  claim result >= 0
+
+  if 0 <= level <= root_level { (coordinate + reach) >> level } else { 0 }
 }

@@ -4,7 +4,7 @@ part proofs/curve
 
 import parallel
 import sorted/numbers
-import ./cells { Coordinate, Scale }
+import ./cells { Coordinate, Scale, Unit, line_of }
 import ./points { Point }
 
 // Lists shorter than this aren't worth sharing among cores.
@@ -14,6 +14,7 @@ const chunk_size = 4096
 // in the same unit keep their order.
 pub fn order<T: Plain>(items: [T], place: pure fn(T) -> Point, scale: Scale) -> List<Int> {
   claim result.size == items.size and is_permutation(result, range_list(0, items.size))
+  claim is_in_order(result, units_of(items, place, scale))
 
   var entries = parallel.filled_by(items.size, index => index)
   sort_cell(edit entries, cells.root_level, proof_only(cells.root_level + 1), items, place, scale)
@@ -32,36 +33,38 @@ fn sort_cell<T: Plain>(
   place: pure fn(T) -> Point,
   scale: Scale,
 ) {
+  spec units = units_of(items, place, scale)
+
   // So the recursion ends. `claim terminates` can't follow one through a parallel loop, unless
   // nothing in it can panic.
   proved require 0 < level < outer_level
 
   claim is_permutation(entries, old entries)
+  claim if share_a_cell(old entries, units, level) { is_in_order(entries, units) }
 
   index_bits = Int(u64(items.size).bit_width())
   lower: Level = max(level - (63 - index_bits) / 2, 0)
   entries.parallel_chunks(chunk_size, (done, edit chunk) => {
     invariant every at in 0..min(done, entries.size) {
-      index_in(entries[at], index_bits) == (old entries)[at]
+      is_keyed(entries[at], (old entries)[at], units, level, lower, index_bits)
     }
 
     add_keys(edit chunk, level, lower, index_bits, items, place, scale)
   })
 
-  prove indexes_in(entries, index_bits) == old entries
   spec unsorted = entries
   sort_distinct(edit entries)
-  proof permutation_map(entries, unsorted, entry => index_in(entry, index_bits))
+  proof sorted_by_keys(entries, unsorted, old entries, units, level, lower, index_bits)
   spec keyed = entries
   bounds = bounds_between_ties(entries, index_bits)
   parallel.parts(edit entries, bounds, (k, edit part) => {
-    invariant is_done_to(entries, keyed, bounds[k], index_bits)
+    invariant is_done_to(entries, keyed, bounds[k], units, lower, index_bits)
 
     spec before = entries
 
     // allow(may-not-terminate): each nested call is proved to be for a lower level.
     sort_ties(edit part, level, lower, index_bits, items, place, scale)
-    proof one_more_part(entries, before, keyed, bounds[k], bounds[k + 1], index_bits)
+    proof one_more_part(entries, before, keyed, bounds[k], bounds[k + 1], units, lower, index_bits)
   })
 }
 
@@ -75,14 +78,16 @@ fn sort_ties<T: Plain>(
   place: pure fn(T) -> Point,
   scale: Scale,
 ) {
+  spec units = units_of(items, place, scale)
+
   require 0 <= index_bits < 63
   proved require lower < level
 
-  claim is_permutation(entries, indexes_in(old entries, index_bits))
+  claim is_sorted_from(entries, old entries, units, lower, index_bits)
 
   var start: Size = 0
   while start < entries.size {
-    invariant is_done_to(entries, old entries, start, index_bits)
+    invariant is_done_to(entries, old entries, start, units, lower, index_bits)
     decreases entries.size - start
 
     spec before = entries
@@ -94,8 +99,8 @@ fn sort_ties<T: Plain>(
       sort_cell(edit run, lower, proof_only(level), items, place, scale)
     }
 
-    prove is_permutation(run, indexes_in((old entries)[start..end], index_bits))
-    proof one_more_part(entries, before, old entries, start, end, index_bits)
+    proof one_run(run, (old entries)[start..end], units, lower, index_bits)
+    proof one_more_part(entries, before, old entries, start, end, units, lower, index_bits)
     start = end
   }
 }
@@ -119,35 +124,52 @@ simd fn add_keys<T: Plain>(
   place: pure fn(T) -> Point,
   scale: Scale,
 ) {
-  require 0 <= index_bits < 63
-  proved require items.size <= 1 << index_bits
+  spec units = units_of(items, place, scale)
 
-  claim every at, entry in entries { index_in(entry, index_bits) == (old entries)[at] }
+  require 0 <= index_bits < 63
+  proved require items.size <= 1 << index_bits and has_room(level, lower, index_bits)
+
+  claim every at, entry in entries {
+    is_keyed(entry, (old entries)[at], units, level, lower, index_bits)
+  }
 
   for at, edit entry in entries {
     invariant entries[at..] == (old entries)[at..]
-    invariant every k in 0..at { index_in(entries[k], index_bits) == (old entries)[k] }
+    invariant every k in 0..at {
+      is_keyed(entries[k], (old entries)[k], units, level, lower, index_bits)
+    }
 
     point = place(items[entry])
-    across = turns(scale.to_units(point.x), level, lower)
-    up = turns(scale.to_units(point.y), level, lower)
-    entry = with_key(entry, across | (up <<% 1), index_bits)
+    key = key_of(scale.to_units(point.x), scale.to_units(point.y), level, lower)
+    proof key_fits(scale.to_units(point.x), scale.to_units(point.y), level, lower, index_bits)
+    entry = with_key(entry, key, index_bits)
   }
 }
 
 inline fn with_key(index: Int, key: u64, index_bits: Int) -> Int {
   require 0 <= index_bits < 63
-  proved require 0 <= index < 1 << index_bits
+  proved require 0 <= index < 1 << index_bits and key < 1 << (63 - index_bits)
 
-  claim index_in(result, index_bits) == index
+  claim index_in(result, index_bits) == index and key_in(result, index_bits) == key
 
   index | Int(key <<% index_bits)
 }
 
-// Returns which half a coordinate is in at each level between these two, in every other bit.
-inline fn turns(coordinate: Coordinate, level: Level, lower: Level) -> u64 {
-  var bits = (u64(coordinate - cells.root.left) & ((u64(1) << level) - 1)) >> lower
-  bits = (bits | (bits <<% 16)) & 0x0000_ffff_0000_ffff
+// Returns the quarter that a unit is in at each level between these two, in two bits each.
+inline fn key_of(x: Coordinate, y: Coordinate, level: Level, lower: Level) -> u64 {
+  interleave(halves_of(x, level, lower), halves_of(y, level, lower))
+}
+
+// Returns which half a coordinate is in at each level between these two.
+inline fn halves_of(coordinate: Coordinate, level: Level, lower: Level) -> u64 {
+  (u64(coordinate - cells.root.left) & ((u64(1) << level) - 1)) >> lower
+}
+
+inline fn interleave(evens: u64, odds: u64) -> u64 { spread(evens) | (spread(odds) <<% 1) }
+
+// Moves each bit to twice its position.
+inline fn spread(number: u64) -> u64 {
+  var bits = (number | (number <<% 16)) & 0x0000_ffff_0000_ffff
   bits = (bits | (bits <<% 8)) & 0x00ff_00ff_00ff_00ff
   bits = (bits | (bits <<% 4)) & 0x0f0f_0f0f_0f0f_0f0f
   bits = (bits | (bits <<% 2)) & 0x3333_3333_3333_3333
@@ -157,7 +179,10 @@ inline fn turns(coordinate: Coordinate, level: Level, lower: Level) -> u64 {
 inline fn end_of_ties(entries: [Int], start: Size, index_bits: Int) -> Size {
   require start < entries.size
 
-  claim start < result <= entries.size
+  claim start < result <= entries.size and is_between_ties(entries, result, index_bits)
+  claim every at in start..result {
+    key_in(entries[at], index_bits) == key_in(entries[start], index_bits)
+  }
 
   var end = start + 1
   while end < entries.size and entries[end] >> index_bits == entries[start] >> index_bits {
@@ -170,6 +195,7 @@ inline fn end_of_ties(entries: [Int], start: Size, index_bits: Int) -> Size {
 // Cuts sorted entries into parts of about `chunk_size`, without parting any that tie.
 fn bounds_between_ties(entries: [Int], index_bits: Int) -> List<Int> {
   claim result.size > 0 and result[0] == 0 and result[result.size - 1] == entries.size
+  claim every bound in result { is_between_ties(entries, bound, index_bits) }
 
   var bounds: List<Int> = [0], end: Size = 0
   while end < entries.size {
@@ -227,4 +253,29 @@ fn partition(edit entries: [Int], pivot: Int) -> Size {
   }
 
   boundary
+}
+
+// The claims on `order` are written in these terms.
+
+pub spec fn units_of<T: Plain>(items: [T], place: pure fn(T) -> Point, scale: Scale) -> [Unit] {
+  items.map(item => scale.unit_of(place(item)))
+}
+
+pub spec fn unit_at(units: [Unit], index: Int) -> Unit { units.get(index) else Unit { x: 0, y: 0 } }
+
+pub spec fn is_in_order(indexes: [Int], units: [Unit]) -> Bool {
+  every j in 0..indexes.size {
+    every i in 0..j {
+      may_precede(unit_at(units, indexes[i]), unit_at(units, indexes[j]))
+    }
+  }
+}
+
+// Whether, in each cell that holds both units, the first isn't in a later quarter than the second.
+pub spec fn may_precede(a: Unit, b: Unit) -> Bool {
+  opaque
+
+  every level in 0..cells.root_level {
+    a.site(level + 1) != b.site(level + 1) or a.site(level).number() <= b.site(level).number()
+  }
 }
