@@ -17,7 +17,7 @@ pub fn order<T: Plain>(items: [T], place: pure fn(T) -> Point, scale: Scale) -> 
   claim is_in_order(result, units_of(items, place, scale))
 
   var entries = parallel.filled_by(items.size, index => index)
-  sort_cell(edit entries, cells.root_level, proof_only(cells.root_level + 1), items, place, scale)
+  sort_cell(edit entries, cells.root_level, items, place, scale)
   entries
 }
 
@@ -28,16 +28,13 @@ pub fn order<T: Plain>(items: [T], place: pure fn(T) -> Point, scale: Scale) -> 
 fn sort_cell<T: Plain>(
   edit entries: [Int],
   level: Level,
-  outer_level: ProofOnly<Int>,
   items: [T],
   place: pure fn(T) -> Point,
   scale: Scale,
 ) {
   spec units = units_of(items, place, scale)
 
-  // So the recursion ends. `claim terminates` can't follow one through a parallel loop, unless
-  // nothing in it can panic.
-  proved require 0 < level < outer_level
+  require level > 0
 
   claim is_permutation(entries, old entries)
   claim if share_a_cell(old entries, units, level) { is_in_order(entries, units) }
@@ -62,8 +59,12 @@ fn sort_cell<T: Plain>(
 
     spec before = entries
 
-    // allow(may-not-terminate): each nested call is proved to be for a lower level.
-    sort_ties(edit part, level, lower, index_bits, items, place, scale)
+    // `claim terminates` can't follow a recursion through a closure unless nothing in it can panic.
+    // So this proves what that would need.
+    prove 0 <= lower < level
+
+    // allow(may-not-terminate): each nested call is for a lower level, as was just proved.
+    sort_ties(edit part, lower, index_bits, items, place, scale)
     proof one_more_part(entries, before, keyed, bounds[k], bounds[k + 1], units, lower, index_bits)
   })
 }
@@ -71,7 +72,6 @@ fn sort_cell<T: Plain>(
 // Takes the keys off some sorted entries, and sorts each run that tied.
 fn sort_ties<T: Plain>(
   edit entries: [Int],
-  level: Level,
   lower: Level,
   index_bits: Int,
   items: [T],
@@ -81,7 +81,6 @@ fn sort_ties<T: Plain>(
   spec units = units_of(items, place, scale)
 
   require 0 <= index_bits < 63
-  proved require lower < level
 
   claim is_sorted_from(entries, old entries, units, lower, index_bits)
 
@@ -95,9 +94,7 @@ fn sort_ties<T: Plain>(
     prove entries[start..end] == (old entries)[start..end]
     edit run = entries[start..end]
     drop_keys(edit run, index_bits)
-    if run.size > 1 and lower > 0 {
-      sort_cell(edit run, lower, proof_only(level), items, place, scale)
-    }
+    if run.size > 1 and lower > 0 { sort_cell(edit run, lower, items, place, scale) }
 
     proof one_run(run, (old entries)[start..end], units, lower, index_bits)
     proof one_more_part(entries, before, old entries, start, end, units, lower, index_bits)
@@ -126,8 +123,7 @@ simd fn add_keys<T: Plain>(
 ) {
   spec units = units_of(items, place, scale)
 
-  require 0 <= index_bits < 63
-  proved require items.size <= 1 << index_bits and has_room(level, lower, index_bits)
+  require 0 <= index_bits < 63, items.size <= 1 << index_bits, has_room(level, lower, index_bits)
 
   claim every at, entry in entries {
     is_keyed(entry, (old entries)[at], units, level, lower, index_bits)
@@ -146,11 +142,21 @@ simd fn add_keys<T: Plain>(
   }
 }
 
+// Whether a key for the levels between these two fits in an entry.
+fn has_room(level: Level, lower: Level, index_bits: Size) -> Bool {
+  lower <= level and 2 * (level - lower) <= 63 - index_bits
+}
+
 inline fn with_key(index: Int, key: u64, index_bits: Int) -> Int {
   require 0 <= index_bits < 63
-  proved require 0 <= index < 1 << index_bits and key < 1 << (63 - index_bits)
 
-  claim index_in(result, index_bits) == index and key_in(result, index_bits) == key
+  claim if 0 <= index < 1 << index_bits and key < 1 << (63 - index_bits) {
+    index_in(result, index_bits) == index and key_in(result, index_bits) == key
+  }
+
+  proof if 0 <= index < 1 << index_bits and key < 1 << (63 - index_bits) {
+    entry_holds_both(index, key, index_bits)
+  }
 
   index | Int(key <<% index_bits)
 }

@@ -22,11 +22,6 @@ spec fn indexes_in(entries: [Int], index_bits: Int) -> [Int] {
   entries.map(entry => index_in(entry, index_bits))
 }
 
-// Whether a key for the levels between these two fits in an entry.
-spec fn has_room(level: Level, lower: Level, index_bits: Int) -> Bool {
-  0 <= index_bits and lower <= level and 2 * (level - lower) <= 63 - index_bits
-}
-
 spec fn is_keyed(
   entry: Int,
   index: Int,
@@ -262,7 +257,7 @@ proof fn sorted_by_keys(
   lower: Level,
   index_bits: Int,
 ) {
-  require has_room(level, lower, index_bits), index_bits < 63, unsorted.size == indexes.size
+  require 0 <= index_bits < 63, has_room(level, lower, index_bits), unsorted.size == indexes.size
   require every at, entry in unsorted {
     is_keyed(entry, indexes[at], units, level, lower, index_bits)
   }
@@ -294,13 +289,22 @@ proof fn sorted_by_keys(
   }
 }
 
+proof fn entry_holds_both(index: Int, key: u64, index_bits: Int) {
+  require 0 <= index_bits < 63, 0 <= index < 1 << index_bits, 0 <= key < 1 << (63 - index_bits)
+  claim key <<% index_bits < 1 << 63
+  claim index_in(index | Int(key <<% index_bits), index_bits) == index
+  claim key_in(index | Int(key <<% index_bits), index_bits) == key
+
+  cases index_bits
+}
+
 proof fn keys_keep_order(a: Int, b: Int, index_bits: Int) {
   require a <= b
   claim key_in(a, index_bits) <= key_in(b, index_bits)
 }
 
 proof fn key_fits(x: Coordinate, y: Coordinate, level: Level, lower: Level, index_bits: Int) {
-  require has_room(level, lower, index_bits)
+  require 0 <= index_bits < 63, has_room(level, lower, index_bits)
   claim key_of(x, y, level, lower) < 1 << (63 - index_bits)
 
   halves_fit(x, level, lower)

@@ -1,0 +1,233 @@
+// Why a tree's claims still hold after each box is split.
+part of tree
+
+spec fn Tree.has_points_of(self, other: Tree) -> Bool {
+  identical(@scale, other.scale)
+    and @indexes == other.indexes
+    and identical(@xs, other.xs)
+    and identical(@ys, other.ys)
+}
+
+// Whether the boxes from `first` on have yet to be looked at.
+spec fn are_new_from(boxes: [Node], first: Int) -> Bool {
+  0 <= first <= boxes.size
+    and every at in first..boxes.size { boxes[at].is_leaf() and not boxes[at].is_pile }
+}
+
+proof fn sorted_points(indexes: [Int], given: [Unit], units: [Unit]) {
+  require curve.is_in_order(indexes, given), units.size == indexes.size
+  require every at, unit in units {
+    unit == curve.unit_at(given, indexes[at]) and cells.root.holds(unit)
+  }
+
+  claim follows_curve(units), fills(cells.root, 0, units.size, units)
+
+  cells.root_has_site()
+  cells.site_of_cell(cells.root, cells.Site { level: cells.root_level, column: 0, row: 0 })
+}
+
+spec fn quarter_holding(unit: Unit, cell: Cell) -> Int {
+  Int(unit.x >= cell.left + cell.width / 2) + 2 * Int(unit.y >= cell.bottom + cell.width / 2)
+}
+
+proof fn quarter_by_site(cell: Cell, unit: Unit) {
+  require cell.is_at(cell.site()), cell.width > 1, cell.holds(unit)
+  claim 0 < cell.site().level <= cells.root_level, unit.site(cell.site().level) == cell.site()
+  claim unit.site(cell.site().level - 1) == cell.site().quarter(quarter_holding(unit, cell))
+
+  number = quarter_holding(unit, cell)
+  cells.site_of_cell(cell, cell.site())
+  cells.holds_by_site(cell, cell.site(), unit)
+  cells.site_of_quarter(cell, cell.site(), number)
+  cells.holds_by_site(cell.quarter(number), cell.site().quarter(number), unit)
+}
+
+proof fn quarters_rise(cell: Cell, a: Unit, b: Unit) {
+  require cell.is_at(cell.site()),
+    cell.width > 1,
+    cell.holds(a),
+    cell.holds(b),
+    curve.may_precede(a, b)
+  claim quarter_holding(a, cell) <= quarter_holding(b, cell)
+
+  quarter_by_site(cell, a)
+  quarter_by_site(cell, b)
+  unfold curve.may_precede(a, b)
+  level = cell.site().level - 1
+  prove a.site(level + 1) == b.site(level + 1)
+  prove a.site(level).number() <= b.site(level).number()
+}
+
+// A cell's points are in the order of their quarters, so the points on each side of a cut settle
+// it.
+proof fn cuts_at_turns(cell: Cell, cuts: [Size; 5], units: [Unit]) {
+  require follows_curve(units), is_inside(cell, cuts[0], cuts[4], units), cell.width > 1
+  require cuts[0] <= cuts[1] <= cuts[2] <= cuts[3] <= cuts[4] <= units.size
+  require cuts[2] == cuts[0] or units[cuts[2] - 1].y < cell.bottom + cell.width / 2
+  require cuts[2] == cuts[4] or units[cuts[2]].y >= cell.bottom + cell.width / 2
+  require cuts[1] == cuts[0] or units[cuts[1] - 1].x < cell.left + cell.width / 2
+  require cuts[1] == cuts[2] or units[cuts[1]].x >= cell.left + cell.width / 2
+  require cuts[3] == cuts[2] or units[cuts[3] - 1].x < cell.left + cell.width / 2
+  require cuts[3] == cuts[4] or units[cuts[3]].x >= cell.left + cell.width / 2
+  claim are_cuts(cell, cuts[0], cuts[4], cuts, units)
+
+  unfold is_inside(cell, cuts[0], cuts[4], units)
+  unfold follows_curve(units)
+  prove every j in cuts[0]..cuts[4] {
+    every i in cuts[0]..j {
+      quarter_holding(units[i], cell) <= quarter_holding(units[j], cell)
+    }
+  } by {
+    quarters_rise(cell, units[i], units[j])
+  }
+
+  prove every at in cuts[0]..cuts[4] { (quarter_holding(units[at], cell) < 2) == (at < cuts[2]) }
+  prove every quarter in 0..4 {
+    every at in cuts[quarter]..cuts[quarter + 1] {
+      units[at].site(cell.site().level - 1) == cell.site().quarter(quarter)
+    }
+  } by {
+    quarter_by_site(cell, units[at])
+    prove quarter_holding(units[at], cell) == quarter by { cases quarter }
+  }
+}
+
+// Whether these are boxes for the quarters before `count` that have any points.
+spec fn are_quarters(children: [Node], cell: Cell, cuts: [Size; 5], count: Int) -> Bool {
+  0 <= count <= 4
+    and (if children.size == 0 {
+      cuts[count] == cuts[0]
+    } else {
+      children[0].start == cuts[0] and children[children.size - 1].end == cuts[count]
+    })
+    and (every k in 1..children.size { children[k - 1].end == children[k].start })
+    and (every j in 0..children.size {
+      every i in 0..j { children[i].end <= children[j].start }
+    })
+    and every child in children {
+      child.end <= cuts[count] and is_quarter_box(child, cell, cuts)
+    }
+}
+
+spec fn is_quarter_box(child: Node, cell: Cell, cuts: [Size; 5]) -> Bool {
+  any quarter in 0..4 {
+    cell.width > 1
+      and child
+        == Node { cell: cell.quarter(quarter), start: cuts[quarter], end: cuts[quarter + 1] }
+      and child.start < child.end
+  }
+}
+
+proof fn quarter_is_filled(child: Node, cell: Cell, cuts: [Size; 5], units: [Unit]) {
+  require fills(cell, cuts[0], cuts[4], units), are_cuts(cell, cuts[0], cuts[4], cuts, units)
+  require is_quarter_box(child, cell, cuts)
+  claim fills(child.cell, child.start, child.end, units), is_quarter_of(child.cell, cell)
+  claim cuts[0] <= child.start < child.end <= cuts[4], child.is_leaf(), not child.is_pile
+
+  unfold is_inside(cell, cuts[0], cuts[4], units)
+  prove every quarter in 0..4 {
+    fills(cell.quarter(quarter), cuts[quarter], cuts[quarter + 1], units)
+      and is_quarter_of(cell.quarter(quarter), cell)
+  } by {
+    cut_is_filled(cell, cuts, units, quarter)
+  }
+}
+
+proof fn cut_is_filled(cell: Cell, cuts: [Size; 5], units: [Unit], quarter: Int) {
+  require fills(cell, cuts[0], cuts[4], units),
+    are_cuts(cell, cuts[0], cuts[4], cuts, units),
+    0 <= quarter < 4
+  require cell.is_at(cell.site())
+  claim fills(cell.quarter(quarter), cuts[quarter], cuts[quarter + 1], units),
+    is_quarter_of(cell.quarter(quarter), cell)
+
+  (inner, site) = (cell.quarter(quarter), cell.site().quarter(quarter))
+  cells.site_of_quarter(cell, cell.site(), quarter)
+  cells.site_of_cell(inner, site)
+  unfold fills(cell, cuts[0], cuts[4], units)
+  unfold are_cuts(cell, cuts[0], cuts[4], cuts, units)
+  prove every at, unit in units {
+    inner.holds(unit) == (cuts[quarter] <= at < cuts[quarter + 1])
+  } by {
+    cells.holds_by_site(inner, site, unit)
+    prove if inner.holds(unit) { cell.holds(unit) and cuts[0] <= at < cuts[4] }
+    cases at < cuts[1], at < cuts[2], at < cuts[3]
+  }
+}
+
+proof fn pile_keeps_boxes(now: [Node], before: [Node], at: Int) {
+  require 0 <= at < before.size,
+    now == before.with_item_at(at, Node { ..before[at], is_pile: true })
+  require are_leaves_apart(before), every k in 0..before.size { is_tiled(before, k) }
+  claim are_leaves_apart(now), every k in 0..now.size { is_tiled(now, k) }
+
+  prove every k in 0..now.size { is_tiled(now, k) } by { stays_tiled(now, before, k) }
+}
+
+proof fn stays_tiled(now: [Node], before: [Node], at: Int) {
+  require is_tiled(before, at), 0 <= at < before.size <= now.size
+  require now[at].first_child == before[at].first_child, now[at].end_child == before[at].end_child
+  require every k, box in before {
+    now[k].cell == box.cell and now[k].start == box.start and now[k].end == box.end
+  }
+
+  claim is_tiled(now, at)
+}
+
+proof fn split_keeps_boxes(
+  now: [Node],
+  before: [Node],
+  at: Int,
+  children: [Node],
+  cuts: [Size; 5],
+  units: [Unit],
+) {
+  require 0 <= at < before.size,
+    now.size == before.size + children.size,
+    now[before.size..] == children
+  require every k, box in before { k == at or now[k] == box }
+  require before[at].is_leaf(), before[at].start < before[at].end
+  require now[at].cell == before[at].cell,
+    now[at].start == before[at].start,
+    now[at].end == before[at].end
+  require now[at].first_child == before.size, now[at].end_child == now.size
+  require are_cuts(before[at].cell, before[at].start, before[at].end, cuts, units)
+  require are_quarters(children, before[at].cell, cuts, 4)
+  require are_leaves_apart(before), every k in 0..before.size { is_tiled(before, k) }
+  require every box in before { fills(box.cell, box.start, box.end, units) }
+  claim are_leaves_apart(now), every k in 0..now.size { is_tiled(now, k) }
+  claim every box in now { fills(box.cell, box.start, box.end, units) }
+  claim are_new_from(now, before.size)
+
+  cell = before[at].cell
+  prove every child in children {
+    fills(child.cell, child.start, child.end, units)
+      and is_quarter_of(child.cell, cell)
+      and cuts[0] <= child.start < child.end <= cuts[4]
+      and child.is_leaf()
+      and not child.is_pile
+  } by {
+    quarter_is_filled(child, cell, cuts, units)
+  }
+
+  prove is_tiled(now, at)
+  prove every k in 0..before.size { k == at or is_tiled(now, k) } by { stays_tiled(now, before, k) }
+  prove every k in before.size..now.size { is_tiled(now, k) }
+  leaves_stay_apart(now, before, at)
+}
+
+proof fn leaves_stay_apart(now: [Node], before: [Node], at: Int) {
+  require 0 <= at < before.size <= now.size, are_leaves_apart(before)
+  require before[at].is_leaf(),
+    not now[at].is_leaf(),
+    every k, box in before { k == at or now[k] == box }
+  require every k in before.size..now.size {
+    before[at].start <= now[k].start and now[k].end <= before[at].end
+  }
+
+  require every j in before.size..now.size {
+    every i in before.size..j { now[i].end <= now[j].start }
+  }
+
+  claim are_leaves_apart(now)
+}
