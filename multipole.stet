@@ -71,8 +71,11 @@ pub fn sum(
   kernel: pure fn(F64, F64) -> F64,
   options: Options = Options {},
 ) -> Sums fails Problem {
-  // An answer only succeeds if it was checked, and its checks met a tolerance.
-  claim if succeeds { targets.is_empty() or not result.checked.is_empty() }
+  // An answer only succeeds if enough targets were checked, and those checks met a tolerance.
+  claim if succeeds {
+    spot_checks.are_enough(result.checked, options.spot_checks, targets.size)
+  }
+
   claim if succeeds {
     result.error <= options.tolerance or result.absolute_error <= options.absolute_tolerance
   }
@@ -92,6 +95,7 @@ pub fn sum(
 
   claim if fails :shortfall(closest) {
     closest.totals.size == targets.size
+      and spot_checks.are_enough(closest.checked, options.spot_checks, targets.size)
       and is_measured(closest, spot_checks.sum_at(closest.checked, sources, targets, kernel))
   }
 
@@ -103,6 +107,7 @@ pub fn sum(
     fail :total_not_finite(spot.target)
   }
 
+  prove spots.map(spot => spot.target) == chosen
   var best = attempt(sources, targets, layout, first_order(options), kernel, spots)
   var order = best.order, error = best.error
   while order < options.max_order and not options.is_well_within(best) {

@@ -3,7 +3,7 @@ import random
 import ./cells
 import ./direct
 import ./points { Point, Source }
-import ./tree { Node, Tree }
+import ./tree { Node, Tree, indexes_differ }
 
 // A target, by its position in the user's list, and its true total.
 pub data Spot { target: Int, total: F64 }
@@ -15,23 +15,28 @@ pub data Miss { absolute: F64, relative: F64 }
 // Half are spread evenly over the targets. The rest come from random walks down the tree, which
 // favor outliers and thinly filled regions that the first half would seldom reach.
 pub fn choose(tree: Tree, count: Size) -> List<Int> {
-  claim if tree.indexes.size > 0 and count > 0 { result.size > 0 }
+  require count > 0
+
+  claim are_enough(result, count, tree.indexes.size)
 
   size = tree.indexes.size
   if size <= count { return List.filled_by(size, target => target) }
+
+  proof indexes_differ(tree.indexes)
 
   // The seed is fixed so that the same input always gives the same answer.
   var rng = random.new(0), chosen = Set<Int>()
   stretches = count.ceil_div(2)
   for stretch in 0..stretches {
-    invariant stretch == 0 or chosen.size > 0
+    invariant chosen.size == stretch and every target in chosen { 0 <= target < size }
+    invariant every at in stretch * size / stretches..size { not chosen.has(tree.indexes[at]) }
 
     (start, end) = (stretch * size / stretches, (stretch + 1) * size / stretches)
     chosen.add(tree.indexes[start + rng.below(end - start)])
   }
 
-  for _ in stretches..count {
-    invariant count == 0 or chosen.size > 0
+  for walk in stretches..count {
+    invariant stretches <= chosen.size <= walk and every target in chosen { 0 <= target < size }
 
     box = random_leaf(tree, edit rng)
     chosen.add(tree.indexes[box.start + rng.below(box.size())])
@@ -88,6 +93,13 @@ pub fn measure(spots: [Spot], totals: [F64]) -> Miss {
 }
 
 // The claims above are written in these terms, which call none of the code.
+
+// Whether some of `size` targets are all different, and are as many as asking for `count` promises.
+pub spec fn are_enough(chosen: [Int], count: Int, size: Int) -> Bool {
+  (every target in chosen { 0 <= target < size })
+    and (every k in 1..chosen.size { chosen[k - 1] < chosen[k] })
+    and if size <= count { chosen.size == size } else { chosen.size <= count <= 2 * chosen.size }
+}
 
 // Whether one error is the largest miss at some spots, and the other is that miss divided by the
 // largest of their true totals.

@@ -286,6 +286,15 @@ pub spec fn has_each_once(indexes: [Int]) -> Bool {
   is_permutation(indexes, range_list(0, indexes.size))
 }
 
+pub proof fn indexes_differ(indexes: [Int]) {
+  require has_each_once(indexes)
+  claim every index in indexes { 0 <= index < indexes.size }
+  claim indexes.all_distinct(index => index)
+
+  unfold has_each_once(indexes)
+  permutation_distinct(indexes, range_list(0, indexes.size), index => index)
+}
+
 pub spec fn follows_curve(units: [Unit]) -> Bool {
   opaque
 
