@@ -4,7 +4,7 @@ import parallel
 import ./cells { Scale }
 import ./points { Point, Source }
 import ./rows { lanes }
-import ./tree { Tree }
+import ./tree { Tree, indexes_differ, is_in_pile, next_pile, pile_of }
 
 pub type Layout {
   pub readonly scale: Scale,
@@ -20,6 +20,11 @@ pub type Layout {
 pub fn Layout.new(sources: [Source], targets: [Point], leaf_size: Int) -> Layout {
   claim result.source_tree.indexes.size == sources.size
   claim result.target_tree().indexes.size == targets.size
+  claim has_places(result.source_tree, sources.map(source => source.position()))
+  claim has_places(result.target_tree(), targets)
+  claim has_strengths(result.strengths, result.source_tree, sources)
+  claim identical(result.source_tree.scale, result.scale)
+    and identical(result.target_tree().scale, result.scale)
 
   are_same = sources.size == targets.size and have_same_places(sources, targets)
   largest = largest_coordinate(targets, target => target)
@@ -43,13 +48,29 @@ pub fn Layout.target_tree(self) -> read Tree {
 const chunk_size = 4096
 
 fn strengths_in(tree: Tree, sources: [Source]) -> List<F64> {
+  require tree.indexes.size == sources.size
+
+  claim has_strengths(result, tree, sources)
+
+  spec given = sorted_strengths(tree, sources)
+  proof indexes_differ(tree.indexes)
   var strengths = parallel.filled_by(sources.size + lanes, at => {
     if tree.indexes.get(at) is some(index) { sources[index].strength } else { 0.0 }
   })
 
-  for box in tree.boxes {
+  for done, box in tree.boxes {
+    invariant strengths.size == sources.size + lanes
+    invariant every at in 0..sources.size {
+      identical(
+        strengths[at],
+        if is_in_pile(tree.boxes, done, at) { held_strength(tree, given, at) } else { given[at] },
+      )
+    }
+
+    proof next_pile(tree, done)
     if not box.is_pile { continue }
     edit pile = strengths[box.start..box.end]
+    prove identical(pile, given[box.start..box.end])
     total = math.exact_sum(pile)
     pile.fill(0.0)
     pile[0] = total
@@ -62,18 +83,39 @@ fn strengths_in(tree: Tree, sources: [Source]) -> List<F64> {
 fn have_same_places(sources: [Source], targets: [Point]) -> Bool {
   require sources.size == targets.size
 
-  parallel
-    .filled_by(sources.size.ceil_div(chunk_size), k => {
-      points = targets.chunk_up_to(k, chunk_size)
-      for at, source in sources.chunk_up_to(k, chunk_size) {
-        if source.x.bits() != points[at].x.bits() or source.y.bits() != points[at].y.bits() {
-          return false
-        }
-      }
+  claim if result {
+    every at, source in sources { identical(source.position(), targets[at]) }
+  }
 
-      true
-    })
-    .all(are_same => are_same)
+  verdicts = parallel.filled_by(sources.size.ceil_div(chunk_size), k => {
+    are_same_places(sources.chunk_up_to(k, chunk_size), targets.chunk_up_to(k, chunk_size))
+  })
+
+  prove every at, source in sources {
+    not verdicts[at / chunk_size] or identical(source.position(), targets[at])
+  } by {
+    k = at / chunk_size
+    prove identical(source, sources.chunk_up_to(k, chunk_size)[at % chunk_size])
+    prove identical(targets[at], targets.chunk_up_to(k, chunk_size)[at % chunk_size])
+  }
+
+  verdicts.all(are_same => are_same)
+}
+
+fn are_same_places(sources: [Source], targets: [Point]) -> Bool {
+  require sources.size == targets.size
+
+  claim if result {
+    every at, source in sources { identical(source.position(), targets[at]) }
+  }
+
+  for at, source in sources {
+    if source.x.bits() != targets[at].x.bits() or source.y.bits() != targets[at].y.bits() {
+      return false
+    }
+  }
+
+  true
 }
 
 fn largest_coordinate<T: Plain>(items: [T], place: pure fn(T) -> Point) -> F64 {
@@ -83,4 +125,35 @@ fn largest_coordinate<T: Plain>(items: [T], place: pure fn(T) -> Point) -> F64 {
     (largest, item) => max(largest, max(place(item).x.abs(), place(item).y.abs())),
     (a, b) => max(a, b),
   )
+}
+
+// The claims above are written in these terms.
+
+// Whether each of a tree's points is the place at its index.
+pub spec fn has_places(tree: Tree, places: [Point]) -> Bool {
+  opaque
+
+  every at, index in tree.indexes {
+    0 <= index < places.size and identical(tree.point(at), places[index])
+  }
+}
+
+// Whether each source has its own strength, except that the first in a pile has the whole pile's.
+pub spec fn has_strengths(strengths: [F64], tree: Tree, sources: [Source]) -> Bool {
+  opaque
+
+  strengths.size >= tree.indexes.size and every at in 0..tree.indexes.size {
+    identical(strengths[at], held_strength(tree, sorted_strengths(tree, sources), at))
+  }
+}
+
+spec fn sorted_strengths(tree: Tree, sources: [Source]) -> [F64] {
+  tree.indexes.map(index => sources.get(index)?.strength else 0.0)
+}
+
+spec fn held_strength(tree: Tree, given: [F64], at: Int) -> F64 {
+  require 0 <= at < given.size, given.size == tree.indexes.size
+
+  pile = pile_of(tree.boxes, at) else return given[at]
+  if at == pile.start { math.exact_sum(given[pile.start..pile.end]) } else { 0.0 }
 }

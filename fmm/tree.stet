@@ -212,32 +212,75 @@ fn Tree.are_at_one_place(self, start: Size, end: Size) -> Bool {
 
 // Takes values in the tree's order, of which a pile has only its first, and returns each point's.
 pub fn Tree.in_given_order(self, take values: List<F64>) -> List<F64> {
-  claim result.size == @indexes.size
+  require values.size == @indexes.size
 
-  for box in @boxes {
-    if box.is_pile { values[box.start..box.end].fill(values[box.start]) }
+  claim result.size == @indexes.size
+  claim every at, index in @indexes {
+    0 <= index < result.size
+      and values.get(@stand_in(at)) is some(value)
+      and identical(result[index], value)
   }
 
+  @copy_to_piles(edit values)
+  proof indexes_differ(@indexes)
   var given = List.filled(@indexes.size, 0.0)
   given.parallel_chunks(max(given.size.ceil_div(4), 65_536), (first, edit part) => {
+    invariant every at, index in @indexes { index >= first or identical(given[index], values[at]) }
+
     scatter(@indexes, values, first, edit part)
   })
 
   given
 }
 
+fn Tree.copy_to_piles(self, edit values: [F64]) {
+  require values.size == @indexes.size
+
+  claim every at, value in values { identical(value, (old values)[@stand_in(at)]) }
+
+  for done, box in @boxes {
+    invariant every at, value in values {
+      identical(value, (old values)[if is_in_pile(@boxes, done, at) { @stand_in(at) } else { at }])
+    }
+
+    proof next_pile(self, done)
+    if box.is_pile { values[box.start..box.end].fill(values[box.start]) }
+  }
+}
+
 // Puts each value at its index, if that's in the part of a list that begins at `first`. A core that
 // keeps to one part reads every index, but its writes stay in its own cache.
 fn scatter(indexes: [Int], values: [F64], first: Size, edit part: [F64]) {
+  require values.size == indexes.size
+
+  claim if indexes.all_distinct(index => index) {
+    is_scattered(indexes, values, first, part, indexes.size)
+  }
+
   var chosen = [0; 256]
   for start in 0..indexes.size by 256 {
+    invariant if indexes.all_distinct(index => index) {
+      is_scattered(indexes, values, first, part, min(start, indexes.size))
+    }
+
     var count: Size = 0
     for k, index in indexes[start..].first_items(256) {
+      invariant count <= k
+        and chosen[..count] == positions_within(indexes, start, start + k, first, part.size)
+
       chosen[count] = start + k
       count += Int((index >= first) & (index < first + part.size))
     }
 
-    for at in chosen[..count] { part[indexes[at] - first] = values[at] }
+    for done, at in chosen[..count] {
+      invariant if indexes.all_distinct(index => index) {
+        is_scattered(indexes, values, first, part, start) and every k in 0..done {
+          identical(part[indexes[chosen[k]] - first], values[chosen[k]])
+        }
+      }
+
+      part[indexes[at] - first] = values[at]
+    }
   }
 }
 
@@ -278,6 +321,59 @@ pub spec fn units_at(scale: Scale, xs: [F64], ys: [F64]) -> [Unit] {
 
   range_list(0, min(xs.size, ys.size) - lanes)
     .map(at => scale.unit_of(Point { x: xs[at], y: ys[at] }))
+}
+
+// The point that stands for one in the passes. That's the first in its pile, or else itself.
+pub spec fn Tree.stand_in(self, at: Int) -> Int {
+  claim min(at, 0) <= result <= at
+
+  pile_of(@boxes, at)?.start else at
+}
+
+pub spec fn pile_of(boxes: [Node], at: Int) -> Node? {
+  opaque
+
+  claim if result is some(box) { boxes.has(box) and box.is_pile and box.start <= at < box.end }
+  claim (result is not none) == is_in_pile(boxes, boxes.size, at)
+
+  boxes.first_where(box => box.is_pile and box.start <= at < box.end)
+}
+
+// Whether one of the first few boxes is a pile that holds a point.
+pub spec fn is_in_pile(boxes: [Node], count: Int, at: Int) -> Bool {
+  opaque
+
+  any k in 0..min(count, boxes.size) { boxes[k].is_pile and boxes[k].start <= at < boxes[k].end }
+}
+
+// No point is in two piles.
+pub proof fn next_pile(tree: Tree, number: Int) {
+  require 0 <= number < tree.boxes.size
+
+  box = tree.boxes[number]
+  claim every at: Int {
+    is_in_pile(tree.boxes, number + 1, at)
+      == (is_in_pile(tree.boxes, number, at) or (box.is_pile and box.start <= at < box.end))
+  }
+
+  claim if box.is_pile {
+    every at in box.start..box.end {
+      pile_of(tree.boxes, at) == box and not is_in_pile(tree.boxes, number, at)
+    }
+  }
+
+  unfold are_leaves_apart(tree.boxes)
+}
+
+// A point is at the same place as its stand-in, which stands for itself.
+pub proof fn stand_in_is_alike(tree: Tree, at: Int) {
+  require 0 <= at < tree.indexes.size
+  claim tree.stand_in(tree.stand_in(at)) == tree.stand_in(at)
+  claim tree.stand_in(at) == at or tree.point(tree.stand_in(at)) == tree.point(at)
+
+  if pile_of(tree.boxes, at) is some(box) and tree.boxes.find(box) is some(number) {
+    next_pile(tree, number)
+  }
 }
 
 pub spec fn has_each_once(indexes: [Int]) -> Bool {

@@ -231,3 +231,21 @@ proof fn leaves_stay_apart(now: [Node], before: [Node], at: Int) {
 
   claim are_leaves_apart(now)
 }
+
+// Whether the first few values are at their indexes, where those are in this part of the list.
+spec fn is_scattered(indexes: [Int], values: [F64], first: Int, part: [F64], count: Int) -> Bool {
+  every at in 0..min(count, min(indexes.size, values.size)) {
+    not 0 <= indexes[at] - first < part.size or identical(part[indexes[at] - first], values[at])
+  }
+}
+
+spec fn positions_within(indexes: [Int], start: Int, end: Int, first: Int, size: Int) -> [Int] {
+  require 0 <= start, end <= indexes.size
+  decreases end - start
+  claim every at in result { start <= at < end and 0 <= indexes[at] - first < size }
+  claim every at in start..end { not 0 <= indexes[at] - first < size or result.has(at) }
+
+  if end <= start { return [] }
+  earlier = positions_within(indexes, start, end - 1, first, size)
+  if 0 <= indexes[end - 1] - first < size { earlier + [end - 1] } else { earlier }
+}
