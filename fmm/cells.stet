@@ -72,6 +72,15 @@ pub spec fn Site.quarter(self, number: Int) -> Site {
   Site { level: @level - 1, column: 2 * @column + number % 2, row: 2 * @row + number / 2 }
 }
 
+pub spec fn Site.parent(self) -> Site {
+  Site { level: @level + 1, column: @column.floor_div(2), row: @row.floor_div(2) }
+}
+
+// Whether two sites of one level touch, or are the same.
+pub spec fn Site.is_near(self, other: Site) -> Bool {
+  -1 <= @column - other.column <= 1 and -1 <= @row - other.row <= 1
+}
+
 // Which of its parent's quarters a site is.
 pub spec fn Site.number(self) -> Int { @column % 2 + 2 * (@row % 2) }
 
@@ -103,7 +112,7 @@ pub spec fn Unit.site(self, level: Int) -> Site {
 pub spec fn line_of(coordinate: Coordinate, level: Int) -> Int {
   opaque
 
-  claim result >= 0
+  claim result >= 0 and (level < root_level or result == 0 or coordinate == reach)
 
   if 0 <= level <= root_level { (coordinate + reach) >> level } else { 0 }
 }

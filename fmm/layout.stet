@@ -129,6 +129,11 @@ fn largest_coordinate<T: Plain>(items: [T], place: pure fn(T) -> Point) -> F64 {
 
 // The claims above are written in these terms.
 
+// Whether a target and a source, by their positions in the trees, both stand for themselves.
+pub spec fn Layout.is_pair(self, t: Int, s: Int) -> Bool {
+  @target_tree().stands(t) and @source_tree.stands(s)
+}
+
 // Whether each of a tree's points is the place at its index.
 pub spec fn has_places(tree: Tree, places: [Point]) -> Bool {
   opaque

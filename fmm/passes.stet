@@ -41,12 +41,12 @@ fn Work.pass_down(
 ) {
   (method, start) = (@method, @start)
   members = @finish_boxes(level, fields, edit totals, kernel)
-  branches = level.branches_of(members, method.layout)
+  branches = level.branches_of(members)
   var bounds: List<Int> = branches.map(branch => level.target_of(branch[0]).start - start)
   bounds.push(totals.size)
   parallel.parts(edit totals, bounds, (k, edit part) => {
     var work = Work.new(method, start + bounds[k])
-    below = level.split(method.layout, branches[k])
+    below = level.split(branches[k])
     fields_below = work.descend(below, fields, edit part, kernel)
 
     // allow(may-not-terminate): each call halves the boxes, and a width of 1 isn't split.

@@ -4,12 +4,7 @@ import ./samples { Shape, points_in, sources_in }
 data Interaction { target: Box, source: Box, is_direct: Bool }
 
 // Follows the plan all the way down from a level.
-fn follow(
-  level: Level,
-  layout: Layout,
-  splits: fn(Box, Int) -> Bool,
-  edit interactions: List<Interaction>,
-) {
+fn follow(level: Level, splits: fn(Box, Int) -> Bool, edit interactions: List<Interaction>) {
   var pairs = List.filled(4 * level.families.size, Pair { target: 0, source: 0 })
   for offset in far_offsets {
     count = list_far_pairs(level.families, offset, 1, 1, edit pairs)
@@ -35,14 +30,14 @@ fn follow(
     }
   }
 
-  for branch in level.branches_of(members, layout) {
-    follow(level.split(layout, branch), layout, splits, edit interactions)
+  for branch in level.branches_of(members) {
+    follow(level.split(branch), splits, edit interactions)
   }
 }
 
 fn interactions_of(layout: Layout, splits: fn(Box, Int) -> Bool) -> List<Interaction> {
   var interactions = List<Interaction>()
-  follow(Level.root(layout), layout, splits, edit interactions)
+  follow(Level.root(layout), splits, edit interactions)
   interactions
 }
 
@@ -75,7 +70,7 @@ test "every pair is accounted for once, and boxes that touch are summed directly
   }
 }
 
-fn is_inside(tree: Tree, box: Box) -> Bool {
+fn is_in_cell(tree: Tree, box: Box) -> Bool {
   Cell { left, bottom, width } = box.cell
   tree.xs[box.start..box.end].all(x => 0 <= tree.scale.to_units(x) - left < width)
     and tree.ys[box.start..box.end].all(y => 0 <= tree.scale.to_units(y) - bottom < width)
@@ -85,7 +80,7 @@ test "each point is inside its boxes, below the leaves too" {
   shape = each(Shape.all)
   layout = Layout.new(sources_in(shape, 80, 1), points_in(shape, 80, 2), 20)
   for it in interactions_of(layout, splits_unevenly) {
-    expect is_inside(layout.target_tree(), it.target) and is_inside(layout.source_tree, it.source)
+    expect is_in_cell(layout.target_tree(), it.target) and is_in_cell(layout.source_tree, it.source)
   }
 }
 

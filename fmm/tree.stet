@@ -2,7 +2,7 @@
 part proofs/tree
 
 import parallel
-import ./cells { Cell, Scale, Unit }
+import ./cells { Cell, Scale, Site, Unit }
 import ./curve
 import ./points { Point }
 import ./rows { lanes }
@@ -328,6 +328,18 @@ pub spec fn Tree.stand_in(self, at: Int) -> Int {
   claim min(at, 0) <= result <= at
 
   pile_of(@boxes, at)?.start else at
+}
+
+pub spec fn Tree.stands(self, at: Int) -> Bool {
+  opaque
+
+  claim result == (0 <= at < @indexes.size and @stand_in(at) == at)
+
+  0 <= at < @indexes.size and @stand_in(at) == at
+}
+
+pub spec fn Tree.site_of(self, at: Int, level: Int) -> Site {
+  curve.unit_at(@units(), at).site(level)
 }
 
 pub spec fn pile_of(boxes: [Node], at: Int) -> Node? {

@@ -1,0 +1,495 @@
+// Why each level's boxes are at the sites that its families take them to be.
+part of plan
+
+// The root is the first quarter of this.
+spec fn above_root() -> Site { Site { level: cells.root_level + 1, column: 0, row: 0 } }
+
+// One of the nine sites that touch this one, a row at a time.
+spec fn neighbor(site: Site, number: Int) -> Site {
+  Site { ..site, column: site.column + number % 3 - 1, row: site.row + number / 3 - 1 }
+}
+
+// The neighbor, and the quarter of it, that a place in a window comes from.
+spec fn block_of(at: Int) -> Int { 3 * (at / side / 2) + at % side / 2 }
+spec fn quarter_of(at: Int) -> Int { 2 * (at / side % 2) + at % 2 }
+
+// Whether the children of the first few neighbors are in a window, and the rest of it is empty.
+spec fn is_window_to(
+  count: Int,
+  window: [Id; side * side],
+  parent: Site,
+  boxes: [Box],
+  tree: Tree,
+) -> Bool {
+  every at in 0..side * side {
+    if block_of(at) < count {
+      is_slot(window[at], site_in_window(parent, at), boxes, tree)
+    } else {
+      window[at] == 0
+    }
+  }
+}
+
+spec fn are_splits(splits: [[Id; 4]], above: [Box], below: [Box], tree: Tree) -> Bool {
+  starts_empty(below) and splits.size == above.size and every id, parts in splits {
+    parts == [0, 0, 0, 0] or are_slots(parts, above[id].cell.site(), below, tree)
+  }
+}
+
+proof fn slots_stay(before: [Box], now: [Box], tree: Tree) {
+  require before.is_prefix_of(now)
+  claim every id: Id, site: Site {
+    not is_slot(id, site, before, tree) or is_slot(id, site, now, tree)
+  }
+}
+
+proof fn slot_stays(id: Int, site: Site, before: [Box], now: [Box], tree: Tree) {
+  require before.is_prefix_of(now)
+  claim not is_slot(id, site, before, tree) or is_slot(id, site, now, tree)
+}
+
+proof fn stays_laid_out(
+  family: Family,
+  layout: Layout,
+  old_targets: [Box],
+  old_sources: [Box],
+  targets: [Box],
+  sources: [Box],
+  depth: Int,
+) {
+  require is_laid_out(family, layout, old_targets, old_sources, depth)
+  require old_targets.is_prefix_of(targets), old_sources.is_prefix_of(sources)
+  claim is_laid_out(family, layout, targets, sources, depth)
+
+  unfold is_laid_out(family, layout, old_targets, old_sources, depth)
+  slots_stay(old_targets, targets, layout.target_tree())
+  slots_stay(old_sources, sources, layout.source_tree)
+}
+
+proof fn point_nests(tree: Tree, at: Int, level: Int) {
+  require 0 < level <= cells.root_level
+  claim tree.site_of(at, level - 1).parent() == tree.site_of(at, level)
+
+  cells.sites_nest(curve.unit_at(tree.units(), at), level)
+}
+
+proof fn point_is_in_root(tree: Tree, at: Int) {
+  require 0 <= at < tree.indexes.size
+  claim tree.site_of(at, cells.root_level) == above_root().quarter(0)
+
+  prove tree.units()[at].x < -cells.root.left and tree.units()[at].y < -cells.root.left
+}
+
+proof fn node_is_box(tree: Tree, at: Size) {
+  require at < tree.boxes.size
+  claim is_box(box_at(tree, at), tree),
+    has_points_at(tree.boxes[at].cell.site(), box_at(tree, at), tree)
+  claim (box_at(tree, at).size() > 0) == (tree.boxes[at].size() > 0)
+
+  (node, box) = (tree.boxes[at], box_at(tree, at))
+  next_pile(tree, at)
+  unfold fills(node.cell, node.start, node.end, tree.units())
+  unfold is_inside(node.cell, node.start, node.end, tree.units())
+  prove every point in 0..tree.indexes.size {
+    not tree.stands(point)
+      or box.holds(point) == (tree.site_of(point, node.cell.site().level) == node.cell.site())
+  } by {
+    cells.holds_by_site(node.cell, node.cell.site(), tree.units()[point])
+  }
+
+  prove is_inside(box.cell, box.start, box.end, tree.units())
+}
+
+// Whether `add` returned this id for a box.
+spec fn is_id_of(box: Box, id: Int, boxes: [Box]) -> Bool {
+  starts_empty(boxes) and if box.size() <= 0 { id == 0 } else { id > 0 and boxes.get(id) == box }
+}
+
+proof fn added_is_slot(box: Box, id: Int, boxes: [Box], tree: Tree) {
+  require is_id_of(box, id, boxes), is_box(box, tree)
+  claim is_slot(id, box.cell.site(), boxes, tree)
+
+  unfold is_box(box, tree)
+  prove has_points_at(box.cell.site(), boxes[id], tree)
+}
+
+proof fn root_slots(id: Int, boxes: [Box], tree: Tree) {
+  require is_id_of(box_at(tree, 0), id, boxes)
+  claim is_slot(id, above_root().quarter(0), boxes, tree)
+  claim every site: Site {
+    site.level != cells.root_level
+      or site == above_root().quarter(0)
+      or is_slot(0, site, boxes, tree)
+  }
+
+  cells.root_has_site()
+  cells.site_of_cell(cells.root, above_root().quarter(0))
+  node_is_box(tree, 0)
+  added_is_slot(box_at(tree, 0), id, boxes, tree)
+  prove every at in 0..tree.indexes.size {
+    tree.site_of(at, cells.root_level) == above_root().quarter(0)
+  } by {
+    point_is_in_root(tree, at)
+  }
+}
+
+proof fn root_is_laid_out(family: Family, layout: Layout, targets: [Box], sources: [Box]) {
+  require family.site == above_root(), every quarter in 1..4 { family.children[quarter] == 0 }
+  require every at in 0..side * side { at == middle_of(0) or family.window[at] == 0 }
+  require is_id_of(box_at(layout.target_tree(), 0), family.children[0], targets)
+  require is_id_of(box_at(layout.source_tree, 0), family.window[middle_of(0)], sources)
+  claim is_laid_out(family, layout, targets, sources, 0)
+  claim every t in 0..layout.target_tree().indexes.size {
+    layout.target_tree().site_of(t, cells.root_level) == above_root().quarter(0)
+  } by {
+    point_is_in_root(layout.target_tree(), t)
+  }
+
+  claim every s in 0..layout.source_tree.indexes.size {
+    layout.source_tree.site_of(s, cells.root_level) == above_root().quarter(0)
+  } by {
+    point_is_in_root(layout.source_tree, s)
+  }
+
+  root_slots(family.children[0], targets, layout.target_tree())
+  root_slots(family.window[middle_of(0)], sources, layout.source_tree)
+  prove are_slots(family.children, family.site, targets, layout.target_tree())
+  prove is_window(family.window, family.site, sources, layout.source_tree)
+}
+
+// What a slot says of its box.
+proof fn open_slot(id: Int, site: Site, boxes: [Box], tree: Tree) {
+  require is_slot(id, site, boxes, tree)
+  claim 0 <= id < boxes.size, starts_empty(boxes), has_points_at(site, boxes[id], tree)
+  claim id == 0
+    or (is_box(boxes[id], tree) and boxes[id].cell.site() == site and boxes[id].cell.is_at(site))
+  claim id == 0 or (site.level == 0) == (boxes[id].cell.width == 1)
+
+  unfold is_slot(id, site, boxes, tree)
+  if id != 0 {
+    unfold is_box(boxes[id], tree)
+    cells.site_of_cell(boxes[id].cell, site)
+  }
+}
+
+proof fn empty_has_empty_quarters(site: Site, above: [Box], below: [Box], tree: Tree) {
+  require is_slot(0, site, above, tree), starts_empty(below), 0 < site.level <= cells.root_level
+  claim every quarter in 0..4 { is_slot(0, site.quarter(quarter), below, tree) }
+
+  open_slot(0, site, above, tree)
+  unfold has_points_at(site, no_box, tree)
+  prove every at in 0..tree.indexes.size {
+    not tree.stands(at) or tree.site_of(at, site.level - 1).parent() != site
+  } by {
+    point_nests(tree, at, site.level)
+  }
+
+  prove every quarter in 0..4 { has_points_at(site.quarter(quarter), no_box, tree) }
+}
+
+proof fn children_are_slots(level: Level, member: Member, children: [Id; 4], below: [Box]) {
+  tree = level.layout.target_tree()
+
+  require member.family < level.families.size, level.depth < cells.root_level
+
+  id = level.families[member.family].children[member.quarter]
+
+  require id != 0, id < level.targets.size
+
+  parent = level.targets[id]
+
+  require not is_box(parent, tree)
+    or parent.cell.width <= 1
+    or are_slots(children, parent.cell.site(), below, tree)
+
+  claim are_slots(children, level.site_of(member), below, tree),
+    level.site_of(member).level == cells.root_level - level.depth
+
+  unfold is_laid_out(
+    level.families[member.family],
+    level.layout,
+    level.targets,
+    level.sources,
+    level.depth,
+  )
+  open_slot(id, level.site_of(member), level.targets, tree)
+}
+
+proof fn near_are_slots(level: Level, family: Family, quarter: Quarter, near: [Id; 9]) {
+  require is_laid_out(family, level.layout, level.targets, level.sources, level.depth)
+  require every k in 0..9 {
+    near[k] == family.window[middle_of(quarter) + side * (k / 3 - 1) + k % 3 - 1]
+  }
+
+  claim family.site.level == cells.root_level - level.depth + 1
+  claim every k in 0..9 {
+    is_slot(
+      near[k],
+      neighbor(family.site.quarter(quarter), k),
+      level.sources,
+      level.layout.source_tree,
+    )
+  }
+
+  unfold is_laid_out(family, level.layout, level.targets, level.sources, level.depth)
+  prove every k in 0..9 {
+    site_in_window(family.site, middle_of(quarter) + side * (k / 3 - 1) + k % 3 - 1)
+      == neighbor(family.site.quarter(quarter), k)
+  } by {
+    cases k, quarter
+  }
+}
+
+proof fn blocks_fill_window(parent: Site, at: Int) {
+  require 0 <= at < side * side
+  claim site_in_window(parent, at) == neighbor(parent, block_of(at)).quarter(quarter_of(at))
+  claim 0 <= block_of(at) < 9, 0 <= quarter_of(at) < 4
+
+  cases at
+}
+
+proof fn empty_block(
+  block: Int,
+  window: [Id; side * side],
+  parent: Site,
+  above: [Box],
+  below: [Box],
+  tree: Tree,
+) {
+  require is_window_to(block, window, parent, below, tree),
+    starts_empty(below),
+    0 < parent.level <= cells.root_level
+  require is_slot(0, neighbor(parent, block), above, tree)
+  claim is_window_to(block + 1, window, parent, below, tree)
+
+  empty_has_empty_quarters(neighbor(parent, block), above, below, tree)
+  one_more_block(block, window, window, [0, 0, 0, 0], parent, below, below, tree)
+}
+
+proof fn one_more_block(
+  block: Int,
+  window: [Id; side * side],
+  old_window: [Id; side * side],
+  parts: [Id; 4],
+  parent: Site,
+  boxes: [Box],
+  old_boxes: [Box],
+  tree: Tree,
+) {
+  require is_window_to(block, old_window, parent, old_boxes, tree), old_boxes.is_prefix_of(boxes)
+  require are_slots(parts, neighbor(parent, block), boxes, tree)
+  require every at in 0..side * side {
+    window[at] == if block_of(at) == block { parts[quarter_of(at)] } else { old_window[at] }
+  }
+
+  claim is_window_to(block + 1, window, parent, boxes, tree)
+
+  prove every at in 0..side * side {
+    if block_of(at) <= block {
+      is_slot(window[at], site_in_window(parent, at), boxes, tree)
+    } else {
+      window[at] == 0
+    }
+  } by {
+    blocks_fill_window(parent, at)
+    slot_stays(window[at], site_in_window(parent, at), old_boxes, boxes, tree)
+  }
+}
+
+proof fn one_more_split(
+  id: Int,
+  site: Site,
+  splits: [[Id; 4]],
+  old_splits: [[Id; 4]],
+  above: [Box],
+  below: [Box],
+  old_below: [Box],
+  tree: Tree,
+) {
+  require are_splits(old_splits, above, old_below, tree), old_below.is_prefix_of(below)
+  require is_slot(id, site, above, tree), 0 < id < above.size, site.level > 0
+  require splits.size == old_splits.size,
+    every other, parts in splits { other == id or parts == old_splits[other] }
+  require if old_splits[id] != [0, 0, 0, 0] {
+    splits[id] == old_splits[id]
+  } else {
+    not is_box(above[id], tree)
+      or above[id].cell.width <= 1
+      or are_slots(splits[id], above[id].cell.site(), below, tree)
+  }
+
+  claim are_splits(splits, above, below, tree), are_slots(splits[id], site, below, tree)
+
+  open_slot(id, site, above, tree)
+  slots_stay(old_below, below, tree)
+}
+
+proof fn quarter_is_slot(
+  quarter: Int,
+  parent: Box,
+  cuts: [Size; 5],
+  box: Box,
+  id: Int,
+  boxes: [Box],
+  tree: Tree,
+) {
+  require 0 <= quarter < 4, is_box(parent, tree), parent.cell.width > 1, is_id_of(box, id, boxes)
+  require not is_inside(parent.cell, parent.start, parent.end, tree.units())
+    or are_cuts(parent.cell, parent.start, parent.end, cuts, tree.units())
+  require box.cell == parent.cell.quarter(quarter),
+    box.start == cuts[quarter],
+    box.end == cuts[quarter + 1],
+    box.node is none
+  claim is_slot(id, parent.cell.site().quarter(quarter), boxes, tree)
+
+  (outer, inner) = (parent.cell.site(), parent.cell.site().quarter(quarter))
+  unfold is_box(parent, tree)
+  unfold are_cuts(parent.cell, parent.start, parent.end, cuts, tree.units())
+  unfold has_points_at(outer, parent, tree)
+  cells.site_of_cell(parent.cell, outer)
+  cells.site_of_quarter(parent.cell, outer, quarter)
+  cells.site_of_cell(box.cell, inner)
+  prove every at in box.start..box.end { box.cell.holds(tree.units()[at]) } by {
+    cells.holds_by_site(box.cell, inner, tree.units()[at])
+  }
+
+  prove is_inside(box.cell, box.start, box.end, tree.units())
+  prove every at in 0..tree.indexes.size {
+    not tree.stands(at) or box.holds(at) == (tree.site_of(at, inner.level) == inner)
+  } by {
+    point_nests(tree, at, outer.level)
+    cases at < cuts[1], at < cuts[2], at < cuts[3]
+  }
+
+  prove has_points_at(inner, box, tree)
+  added_is_slot(box, id, boxes, tree)
+}
+
+// Whether each of a node's children before `end` has an id, and each id is that of its quarter.
+spec fn has_nodes_to(end: Int, at: Int, ids: [Id; 4], boxes: [Box], tree: Tree) -> Bool {
+  node = tree.boxes.get(at) else return false
+  (every quarter in 0..4 {
+    ids[quarter] == 0 or is_slot(ids[quarter], node.cell.site().quarter(quarter), boxes, tree)
+  })
+    and every child in node.first_child..min(end, tree.boxes.size) {
+      ids[node.cell.quarter_with(tree.boxes[child].cell)] != 0
+    }
+}
+
+proof fn open_child(tree: Tree, at: Int, child: Int) {
+  require 0 <= at < tree.boxes.size, tree.boxes[at].first_child <= child < tree.boxes[at].end_child
+
+  cell = tree.boxes[at].cell
+  claim child < tree.boxes.size, tree.boxes[child].size() > 0
+  claim tree.boxes[child].cell.site()
+    == cell.site().quarter(cell.quarter_with(tree.boxes[child].cell))
+
+  unfold is_tiled(tree.boxes, at)
+  prove tree.boxes[tree.boxes[at].first_child..tree.boxes[at].end_child][child
+      - tree.boxes[at].first_child]
+    == tree.boxes[child]
+  unfold is_quarter_of(tree.boxes[child].cell, cell)
+  cells.site_of_cell(
+    tree.boxes[child].cell,
+    cell.site().quarter(cell.quarter_with(tree.boxes[child].cell)),
+  )
+}
+
+proof fn one_more_node(
+  child: Size,
+  at: Int,
+  ids: [Id; 4],
+  old_ids: [Id; 4],
+  boxes: [Box],
+  old_boxes: [Box],
+  tree: Tree,
+) {
+  require 0 <= at < tree.boxes.size,
+    tree.boxes[at].first_child <= child < tree.boxes[at].end_child,
+    child < tree.boxes.size
+  require has_nodes_to(child, at, old_ids, old_boxes, tree), old_boxes.is_prefix_of(boxes)
+
+  quarter = tree.boxes[at].cell.quarter_with(tree.boxes[child].cell)
+
+  require is_id_of(box_at(tree, child), ids[quarter], boxes),
+    every other in 0..4 { other == quarter or ids[other] == old_ids[other] }
+
+  claim has_nodes_to(child + 1, at, ids, boxes, tree)
+
+  open_child(tree, at, child)
+  node_is_box(tree, child)
+  added_is_slot(box_at(tree, child), ids[quarter], boxes, tree)
+  slots_stay(old_boxes, boxes, tree)
+}
+
+// The child, from `first` on, that holds one of a node's points.
+spec fn child_holding(point: Int, nodes: [Node], first: Int, end: Int) -> Int {
+  require 0 <= first < end <= nodes.size, nodes[first].start <= point < nodes[end - 1].end
+  require every k in first + 1..end { nodes[k - 1].end == nodes[k].start }
+  decreases end - first
+  claim first <= result < end and nodes[result].start <= point < nodes[result].end
+
+  if point < nodes[first].end { first } else { child_holding(point, nodes, first + 1, end) }
+}
+
+// Each of a node's points is in a quarter that has a child.
+proof fn point_has_node(point: Int, at: Int, ids: [Id; 4], boxes: [Box], tree: Tree) {
+  require 0 <= at < tree.boxes.size, not tree.boxes[at].is_leaf(), 0 <= point < tree.indexes.size
+  require has_nodes_to(tree.boxes[at].end_child, at, ids, boxes, tree)
+
+  site = tree.boxes[at].cell.site()
+  claim every quarter in 0..4 {
+    ids[quarter] != 0 or tree.site_of(point, site.level - 1) != site.quarter(quarter)
+  }
+
+  (node, unit) = (tree.boxes[at], tree.units()[point])
+  unfold is_tiled(tree.boxes, at)
+  open_child(tree, at, node.first_child)
+  cells.site_of_cell(node.cell, site)
+  cells.site_of_cell(tree.boxes[node.first_child].cell, tree.boxes[node.first_child].cell.site())
+  point_nests(tree, point, site.level)
+  if tree.site_of(point, site.level) == site {
+    cells.holds_by_site(node.cell, site, unit)
+    unfold fills(node.cell, node.start, node.end, tree.units())
+    children = tree.boxes[node.first_child..node.end_child]
+    number = node.first_child + child_holding(point, children, 0, children.size)
+    child = tree.boxes[number]
+    open_child(tree, at, number)
+    unfold is_inside(child.cell, child.start, child.end, tree.units())
+    cells.holds_by_site(child.cell, child.cell.site(), unit)
+  }
+}
+
+proof fn nodes_are_slots(at: Int, ids: [Id; 4], boxes: [Box], tree: Tree) {
+  require 0 <= at < tree.boxes.size, not tree.boxes[at].is_leaf(), starts_empty(boxes)
+  require has_nodes_to(tree.boxes[at].end_child, at, ids, boxes, tree)
+
+  site = tree.boxes[at].cell.site()
+  claim are_slots(ids, site, boxes, tree)
+
+  prove every point in 0..tree.indexes.size {
+    every quarter in 0..4 {
+      ids[quarter] != 0 or tree.site_of(point, site.level - 1) != site.quarter(quarter)
+    }
+  } by {
+    point_has_node(point, at, ids, boxes, tree)
+  }
+
+  prove every quarter in 0..4 {
+    ids[quarter] != 0 or has_points_at(site.quarter(quarter), no_box, tree)
+  }
+}
+
+proof fn split_keeps_pairs(level: Level, below: Level, members: [Member], t: Int, s: Int) {
+  require identical(below.layout, level.layout), below.depth == level.depth + 1
+  require below.families.size == members.size,
+    every k, family in below.families { family.site == level.site_of(members[k]) }
+  claim below.holders(below.families, t) == level.members_holding(members, t)
+  claim below.is_in_window(t, s) == level.are_near(t, s)
+
+  point_nests(level.layout.target_tree(), t, cells.root_level - level.depth)
+  point_nests(level.layout.source_tree, s, cells.root_level - level.depth)
+  prove every k in 0..members.size + 1 {
+    below.holders(below.families[..k], t) == level.members_holding(members[..k], t)
+  }
+}
