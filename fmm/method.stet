@@ -6,7 +6,7 @@ import ./nesting { Nesting }
 import ./plan { Box, far_offsets }
 import ./rows { larger }
 import ./series { Frame, Grid, Order, Span, Tables }
-import ./transfers { Offset, Sampler, Transfer }
+import ./transfers { Offset, Sampler, Transfer, serve, times_served }
 import ./tree { Node, Tree }
 
 pub data Accuracy {
@@ -32,8 +32,11 @@ pub type Method {
   pub readonly transfers: List<List<Transfer>>,
   sampler: Sampler,
 }
+  claim every list in @transfers { list.is_empty() or serve(list, far_offsets) }
 
 pub fn Method.new(layout: Layout, accuracy: Accuracy, kernel: pure fn(F64, F64) -> F64) -> Method {
+  claim identical(result.layout, layout)
+
   grid = Grid.new(accuracy.order)
   (nesting, sampler) = parallel.both_complete(() => Nesting.new(grid), () => Sampler.new(grid))
   (summaries, transfers) = parallel.both_complete(
@@ -65,6 +68,8 @@ pub fn Method.make_transfers(
   offsets: [Offset],
   kernel: pure fn(F64, F64) -> F64,
 ) -> List<Transfer> {
+  claim serve(result, offsets)
+
   transfers_for(@sampler, offsets, width_at(@layout.scale, depth), @accuracy.precision, kernel)
 }
 
@@ -76,12 +81,44 @@ fn transfers_for(
   precision: F64,
   kernel: pure fn(F64, F64) -> F64,
 ) -> List<Transfer> {
-  images = offsets.group_by(offset => (offset.across.abs(), offset.up.abs())).values()
+  claim serve(result, offsets)
+
+  images = mirror_images(offsets)
   lists = parallel.map(images, alike => sampler.transfers(alike, width, precision, kernel))
+  prove every k, list in lists { serve(list, images[k]) }
   var transfers = List<Transfer>()
-  for list in take lists { transfers.append(list) }
+  for done, list in take lists {
+    invariant every offset: Offset {
+      times_served(transfers, offset) == images[..done].sum(alike => alike.count_of(offset))
+    }
+
+    transfers.append(list)
+  }
+
   transfers
 }
+
+fn mirror_images(offsets: [Offset]) -> List<List<Offset>> {
+  claim every offset: Offset {
+    result.sum(alike => alike.count_of(offset)) == offsets.count_of(offset)
+  }
+
+  groups = offsets.group_by(offset => distances_in(offset))
+  prove every offset in offsets { groups.has(distances_in(offset)) }
+  prove every name, group in groups {
+    identical(group, offsets.filter(offset => distances_in(offset) == name))
+  }
+
+  prove every offset: Offset {
+    groups.entry_list().sum(entry => entry.value.count_of(offset)) == offsets.count_of(offset)
+  } by {
+    sum_by_groups(offsets, it => distances_in(it), groups, it => Int(it == offset))
+  }
+
+  groups.values()
+}
+
+fn distances_in(offset: Offset) -> (Int, Int) { (offset.across.abs(), offset.up.abs()) }
 
 fn width_at(scale: Scale, depth: Size) -> F64 { scale.length(cells.root.width >> depth) }
 
@@ -94,6 +131,8 @@ fn common_transfers(
   precision: F64,
   kernel: pure fn(F64, F64) -> F64,
 ) -> List<List<Transfer>> {
+  claim every list in result { list.is_empty() or serve(list, far_offsets) }
+
   (sources, targets) = (likely_boxes(layout.source_tree), likely_boxes(layout.target_tree()))
   parallel.filled_by(cells.root_level + 1, depth => {
     if min(sources[depth], targets[depth]) < many_boxes { return List<Transfer>() }

@@ -8,7 +8,10 @@ import ./rows { Row, lanes, larger, largest_lane, peak }
 import ./series { Grid, Mirror, max_order }
 
 // From one box to another of the same size, in widths.
-pub data Offset { across: Int, up: Int }
+pub data Offset { across: Widths, up: Widths }
+
+// Boxes that are further apart than this were summarized at the level above.
+pub type Widths = Int where -3 <= it <= 3
 
 pub type Transfer {
   // The offsets that it serves. The matrix is for the first.
@@ -178,24 +181,40 @@ pub fn Sampler.transfers(
   precision: F64,
   kernel: pure fn(F64, F64) -> F64,
 ) -> List<Transfer> {
-  var transfers = List<Transfer>(), originals = List<Table>()
-  for offset in offsets {
-    samples = @sample(offset, width, kernel)
-    var is_served = false
-    for k, edit transfer in transfers {
-      mirror = mirror_between(transfer.uses[0].offset, offset)
-      sign = sign_in_mirror(originals[k], mirror, samples) else continue
-      transfer.uses.push(Use { offset, mirror, sign })
-      is_served = true
-      break
-    }
+  claim serve(result, offsets)
 
-    if is_served { continue }
-    transfers.push(@transfer_from(offset, samples, precision))
-    originals.push(samples)
+  var transfers = List<Transfer>(), originals = List<Table>()
+  for done, offset in offsets {
+    invariant serve(transfers, offsets[..done])
+
+    samples = @sample(offset, width, kernel)
+    if mirror_use(transfers, originals, offset, samples) is some((k, use)) {
+      transfers[k].uses.push(use)
+    } else {
+      transfers.push(@transfer_from(offset, samples, precision))
+      originals.push(samples)
+    }
   }
 
   transfers
+}
+
+// Returns the first transfer whose mirror image serves an offset, and how it does.
+fn mirror_use(
+  transfers: [Transfer],
+  originals: [Table],
+  offset: Offset,
+  samples: Table,
+) -> (Size, Use)? {
+  claim if result is some((_, use)) { use.offset == offset }
+
+  for k, transfer in transfers {
+    mirror = mirror_between(transfer.uses[0].offset, offset)
+    sign = sign_in_mirror(originals[k], mirror, samples) else continue
+    return (k, Use { offset, mirror, sign })
+  }
+
+  none
 }
 
 table mirror_of(flips_across: Bool, flips_up: Bool) -> Mirror {
@@ -224,6 +243,8 @@ fn sign_in_mirror(original: Table, mirror: Mirror, samples: Table) -> F64? {
 }
 
 fn Sampler.transfer_from(self, offset: Offset, samples: Table, precision: F64) -> Transfer {
+  claim result.uses.size == 1 and result.uses[0].offset == offset
+
   count = @nodes.size
   negligible = precision * peak(samples.values)
 
@@ -349,4 +370,19 @@ simd fn largest_entries(bands: [Band], negligible: F64) -> List<List<F64>> {
   }
 
   lists
+}
+
+// The claims above are written in these terms.
+
+// Whether some transfers serve these offsets, each as often as it's listed, and no others.
+pub spec fn serve(transfers: [Transfer], offsets: [Offset]) -> Bool {
+  every offset: Offset { times_served(transfers, offset) == offsets.count_of(offset) }
+}
+
+pub spec fn times_served(transfers: [Transfer], offset: Offset) -> Int {
+  transfers.sum(transfer => times_used(transfer.uses, offset))
+}
+
+pub spec fn times_used(uses: [Use], offset: Offset) -> Int {
+  uses.count(use => use.offset == offset)
 }
