@@ -3,7 +3,7 @@
 // A box of targets is left with the sources in the nine boxes of its size that touch it, counting
 // its own place. It either sums those directly, or is split. Then they're split too, and each of
 // its children takes the summaries of those that don't touch it, and is left with the rest.
-part proofs/plan
+part proofs/levels, proofs/pairs
 
 import ./cells { Cell, Site }
 import ./curve
@@ -235,7 +235,7 @@ inline fn middle_of(quarter: Quarter) -> Int { side * (2 + quarter / 2) + 2 + qu
 // Every way from a box in a window to a child that doesn't touch it.
 pub const far_offsets: List<Offset> = List
   .filled_by(49, k => Offset { across: k % 7 - 3, up: k / 7 - 3 })
-  .filter(offset => max(offset.across.abs(), offset.up.abs()) > 1)
+  .filter(offset => offset.is_far())
 
 // Writes the pairs of boxes that an offset leads between at the start of `pairs`, which needs room
 // for each child, and returns their number. A pair's ids are multiplied by the widths.
@@ -246,11 +246,30 @@ pub fn list_far_pairs(
   source_width: u16,
   edit pairs: [Pair],
 ) -> Size {
+  claim result <= pairs.size
+    and are_scaled(pairs[..result], far_links(families, offset), target_width, source_width)
+
   var count: Size = 0
   for quarter in 0..4 {
+    invariant count <= pairs.size
+      and are_scaled(
+        pairs[..count],
+        links_to(quarter, families, offset),
+        target_width,
+        source_width,
+      )
+
     (column, row) = (2 + quarter % 2 - offset.across, 2 + quarter / 2 - offset.up)
     if not (0 <= column < side and 0 <= row < side) { continue }
-    for family in families {
+    for done, family in families {
+      invariant count <= pairs.size
+        and are_scaled(
+          pairs[..count],
+          links_to(quarter, families, offset) + quarter_links(families[..done], quarter, offset),
+          target_width,
+          source_width,
+        )
+
       (target, source) = (family.children[quarter], family.window[side * row + column])
       pairs[count] = Pair { target: target * u32(target_width), source: source * u32(source_width) }
       count += Int(min(target, source) != 0)
@@ -401,6 +420,118 @@ pub spec fn Level.holders(self, families: [Family], t: Int) -> Int {
 
 pub spec fn Level.members_holding(self, members: [Member], t: Int) -> Int {
   members.count(member => @site_of(member) == @target_site(t))
+}
+
+// From a source's box to a target's. It's no offset at all if their parents were already apart.
+pub spec fn Level.offset_between(self, t: Int, s: Int) -> Offset {
+  opaque
+
+  claim result.is_far() == (@is_in_window(t, s) and not @are_near(t, s))
+  claim not @are_near(t, s) or @is_in_window(t, s)
+
+  (to, from) = (@target_site(t), @source_site(s))
+  if not @is_in_window(t, s) { return Offset { across: 0, up: 0 } }
+  Offset { across: to.column - from.column, up: to.row - from.row }
+}
+
+// A box of targets and a box of sources, by their ids.
+pub spec data Link { target: Int, source: Int }
+
+pub spec fn are_scaled(pairs: [Pair], links: [Link], target_width: Int, source_width: Int) -> Bool {
+  pairs.size == links.size and every k, link in links {
+    pairs[k].target == link.target * target_width and pairs[k].source == link.source * source_width
+  }
+}
+
+// What `list_far_pairs` lists. The lemmas below say all that callers need to know of it.
+pub spec fn far_links(families: [Family], offset: Offset) -> [Link] {
+  opaque
+
+  links_to(4, families, offset)
+}
+
+pub spec fn Level.target_at(self, id: Int) -> Box { @targets.get(id) else no_box }
+
+pub spec fn Level.source_at(self, id: Int) -> Box { @sources.get(id) else no_box }
+
+// The number of links that lead from a source to a target.
+pub spec fn Level.times_linked(self, links: [Link], t: Int, s: Int) -> Int {
+  links.count(link => @target_at(link.target).holds(t) and @source_at(link.source).holds(s))
+}
+
+pub spec fn Level.has_families(self, families: [Family]) -> Bool {
+  every family in families { is_laid_out(family, @layout, @targets, @sources, @depth) }
+}
+
+// The pairs that an offset lists have just the points whose boxes are that far apart.
+pub proof fn far_links_are_right(level: Level, families: [Family], offset: Offset) {
+  require level.has_families(families), offset.is_far()
+
+  links = far_links(families, offset)
+  claim every t: Int, s: Int {
+    if level.layout.is_pair(t, s) {
+      level.times_linked(links, t, s)
+        == if offset == level.offset_between(t, s) { level.holders(families, t) } else { 0 }
+    }
+  } by {
+    far_links_cover(level, families, offset, t, s)
+  }
+
+  claim every link in links {
+    is_from(
+      level.target_at(link.target).cell,
+      level.source_at(link.source).cell,
+      offset,
+      level.depth,
+    )
+  }
+
+  far_links_lead(level, families, offset)
+}
+
+// Whether one cell is at an offset from another, and both have the width that their depth gives.
+pub spec fn is_from(target: Cell, source: Cell, offset: Offset, depth: Int) -> Bool {
+  0 <= depth <= cells.root_level
+    and target.width == 1 << (cells.root_level - depth)
+    and source.width == target.width
+    and target.left - source.left == offset.across * source.width
+    and target.bottom - source.bottom == offset.up * source.width
+}
+
+pub proof fn far_offsets_are_all_there() {
+  claim every offset: Offset { far_offsets.count_of(offset) == Int(offset.is_far()) }
+}
+
+// The number of these boxes that have a source.
+pub spec fn Level.times_among(self, ids: [Id], s: Int) -> Int {
+  ids.count(id => @source_at(id).holds(s))
+}
+
+// A child has just the targets at its site, and the boxes that touch it have each source that's
+// near them once.
+pub proof fn child_is_right(level: Level, family: Family, quarter: Quarter) {
+  require is_laid_out(family, level.layout, level.targets, level.sources, level.depth)
+
+  box = level.target_at(family.children[quarter])
+  claim every t: Int, s: Int {
+    if level.layout.is_pair(t, s) {
+      box.holds(t) == (level.target_site(t) == family.site.quarter(quarter))
+        and (not box.holds(t)
+          or level.times_among(family.touching(quarter), s) == Int(level.are_near(t, s)))
+    }
+  } by {
+    child_covers(level, family, quarter, t, s)
+  }
+
+  claim family.children[quarter] != 0 or box.size() == 0
+
+  unfold is_laid_out(family, level.layout, level.targets, level.sources, level.depth)
+  open_slot(
+    family.children[quarter],
+    family.site.quarter(quarter),
+    level.targets,
+    level.layout.target_tree(),
+  )
 }
 
 // Whether a family's children and its window are the boxes at the sites that they stand for.

@@ -13,6 +13,9 @@ pub data Offset { across: Widths, up: Widths }
 // Boxes that are further apart than this were summarized at the level above.
 pub type Widths = Int where -3 <= it <= 3
 
+// Whether it leads to a box that doesn't touch.
+pub fn Offset.is_far(self) -> Bool { max(@across.abs(), @up.abs()) > 1 }
+
 pub type Transfer {
   // The offsets that it serves. The matrix is for the first.
   pub readonly uses: List<Use>,
