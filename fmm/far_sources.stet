@@ -1,9 +1,10 @@
 // Carries the moments of one level's boxes of sources across to the targets' grids.
+import ./ledger { Ledger }
 import ./matrix { Cut, Matrix, Pair }
-import ./plan { Family }
+import ./plan { Family, Level, far_links }
 import ./series { Grid }
 import ./singles { Singles }
-import ./transfers { Transfer }
+import ./transfers { Transfer, times_served, times_used }
 
 // Families are treated in groups, whose grids fit in the nearest cache.
 pub const group_size = 32
@@ -39,16 +40,35 @@ pub fn FarSources.new(
 // coefficients. Returns the rows that a transfer multiplied, on average.
 pub fn FarSources.act_on(
   edit self,
+  level: Level,
   group: [Family],
   transfers: [Transfer],
   negligible: F64,
   target_width: Size,
   edit coefficients: [F64],
+  edit ledger: Ledger,
 ) -> F64 {
+  claim if level.has_families(group) {
+    ledger.has_gained_in(
+      level,
+      old ledger,
+      (t, s) => times_served(transfers, level.offset_between(t, s)) * level.holders(group, t),
+    )
+  }
+
   var rows = 0, use_count = 0
-  for transfer in transfers {
+  for done, transfer in transfers {
+    invariant if level.has_families(group) {
+      ledger.has_gained_in(
+        level,
+        old ledger,
+        (t, s) => times_served(transfers[..done], level.offset_between(t, s))
+          * level.holders(group, t),
+      )
+    }
+
     transfer.cut(negligible, edit @cuts)
-    @apply(group, transfer, negligible, target_width, edit coefficients)
+    @apply(level, group, transfer, negligible, target_width, edit coefficients, edit ledger)
     rows += transfer.uses.size * rows_in(@cuts)
     use_count += transfer.uses.size
   }
@@ -69,18 +89,45 @@ pub fn FarSources.act_on(
 // Applies the part of a transfer that's within the cuts, at each of its offsets.
 fn FarSources.apply(
   edit self,
+  level: Level,
   group: [Family],
   transfer: Transfer,
   negligible: F64,
   target_width: Size,
   edit coefficients: [F64],
+  edit ledger: Ledger,
 ) {
+  claim if level.has_families(group) {
+    ledger.has_gained_in(
+      level,
+      old ledger,
+      (t, s) => times_used(transfer.uses, level.offset_between(t, s)) * level.holders(group, t),
+    )
+  }
+
   transfer.cut_above(singles.reach * negligible, edit @large_cuts)
   is_mostly_small =
     singles.is_moderate(negligible) and rows_in(@cuts) > least_rows + 3 * rows_in(@large_cuts)
-  for use in transfer.uses {
+  for done, use in transfer.uses {
+    invariant if level.has_families(group) {
+      ledger.has_gained_in(
+        level,
+        old ledger,
+        (t, s) => times_used(transfer.uses[..done], level.offset_between(t, s))
+          * level.holders(group, t),
+      )
+    }
+
     count = plan.list_far_pairs(group, use.offset, u16(target_width), u16(@width), edit @pairs)
     pairs = @pairs[..count]
+    proof if level.has_families(group) { plan.far_links_are_right(level, group, use.offset) }
+    ledger.note_summaries(
+      level,
+      use.offset,
+      pairs,
+      (target_width, @width),
+      proof_only(far_links(group, use.offset)),
+    )
     if is_mostly_small and count >= least_pairs and edit @small is some(small) {
       transfer.apply(use, @grid, @large_cuts, pairs, @moments, edit @mirrored, edit coefficients)
       signs = @grid.signs_in(use.mirror)

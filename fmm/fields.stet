@@ -4,13 +4,14 @@
 // Small boxes add little to a total, so their transfers need few terms. An entry is left out if its
 // product with the strongest source box is negligible beside the totals around the target box.
 import ./far_sources { FarSources, group_size }
+import ./ledger { Ledger }
 import ./matrix { Cut, Pair }
 import ./method { Method, frame_of, span_of }
 import ./plan { Box, Family, Id, Level }
 import ./rows { Row, lanes, larger, largest_lane, peak, sum_of_lanes }
 import ./series { Tables }
 import ./singles
-import ./transfers { Transfer }
+import ./transfers { Transfer, times_served }
 
 // Each box has room for `width` coefficients.
 pub type Fields { width: Size, coefficients: List<F64>, pub readonly facts: List<Facts> }
@@ -44,7 +45,15 @@ pub fn Fields.descend(
   level: Level,
   transfers: [Transfer],
   edit tables: Tables,
+  edit ledger: Ledger,
 ) -> Fields {
+  claim ledger.has_gained_in(
+    level,
+    old ledger,
+    (t, s) => times_served(transfers, level.offset_between(t, s))
+      * level.holders(level.families, t),
+  )
+
   weights = weights_of(method, level.sources)
   needs = @needs_of(method, level, weights)
   var cuts = List<Cut>(), width = lanes, source_width = 0
@@ -66,24 +75,74 @@ pub fn Fields.descend(
   moments = moments_of(method, level.sources, source_width, edit tables)
   var sources = FarSources.new(method.grid, source_width, moments, weights, below.coefficients.size)
   var group = List<Family>()
-  for part in needs.chunks(group_size) {
-    group.clear()
-    var negligible = F64.infinity()
-    for need in part {
-      group.push(level.families[need.family])
-      negligible = min(negligible, need.negligible)
+  var start: Size = 0
+  while start < needs.size {
+    invariant start <= needs.size
+    invariant ledger.has_gained_in(
+      level,
+      old ledger,
+      (t, s) => times_served(transfers, level.offset_between(t, s))
+        * holders_among(needs[..start], level, t),
+    )
+
+    decreases needs.size - start
+
+    end = min(start + group_size, needs.size)
+    negligible = gather(needs[start..end], level, edit group)
+    prove every t: Int {
+      holders_among(needs[..end], level, t)
+        == holders_among(needs[..start], level, t) + level.holders(group, t)
     }
 
     @hand_down(method, group, edit below)
-    transfer_rows = sources.act_on(group, transfers, negligible, width, edit below.coefficients)
+    transfer_rows = sources.act_on(
+      level,
+      group,
+      transfers,
+      negligible,
+      width,
+      edit below.coefficients,
+      edit ledger,
+    )
     @note_facts(method, group, transfer_rows, edit below)
+    start = end
   }
 
   below
 }
 
+// Lists the families that have some needs, and returns the size that's negligible to them all.
+fn gather(needs: [Need], level: Level, edit group: List<Family>) -> F64 {
+  claim level.has_families(group)
+    and every t: Int { level.holders(group, t) == holders_among(needs, level, t) }
+
+  group.clear()
+  var negligible = F64.infinity()
+  for done, need in needs {
+    invariant level.has_families(group) and every t: Int {
+      level.holders(group, t) == holders_among(needs[..done], level, t)
+    }
+
+    group.push(level.families[need.family])
+    negligible = min(negligible, need.negligible)
+  }
+
+  negligible
+}
+
+spec fn holders_among(needs: [Need], level: Level, t: Int) -> Int {
+  needs.count(
+    need => level.families.get(need.family) is some(family)
+      and family.site == level.target_site(t).parent()
+  )
+}
+
 // Returns each family's need. Those that need about the same accuracy are put together.
 fn Fields.needs_of(self, method: Method, level: Level, weights: [F64]) -> List<Need> {
+  claim every t: Int {
+    holders_among(result, level, t) == level.holders(level.families, t)
+  }
+
   var needs = List.filled_by(level.families.size, at => {
     family = level.families[at]
     var heaviest = 0.0
@@ -91,6 +150,14 @@ fn Fields.needs_of(self, method: Method, level: Level, weights: [F64]) -> List<N
     ratio = method.negligible_beside(@facts[family.parent].scale) / heaviest
     Need { family: at, negligible: if ratio.is_nan() { 0.0 } else { ratio } }
   })
+
+  prove every t: Int {
+    holders_among(needs, level, t) == level.holders(level.families, t)
+  } by {
+    prove every k in 0..needs.size + 1 {
+      holders_among(needs[..k], level, t) == level.holders(level.families[..k], t)
+    }
+  }
 
   if needs.size > group_size { needs.sort_by_int(need => Int(need.negligible.bits() >> 52)) }
   needs

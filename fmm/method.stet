@@ -6,7 +6,7 @@ import ./nesting { Nesting }
 import ./plan { Box, far_offsets }
 import ./rows { larger }
 import ./series { Frame, Grid, Order, Span, Tables }
-import ./transfers { Offset, Sampler, Transfer, serve, times_served }
+import ./transfers { FarOffset, Offset, Sampler, Transfer, serve, times_listed, times_served }
 import ./tree { Node, Tree }
 
 pub data Accuracy {
@@ -65,7 +65,7 @@ pub fn Method.transfer_work(self) -> Int { @grid.order.pow(4) / 5 }
 pub fn Method.make_transfers(
   self,
   depth: Size,
-  offsets: [Offset],
+  offsets: [FarOffset],
   kernel: pure fn(F64, F64) -> F64,
 ) -> List<Transfer> {
   claim serve(result, offsets)
@@ -76,7 +76,7 @@ pub fn Method.make_transfers(
 // Mirror images are made together, since they can usually share a matrix.
 fn transfers_for(
   sampler: Sampler,
-  offsets: [Offset],
+  offsets: [FarOffset],
   width: F64,
   precision: F64,
   kernel: pure fn(F64, F64) -> F64,
@@ -89,7 +89,7 @@ fn transfers_for(
   var transfers = List<Transfer>()
   for done, list in take lists {
     invariant every offset: Offset {
-      times_served(transfers, offset) == images[..done].sum(alike => alike.count_of(offset))
+      times_served(transfers, offset) == images[..done].sum(alike => times_listed(alike, offset))
     }
 
     transfers.append(list)
@@ -98,9 +98,9 @@ fn transfers_for(
   transfers
 }
 
-fn mirror_images(offsets: [Offset]) -> List<List<Offset>> {
+fn mirror_images(offsets: [FarOffset]) -> List<List<FarOffset>> {
   claim every offset: Offset {
-    result.sum(alike => alike.count_of(offset)) == offsets.count_of(offset)
+    result.sum(alike => times_listed(alike, offset)) == times_listed(offsets, offset)
   }
 
   groups = offsets.group_by(offset => distances_in(offset))
@@ -110,7 +110,8 @@ fn mirror_images(offsets: [Offset]) -> List<List<Offset>> {
   }
 
   prove every offset: Offset {
-    groups.entry_list().sum(entry => entry.value.count_of(offset)) == offsets.count_of(offset)
+    groups.entry_list().sum(entry => times_listed(entry.value, offset))
+      == times_listed(offsets, offset)
   } by {
     sum_by_groups(offsets, it => distances_in(it), groups, it => Int(it == offset))
   }

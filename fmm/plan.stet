@@ -9,7 +9,7 @@ import ./cells { Cell, Site }
 import ./curve
 import ./layout { Layout }
 import ./matrix { Pair }
-import ./transfers { Offset }
+import ./transfers { FarOffset, Offset, times_listed }
 import ./tree { Node, Tree, are_cuts, fills, is_inside, is_quarter_of, is_tiled, next_pile }
 
 // The points in start..end of a tree. Boxes go on below the tree's leaves, where they have no node.
@@ -233,9 +233,9 @@ pub inline fn Family.touching(self, quarter: Quarter) -> [Id; 9] {
 inline fn middle_of(quarter: Quarter) -> Int { side * (2 + quarter / 2) + 2 + quarter % 2 }
 
 // Every way from a box in a window to a child that doesn't touch it.
-pub const far_offsets: List<Offset> = List
+pub const far_offsets: List<FarOffset> = List
   .filled_by(49, k => Offset { across: k % 7 - 3, up: k / 7 - 3 })
-  .filter(offset => offset.is_far())
+  .filter_map(offset => FarOffset.of(offset))
 
 // Writes the pairs of boxes that an offset leads between at the start of `pairs`, which needs room
 // for each child, and returns their number. A pair's ids are multiplied by the widths.
@@ -418,6 +418,11 @@ pub spec fn Level.holders(self, families: [Family], t: Int) -> Int {
   families.count(family => family.site == @target_site(t).parent())
 }
 
+// A count that's only owed if a target's box and a source's touch.
+pub spec fn Level.if_near(self, t: Int, s: Int, count: Int) -> Int {
+  if @are_near(t, s) { count } else { 0 }
+}
+
 pub spec fn Level.members_holding(self, members: [Member], t: Int) -> Int {
   members.count(member => @site_of(member) == @target_site(t))
 }
@@ -477,20 +482,19 @@ pub proof fn far_links_are_right(level: Level, families: [Family], offset: Offse
     far_links_cover(level, families, offset, t, s)
   }
 
-  claim every link in links {
-    is_from(
-      level.target_at(link.target).cell,
-      level.source_at(link.source).cell,
-      offset,
-      level.depth,
-    )
-  }
+  claim level.all_lead(links, offset)
 
   far_links_lead(level, families, offset)
 }
 
+pub spec fn Level.all_lead(self, links: [Link], offset: Offset) -> Bool {
+  every link in links {
+    is_from(@target_at(link.target).cell, @source_at(link.source).cell, offset, @depth)
+  }
+}
+
 // Whether one cell is at an offset from another, and both have the width that their depth gives.
-pub spec fn is_from(target: Cell, source: Cell, offset: Offset, depth: Int) -> Bool {
+spec fn is_from(target: Cell, source: Cell, offset: Offset, depth: Int) -> Bool {
   0 <= depth <= cells.root_level
     and target.width == 1 << (cells.root_level - depth)
     and source.width == target.width
@@ -499,7 +503,7 @@ pub spec fn is_from(target: Cell, source: Cell, offset: Offset, depth: Int) -> B
 }
 
 pub proof fn far_offsets_are_all_there() {
-  claim every offset: Offset { far_offsets.count_of(offset) == Int(offset.is_far()) }
+  claim every offset: Offset { times_listed(far_offsets, offset) == Int(offset.is_far()) }
 }
 
 // The number of these boxes that have a source.

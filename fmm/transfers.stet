@@ -16,6 +16,9 @@ pub type Widths = Int where -3 <= it <= 3
 // Whether it leads to a box that doesn't touch.
 pub fn Offset.is_far(self) -> Bool { max(@across.abs(), @up.abs()) > 1 }
 
+// Transfers are only made for these.
+pub type FarOffset = Offset where it.is_far()
+
 pub type Transfer {
   // The offsets that it serves. The matrix is for the first.
   pub readonly uses: List<Use>,
@@ -26,7 +29,7 @@ pub type Transfer {
 
 // Most kernels stay the same in a mirror, or only change sign. If the samples for two offsets show
 // that, one matrix serves both.
-pub data Use { offset: Offset, mirror: Mirror, sign: F64 }
+pub data Use { offset: FarOffset, mirror: Mirror, sign: F64 }
 
 // Lists the part of the matrix that has all the entries above a size. The first entry, which is the
 // box's whole strength acting from afar, is never left out.
@@ -179,7 +182,7 @@ fn blend(weights: [F64], list_at: fn(Size) -> [F64]) -> List<F64> {
 // `precision` times the kernel's largest value may be left out.
 pub fn Sampler.transfers(
   self,
-  offsets: [Offset],
+  offsets: [FarOffset],
   width: F64,
   precision: F64,
   kernel: pure fn(F64, F64) -> F64,
@@ -206,7 +209,7 @@ pub fn Sampler.transfers(
 fn mirror_use(
   transfers: [Transfer],
   originals: [Table],
-  offset: Offset,
+  offset: FarOffset,
   samples: Table,
 ) -> (Size, Use)? {
   claim if result is some((_, use)) { use.offset == offset }
@@ -245,7 +248,7 @@ fn sign_in_mirror(original: Table, mirror: Mirror, samples: Table) -> F64? {
   if are_same { 1.0 } else if are_opposite { -1.0 } else { none }
 }
 
-fn Sampler.transfer_from(self, offset: Offset, samples: Table, precision: F64) -> Transfer {
+fn Sampler.transfer_from(self, offset: FarOffset, samples: Table, precision: F64) -> Transfer {
   claim result.uses.size == 1 and result.uses[0].offset == offset
 
   count = @nodes.size
@@ -378,8 +381,14 @@ simd fn largest_entries(bands: [Band], negligible: F64) -> List<List<F64>> {
 // The claims above are written in these terms.
 
 // Whether some transfers serve these offsets, each as often as it's listed, and no others.
-pub spec fn serve(transfers: [Transfer], offsets: [Offset]) -> Bool {
-  every offset: Offset { times_served(transfers, offset) == offsets.count_of(offset) }
+pub spec fn serve(transfers: [Transfer], offsets: [FarOffset]) -> Bool {
+  every offset: Offset {
+    times_served(transfers, offset) == times_listed(offsets, offset)
+  }
+}
+
+pub spec fn times_listed(offsets: [FarOffset], offset: Offset) -> Int {
+  offsets.count(it => it == offset)
 }
 
 pub spec fn times_served(transfers: [Transfer], offset: Offset) -> Int {

@@ -99,7 +99,8 @@ fn force(dx: F64, dy: F64, across: F64, up: F64) -> F64 {
 test "mirror images share a matrix only if the kernel lets them" {
   (across, up, count) = each((0.0, 0.0, 1), (1e-12, 0.0, 2), (0.0, 0.3, 2), (0.3, 0.2, 4))
   grid = Grid.new(9)
-  offsets = [(2, 1), (-2, 1), (2, -1), (-2, -1)].map(((x, y)) => Offset { across: x, up: y })
+  offsets: List<FarOffset> =
+    [(2, 1), (-2, 1), (2, -1), (-2, -1)].map(((x, y)) => Offset { across: x, up: y })
   transfers = Sampler.new(grid).transfers(offsets, 2.0, 1e-9, (dx, dy) => force(dx, dy, across, up))
   expect transfers.size == count and transfers.sum(transfer => transfer.uses.size) == 4
   for transfer in transfers {

@@ -215,11 +215,7 @@ pub fn Tree.in_given_order(self, take values: List<F64>) -> List<F64> {
   require values.size == @indexes.size
 
   claim result.size == @indexes.size
-  claim every at, index in @indexes {
-    0 <= index < result.size
-      and values.get(@stand_in(at)) is some(value)
-      and identical(result[index], value)
-  }
+  claim @has_given_order(result, values)
 
   @copy_to_piles(edit values)
   proof indexes_differ(@indexes)
@@ -328,6 +324,13 @@ pub spec fn Tree.stand_in(self, at: Int) -> Int {
   claim min(at, 0) <= result <= at
 
   pile_of(@boxes, at)?.start else at
+}
+
+// Whether each point's stand-in has its value at that point's position in the user's list.
+pub spec fn Tree.has_given_order(self, given: [F64], sorted: [F64]) -> Bool {
+  given.size == @indexes.size and sorted.size == @indexes.size and every at, index in @indexes {
+    0 <= index < given.size and identical(given[index], sorted[@stand_in(at)])
+  }
 }
 
 pub spec fn Tree.stands(self, at: Int) -> Bool {

@@ -126,12 +126,6 @@ proof fn far_links_cover(level: Level, families: [Family], offset: Offset, t: In
   quarter_links_cover(level, families, 3, offset, t, s)
 }
 
-spec fn Level.all_lead(self, links: [Link], offset: Offset) -> Bool {
-  every link in links {
-    is_from(@target_at(link.target).cell, @source_at(link.source).cell, offset, @depth)
-  }
-}
-
 proof fn family_links_lead(level: Level, family: Family, quarter: Quarter, offset: Offset) {
   require is_laid_out(family, level.layout, level.targets, level.sources, level.depth)
   claim level.all_lead(family_links(family, quarter, offset), offset)
