@@ -70,3 +70,87 @@ test "compression costs little accuracy" {
   loss = true_error(compressed, whole)
   expect 0.0 < loss < true_error(whole, plain_totals(sources, targets, gravity))
 }
+
+// Each of the tests below takes one route of the pass down, and checks that it did.
+
+// Compares each total with its own size, so that a large one can't hide a slip in a small one.
+fn expect_totals(totals: [F64], expected: [F64]) {
+  expect totals.size == expected.size
+  for at, total in totals {
+    expect total.is_near(expected[at], 1e-11 * expected[at].abs())
+  }
+}
+
+// No two of these strengths are alike, and none cancels another.
+fn sources_at(places: [Point]) -> List<Source> {
+  List.filled_by(places.size, k => {
+    Source { x: places[k].x, y: places[k].y, strength: F64(k + 2).sqrt() }
+  })
+}
+
+// Like `lopsided`, but it's positive.
+fn bowl(dx: F64, dy: F64) -> F64 { 1.0 + (dx - 2.0 * dy + 0.3).powi(2) + 0.5 * dx * dx }
+
+// No grid can follow this, so only direct sums get it right.
+fn rough(dx: F64, dy: F64) -> F64 { 2.0 + (1e4 * dx + 3e3 * dy).sin() }
+
+test "far boxes that have too few pairs for a transfer are summed directly" {
+  shape = each(Shape.square, :ring, :lattice, :clusters)
+  (sources, targets) = (sources_at(points_in(shape, 12, 1)), points_in(shape, 40, 2))
+  layout = Layout.new(sources, targets, 1)
+  expected = plain_totals(sources, targets, rough)
+
+  // Transfers are cheap at a low order, which shows that some of these boxes are far apart.
+  summarized = evaluate(layout, Accuracy { order: 2, precision: rounding }, rough)
+  expect true_error(summarized, expected) > 1e-3
+  expect_totals(evaluate(layout, Accuracy { order: 9, precision: rounding }, rough), expected)
+}
+
+// Some places, each with a pile on it. Every other pile has a point beside it that no box can part
+// from it, which is in the middle of the pile in the list.
+fn piles_among(others: [Point], size: Size) -> List<Point> {
+  var places = copy others
+  for k in 0..4 {
+    pile = List.filled(size, Point { x: 0.0, y: 0.3 * F64(k) - 0.4 })
+    places.extend(pile)
+    if k % 2 == 0 { places.push(Point { ..pile[0], x: 1e-30 }) }
+    places.extend(pile)
+  }
+
+  places
+}
+
+test "piles are summed once, whether they're held as one point or summed by place" {
+  places = piles_among(points_in(:square, each(0, 150), 1), 5)
+  sources = sources_at(places)
+  targets = each(copy places, piles_among(points_in(:ring, 60, 2), 7))
+  layout = Layout.new(sources, targets, 4)
+  for boxes in [layout.source_tree.boxes, layout.target_tree().boxes] {
+    expect boxes.count(box => box.is_pile) == 2
+    expect boxes.count(box => box.cell.width == 1 and box.size() > 4) == 2
+  }
+
+  accuracy = Accuracy { order: each(3, 6), precision: rounding }
+  expect_totals(evaluate(layout, accuracy, bowl), plain_totals(sources, targets, bowl))
+}
+
+// A few points at one place, and perhaps one more that's too close to part from them.
+type Crowd { spot: Spot, count: u8, has_neighbor: Bool }
+
+fn places_of(crowds: [Crowd]) -> List<Point> {
+  crowds.flat_map(crowd => {
+    place = Point { ..crowd.spot.point(), x: F64(crowd.spot.x % 3) }
+    List.filled(crowd.count % 4 + 1, place)
+      + List.filled(Int(crowd.has_neighbor), Point { ..place, x: place.x + 1e-30 })
+  })
+}
+
+type Crowds = List<Crowd> where it.size <= 12
+
+// The order decides which far boxes are summed directly.
+test "any mix of routes counts each source once" (from: Crowds, to: Crowds, order: u8, leaf: u8) {
+  (sources, targets) = (sources_at(places_of(from)), places_of(to))
+  layout = Layout.new(sources, targets, leaf % 3 + 1)
+  totals = evaluate(layout, Accuracy { order: order % 3 + 2, precision: rounding }, (_, _) => 1.0)
+  expect_totals(totals, plain_totals(sources, targets, (_, _) => 1.0))
+}
