@@ -1,3 +1,5 @@
+import arrays
+import ./fmm/method { Method }
 import ./fmm/samples { Shape, gravity, plain_totals, points_in, sources_in, true_error }
 
 const origin = Point { x: 0.0, y: 0.0 }
@@ -48,6 +50,17 @@ test "an infinite total is reported even if that target isn't checked" {
   }) fails :total_not_finite(at)
 }
 
+test "so is one at a checked target, or one that only the passes see" {
+  (sources, at) = (sources_in(:square, 400, 1), each(3, 150))
+  var targets = points_in(:square, 400, 2)
+  targets[at] = sources[7].position()
+  expect has_many_pairs(sources, targets)
+  expect sum(sources, targets, (dx, dy) => 1.0 / dx.hypot(dy), Options {
+    tolerance: 1e-2,
+    spot_checks: each(1, 400),
+  }) fails :total_not_finite(at)
+}
+
 test "no sources give zeros, and no targets give nothing" {
   expect sum([], points_in(:square, 100, 1), gravity).totals == List.filled(100, 0.0)
   expect sum(sources_in(:square, 100, 1), [], gravity).totals == []
@@ -58,6 +71,27 @@ test "a few points are summed directly, which meets any tolerance" {
   (sources, targets) = (sources_in(:square, 40, 1), points_in(:square, 200, 2))
   sums = sum(sources, targets, gravity, Options { tolerance: 0.0 })
   expect sums.totals == sum_directly(sources, targets, gravity)
+}
+
+// A test that's meant for the passes expects this, so that it can't come to skip them unnoticed.
+fn has_many_pairs(sources: [Source], targets: [Point]) -> Bool {
+  F64(sources.size * targets.size) > few_pairs
+}
+
+test "the passes take over just after 100,000 pairs" {
+  (sources, targets) = (sources_in(:square, 250, 1), points_in(:square, 401, 2))
+  options = Options { tolerance: 1e-3, leaf_size: 16 }
+  expected = sum_directly(sources, targets, gravity)
+  expect sum(sources, targets[..400], gravity, options).totals == expected[..400]
+  expect 1e-9 < true_error(sum(sources, targets, gravity, options).totals, expected) <= 1e-3
+}
+
+test "the passes cope with a few sources, or a few targets" {
+  (source_count, target_count) = each((5, 20_001), (20_001, 5))
+  (sources, targets) = (sources_in(:square, source_count, 1), points_in(:square, target_count, 2))
+  expect has_many_pairs(sources, targets)
+  sums = sum(sources, targets, gravity, Options { tolerance: 1e-3 })
+  expect true_error(sums.totals, plain_totals(sources, targets, gravity)) <= 1e-3
 }
 
 type Kernel = inverse_distance | logarithm | electric_field | gaussian | thin_plate
@@ -78,10 +112,64 @@ test "the usual kernels meet the tolerance at every target, and not just the che
   (kernel, shape) = (each(Kernel.all), each(Shape.all))
   sources = sources_in(shape, 500, 1)
   targets = sources.map(source => source.position())
+  expect has_many_pairs(sources, targets)
   options = Options { tolerance: 1e-3, spot_checks: 32, leaf_size: 16 }
   sums = sum(sources, targets, (dx, dy) => kernel.at(dx, dy), options)
   expected = plain_totals(sources, targets, (dx, dy) => kernel.at(dx, dy))
   expect sums.error <= 1e-3 and true_error(sums.totals, expected) <= 1e-3
+}
+
+// This is odd across and even up, until a weight spoils one symmetry or both.
+fn tilted(dx: F64, dy: F64, across: F64, up: F64) -> F64 {
+  (dx + across * dx * dx + up * dx * dy) * gravity(dx, dy).powi(2)
+}
+
+// Returns the mirrors and signs with which a whole level's matrices are shared, at an order.
+fn mirrors_in(
+  sources: [Source],
+  targets: [Point],
+  kernel: pure fn(F64, F64) -> F64,
+  order: Order,
+  leaf_size: Count,
+) -> Text {
+  layout = Layout.new(sources, targets, leaf_size)
+  shared = Method.new(layout, Accuracy { order, precision: method.precision_at(order) }, kernel)
+  uses = shared.transfers.flat_map(level => level.flat_map(transfer => transfer.uses[1..]))
+  Set.of(uses.map(use => "{use.mirror.name} {use.sign}")).keys().sorted().join(", ")
+}
+
+test "a whole sum is right with each kind of shared mirror matrix, and with none" {
+  (across, up, mirrors) = each(
+    (0.0, 0.0, "across -1, both -1, up 1"),
+    (0.5, 0.0, "up 1"),
+    (0.0, 0.5, "across -1"),
+    (0.5, 0.5, ""),
+  )
+
+  (sources, targets) = (sources_in(:square, 700, 1), points_in(:square, 700, 2))
+  options = Options { tolerance: 1e-4, leaf_size: 8 }
+  sums = sum(sources, targets, (dx, dy) => tilted(dx, dy, across, up), options)
+  expected = plain_totals(sources, targets, (dx, dy) => tilted(dx, dy, across, up))
+  expect sums.order == first_order(options) and 1e-12 < true_error(sums.totals, expected) <= 1e-4
+  expect mirrors_in(sources, targets, (dx, dy) => tilted(dx, dy, across, up), sums.order, 8)
+    == mirrors
+}
+
+// Scaling the strengths by a power of two changes no rounding in double precision. But singles
+// can't hold such huge ones, so any difference in the totals comes from using them.
+test "a whole sum uses single precision, which costs it almost nothing" {
+  (sources, targets) = (sources_in(:square, 1500, 1), points_in(:square, 1500, 2))
+  (kernel, options) = (each(Kernel.inverse_distance, :electric_field), Options { leaf_size: 16 })
+  [usual, huge, huger] = arrays.map([0, 400, 500], exponent => {
+    scaled = sources.map(it => Source { ..it, strength: it.strength.ldexp(exponent) })
+    sums = sum(scaled, targets, (dx, dy) => kernel.at(dx, dy), options)
+    expect sums.order == first_order(options)
+    sums.totals.map(total => total.ldexp(-exponent))
+  })
+
+  expect huge == huger
+  expect 0.0 < true_error(usual, huge) < 1e-8
+  expect true_error(usual, plain_totals(sources, targets, (dx, dy) => kernel.at(dx, dy))) <= 1e-6
 }
 
 test "the size of the coordinates doesn't matter" {
@@ -160,6 +248,13 @@ test "totals that cancel need an absolute tolerance" {
   expect sum(sources, targets, field_across, options) fails :shortfall(_)
   sums = sum(sources, targets, field_across, Options { ..options, absolute_tolerance: 1e-4 })
   expect sums.absolute_error <= 1e-4 and sums.totals.all(total => total.abs() <= 1e-4)
+}
+
+test "a loose absolute tolerance keeps the order from being raised" {
+  (sources, targets) = (sources_in(:square, 800, 1), points_in(:square, 800, 2))
+  options = Options { tolerance: 1e-2, absolute_tolerance: 1e6 }
+  sums = sum(sources, targets, wave, options)
+  expect sums.order == first_order(options) and sums.error > 1e-2
 }
 
 test "a pile of points at one place doesn't take quadratic time" {
