@@ -134,6 +134,22 @@ test "piles are summed once, whether they're held as one point or summed by plac
   expect_totals(evaluate(layout, accuracy, bowl), plain_totals(sources, targets, bowl))
 }
 
+// This tells apart displacements as small as 1e-30.
+fn magnified(dx: F64, _dy: F64) -> F64 { 4.0 + (1e30 * dx).clamp(-3.0, 3.0) }
+
+test "a target only shares the total of one at just the same place" {
+  targets = [0.0, 0.0, 1e-30, 1e-30, 0.0, 2e-30, 2e-30].map(x => Point { x, y: 0.0 })
+
+  // The last source only makes the finest boxes too large to part the others.
+  sources = sources_at(targets) + [Source { x: 1.0, y: 0.0, strength: 0.0 }]
+  layout = Layout.new(sources, targets, 2)
+  expect layout.target_tree().boxes.any(box => box.cell.width == 1 and box.size() == 7)
+  expect_totals(
+    evaluate(layout, Accuracy { order: 2, precision: rounding }, magnified),
+    plain_totals(sources, targets, magnified),
+  )
+}
+
 // A few points at one place, and perhaps one more that's too close to part from them.
 type Crowd { spot: Spot, count: u8, has_neighbor: Bool }
 
