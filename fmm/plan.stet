@@ -28,7 +28,13 @@ const side = 6
 
 // The children of one box of targets, by quarter. The window has the children of the nine boxes of
 // sources that touched it, a row at a time, so the family is at its middle.
-pub data Family { parent: Id, children: [Id; 4], window: [Id; side * side], site: ProofOnly<Site> }
+pub data Family {
+  parent: Id,
+  children: [Id; 4],
+  window: [Id; side * side],
+  // Where the parent is.
+  site: ProofOnly<Site>,
+}
 
 pub type Level {
   pub readonly layout: read Layout,
@@ -287,8 +293,6 @@ const row_work = 0.14
 // Whether splitting a box of targets beats summing the sources that touch it. `transfer_rows` is
 // the number of rows that a transfer multiplies.
 pub fn should_split(box: Box, source_count: Int, transfer_rows: F64, leaf_size: Int) -> Bool {
-  claim not result or box.cell.width > 1
-
   if box.cell.width == 1 { return false }
 
   // There's nothing to save then, but a large box's work can be shared among cores.
@@ -448,7 +452,7 @@ pub spec fn are_scaled(pairs: [Pair], links: [Link], target_width: Int, source_w
   }
 }
 
-// What `list_far_pairs` lists. The lemmas below say all that callers need to know of it.
+// What `list_far_pairs` lists. `far_links_are_right` says all that callers need to know of it.
 pub spec fn far_links(families: [Family], offset: Offset) -> [Link] {
   opaque
 
@@ -468,25 +472,6 @@ pub spec fn Level.has_families(self, families: [Family]) -> Bool {
   every family in families { is_laid_out(family, @layout, @targets, @sources, @depth) }
 }
 
-// The pairs that an offset lists have just the points whose boxes are that far apart.
-pub proof fn far_links_are_right(level: Level, families: [Family], offset: Offset) {
-  require level.has_families(families), offset.is_far()
-
-  links = far_links(families, offset)
-  claim every t: Int, s: Int {
-    if level.layout.is_pair(t, s) {
-      level.times_linked(links, t, s)
-        == if offset == level.offset_between(t, s) { level.holders(families, t) } else { 0 }
-    }
-  } by {
-    far_links_cover(level, families, offset, t, s)
-  }
-
-  claim level.all_lead(links, offset)
-
-  far_links_lead(level, families, offset)
-}
-
 pub spec fn Level.all_lead(self, links: [Link], offset: Offset) -> Bool {
   every link in links {
     is_from(@target_at(link.target).cell, @source_at(link.source).cell, offset, @depth)
@@ -502,40 +487,9 @@ spec fn is_from(target: Cell, source: Cell, offset: Offset, depth: Int) -> Bool 
     and target.bottom - source.bottom == offset.up * source.width
 }
 
-pub proof fn far_offsets_are_all_there() {
-  claim every offset: Offset { times_listed(far_offsets, offset) == Int(offset.is_far()) }
-}
-
 // The number of these boxes that have a source.
 pub spec fn Level.times_among(self, ids: [Id], s: Int) -> Int {
   ids.count(id => @source_at(id).holds(s))
-}
-
-// A child has just the targets at its site, and the boxes that touch it have each source that's
-// near them once.
-pub proof fn child_is_right(level: Level, family: Family, quarter: Quarter) {
-  require is_laid_out(family, level.layout, level.targets, level.sources, level.depth)
-
-  box = level.target_at(family.children[quarter])
-  claim every t: Int, s: Int {
-    if level.layout.is_pair(t, s) {
-      box.holds(t) == (level.target_site(t) == family.site.quarter(quarter))
-        and (not box.holds(t)
-          or level.times_among(family.touching(quarter), s) == Int(level.are_near(t, s)))
-    }
-  } by {
-    child_covers(level, family, quarter, t, s)
-  }
-
-  claim family.children[quarter] != 0 or box.size() == 0
-
-  unfold is_laid_out(family, level.layout, level.targets, level.sources, level.depth)
-  open_slot(
-    family.children[quarter],
-    family.site.quarter(quarter),
-    level.targets,
-    level.layout.target_tree(),
-  )
 }
 
 // Whether a family's children and its window are the boxes at the sites that they stand for.

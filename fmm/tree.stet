@@ -361,49 +361,10 @@ pub spec fn is_in_pile(boxes: [Node], count: Int, at: Int) -> Bool {
   any k in 0..min(count, boxes.size) { boxes[k].is_pile and boxes[k].start <= at < boxes[k].end }
 }
 
-// No point is in two piles.
-pub proof fn next_pile(tree: Tree, number: Int) {
-  require 0 <= number < tree.boxes.size
-
-  box = tree.boxes[number]
-  claim every at: Int {
-    is_in_pile(tree.boxes, number + 1, at)
-      == (is_in_pile(tree.boxes, number, at) or (box.is_pile and box.start <= at < box.end))
-  }
-
-  claim if box.is_pile {
-    every at in box.start..box.end {
-      pile_of(tree.boxes, at) == box and not is_in_pile(tree.boxes, number, at)
-    }
-  }
-
-  unfold are_leaves_apart(tree.boxes)
-}
-
-// A point is at the same place as its stand-in, which stands for itself.
-pub proof fn stand_in_is_alike(tree: Tree, at: Int) {
-  require 0 <= at < tree.indexes.size
-  claim tree.stand_in(tree.stand_in(at)) == tree.stand_in(at)
-  claim tree.stand_in(at) == at or tree.point(tree.stand_in(at)) == tree.point(at)
-
-  if pile_of(tree.boxes, at) is some(box) and tree.boxes.find(box) is some(number) {
-    next_pile(tree, number)
-  }
-}
-
 pub spec fn has_each_once(indexes: [Int]) -> Bool {
   opaque
 
   is_permutation(indexes, range_list(0, indexes.size))
-}
-
-pub proof fn indexes_differ(indexes: [Int]) {
-  require has_each_once(indexes)
-  claim every index in indexes { 0 <= index < indexes.size }
-  claim indexes.all_distinct(index => index)
-
-  unfold has_each_once(indexes)
-  permutation_distinct(indexes, range_list(0, indexes.size), index => index)
 }
 
 pub spec fn follows_curve(units: [Unit]) -> Bool {

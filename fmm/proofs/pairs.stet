@@ -217,3 +217,53 @@ proof fn one_neighbor(level: Level, near: [Id], site: Site, s: Int) {
     level.times_among(near[..k], s) == Int(site.is_near(from) and number < k)
   }
 }
+
+// The pairs that an offset lists have just the points whose boxes are that far apart.
+pub proof fn far_links_are_right(level: Level, families: [Family], offset: Offset) {
+  require level.has_families(families), offset.is_far()
+
+  links = far_links(families, offset)
+  claim every t: Int, s: Int {
+    if level.layout.is_pair(t, s) {
+      level.times_linked(links, t, s)
+        == if offset == level.offset_between(t, s) { level.holders(families, t) } else { 0 }
+    }
+  } by {
+    far_links_cover(level, families, offset, t, s)
+  }
+
+  claim level.all_lead(links, offset)
+
+  far_links_lead(level, families, offset)
+}
+
+pub proof fn far_offsets_are_all_there() {
+  claim every offset: Offset { times_listed(far_offsets, offset) == Int(offset.is_far()) }
+}
+
+// A child has just the targets at its site, and the boxes that touch it have each source that's
+// near them once.
+pub proof fn child_is_right(level: Level, family: Family, quarter: Quarter) {
+  require is_laid_out(family, level.layout, level.targets, level.sources, level.depth)
+
+  box = level.target_at(family.children[quarter])
+  claim every t: Int, s: Int {
+    if level.layout.is_pair(t, s) {
+      box.holds(t) == (level.target_site(t) == family.site.quarter(quarter))
+        and (not box.holds(t)
+          or level.times_among(family.touching(quarter), s) == Int(level.are_near(t, s)))
+    }
+  } by {
+    child_covers(level, family, quarter, t, s)
+  }
+
+  claim family.children[quarter] != 0 or box.size() == 0
+
+  unfold is_laid_out(family, level.layout, level.targets, level.sources, level.depth)
+  open_slot(
+    family.children[quarter],
+    family.site.quarter(quarter),
+    level.targets,
+    level.layout.target_tree(),
+  )
+}

@@ -1,4 +1,4 @@
-// Why a tree's claims still hold after each box is split.
+// Why a tree's claims still hold after each box is split, and what follows from them.
 part of tree
 
 spec fn Tree.has_points_of(self, other: Tree) -> Bool {
@@ -248,4 +248,43 @@ spec fn positions_within(indexes: [Int], start: Int, end: Int, first: Int, size:
   if end <= start { return [] }
   earlier = positions_within(indexes, start, end - 1, first, size)
   if 0 <= indexes[end - 1] - first < size { earlier + [end - 1] } else { earlier }
+}
+
+// No point is in two piles.
+pub proof fn next_pile(tree: Tree, number: Int) {
+  require 0 <= number < tree.boxes.size
+
+  box = tree.boxes[number]
+  claim every at: Int {
+    is_in_pile(tree.boxes, number + 1, at)
+      == (is_in_pile(tree.boxes, number, at) or (box.is_pile and box.start <= at < box.end))
+  }
+
+  claim if box.is_pile {
+    every at in box.start..box.end {
+      pile_of(tree.boxes, at) == box and not is_in_pile(tree.boxes, number, at)
+    }
+  }
+
+  unfold are_leaves_apart(tree.boxes)
+}
+
+// A point is at the same place as its stand-in, which stands for itself.
+pub proof fn stand_in_is_alike(tree: Tree, at: Int) {
+  require 0 <= at < tree.indexes.size
+  claim tree.stand_in(tree.stand_in(at)) == tree.stand_in(at)
+  claim tree.stand_in(at) == at or tree.point(tree.stand_in(at)) == tree.point(at)
+
+  if pile_of(tree.boxes, at) is some(box) and tree.boxes.find(box) is some(number) {
+    next_pile(tree, number)
+  }
+}
+
+pub proof fn indexes_differ(indexes: [Int]) {
+  require has_each_once(indexes)
+  claim every index in indexes { 0 <= index < indexes.size }
+  claim indexes.all_distinct(index => index)
+
+  unfold has_each_once(indexes)
+  permutation_distinct(indexes, range_list(0, indexes.size), index => index)
 }
