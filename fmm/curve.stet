@@ -55,6 +55,7 @@ fn sort_cell<T: Plain>(
   spec keyed = entries
   bounds = bounds_between_ties(entries, index_bits)
   parallel.parts(edit entries, bounds, (k, edit part) => {
+    // The parts before this one are finished, and the rest still have their keys.
     invariant is_done_to(entries, keyed, bounds[k], units, lower, index_bits)
 
     spec before = entries
@@ -231,11 +232,9 @@ fn sort_distinct(edit entries: [Int], cuts: Size = 3) {
   boundary = partition(edit entries, sample[63])
   spec parted = entries
   parallel.parts(edit entries, [0, boundary, entries.size], (k, edit half) => {
-    invariant entries.size == parted.size
     invariant is_permutation(entries[..boundary], parted[..boundary])
     invariant is_permutation(entries[boundary..], parted[boundary..])
     invariant k < 1 or entries[..boundary].sorted((a, b) => a < b)
-    invariant k < 2 or entries[boundary..].sorted((a, b) => a < b)
 
     // allow(deep-input): each call has one cut fewer.
     sort_distinct(edit half, cuts - 1)
@@ -249,9 +248,6 @@ fn partition(edit entries: [Int], pivot: Int) -> Size {
 
   var boundary: Size = 0
   for at in 0..entries.size {
-    invariant boundary <= at and is_permutation(entries, old entries)
-    invariant every k in 0..at { (entries[k] < pivot) == (k < boundary) }
-
     // Swapping every time is faster than a branch that can't be predicted.
     is_below = entries[at] < pivot
     entries.swap(at, boundary)

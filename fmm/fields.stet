@@ -118,11 +118,7 @@ fn gather(needs: [Need], level: Level, edit group: List<Family>) -> F64 {
 
   group.clear()
   var negligible = F64.infinity()
-  for done, need in needs {
-    invariant level.has_families(group) and every t: Int {
-      level.holders(group, t) == holders_among(needs[..done], level, t)
-    }
-
+  for need in needs {
     group.push(level.families[need.family])
     negligible = min(negligible, need.negligible)
   }
@@ -153,10 +149,6 @@ fn Fields.needs_of(self, method: Method, level: Level, weights: [F64]) -> List<N
 
   prove every t: Int {
     holders_among(needs, level, t) == level.holders(level.families, t)
-  } by {
-    prove every k in 0..needs.size + 1 {
-      holders_among(needs[..k], level, t) == level.holders(level.families[..k], t)
-    }
   }
 
   if needs.size > group_size { needs.sort_by_int(need => Int(need.negligible.bits() >> 52)) }

@@ -53,13 +53,11 @@ fn strengths_in(tree: Tree, sources: [Source]) -> List<F64> {
   claim has_strengths(result, tree, sources)
 
   spec given = sorted_strengths(tree, sources)
-  proof indexes_differ(tree.indexes)
   var strengths = parallel.filled_by(sources.size + lanes, at => {
     if tree.indexes.get(at) is some(index) { sources[index].strength } else { 0.0 }
   })
 
   for done, box in tree.boxes {
-    invariant strengths.size == sources.size + lanes
     invariant every at in 0..sources.size {
       identical(
         strengths[at],
@@ -70,7 +68,6 @@ fn strengths_in(tree: Tree, sources: [Source]) -> List<F64> {
     proof next_pile(tree, done)
     if not box.is_pile { continue }
     edit pile = strengths[box.start..box.end]
-    prove identical(pile, given[box.start..box.end])
     total = math.exact_sum(pile)
     pile.fill(0.0)
     pile[0] = total
@@ -93,10 +90,6 @@ fn have_same_places(sources: [Source], targets: [Point]) -> Bool {
 
   prove every at, source in sources {
     not verdicts[at / chunk_size] or identical(source.position(), targets[at])
-  } by {
-    k = at / chunk_size
-    prove identical(source, sources.chunk_up_to(k, chunk_size)[at % chunk_size])
-    prove identical(targets[at], targets.chunk_up_to(k, chunk_size)[at % chunk_size])
   }
 
   verdicts.all(are_same => are_same)

@@ -104,9 +104,6 @@ pub inline fn Ledger.note_repeated(edit self, targets: Box) {
   }
 
   spec copies = repeats_of(@entries, targets)
-  prove every t: Int, s: Int {
-    times_in(@entries + copies, t, s) == @times(t, s) + times_in(copies, t, s)
-  }
 
   @entries = proof_only(@entries + copies)
 }

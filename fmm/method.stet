@@ -85,7 +85,6 @@ fn transfers_for(
 
   images = mirror_images(offsets)
   lists = parallel.map(images, alike => sampler.transfers(alike, width, precision, kernel))
-  prove every k, list in lists { serve(list, images[k]) }
   var transfers = List<Transfer>()
   for done, list in take lists {
     invariant every offset: Offset {
@@ -104,10 +103,6 @@ fn mirror_images(offsets: [FarOffset]) -> List<List<FarOffset>> {
   }
 
   groups = offsets.group_by(offset => distances_in(offset))
-  prove every offset in offsets { groups.has(distances_in(offset)) }
-  prove every name, group in groups {
-    identical(group, offsets.filter(offset => distances_in(offset) == name))
-  }
 
   prove every offset: Offset {
     groups.entry_list().sum(entry => times_listed(entry.value, offset))

@@ -89,8 +89,6 @@ pub fn Level.split(self, members: [Member]) -> Level {
   // No box with points is split into four empty ones, so those mark a box that has yet to be.
   var split_sources = List.filled(@sources.size, [Id(0); 4])
   for done, member in members {
-    invariant starts_empty(targets)
-      and are_splits(split_sources, @sources, sources, @layout.source_tree)
     invariant families.size == done and every k, family in families {
       family.site == @site_of(members[k])
         and is_laid_out(family, @layout, targets, sources, @depth + 1)
@@ -143,7 +141,7 @@ inline fn Level.split_window(
   near = @families[member.family].touching(member.quarter)
   proof near_are_slots(self, @families[member.family], member.quarter, near)
   for k in 0..9 {
-    invariant are_splits(splits, @sources, below, tree) and (old below).is_prefix_of(below)
+    // The window has the children of the first k boxes, and is empty elsewhere.
     invariant is_window_to(k, window, @site_of(member), below, tree)
 
     spec (old_window, old_splits, old_below) = (window, splits, below)
@@ -257,14 +255,6 @@ pub fn list_far_pairs(
 
   var count: Size = 0
   for quarter in 0..4 {
-    invariant count <= pairs.size
-      and are_scaled(
-        pairs[..count],
-        links_to(quarter, families, offset),
-        target_width,
-        source_width,
-      )
-
     (column, row) = (2 + quarter % 2 - offset.across, 2 + quarter / 2 - offset.up)
     if not (0 <= column < side and 0 <= row < side) { continue }
     for done, family in families {
@@ -329,7 +319,7 @@ inline fn add_nodes(edit boxes: List<Box>, tree: Tree, cell: Cell, at: Size) -> 
 
   var ids = [Id(0); 4]
   for child in tree.boxes[at].first_child..tree.boxes[at].end_child {
-    invariant (old boxes).is_prefix_of(boxes)
+    // Each child so far has the id of its quarter, so a quarter that's left at 0 has no points.
     invariant if cell == tree.boxes[at].cell { has_nodes_to(child, at, ids, boxes, tree) }
 
     spec (old_ids, old_boxes) = (ids, boxes)
@@ -354,17 +344,14 @@ inline fn add_quarters(edit boxes: List<Box>, tree: Tree, parent: Box) -> [Id; 4
   var ids = [Id(0); 4]
   bounds = tree.quarters(parent.cell, parent.start, parent.end)
   for k in 0..4 {
-    invariant (old boxes).is_prefix_of(boxes)
     invariant if is_box(parent, tree) {
       every done in 0..k {
         is_slot(ids[done], parent.cell.site().quarter(done), boxes, tree)
       }
     }
 
-    spec old_boxes = boxes
     box = Box { cell: parent.cell.quarter(k), start: bounds[k], end: bounds[k + 1], node: none }
     ids[k] = add(edit boxes, box)
-    proof slots_stay(old_boxes, boxes, tree)
     proof if is_box(parent, tree) { quarter_is_slot(k, parent, bounds, box, ids[k], boxes, tree) }
   }
 

@@ -81,7 +81,6 @@ pub fn measure(spots: [Spot], totals: [F64]) -> Miss {
 
   var absolute = 0.0, largest = 0.0
   for at, spot in spots {
-    invariant every done in spots[..at] { 0 <= done.target < totals.size }
     invariant identical(absolute, largest_size(misses_at(spots[..at], totals)))
     invariant identical(largest, largest_size(spots[..at].map(done => done.total)))
 

@@ -61,13 +61,9 @@ pub fn Tree.new<T: Plain>(
 
   indexes = curve.order(items, place, scale)
   (xs, ys) = coordinates_of(items, place, indexes)
-  proof sorted_points(indexes, curve.units_of(items, place, scale), units_at(scale, xs, ys))
   root = Node { cell: cells.root, start: 0, end: items.size }
   var tree = Tree { scale, indexes, xs, ys, boxes: [root] }, first: Size = 0
-  spec unsplit = tree
   for _ in 0..cells.root_level {
-    invariant tree.has_points_of(unsplit) and are_new_from(tree.boxes, first)
-
     end = tree.boxes.size
     tree.split_level(first, leaf_size)
     first = end
@@ -92,20 +88,10 @@ fn coordinates_of<T: Plain>(
 
   var xs = List.filled(indexes.size + lanes, 0.0), ys = List.filled(indexes.size + lanes, 0.0)
   parallel.each_index(indexes.size.ceil_div(chunk_size), k => {
-    invariant every at in 0..min(k * chunk_size, indexes.size) {
-      0 <= indexes[at] < items.size
-        and identical(Point { x: xs[at], y: ys[at] }, place(items[indexes[at]]))
-    }
-
     edit part_xs = xs.chunk_up_to(k, chunk_size)
     edit part_ys = ys.chunk_up_to(k, chunk_size)
     part = indexes.chunk_up_to(k, chunk_size)
     for at, index in part {
-      invariant every done in 0..at {
-        0 <= part[done] < items.size
-          and identical(Point { x: part_xs[done], y: part_ys[done] }, place(items[part[done]]))
-      }
-
       items.prefetch(part[min(at + 24, part.size - 1)])
       point = place(items[index])
       (part_xs[at], part_ys[at]) = (point.x, point.y)
@@ -169,7 +155,6 @@ fn Tree.split_box(edit self, at: Size, cuts: [Size; 5]) {
   spec units = @units()
   if @are_at_one_place(box.start, box.end) {
     @boxes[at].is_pile = true
-    proof pile_keeps_boxes(@boxes, old @boxes, at)
     return
   }
 
@@ -181,15 +166,13 @@ fn Tree.split_box(edit self, at: Size, cuts: [Size; 5]) {
 
 // Adds a box for each quarter of a cell that has any points.
 inline fn push_quarters(edit boxes: List<Node>, cell: Cell, cuts: [Size; 5]) {
-  proved require cell.width > 1 and cuts[0] <= cuts[1] <= cuts[2] <= cuts[3] <= cuts[4]
+  proved require cell.is_at(cell.site()) and cell.width > 1
+  proved require cuts[0] <= cuts[1] <= cuts[2] <= cuts[3] <= cuts[4]
 
   claim boxes.size >= old boxes.size and boxes[..old boxes.size] == old boxes
   claim are_quarters(boxes[old boxes.size..], cell, cuts, 4)
 
   for quarter in 0..4 {
-    invariant boxes.size >= old boxes.size and boxes[..old boxes.size] == old boxes
-    invariant are_quarters(boxes[old boxes.size..], cell, cuts, quarter)
-
     (start, end) = (cuts[quarter], cuts[quarter + 1])
     if start < end { boxes.push(Node { cell: cell.quarter(quarter), start, end }) }
   }
@@ -202,8 +185,6 @@ fn Tree.are_at_one_place(self, start: Size, end: Size) -> Bool {
 
   first = @point(start)
   for at in reverse start..end {
-    invariant every done in at..end { @xs[done] == @xs[start] and @ys[done] == @ys[start] }
-
     if @point(at) != first { return false }
   }
 
@@ -218,7 +199,6 @@ pub fn Tree.in_given_order(self, take values: List<F64>) -> List<F64> {
   claim @has_given_order(result, values)
 
   @copy_to_piles(edit values)
-  proof indexes_differ(@indexes)
   var given = List.filled(@indexes.size, 0.0)
   given.parallel_chunks(max(given.size.ceil_div(4), 65_536), (first, edit part) => {
     invariant every at, index in @indexes { index >= first or identical(given[index], values[at]) }
@@ -239,7 +219,6 @@ fn Tree.copy_to_piles(self, edit values: [F64]) {
       identical(value, (old values)[if is_in_pile(@boxes, done, at) { @stand_in(at) } else { at }])
     }
 
-    proof next_pile(self, done)
     if box.is_pile { values[box.start..box.end].fill(values[box.start]) }
   }
 }
@@ -255,10 +234,6 @@ fn scatter(indexes: [Int], values: [F64], first: Size, edit part: [F64]) {
 
   var chosen = [0; 256]
   for start in 0..indexes.size by 256 {
-    invariant if indexes.all_distinct(index => index) {
-      is_scattered(indexes, values, first, part, min(start, indexes.size))
-    }
-
     var count: Size = 0
     for k, index in indexes[start..].first_items(256) {
       invariant count <= k

@@ -23,15 +23,6 @@ proof fn log2_of_power(level: Int) {
 pub proof fn holds_by_site(cell: Cell, site: Site, unit: Unit) {
   require cell.is_at(site)
   claim cell.holds(unit) == (unit.site(site.level) == site)
-
-  line_between(unit.x, site.level, site.column)
-  line_between(unit.y, site.level, site.row)
-}
-
-proof fn line_between(coordinate: Coordinate, level: Int, line: Int) {
-  require 0 <= level <= root_level
-  claim (line_of(coordinate, level) == line)
-    == (line * (1 << level) <= coordinate + reach < line * (1 << level) + (1 << level))
 }
 
 pub proof fn site_of_quarter(cell: Cell, site: Site, number: Int) {

@@ -120,9 +120,6 @@ proof fn one_more_part(
   require is_between_ties(keyed, end, index_bits)
   claim is_done_to(now, keyed, end, units, lower, index_bits)
 
-  prove now[..end] == before[..start] + now[start..end]
-  prove keyed[..end] == keyed[..start] + keyed[start..end]
-
   sorted_parts_join(
     before[..start],
     now[start..end],
@@ -149,19 +146,8 @@ proof fn sorted_parts_join(
   claim is_sorted_from(left + right, keyed_left + keyed_right, units, lower, index_bits)
 
   unfold is_sorted_from(left, keyed_left, units, lower, index_bits)
-  unfold is_sorted_from(right, keyed_right, units, lower, index_bits)
-  prove indexes_in(keyed_left + keyed_right, index_bits)
-    == indexes_in(keyed_left, index_bits) + indexes_in(keyed_right, index_bits)
-  prove is_permutation(left + right, indexes_in(keyed_left + keyed_right, index_bits))
   if is_presorted(keyed_left + keyed_right, units, lower, index_bits) {
     presorted_parts(keyed_left, keyed_right, units, lower, index_bits)
-    ordered_parts_join(
-      left,
-      right,
-      indexes_in(keyed_left, index_bits),
-      indexes_in(keyed_right, index_bits),
-      units,
-    )
   }
 }
 
@@ -178,20 +164,6 @@ proof fn presorted_parts(left: [Int], right: [Int], units: [Unit], lower: Int, i
   claim all_precede(indexes_in(left, index_bits), indexes_in(right, index_bits), units)
 
   all = left + right
-  unfold is_presorted(all, units, lower, index_bits)
-  prove every j in 0..left.size {
-    every i in 0..j {
-      are_presorted(all[i], all[j], units, lower, index_bits)
-        and are_presorted(left[i], left[j], units, lower, index_bits)
-    }
-  }
-
-  prove every j in 0..right.size {
-    every i in 0..j {
-      are_presorted(all[left.size + i], all[left.size + j], units, lower, index_bits)
-        and are_presorted(right[i], right[j], units, lower, index_bits)
-    }
-  }
 
   prove every i in 0..left.size {
     every j in 0..right.size {
@@ -199,22 +171,6 @@ proof fn presorted_parts(left: [Int], right: [Int], units: [Unit], lower: Int, i
         and key_in(left[i], index_bits) < key_in(right[j], index_bits)
     }
   }
-}
-
-proof fn ordered_parts_join(
-  left: [Int],
-  right: [Int],
-  old_left: [Int],
-  old_right: [Int],
-  units: [Unit],
-) {
-  require is_permutation(left, old_left), is_permutation(right, old_right)
-  require is_in_order(left, units),
-    is_in_order(right, units),
-    all_precede(old_left, old_right, units)
-  claim is_in_order(left + right, units)
-
-  prove all_precede(left, right, units)
 }
 
 // Entries that tie share a cell, so sorting that cell finishes them.
@@ -231,7 +187,6 @@ proof fn one_run(run: [Int], keyed: [Int], units: [Unit], lower: Int, index_bits
   if is_presorted(keyed, units, lower, index_bits) {
     prove share_a_cell(indexes_in(keyed, index_bits), units, lower)
     if lower == 0 {
-      prove share_a_cell(run, units, 0)
       prove every a in run {
         every b in run { may_precede(unit_at(units, a), unit_at(units, b)) }
       } by {
@@ -244,8 +199,6 @@ proof fn one_run(run: [Int], keyed: [Int], units: [Unit], lower: Int, index_bits
 proof fn same_unit(a: Unit, b: Unit) {
   require a.site(0) == b.site(0)
   claim may_precede(a, b)
-
-  prove a == b
 }
 
 proof fn sorted_by_keys(
@@ -268,7 +221,6 @@ proof fn sorted_by_keys(
 
   prove indexes_in(unsorted, index_bits) == indexes
 
-  permutation_map(keyed, unsorted, entry => index_in(entry, index_bits))
   prove every entry in keyed {
     is_keyed(entry, index_in(entry, index_bits), units, level, lower, index_bits)
   }
@@ -278,7 +230,6 @@ proof fn sorted_by_keys(
     prove every j in 0..keyed.size {
       every i in 0..j { are_presorted(keyed[i], keyed[j], units, lower, index_bits) }
     } by {
-      keys_keep_order(keyed[i], keyed[j], index_bits)
       keys_follow_curve(
         unit_at(units, indexes_in(keyed, index_bits)[i]),
         unit_at(units, indexes_in(keyed, index_bits)[j]),
@@ -294,21 +245,12 @@ proof fn entry_holds_both(index: Int, key: u64, index_bits: Int) {
   claim key <<% index_bits < 1 << 63
   claim index_in(index | Int(key <<% index_bits), index_bits) == index
   claim key_in(index | Int(key <<% index_bits), index_bits) == key
-
-  cases index_bits
-}
-
-proof fn keys_keep_order(a: Int, b: Int, index_bits: Int) {
-  require a <= b
-  claim key_in(a, index_bits) <= key_in(b, index_bits)
 }
 
 proof fn key_fits(x: Coordinate, y: Coordinate, level: Level, lower: Level, index_bits: Int) {
   require 0 <= index_bits < 63, has_room(level, lower, index_bits)
   claim key_of(x, y, level, lower) < 1 << (63 - index_bits)
 
-  halves_fit(x, level, lower)
-  halves_fit(y, level, lower)
   interleaving_fits(
     halves_of(x, level, lower),
     halves_of(y, level, lower),
@@ -331,10 +273,6 @@ proof fn keys_follow_curve(a: Unit, b: Unit, level: Level, lower: Level) {
 
   (ax, ay) = (halves_of(a.x, level, lower), halves_of(a.y, level, lower))
   (bx, by_) = (halves_of(b.x, level, lower), halves_of(b.y, level, lower))
-  halves_fit(a.x, level, lower)
-  halves_fit(a.y, level, lower)
-  halves_fit(b.x, level, lower)
-  halves_fit(b.y, level, lower)
   interleaving_is_exact(ax, ay, bx, by_)
   same_halves(a.x, b.x, level, lower, 0)
   same_halves(a.y, b.y, level, lower, 0)
@@ -364,12 +302,6 @@ proof fn keys_follow_curve(a: Unit, b: Unit, level: Level, lower: Level) {
 proof fn same_above(a: Coordinate, b: Coordinate, level: Level, higher: Level) {
   require level <= higher
   claim if line_of(a, level) == line_of(b, level) { line_of(a, higher) == line_of(b, higher) }
-}
-
-proof fn halves_fit(coordinate: Coordinate, level: Level, lower: Level) {
-  require 0 <= level - lower <= 31
-  claim halves_of(coordinate, level, lower) < 1 << 31
-  claim halves_of(coordinate, level, lower) >> (level - lower) == 0
 }
 
 proof fn same_halves(a: Coordinate, b: Coordinate, level: Level, lower: Level, skipped: Level) {

@@ -43,11 +43,6 @@ proof fn slots_stay(before: [Box], now: [Box], tree: Tree) {
   }
 }
 
-proof fn slot_stays(id: Int, site: Site, before: [Box], now: [Box], tree: Tree) {
-  require before.is_prefix_of(now)
-  claim not is_slot(id, site, before, tree) or is_slot(id, site, now, tree)
-}
-
 proof fn stays_laid_out(
   family: Family,
   layout: Layout,
@@ -62,8 +57,6 @@ proof fn stays_laid_out(
   claim is_laid_out(family, layout, targets, sources, depth)
 
   unfold is_laid_out(family, layout, old_targets, old_sources, depth)
-  slots_stay(old_targets, targets, layout.target_tree())
-  slots_stay(old_sources, sources, layout.source_tree)
 }
 
 proof fn point_nests(tree: Tree, at: Int, level: Int) {
@@ -73,13 +66,6 @@ proof fn point_nests(tree: Tree, at: Int, level: Int) {
   cells.sites_nest(curve.unit_at(tree.units(), at), level)
 }
 
-proof fn point_is_in_root(tree: Tree, at: Int) {
-  require 0 <= at < tree.indexes.size
-  claim tree.site_of(at, cells.root_level) == above_root().quarter(0)
-
-  prove tree.units()[at].x < -cells.root.left and tree.units()[at].y < -cells.root.left
-}
-
 proof fn node_is_box(tree: Tree, at: Size) {
   require at < tree.boxes.size
   claim is_box(box_at(tree, at), tree),
@@ -87,30 +73,17 @@ proof fn node_is_box(tree: Tree, at: Size) {
   claim (box_at(tree, at).size() > 0) == (tree.boxes[at].size() > 0)
 
   (node, box) = (tree.boxes[at], box_at(tree, at))
-  next_pile(tree, at)
-  unfold fills(node.cell, node.start, node.end, tree.units())
-  unfold is_inside(node.cell, node.start, node.end, tree.units())
   prove every point in 0..tree.indexes.size {
     not tree.stands(point)
       or box.holds(point) == (tree.site_of(point, node.cell.site().level) == node.cell.site())
   } by {
     cells.holds_by_site(node.cell, node.cell.site(), tree.units()[point])
   }
-
-  prove is_inside(box.cell, box.start, box.end, tree.units())
 }
 
 // Whether `add` returned this id for a box.
 spec fn is_id_of(box: Box, id: Int, boxes: [Box]) -> Bool {
   starts_empty(boxes) and if box.size() <= 0 { id == 0 } else { id > 0 and boxes.get(id) == box }
-}
-
-proof fn added_is_slot(box: Box, id: Int, boxes: [Box], tree: Tree) {
-  require is_id_of(box, id, boxes), is_box(box, tree)
-  claim is_slot(id, box.cell.site(), boxes, tree)
-
-  unfold is_box(box, tree)
-  prove has_points_at(box.cell.site(), boxes[id], tree)
 }
 
 proof fn root_slots(id: Int, boxes: [Box], tree: Tree) {
@@ -122,15 +95,7 @@ proof fn root_slots(id: Int, boxes: [Box], tree: Tree) {
       or is_slot(0, site, boxes, tree)
   }
 
-  cells.root_has_site()
-  cells.site_of_cell(cells.root, above_root().quarter(0))
   node_is_box(tree, 0)
-  added_is_slot(box_at(tree, 0), id, boxes, tree)
-  prove every at in 0..tree.indexes.size {
-    tree.site_of(at, cells.root_level) == above_root().quarter(0)
-  } by {
-    point_is_in_root(tree, at)
-  }
 }
 
 proof fn root_is_laid_out(family: Family, layout: Layout, targets: [Box], sources: [Box]) {
@@ -141,50 +106,25 @@ proof fn root_is_laid_out(family: Family, layout: Layout, targets: [Box], source
   claim is_laid_out(family, layout, targets, sources, 0)
   claim every t in 0..layout.target_tree().indexes.size {
     layout.target_tree().site_of(t, cells.root_level) == above_root().quarter(0)
-  } by {
-    point_is_in_root(layout.target_tree(), t)
   }
 
   claim every s in 0..layout.source_tree.indexes.size {
     layout.source_tree.site_of(s, cells.root_level) == above_root().quarter(0)
-  } by {
-    point_is_in_root(layout.source_tree, s)
   }
 
   root_slots(family.children[0], targets, layout.target_tree())
   root_slots(family.window[middle_of(0)], sources, layout.source_tree)
-  prove are_slots(family.children, family.site, targets, layout.target_tree())
-  prove is_window(family.window, family.site, sources, layout.source_tree)
-}
-
-// What a slot says of its box.
-proof fn open_slot(id: Int, site: Site, boxes: [Box], tree: Tree) {
-  require is_slot(id, site, boxes, tree)
-  claim 0 <= id < boxes.size, starts_empty(boxes), has_points_at(site, boxes[id], tree)
-  claim id == 0
-    or (is_box(boxes[id], tree) and boxes[id].cell.site() == site and boxes[id].cell.is_at(site))
-  claim id == 0 or (site.level == 0) == (boxes[id].cell.width == 1)
-
-  unfold is_slot(id, site, boxes, tree)
-  if id != 0 {
-    unfold is_box(boxes[id], tree)
-    cells.site_of_cell(boxes[id].cell, site)
-  }
 }
 
 proof fn empty_has_empty_quarters(site: Site, above: [Box], below: [Box], tree: Tree) {
   require is_slot(0, site, above, tree), starts_empty(below), 0 < site.level <= cells.root_level
   claim every quarter in 0..4 { is_slot(0, site.quarter(quarter), below, tree) }
 
-  open_slot(0, site, above, tree)
-  unfold has_points_at(site, no_box, tree)
   prove every at in 0..tree.indexes.size {
     not tree.stands(at) or tree.site_of(at, site.level - 1).parent() != site
   } by {
     point_nests(tree, at, site.level)
   }
-
-  prove every quarter in 0..4 { has_points_at(site.quarter(quarter), no_box, tree) }
 }
 
 proof fn children_are_slots(level: Level, member: Member, children: [Id; 4], below: [Box]) {
@@ -204,15 +144,6 @@ proof fn children_are_slots(level: Level, member: Member, children: [Id; 4], bel
 
   claim are_slots(children, level.site_of(member), below, tree),
     level.site_of(member).level == cells.root_level - level.depth
-
-  unfold is_laid_out(
-    level.families[member.family],
-    level.layout,
-    level.targets,
-    level.sources,
-    level.depth,
-  )
-  open_slot(id, level.site_of(member), level.targets, tree)
 }
 
 proof fn near_are_slots(level: Level, family: Family, quarter: Quarter, near: [Id; 9]) {
@@ -230,22 +161,6 @@ proof fn near_are_slots(level: Level, family: Family, quarter: Quarter, near: [I
       level.layout.source_tree,
     )
   }
-
-  unfold is_laid_out(family, level.layout, level.targets, level.sources, level.depth)
-  prove every k in 0..9 {
-    site_in_window(family.site, middle_of(quarter) + side * (k / 3 - 1) + k % 3 - 1)
-      == neighbor(family.site.quarter(quarter), k)
-  } by {
-    cases k, quarter
-  }
-}
-
-proof fn blocks_fill_window(parent: Site, at: Int) {
-  require 0 <= at < side * side
-  claim site_in_window(parent, at) == neighbor(parent, block_of(at)).quarter(quarter_of(at))
-  claim 0 <= block_of(at) < 9, 0 <= quarter_of(at) < 4
-
-  cases at
 }
 
 proof fn empty_block(
@@ -263,7 +178,6 @@ proof fn empty_block(
   claim is_window_to(block + 1, window, parent, below, tree)
 
   empty_has_empty_quarters(neighbor(parent, block), above, below, tree)
-  one_more_block(block, window, window, [0, 0, 0, 0], parent, below, below, tree)
 }
 
 proof fn one_more_block(
@@ -283,17 +197,6 @@ proof fn one_more_block(
   }
 
   claim is_window_to(block + 1, window, parent, boxes, tree)
-
-  prove every at in 0..side * side {
-    if block_of(at) <= block {
-      is_slot(window[at], site_in_window(parent, at), boxes, tree)
-    } else {
-      window[at] == 0
-    }
-  } by {
-    blocks_fill_window(parent, at)
-    slot_stays(window[at], site_in_window(parent, at), old_boxes, boxes, tree)
-  }
 }
 
 proof fn one_more_split(
@@ -320,7 +223,6 @@ proof fn one_more_split(
 
   claim are_splits(splits, above, below, tree), are_slots(splits[id], site, below, tree)
 
-  open_slot(id, site, above, tree)
   slots_stay(old_below, below, tree)
 }
 
@@ -343,26 +245,18 @@ proof fn quarter_is_slot(
   claim is_slot(id, parent.cell.site().quarter(quarter), boxes, tree)
 
   (outer, inner) = (parent.cell.site(), parent.cell.site().quarter(quarter))
-  unfold is_box(parent, tree)
   unfold are_cuts(parent.cell, parent.start, parent.end, cuts, tree.units())
-  unfold has_points_at(outer, parent, tree)
   cells.site_of_cell(parent.cell, outer)
   cells.site_of_quarter(parent.cell, outer, quarter)
   cells.site_of_cell(box.cell, inner)
-  prove every at in box.start..box.end { box.cell.holds(tree.units()[at]) } by {
-    cells.holds_by_site(box.cell, inner, tree.units()[at])
-  }
+  prove every at in box.start..box.end { box.cell.holds(tree.units()[at]) }
 
   prove is_inside(box.cell, box.start, box.end, tree.units())
   prove every at in 0..tree.indexes.size {
     not tree.stands(at) or box.holds(at) == (tree.site_of(at, inner.level) == inner)
   } by {
     point_nests(tree, at, outer.level)
-    cases at < cuts[1], at < cuts[2], at < cuts[3]
   }
-
-  prove has_points_at(inner, box, tree)
-  added_is_slot(box, id, boxes, tree)
 }
 
 // Whether each of a node's children before `end` has an id, and each id is that of its quarter.
@@ -384,11 +278,6 @@ proof fn open_child(tree: Tree, at: Int, child: Int) {
   claim tree.boxes[child].cell.site()
     == cell.site().quarter(cell.quarter_with(tree.boxes[child].cell))
 
-  unfold is_tiled(tree.boxes, at)
-  prove tree.boxes[tree.boxes[at].first_child..tree.boxes[at].end_child][child
-      - tree.boxes[at].first_child]
-    == tree.boxes[child]
-  unfold is_quarter_of(tree.boxes[child].cell, cell)
   cells.site_of_cell(
     tree.boxes[child].cell,
     cell.site().quarter(cell.quarter_with(tree.boxes[child].cell)),
@@ -418,8 +307,6 @@ proof fn one_more_node(
 
   open_child(tree, at, child)
   node_is_box(tree, child)
-  added_is_slot(box_at(tree, child), ids[quarter], boxes, tree)
-  slots_stay(old_boxes, boxes, tree)
 }
 
 // The child, from `first` on, that holds one of a node's points.
@@ -445,17 +332,13 @@ proof fn point_has_node(point: Int, at: Int, ids: [Id; 4], boxes: [Box], tree: T
   (node, unit) = (tree.boxes[at], tree.units()[point])
   unfold is_tiled(tree.boxes, at)
   open_child(tree, at, node.first_child)
-  cells.site_of_cell(node.cell, site)
-  cells.site_of_cell(tree.boxes[node.first_child].cell, tree.boxes[node.first_child].cell.site())
   point_nests(tree, point, site.level)
   if tree.site_of(point, site.level) == site {
     cells.holds_by_site(node.cell, site, unit)
-    unfold fills(node.cell, node.start, node.end, tree.units())
     children = tree.boxes[node.first_child..node.end_child]
     number = node.first_child + child_holding(point, children, 0, children.size)
     child = tree.boxes[number]
     open_child(tree, at, number)
-    unfold is_inside(child.cell, child.start, child.end, tree.units())
     cells.holds_by_site(child.cell, child.cell.site(), unit)
   }
 }
@@ -474,10 +357,6 @@ proof fn nodes_are_slots(at: Int, ids: [Id; 4], boxes: [Box], tree: Tree) {
   } by {
     point_has_node(point, at, ids, boxes, tree)
   }
-
-  prove every quarter in 0..4 {
-    ids[quarter] != 0 or has_points_at(site.quarter(quarter), no_box, tree)
-  }
 }
 
 proof fn split_keeps_pairs(level: Level, below: Level, members: [Member], t: Int, s: Int) {
@@ -488,8 +367,4 @@ proof fn split_keeps_pairs(level: Level, below: Level, members: [Member], t: Int
   claim below.is_in_window(t, s) == level.are_near(t, s)
 
   point_nests(level.layout.target_tree(), t, cells.root_level - level.depth)
-  point_nests(level.layout.source_tree, s, cells.root_level - level.depth)
-  prove every k in 0..members.size + 1 {
-    below.holders(below.families[..k], t) == level.members_holding(members[..k], t)
-  }
 }

@@ -38,9 +38,6 @@ proof fn slot_holds(id: Int, site: Site, boxes: [Box], tree: Tree, at: Int) {
   require is_slot(id, site, boxes, tree), tree.stands(at)
   claim 0 <= id < boxes.size, boxes[id].holds(at) == (tree.site_of(at, site.level) == site)
   claim id != 0 or not boxes[id].holds(at)
-
-  open_slot(id, site, boxes, tree)
-  unfold has_points_at(site, boxes[id], tree)
 }
 
 proof fn family_links_cover(
@@ -113,12 +110,10 @@ proof fn far_links_cover(level: Level, families: [Family], offset: Offset, t: In
     == if offset == level.offset_between(t, s) { level.holders(families, t) } else { 0 }
 
   prove far_links(families, offset)
-      == quarter_links(families, 0, offset)
-        + quarter_links(families, 1, offset)
-        + quarter_links(families, 2, offset)
-        + quarter_links(families, 3, offset) by {
-    unfold links_to(4, families, offset) 5
-  }
+    == quarter_links(families, 0, offset)
+      + quarter_links(families, 1, offset)
+      + quarter_links(families, 2, offset)
+      + quarter_links(families, 3, offset)
 
   quarter_links_cover(level, families, 0, offset, t, s)
   quarter_links_cover(level, families, 1, offset, t, s)
@@ -130,14 +125,10 @@ proof fn family_links_lead(level: Level, family: Family, quarter: Quarter, offse
   require is_laid_out(family, level.layout, level.targets, level.sources, level.depth)
   claim level.all_lead(family_links(family, quarter, offset), offset)
 
-  unfold is_laid_out(family, level.layout, level.targets, level.sources, level.depth)
   if place_from(quarter, offset) is some(at)
       and family.children[quarter] != 0
       and family.window[at] != 0 {
     (to, from) = (family.site.quarter(quarter), site_in_window(family.site, at))
-    open_slot(family.children[quarter], to, level.targets, level.layout.target_tree())
-    open_slot(family.window[at], from, level.sources, level.layout.source_tree)
-    place_is_from(family.site, quarter, offset, at)
     cells_lead(
       level.target_at(family.children[quarter]).cell,
       level.source_at(family.window[at]).cell,
@@ -186,14 +177,6 @@ proof fn child_covers(level: Level, family: Family, quarter: Quarter, t: Int, s:
   claim level.times_among(family.touching(quarter), s) == Int(site.is_near(level.source_site(s)))
 
   near = family.touching(quarter)
-  unfold is_laid_out(family, level.layout, level.targets, level.sources, level.depth)
-  slot_holds(family.children[quarter], site, level.targets, level.layout.target_tree(), t)
-  near_are_slots(level, family, quarter, near)
-  prove every k in 0..9 {
-    level.source_at(near[k]).holds(s) == (level.source_site(s) == neighbor(site, k))
-  } by {
-    slot_holds(near[k], neighbor(site, k), level.sources, level.layout.source_tree, s)
-  }
 
   one_neighbor(level, near, site, s)
 }
@@ -207,15 +190,6 @@ proof fn one_neighbor(level: Level, near: [Id], site: Site, s: Int) {
   }
 
   claim level.times_among(near, s) == Int(site.is_near(from))
-
-  number = 3 * (from.row - site.row + 1) + from.column - site.column + 1
-  prove every k in 0..9 {
-    level.source_at(near[k]).holds(s) == (site.is_near(from) and k == number)
-  }
-
-  prove every k in 0..10 {
-    level.times_among(near[..k], s) == Int(site.is_near(from) and number < k)
-  }
 }
 
 // The pairs that an offset lists have just the points whose boxes are that far apart.
@@ -258,12 +232,4 @@ pub proof fn child_is_right(level: Level, family: Family, quarter: Quarter) {
   }
 
   claim family.children[quarter] != 0 or box.size() == 0
-
-  unfold is_laid_out(family, level.layout, level.targets, level.sources, level.depth)
-  open_slot(
-    family.children[quarter],
-    family.site.quarter(quarter),
-    level.targets,
-    level.layout.target_tree(),
-  )
 }

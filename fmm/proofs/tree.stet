@@ -14,18 +14,6 @@ spec fn are_new_from(boxes: [Node], first: Int) -> Bool {
     and every at in first..boxes.size { boxes[at].is_leaf() and not boxes[at].is_pile }
 }
 
-proof fn sorted_points(indexes: [Int], given: [Unit], units: [Unit]) {
-  require curve.is_in_order(indexes, given), units.size == indexes.size
-  require every at, unit in units {
-    unit == curve.unit_at(given, indexes[at]) and cells.root.holds(unit)
-  }
-
-  claim follows_curve(units), fills(cells.root, 0, units.size, units)
-
-  cells.root_has_site()
-  cells.site_of_cell(cells.root, cells.Site { level: cells.root_level, column: 0, row: 0 })
-}
-
 spec fn quarter_holding(unit: Unit, cell: Cell) -> Int {
   Int(unit.x >= cell.left + cell.width / 2) + 2 * Int(unit.y >= cell.bottom + cell.width / 2)
 }
@@ -36,9 +24,6 @@ proof fn quarter_by_site(cell: Cell, unit: Unit) {
   claim unit.site(cell.site().level - 1) == cell.site().quarter(quarter_holding(unit, cell))
 
   number = quarter_holding(unit, cell)
-  cells.site_of_cell(cell, cell.site())
-  cells.holds_by_site(cell, cell.site(), unit)
-  cells.site_of_quarter(cell, cell.site(), number)
   cells.holds_by_site(cell.quarter(number), cell.site().quarter(number), unit)
 }
 
@@ -52,10 +37,6 @@ proof fn quarters_rise(cell: Cell, a: Unit, b: Unit) {
 
   quarter_by_site(cell, a)
   quarter_by_site(cell, b)
-  unfold curve.may_precede(a, b)
-  level = cell.site().level - 1
-  prove a.site(level + 1) == b.site(level + 1)
-  prove a.site(level).number() <= b.site(level).number()
 }
 
 // A cell's points are in the order of their quarters, so the points on each side of a cut settle
@@ -71,8 +52,6 @@ proof fn cuts_at_turns(cell: Cell, cuts: [Size; 5], units: [Unit]) {
   require cuts[3] == cuts[4] or units[cuts[3]].x >= cell.left + cell.width / 2
   claim are_cuts(cell, cuts[0], cuts[4], cuts, units)
 
-  unfold is_inside(cell, cuts[0], cuts[4], units)
-  unfold follows_curve(units)
   prove every j in cuts[0]..cuts[4] {
     every i in cuts[0]..j {
       quarter_holding(units[i], cell) <= quarter_holding(units[j], cell)
@@ -81,14 +60,12 @@ proof fn cuts_at_turns(cell: Cell, cuts: [Size; 5], units: [Unit]) {
     quarters_rise(cell, units[i], units[j])
   }
 
-  prove every at in cuts[0]..cuts[4] { (quarter_holding(units[at], cell) < 2) == (at < cuts[2]) }
   prove every quarter in 0..4 {
     every at in cuts[quarter]..cuts[quarter + 1] {
       units[at].site(cell.site().level - 1) == cell.site().quarter(quarter)
     }
   } by {
     quarter_by_site(cell, units[at])
-    prove quarter_holding(units[at], cell) == quarter by { cases quarter }
   }
 }
 
@@ -124,7 +101,6 @@ proof fn quarter_is_filled(child: Node, cell: Cell, cuts: [Size; 5], units: [Uni
   claim fills(child.cell, child.start, child.end, units), is_quarter_of(child.cell, cell)
   claim cuts[0] <= child.start < child.end <= cuts[4], child.is_leaf(), not child.is_pile
 
-  unfold is_inside(cell, cuts[0], cuts[4], units)
   prove every quarter in 0..4 {
     fills(cell.quarter(quarter), cuts[quarter], cuts[quarter + 1], units)
       and is_quarter_of(cell.quarter(quarter), cell)
@@ -142,36 +118,12 @@ proof fn cut_is_filled(cell: Cell, cuts: [Size; 5], units: [Unit], quarter: Int)
     is_quarter_of(cell.quarter(quarter), cell)
 
   (inner, site) = (cell.quarter(quarter), cell.site().quarter(quarter))
-  cells.site_of_quarter(cell, cell.site(), quarter)
   cells.site_of_cell(inner, site)
-  unfold fills(cell, cuts[0], cuts[4], units)
-  unfold are_cuts(cell, cuts[0], cuts[4], cuts, units)
   prove every at, unit in units {
     inner.holds(unit) == (cuts[quarter] <= at < cuts[quarter + 1])
   } by {
     cells.holds_by_site(inner, site, unit)
-    prove if inner.holds(unit) { cell.holds(unit) and cuts[0] <= at < cuts[4] }
-    cases at < cuts[1], at < cuts[2], at < cuts[3]
   }
-}
-
-proof fn pile_keeps_boxes(now: [Node], before: [Node], at: Int) {
-  require 0 <= at < before.size,
-    now == before.with_item_at(at, Node { ..before[at], is_pile: true })
-  require are_leaves_apart(before), every k in 0..before.size { is_tiled(before, k) }
-  claim are_leaves_apart(now), every k in 0..now.size { is_tiled(now, k) }
-
-  prove every k in 0..now.size { is_tiled(now, k) } by { stays_tiled(now, before, k) }
-}
-
-proof fn stays_tiled(now: [Node], before: [Node], at: Int) {
-  require is_tiled(before, at), 0 <= at < before.size <= now.size
-  require now[at].first_child == before[at].first_child, now[at].end_child == before[at].end_child
-  require every k, box in before {
-    now[k].cell == box.cell and now[k].start == box.start and now[k].end == box.end
-  }
-
-  claim is_tiled(now, at)
 }
 
 proof fn split_keeps_boxes(
@@ -210,26 +162,7 @@ proof fn split_keeps_boxes(
     quarter_is_filled(child, cell, cuts, units)
   }
 
-  prove is_tiled(now, at)
-  prove every k in 0..before.size { k == at or is_tiled(now, k) } by { stays_tiled(now, before, k) }
-  prove every k in before.size..now.size { is_tiled(now, k) }
-  leaves_stay_apart(now, before, at)
-}
-
-proof fn leaves_stay_apart(now: [Node], before: [Node], at: Int) {
-  require 0 <= at < before.size <= now.size, are_leaves_apart(before)
-  require before[at].is_leaf(),
-    not now[at].is_leaf(),
-    every k, box in before { k == at or now[k] == box }
-  require every k in before.size..now.size {
-    before[at].start <= now[k].start and now[k].end <= before[at].end
-  }
-
-  require every j in before.size..now.size {
-    every i in before.size..j { now[i].end <= now[j].start }
-  }
-
-  claim are_leaves_apart(now)
+  prove every k in 0..before.size { k == at or is_tiled(now, k) }
 }
 
 // Whether the first few values are at their indexes, where those are in this part of the list.
@@ -265,8 +198,6 @@ pub proof fn next_pile(tree: Tree, number: Int) {
       pile_of(tree.boxes, at) == box and not is_in_pile(tree.boxes, number, at)
     }
   }
-
-  unfold are_leaves_apart(tree.boxes)
 }
 
 // A point is at the same place as its stand-in, which stands for itself.
@@ -274,17 +205,10 @@ pub proof fn stand_in_is_alike(tree: Tree, at: Int) {
   require 0 <= at < tree.indexes.size
   claim tree.stand_in(tree.stand_in(at)) == tree.stand_in(at)
   claim tree.stand_in(at) == at or tree.point(tree.stand_in(at)) == tree.point(at)
-
-  if pile_of(tree.boxes, at) is some(box) and tree.boxes.find(box) is some(number) {
-    next_pile(tree, number)
-  }
 }
 
 pub proof fn indexes_differ(indexes: [Int]) {
   require has_each_once(indexes)
   claim every index in indexes { 0 <= index < indexes.size }
   claim indexes.all_distinct(index => index)
-
-  unfold has_each_once(indexes)
-  permutation_distinct(indexes, range_list(0, indexes.size), index => index)
 }
