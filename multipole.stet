@@ -99,6 +99,14 @@ pub fn sum(
       and is_measured(closest, spot_checks.sum_at(closest.checked, sources, targets, kernel))
   }
 
+  // A point is refused if it's bad, and only then.
+  claim if succeeds {
+    sources.all(it => it.is_valid()) and targets.all(it => it.is_valid())
+  }
+
+  claim if fails :bad_source(i) { sources.get(i) is some(source) and not source.is_valid() }
+  claim if fails :bad_target(i) { targets.get(i) is some(target) and not target.is_valid() }
+
   check_points(sources, targets)
   layout = Layout.new(sources, targets, options.leaf_size)
   chosen = spot_checks.choose(layout.target_tree(), options.spot_checks)
@@ -151,7 +159,15 @@ fn attempt(
     result.order == order and result.totals.size == targets.size and is_measured(result, spots)
   }
 
-  claim never fails :shortfall(_)
+  // Beyond a few pairs, the totals are just those of the passes, which the rules on pairs are
+  // about.
+  claim if succeeds and F64(sources.size) * F64(targets.size) > few_pairs {
+    any passes.evaluate(on, _, _) returned totals {
+      identical(on, layout) and identical(totals, result.totals)
+    }
+  }
+
+  claim succeeds or fails :total_not_finite(_)
 
   totals = if F64(sources.size) * F64(targets.size) <= few_pairs {
     direct.careful_totals(sources, targets, kernel)
