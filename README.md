@@ -55,21 +55,37 @@ demo/main.stet draws the gravity of a galaxy, bench/main.stet times the package 
 ## How it works
 The sources and the targets are each sorted along a Z curve and into a quadtree (fmm/curve.stet, fmm/tree.stet), or into one if they're the same points. Boxes are summarized on grids of Chebyshev nodes, which are held by the terms of their Chebyshev series (fmm/series.stet). A pass up summarizes the larger boxes of sources, and the matrices between grids are made from samples of the kernel (fmm/method.stet, fmm/transfers.stet).
 
-The pass down forks over the cores (fmm/passes.stet). At each level, a box of targets either sums the nine boxes that touch it directly, or is split if that's cheaper. Its children then take the summaries of the boxes that no longer touch them (fmm/plan.stet). Each summary is cut to the terms that matter beside the totals around its target, so small boxes use few (fmm/fields.stet). Terms that barely matter are multiplied in single precision (fmm/singles.stet). If the spot checks miss, the passes run again at a higher order. A call with at most 100,000 pairs skips the passes, and visits them all.
+The pass down forks over the cores (fmm/passes.stet). At each level, a box of targets either sums the nine boxes that touch it directly, or is split if that's cheaper. Its children then take the summaries of the boxes that no longer touch them (fmm/plan.stet). Each summary is cut to the terms that matter beside the totals around its target, so small boxes use few (fmm/fields.stet). Terms that barely matter are multiplied in single precision (fmm/singles.stet). If the spot checks miss, the passes run again at a higher order. A call with at most 100,000 pairs skips the passes, and visits them all. The lemmas are in fmm/proofs/.
 
 ## What's proved
-- If `sum` succeeds, it has one finite total for each target, it checked at least one target if there were any, and its `error` or `absolute_error` is within your tolerance. That holds because the answer is checked on every call.
-- It only reports a shortfall after it has tried `max_order`, and only with an answer that misses both `tolerance` and `absolute_tolerance`.
-- In both cases, the errors come from comparing the totals that you're given with direct sums over your own lists, `absolute_error` is the largest miss at a checked target, and `error` is that miss divided by the largest direct sum there.
+The proofs are about calls that return. They don't rule out a panic, and they're checked for the kernels in demo/, bench/ and test/.
 
-These proofs are checked for the kernels in demo/ and bench/.
+**The answer** (multipole.stet)
+- If `sum` succeeds, it has one finite total for each target, and its `error` or `absolute_error` is within your tolerance. That holds because the answer is checked on every call. Whether a call succeeds is only tested.
+- It only reports a shortfall after it has tried `max_order`, and only with an answer that misses both tolerances.
+- In both cases, it checked every target if there are no more than `spot_checks`. Otherwise it checked at least half that many different ones, and no more than that many.
+- `absolute_error` is the largest miss at a checked target, between the totals that you're given and direct sums over your own lists. `error` is that miss divided by the largest of those sums in size. The direct sums themselves are only tested.
+- It never succeeds with a bad point, and a point that it names as bad is one. The limits that make a point bad are only tested.
+
+**The trees** (fmm/tree.stet, fmm/layout.stet)
+- Sorting into a tree neither loses nor repeats a point, and each keeps its place.
+- A box's children are quarters of it, and share out its points with no gap or overlap.
+- A box holds just the points that lie inside it, once they're rounded to the tree's finest unit. That rounding is only tested.
+- A crowd of points at one place, called a pile, is held by its first point. That one has the sum of their strengths, and they all get its total. Every other source keeps its own strength, and every total goes back to its own target.
+
+**The pairs** (`sorted_totals` in fmm/passes.stet). With more than 100,000 pairs, the totals that are checked and returned are those of the passes. In those:
+- Every source acts on every target exactly once, either directly or through a summary, with a pile counted as its first point.
+- Boxes that touch never use summaries with each other. Two boxes that do are the same size, and at least their width apart.
+
+These two are claims about the pass down itself, on all of its routes. It keeps a ledger that only proofs read (fmm/ledger.stet), and writes there when it queues a row of sources, sums a batch, repeats a total for a target at the same place, or applies a transfer to a list of boxes. **The proofs stop at those four steps.** They take each to do what it writes, and they count a summary once it's been applied to a box's grid. Making the summary, handing it down to the targets, and adding to the right place in the totals are only tested.
+
+**The recursions.** The one in `sort_distinct` is proved to end. For `sort_cell` and the pass down, a step beside the recursive call proves that it goes down at least one of the 61 levels. That isn't a `claim terminates`, which the prover only accepts for a recursion through a parallel loop if nothing in it can panic.
 
 ## What's only tested
-- That sorting into a tree neither loses nor repeats a point, and that each point, rounded to the tree's finest unit, lies inside every box that holds it.
-- That the plan accounts for every pair of a source and a target exactly once, with a crowd of points at one place counted as one.
-- That the plan never uses a summary between boxes that touch. A box is only summarized for one that's at least its own width away.
-- That the passes carry out the plan, and return the totals in the targets' order. With polynomial kernels, which grids hold exactly, they match a plain double loop to rounding.
+- That the passes do what their ledger says. With polynomial kernels, which grids hold exactly, they match a plain double loop to rounding. Far pairs that are summed directly, piles, and points that no box can part each have a test that checks that it took that route.
+- That a call with at most 100,000 pairs, or `sum_directly`, visits each pair once.
 - The arithmetic of interpolation, transfers and direct sums.
+- That a whole sum is right with each kind of shared mirror matrix, and with and without single precision. Those tests fail if the sum stops using them.
 - That a tolerance of 1e-3 is reached, at unchecked targets too, for five common kernels on eight shapes of input.
-- That bad points are refused.
+- Which targets are chosen for the spot checks, and which one is named when a total isn't finite.
 - In the built package (test/large.stet): that 1/r reaches 1e-7 on a million awkward points and 1e-12 on fewer, that a Gaussian and a kernel with no symmetry reach the default tolerance at every pixel of a map, and that the answer is the same on one core as on several.
