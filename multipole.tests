@@ -1,4 +1,3 @@
-import arrays
 import ./fmm/method { Method }
 import ./fmm/samples { Shape, gravity, plain_totals, points_in, sources_in, true_error }
 
@@ -160,13 +159,14 @@ test "a whole sum is right with each kind of shared mirror matrix, and with none
 test "a whole sum uses single precision, which costs it almost nothing" {
   (sources, targets) = (sources_in(:square, 1500, 1), points_in(:square, 1500, 2))
   (kernel, options) = (each(Kernel.inverse_distance, :electric_field), Options { leaf_size: 16 })
-  [usual, huge, huger] = arrays.map([0, 400, 500], exponent => {
+  runs = [0, 400, 500].map(exponent => {
     scaled = sources.map(it => Source { ..it, strength: it.strength.ldexp(exponent) })
     sums = sum(scaled, targets, (dx, dy) => kernel.at(dx, dy), options)
     expect sums.order == first_order(options)
     sums.totals.map(total => total.ldexp(-exponent))
   })
 
+  (usual, huge, huger) = (runs[0], runs[1], runs[2])
   expect huge == huger
   expect 0.0 < true_error(usual, huge) < 1e-8
   expect true_error(usual, plain_totals(sources, targets, (dx, dy) => kernel.at(dx, dy))) <= 1e-6
