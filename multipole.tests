@@ -274,3 +274,16 @@ test "nor does a pile with a point beside it that no box can part from it" {
   totals = sum(sources, targets, (dx, _) => F64(Int(dx.abs() < 1e-31)), options).totals
   expect totals[..20_000].all(total => total == 20_000.0) and totals[20_000] == 1.0
 }
+
+// This is smooth away from (0, 0), but there it's 1 for a dx of 0 and -1 for a dx of -0.
+fn bearing(dx: F64, dy: F64) -> F64 { dy.atan2(dx).cos() }
+
+// Rounding a small negative number gives -0, so a pile on an axis often has both zeros.
+test "a pile that has both 0 and -0 gets the totals of a direct sum" {
+  pile = List.filled_by(100, k => Source { ..unit_source, x: if k % 2 == 0 { 0.0 } else { -0.0 } })
+  sources = pile + sources_in(:square, 300, 1)
+  targets = sources.map(source => source.position())
+  expect has_many_pairs(sources, targets)
+  sums = sum(sources, targets, bearing, Options { tolerance: 1e-3, spot_checks: 1 })
+  expect true_error(sums.totals, sum_directly(sources, targets, bearing)) <= 1e-3
+}
