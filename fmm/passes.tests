@@ -170,3 +170,29 @@ test "any mix of routes counts each source once" (from: Crowds, to: Crowds, orde
   totals = evaluate(layout, Accuracy { order: order % 3 + 2, precision: rounding }, (_, _) => 1.0)
   expect_totals(totals, plain_totals(sources, targets, (_, _) => 1.0))
 }
+
+// The bits of a number say which of a point's coordinates become -0, if they're 0.
+fn with_signed_zeros(places: [Point], signs: u64) -> List<Point> {
+  List.filled_by(places.size, k => {
+    signed = [0, 1].map(axis => if (signs >> ((2 * k + axis) % 64)) & 1 == 1 { -0.0 } else { 0.0 })
+    Point { x, y } = places[k]
+    Point { x: if x == 0.0 { signed[0] } else { x }, y: if y == 0.0 { signed[1] } else { y } }
+  })
+}
+
+// This is 1 unless it's given a -0.
+fn wary(dx: F64, dy: F64) -> F64 { F64(1 + [dx, dy].count(it => it.bits() == (-0.0).bits())) }
+
+test "the sign of a zero changes no total, on any route" (
+  from: Crowds,
+  to: Crowds,
+  signs: (u64, u64),
+  leaf: u8,
+) {
+  sources = sources_at(with_signed_zeros(places_of(from), signs.0))
+  targets = with_signed_zeros(places_of(to), signs.1)
+  expected = plain_totals(sources_at(places_of(from)), places_of(to), wary)
+  layout = Layout.new(sources, targets, leaf % 3 + 1)
+  expect_totals(evaluate(layout, Accuracy { order: 2, precision: rounding }, wary), expected)
+  expect_totals(direct.careful_totals(sources, targets, wary), expected)
+}
