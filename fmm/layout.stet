@@ -76,7 +76,7 @@ fn strengths_in(tree: Tree, sources: [Source]) -> List<F64> {
   strengths
 }
 
-// It compares bits, since a kernel can tell 0 from -0.
+// It compares bits, so that a shared tree holds the targets exactly as they were given.
 fn have_same_places(sources: [Source], targets: [Point]) -> Bool {
   require sources.size == targets.size
 
