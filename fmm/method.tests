@@ -30,3 +30,36 @@ test "points that nearly coincide hold about as much memory as points that are s
   (held, usual) = (numbers_held(close, 8, 6), numbers_held(spread, 8, 6))
   expect 0 < held.0 + held.1 < 3 * (usual.0 + usual.1)
 }
+
+// A few points, in a square that's from 2^-56 to 1/2 wide.
+type Cluster { size: u8, width: u8 }
+type Clusters = List<Cluster> where 1 <= it.size <= 4
+
+// Twenty places each get one of the clusters, so that a depth can have many boxes.
+fn sources_around(clusters: [Cluster]) -> List<Source> {
+  var rng = random.new(1)
+  places = points_in(:square, 20, 2)
+  List
+    .filled_by(places.size, k => {
+      cluster = clusters[k % clusters.size]
+      width = F64(1).ldexp(Int(cluster.width % 56) - 56)
+      List.filled_by(cluster.size % 12 + 2, _ => {
+        (x, y) = (places[k].x + width * rng.float(), places[k].y + width * rng.float())
+        Source { x, y, strength: 1.0 }
+      })
+    })
+    .flat_map(cluster => cluster[..])
+}
+
+test "memory follows the number of points, however deep their tree is" (
+  clusters: Clusters,
+  leaf: u8,
+  order: u8,
+) {
+  (sources, side) = (sources_around(clusters), Int(order % 5) + 4)
+  (transfers, summaries) = numbers_held(sources, leaf % 4 + 1, side)
+
+  // One depth has up to 40 matrices, each from a whole grid to a whole grid.
+  expect transfers <= 3 * 40 * (side * side).round_up(lanes).pow(2) + 600 * sources.size
+  expect summaries <= 128 * sources.size
+}
