@@ -53,7 +53,7 @@ demo/main.stet draws the gravity of a galaxy, bench/main.stet times the package 
 - **Boxes go down to about 1e-18 of the largest coordinate.** Different points that are closer than that are summed directly, which is right but slow. So don't mark a missing position with a number such as 1e30.
 
 ## How it works
-The sources and the targets are each sorted along a Z curve and into a quadtree (fmm/curve.stet, fmm/tree.stet), or into one if they're the same points. Boxes are summarized on grids of Chebyshev nodes, which are held by the terms of their Chebyshev series (fmm/series.stet). A pass up summarizes the larger boxes of sources, and the matrices between grids are made from samples of the kernel (fmm/method.stet, fmm/transfers.stet).
+The sources and the targets are each sorted along a Z curve and into a quadtree (fmm/curve.stet, fmm/tree.stet), or into one if they're the same points. Boxes are summarized on grids of Chebyshev nodes, which are held by the terms of their Chebyshev series (fmm/series.stet). A pass up summarizes the larger boxes of sources, and the matrices between grids are made from samples of the kernel (fmm/method.stet, fmm/transfers.stet). They're made ahead for the depths that have the most boxes, and as they're needed at the rest.
 
 The pass down forks over the cores (fmm/passes.stet). At each level, a box of targets either sums the nine boxes that touch it directly, or is split if that's cheaper. Its children then take the summaries of the boxes that no longer touch them (fmm/plan.stet). Each summary is cut to the terms that matter beside the totals around its target, so small boxes use few (fmm/fields.stet). Terms that barely matter are multiplied in single precision (fmm/singles.stet). If the spot checks miss, the passes run again at a higher order. A call with at most 100,000 pairs skips the passes, and visits them all. The lemmas are in fmm/proofs/.
 
@@ -87,5 +87,6 @@ These two are claims about the pass down itself, on all of its routes. It keeps 
 - The arithmetic of interpolation, transfers and direct sums.
 - That a whole sum is right with each kind of shared mirror matrix, and with and without single precision. Those tests fail if the sum stops using them.
 - That a tolerance of 1e-3 is reached, at unchecked targets too, for five common kernels on eight shapes of input.
+- That the summaries and the matrices that are made ahead take a fixed amount of memory for each point, beyond three depths' matrices, however deep the tree is.
 - Which targets are chosen for the spot checks, and which one is named when a total isn't finite.
 - In the built package (test/large.stet): that 1/r reaches 1e-7 on a million awkward points and 1e-12 on fewer, that a Gaussian and a kernel with no symmetry reach the default tolerance at every pixel of a map, and that the answer is the same on one core as on several.

@@ -26,9 +26,9 @@ pub type Method {
   pub readonly grid: Grid,
   pub readonly nesting: Nesting,
   accuracy: Accuracy,
-  // The moments of each box in the sources' tree, apart from its leaves.
+  // The moments of each box in the sources' tree, or nothing if it doesn't keep them.
   summaries: List<List<F64>>,
-  // For each depth, transfers that serve all the plan's offsets, or nothing if it has few boxes.
+  // For each depth, transfers that serve all the plan's offsets, or nothing if it isn't busy.
   pub readonly transfers: List<List<Transfer>>,
   sampler: Sampler,
 }
@@ -41,7 +41,7 @@ pub fn Method.new(layout: Layout, accuracy: Accuracy, kernel: pure fn(F64, F64) 
   (nesting, sampler) = parallel.both_complete(() => Nesting.new(grid), () => Sampler.new(grid))
   (summaries, transfers) = parallel.both_complete(
     () => pass_up(layout, grid, nesting),
-    () => common_transfers(layout, sampler, accuracy.precision, kernel),
+    () => common_transfers(layout, sampler, accuracy, kernel),
   )
 
   Method { layout, grid, nesting, accuracy, summaries, transfers, sampler }
@@ -118,22 +118,40 @@ fn distances_in(offset: Offset) -> (Int, Int) { (offset.across.abs(), offset.up.
 
 fn width_at(scale: Scale, depth: Size) -> F64 { scale.length(cells.root.width >> depth) }
 
-// A depth with this many boxes in each tree is likely to use each offset several times.
-const many_boxes = 16
-
 fn common_transfers(
   layout: Layout,
   sampler: Sampler,
-  precision: F64,
+  accuracy: Accuracy,
   kernel: pure fn(F64, F64) -> F64,
 ) -> List<List<Transfer>> {
   claim every list in result { list.is_empty() or serve(list, far_offsets) }
 
-  (sources, targets) = (likely_boxes(layout.source_tree), likely_boxes(layout.target_tree()))
+  busy = busy_depths(layout, accuracy.order)
   parallel.filled_by(cells.root_level + 1, depth => {
-    if min(sources[depth], targets[depth]) < many_boxes { return List<Transfer>() }
-    transfers_for(sampler, far_offsets, width_at(layout.scale, depth), precision, kernel)
+    if not busy.has(depth) { return List<Transfer>() }
+    transfers_for(sampler, far_offsets, width_at(layout.scale, depth), accuracy.precision, kernel)
   })
+}
+
+// A depth with this many boxes in each tree is likely to use each offset several times.
+const many_boxes = 16
+
+// Common transfers are all held at once, and a few close points make a tree deep. So beyond a few
+// depths, they only get this many numbers for each point.
+const few_depths = 3
+const numbers_per_point = 256
+
+// Returns the depths that get common transfers, which are those with the most boxes. At the others,
+// each branch makes the transfers that it needs, and then drops them.
+fn busy_depths(layout: Layout, order: Order) -> List<Int> {
+  (sources, targets) = (likely_boxes(layout.source_tree), likely_boxes(layout.target_tree()))
+  boxes = List.filled_by(cells.root_level + 1, depth => min(sources[depth], targets[depth]))
+  var depths =
+    List.filled_by(boxes.size, depth => depth).filter(depth => boxes[depth] >= many_boxes)
+  depths.sort_by(depth => -boxes[depth])
+  points = layout.source_tree.indexes.size + layout.target_tree().indexes.size
+  depths.truncate(few_depths + numbers_per_point * points / (far_offsets.size * order.pow(4)))
+  depths
 }
 
 // Guesses the number of boxes at each depth, including those that leaves will be split into.
@@ -152,7 +170,13 @@ fn likely_boxes(tree: Tree) -> [Int; cells.root_level + 3] {
   counts
 }
 
-// Summarizes each box that has children, from the smallest up.
+// A box's points are spread when they're needed if it's a leaf, or if its summary would take more
+// room than their coordinates do. The same few points can be in a box at every depth.
+fn keeps_summary(box: Node, grid: Grid) -> Bool {
+  not box.is_leaf() and 2 * box.size() >= grid.terms.size
+}
+
+// Summarizes the larger boxes, from the smallest up.
 fn pass_up(layout: Layout, grid: Grid, nesting: Nesting) -> List<List<F64>> {
   tree = layout.source_tree
   var summaries = List.filled(tree.boxes.size, List<F64>())
@@ -163,7 +187,7 @@ fn pass_up(layout: Layout, grid: Grid, nesting: Nesting) -> List<List<F64>> {
         var tables = Tables.new(grid)
         for k, edit moments in chunk {
           box = tree.boxes[first + start + k]
-          if box.is_leaf() { continue }
+          if not keeps_summary(box, grid) { continue }
           children = finished[box.first_child - end..box.end_child - end]
           moments = summarize(layout, grid, nesting, box, children, edit tables)
         }
@@ -174,8 +198,8 @@ fn pass_up(layout: Layout, grid: Grid, nesting: Nesting) -> List<List<F64>> {
   summaries
 }
 
-// Takes the summaries of a box's children. The sources in its leaves are spread straight onto its
-// grid.
+// Takes the summaries of a box's children. The sources in those that have none are spread straight
+// onto its grid.
 fn summarize(
   layout: Layout,
   grid: Grid,
@@ -188,7 +212,7 @@ fn summarize(
   frame = frame_of(tree.scale, box.cell)
   var moments = List.filled(grid.terms.size, 0.0), start = box.start
   for k, child in tree.boxes[box.first_child..box.end_child] {
-    if child.is_leaf() { continue }
+    if not keeps_summary(child, grid) { continue }
     grid.spread(
       frame,
       span_of(tree, start, child.start),

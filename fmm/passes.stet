@@ -248,8 +248,8 @@ inline fn Work.sum_boxes(
   @flush(targets, edit queue, edit totals, kernel)
 }
 
-// Returns a level's fields, given those of the level above. At a depth that has few boxes, some of
-// the far pairs are summed directly instead.
+// Returns a level's fields, given those of the level above. At a depth with no common transfers,
+// some of the far pairs are summed directly instead.
 fn Work.descend(
   edit self,
   level: Level,
