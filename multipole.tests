@@ -287,3 +287,23 @@ test "a pile that has both 0 and -0 gets the totals of a direct sum" {
   sums = sum(sources, targets, bearing, Options { tolerance: 1e-3, spot_checks: 1 })
   expect true_error(sums.totals, sum_directly(sources, targets, bearing)) <= 1e-3
 }
+
+// Three towns, each of which is 0.01 wide.
+fn towns(seed: Int) -> List<Source> {
+  (corners, homes) = (points_in(:square, 3, seed), points_in(:square, 150, 1))
+  List.filled_by(homes.size, k => {
+    (corner, home) = (corners[k % 3], homes[k])
+    Source { x: corner.x + 0.01 * home.x, y: corner.y + 0.01 * home.y, strength: 1.0 }
+  })
+}
+
+fn blur(dx: F64, dy: F64) -> F64 { (-2e4 * (dx * dx + dy * dy)).exp() }
+
+test "a map that's blank almost everywhere is checked where it isn't" {
+  sources = towns(each(0, 1))
+  pixels = List.filled_by(10_000, k => Point { x: F64(k % 100) / 100.0, y: F64(k / 100) / 100.0 })
+  sums = sum(sources, pixels, blur, Options { tolerance: 1e-3, max_order: 8, spot_checks: 32 })
+  expected = plain_totals(sources, pixels, blur)
+  expect true_error(sums.totals, expected) <= 1e-3
+  expect sums.checked.any(at => expected[at] > 1.0)
+}
