@@ -307,3 +307,20 @@ test "a map that's blank almost everywhere is checked where it isn't" {
   expect true_error(sums.totals, expected) <= 1e-3
   expect sums.checked.any(at => expected[at] > 1.0)
 }
+
+// It's somewhere on a map that's 32 pixels wide.
+type Lamp { x: u8, y: u8, strength: i8 }
+type Lamps = List<Lamp> where 1 <= it.size <= 40
+
+test "some check is within two pixels of the strongest source" (lamps: Lamps, checks: u8) {
+  sources = lamps.map(lamp => {
+    Source { x: F64(lamp.x) / 8.3, y: F64(lamp.y) / 8.3, strength: F64(lamp.strength) }
+  })
+
+  pixels = List.filled_by(32 * 32, k => Point { x: F64(k % 32), y: F64(k / 32) })
+  checked = sum(sources, pixels, (_, _) => 1.0, Options { spot_checks: Int(checks) + 4 }).checked
+  strongest = sources.filter(it => sources.all(other => it.strength.abs() >= other.strength.abs()))
+  expect strongest.any(source => {
+    checked.any(at => (pixels[at].x - source.x).hypot(pixels[at].y - source.y) < 2.0)
+  })
+}
