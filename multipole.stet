@@ -109,7 +109,7 @@ pub fn sum(
 
   check_points(sources, targets)
   layout = Layout.new(sources, targets, options.leaf_size)
-  chosen = spot_checks.choose(layout.target_tree(), options.spot_checks)
+  chosen = spot_checks.choose(layout, options.spot_checks)
   spots = spot_checks.sum_at(chosen, sources, targets, kernel)
   if spots.first_where(spot => not spot.total.is_finite()) is some(spot) {
     fail :total_not_finite(spot.target)

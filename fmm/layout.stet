@@ -45,6 +45,8 @@ pub fn Layout.target_tree(self) -> read Tree {
   if @own_target_tree is some(tree) { tree } else { @source_tree }
 }
 
+pub fn Layout.has_one_tree(self) -> Bool { @own_target_tree is none }
+
 const chunk_size = 4096
 
 fn strengths_in(tree: Tree, sources: [Source]) -> List<F64> {

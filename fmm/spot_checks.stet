@@ -1,7 +1,8 @@
 // Measures an answer's error at a few targets, whose totals are summed directly.
 import random
-import ./cells
+import ./cells { Cell }
 import ./direct
+import ./layout { Layout }
 import ./points { Point, Source }
 import ./tree { Node, Tree, indexes_differ }
 
@@ -12,13 +13,15 @@ pub data Spot { target: Int, total: F64 }
 pub data Miss { absolute: F64, relative: F64 }
 
 // Picks at most `count` targets, in rising order, and all of them if there are no more than that.
-// Half are spread evenly over the targets. The rest come from random walks down the tree, which
-// favor outliers and thinly filled regions that the first half would seldom reach.
-pub fn choose(tree: Tree, count: Size) -> List<Int> {
+// Half are spread evenly over the targets. A quarter are beside strong sources, since a narrow
+// kernel leaves nothing to check anywhere else. The rest come from random walks down the tree,
+// which favor outliers and thinly filled regions that the first half would seldom reach.
+pub fn choose(layout: Layout, count: Size) -> List<Int> {
   require count > 0
 
-  claim are_enough(result, count, tree.indexes.size)
+  claim are_enough(result, count, layout.target_tree().indexes.size)
 
+  tree = layout.target_tree()
   size = tree.indexes.size
   if size <= count { return List.filled_by(size, target => target) }
 
@@ -35,15 +38,58 @@ pub fn choose(tree: Tree, count: Size) -> List<Int> {
     chosen.add(tree.indexes[start + rng.below(end - start)])
   }
 
-  for walk in stretches..count {
-    invariant stretches <= chosen.size <= walk and every target in chosen { 0 <= target < size }
+  // If one tree serves both, every target is at a source already.
+  places = strong_places(layout, if layout.has_one_tree() { 0 } else { count / 4 })
+  for pick in stretches..count {
+    invariant stretches <= chosen.size <= pick and every target in chosen { 0 <= target < size }
 
-    box = random_leaf(tree, edit rng)
-    chosen.add(tree.indexes[box.start + rng.below(box.size())])
+    at = if places.get(pick - stretches) is some(place) {
+      point_beside(tree, place, chosen, edit rng)
+    } else {
+      random_point(random_leaf(tree, edit rng), edit rng)
+    }
+
+    chosen.add(tree.indexes[at])
   }
 
   chosen.keys().sorted()
 }
+
+// Cuts the sources into stretches, and returns the place of each one's strongest. If there are few
+// sources, stretches share them.
+fn strong_places(layout: Layout, count: Size) -> List<Point> {
+  size = layout.source_tree.indexes.size
+  if size == 0 { return [] }
+  List.filled_by(count, stretch => {
+    (start, end) = (stretch * size / count, ((stretch + 1) * size).ceil_div(count))
+    strongest = layout.strengths[start..end].find_max_by(strength => strength.abs())
+      else panic("no stretch is empty")
+    layout.source_tree.point(start + strongest)
+  })
+}
+
+// Returns the nearest point in the leaf beside a place. If that's been chosen, any of the leaf's
+// will do, since the worst misses are often a little way from the peak.
+fn point_beside(tree: Tree, place: Point, chosen: Set<Int>, edit rng: random.Rng) -> Size {
+  box = leaf_beside(tree, place)
+  points = List.filled_by(box.size(), k => tree.point(box.start + k))
+  k = points.find_min_by(it => (it.x - place.x).hypot(it.y - place.y))
+    else panic("no leaf is empty")
+  if chosen.has(tree.indexes[box.start + k]) { random_point(box, edit rng) } else { box.start + k }
+}
+
+fn leaf_beside(tree: Tree, place: Point) -> Node {
+  unit = Cell { left: tree.scale.to_units(place.x), bottom: tree.scale.to_units(place.y), width: 1 }
+  var box = tree.boxes[0]
+  for _ in 0..cells.root_level {
+    children = tree.boxes[box.first_child..box.end_child]
+    box = children.min_by(child => child.cell.gap_to(unit)) else break
+  }
+
+  box
+}
+
+fn random_point(box: Node, edit rng: random.Rng) -> Size { box.start + rng.below(box.size()) }
 
 fn random_leaf(tree: Tree, edit rng: random.Rng) -> Node {
   claim terminates
