@@ -63,6 +63,7 @@ The proofs are about calls that return. They don't rule out a panic, and they're
 **The answer** (multipole.stet)
 - If `sum` succeeds, it has one finite total for each target, and its `error` or `absolute_error` is within your tolerance. That holds because the answer is checked on every call. Whether a call succeeds is only tested.
 - It only reports a shortfall after it has tried `max_order`, and only with an answer that misses both tolerances.
+- In both cases, no order that it tried had a smaller `absolute_error` than the answer.
 - In both cases, it checked every target if there are no more than `spot_checks`. Otherwise it checked at least half that many different ones, and no more than that many.
 - `absolute_error` is the largest miss at a checked target, between the totals that you're given and direct sums over your own lists. `error` is that miss divided by the largest of those sums in size. The direct sums themselves are only tested.
 - It never succeeds with a bad point, and a point that it names as bad is one. The limits that make a point bad are only tested.
@@ -73,7 +74,7 @@ The proofs are about calls that return. They don't rule out a panic, and they're
 - A box holds just the points that lie inside it, once they're rounded to the tree's finest unit. That rounding is only tested.
 - A crowd of points at one place, called a pile, is held by its first point. That one has the sum of their strengths, and they all get its total. Every other source keeps its own strength, and every total goes back to its own target.
 
-**The pairs** (`sorted_totals` in fmm/passes.stet). With more than 100,000 pairs, the totals that are checked and returned are those of the passes. In those:
+**The pairs** (`sorted_totals` in fmm/passes.stet). With more than 100,000 pairs, the totals that are checked and returned are those of the passes, on trees of your own points. That limit, and that the passes get your kernel, are only tested. In those passes:
 - Every source acts on every target exactly once, either directly or through a summary, with a pile counted as its first point.
 - Boxes that touch never use summaries with each other. Two boxes that do are the same size, and at least their width apart.
 

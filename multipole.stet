@@ -99,6 +99,21 @@ pub fn sum(
       and is_measured(closest, spot_checks.sum_at(closest.checked, sources, targets, kernel))
   }
 
+  // Either answer is the closest attempt, untouched, and every attempt is on the user's own points.
+  claim if succeeds {
+    (any attempt() returned sums { identical(sums, result) })
+      and every attempt() returned sums { not sums.absolute_error < result.absolute_error }
+  }
+
+  claim if fails :shortfall(closest) {
+    (any attempt() returned sums { identical(sums, closest) })
+      and every attempt() returned sums { not sums.absolute_error < closest.absolute_error }
+  }
+
+  claim before attempt(from, to, on, _, _, _) {
+    identical(from, sources) and identical(to, targets) and on.is_of(sources, targets)
+  }
+
   // A point is refused if it's bad, and only then.
   claim if succeeds {
     sources.all(it => it.is_valid()) and targets.all(it => it.is_valid())

@@ -18,11 +18,7 @@ pub type Layout {
 }
 
 pub fn Layout.new(sources: [Source], targets: [Point], leaf_size: Int) -> Layout {
-  claim result.source_tree.indexes.size == sources.size
-  claim result.target_tree().indexes.size == targets.size
-  claim has_places(result.source_tree, sources.map(source => source.position()))
-  claim has_places(result.target_tree(), targets)
-  claim has_strengths(result.strengths, result.source_tree, sources)
+  claim result.is_of(sources, targets)
   claim identical(result.source_tree.scale, result.scale)
     and identical(result.target_tree().scale, result.scale)
 
@@ -123,6 +119,15 @@ fn largest_coordinate<T: Plain>(items: [T], place: pure fn(T) -> Point) -> F64 {
 }
 
 // The claims above are written in these terms.
+
+// Whether it has all of these points and no others, with their places and strengths.
+pub spec fn Layout.is_of(self, sources: [Source], targets: [Point]) -> Bool {
+  @source_tree.indexes.size == sources.size
+    and @target_tree().indexes.size == targets.size
+    and has_places(@source_tree, sources.map(source => source.position()))
+    and has_places(@target_tree(), targets)
+    and has_strengths(@strengths, @source_tree, sources)
+}
 
 // Whether a target and a source, by their positions in the trees, both stand for themselves.
 pub spec fn Layout.is_pair(self, t: Int, s: Int) -> Bool {
