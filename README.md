@@ -78,7 +78,7 @@ The proofs are about calls that return. They don't rule out a panic, and they're
 - Every source acts on every target exactly once, either directly or through a summary, with a pile counted as its first point.
 - Boxes that touch never use summaries with each other. Two boxes that do are the same size, and at least their width apart.
 
-These two are claims about the pass down itself, on all of its routes. It keeps a ledger that only proofs read (fmm/ledger.stet), and writes there when it queues a row of sources, sums a batch, repeats a total for a target at the same place, or applies a transfer to a list of boxes. **The proofs stop at those four steps.** They take each to do what it writes, and they count a summary once it's been applied to a box's grid. Making the summary, handing it down to the targets, and adding to the right place in the totals are only tested.
+These two are claims about the pass down itself, on all of its routes. It keeps a ledger that only proofs read (fmm/ledger.stet), and writes there when it queues a row of sources, sums a batch, repeats a total for a target that's proved to be at the same place, or applies a transfer to a list of boxes. **The proofs stop at those four steps.** They take each to do what it writes, and they count a summary once it's been applied to a box's grid. Making the summary, handing it down to the targets, and adding to the right place in the totals are only tested.
 
 **The recursions.** The one in `sort_distinct` is proved to end. For `sort_cell` and the pass down, a step beside the recursive call proves that it goes down at least one of the 61 levels. That isn't a `claim terminates`, which the prover only accepts for a recursion through a parallel loop if nothing in it can panic.
 

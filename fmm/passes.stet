@@ -203,6 +203,14 @@ fn Work.sum_by_place(
 ) {
   claim has_summed(@ledger, old @ledger, level, near, box)
 
+  // The ledger counts a repeated total as the target's own, which it only is at the same place.
+  claim before Ledger.note_repeated(_, repeated) {
+    points = (old @method).layout.target_tree()
+    repeated.size() == 1
+      and repeated.start > 0
+      and points.point(repeated.start) == points.point(repeated.start - 1)
+  }
+
   tree = @method.layout.target_tree()
   var ledger = replace(edit @ledger, Ledger.new())
   for at in box.start..box.end {
