@@ -26,6 +26,14 @@ test "a bad point is refused, and named" {
   expect sum([unit_source], [origin, origin, point], gravity) fails :bad_target(2)
 }
 
+test "a coordinate may be just 1e300 from 0" {
+  edge = each(1e300, -1e300)
+  (inside, outside) =
+    (Point { x: edge, y: edge }, Point { x: F64.from_bits(edge.bits() + 1), y: 0.0 })
+  expect sum([unit_source], [inside], (_, _) => 1.0).totals == [1.0]
+  expect sum([unit_source], [outside], (_, _) => 1.0) fails :bad_target(0)
+}
+
 test "a strength has to be finite" {
   source = Source { ..unit_source, strength: each(F64.nan(), -F64.infinity()) }
   expect sum_directly([source], [origin], (_, _) => 1.0) fails :bad_source(0)
