@@ -332,3 +332,25 @@ test "some check is within two pixels of the strongest source" (lamps: Lamps, ch
     checked.any(at => (pixels[at].x - source.x).hypot(pixels[at].y - source.y) < 2.0)
   })
 }
+
+// Returns the message of a sum whose true totals are finite, but that fails anyway.
+fn overflow_message(sources: [Source], kernel: pure fn(F64, F64) -> F64) -> Text {
+  targets = sources.map(source => source.position())
+  expect sum_directly(sources, targets, kernel).all(total => total.is_finite())
+  _ = sum(sources, targets, kernel, Options { tolerance: 1e-2 }) catch problem {
+    expect problem is :total_not_finite(_)
+    return "{problem}"
+  }
+
+  panic("the sum succeeded")
+}
+
+test "a total that only the summaries spoil is refused, and the message gives that cause" {
+  sources =
+    points_in(:square, 600, 1).map(it => Source { ..unit_source, x: it.x + 0.1, y: it.y + 0.1 })
+  huge = sources.map(source => Source { ..source, strength: 1e308 })
+  expect overflow_message(huge, (_, _) => 1e-100).contains("strengths")
+
+  // No pair is 2 apart, but the corners of their boxes are.
+  expect overflow_message(sources, (dx, dy) => (4.0 - dx * dx - dy * dy).sqrt()).contains("beyond")
+}
