@@ -3,6 +3,7 @@
 ## Open questions about the spec
 - **What is the accuracy relative to?** The spec doesn't say. The error is taken to be the largest miss among the spot checks, divided by the largest true total among them.
 - **What does a source do to a target at the same place?** That pair counts like any other, so the kernel is asked about a displacement of (0, 0). A kernel that's infinite there has to say what it wants, which is usually 0.
+- **Should `sum` succeed when only its summaries overflow?** It fails with `:total_not_finite` if the strengths add up to over 1e308, or the kernel isn't finite at a displacement that only the grids have, even where `sum_directly` succeeds. It could sum those targets directly instead, which may silently take quadratic time.
 
 ## Rules that must always hold
 1. Every source acts on every target exactly once, either directly or through a summary.

@@ -45,11 +45,11 @@ demo/main.stet draws the gravity of a galaxy, bench/main.stet times the package 
 |-|-|
 | `:shortfall(closest)` | Even `max_order` missed the tolerance. To carry on with the closest answer, write `catch :shortfall(closest) { closest }` |
 | `:bad_source(i)`, `:bad_target(i)` | A strength isn't finite, or a coordinate isn't within 1e300 of 0 |
-| `:total_not_finite(i)` | A total is infinite or NaN, usually because the kernel is infinite at (0, 0) |
+| `:total_not_finite(i)` | A total is infinite or NaN, usually because the kernel is infinite at (0, 0). In `sum`, a summary can also make it so: if the kernel isn't finite at a displacement that no pair has, or the strengths' sizes add up to over 1e308 |
 
 ## What to expect
 - **The error comes from a sample.** An unchecked target may miss by more, most of all where its total is far larger than the checked ones. A total that's far smaller than those may have fewer correct digits than the tolerance suggests.
-- **The kernel has to be smooth away from (0, 0).** It's also asked about displacements that no pair has, between the nodes of grids. One with a jump, or with many waves across the points, usually ends in a shortfall.
+- **The kernel has to be smooth away from (0, 0).** It's also asked about displacements that no pair has, between the nodes of grids, and those can be several times as long as the farthest pair's. One with a jump, or with many waves across the points, usually ends in a shortfall.
 - **Boxes go down to about 1e-18 of the largest coordinate.** Different points that are closer than that are summed directly, which is right but slow. So don't mark a missing position with a number such as 1e30.
 
 ## How it works

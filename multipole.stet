@@ -56,7 +56,8 @@ Problem is Shown {
       :bad_source(i) => "source {i} needs a finite strength, and coordinates within 1e300 of 0"
       :bad_target(i) => "target {i} needs coordinates within 1e300 of 0"
       :total_not_finite(i) =>
-        "the total for target {i} isn't finite (is the kernel infinite where two points coincide?)"
+        "the total for target {i} isn't finite (is the kernel infinite or NaN where two points "
+          + "coincide, or beyond the farthest pair? do the strengths add up to over 1e308?)"
       :shortfall(best) =>
         "no order up to max_order met the tolerance, and the best error was {best.error}"
     }
