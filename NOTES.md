@@ -3,6 +3,8 @@
 ## Open questions about the spec
 - **What is the accuracy relative to?** The spec doesn't say. The error is taken to be the largest miss among the spot checks, divided by the largest true total among them.
 - **What does a source do to a target at the same place?** That pair counts like any other, so the kernel is asked about a displacement of (0, 0). A kernel that's infinite there has to say what it wants, which is usually 0.
+- **Is a sample enough?** The spec asks for spot checks, so a success can miss the tolerance at a target that wasn't checked. That's rare with the usual kernels, and common on a sparse map with a kernel that falls to exactly 0. The alternative is to compare two orders at every target, which about doubles the time.
+- **Should one huge coordinate be refused?** Beside a point at 1e30, all the ordinary ones share a box, so the answer is right but takes quadratic time: 4 seconds for 80,000 points. The alternatives are to fail, or to give a crowded smallest box a tree of its own.
 - **Should `sum` succeed when only its summaries overflow?** It fails with `:total_not_finite` if the strengths add up to over 1e308, or the kernel isn't finite at a displacement that only the grids have, even where `sum_directly` succeeds. It could sum those targets directly instead, which may silently take quadratic time.
 
 ## Rules that must always hold
