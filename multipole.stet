@@ -5,6 +5,8 @@
 
 pub module
 
+part blending
+
 import parallel
 import ./fmm/direct
 import ./fmm/layout { Layout }
@@ -13,6 +15,8 @@ import ./fmm/passes
 import ./fmm/points
 import ./fmm/series
 import ./fmm/spot_checks { Spot }
+import ./fmm/survey { Survey }
+import ./fmm/tally { Tally }
 
 pub type Point = points.Point
 pub type Source = points.Source
@@ -20,6 +24,7 @@ pub type Source = points.Source
 // The number of nodes along each side of a summary's grid, from 2 to 32.
 pub type Order = series.Order
 pub type Tolerance = F64 where it >= 0.0
+pub type Pull = F64 where it >= 0.0
 pub type Count = Size where it >= 1
 
 pub data Options {
@@ -32,6 +37,8 @@ pub data Options {
   spot_checks: Count = 128,
   // A box with more points than this is split. A smaller one is too, where that's quicker.
   leaf_size: Count = 64,
+  // A target whose total pull is below this has no blend. Sums don't use it.
+  least_pull: Pull = 1e-200,
 }
 
 pub data Sums {

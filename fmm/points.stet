@@ -2,6 +2,7 @@
 
 pub data Point { x: F64, y: F64 }
 pub data Source { x: F64, y: F64, strength: F64 }
+pub data Reading { x: F64, y: F64, weight: F64, value: F64 }
 
 // Past this, the distance across a box that holds all the points could overflow.
 pub const max_coordinate = 1e300
@@ -11,3 +12,12 @@ pub fn Point.is_valid(self) -> Bool { @x.abs() <= max_coordinate and @y.abs() <=
 pub fn Source.position(self) -> Point { Point { x: @x, y: @y } }
 
 pub fn Source.is_valid(self) -> Bool { @position().is_valid() and @strength.is_finite() }
+
+// Past this, the distance between two values could overflow.
+const max_value = 1e300
+
+pub fn Reading.position(self) -> Point { Point { x: @x, y: @y } }
+
+pub fn Reading.is_valid(self) -> Bool {
+  @position().is_valid() and @weight >= 0.0 and @weight.is_finite() and @value.abs() <= max_value
+}

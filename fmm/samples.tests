@@ -1,7 +1,7 @@
 // Sets of points that the tests share.
 import math { tau }
 import random
-import ./points { Point, Source }
+import ./points { Point, Reading, Source }
 
 pub type Shape = square | ring | line | lattice | clusters | outlier | far_away | few_places
 
@@ -62,4 +62,53 @@ pub fn true_error(totals: [F64], expected: [F64]) -> F64 {
   }
 
   if miss == 0.0 { 0.0 } else { miss / largest }
+}
+
+// The values are from 0 to 1, so a miss is about the same as an error.
+pub fn readings_in(shape: Shape, count: Size, seed: Int) -> List<Reading> {
+  var rng = random.stream(seed, 1)
+  points_in(shape, count, seed).map(Point { x, y } => {
+    Reading { x, y, weight: rng.normal().exp(), value: rng.float() }
+  })
+}
+
+pub fn inverse_square(dx: F64, dy: F64) -> F64 { 1.0 / (dx * dx + dy * dy) }
+
+// The plainest way to get the blends, which shares no code with the package.
+pub fn plain_blends(
+  readings: [Reading],
+  targets: [Point],
+  kernel: fn(F64, F64) -> F64,
+  least_pull: F64 = 1e-200,
+) -> List<F64?> {
+  targets.map(target => {
+    var total = 0.0, sum = 0.0, weight_here = 0.0, sum_here = 0.0
+    for Reading { x, y, weight, value } in readings {
+      if weight == 0.0 { continue }
+      pull = weight * kernel(target.x - x, target.y - y)
+      (total, sum) = (total + pull, sum + pull * value)
+      if x == target.x and y == target.y {
+        (weight_here, sum_here) = (weight_here + weight, sum_here + weight * value)
+      }
+    }
+
+    if weight_here > 0.0 and not kernel(0.0, 0.0).is_finite() {
+      return some(sum_here / weight_here)
+    }
+
+    if total == 0.0 or total < least_pull { none } else { some(sum / total) }
+  })
+}
+
+// The largest miss at any target, which is infinite if only one of the two has a blend.
+pub fn true_miss(blends: [F64?], expected: [F64?]) -> F64 {
+  require blends.size == expected.size
+
+  var miss = 0.0
+  for k, blend in blends {
+    if (blend is none) != (expected[k] is none) { return F64.infinity() }
+    if blend is some(a) and expected[k] is some(b) { miss = max(miss, (a - b).abs()) }
+  }
+
+  miss
 }

@@ -1,0 +1,110 @@
+// The readings that count, and the rules that turn a target's tally of them into its blend.
+import parallel
+import ./points { Point, Reading }
+import ./rows { lanes }
+import ./tally { Columns, Tally }
+
+pub type Survey {
+  // Those with a weight above 0.
+  pub readonly readings: List<Reading>,
+  pub readonly range: Range,
+  // The mean value at each place that has readings, if the kernel is infinite at (0, 0).
+  pinned: Map<(u64, u64), F64>,
+}
+
+pub fn Survey.new(given: [Reading], kernel: pure fn(F64, F64) -> F64) -> Survey {
+  readings = given.filter(reading => reading.weight > 0.0)
+  var pinned = Map<(u64, u64), F64>()
+  if kernel(0.0, 0.0) == F64.infinity() {
+    for place, here in readings.group_by(reading => key_of(reading.position())) {
+      pinned[place] = mean_by_weight(here)
+    }
+  }
+
+  Survey { range: Range.of(readings), readings, pinned }
+}
+
+// Adding 0 turns -0 into 0.
+fn key_of(place: Point) -> (u64, u64) { ((place.x + 0.0).bits(), (place.y + 0.0).bits()) }
+
+// Whether a total pull is finite, or else is infinite by the rule for (0, 0).
+pub fn Survey.can_blend(self, target: Point, tally: Tally) -> Bool {
+  (tally.pull.is_finite() and tally.mean.is_finite())
+    or (tally.pull == F64.infinity() and @pinned.has(key_of(target)))
+}
+
+pub fn Survey.blend(self, target: Point, tally: Tally, least_pull: F64) -> F64? {
+  if @pinned.get(key_of(target)) is some(mean) { return mean }
+  if is_enough(tally.pull, least_pull) { @range.value_at(tally.mean) } else { none }
+}
+
+// Whether a target with this total pull has a blend.
+pub fn is_enough(pull: F64, least_pull: F64) -> Bool { pull > 0.0 and pull >= least_pull }
+
+// Tallies this many readings at a time, so that rounding hardly grows with their number.
+const batch_size = 1024
+
+// Returns each target's tally, by visiting every pair.
+pub fn Survey.tally_directly(
+  self,
+  targets: [Point],
+  kernel: pure fn(F64, F64) -> F64,
+) -> List<Tally> {
+  (xs, ys) = (@column(it => it.x), @column(it => it.y))
+  (weights, levels) = (@column(it => it.weight), @column(it => @range.level_of(it.value)))
+  (columns, size) = (Columns { xs, ys, weights, levels }, @readings.size)
+  parallel.map(targets, target => {
+    var total = Tally {}
+    for start in 0..size by batch_size {
+      total.add(columns.tally(start, min(start + batch_size, size), target, kernel))
+    }
+
+    total
+  })
+}
+
+fn Survey.column(self, field: pure fn(Reading) -> F64) -> List<F64> {
+  parallel.filled_by(@readings.size + lanes, at => {
+    if @readings.get(at) is some(reading) { field(reading) } else { 0.0 }
+  })
+}
+
+// Takes readings whose weights are above 0, and may add up to more than a float can hold.
+pub fn mean_by_weight(readings: [Reading]) -> F64 {
+  range = Range.of(readings)
+  heaviest = readings.max_by(it => it.weight) else panic("there's a reading")
+  var total = Tally {}
+  for reading in readings {
+    total.add(Tally { pull: reading.weight / heaviest.weight, mean: range.level_of(reading.value) })
+  }
+
+  range.value_at(total.mean)
+}
+
+// The least and the greatest of some readings' values, which are both 0 if there are none.
+pub data Range { least: F64, greatest: F64 }
+
+fn Range.of(readings: [Reading]) -> Range {
+  first = readings.first()?.value else 0.0
+  var least = first, greatest = first
+  for reading in readings {
+    if reading.value < least { least = reading.value }
+    if reading.value > greatest { greatest = reading.value }
+  }
+
+  Range { least, greatest }
+}
+
+pub fn Range.spread(self) -> F64 { @greatest - @least }
+
+// Levels are measured from here, so that an offset that all the values share costs no digits.
+fn Range.base(self) -> F64 { F64(0).clamp(@least, @greatest) }
+
+pub fn Range.level_of(self, value: F64) -> F64 {
+  if @spread() == 0.0 { 0.0 } else { (value - @base()) / @spread() }
+}
+
+// A true mean is inside the range, so clamping only brings one that has strayed closer to it.
+fn Range.value_at(self, level: F64) -> F64 {
+  level.mul_add(@spread(), @base()).clamp(@least, @greatest)
+}

@@ -1,0 +1,65 @@
+// Adds up the pulls of readings on a target. A value is held as a level, which is from -1 to 1.
+import ./points { Point }
+import ./rows { Row, lanes, larger, largest_lane, sum_of_lanes }
+
+// The total pull of some readings, and the mean of their levels by their pulls. A mean keeps its
+// digits however faint the pull is, which its product with the pull wouldn't.
+pub data Tally { pull: F64 = 0.0, mean: F64 = 0.0, has_negative: Bool = false }
+
+pub fn Tally.add(edit self, other: Tally) {
+  pull = @pull + other.pull
+  if pull != 0.0 {
+    @mean = @mean * (@pull / pull) + other.mean * (other.pull / pull)
+  }
+
+  @pull = pull
+  @has_negative |= other.has_negative
+}
+
+// Some readings, with a list for each field. The lists go on for at least a row past them.
+pub data Columns { xs: [F64], ys: [F64], weights: [F64], levels: [F64] }
+
+// Multiplying by this is exact. It keeps the faintest pull's product with a level from
+// underflowing, and can't make a total below 1 overflow.
+const lift = F64(2).powi(1000)
+
+// Calls the kernel for each of the readings in start..end.
+pub simd fn Columns.tally(
+  self,
+  start: Size,
+  end: Size,
+  target: Point,
+  kernel: pure fn(F64, F64) -> F64,
+) -> Tally {
+  // Adding 0 turns -0 into 0, so no displacement is -0.
+  (x, y) = (target.x + 0.0, target.y + 0.0)
+  var pulls: Row = [0.0; lanes], deficits: Row = [0.0; lanes]
+  var products: Row = [0.0; lanes], lifted: Row = [0.0; lanes]
+  for at in start..end by lanes {
+    (xs, ys, count) = (@xs[at..at + lanes], @ys[at..at + lanes], end - at)
+    (weights, levels) = (@weights[at..at + lanes], @levels[at..at + lanes])
+    var row: Row = [0.0; lanes]
+    for k in 0..lanes { row[k] = kernel(x - xs[k], y - ys[k]) }
+    for k in 0..lanes {
+      influence = if k < count { row[k] } else { 0.0 }
+      pull = weights[k] * influence
+      pulls[k] += pull
+      deficits[k] = larger(deficits[k], -influence)
+      products[k] = pull.mul_add(levels[k], products[k])
+      lifted[k] = pull.mul_add(lift * levels[k], lifted[k])
+    }
+  }
+
+  pull = sum_of_lanes(pulls)
+  mean = if pull < 1.0 {
+    sum_of_lanes(lifted) / (lift * pull)
+  } else {
+    sum_of_lanes(products) / pull
+  }
+
+  Tally {
+    pull,
+    mean: if pull == 0.0 { 0.0 } else { mean },
+    has_negative: largest_lane(deficits) > 0.0,
+  }
+}

@@ -1,0 +1,105 @@
+import multipole { BlendProblem, Options, Point, Reading, blend_directly }
+import ../fmm/samples { inverse_square, plain_blends, points_in, readings_in, true_miss }
+
+fn on_axis(xs: [F64]) -> List<Point> { xs.map(x => Point { x, y: 0.0 }) }
+
+fn reading(x: F64, weight: F64, value: F64) -> Reading { Reading { x, y: 0.0, weight, value } }
+
+fn gentle(dx: F64, dy: F64) -> F64 { 1.0 / (1.0 + dx * dx + dy * dy) }
+
+const pair = [reading(0.0, 1.0, 10.0), reading(4.0, 3.0, 30.0)]
+const origin = on_axis([0.0])
+
+fn blended(
+  readings: [Reading],
+  targets: [Point],
+  kernel: pure fn(F64, F64) -> F64,
+  options: Options = Options {},
+) -> List<F64?> {
+  blend_directly(readings, targets, kernel, options)
+}
+
+test "a blend is the mean of the values by their pulls, unless it's below the least pull" {
+  targets = on_axis([0.0, 2.0, 4.0])
+  expect true_miss(blended(pair, targets, gentle), [13.0, 25.0, 29.615385]) < 1e-6
+  blends = blended(pair, targets, gentle, Options { least_pull: 1.0 })
+  expect true_miss(blends, [13.0, none, 29.615385]) < 1e-6
+}
+
+test "just the least pull is enough, but 0 never is" {
+  expect blended(pair[..1], origin, (_, _) => 1e-200) == [10.0]
+  expect blended(pair[..1], origin, (_, _) => 0.99e-200) == [none]
+  expect blended(pair, origin, (_, _) => 0.0, Options { least_pull: 0.0 }) == [none]
+}
+
+test "where the kernel is infinite, a target gets the mean of the readings at its place" {
+  readings = [
+    reading(0.0, 1.0, 10.0),
+    reading(each(0.0, -0.0), 3.0, 20.0),
+    reading(2.0, 4.0, 30.0),
+    reading(1.0, 0.0, 99.0),
+  ]
+
+  targets = on_axis([each(0.0, -0.0), 1.0, 2.0])
+  expect blended(readings, targets, inverse_square) == [17.5, 23.75, 30.0]
+  options = Options { least_pull: F64.infinity() }
+  expect blended(readings, targets, inverse_square, options) == [17.5, none, 30.0]
+}
+
+test "the kernel is never given -0" {
+  expect blended(pair[..1], on_axis([-0.0]), (dx, _) => F64(1).copysign(dx)) == [10.0]
+}
+
+test "no target has a blend without a reading that has weight" {
+  readings = each(List<Reading>(), List.filled(3, reading(0.0, 0.0, 5.0)))
+  expect blended(readings, on_axis([0.0, 1.0]), inverse_square) == [none, none]
+}
+
+test "a bad reading or target is refused, and named" {
+  beyond = each(F64.nan(), F64.infinity(), F64(-1e300).nextafter(-2e300))
+  bad = each(
+    reading(4.0, -1.0, 30.0),
+    reading(4.0, beyond, 30.0),
+    reading(4.0, 3.0, beyond),
+    reading(beyond, 0.0, 30.0),
+    Reading { ..pair[1], y: beyond },
+  )
+
+  expect blended([pair[0], bad], origin, gentle) fails :bad_reading(1)
+  expect blended([reading(0.0, 0.0, 0.0), pair[0], bad], origin, gentle) fails :bad_reading(2)
+  expect blended(pair, on_axis([0.0, 0.0, beyond]), gentle) fails :bad_target(2)
+}
+
+test "a negative pull is refused, even if the total is positive or the target is on a reading" {
+  expect blended(pair, origin, (dx, dy) => 1.0 - dx.hypot(dy)) fails :negative_pull(0)
+  targets = on_axis([2.0, 4.0])
+  expect blended(pair, targets, (dx, _) => 3.9 - dx.abs()) fails :negative_pull(1)
+  expect blended(pair, targets, (dx, _) => 1.0 / dx.abs() - 0.3) fails :negative_pull(1)
+}
+
+test "a total pull that isn't finite is refused" {
+  targets = on_axis([1.0, 2.0, 4.0])
+  expect blended(pair, targets, (dx, _) => 1.0 / (dx - 2.0).abs()) fails :total_not_finite(1)
+  expect blended(pair, targets, (dx, _) => dx / dx) fails :total_not_finite(2)
+  expect blended(pair, origin, (_, _) => 1e308) fails :total_not_finite(0)
+}
+
+test "the sizes of the pulls and the values don't matter" {
+  (influence, size) = (each(5e-324, 1e-199, 1.0, 4e307), each(1e-300, 1.0, 1e300))
+  readings = [reading(0.0, 1.0, -size), reading(4.0, 3.0, 0.6 * size)]
+  blends = blended(readings, origin, (_, _) => influence, Options { least_pull: 0.0 })
+  expect true_miss(blends, [0.2 * size]) <= 1e-15 * size
+}
+
+test "nor do the sizes of the weights at a target's own place" {
+  weight = each(5e-324, 5e307)
+  readings = [reading(0.0, weight, 10.0), reading(0.0, 3.0 * weight, 20.0)]
+  expect true_miss(blended(readings, origin, inverse_square), [17.5]) <= 1e-14
+}
+
+test "visiting every pair matches a plain double loop" {
+  readings = readings_in(each(:square, :few_places), each(7, 1024, 2500), 1)
+  targets = points_in(:square, 10, 2) + [readings[5].position()]
+  expected = plain_blends(readings, targets, inverse_square)
+  expect true_miss(blended(readings, targets, inverse_square), expected) <= 1e-14
+}
