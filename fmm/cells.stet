@@ -58,6 +58,11 @@ pub fn Scale.to_units(self, coordinate: F64) -> Coordinate {
     else panic("the scale covers every point")
 }
 
+// Returns the smallest cell that holds a point.
+pub fn Scale.cell_at(self, point: Point) -> Cell {
+  Cell { left: @to_units(point.x), bottom: @to_units(point.y), width: 1 }
+}
+
 pub fn Scale.length(self, units: Int) -> F64 { F64(units) * @unit }
 
 pub fn Scale.corner(self, cell: Cell) -> Point {

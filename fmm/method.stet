@@ -40,7 +40,7 @@ pub fn Method.new(layout: Layout, accuracy: Accuracy, kernel: pure fn(F64, F64) 
   grid = Grid.new(accuracy.order)
   (nesting, sampler) = parallel.both_complete(() => Nesting.new(grid), () => Sampler.new(grid))
   (summaries, transfers) = parallel.both_complete(
-    () => pass_up(layout, grid, nesting),
+    () => pass_up(layout.source_tree, layout.strengths, grid, nesting),
     () => common_transfers(layout, sampler, accuracy, kernel),
   )
 
@@ -177,8 +177,7 @@ fn keeps_summary(box: Node, grid: Grid) -> Bool {
 }
 
 // Summarizes the larger boxes, from the smallest up.
-fn pass_up(layout: Layout, grid: Grid, nesting: Nesting) -> List<List<F64>> {
-  tree = layout.source_tree
+pub fn pass_up(tree: Tree, strengths: [F64], grid: Grid, nesting: Nesting) -> List<List<F64>> {
   var summaries = List.filled(tree.boxes.size, List<F64>())
   for (first, end) in reverse tree.levels() {
     summaries.edit_split(end, (edit above, edit below) => {
@@ -189,7 +188,7 @@ fn pass_up(layout: Layout, grid: Grid, nesting: Nesting) -> List<List<F64>> {
           box = tree.boxes[first + start + k]
           if not keeps_summary(box, grid) { continue }
           children = finished[box.first_child - end..box.end_child - end]
-          moments = summarize(layout, grid, nesting, box, children, edit tables)
+          moments = summarize(tree, strengths, grid, nesting, box, children, edit tables)
         }
       })
     })
@@ -201,14 +200,14 @@ fn pass_up(layout: Layout, grid: Grid, nesting: Nesting) -> List<List<F64>> {
 // Takes the summaries of a box's children. The sources in those that have none are spread straight
 // onto its grid.
 fn summarize(
-  layout: Layout,
+  tree: Tree,
+  strengths: [F64],
   grid: Grid,
   nesting: Nesting,
   box: Node,
   summaries: [List<F64>],
   edit tables: Tables,
 ) -> List<F64> {
-  tree = layout.source_tree
   frame = frame_of(tree.scale, box.cell)
   var moments = List.filled(grid.terms.size, 0.0), start = box.start
   for k, child in tree.boxes[box.first_child..box.end_child] {
@@ -216,7 +215,7 @@ fn summarize(
     grid.spread(
       frame,
       span_of(tree, start, child.start),
-      layout.strengths[start..],
+      strengths[start..],
       edit tables,
       edit moments,
     )
@@ -224,13 +223,7 @@ fn summarize(
     start = child.end
   }
 
-  grid.spread(
-    frame,
-    span_of(tree, start, box.end),
-    layout.strengths[start..],
-    edit tables,
-    edit moments,
-  )
+  grid.spread(frame, span_of(tree, start, box.end), strengths[start..], edit tables, edit moments)
   moments
 }
 

@@ -112,3 +112,12 @@ pub fn true_miss(blends: [F64?], expected: [F64?]) -> F64 {
 
   miss
 }
+
+// This falls to 1e-200 at a distance of about 0.6.
+pub fn narrow(dx: F64, dy: F64) -> F64 { (-(dx * dx + dy * dy) / 0.0008).exp() }
+
+// This falls to exactly 0 at a distance of 0.1.
+pub fn bump(dx: F64, dy: F64) -> F64 {
+  r = (dx * dx + dy * dy).sqrt()
+  if r < 0.1 { (1.0 - 10.0 * r).powi(4) * (40.0 * r + 1.0) } else { 0.0 }
+}

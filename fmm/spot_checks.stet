@@ -1,6 +1,6 @@
 // Measures an answer's error at a few targets, whose totals are summed directly.
 import random
-import ./cells { Cell }
+import ./cells
 import ./direct
 import ./layout { Layout }
 import ./points { Point, Source }
@@ -79,7 +79,7 @@ fn point_beside(tree: Tree, place: Point, chosen: Set<Int>, edit rng: random.Rng
 }
 
 fn leaf_beside(tree: Tree, place: Point) -> Node {
-  unit = Cell { left: tree.scale.to_units(place.x), bottom: tree.scale.to_units(place.y), width: 1 }
+  unit = tree.scale.cell_at(place)
   var box = tree.boxes[0]
   for _ in 0..cells.root_level {
     children = tree.boxes[box.first_child..box.end_child]

@@ -1,6 +1,7 @@
 // The readings that count, and the rules that turn a target's tally of them into its blend.
 import parallel
-import ./points { Point, Reading }
+import ./layout { Layout }
+import ./points { Point, Reading, Source }
 import ./rows { lanes }
 import ./tally { Columns, Tally }
 
@@ -26,6 +27,15 @@ pub fn Survey.new(given: [Reading], kernel: pure fn(F64, F64) -> F64) -> Survey 
 
 // Adding 0 turns -0 into 0.
 fn key_of(place: Point) -> (u64, u64) { ((place.x + 0.0).bits(), (place.y + 0.0).bits()) }
+
+// A blend never splits a tree's leaves, and it's always quicker to split a box with more than this.
+const largest_leaf = 64
+
+// Sorts the readings and some targets into trees. A reading's strength is its weight.
+pub fn Survey.lay_out(self, targets: [Point], leaf_size: Int) -> Layout {
+  sources = parallel.map(@readings, it => Source { x: it.x, y: it.y, strength: it.weight })
+  Layout.new(sources, targets, min(leaf_size, largest_leaf))
+}
 
 // Whether a total pull is finite, or else is infinite by the rule for (0, 0).
 pub fn Survey.can_blend(self, target: Point, tally: Tally) -> Bool {

@@ -41,7 +41,8 @@ pub simd fn Columns.tally(
     var row: Row = [0.0; lanes]
     for k in 0..lanes { row[k] = kernel(x - xs[k], y - ys[k]) }
     for k in 0..lanes {
-      influence = if k < count { row[k] } else { 0.0 }
+      // All but the first of a pile have no weight, and the kernel may be infinite there.
+      influence = if (k < count) & (weights[k] > 0.0) { row[k] } else { 0.0 }
       pull = weights[k] * influence
       pulls[k] += pull
       deficits[k] = larger(deficits[k], -influence)

@@ -1,0 +1,171 @@
+// Tallies boxes of readings at one place, to a share of that place's own total pull.
+//
+// A sum trusts the summary of any box that's far enough away. A blend can't, since a kernel's tail
+// may fall by many powers of ten across a box, and still be all that a target feels. So each
+// summary's doubt is weighed against the target's pull, and the box is opened if it's too great.
+import math
+import parallel
+import ./cells { Cell }
+import ./layout { Layout }
+import ./method
+import ./nesting { Nesting }
+import ./points { Point }
+import ./rows { Row, lanes, peak }
+import ./series { Order }
+import ./stencil { Stencil }
+import ./survey { Survey, mean_by_weight }
+import ./tally { Columns, Tally }
+import ./tree { Node, Tree }
+
+pub type Pulls {
+  // Its sources are the readings, whose strengths are their weights.
+  pub readonly layout: read Layout,
+  pub readonly stencil: Stencil,
+  // The most that one summary may be off by, as a share of the target's total pull.
+  pub readonly precision: F64,
+  levels: List<F64>,
+  // One for each box that has more readings than the stencil has places.
+  summaries: List<Summary?>,
+}
+
+// Each place's share of a box's weight, and of its weights times their levels.
+data Summary { weight: F64, shares: List<F64>, level_shares: List<F64> }
+
+pub fn Pulls.new(survey: Survey, layout: Layout, order: Order) -> Pulls {
+  (tree, weights, stencil) = (layout.source_tree, layout.strengths[..], Stencil.new(order))
+  (levels, nesting) = (levels_in(tree, survey), Nesting.new(stencil.grid))
+  products = parallel.filled_by(levels.size, at => weights[at] * levels[at])
+  of_weights = method.pass_up(tree, weights, stencil.grid, nesting)
+  of_products = method.pass_up(tree, products, stencil.grid, nesting)
+  summaries = parallel.filled_by(tree.boxes.size, at => {
+    if tree.boxes[at].size() <= stencil.size() { return none }
+    weight = try of_weights[at].first()
+    some(Summary {
+      weight,
+      shares: stencil.strengths(of_weights[at].map(moment => moment / weight)),
+      level_shares: stencil.strengths(of_products[at].map(moment => moment / weight)),
+    })
+  })
+
+  Pulls { layout, stencil, precision: precision_at(order), levels, summaries }
+}
+
+// This is about an eighth of the tightest tolerance that starts at the order. It stays above the
+// rounding in a Gaussian's tail, which opening boxes wouldn't get rid of.
+fn precision_at(order: Order) -> F64 { max(16.0 * method.precision_at(order), 1e-12) }
+
+// Returns the levels in the tree's order, and a spare row. A pile's first has the mean of them all.
+fn levels_in(tree: Tree, survey: Survey) -> List<F64> {
+  (readings, range) = (survey.readings[..], survey.range)
+  var levels = parallel.filled_by(readings.size + lanes, at => {
+    if tree.indexes.get(at) is some(index) { range.level_of(readings[index].value) } else { 0.0 }
+  })
+
+  for box in tree.boxes {
+    if not box.is_pile { continue }
+    pile = tree.indexes[box.start..box.end].map(index => readings[index])
+    levels[box.start] = range.level_of(mean_by_weight(pile))
+  }
+
+  levels
+}
+
+// Only a box that has a summary is ever opened. The others are quicker to visit directly.
+pub fn Pulls.has_summary(self, box: Size) -> Bool { @summaries[box] is not none }
+
+// What a box's summary says, and how far off its pull may be.
+data Guess { box: Size, tally: Tally = Tally {}, doubt: F64 = F64.infinity() }
+
+// Adds the readings in some boxes to the tally of a place, which is in the cell `home`.
+pub fn Pulls.add(
+  self,
+  boxes: [Size],
+  place: Point,
+  home: Cell,
+  kernel: pure fn(F64, F64) -> F64,
+  edit total: Tally,
+) {
+  var samples = List.filled(@stencil.size(), 0.0), guesses = Heap<Guess>()
+  for box in boxes {
+    @visit(box, place, home, kernel, edit samples, edit guesses, edit total)
+  }
+
+  // The greatest doubts come first, since the pull that they turn up may excuse the rest.
+  while guesses.pop(is_less_sure) is some(guess) {
+    if guess.doubt.is_finite()
+        and guess.doubt <= @precision * (total.pull + guess.tally.pull).abs() {
+      total.add(guess.tally)
+      continue
+    }
+
+    Node { first_child, end_child, .. } = @layout.source_tree.boxes[guess.box]
+    for box in first_child..end_child {
+      @visit(box, place, home, kernel, edit samples, edit guesses, edit total)
+    }
+  }
+}
+
+fn is_less_sure(a: Guess, b: Guess) -> Bool { a.doubt > b.doubt }
+
+// Adds a small box to the total, or a guess at a larger one to the heap.
+fn Pulls.visit(
+  self,
+  box: Size,
+  place: Point,
+  home: Cell,
+  kernel: pure fn(F64, F64) -> F64,
+  edit samples: [F64],
+  edit guesses: Heap<Guess>,
+  edit total: Tally,
+) {
+  tree = @layout.source_tree
+  Node { cell, start, end, is_pile, .. } = tree.boxes[box]
+  if not @has_summary(box) {
+    columns = Columns { xs: tree.xs, ys: tree.ys, weights: @layout.strengths, levels: @levels }
+    total.add(columns.tally(start, if is_pile { start + 1 } else { end }, place, kernel))
+  } else if cell.gap_to(home) < cell.width {
+    guesses.push(Guess { box }, is_less_sure)
+  } else {
+    guesses.push(@guess(box, place, kernel, edit samples), is_less_sure)
+  }
+}
+
+simd fn Pulls.guess(
+  self,
+  box: Size,
+  place: Point,
+  kernel: pure fn(F64, F64) -> F64,
+  edit samples: [F64],
+) -> Guess {
+  (node, scale) = (@layout.source_tree.boxes[box], @layout.scale)
+  summary = @summaries[box] else panic("the box has a summary")
+  (corner, width) = (scale.corner(node.cell), scale.length(node.cell.width))
+
+  // Adding 0 turns -0 into 0, so no displacement is -0.
+  (x, y) = (place.x + 0.0 - corner.x, place.y + 0.0 - corner.y)
+  for at in 0..samples.size by lanes {
+    (across, up) = (@stencil.across[at..at + lanes], @stencil.up[at..at + lanes])
+    var row: Row = [0.0; lanes]
+    for k in 0..lanes { row[k] = kernel(x - width * across[k], y - width * up[k]) }
+    samples[at..at + lanes].copy_from(row)
+  }
+
+  influence = math.dot(summary.shares, samples)
+  pull = summary.weight * influence
+  mean = if pull == 0.0 { 0.0 } else { math.dot(summary.level_shares, samples) / influence }
+  nearest = kernel(x - x.clamp(0.0, width), y - y.clamp(0.0, width))
+  doubt = summary.weight * @doubt_in(samples, nearest, summary.weight / F64(node.size()))
+  if not (pull.is_finite() and mean.is_finite() and doubt.is_finite()) { return Guess { box } }
+  Guess { box, tally: Tally { pull, mean }, doubt }
+}
+
+// Returns how far the series through some samples of the kernel may be from it. The corners only
+// tell that if the grid follows the kernel. It doesn't if they're far off, if a narrow kernel peaks
+// between the samples at the box's nearest point, or if underflow has eaten the digits.
+inline fn Pulls.doubt_in(self, samples: [F64], nearest: F64, mean_weight: F64) -> F64 {
+  (miss, largest) = (@stencil.miss(samples), peak(samples))
+  is_followed = miss <= @precision.sqrt() * largest
+    and nearest <= 2.0 * largest
+    and min(min(largest, mean_weight), largest * mean_weight) >= F64.smallest_normal()
+  if is_followed { miss } else { max(miss, max(largest, nearest)) }
+}

@@ -1,0 +1,63 @@
+import ./points { Reading }
+import ./samples { bump, inverse_square, narrow, readings_in }
+
+// It fills the box from (0, 0) to (1/32, 1/32).
+fn town(weight: F64 = 1.0) -> List<Reading> {
+  readings_in(:square, 3000, 1).map(it => Reading { ..it, x: it.x / 32.0, y: it.y / 32.0, weight })
+}
+
+// Returns how far a tally at order 6 is from the direct one, in its mean or as a share of its pull.
+fn error_at(readings: [Reading], place: Point, kernel: pure fn(F64, F64) -> F64) -> F64 {
+  survey = Survey.new(readings, kernel)
+  layout = survey.lay_out([place], 16)
+  var total = Tally {}
+  Pulls.new(survey, layout, 6).add([0], place, layout.scale.cell_at(place), kernel, edit total)
+  exact = survey.tally_directly([place], kernel)[0]
+  max((total.pull / exact.pull - 1.0).abs(), (total.mean - exact.mean).abs())
+}
+
+fn quadratic(dx: F64, dy: F64) -> F64 { 1.0 + (30.0 * dx - 9.0 * dy + 0.5).powi(2) }
+
+test "each reading counts once, as a kernel that grids hold exactly shows" {
+  place = Point { x: each(0.01, -0.02, 5.0), y: 0.02 }
+  piles = readings_in(:few_places, each(0, 120, 600), 1)
+  expect error_at(town() + piles, place, quadratic) < 1e-13
+}
+
+test "summaries are used, and a faint pull is as accurate as a strong one" {
+  place = Point { x: each(0.01, 0.1, 0.3, 0.6), y: 0.02 }
+  expect 1e-12 < error_at(town(), place, narrow) < 1e-4
+  expect 1e-15 < error_at(town(), place, inverse_square) < 1e-4
+}
+
+test "a heavy reading at the back of a box doesn't drown those at the front" {
+  heavy = Reading { x: 0.0, y: 0.0, weight: each(1e6, 1e12, 1e18), value: 1.0 }
+  expect error_at(town() + [heavy], Point { x: 0.5, y: 0.02 }, narrow) < 1e-4
+}
+
+test "a kernel's rim is found where it reaches into a box between the samples" {
+  edge = Reading { x: 0.0, y: 1.0 / 64.0, weight: 1.0, value: 0.5 }
+  expect error_at(town() + [edge], Point { x: -0.09999, y: edge.y }, bump) < 1e-4
+}
+
+test "a summary isn't trusted once its numbers underflow" {
+  (weight, x) = each((1.0, 0.8), (1e-30, 0.765), (1e100, 0.8))
+  expect error_at(town(weight), Point { x, y: 0.02 }, narrow) < 1e-4
+  expect error_at(town(5e-324), Point { x, y: 0.02 }, (_, _) => 1e300) < 1e-4
+}
+
+test "a box whose summary isn't finite is opened" {
+  place = Point { x: 0.5, y: 0.02 }
+  expect error_at(town(1e306), place, (_, _) => 1e-100) < 1e-4
+  expect error_at(town(), place, (dx, _) => if dx < 0.5 { 1.0 } else { F64.nan() }) < 1e-4
+}
+
+test "the pull of a pile on its own place is infinite, and not NaN" {
+  readings = readings_in(:few_places, 30, 1)
+  (survey, place) = (Survey.new(readings, inverse_square), readings[0].position())
+  layout = survey.lay_out([place], 1)
+  var total = Tally {}
+  Pulls.new(survey, layout, 6)
+    .add([0], place, layout.scale.cell_at(place), inverse_square, edit total)
+  expect total.pull == F64.infinity()
+}
