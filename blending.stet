@@ -4,12 +4,26 @@ part of multipole
 
 pub type Reading = points.Reading
 
-// Each number is a position in the list of readings or of targets.
+pub data Blends {
+  // One for each target, in the targets' order. It's none where the total pull is 0, or is below
+  // `least_pull`.
+  blends: List<F64?>,
+  // The positions of the targets that were also blended directly.
+  checked: List<Int>,
+  // The largest miss at a checked target. It's infinite if only one of the two had a blend there.
+  absolute_error: F64,
+  // That miss, as a fraction of the spread of the values.
+  error: F64,
+  order: Order,
+}
+
+// Each number is a position in the list of readings or of targets. A shortfall is as for a sum.
 pub type BlendProblem =
   | bad_reading(Int)
   | bad_target(Int)
   | negative_pull(Int)
   | total_not_finite(Int)
+  | shortfall(Blends)
 
 BlendProblem is Shown {
   fn text(self) -> Text {
@@ -22,8 +36,41 @@ BlendProblem is Shown {
       :total_not_finite(i) =>
         "the total pull on target {i} isn't finite (is the kernel NaN, or infinite away from "
           + "(0, 0)? do the weights or the pulls add up to over 1e308?)"
+      :shortfall(best) =>
+        "no order up to max_order met the tolerance, and the best error was {best.error}"
     }
   }
+}
+
+// Returns each target's blend, in time that grows about as readings + targets. The kernel must
+// never be negative, and has to be smooth everywhere except at (0, 0). If it's infinite there, a
+// target at the very place of some readings gets the mean of just their values, by their weights.
+pub fn blend(
+  readings: [Reading],
+  targets: [Point],
+  kernel: pure fn(F64, F64) -> F64,
+  options: Options = Options {},
+) -> Blends fails BlendProblem {
+  check_readings(readings, targets)
+  survey = Survey.new(readings, kernel)
+  layout = survey.lay_out(targets, options.leaf_size)
+  var order = first_order(options)
+  first = tally_at_order(survey, targets, layout, order, kernel)
+  chosen = spot_checks.choose(layout, options.spot_checks)
+  checks = check_at(chosen, survey, targets, kernel, options.least_pull)
+  var best = judge(survey, targets, first, order, checks, options), error = best.error
+  while order < options.max_order and not options.is_well_within(best.miss()) {
+    decreases options.max_order - order
+
+    order = next_order(order, error, options)
+    tallies = tally_at_order(survey, targets, layout, order, kernel)
+    latest = judge(survey, targets, tallies, order, checks, options)
+    error = latest.error
+    if latest.absolute_error <= best.absolute_error { best = latest }
+  }
+
+  if not options.accepts(best.miss()) { fail :shortfall(best) }
+  best
 }
 
 // Returns each target's blend by visiting every pair, in time that grows as readings × targets. Of
@@ -39,6 +86,86 @@ pub fn blend_directly(
   tallies = survey.tally_directly(targets, kernel)
   for at, tally in tallies { check_pulls(survey, targets, at, tally) }
   blends_of(survey, targets, tallies, options.least_pull)
+}
+
+fn tally_at_order(
+  survey: Survey,
+  targets: [Point],
+  layout: Layout,
+  order: Order,
+  kernel: pure fn(F64, F64) -> F64,
+) -> List<Tally> {
+  if F64(survey.readings.size) * F64(targets.size) <= few_pairs {
+    survey.tally_directly(targets, kernel)
+  } else {
+    gathering.tally_all(Pulls.new(survey, layout, order), kernel)
+  }
+}
+
+// A target, by its position in the user's list, and its true total pull and blend.
+data Check { target: Int, pull: F64, blend: F64? }
+
+// Blends the chosen targets without the trees, so that a fault in those can't hide.
+fn check_at(
+  chosen: [Int],
+  survey: Survey,
+  targets: [Point],
+  kernel: pure fn(F64, F64) -> F64,
+  least_pull: Pull,
+) -> List<Check> fails BlendProblem {
+  tallies = survey.tally_directly(chosen.map(target => targets[target]), kernel)
+  for k, target in chosen { check_pulls(survey, targets, target, tallies[k]) }
+  List.filled_by(chosen.size, k => {
+    (target, tally) = (chosen[k], tallies[k])
+    Check { target, pull: tally.pull, blend: survey.blend(targets[target], tally, least_pull) }
+  })
+}
+
+// Turns one order's tallies into blends, and measures those.
+fn judge(
+  survey: Survey,
+  targets: [Point],
+  take tallies: List<Tally>,
+  order: Order,
+  checks: [Check],
+  options: Options,
+) -> Blends fails BlendProblem {
+  for at, tally in tallies {
+    if not survey.can_blend(targets[at], tally) { fail :total_not_finite(at) }
+  }
+
+  // No order could settle a tie with the least pull, so it goes the way that its check did.
+  for check in checks {
+    edit tally = tallies[check.target]
+    if options.is_tie(tally.pull) and options.is_tie(check.pull) { tally.pull = check.pull }
+  }
+
+  blends = blends_of(survey, targets, tallies, options.least_pull)
+  absolute_error = largest_miss(checks, blends)
+  error = if absolute_error == 0.0 { 0.0 } else { absolute_error / survey.range.spread() }
+  Blends { blends, checked: checks.map(check => check.target), absolute_error, error, order }
+}
+
+// Whether a total pull is so close to the least pull that it may go either way.
+fn Options.is_tie(self, pull: F64) -> Bool {
+  (pull - @least_pull).abs() <= @tolerance * @least_pull
+}
+
+fn Blends.miss(self) -> Miss { Miss { absolute: @absolute_error, relative: @error } }
+
+fn largest_miss(checks: [Check], blends: [F64?]) -> F64 {
+  var largest = 0.0
+  for check in checks {
+    miss = match (blends[check.target], check.blend) {
+      (some(found), some(exact)) => (found - exact).abs()
+      (none, none) => 0.0
+      else => F64.infinity()
+    }
+
+    largest = max(largest, miss)
+  }
+
+  largest
 }
 
 fn blends_of(survey: Survey, targets: [Point], tallies: [Tally], least_pull: Pull) -> List<F64?> {

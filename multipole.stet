@@ -9,12 +9,14 @@ part blending
 
 import parallel
 import ./fmm/direct
+import ./fmm/gathering
 import ./fmm/layout { Layout }
 import ./fmm/method { Accuracy }
 import ./fmm/passes
 import ./fmm/points
+import ./fmm/pulls { Pulls }
 import ./fmm/series
-import ./fmm/spot_checks { Spot }
+import ./fmm/spot_checks { Miss, Spot }
 import ./fmm/survey { Survey }
 import ./fmm/tally { Tally }
 
@@ -141,7 +143,7 @@ pub fn sum(
   prove spots.map(spot => spot.target) == chosen
   var best = attempt(sources, targets, layout, first_order(options), kernel, spots)
   var order = best.order, error = best.error
-  while order < options.max_order and not options.is_well_within(best) {
+  while order < options.max_order and not options.is_well_within(best.miss()) {
     decreases options.max_order - order
 
     latest = attempt(sources, targets, layout, next_order(order, error, options), kernel, spots)
@@ -149,7 +151,7 @@ pub fn sum(
     if latest.absolute_error <= best.absolute_error { best = latest }
   }
 
-  if not options.accepts(best) { fail :shortfall(best) }
+  if not options.accepts(best.miss()) { fail :shortfall(best) }
   best
 }
 
@@ -213,17 +215,19 @@ spec fn is_measured(sums: Sums, spots: [Spot]) -> Bool {
     and spot_checks.are_errors_at(spots, sums.totals, sums.absolute_error, sums.error)
 }
 
-fn Options.accepts(self, sums: Sums) -> Bool {
-  sums.error <= @tolerance or sums.absolute_error <= @absolute_tolerance
+fn Sums.miss(self) -> Miss { Miss { absolute: @absolute_error, relative: @error } }
+
+fn Options.accepts(self, miss: Miss) -> Bool {
+  miss.relative <= @tolerance or miss.absolute <= @absolute_tolerance
 }
 
 // The worst target often misses by two or three times as much as the worst that's checked. So while
 // there's a higher order to try, the checks have to pass by this factor.
 const margin = 4.0
 
-fn Options.is_well_within(self, sums: Sums) -> Bool {
-  @accepts(sums)
-    and (margin * sums.error <= @tolerance or margin * sums.absolute_error <= @absolute_tolerance)
+fn Options.is_well_within(self, miss: Miss) -> Bool {
+  @accepts(miss)
+    and (margin * miss.relative <= @tolerance or margin * miss.absolute <= @absolute_tolerance)
 }
 
 // On a kernel such as 1/r, each order divides the error by about 5.8.

@@ -73,8 +73,14 @@ fn levels_in(tree: Tree, survey: Survey) -> List<F64> {
 // Only a box that has a summary is ever opened. The others are quicker to visit directly.
 pub fn Pulls.has_summary(self, box: Size) -> Bool { @summaries[box] is not none }
 
-// What a box's summary says, and how far off its pull may be.
-data Guess { box: Size, tally: Tally = Tally {}, doubt: F64 = F64.infinity() }
+// What a box's summary says, and how far off its pull may be. A box that's less than its width from
+// the target isn't asked, and always has to be opened.
+data Guess {
+  box: Size,
+  tally: Tally = Tally {},
+  doubt: F64 = F64.infinity(),
+  is_near: Bool = false,
+}
 
 // Adds the readings in some boxes to the tally of a place, which is in the cell `home`.
 pub fn Pulls.add(
@@ -92,8 +98,9 @@ pub fn Pulls.add(
 
   // The greatest doubts come first, since the pull that they turn up may excuse the rest.
   while guesses.pop(is_less_sure) is some(guess) {
-    if guess.doubt.is_finite()
-        and guess.doubt <= @precision * (total.pull + guess.tally.pull).abs() {
+    // A total that's infinite or NaN excuses any doubt, so a faulty kernel doesn't open every box.
+    allowed = @precision * (total.pull + guess.tally.pull).abs()
+    if not (guess.is_near or guess.doubt > allowed) {
       total.add(guess.tally)
       continue
     }
@@ -124,7 +131,7 @@ fn Pulls.visit(
     columns = Columns { xs: tree.xs, ys: tree.ys, weights: @layout.strengths, levels: @levels }
     total.add(columns.tally(start, if is_pile { start + 1 } else { end }, place, kernel))
   } else if cell.gap_to(home) < cell.width {
-    guesses.push(Guess { box }, is_less_sure)
+    guesses.push(Guess { box, is_near: true }, is_less_sure)
   } else {
     guesses.push(@guess(box, place, kernel, edit samples), is_less_sure)
   }

@@ -1,5 +1,5 @@
-import multipole { BlendProblem, Options, Point, Reading, blend_directly }
-import ../fmm/samples { inverse_square, plain_blends, points_in, readings_in, true_miss }
+import multipole { Blends, Options, Point, Reading, blend, blend_directly }
+import ../fmm/samples { inverse_square, narrow, plain_blends, points_in, readings_in, true_miss }
 
 fn on_axis(xs: [F64]) -> List<Point> { xs.map(x => Point { x, y: 0.0 }) }
 
@@ -10,13 +10,28 @@ fn gentle(dx: F64, dy: F64) -> F64 { 1.0 / (1.0 + dx * dx + dy * dy) }
 const pair = [reading(0.0, 1.0, 10.0), reading(4.0, 3.0, 30.0)]
 const origin = on_axis([0.0])
 
+// Returns or fails with what both versions do.
 fn blended(
   readings: [Reading],
   targets: [Point],
   kernel: pure fn(F64, F64) -> F64,
   options: Options = Options {},
 ) -> List<F64?> {
-  blend_directly(readings, targets, kernel, options)
+  exact = blend_directly(readings, targets, kernel, options) catch problem {
+    _ = blend(readings, targets, kernel, options) catch other {
+      expect other == problem
+      fail problem
+    }
+
+    panic("only the direct version failed")
+  }
+
+  answer = blend(readings, targets, kernel, options) catch _ {
+    panic("only the fast version failed")
+  }
+
+  expect answer.blends == exact and answer.error == 0.0 and answer.absolute_error == 0.0
+  exact
 }
 
 test "a blend is the mean of the values by their pulls, unless it's below the least pull" {
@@ -102,4 +117,87 @@ test "visiting every pair matches a plain double loop" {
   targets = points_in(:square, 10, 2) + [readings[5].position()]
   expected = plain_blends(readings, targets, inverse_square)
   expect true_miss(blended(readings, targets, inverse_square), expected) <= 1e-14
+}
+
+// With these there are too many pairs to visit, so summaries are used.
+const town = readings_in(:square, 600, 1).map(it => Reading { ..it, x: 0.1 * it.x, y: 0.1 * it.y })
+const map = points_in(:square, 200, 2)
+const loose = Options { tolerance: 1e-3, spot_checks: 16 }
+
+test "a map is as accurate far from the readings as among them" {
+  offset = each(0.0, 101_325.0, -1e9)
+  answer = blend(town.map(it => Reading { ..it, value: it.value + offset }), map, narrow, loose)
+  expected = plain_blends(town, map, narrow).map(it => it.map(value => value + offset))
+  expect 0.0 < true_miss(answer.blends, expected) <= 1e-3
+}
+
+test "values that are all the same blend to just that" {
+  readings = town.map(it => Reading { ..it, value: 0.1 }) + [reading(0.0, 0.0, 99.0)]
+  answer = blend(readings, map, narrow, loose)
+  expect answer.blends == plain_blends(town, map, narrow).map(it => it.map(_ => 0.1))
+  expect answer.error == 0.0 and answer.absolute_error == 0.0
+}
+
+fn shortfall_of(readings: [Reading], kernel: pure fn(F64, F64) -> F64, options: Options) -> Blends {
+  _ = blend(readings, map, kernel, options) catch :shortfall(closest) { return closest }
+  panic("the tolerance was met")
+}
+
+test "a shortfall has the closest answer, and its error against the spread of what counts" {
+  readings = town + [reading(0.0, 1.0, -3.0), reading(0.1, 1.0, 5.0), reading(0.0, 0.0, 99.0)]
+  options = Options { ..loose, tolerance: 1e-12, max_order: 3 }
+  Blends { blends, checked, absolute_error, error, order } = shortfall_of(readings, narrow, options)
+  exact = blend_directly(readings, checked.map(at => map[at]), narrow)
+  expect absolute_error == true_miss(checked.map(at => blends[at]), exact)
+  expect order == 3 and error == absolute_error / 8.0 and error > 1e-12
+  lenient = Options { ..options, absolute_tolerance: absolute_error }
+  expect blend(readings, map, narrow, lenient).blends == blends
+}
+
+// Summaries add the weights in another order, and so round their total differently.
+fn tie_for(readings: [Reading]) -> F64 {
+  var least_pull = readings.map(it => it.weight).sum() * (1.0 - 1e-14)
+  while blend_directly(readings, origin, (_, _) => 1.0, Options { least_pull }) != [none] {
+    least_pull = least_pull.nextafter(F64.infinity())
+  }
+
+  least_pull
+}
+
+test "a total that ties with the least pull causes no shortfall, unless the tolerance is 0" {
+  above = tie_for(town)
+  var infinite_errors = 0
+  for least_pull in [above, above.nextafter(0.0)] {
+    options = Options { ..loose, max_order: 2, least_pull }
+    expect blend(town, map, (_, _) => 1.0, options).error < 1e-14
+    closest = blend(town, map, (_, _) => 1.0, Options {
+      ..options,
+      tolerance: 0.0,
+    }) catch :shortfall(best) {
+      best
+    }
+
+    infinite_errors += Int(min(closest.error, closest.absolute_error) == F64.infinity())
+  }
+
+  expect infinite_errors > 0
+}
+
+test "a total that isn't finite is reported even if that target isn't checked" {
+  var targets = copy map
+  targets[77] = town[5].position()
+  options = Options { ..loose, spot_checks: each(1, 200) }
+  expect blend(
+    town,
+    targets,
+    (dx, dy) => dx.hypot(dy) / dx.hypot(dy),
+    options,
+  ) fails :total_not_finite(77)
+}
+
+test "a kernel that's always NaN doesn't take quadratic time to fail" {
+  readings = readings_in(:square, 20_000, 1)
+  options = Options { max_order: 2, spot_checks: 1, leaf_size: 4 }
+  targets = points_in(:square, 20_000, 2).map(it => Point { ..it, x: it.x + 5.0 })
+  expect blend(readings, targets, (_, _) => F64.nan(), options) fails :total_not_finite(_)
 }
