@@ -98,7 +98,7 @@ fn tally_at_order(
   if F64(survey.readings.size) * F64(targets.size) <= few_pairs {
     survey.tally_directly(targets, kernel)
   } else {
-    gathering.tally_all(Pulls.new(survey, layout, order), kernel)
+    Pulls.new(survey, layout, order).tally_all(kernel)
   }
 }
 

@@ -9,7 +9,6 @@ part blending
 
 import parallel
 import ./fmm/direct
-import ./fmm/gathering
 import ./fmm/layout { Layout }
 import ./fmm/method { Accuracy }
 import ./fmm/passes

@@ -1,4 +1,4 @@
-// Tallies boxes of readings at one place, to a share of that place's own total pull.
+// Tallies each target by a walk down the readings' tree, to a share of its own total pull.
 //
 // A sum trusts the summary of any box that's far enough away. A blend can't, since a kernel's tail
 // may fall by many powers of ten across a box, and still be all that a target feels. So each
@@ -19,10 +19,10 @@ import ./tree { Node, Tree }
 
 pub type Pulls {
   // Its sources are the readings, whose strengths are their weights.
-  pub readonly layout: read Layout,
-  pub readonly stencil: Stencil,
+  layout: read Layout,
+  stencil: Stencil,
   // The most that one summary may be off by, as a share of the target's total pull.
-  pub readonly precision: F64,
+  precision: F64,
   levels: List<F64>,
   // One for each box that has more readings than the stencil has places.
   summaries: List<Summary?>,
@@ -70,8 +70,24 @@ fn levels_in(tree: Tree, survey: Survey) -> List<F64> {
   levels
 }
 
-// Only a box that has a summary is ever opened. The others are quicker to visit directly.
-pub fn Pulls.has_summary(self, box: Size) -> Bool { @summaries[box] is not none }
+// Returns each target's tally, in the user's order.
+pub fn Pulls.tally_all(self, kernel: pure fn(F64, F64) -> F64) -> List<Tally> {
+  tree = @layout.target_tree()
+
+  // A run of targets at one place is only tallied once.
+  firsts = parallel.filled_by(tree.indexes.size, at => {
+    if at > 0 and tree.point(at) == tree.point(at - 1) { return none }
+    some(@tally(tree.point(at), kernel))
+  })
+
+  var tallies = List.filled(firsts.size, Tally {}), latest = Tally {}
+  for at, index in tree.indexes {
+    latest = firsts[at] else latest
+    tallies[index] = latest
+  }
+
+  tallies
+}
 
 // What a box's summary says, and how far off its pull may be. A box that's less than its width from
 // the target isn't asked, and always has to be opened.
@@ -82,19 +98,10 @@ data Guess {
   is_near: Bool = false,
 }
 
-// Adds the readings in some boxes to the tally of a place, which is in the cell `home`.
-pub fn Pulls.add(
-  self,
-  boxes: [Size],
-  place: Point,
-  home: Cell,
-  kernel: pure fn(F64, F64) -> F64,
-  edit total: Tally,
-) {
-  var samples = List.filled(@stencil.size(), 0.0), guesses = Heap<Guess>()
-  for box in boxes {
-    @visit(box, place, home, kernel, edit samples, edit guesses, edit total)
-  }
+fn Pulls.tally(self, place: Point, kernel: pure fn(F64, F64) -> F64) -> Tally {
+  home = @layout.scale.cell_at(place)
+  var samples = List.filled(@stencil.size(), 0.0), guesses = Heap<Guess>(), total = Tally {}
+  @visit(0, place, home, kernel, edit samples, edit guesses, edit total)
 
   // The greatest doubts come first, since the pull that they turn up may excuse the rest.
   while guesses.pop(is_less_sure) is some(guess) {
@@ -110,6 +117,8 @@ pub fn Pulls.add(
       @visit(box, place, home, kernel, edit samples, edit guesses, edit total)
     }
   }
+
+  total
 }
 
 fn is_less_sure(a: Guess, b: Guess) -> Bool { a.doubt > b.doubt }
@@ -127,7 +136,7 @@ fn Pulls.visit(
 ) {
   tree = @layout.source_tree
   Node { cell, start, end, is_pile, .. } = tree.boxes[box]
-  if not @has_summary(box) {
+  if @summaries[box] is none {
     columns = Columns { xs: tree.xs, ys: tree.ys, weights: @layout.strengths, levels: @levels }
     total.add(columns.tally(start, if is_pile { start + 1 } else { end }, place, kernel))
   } else if cell.gap_to(home) < cell.width {
