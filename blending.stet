@@ -55,7 +55,7 @@ pub fn blend(
   survey = Survey.new(readings, kernel)
   layout = survey.lay_out(targets, options.leaf_size)
   var order = first_order(options)
-  first = tally_at_order(survey, targets, layout, order, kernel)
+  first = tally_at_order(survey, targets, layout, order, kernel, options.least_pull)
   chosen = spot_checks.choose(layout, options.spot_checks)
   checks = check_at(chosen, survey, targets, kernel, options.least_pull)
   var best = judge(survey, targets, first, order, checks, options), error = best.error
@@ -63,7 +63,7 @@ pub fn blend(
     decreases options.max_order - order
 
     order = next_order(order, error, options)
-    tallies = tally_at_order(survey, targets, layout, order, kernel)
+    tallies = tally_at_order(survey, targets, layout, order, kernel, options.least_pull)
     latest = judge(survey, targets, tallies, order, checks, options)
     error = latest.error
     if latest.absolute_error <= best.absolute_error { best = latest }
@@ -94,11 +94,12 @@ fn tally_at_order(
   layout: Layout,
   order: Order,
   kernel: pure fn(F64, F64) -> F64,
+  least_pull: Pull,
 ) -> List<Tally> {
   if F64(survey.readings.size) * F64(targets.size) <= few_pairs {
     survey.tally_directly(targets, kernel)
   } else {
-    Pulls.new(survey, layout, order).tally_all(kernel)
+    Pulls.new(survey, layout, order, least_pull).tally_all(kernel)
   }
 }
 

@@ -23,6 +23,8 @@ pub type Pulls {
   stencil: Stencil,
   // The most that one summary may be off by, as a share of the target's total pull.
   precision: F64,
+  // A total below this gives no blend, so it only has to be told apart from one that does.
+  least_pull: F64,
   levels: List<F64>,
   // One for each box that has more readings than the stencil has places.
   summaries: List<Summary?>,
@@ -31,7 +33,7 @@ pub type Pulls {
 // Each place's share of a box's weight, and of its weights times their levels.
 data Summary { weight: F64, shares: List<F64>, level_shares: List<F64> }
 
-pub fn Pulls.new(survey: Survey, layout: Layout, order: Order) -> Pulls {
+pub fn Pulls.new(survey: Survey, layout: Layout, order: Order, least_pull: F64) -> Pulls {
   (tree, weights, stencil) = (layout.source_tree, layout.strengths[..], Stencil.new(order))
   (levels, nesting) = (levels_in(tree, survey), Nesting.new(stencil.grid))
   products = parallel.filled_by(levels.size, at => weights[at] * levels[at])
@@ -47,7 +49,7 @@ pub fn Pulls.new(survey: Survey, layout: Layout, order: Order) -> Pulls {
     })
   })
 
-  Pulls { layout, stencil, precision: precision_at(order), levels, summaries }
+  Pulls { layout, stencil, precision: precision_at(order), least_pull, levels, summaries }
 }
 
 // This is about an eighth of the tightest tolerance that starts at the order. It stays above the
@@ -106,7 +108,7 @@ fn Pulls.tally(self, place: Point, kernel: pure fn(F64, F64) -> F64) -> Tally {
   // The greatest doubts come first, since the pull that they turn up may excuse the rest.
   while guesses.pop(is_less_sure) is some(guess) {
     // A total that's infinite or NaN excuses any doubt, so a faulty kernel doesn't open every box.
-    allowed = @precision * (total.pull + guess.tally.pull).abs()
+    allowed = @precision * max((total.pull + guess.tally.pull).abs(), @least_pull)
     if not (guess.is_near or guess.doubt > allowed) {
       total.add(guess.tally)
       continue
