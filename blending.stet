@@ -56,7 +56,7 @@ pub fn blend(
   layout = survey.lay_out(targets, options.leaf_size)
   var order = first_order(options)
   first = tally_at_order(survey, targets, layout, order, kernel, options.least_pull)
-  chosen = spot_checks.choose(layout, options.spot_checks)
+  chosen = spot_checks.choose(layout, options.spot_checks, faint_targets(layout, first, options))
   checks = check_at(chosen, survey, targets, kernel, options.least_pull)
   var best = judge(survey, targets, first, order, checks, options), error = best.error
   while order < options.max_order and not options.is_well_within(best.miss()) {
@@ -101,6 +101,22 @@ fn tally_at_order(
   } else {
     Pulls.new(survey, layout, order, least_pull).tally_all(kernel)
   }
+}
+
+// Cuts the targets into a stretch for every eight checks, and returns the position in the tree of
+// each one's faintest target that has a blend. If none has, it's the one that comes closest.
+fn faint_targets(layout: Layout, tallies: [Tally], options: Options) -> List<Size> {
+  (indexes, size) = (layout.target_tree().indexes[..], tallies.size)
+  count = min(options.spot_checks.ceil_div(8), size)
+  List.filled_by(count, stretch => {
+    (start, end) = (stretch * size / count, (stretch + 1) * size / count)
+    faintest = indexes[start..end].find_min_by(target => {
+      pull = tallies[target].pull
+      if is_enough(pull, options.least_pull) { (0, pull) } else { (1, -pull) }
+    })
+
+    start + (faintest else panic("no stretch is empty"))
+  })
 }
 
 // A target, by its position in the user's list, and its true total pull and blend.

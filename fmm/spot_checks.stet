@@ -15,8 +15,9 @@ pub data Miss { absolute: F64, relative: F64 }
 // Picks at most `count` targets, in rising order, and all of them if there are no more than that.
 // Half are spread evenly over the targets. A quarter are beside strong sources, since a narrow
 // kernel leaves nothing to check anywhere else. The rest come from random walks down the tree,
-// which favor outliers and thinly filled regions that the first half would seldom reach.
-pub fn choose(layout: Layout, count: Size) -> List<Int> {
+// which favor outliers and thinly filled regions that the first half would seldom reach. Any
+// targets that are `wanted`, by their positions in the tree, take the place of some walks.
+pub fn choose(layout: Layout, count: Size, wanted: [Size] = []) -> List<Int> {
   require count > 0
 
   claim are_enough(result, count, layout.target_tree().indexes.size)
@@ -43,7 +44,9 @@ pub fn choose(layout: Layout, count: Size) -> List<Int> {
   for pick in stretches..count {
     invariant stretches <= chosen.size <= pick and every target in chosen { 0 <= target < size }
 
-    at = if places.get(pick - stretches) is some(place) {
+    at = if wanted.get(pick - stretches) is some(position) {
+      position
+    } else if places.get(pick - stretches - wanted.size) is some(place) {
       point_beside(tree, place, chosen, edit rng)
     } else {
       random_point(random_leaf(tree, edit rng), edit rng)

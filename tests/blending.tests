@@ -201,3 +201,11 @@ test "a kernel that's always NaN doesn't take quadratic time to fail" {
   targets = points_in(:square, 20_000, 2).map(it => Point { ..it, x: it.x + 5.0 })
   expect blend(readings, targets, (_, _) => F64.nan(), options) fails :total_not_finite(_)
 }
+
+test "the faintest target that has a blend is checked, among many stronger and many blank ones" {
+  among = map.map(it => Point { x: 0.2 * it.x, y: 0.2 * it.y })
+  targets = among + [Point { x: 0.5, y: 0.3 }] + map.map(it => Point { ..it, x: it.x + 1.0 })
+  count = each(2, 3, 16, 128)
+  checked = blend(town, targets, narrow, Options { ..loose, spot_checks: count }).checked
+  expect checked.has(among.size) and checked.size <= count
+}
