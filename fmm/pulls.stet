@@ -52,9 +52,8 @@ pub fn Pulls.new(survey: Survey, layout: Layout, order: Order, least_pull: F64) 
   Pulls { layout, stencil, precision: precision_at(order), least_pull, levels, summaries }
 }
 
-// This is about an eighth of the tightest tolerance that starts at the order. It stays above the
-// rounding in a Gaussian's tail, which opening boxes wouldn't get rid of.
-fn precision_at(order: Order) -> F64 { max(16.0 * method.precision_at(order), 1e-12) }
+// This is about an eighth of the tightest tolerance that starts at the order.
+fn precision_at(order: Order) -> F64 { 16.0 * method.precision_at(order) }
 
 // Returns the levels in the tree's order, and a spare row. A pile's first has the mean of them all.
 fn levels_in(tree: Tree, survey: Survey) -> List<F64> {
