@@ -51,6 +51,59 @@ pub fn blend(
   kernel: pure fn(F64, F64) -> F64,
   options: Options = Options {},
 ) -> Blends fails BlendProblem {
+  // An answer only succeeds if its spot checks met a tolerance.
+  claim if succeeds {
+    result.error <= options.tolerance or result.absolute_error <= options.absolute_tolerance
+  }
+
+  // A shortfall misses both tolerances, and is only reported once the highest order has been tried.
+  claim if fails :shortfall(closest) {
+    not closest.error <= options.tolerance
+      and not closest.absolute_error <= options.absolute_tolerance
+      and judge(order: options.max_order) returned _
+  }
+
+  // Either answer has a blend or none for each target, and no blend is outside the values.
+  claim if succeeds {
+    result.blends.size == targets.size and are_among(result.blends, readings)
+  }
+
+  claim if fails :shortfall(closest) {
+    closest.blends.size == targets.size and are_among(closest.blends, readings)
+  }
+
+  // Enough of its targets were checked, and its errors are those of its own blends.
+  claim if succeeds {
+    given = Survey.new(readings, kernel)
+    spot_checks.are_enough(result.checked, options.spot_checks, targets.size)
+      and check_at(result.checked, given, targets, kernel, options.least_pull) returns exact
+      and is_measured_at(result, exact, given.range)
+  }
+
+  claim if fails :shortfall(closest) {
+    given = Survey.new(readings, kernel)
+    spot_checks.are_enough(closest.checked, options.spot_checks, targets.size)
+      and check_at(closest.checked, given, targets, kernel, options.least_pull) returns exact
+      and is_measured_at(closest, exact, given.range)
+  }
+
+  // No order that was tried came closer.
+  claim if succeeds {
+    every judge() returned other { not other.absolute_error < result.absolute_error }
+  }
+
+  claim if fails :shortfall(closest) {
+    every judge() returned other { not other.absolute_error < closest.absolute_error }
+  }
+
+  // A point is refused if it's bad, and only then.
+  claim if succeeds {
+    readings.all(it => it.is_valid()) and targets.all(it => it.is_valid())
+  }
+
+  claim if fails :bad_reading(i) { readings.get(i) is some(reading) and not reading.is_valid() }
+  claim if fails :bad_target(i) { targets.get(i) is some(target) and not target.is_valid() }
+
   check_readings(readings, targets)
   survey = Survey.new(readings, kernel)
   layout = survey.lay_out(targets, options.leaf_size)
@@ -81,6 +134,8 @@ pub fn blend_directly(
   kernel: pure fn(F64, F64) -> F64,
   options: Options = Options {},
 ) -> List<F64?> fails BlendProblem {
+  claim if succeeds { result.size == targets.size and are_among(result, readings) }
+
   check_readings(readings, targets)
   survey = Survey.new(readings, kernel)
   tallies = survey.tally_directly(targets, kernel)
@@ -130,6 +185,9 @@ fn check_at(
   kernel: pure fn(F64, F64) -> F64,
   least_pull: Pull,
 ) -> List<Check> fails BlendProblem {
+  claim if succeeds { result.map(check => check.target) == chosen }
+  claim succeeds or fails :negative_pull(_) or fails :total_not_finite(_)
+
   tallies = survey.tally_directly(chosen.map(target => targets[target]), kernel)
   for k, target in chosen { check_pulls(survey, targets, target, tallies[k]) }
   List.filled_by(chosen.size, k => {
@@ -147,6 +205,14 @@ fn judge(
   checks: [Check],
   options: Options,
 ) -> Blends fails BlendProblem {
+  claim succeeds or fails :total_not_finite(_)
+  claim if succeeds {
+    result.order == order
+      and result.blends.size == targets.size
+      and survey.covers(result.blends)
+      and is_measured_at(result, checks, survey.range)
+  }
+
   for at, tally in tallies {
     if not survey.can_blend(targets[at], tally) { fail :total_not_finite(at) }
   }
@@ -171,21 +237,27 @@ fn Options.is_tie(self, pull: F64) -> Bool {
 fn Blends.miss(self) -> Miss { Miss { absolute: @absolute_error, relative: @error } }
 
 fn largest_miss(checks: [Check], blends: [F64?]) -> F64 {
+  claim identical(result, spot_checks.largest_size(misses_of(blends, checks)))
+
   var largest = 0.0
-  for check in checks {
+  for at, check in checks {
+    invariant identical(largest, spot_checks.largest_size(misses_of(blends, checks[..at])))
+
     miss = match (blends[check.target], check.blend) {
-      (some(found), some(exact)) => (found - exact).abs()
+      (some(found), some(exact)) => found - exact
       (none, none) => 0.0
       else => F64.infinity()
     }
 
-    largest = max(largest, miss)
+    largest = max(largest, miss.abs())
   }
 
   largest
 }
 
 fn blends_of(survey: Survey, targets: [Point], tallies: [Tally], least_pull: Pull) -> List<F64?> {
+  claim result.size == targets.size and survey.covers(result)
+
   parallel.filled_by(targets.size, at => survey.blend(targets[at], tallies[at], least_pull))
 }
 
@@ -202,4 +274,37 @@ fn check_readings(readings: [Reading], targets: [Point]) fails BlendProblem {
 fn check_pulls(survey: Survey, targets: [Point], at: Int, tally: Tally) fails BlendProblem {
   if tally.has_negative { fail :negative_pull(at) }
   if not survey.can_blend(targets[at], tally) { fail :total_not_finite(at) }
+}
+
+// The claims above are written in these terms, which call none of the code.
+
+// Whether each blend is at least the value of one reading with weight, and at most that of another.
+spec fn are_among(blends: [F64?], readings: [Reading]) -> Bool {
+  every found in blends {
+    if found is some(value) {
+      (any low in readings { low.weight > 0.0 and low.value <= value })
+        and any high in readings { high.weight > 0.0 and value <= high.value }
+    }
+  }
+}
+
+// Whether an answer's errors are those that its blends have at these checks.
+spec fn is_measured_at(answer: Blends, checks: [Check], range: Range) -> Bool {
+  miss = spot_checks.largest_size(misses_of(answer.blends, checks))
+  answer.checked == checks.map(check => check.target)
+    and identical(answer.absolute_error, miss)
+    and identical(
+      answer.error,
+      if miss == 0.0 { 0.0 } else { miss / (range.greatest - range.least) },
+    )
+}
+
+spec fn misses_of(blends: [F64?], checks: [Check]) -> [F64] {
+  checks.map(check => miss_of(blends, check))
+}
+
+spec fn miss_of(blends: [F64?], check: Check) -> F64 {
+  found = blends.get(check.target) else return F64.nan()
+  if found is some(value) and check.blend is some(exact) { return value - exact }
+  if found is none and check.blend is none { 0.0 } else { F64.infinity() }
 }

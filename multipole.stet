@@ -16,7 +16,7 @@ import ./fmm/points
 import ./fmm/pulls { Pulls }
 import ./fmm/series
 import ./fmm/spot_checks { Miss, Spot }
-import ./fmm/survey { Survey, is_enough }
+import ./fmm/survey { Range, Survey, is_enough }
 import ./fmm/tally { Tally }
 
 pub type Point = points.Point

@@ -15,7 +15,7 @@ import ./series { Order }
 import ./stencil { Stencil }
 import ./survey { Survey, mean_by_weight }
 import ./tally { Columns, Tally }
-import ./tree { Node, Tree }
+import ./tree { Node, Tree, is_tiled, tile }
 
 pub type Pulls {
   // Its sources are the readings, whose strengths are their weights.
@@ -78,7 +78,7 @@ pub fn Pulls.tally_all(self, kernel: pure fn(F64, F64) -> F64) -> List<Tally> {
   // A run of targets at one place is only tallied once.
   firsts = parallel.filled_by(tree.indexes.size, at => {
     if at > 0 and tree.point(at) == tree.point(at - 1) { return none }
-    some(@tally(tree.point(at), kernel))
+    some(@walk(tree.point(at), kernel).total)
   })
 
   var tallies = List.filled(firsts.size, Tally {}), latest = Tally {}
@@ -99,52 +99,106 @@ data Guess {
   is_near: Bool = false,
 }
 
-fn Pulls.tally(self, place: Point, kernel: pure fn(F64, F64) -> F64) -> Tally {
-  home = @layout.scale.cell_at(place)
-  var samples = List.filled(@stencil.size(), 0.0), guesses = Heap<Guess>(), total = Tally {}
-  @visit(0, place, home, kernel, edit samples, edit guesses, edit total)
+// One target's way down the readings' tree. Each reading is in the total or in one of the guesses.
+type Walk {
+  place: Point,
+  // The smallest cell that holds the target.
+  home: Cell,
+  // Scratch space for the kernel's values on the stencil.
+  samples: List<F64>,
+  guesses: Heap<Guess> = Heap(),
+  total: Tally = Tally {},
+  // The boxes that are in the total. Only proofs read it.
+  ledger: ProofOnly<List<Entry>> = proof_only([]),
+}
+
+spec data Entry { box: Size, is_summary: Bool }
+
+fn Pulls.walk(self, place: Point, kernel: pure fn(F64, F64) -> F64) -> Walk {
+  spec tree = @layout.source_tree
+
+  // Every reading acts on the target exactly once.
+  claim every at in 0..tree.indexes.size { result.times_counted(tree.boxes, at) == 1 }
+
+  // A box never acts by its summary if it touches the target's box.
+  claim result.keeps_clear(tree.boxes) and result.home.holds(@layout.scale.unit_of(place))
+
+  // Nothing reaches the total without being written in the ledger.
+  claim never uses Tally.add except [Walk.count]
+
+  (home, samples) = (@layout.scale.cell_at(place), List.filled(@stencil.size(), 0.0))
+  var walk = Walk { place, home, samples }
+  walk.visit(self, 0, kernel)
 
   // The greatest doubts come first, since the pull that they turn up may excuse the rest.
-  while guesses.pop(is_less_sure) is some(guess) {
-    // A total that's infinite or NaN excuses any doubt, so a faulty kernel doesn't open every box.
-    allowed = @precision * max((total.pull + guess.tally.pull).abs(), @least_pull)
-    if not (guess.is_near or guess.doubt > allowed) {
-      total.add(guess.tally)
-      continue
-    }
+  // allow(may-not-terminate): a box is only ever replaced by its children.
+  while walk.guesses.pop(is_less_sure) is some(guess) {
+    invariant walk.home == home and walk.keeps_clear(tree.boxes)
+    invariant every at in 0..tree.indexes.size { walk.times_held(tree.boxes, at) == 1 }
 
-    Node { first_child, end_child, .. } = @layout.source_tree.boxes[guess.box]
-    for box in first_child..end_child {
-      @visit(box, place, home, kernel, edit samples, edit guesses, edit total)
+    if not guess.is_near and @can_trust(guess, walk.total) {
+      walk.count(guess.box, guess.tally, true)
+    } else {
+      walk.open(self, guess.box, kernel)
     }
   }
 
-  total
+  walk
+}
+
+// A total that's infinite or NaN excuses any doubt, so a faulty kernel doesn't open every box.
+fn Pulls.can_trust(self, guess: Guess, total: Tally) -> Bool {
+  not guess.doubt > @precision * max((total.pull + guess.tally.pull).abs(), @least_pull)
 }
 
 fn is_less_sure(a: Guess, b: Guess) -> Bool { a.doubt > b.doubt }
 
-// Adds a small box to the total, or a guess at a larger one to the heap.
-fn Pulls.visit(
-  self,
-  box: Size,
-  place: Point,
-  home: Cell,
-  kernel: pure fn(F64, F64) -> F64,
-  edit samples: [F64],
-  edit guesses: Heap<Guess>,
-  edit total: Tally,
-) {
-  tree = @layout.source_tree
-  Node { cell, start, end, is_pile, .. } = tree.boxes[box]
-  if @summaries[box] is none {
-    columns = Columns { xs: tree.xs, ys: tree.ys, weights: @layout.strengths, levels: @levels }
-    total.add(columns.tally(start, if is_pile { start + 1 } else { end }, place, kernel))
-  } else if cell.gap_to(home) < cell.width {
-    guesses.push(Guess { box, is_near: true }, is_less_sure)
-  } else {
-    guesses.push(@guess(box, place, kernel, edit samples), is_less_sure)
+fn Walk.open(edit self, pulls: Pulls, box: Size, kernel: pure fn(F64, F64) -> F64) {
+  spec boxes = pulls.layout.source_tree.boxes
+
+  claim @has_gained(old self, boxes, box)
+
+  node = pulls.layout.source_tree.boxes[box]
+  if node.is_leaf() { panic("no leaf has a summary") }
+  prove node.end_child <= boxes.size
+      and tile(boxes[node.first_child..node.end_child], node.cell, node.start, node.end) by {
+    unfold is_tiled(boxes, box)
   }
+
+  for child in node.first_child..node.end_child {
+    invariant @home == old @home and (@keeps_clear(boxes) or not (old self).keeps_clear(boxes))
+    invariant node.start <= (if child < node.end_child { boxes[child].start } else { node.end })
+    invariant every at: Int {
+      @times_held(boxes, at)
+        == (old self).times_held(boxes, at) + Int(
+          node.start <= at < (if child < node.end_child { boxes[child].start } else { node.end })
+        )
+    }
+
+    @visit(pulls, child, kernel)
+  }
+}
+
+// Adds a small box to the total, or a guess at a larger one to the heap.
+fn Walk.visit(edit self, pulls: Pulls, box: Size, kernel: pure fn(F64, F64) -> F64) {
+  claim @has_gained(old self, pulls.layout.source_tree.boxes, box)
+
+  (tree, weights) = (pulls.layout.source_tree, pulls.layout.strengths[..])
+  Node { cell, start, end, is_pile, .. } = tree.boxes[box]
+  if pulls.summaries[box] is none {
+    columns = Columns { xs: tree.xs, ys: tree.ys, weights, levels: pulls.levels }
+    @count(box, columns.tally(start, if is_pile { start + 1 } else { end }, @place, kernel), false)
+  } else if cell.gap_to(@home) < cell.width {
+    @guesses.push(Guess { box, is_near: true }, is_less_sure)
+  } else {
+    guess = pulls.guess(box, @place, kernel, edit @samples)
+    @guesses.push(guess, is_less_sure)
+  }
+}
+
+fn Walk.count(edit self, box: Size, tally: Tally, is_summary: Bool) {
+  @total.add(tally)
+  @ledger = proof_only(@ledger + [Entry { box, is_summary }])
 }
 
 simd fn Pulls.guess(
@@ -154,6 +208,8 @@ simd fn Pulls.guess(
   kernel: pure fn(F64, F64) -> F64,
   edit samples: [F64],
 ) -> Guess {
+  claim result.box == box
+
   (node, scale) = (@layout.source_tree.boxes[box], @layout.scale)
   summary = @summaries[box] else panic("the box has a summary")
   (corner, width) = (scale.corner(node.cell), scale.length(node.cell.width))
@@ -185,4 +241,43 @@ inline fn Pulls.doubt_in(self, samples: [F64], nearest: F64, mean_weight: F64) -
     and nearest <= 2.0 * largest
     and min(min(largest, mean_weight), largest * mean_weight) >= F64.smallest_normal()
   if is_followed { miss } else { max(miss, max(largest, nearest)) }
+}
+
+// The claims above are written in these terms. A reading is named by its position in the tree.
+
+spec fn holds(boxes: [Node], box: Int, at: Int) -> Bool {
+  boxes.get(box) is some(node) and node.start <= at < node.end
+}
+
+spec fn Walk.times_counted(self, boxes: [Node], at: Int) -> Int {
+  @ledger.count(entry => holds(boxes, entry.box, at))
+}
+
+// How often a reading is in the total, or is waiting in a guess.
+spec fn Walk.times_held(self, boxes: [Node], at: Int) -> Int {
+  @times_counted(boxes, at) + @guesses.items().count(guess => holds(boxes, guess.box, at))
+}
+
+// Whether each box that has acted by its summary, or still may, is clear of the target.
+spec fn Walk.keeps_clear(self, boxes: [Node]) -> Bool {
+  (every entry in @ledger { not entry.is_summary or is_clear(boxes, entry.box, @home) })
+    and every guess in @guesses.items() { guess.is_near or is_clear(boxes, guess.box, @home) }
+}
+
+// Whether there's room for another box of its size between a box and a cell.
+spec fn is_clear(boxes: [Node], box: Int, home: Cell) -> Bool {
+  Cell { left, bottom, width } = boxes.get(box)?.cell else return false
+  home.left >= left + 2 * width
+    or home.bottom >= bottom + 2 * width
+    or home.left + home.width <= left - width
+    or home.bottom + home.width <= bottom - width
+}
+
+// Whether a walk has taken in just one more box since some point, and misused no summary.
+spec fn Walk.has_gained(self, before: Walk, boxes: [Node], box: Int) -> Bool {
+  @home == before.home
+    and (@keeps_clear(boxes) or not before.keeps_clear(boxes))
+    and every at: Int {
+      @times_held(boxes, at) == before.times_held(boxes, at) + Int(holds(boxes, box, at))
+    }
 }

@@ -163,7 +163,7 @@ spec fn misses_at(spots: [Spot], totals: [F64]) -> [F64] {
 }
 
 // A NaN among the values isn't passed over, but makes the result NaN.
-spec fn largest_size(values: [F64]) -> F64 {
+pub spec fn largest_size(values: [F64]) -> F64 {
   claim result.is_nan() or every value in values { value.abs() <= result }
   claim result == 0.0 or result.is_nan() or any value in values { value.abs() == result }
   claim if result.is_nan() {

@@ -12,8 +12,11 @@ pub type Survey {
   // The mean value at each place that has readings, if the kernel is infinite at (0, 0).
   pinned: Map<(u64, u64), F64>,
 }
+  claim @readings.is_empty() or @range.is_of(@readings)
 
 pub fn Survey.new(given: [Reading], kernel: pure fn(F64, F64) -> F64) -> Survey {
+  claim identical(result.readings, given.filter(reading => reading.weight > 0.0))
+
   readings = given.filter(reading => reading.weight > 0.0)
   var pinned = Map<(u64, u64), F64>()
   if kernel(0.0, 0.0) == F64.infinity() {
@@ -44,8 +47,18 @@ pub fn Survey.can_blend(self, target: Point, tally: Tally) -> Bool {
 }
 
 pub fn Survey.blend(self, target: Point, tally: Tally, least_pull: F64) -> F64? {
-  if @pinned.get(key_of(target)) is some(mean) { return mean }
-  if is_enough(tally.pull, least_pull) { @range.value_at(tally.mean) } else { none }
+  claim if result is some(value) { @holds(value) }
+
+  value = if @pinned.get(key_of(target)) is some(mean) {
+    mean
+  } else if is_enough(tally.pull, least_pull) {
+    @range.value_at(tally.mean)
+  } else {
+    return none
+  }
+
+  if @readings.is_empty() or value.is_nan() { panic("a pull comes from readings, and has a mean") }
+  @range.clamp(value)
 }
 
 // Whether a target with this total pull has a blend.
@@ -88,16 +101,22 @@ pub fn mean_by_weight(readings: [Reading]) -> F64 {
     total.add(Tally { pull: reading.weight / heaviest.weight, mean: range.level_of(reading.value) })
   }
 
-  range.value_at(total.mean)
+  range.clamp(range.value_at(total.mean))
 }
 
 // The least and the greatest of some readings' values, which are both 0 if there are none.
-pub data Range { least: F64, greatest: F64 }
+pub data Range { least: F64, greatest: F64 } where least <= greatest
 
 fn Range.of(readings: [Reading]) -> Range {
+  claim readings.is_empty() or result.is_of(readings)
+
   first = readings.first()?.value else 0.0
   var least = first, greatest = first
-  for reading in readings {
+  for at, reading in readings {
+    invariant readings.is_empty() or any it in readings { identical(it.value, least) }
+    invariant readings.is_empty() or any it in readings { identical(it.value, greatest) }
+    invariant every it in readings[..at] { not it.value < least and not it.value > greatest }
+
     if reading.value < least { least = reading.value }
     if reading.value > greatest { greatest = reading.value }
   }
@@ -114,7 +133,26 @@ pub fn Range.level_of(self, value: F64) -> F64 {
   if @spread() == 0.0 { 0.0 } else { (value - @base()) / @spread() }
 }
 
-// A true mean is inside the range, so clamping only brings one that has strayed closer to it.
-fn Range.value_at(self, level: F64) -> F64 {
-  level.mul_add(@spread(), @base()).clamp(@least, @greatest)
+fn Range.value_at(self, level: F64) -> F64 { level.mul_add(@spread(), @base()) }
+
+// A true mean is inside the range, so this only brings one that has strayed closer to the truth.
+fn Range.clamp(self, mean: F64) -> F64 { mean.clamp(@least, @greatest) }
+
+// The claims above are written in these terms.
+
+// Whether each end is some reading's value, and no value is beyond them.
+pub spec fn Range.is_of(self, readings: [Reading]) -> Bool {
+  (any it in readings { identical(it.value, @least) })
+    and (any it in readings { identical(it.value, @greatest) })
+    and every it in readings { not it.value < @least and not it.value > @greatest }
+}
+
+pub spec fn Survey.holds(self, value: F64) -> Bool {
+  not @readings.is_empty() and @range.least <= value <= @range.greatest
+}
+
+pub spec fn Survey.covers(self, blends: [F64?]) -> Bool {
+  every blend in blends {
+    if blend is some(value) { @holds(value) }
+  }
 }
