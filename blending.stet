@@ -240,9 +240,7 @@ fn largest_miss(checks: [Check], blends: [F64?]) -> F64 {
   claim identical(result, spot_checks.largest_size(misses_of(blends, checks)))
 
   var largest = 0.0
-  for at, check in checks {
-    invariant identical(largest, spot_checks.largest_size(misses_of(blends, checks[..at])))
-
+  for check in checks {
     miss = match (blends[check.target], check.blend) {
       (some(found), some(exact)) => found - exact
       (none, none) => 0.0

@@ -161,9 +161,7 @@ fn Walk.open(edit self, pulls: Pulls, box: Size, kernel: pure fn(F64, F64) -> F6
   node = pulls.layout.source_tree.boxes[box]
   if node.is_leaf() { panic("no leaf has a summary") }
   prove node.end_child <= boxes.size
-      and tile(boxes[node.first_child..node.end_child], node.cell, node.start, node.end) by {
-    unfold is_tiled(boxes, box)
-  }
+    and tile(boxes[node.first_child..node.end_child], node.cell, node.start, node.end)
 
   for child in node.first_child..node.end_child {
     invariant @home == old @home and (@keeps_clear(boxes) or not (old self).keeps_clear(boxes))

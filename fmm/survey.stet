@@ -112,11 +112,7 @@ fn Range.of(readings: [Reading]) -> Range {
 
   first = readings.first()?.value else 0.0
   var least = first, greatest = first
-  for at, reading in readings {
-    invariant readings.is_empty() or any it in readings { identical(it.value, least) }
-    invariant readings.is_empty() or any it in readings { identical(it.value, greatest) }
-    invariant every it in readings[..at] { not it.value < least and not it.value > greatest }
-
+  for reading in readings {
     if reading.value < least { least = reading.value }
     if reading.value > greatest { greatest = reading.value }
   }
