@@ -209,3 +209,36 @@ test "the faintest target that has a blend is checked, among many stronger and m
   checked = blend(town, targets, narrow, Options { ..loose, spot_checks: count }).checked
   expect checked.has(among.size) and checked.size <= count
 }
+
+// A coarse grid can miss the ridge altogether.
+fn ridge(dx: F64, dy: F64) -> F64 { 1.0 + 1e3 * (-((dx.hypot(dy) - 0.7) / 0.002).powi(2)).exp() }
+
+test "the order is raised when a spot check misses" {
+  options = Options { tolerance: 0.1, spot_checks: map.size }
+  answer = blend(town, map, ridge, options)
+  expect answer.order > blend(town, map, gentle, options).order
+  expect true_miss(answer.blends, plain_blends(town, map, ridge)) <= 0.1
+}
+
+// A crowd of readings at or beside one place, whose weight and value may be any that are allowed.
+type Crowd { x: i8, y: i8, is_pile: Bool, weight_digits: i8, value: i8, value_digits: i8 }
+type Crowds = List<Crowd> where 1 <= it.size <= 6
+
+fn Crowd.reading(self, number: Int) -> Reading {
+  Reading {
+    x: F64(@x) / 128.0 + if @is_pile { 0.0 } else { 1e-4 * F64(number) },
+    y: F64(@y) / 128.0,
+    weight: F64(10).pow(2.4 * F64(@weight_digits) - 15.0),
+    value: F64(@value) * F64(10).pow(2.3 * F64(@value_digits)),
+  }
+}
+
+test "even the roughest blends stay among the values" (crowds: Crowds) {
+  readings = List.filled_by(501, k => crowds[k % crowds.size].reading(k))
+  options = Options { max_order: 2, spot_checks: 1, leaf_size: 8, least_pull: 0.0 }
+  answer = blend(readings, map, narrow, options) catch :shortfall(closest) { closest }
+  values = readings[..crowds.size].map(it => it.value)
+  for value in answer.blends.filter_map(it => it) {
+    expect values.any(low => low <= value) and values.any(high => value <= high)
+  }
+}
