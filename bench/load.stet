@@ -1,7 +1,7 @@
 // Times a simulation's calls and a map maker's, and compares the error that each reports with the
 // error at many more targets. It runs the cases whose names contain its argument, or all of them.
 import math { tau }
-import multipole { Options, Point, Source, Sums }
+import multipole { Options, Point, Reading, Source, Sums }
 import random
 
 const million = 1_000_000
@@ -120,6 +120,23 @@ fn time_steps() {
   report("100 steps", Clock.monotonic() - start, "mean order {F64(orders) / 200.0}")
 }
 
+// Blends 980,000 readings in two towns onto a map that's mostly far from both.
+fn time_blend() {
+  readings = List.filled_by(980_000, k => {
+    (x, y) = (F64(k / 2 % 700) / 7e3, F64(k / 1400) / 7e3)
+    if k % 2 == 0 {
+      Reading { x: 0.2 + x, y: 0.2 + y, weight: 1.0, value: 10.0 + 100.0 * x }
+    } else {
+      Reading { x: 0.7 + x, y: 0.6 + y, weight: 1.0, value: 30.0 - 100.0 * y }
+    }
+  })
+
+  pixels = List.filled_by(160_000, k => Point { x: F64(k % 400) / 400.0, y: F64(k / 400) / 400.0 })
+  start = Clock.monotonic()
+  map = multipole.blend(readings, pixels, (dx, dy) => (-(dx * dx + dy * dy) / 0.0008).exp())
+  report("blend", Clock.monotonic() - start, "order {map.order}; error {map.error}")
+}
+
 fn main() {
   for shape in Shape.all {
     sources = sources_in(shape, million)
@@ -138,4 +155,5 @@ fn main() {
   }
 
   if is_wanted("100 steps") { time_steps() }
+  if is_wanted("blend") { time_blend() }
 }
