@@ -23,7 +23,7 @@ fn main() {
 demo/main.stet draws the gravity of a galaxy, bench/main.stet times the package at any size, and bench/load.stet times a simulation's and a map maker's calls. Build any of them as in `stet build demo/main.stet -o tmp/demo`.
 
 ## Calls
-`sum(sources, targets, kernel, options)` gives each target the total of `strength * kernel(target.x - source.x, target.y - source.y)` over all the sources. `sum_directly(sources, targets, kernel)` gives just those totals, by visiting every pair. For a vector such as a force, make one call for each component.
+`sum(sources, targets, kernel, options)` gives each target the total of `strength * kernel(target.x - source.x, target.y - source.y)` over all the sources. `sum_directly(sources, targets, kernel)` gives just those totals, by visiting every pair. For a vector such as a force, make one call for each component. For a weighted mean, use `blend` (below). Dividing one sum by another gives noise away from the data.
 
 | `sum` returns | |
 |-|-|
@@ -40,6 +40,7 @@ demo/main.stet draws the gravity of a galaxy, bench/main.stet times the package 
 | `max_order` | 24 | The highest order to try, from 2 to 32 |
 | `spot_checks` | 128 | The most targets to check. With as many as there are targets, all are checked |
 | `leaf_size` | 64 | A box with more points than this is split. A smaller one is too, where that's quicker |
+| `least_pull` | 1e-200 | For blends only. A target whose total pull is below this has no blend |
 
 | A call fails with | When |
 |-|-|
@@ -52,10 +53,42 @@ demo/main.stet draws the gravity of a galaxy, bench/main.stet times the package 
 - **The kernel has to be smooth away from (0, 0).** It's also asked about displacements that no pair has, between the nodes of grids, and those can be several times as long as the farthest pair's. One with a jump, or with many waves across the points, usually ends in a shortfall.
 - **Boxes go down to about 1e-18 of the largest coordinate.** Different points that are closer than that are summed directly, which is right but slow. So don't mark a missing position with a number such as 1e30.
 
+## Blending
+`blend(readings, targets, kernel, options)` blends readings onto a map. A reading's pull on a target is its `weight` times the kernel, which must never be negative. A target's blend is the mean of the readings' `value`s, weighted by their pulls. `blend_directly` takes the same arguments and gives just the blends, by visiting and checking every pair.
+
+```stet
+readings = [
+  Reading { x: 0.0, y: 0.0, weight: 1.0, value: 10.0 },
+  Reading { x: 4.0, y: 0.0, weight: 3.0, value: 30.0 },
+]
+map = multipole.blend(readings, [Point { x: 2.0, y: 0.0 }], (dx, dy) => 1.0 / (dx * dx + dy * dy))
+if map.blends[0] is some(value) { Console.print("halfway, it's {value}") }  // 25
+```
+
+- `blend` returns `blends`, in the targets' order. One is `none` if its target's total pull is 0 or below `least_pull`. A total that's within the tolerance of `least_pull`, as a fraction of it, may go either way.
+- A reading of weight 0 counts for nothing. The *spread* is the greatest of the others' values minus the least, and no blend is ever outside those two.
+- It also returns `checked`, `order` and both errors, as `sum` does. `absolute_error` is the largest miss of a checked blend, and `error` is that divided by the spread, or 0 if there's no miss. Both are infinite if the two versions differ on whether a checked target has a blend. Some checks go where the pull is faintest.
+- The kernel may be infinite at (0, 0). A target at the very place of some readings then gets the mean of just their values, by their weights, whatever `least_pull` is.
+
+| A blend fails with a `BlendProblem` | When |
+|-|-|
+| `:shortfall(closest)`, `:bad_target(i)` | As for a sum |
+| `:bad_reading(i)` | A weight is negative or isn't finite, or a value or a coordinate isn't within 1e300 of 0 |
+| `:negative_pull(i)` | A pull on the checked target `i` is negative |
+| `:total_not_finite(i)` | The total pull on target `i` is infinite or NaN, other than by the rule for (0, 0). In `blend`, weights at one place that add up to over 1e308 can also make it so |
+
+A map is as accurate far from the readings as among them, and the time grows with the points and not the pairs. These are the limits, besides those of a sum:
+- **A blend is slower than a sum.** With a million readings, a target takes 1 to 12 microseconds on four cores, and three times that at a tolerance of 1e-12. That's 1.5 seconds for two towns on 160,000 pixels, and 4 to 12 seconds for a million pixels among the readings.
+- **At the rim of a kernel that falls to exactly 0,** or at a jump, summaries don't hold, so the readings along the rim are visited directly where they matter. That can make a target's time grow as the square root of the number of readings. A target that only just reaches some readings rests on the kernel's last digits, so write the kernel in a form that can't round to below 0, and raise `least_pull` to leave such targets blank.
+- **A thin ridge or ring in the kernel can fall between a grid's nodes,** and then only a spot check finds it. With a kernel that doesn't just fall with distance, an unchecked target may miss by several times the tolerance, or by any amount on such a ridge.
+- **Numbers below 1e-308 have lost digits.** Where weights, kernel values or pulls that small matter, as they can with a `least_pull` of 0, their readings are visited directly. So are those of a box whose summary isn't finite, as when its weights add up to over 1e308. That's right but slow.
+
 ## How it works
 The sources and the targets are each sorted along a Z curve and into a quadtree (fmm/curve.stet, fmm/tree.stet), or into one if they're the same points. Boxes are summarized on grids of Chebyshev nodes, which are held by the terms of their Chebyshev series (fmm/series.stet). A pass up summarizes the larger boxes of sources, and the matrices between grids are made from samples of the kernel (fmm/method.stet, fmm/transfers.stet). They're made ahead for the depths that have the most boxes, and as they're needed at the rest.
 
 The pass down forks over the cores (fmm/passes.stet). At each level, a box of targets either sums the nine boxes that touch it directly, or is split if that's cheaper. Its children then take the summaries of the boxes that no longer touch them (fmm/plan.stet). Each summary is cut to the terms that matter beside the totals around its target, so small boxes use few (fmm/fields.stet). Terms that barely matter are multiplied in single precision (fmm/singles.stet). If the spot checks miss, the passes run again at a higher order. A call with at most 100,000 pairs skips the passes, and visits them all. The lemmas are in fmm/proofs/.
+
+A blend (blending.stet) shares the trees and the pass up, but has no pass down. Each target walks down the readings' tree on its own (fmm/pulls.stet). For a box that's at least its width away, the kernel is sampled at the grid's nodes and the box's corners, which show how far off the summary may be (fmm/stencil.stet). The summary is used if that's small beside the target's own pull, and otherwise the box is opened. Small boxes are visited directly (fmm/tally.stet). fmm/survey.stet turns the pulls into blends.
 
 ## What's proved
 The proofs are about calls that return. They don't rule out a panic, and they're checked for the kernels in demo/, bench/ and test/.
@@ -80,6 +113,12 @@ The proofs are about calls that return. They don't rule out a panic, and they're
 
 These two are claims about the pass down itself, on all of its routes. It keeps a ledger that only proofs read (fmm/ledger.stet), and writes there when it queues a row of sources, sums a batch, repeats a total for a target that's proved to be at the same place, or applies a transfer to a list of boxes. **The proofs stop at those four steps.** They take each to do what it writes, and they count a summary once it's been applied to a box's grid. Making the summary, handing it down to the targets, and adding to the right place in the totals are only tested.
 
+**Blends** (blending.stet, and `Pulls.walk` in fmm/pulls.stet)
+- Both versions give one blend or `none` for each target. No blend is below the least value or above the greatest, among the readings with a weight above 0, even in a shortfall. That holds because each is clamped to that range.
+- If `blend` succeeds, its `error` or `absolute_error` is within your tolerance, which is checked on every call. What's said above of a sum's shortfalls, its closest order, the number of its checks and its bad points is proved of `blend` too.
+- In a success or a shortfall, `absolute_error` is the largest miss at a checked target between the blends that you're given and direct ones, and `error` is that divided by the spread. The direct blends themselves are only tested.
+- In a target's walk, every reading acts exactly once, directly or through a summary. A box only acts by its summary if it's at least its width from the smallest box that holds the target. These are claims about the walk's ledger of the boxes that it adds. Each box's arithmetic, that the tree is of your readings, and that each target gets the walk of its own place are only tested, as is that a walk ends.
+
 **The recursions.** The one in `sort_distinct` is proved to end. For `sort_cell` and the pass down, a step beside the recursive call proves that it goes down at least one of the 61 levels. That isn't a `claim terminates`, which the prover only accepts for a recursion through a parallel loop if nothing in it can panic.
 
 ## What's only tested
@@ -91,3 +130,5 @@ These two are claims about the pass down itself, on all of its routes. It keeps 
 - That the summaries and the matrices that are made ahead take a fixed amount of memory for each point, beyond three depths' matrices, however deep the tree is.
 - Which targets are chosen for the spot checks, including one beside the strongest source on a map, and which one is named when a total isn't finite.
 - In the built package (test/large.stet): that 1/r reaches 1e-7 on a million awkward points and 1e-12 on fewer, that a Gaussian and a kernel with no symmetry reach the default tolerance at every pixel of a map, and that the answer is the same on one core as on several.
+- For blends: the least pull, the rule for (0, 0), which pulls are refused, that the faintest target is checked, and that a summary's doubt is a fair guide to its error.
+- In the built package (test/maps.stet): that blends meet the tolerance at every pixel of maps that are mostly far from the readings, also with weights of very different sizes, that 980,000 readings take far less time than their pairs would, and that the answer is the same on one core as on several.
