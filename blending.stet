@@ -122,6 +122,8 @@ pub fn blend(
     if latest.absolute_error <= best.absolute_error { best = latest }
   }
 
+  // Without this step, the claims about the values' range take a long search.
+  proof covered_are_among(survey, best.blends, readings)
   if not options.accepts(best.miss()) { fail :shortfall(best) }
   best
 }
@@ -284,6 +286,12 @@ spec fn are_among(blends: [F64?], readings: [Reading]) -> Bool {
         and any high in readings { high.weight > 0.0 and value <= high.value }
     }
   }
+}
+
+proof fn covered_are_among(survey: Survey, blends: [F64?], readings: [Reading]) {
+  require survey.covers(blends)
+  require identical(survey.readings, readings.filter(reading => reading.weight > 0.0))
+  claim are_among(blends, readings)
 }
 
 // Whether an answer's errors are those that its blends have at these checks.
