@@ -1,8 +1,8 @@
 # Notes
 
 ## Open questions about the spec
-- **Should a negative pull fail a blend at a target that isn't checked?** The ticket only names checked targets, so it doesn't. Such a target gets no blend, or one that's within the values but means nothing.
-- **What if a target is at a reading's place, and another reading's pull on it is infinite too?** With 1 / r², that takes a reading within about 1e-154. The rule for (0, 0) is taken to cover it. A pull there that's negative or NaN still fails the call.
+- **What's the pull on a target at a reading's very place, if the kernel is infinite at (0, 0)?** It's told as infinity, which is its true total. Rule 5 is taken to be about the blend, which is finite. Failing instead would refuse maps that succeed without the pulls, and any finite number would merge wrongly.
+- **Does `absolute_tolerance` excuse a pull?** It's in the units of the values, and the ticket holds each pull to a fraction of itself, so it doesn't. A call that asks for the pulls has to meet `tolerance` with them.
 
 ## Rules that must always hold
 These hold for blends too, with readings for sources and blends for totals. A target may have no blend.
@@ -13,12 +13,15 @@ These hold for blends too, with readings for sources and blends for totals. A ta
 5. I get one total for each target, in the order of my targets, and none is infinite or NaN.
 6. The same input gives the same answer, on any number of cores.
 7. No blend is ever below the least value or above the greatest, among the readings with a weight above 0. That goes for unchecked targets and shortfalls too.
+8. No pull that I'm told is negative, and a target with no blend always has a pull of 0.
+
+If I ask for the pulls, rules 3, 4 and 6 cover them too.
 
 ## Other rules
 - While there's a higher order to try, the spot checks have to pass by a factor of 4, since unchecked targets may do worse. Once `max_order` has been tried, meeting the tolerance is enough.
 - The first order follows from `tolerance` alone. A loose `absolute_tolerance` doesn't lower it, since the checked totals may be much smaller than the rest.
 - In a sum, terms of a summary are left out where they're negligible beside the totals around the target. Where those are far below the largest checked total, up to 8 times as much is left out, so which targets are checked has a slight effect on the totals.
-- If several orders were tried, the answer is the one with the smallest miss, which may not be the last.
+- If several orders were tried, the answer is the one with the smallest miss, which may not be the last. With pulls, that goes by the larger of `error` and `pull_error`, leaving out an `error` that `absolute_tolerance` excuses.
 - Half of the spot checks are spread evenly over the targets. A quarter are beside strong sources, unless the targets are the sources' own positions. The rest favor outliers and thinly filled regions. One that's picked twice is checked once, and every order uses the same ones.
 - A coordinate of -0 is the same as 0, and the kernel is never given a -0.
 - With no sources every total is 0, and with no targets there are no totals. The error is 0 in both cases.
@@ -26,5 +29,7 @@ These hold for blends too, with readings for sources and blends for totals. A ta
 - An option that's outside its range is the caller's mistake, and panics.
 - A blend gives an eighth of its spot checks to the faintest targets that have a blend, out of the share for outliers. It goes by the pulls at its first order.
 - If a checked target's total pull is within the tolerance of the least pull, it has a blend just if the direct version gives it one. So a total that may go either way doesn't cause a shortfall.
+- A negative pull doesn't fail a blend at a target that isn't checked. Such a target gets no blend, or one that's within the values but means nothing, and then its pull means nothing either.
+- The rule for (0, 0) covers a target at a reading's place even if another reading's pull on it is infinite too. A pull there that's negative or NaN still fails the call.
 - A total pull that isn't finite fails a blend even at an unchecked target, as a total does a sum.
 - A reading of weight 0 is still refused if its value or its place is bad.
