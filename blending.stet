@@ -104,6 +104,36 @@ pub fn blend(
   claim if fails :bad_reading(i) { readings.get(i) is some(reading) and not reading.is_valid() }
   claim if fails :bad_target(i) { targets.get(i) is some(target) and not target.is_valid() }
 
+  best = closest_blends(readings, targets, kernel, options)
+  if not options.accepts(best.miss()) { fail :shortfall(best) }
+  best
+}
+
+// Returns each target's blend by visiting every pair, in time that grows as readings × targets. Of
+// the options, only `least_pull` matters.
+pub fn blend_directly(
+  readings: [Reading],
+  targets: [Point],
+  kernel: pure fn(F64, F64) -> F64,
+  options: Options = Options {},
+) -> List<F64?> fails BlendProblem {
+  claim if succeeds { result.size == targets.size and are_among(result, readings) }
+
+  check_readings(readings, targets)
+  survey = Survey.new(readings, kernel)
+  tallies = survey.tally_directly(targets, kernel)
+  for at, tally in tallies { check_pulls(survey, targets, at, tally) }
+  blends_of(survey, targets, tallies, options.least_pull)
+}
+
+// Raises the order until the spot checks pass or there's no higher one, and returns the closest
+// answer. It's for the caller to say whether that's a shortfall.
+fn closest_blends(
+  readings: [Reading],
+  targets: [Point],
+  kernel: pure fn(F64, F64) -> F64,
+  options: Options,
+) -> Blends fails BlendProblem {
   check_readings(readings, targets)
   survey = Survey.new(readings, kernel)
   layout = survey.lay_out(targets, options.leaf_size)
@@ -124,25 +154,7 @@ pub fn blend(
 
   // Without this step, the claims about the values' range take a long search.
   proof covered_are_among(survey, best.blends, readings)
-  if not options.accepts(best.miss()) { fail :shortfall(best) }
   best
-}
-
-// Returns each target's blend by visiting every pair, in time that grows as readings × targets. Of
-// the options, only `least_pull` matters.
-pub fn blend_directly(
-  readings: [Reading],
-  targets: [Point],
-  kernel: pure fn(F64, F64) -> F64,
-  options: Options = Options {},
-) -> List<F64?> fails BlendProblem {
-  claim if succeeds { result.size == targets.size and are_among(result, readings) }
-
-  check_readings(readings, targets)
-  survey = Survey.new(readings, kernel)
-  tallies = survey.tally_directly(targets, kernel)
-  for at, tally in tallies { check_pulls(survey, targets, at, tally) }
-  blends_of(survey, targets, tallies, options.least_pull)
 }
 
 fn tally_at_order(
