@@ -104,7 +104,7 @@ pub fn blend(
   claim if fails :bad_reading(i) { readings.get(i) is some(reading) and not reading.is_valid() }
   claim if fails :bad_target(i) { targets.get(i) is some(target) and not target.is_valid() }
 
-  best = closest_blends(readings, targets, kernel, options)
+  best = closest_blends(readings, targets, kernel, options, wants_pulls: false).without_pulls()
   if not options.accepts(best.miss()) { fail :shortfall(best) }
   best
 }
@@ -127,13 +127,15 @@ pub fn blend_directly(
 }
 
 // Raises the order until the spot checks pass or there's no higher one, and returns the closest
-// answer. It's for the caller to say whether that's a shortfall.
+// answer. It's for the caller to say whether that's a shortfall. Unless the pulls are wanted, the
+// answer has none, and its `pull_error` is 0.
 fn closest_blends(
   readings: [Reading],
   targets: [Point],
   kernel: pure fn(F64, F64) -> F64,
   options: Options,
-) -> Blends fails BlendProblem {
+  wants_pulls: Bool,
+) -> BlendsWithPulls fails BlendProblem {
   check_readings(readings, targets)
   survey = Survey.new(readings, kernel)
   layout = survey.lay_out(targets, options.leaf_size)
@@ -141,15 +143,22 @@ fn closest_blends(
   first = tally_at_order(survey, targets, layout, order, kernel, options.least_pull)
   chosen = spot_checks.choose(layout, options.spot_checks, faint_targets(layout, first, options))
   checks = check_at(chosen, survey, targets, kernel, options.least_pull)
-  var best = judge(survey, targets, first, order, checks, options), error = best.error
-  while order < options.max_order and not options.is_well_within(best.miss()) {
+  var best = judge(survey, targets, first, order, checks, options, wants_pulls)
+  var error = max(best.error, best.pull_error)
+  while order < options.max_order and not best.is_well_within(options) {
     decreases options.max_order - order
 
     order = next_order(order, error, options)
     tallies = tally_at_order(survey, targets, layout, order, kernel, options.least_pull)
-    latest = judge(survey, targets, tallies, order, checks, options)
-    error = latest.error
-    if latest.absolute_error <= best.absolute_error { best = latest }
+    latest = judge(survey, targets, tallies, order, checks, options, wants_pulls)
+    error = max(latest.error, latest.pull_error)
+    is_as_close = if wants_pulls {
+      latest.worst_error(options) <= best.worst_error(options)
+    } else {
+      latest.absolute_error <= best.absolute_error
+    }
+
+    if is_as_close { best = latest }
   }
 
   // Without this step, the claims about the values' range take a long search.
@@ -210,7 +219,7 @@ fn check_at(
   })
 }
 
-// Turns one order's tallies into blends, and measures those.
+// Turns one order's tallies into blends, and into pulls if they're wanted, and measures those.
 fn judge(
   survey: Survey,
   targets: [Point],
@@ -218,13 +227,14 @@ fn judge(
   order: Order,
   checks: [Check],
   options: Options,
-) -> Blends fails BlendProblem {
+  wants_pulls: Bool,
+) -> BlendsWithPulls fails BlendProblem {
   claim succeeds or fails :total_not_finite(_)
   claim if succeeds {
     result.order == order
       and result.blends.size == targets.size
       and survey.covers(result.blends)
-      and is_measured_at(result, checks, survey.range)
+      and is_measured_at(result.without_pulls(), checks, survey.range)
   }
 
   for at, tally in tallies {
@@ -240,7 +250,10 @@ fn judge(
   blends = blends_of(survey, targets, tallies, options.least_pull)
   absolute_error = largest_miss(checks, blends)
   error = if absolute_error == 0.0 { 0.0 } else { absolute_error / survey.range.spread() }
-  Blends { blends, checked: checks.map(check => check.target), absolute_error, error, order }
+  pulls = if wants_pulls { pulls_of(survey, targets, tallies, options.least_pull) } else { [] }
+  pull_error = if wants_pulls { largest_pull_miss(checks, pulls) } else { 0.0 }
+  checked = checks.map(check => check.target)
+  BlendsWithPulls { blends, pulls, checked, absolute_error, error, pull_error, order }
 }
 
 // Whether a total pull is so close to the least pull that it may go either way.

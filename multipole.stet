@@ -5,7 +5,7 @@
 
 pub module
 
-part blending
+part blending, total_pulls
 
 import parallel
 import ./fmm/direct

@@ -113,6 +113,32 @@ pub fn true_miss(blends: [F64?], expected: [F64?]) -> F64 {
   miss
 }
 
+// The plainest way to get the pulls, which shares no code with the package.
+pub fn plain_pulls(
+  readings: [Reading],
+  targets: [Point],
+  kernel: fn(F64, F64) -> F64,
+  least_pull: F64 = 1e-200,
+) -> List<F64> {
+  sources = readings
+    .filter(it => it.weight > 0.0)
+    .map(it => { Source { x: it.x, y: it.y, strength: it.weight } })
+
+  plain_totals(sources, targets, kernel).map(total => if total < least_pull { 0.0 } else { total })
+}
+
+// The largest miss at any target, as a fraction of that target's own true pull.
+pub fn true_pull_error(pulls: [F64], expected: [F64]) -> F64 {
+  require pulls.size == expected.size
+
+  var error = 0.0
+  for k, pull in pulls {
+    if pull != expected[k] { error = max(error, (pull - expected[k]).abs() / expected[k]) }
+  }
+
+  error
+}
+
 // This falls to 1e-200 at a distance of about 0.6.
 pub fn narrow(dx: F64, dy: F64) -> F64 { (-(dx * dx + dy * dy) / 0.0008).exp() }
 

@@ -1,4 +1,5 @@
-// The readings that count, and the rules that turn a target's tally of them into its blend.
+// The readings that count, and the rules that turn a target's tally of them into its blend and
+// pull.
 import parallel
 import ./layout { Layout }
 import ./points { Point, Reading, Source }
@@ -59,6 +60,12 @@ pub fn Survey.blend(self, target: Point, tally: Tally, least_pull: F64) -> F64? 
 
   if @readings.is_empty() or value.is_nan() { panic("a pull comes from readings, and has a mean") }
   @range.clamp(value)
+}
+
+// The total pull that the user is told, which is 0 for a target that has no blend.
+pub fn Survey.pull(self, target: Point, tally: Tally, least_pull: F64) -> F64 {
+  if @pinned.has(key_of(target)) { return F64.infinity() }
+  if is_enough(tally.pull, least_pull) { tally.pull } else { 0.0 }
 }
 
 // Whether a target with this total pull has a blend.
