@@ -241,9 +241,11 @@ fn judge(
     if not survey.can_blend(targets[at], tally) { fail :total_not_finite(at) }
   }
 
-  // No order could settle a tie with the least pull, so it goes the way that its check did.
+  // No order could settle a tie with the least pull, so it goes the way that its check did. One
+  // that already does is left alone, so that its pull's error can still be measured.
   for check in checks {
     edit tally = tallies[check.target]
+    if is_enough(tally.pull, options.least_pull) == (check.blend is not none) { continue }
     if options.is_tie(tally.pull) and options.is_tie(check.pull) { tally.pull = check.pull }
   }
 

@@ -111,3 +111,21 @@ test "a higher order isn't the answer if its pulls are further off" {
   options = Options { tolerance: 1e-5, max_order: 10, spot_checks: map.size }
   expect shortfall_of(flat_town, ridge, options).order == 9
 }
+
+test "being near the least pull doesn't hide a pull's error from the spot checks" {
+  options = Options { tolerance: 0.9, max_order: 2, spot_checks: map.size }
+  far = map.map(it => Point { x: 1.0 + 0.1 * it.x, y: 0.1 * it.y })
+  answer = blend_with_pulls(town, far, gentle, options)
+  least_pull = 0.99 * (answer.pulls.min() else panic("there are targets"))
+  expect answer.pull_error > 0.0
+  expect blend_with_pulls(town, far, gentle, Options { ..options, least_pull }) == answer
+}
+
+test "a total that ties with the least pull causes no shortfall, and its pull follows its blend" {
+  total = blend_with_pulls(town, map[..1], (_, _) => 1.0).pulls[0]
+  least_pull = each(total, total.nextafter(F64.infinity()))
+  answer = blend_with_pulls(town, map, (_, _) => 1.0, Options { ..loose, max_order: 2, least_pull })
+  for at, pull in answer.pulls {
+    expect if answer.blends[at] is none { pull == 0.0 } else { pull.is_near(total, 1e-9) }
+  }
+}
