@@ -119,11 +119,20 @@ pub fn blend_directly(
 ) -> List<F64?> fails BlendProblem {
   claim if succeeds { result.size == targets.size and are_among(result, readings) }
 
+  (survey, tallies) = tally_every_pair(readings, targets, kernel)
+  blends_of(survey, targets, tallies, options.least_pull)
+}
+
+fn tally_every_pair(
+  readings: [Reading],
+  targets: [Point],
+  kernel: pure fn(F64, F64) -> F64,
+) -> (Survey, List<Tally>) fails BlendProblem {
   check_readings(readings, targets)
   survey = Survey.new(readings, kernel)
   tallies = survey.tally_directly(targets, kernel)
   for at, tally in tallies { check_pulls(survey, targets, at, tally) }
-  blends_of(survey, targets, tallies, options.least_pull)
+  (survey, tallies)
 }
 
 // Raises the order until the spot checks pass or there's no higher one, and returns the closest

@@ -64,6 +64,21 @@ pub fn blend_with_pulls(
   best
 }
 
+// Does what `blend_directly` does, and returns the blends and the total pulls.
+pub fn blend_directly_with_pulls(
+  readings: [Reading],
+  targets: [Point],
+  kernel: pure fn(F64, F64) -> F64,
+  options: Options = Options {},
+) -> (List<F64?>, List<F64>) fails PullProblem {
+  (survey, tallies) = tally_every_pair(readings, targets, kernel) catch problem {
+    fail PullProblem.from(problem)
+  }
+
+  blends = blends_of(survey, targets, tallies, options.least_pull)
+  (blends, pulls_of(survey, targets, tallies, options.least_pull))
+}
+
 fn BlendsWithPulls.without_pulls(take self) -> Blends {
   BlendsWithPulls { blends, checked, absolute_error, error, order, .. } = take self
   Blends { blends, checked, absolute_error, error, order }

@@ -1,4 +1,6 @@
-import multipole { BlendsWithPulls, Options, Point, Reading, blend, blend_with_pulls }
+import multipole {
+  BlendsWithPulls, Options, Point, Reading, blend, blend_directly_with_pulls, blend_with_pulls,
+}
 import ../fmm/samples {
   inverse_square, narrow, plain_pulls, points_in, readings_in, true_miss, true_pull_error,
 }
@@ -12,16 +14,28 @@ fn gentle(dx: F64, dy: F64) -> F64 { 1.0 / (1.0 + dx * dx + dy * dy) }
 const three = [reading(0.0, 1.0, 10.0), reading(4.0, 3.0, 30.0), reading(1.0, 0.0, 99.0)]
 const row = on_axis([0.0, 2.0, 4.0])
 
-// Returns the blends and the pulls of a map that's small enough to be exact.
+// Returns or fails with what both versions do.
 fn pulled(
   readings: [Reading],
   targets: [Point],
   kernel: pure fn(F64, F64) -> F64,
   options: Options = Options {},
 ) -> (List<F64?>, List<F64>) {
-  answer = blend_with_pulls(readings, targets, kernel, options)
-  expect answer.error == 0.0 and answer.pull_error == 0.0
-  (answer.blends, answer.pulls)
+  exact = blend_directly_with_pulls(readings, targets, kernel, options) catch problem {
+    _ = blend_with_pulls(readings, targets, kernel, options) catch other {
+      expect other == problem
+      fail problem
+    }
+
+    panic("only the direct version failed")
+  }
+
+  answer = blend_with_pulls(readings, targets, kernel, options) catch _ {
+    panic("only the fast version failed")
+  }
+
+  expect (answer.blends, answer.pulls) == exact and answer.error == 0.0 and answer.pull_error == 0.0
+  exact
 }
 
 test "a pull is the total of weight times kernel" {
@@ -60,6 +74,13 @@ test "what a blend refuses is still refused, and named" {
   expect pulled(three, on_axis([0.0, 0.0, F64.nan()]), gentle) fails :bad_target(2)
   expect pulled(three, row[1..], (dx, _) => 3.9 - dx.abs()) fails :negative_pull(1)
   expect pulled(three, row, (dx, _) => 1.0 / (dx - 2.0).abs()) fails :total_not_finite(1)
+}
+
+test "visiting every pair matches a plain double loop" {
+  readings = readings_in(each(:square, :few_places), each(7, 2500), 1)
+  targets = points_in(:square, 10, 2) + [readings[5].position()]
+  (_, pulls) = pulled(readings, targets, inverse_square)
+  expect true_pull_error(pulls, plain_pulls(readings, targets, inverse_square)) <= 1e-13
 }
 
 // With these there are too many pairs to visit, so summaries are used.
