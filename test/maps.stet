@@ -2,38 +2,7 @@
 import cores
 import multipole { Options, Point, Reading, blend, blend_directly }
 import random
-
-fn gaussian(dx: F64, dy: F64) -> F64 { (-(dx * dx + dy * dy) / 0.0008).exp() }
-
-fn inverse_square(dx: F64, dy: F64) -> F64 { 1.0 / (dx * dx + dy * dy) }
-
-fn bump(dx: F64, dy: F64) -> F64 {
-  r = (dx * dx + dy * dy).sqrt()
-  if r < 0.1 { (1.0 - 10.0 * r).powi(4) * (40.0 * r + 1.0) } else { 0.0 }
-}
-
-// Two squares that are 0.1 wide, with values from 10 to 30.
-fn towns(side: Size) -> List<Reading> {
-  List.filled_by(2 * side * side, k => {
-    (i, j) = (F64(k / 2 % side), F64(k / 2 / side))
-    (x, y, per_value) = (i / F64(10 * side), j / F64(10 * side), F64(side / 10))
-    if k % 2 == 0 {
-      Reading { x: 0.2 + x, y: 0.2 + y, weight: 1.0, value: 10.0 + i / per_value }
-    } else {
-      Reading { x: 0.7 + x, y: 0.6 + y, weight: 1.0, value: 30.0 - j / per_value }
-    }
-  })
-}
-
-fn pixels(side: Size) -> List<Point> {
-  List.filled_by(side * side, k => {
-    Point { x: F64(k % side) / F64(side), y: F64(k / side) / F64(side) }
-  })
-}
-
-fn check(holds: Bool, what: Str) {
-  if not holds { panic("expected {what}") }
-}
+import ./common/scenes { bump, check, gaussian, inverse_square, pixels, towns }
 
 fn check_pixel(blends: [F64?], x: F64, y: F64, expected: F64, allowed: F64 = 0.00002) {
   at = pixels(blends.size.isqrt()).find(Point { x, y }) else panic("the map has that pixel")

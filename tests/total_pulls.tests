@@ -150,3 +150,10 @@ test "a total that ties with the least pull causes no shortfall, and its pull fo
     expect if answer.blends[at] is none { pull == 0.0 } else { pull.is_near(total, 1e-9) }
   }
 }
+
+test "a negative total at a target that isn't checked is told as 0" {
+  targets = map + [Point { x: 9.0, y: 0.0 }]
+  options = Options { ..loose, spot_checks: 1 }
+  answer = blend_with_pulls(town, targets, (dx, _) => 2.0 - dx, options)
+  expect answer.blends[map.size] is none and answer.pulls[map.size] == 0.0
+}
