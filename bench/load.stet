@@ -120,6 +120,8 @@ fn time_steps() {
   report("100 steps", Clock.monotonic() - start, "mean order {F64(orders) / 200.0}")
 }
 
+fn town_kernel(dx: F64, dy: F64) -> F64 { (-(dx * dx + dy * dy) / 0.0008).exp() }
+
 // Blends 980,000 readings in two towns onto a map that's mostly far from both.
 fn time_blend() {
   readings = List.filled_by(980_000, k => {
@@ -133,8 +135,15 @@ fn time_blend() {
 
   pixels = List.filled_by(160_000, k => Point { x: F64(k % 400) / 400.0, y: F64(k / 400) / 400.0 })
   start = Clock.monotonic()
-  map = multipole.blend(readings, pixels, (dx, dy) => (-(dx * dx + dy * dy) / 0.0008).exp())
+  map = multipole.blend(readings, pixels, town_kernel)
   report("blend", Clock.monotonic() - start, "order {map.order}; error {map.error}")
+  again = Clock.monotonic()
+  pulled = multipole.blend_with_pulls(readings, pixels, town_kernel)
+  report(
+    "blend with pulls",
+    Clock.monotonic() - again,
+    "order {pulled.order}; error {pulled.pull_error}",
+  )
 }
 
 fn main() {
