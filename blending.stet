@@ -246,6 +246,12 @@ fn judge(
       and is_measured_at(result.without_pulls(), checks, survey.range)
   }
 
+  claim if succeeds and wants_pulls {
+    are_pulls_of(result.pulls, result.blends) and are_pulls_measured_at(result, checks)
+  }
+
+  claim if succeeds and not wants_pulls { result.pull_error == 0.0 }
+
   for at, tally in tallies {
     if not survey.can_blend(targets[at], tally) { fail :total_not_finite(at) }
   }
@@ -293,6 +299,9 @@ fn largest_miss(checks: [Check], blends: [F64?]) -> F64 {
 
 fn blends_of(survey: Survey, targets: [Point], tallies: [Tally], least_pull: Pull) -> List<F64?> {
   claim result.size == targets.size and survey.covers(result)
+  claim every at, found in result {
+    (found is not none) == survey.has_blend(targets[at], tallies[at], least_pull)
+  }
 
   parallel.filled_by(targets.size, at => survey.blend(targets[at], tallies[at], least_pull))
 }

@@ -56,6 +56,53 @@ pub fn blend_with_pulls(
   kernel: pure fn(F64, F64) -> F64,
   options: Options = Options {},
 ) -> BlendsWithPulls fails PullProblem {
+  // An answer only succeeds if its spot checks met a tolerance, with its pulls and with its blends.
+  claim if succeeds { is_accepted(result, options) }
+
+  // A shortfall misses with one of them, and is only reported once the highest order has been
+  // tried.
+  claim if fails :shortfall(closest) {
+    not is_accepted(closest, options) and judge(order: options.max_order) returned _
+  }
+
+  // Either answer has a blend or none for each target, and a pull that agrees with it.
+  claim if succeeds {
+    result.blends.size == targets.size
+      and are_among(result.blends, readings)
+      and are_pulls_of(result.pulls, result.blends)
+  }
+
+  claim if fails :shortfall(closest) {
+    closest.blends.size == targets.size
+      and are_among(closest.blends, readings)
+      and are_pulls_of(closest.pulls, closest.blends)
+  }
+
+  // Enough of its targets were checked, and its errors are those of its own blends and pulls.
+  claim if succeeds {
+    given = Survey.new(readings, kernel)
+    spot_checks.are_enough(result.checked, options.spot_checks, targets.size)
+      and check_at(result.checked, given, targets, kernel, options.least_pull) returns exact
+      and is_measured_at(result.without_pulls(), exact, given.range)
+      and are_pulls_measured_at(result, exact)
+  }
+
+  claim if fails :shortfall(closest) {
+    given = Survey.new(readings, kernel)
+    spot_checks.are_enough(closest.checked, options.spot_checks, targets.size)
+      and check_at(closest.checked, given, targets, kernel, options.least_pull) returns exact
+      and is_measured_at(closest.without_pulls(), exact, given.range)
+      and are_pulls_measured_at(closest, exact)
+  }
+
+  // A point is refused if it's bad, and only then.
+  claim if succeeds {
+    readings.all(it => it.is_valid()) and targets.all(it => it.is_valid())
+  }
+
+  claim if fails :bad_reading(i) { readings.get(i) is some(reading) and not reading.is_valid() }
+  claim if fails :bad_target(i) { targets.get(i) is some(target) and not target.is_valid() }
+
   best = closest_blends(readings, targets, kernel, options, wants_pulls: true) catch problem {
     fail PullProblem.from(problem)
   }
@@ -71,6 +118,11 @@ pub fn blend_directly_with_pulls(
   kernel: pure fn(F64, F64) -> F64,
   options: Options = Options {},
 ) -> (List<F64?>, List<F64>) fails PullProblem {
+  claim if succeeds {
+    (blends, pulls) = result
+    blends.size == targets.size and are_among(blends, readings) and are_pulls_of(pulls, blends)
+  }
+
   (survey, tallies) = tally_every_pair(readings, targets, kernel) catch problem {
     fail PullProblem.from(problem)
   }
@@ -86,19 +138,29 @@ fn BlendsWithPulls.without_pulls(take self) -> Blends {
 
 // The larger of the errors that have to be within `tolerance`.
 fn BlendsWithPulls.worst_error(self, options: Options) -> F64 {
+  claim (result <= options.tolerance) == is_accepted(self, options)
+
   if @absolute_error <= options.absolute_tolerance { @pull_error } else { max(@error, @pull_error) }
 }
 
 fn BlendsWithPulls.is_well_within(self, options: Options) -> Bool {
+  claim if result { is_accepted(self, options) }
+
   options.is_well_within(Miss { absolute: @absolute_error, relative: @error })
     and margin * @pull_error <= options.tolerance
 }
 
 fn pulls_of(survey: Survey, targets: [Point], tallies: [Tally], least_pull: Pull) -> List<F64> {
+  claim result.size == targets.size and every at, pull in result {
+    if survey.has_blend(targets[at], tallies[at], least_pull) { pull > 0.0 } else { pull == 0.0 }
+  }
+
   parallel.filled_by(targets.size, at => survey.pull(targets[at], tallies[at], least_pull))
 }
 
 fn largest_pull_miss(checks: [Check], pulls: [F64]) -> F64 {
+  claim identical(result, spot_checks.largest_size(pull_misses_of(pulls, checks)))
+
   var largest = 0.0
   for check in checks {
     (found, exact) = (pulls[check.target], if check.blend is none { 0.0 } else { check.pull })
@@ -109,4 +171,34 @@ fn largest_pull_miss(checks: [Check], pulls: [F64]) -> F64 {
   }
 
   largest
+}
+
+// The claims above are written in these terms, which call none of the code.
+
+spec fn is_accepted(answer: BlendsWithPulls, options: Options) -> Bool {
+  answer.pull_error <= options.tolerance
+    and (answer.error <= options.tolerance or answer.absolute_error <= options.absolute_tolerance)
+}
+
+// Whether there's a pull for each target, which is above 0 if it has a blend and 0 if it hasn't. So
+// none is negative or NaN.
+spec fn are_pulls_of(pulls: [F64], blends: [F64?]) -> Bool {
+  pulls.size == blends.size and every at, pull in pulls {
+    if blends[at] is none { pull == 0.0 } else { pull > 0.0 }
+  }
+}
+
+// Whether an answer's `pull_error` is the one that its pulls have at these checks.
+spec fn are_pulls_measured_at(answer: BlendsWithPulls, checks: [Check]) -> Bool {
+  identical(answer.pull_error, spot_checks.largest_size(pull_misses_of(answer.pulls, checks)))
+}
+
+spec fn pull_misses_of(pulls: [F64], checks: [Check]) -> [F64] {
+  checks.map(check => pull_miss_of(pulls, check))
+}
+
+spec fn pull_miss_of(pulls: [F64], check: Check) -> F64 {
+  found = pulls.get(check.target) else return F64.nan()
+  exact = if check.blend is none { 0.0 } else { check.pull }
+  if found == exact { 0.0 } else { (found - exact) / exact }
 }

@@ -150,6 +150,10 @@ pub spec fn Range.is_of(self, readings: [Reading]) -> Bool {
     and every it in readings { not it.value < @least and not it.value > @greatest }
 }
 
+pub spec fn Survey.has_blend(self, target: Point, tally: Tally, least_pull: F64) -> Bool {
+  @pinned.has(key_of(target)) or is_enough(tally.pull, least_pull)
+}
+
 pub spec fn Survey.holds(self, value: F64) -> Bool {
   not @readings.is_empty() and @range.least <= value <= @range.greatest
 }
