@@ -145,6 +145,38 @@ fn closest_blends(
   options: Options,
   wants_pulls: Bool,
 ) -> BlendsWithPulls fails BlendProblem {
+  claim never fails :shortfall(_)
+  claim if succeeds {
+    result.is_well_within(options) or judge(order: options.max_order) returned _
+  }
+
+  claim if succeeds {
+    result.blends.size == targets.size and are_among(result.blends, readings)
+  }
+
+  claim if succeeds {
+    if wants_pulls { are_pulls_of(result.pulls, result.blends) } else { result.pull_error == 0.0 }
+  }
+
+  claim if succeeds {
+    given = Survey.new(readings, kernel)
+    spot_checks.are_enough(result.checked, options.spot_checks, targets.size)
+      and check_at(result.checked, given, targets, kernel, options.least_pull) returns exact
+      and is_measured_at(result.without_pulls(), exact, given.range)
+      and (not wants_pulls or are_pulls_measured_at(result, exact))
+  }
+
+  claim if succeeds and not wants_pulls {
+    every judge() returned other { not other.absolute_error < result.absolute_error }
+  }
+
+  claim if succeeds {
+    readings.all(it => it.is_valid()) and targets.all(it => it.is_valid())
+  }
+
+  claim if fails :bad_reading(i) { readings.get(i) is some(reading) and not reading.is_valid() }
+  claim if fails :bad_target(i) { targets.get(i) is some(target) and not target.is_valid() }
+
   check_readings(readings, targets)
   survey = Survey.new(readings, kernel)
   layout = survey.lay_out(targets, options.leaf_size)
