@@ -83,12 +83,28 @@ A map is as accurate far from the readings as among them, and the time grows wit
 - **A thin ridge or ring in the kernel can fall between a grid's nodes,** and then only a spot check finds it. With a kernel that doesn't just fall with distance, an unchecked target may miss by several times the tolerance, or by any amount on such a ridge.
 - **Numbers below 1e-308 have lost digits.** Where weights, kernel values or pulls that small matter, as they can with a `least_pull` of 0, their readings are visited directly. So are those of a box whose summary isn't finite, as when its weights add up to over 1e308. That's right but slow.
 
+## Total pulls
+To fade a map's faint parts, or to merge two maps, ask for each target's total pull. `blend_with_pulls` takes the same arguments as `blend`, and `blend_directly_with_pulls` returns the pair `(blends, pulls)` by visiting every pair. With the readings above:
+
+```stet
+targets = [Point { x: 2.0, y: 0.0 }]
+map = multipole.blend_with_pulls(readings, targets, (dx, dy) => 1.0 / (1.0 + dx * dx + dy * dy))
+Console.print("halfway, the blend rests on a pull of {map.pulls[0]}")  // 0.8
+```
+
+- `blend_with_pulls` returns all that `blend` does, and `pulls`, in the targets' order and in the units of weight times kernel. A target with no blend has a pull of exactly 0, even if its true total is a little more. Every other pull is above 0.
+- Each pull is within `tolerance` of its true total, as a fraction of that total, however faint it is. The limits above apply to pulls too, and where they bite, a pull tends to miss by more than its blend.
+- `pull_error` is the largest such fraction at a checked target. If it misses `tolerance`, the order is raised or the call falls short, even where `blend` would succeed. `absolute_tolerance` doesn't excuse it. An ordinary map needs no higher order, and takes the same time as without the pulls.
+- Both calls fail with a `PullProblem`. It has the cases of a `BlendProblem`, and its `:shortfall(closest)` has the pulls.
+- To merge two maps, take the mean of their blends, weighted by their pulls. A batch counts for nothing where its pull is below `least_pull`, so keep that low until you've merged.
+- **If the kernel is infinite at (0, 0), so is the pull at a reading's very place.** When you merge, take that map's blend there. If both pulls are infinite, they can't say how to weigh the two blends.
+
 ## How it works
 The sources and the targets are each sorted along a Z curve and into a quadtree (fmm/curve.stet, fmm/tree.stet), or into one if they're the same points. Boxes are summarized on grids of Chebyshev nodes, which are held by the terms of their Chebyshev series (fmm/series.stet). A pass up summarizes the larger boxes of sources, and the matrices between grids are made from samples of the kernel (fmm/method.stet, fmm/transfers.stet). They're made ahead for the depths that have the most boxes, and as they're needed at the rest.
 
 The pass down forks over the cores (fmm/passes.stet). At each level, a box of targets either sums the nine boxes that touch it directly, or is split if that's cheaper. Its children then take the summaries of the boxes that no longer touch them (fmm/plan.stet). Each summary is cut to the terms that matter beside the totals around its target, so small boxes use few (fmm/fields.stet). Terms that barely matter are multiplied in single precision (fmm/singles.stet). If the spot checks miss, the passes run again at a higher order. A call with at most 100,000 pairs skips the passes, and visits them all. The lemmas are in fmm/proofs/.
 
-A blend (blending.stet) shares the trees and the pass up, but has no pass down. Each target walks down the readings' tree on its own (fmm/pulls.stet). For a box that's at least its width away, the kernel is sampled at the grid's nodes and the box's corners, which show how far off the summary may be (fmm/stencil.stet). The summary is used if that's small beside the target's own pull, and otherwise the box is opened. Small boxes are visited directly (fmm/tally.stet). fmm/survey.stet turns the pulls into blends.
+A blend (blending.stet) shares the trees and the pass up, but has no pass down. Each target walks down the readings' tree on its own (fmm/pulls.stet). For a box that's at least its width away, the kernel is sampled at the grid's nodes and the box's corners, which show how far off the summary may be (fmm/stencil.stet). The summary is used if that's small beside the target's own pull, and otherwise the box is opened. Small boxes are visited directly (fmm/tally.stet). fmm/survey.stet turns the pulls into blends. Asking for the total pulls (total_pulls.stet) doesn't change the walks, but has the spot checks measure those too.
 
 ## What's proved
 The proofs are about calls that return. They don't rule out a panic, and they're checked for the kernels in demo/, bench/ and test/.
@@ -119,6 +135,11 @@ These two are claims about the pass down itself, on all of its routes. It keeps 
 - In a success or a shortfall, `absolute_error` is the largest miss at a checked target between the blends that you're given and direct ones, and `error` is that divided by the spread. The direct blends themselves are only tested.
 - In a target's walk, every reading acts exactly once, directly or through a summary. A box only acts by its summary if it's at least its width from the smallest box that holds the target. These are claims about the walk's ledger of the boxes that it adds. Each box's arithmetic, that the tree is of your readings, and that each target gets the walk of its own place are only tested, as is that a walk ends.
 
+**Total pulls** (total_pulls.stet)
+- Both versions give one pull for each target. It's exactly 0 if the target has no blend and above 0 if it has one, even in a shortfall, so none is negative or NaN. Their blends stay among the values too.
+- If `blend_with_pulls` succeeds, its `pull_error` is within `tolerance`, and its `error` or `absolute_error` is within your tolerance. That's checked on every call. It only reports a shortfall after it has tried `max_order`, and only with an answer that misses one of those two rules.
+- In a success or a shortfall, `pull_error` is the largest miss at a checked target between the pulls that you're given and direct ones, each as a fraction of the direct one. What's said above of a blend's two errors, the number of its checks and its bad points is proved of `blend_with_pulls` too. The direct pulls themselves, and which order's answer is kept, are only tested.
+
 **The recursions.** The one in `sort_distinct` is proved to end. For `sort_cell` and the pass down, a step beside the recursive call proves that it goes down at least one of the 61 levels. That isn't a `claim terminates`, which the prover only accepts for a recursion through a parallel loop if nothing in it can panic.
 
 ## What's only tested
@@ -132,3 +153,4 @@ These two are claims about the pass down itself, on all of its routes. It keeps 
 - In the built package (test/large.stet): that 1/r reaches 1e-7 on a million awkward points and 1e-12 on fewer, that a Gaussian and a kernel with no symmetry reach the default tolerance at every pixel of a map, and that the answer is the same on one core as on several.
 - For blends: the least pull, the rule for (0, 0), which pulls are refused, that the faintest target is checked, and that a summary's doubt is a fair guide to its error.
 - In the built package (test/maps.stet): that blends meet the tolerance at every pixel of maps that are mostly far from the readings, also with weights of very different sizes, that 980,000 readings take far less time than their pairs would, and that the answer is the same on one core as on several.
+- In the built package (test/total_pulls.stet): the same for the pulls, that two towns' maps merge into the map of both, and that asking for their pulls doesn't raise the order.
