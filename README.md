@@ -107,21 +107,24 @@ The pass down forks over the cores (fmm/passes.stet). At each level, a box of ta
 A blend (blending.stet) shares the trees and the pass up, but has no pass down. Each target walks down the readings' tree on its own (fmm/pulls.stet). For a box that's at least its width away, the kernel is sampled at the grid's nodes and the box's corners, which show how far off the summary may be (fmm/stencil.stet). The summary is used if that's small beside the target's own pull, and otherwise the box is opened. Small boxes are visited directly (fmm/tally.stet). fmm/survey.stet turns the pulls into blends. Asking for the total pulls (total_pulls.stet) doesn't change the walks, but has the spot checks measure those too.
 
 ## What's proved
-The proofs are about calls that return. They don't rule out a panic, and they're checked for the kernels in demo/, bench/ and test/.
+The proofs are about calls that return. They don't rule out a panic, and they're checked for the kernels in demo/, bench/ and test/. Three things are only tested, for sums, blends and pulls alike:
+- That a call succeeds, and that it's accurate at the targets that weren't spot checked.
+- That the direct answers are right. The spot checks compare with those, and share some arithmetic with the fast answers, so they wouldn't show a mistake in it.
+- Which targets get a blend, including the rules for `least_pull` and for (0, 0).
 
 **The answer** (multipole.stet)
-- If `sum` succeeds, it has one finite total for each target, and its `error` or `absolute_error` is within your tolerance. That holds because the answer is checked on every call. Whether a call succeeds is only tested.
+- If `sum` succeeds, it has one finite total for each target, and its `error` or `absolute_error` is within your tolerance. That holds because the answer is checked on every call.
 - It only reports a shortfall after it has tried `max_order`, and only with an answer that misses both tolerances.
 - In both cases, no order that it tried had a smaller `absolute_error` than the answer.
 - In both cases, it checked every target if there are no more than `spot_checks`. Otherwise it checked at least half that many different ones, and no more than that many.
-- `absolute_error` is the largest miss at a checked target, between the totals that you're given and direct sums over your own lists. `error` is that miss divided by the largest of those sums in size. The direct sums themselves are only tested.
+- `absolute_error` is the largest miss at a checked target, between the totals that you're given and direct sums over your own lists. `error` is that miss divided by the largest of those sums in size.
 - It never succeeds with a bad point, and a point that it names as bad is one. The limits that make a point bad are only tested.
 
 **The trees** (fmm/tree.stet, fmm/layout.stet)
 - Sorting into a tree neither loses nor repeats a point, and each keeps its place.
 - A box's children are quarters of it, and share out its points with no gap or overlap.
 - A box holds just the points that lie inside it, once they're rounded to the tree's finest unit. That rounding is only tested.
-- A crowd of points at one place, called a pile, is held by its first point. That one has the sum of their strengths, and they all get its total. Every other source keeps its own strength, and every total goes back to its own target.
+- A crowd of points at one place, called a pile, is held by its first point. That one has the sum of their strengths, and every other source keeps its own. In a sum, all of a pile's targets get its total, and every total goes back to its own target.
 
 **The pairs** (`sorted_totals` in fmm/passes.stet). With more than 100,000 pairs, the totals that are checked and returned are those of the passes, on trees of your own points. That limit, and that the passes get your kernel, are only tested. In those passes:
 - Every source acts on every target exactly once, either directly or through a summary, with a pile counted as its first point.
@@ -132,19 +135,19 @@ These two are claims about the pass down itself, on all of its routes. It keeps 
 **Blends** (blending.stet, and `Pulls.walk` in fmm/pulls.stet)
 - Both versions give one blend or `none` for each target. No blend is below the least value or above the greatest, among the readings with a weight above 0, even in a shortfall. That holds because each is clamped to that range.
 - If `blend` succeeds, its `error` or `absolute_error` is within your tolerance, which is checked on every call. What's said above of a sum's shortfalls, its closest order, the number of its checks and its bad points is proved of `blend` too.
-- In a success or a shortfall, `absolute_error` is the largest miss at a checked target between the blends that you're given and direct ones, and `error` is that divided by the spread. The direct blends themselves are only tested.
+- In a success or a shortfall, `absolute_error` is the largest miss at a checked target between the blends that you're given and direct ones, and `error` is that divided by the spread.
 - In a target's walk, every reading acts exactly once, directly or through a summary. A box only acts by its summary if it's at least its width from the smallest box that holds the target. These are claims about the walk's ledger of the boxes that it adds. Each box's arithmetic, that the tree is of your readings, and that each target gets the walk of its own place are only tested, as is that a walk ends.
 
 **Total pulls** (total_pulls.stet)
-- Both versions give one pull for each target. It's exactly 0 if the target has no blend and above 0 if it has one, even in a shortfall, so none is negative or NaN. Their blends stay among the values too.
+- Both versions give one pull for each target. It's exactly 0 if the target has no blend and above 0 if it has one, even in a shortfall, so none is negative or NaN. That a pull is only infinite at a reading's very place is only tested. Their blends stay among the values too.
 - If `blend_with_pulls` succeeds, its `pull_error` is within `tolerance`, and its `error` or `absolute_error` is within your tolerance. That's checked on every call. It only reports a shortfall after it has tried `max_order`, and only with an answer that misses one of those two rules.
-- In a success or a shortfall, `pull_error` is the largest miss at a checked target between the pulls that you're given and direct ones, each as a fraction of the direct one. What's said above of a blend's two errors, the number of its checks and its bad points is proved of `blend_with_pulls` too. The direct pulls themselves, and which order's answer is kept, are only tested.
+- In a success or a shortfall, `pull_error` is the largest miss at a checked target between the pulls that you're given and direct ones, each as a fraction of the direct one. What's said above of a blend's two errors, the number of its checks and its bad points is proved of `blend_with_pulls` too. That it keeps the closest order's answer is only tested.
 
-**The recursions.** The one in `sort_distinct` is proved to end. For `sort_cell` and the pass down, a step beside the recursive call proves that it goes down at least one of the 61 levels. That isn't a `claim terminates`, which the prover only accepts for a recursion through a parallel loop if nothing in it can panic.
+**The recursions.** That a whole call ends is only tested. The recursion in `sort_distinct` is proved to end. Those in `sort_cell` and the pass down are proved to go down at least one of the tree's 61 levels each time.
 
 ## What's only tested
 - That the passes do what their ledger says. With polynomial kernels, which grids hold exactly, they match a plain double loop to rounding. Far pairs that are summed directly, piles, and points that no box can part each have a test that checks that it took that route.
-- That a call with at most 100,000 pairs, or `sum_directly`, visits each pair once.
+- That a call with at most 100,000 pairs, or a direct version, visits each pair once.
 - The arithmetic of interpolation, transfers and direct sums, and that the sign of a zero changes no total.
 - That a whole sum is right with each kind of shared mirror matrix, and with and without single precision. Those tests fail if the sum stops using them.
 - That a tolerance of 1e-3 is reached, at unchecked targets too, for five common kernels on eight shapes of input.
