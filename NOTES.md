@@ -14,6 +14,7 @@ These hold for blends too, with readings for sources and blends for totals. A ta
 6. The same input gives the same answer, on any number of cores.
 7. No blend is ever below the least value or above the greatest, among the readings with a weight above 0. That goes for unchecked targets and shortfalls too.
 8. No pull that I'm told is negative, and a target with no blend always has a pull of 0.
+9. A version that visits every pair asks my kernel about nothing but its pairs' displacements and (0, 0).
 
 If I ask for the pulls, rules 3, 4 and 6 cover them too.
 

@@ -50,7 +50,7 @@ demo/main.stet draws the gravity of a galaxy, bench/main.stet times the package 
 
 ## What to expect
 - **The error comes from a sample.** An unchecked target may miss by more, most of all where its total is far larger than the checked ones, or at the rim of a kernel that falls to exactly 0, where it can be over 100 times the tolerance. More `spot_checks` make that less likely. A total that's far smaller than those may have fewer correct digits than the tolerance suggests.
-- **The kernel has to be smooth away from (0, 0).** It's also asked about displacements that no pair has, between the nodes of grids, and those can be several times as long as the farthest pair's. One with a jump, or with many waves across the points, usually ends in a shortfall.
+- **The kernel has to be smooth away from (0, 0).** A fast call also asks it about displacements that no pair has, and those can be several times as long as the farthest pair's, wherever the points lie. A direct version only asks about its pairs' displacements and (0, 0). One with a jump, or with many waves across the points, usually ends in a shortfall.
 - **Boxes go down to about 1e-18 of the largest coordinate.** Different points that are closer than that are summed directly, which is right but slow. So don't mark a missing position with a number such as 1e30.
 
 ## Blending
@@ -148,6 +148,7 @@ These two are claims about the pass down itself, on all of its routes. It keeps 
 ## What's only tested
 - That the passes do what their ledger says. With polynomial kernels, which grids hold exactly, they match a plain double loop to rounding. Far pairs that are summed directly, piles, and points that no box can part each have a test that checks that it took that route.
 - That a call with at most 100,000 pairs, or a direct version, visits each pair once.
+- Which displacements the kernel is asked about: just the pairs' and (0, 0) in a direct version, and none over four times as long as the farthest pair's in a fast one.
 - The arithmetic of interpolation, transfers and direct sums, and that the sign of a zero changes no total.
 - That a whole sum is right with each kind of shared mirror matrix, and with and without single precision. Those tests fail if the sum stops using them.
 - That a tolerance of 1e-3 is reached, at unchecked targets too, for five common kernels on eight shapes of input.

@@ -1,6 +1,7 @@
 // The sources and the targets, each sorted into a tree on a scale that they share.
 import math
 import parallel
+import ./bounds { Bounds }
 import ./cells { Scale }
 import ./points { Point, Source }
 import ./rows { lanes }
@@ -15,6 +16,8 @@ pub type Layout {
   // the strength of them all.
   pub readonly strengths: List<F64>,
   pub readonly leaf_size: Int,
+  // Each pair's displacement is inside these, and some pair's is on each edge.
+  pub readonly displacements: Bounds,
 }
 
 pub fn Layout.new(sources: [Source], targets: [Point], leaf_size: Int) -> Layout {
@@ -23,18 +26,17 @@ pub fn Layout.new(sources: [Source], targets: [Point], leaf_size: Int) -> Layout
     and identical(result.target_tree().scale, result.scale)
 
   are_same = sources.size == targets.size and have_same_places(sources, targets)
-  largest = largest_coordinate(targets, target => target)
-  scale = Scale.covering(
-    if are_same { largest } else { max(largest, largest_coordinate(sources, Source.position)) }
-  )
-
+  target_bounds = Bounds.of(targets, target => target)
+  source_bounds = if are_same { target_bounds } else { Bounds.of(sources, Source.position) }
+  scale = Scale.covering(max(source_bounds.reach(), target_bounds.reach()))
   (source_tree, own_target_tree) = parallel.both_complete(
     () => Tree.new(sources, Source.position, scale, leaf_size),
     () => if are_same { none } else { some(Tree.new(targets, target => target, scale, leaf_size)) },
   )
 
   strengths = strengths_in(source_tree, sources)
-  Layout { scale, source_tree, own_target_tree, strengths, leaf_size }
+  displacements = Bounds.between(source_bounds, target_bounds)
+  Layout { scale, source_tree, own_target_tree, strengths, leaf_size, displacements }
 }
 
 pub fn Layout.target_tree(self) -> read Tree {
@@ -107,15 +109,6 @@ fn are_same_places(sources: [Source], targets: [Point]) -> Bool {
   }
 
   true
-}
-
-fn largest_coordinate<T: Plain>(items: [T], place: pure fn(T) -> Point) -> F64 {
-  parallel.reduce(
-    items,
-    0.0,
-    (largest, item) => max(largest, max(place(item).x.abs(), place(item).y.abs())),
-    (a, b) => max(a, b),
-  )
 }
 
 // The claims above are written in these terms.

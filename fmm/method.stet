@@ -148,6 +148,9 @@ fn busy_depths(layout: Layout, order: Order) -> List<Int> {
   boxes = List.filled_by(cells.root_level + 1, depth => min(sources[depth], targets[depth]))
   var depths =
     List.filled_by(boxes.size, depth => depth).filter(depth => boxes[depth] >= many_boxes)
+
+  // A transfer for a wider box would ask the kernel about displacements far beyond any pair's.
+  depths.retain(depth => 2.0 * width_at(layout.scale, depth) <= layout.displacements.reach())
   depths.sort_by(depth => -boxes[depth])
   points = layout.source_tree.indexes.size + layout.target_tree().indexes.size
   depths.truncate(few_depths + numbers_per_point * points / (far_offsets.size * order.pow(4)))

@@ -9,6 +9,11 @@ pub const max_coordinate = 1e300
 
 pub fn Point.is_valid(self) -> Bool { @x.abs() <= max_coordinate and @y.abs() <= max_coordinate }
 
+pub fn Point.minus(self, other: Point) -> Point { Point { x: @x - other.x, y: @y - other.y } }
+
+// The distance from (0, 0), along the axis on which it's further.
+pub fn Point.reach(self) -> F64 { max(@x.abs(), @y.abs()) }
+
 pub fn Source.position(self) -> Point { Point { x: @x, y: @y } }
 
 pub fn Source.is_valid(self) -> Bool { @position().is_valid() and @strength.is_finite() }

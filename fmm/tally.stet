@@ -38,8 +38,15 @@ pub simd fn Columns.tally(
   for at in start..end by lanes {
     (xs, ys, count) = (@xs[at..at + lanes], @ys[at..at + lanes], end - at)
     (weights, levels) = (@weights[at..at + lanes], @levels[at..at + lanes])
-    var row: Row = [0.0; lanes]
-    for k in 0..lanes { row[k] = kernel(x - xs[k], y - ys[k]) }
+
+    // The lanes past the end repeat the row's first pair, since they may hold no reading's place.
+    var across: Row = [0.0; lanes], up: Row = [0.0; lanes], row: Row = [0.0; lanes]
+    for k in 0..lanes {
+      across[k] = x - if k < count { xs[k] } else { xs[0] }
+      up[k] = y - if k < count { ys[k] } else { ys[0] }
+    }
+
+    for k in 0..lanes { row[k] = kernel(across[k], up[k]) }
     for k in 0..lanes {
       // All but the first of a pile have no weight, and the kernel may be infinite there.
       influence = if (k < count) & (weights[k] > 0.0) { row[k] } else { 0.0 }
