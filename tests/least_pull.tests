@@ -1,0 +1,39 @@
+// Which targets get a blend, when their totals are at or near the least pull.
+import multipole { Options, Point, Reading, blend_directly_with_pulls, blend_with_pulls }
+import ../fmm/samples { true_miss, true_pull_error }
+
+// Some readings of one weight, which are at one place or close together.
+type Station { is_pile: Bool, weight: u8, weight_digits: i8 }
+type Stations = List<Station> where 1 <= it.size <= 3
+
+fn readings_at(stations: [Station], count: Size) -> List<Reading> {
+  List.filled_by(count, k => {
+    (number, station) = (F64(k % stations.size), stations[k % stations.size])
+    Reading {
+      x: number + if station.is_pile { 0.0 } else { 1e-4 * F64(k) },
+      y: 0.0,
+      weight: 0.1 * (F64(station.weight) + 1.0) * F64(10).powi(station.weight_digits / 8),
+      value: number,
+    }
+  })
+}
+
+// This only depends on dy, and passes through every size from 1e-283 down to 0 along the column.
+fn fading(_dx: F64, dy: F64) -> F64 { (-650.0 - dy).exp() }
+
+const column = List.filled_by(101, k => Point { x: 0.0, y: F64(k) })
+
+test "both versions agree however faint the pulls are" (stations: Stations, is_tight: Bool) {
+  set_time_limit(120s)
+  readings = readings_at(stations, 1000)
+  options = Options {
+    tolerance: if is_tight { 1e-13 } else { 1e-3 },
+    least_pull: 0.0,
+    spot_checks: 8,
+  }
+
+  (blends, pulls) = blend_directly_with_pulls(readings, column, fading, options)
+  fast = blend_with_pulls(readings, column, fading, options)
+  expect true_miss(fast.blends, blends) <= options.tolerance * F64(stations.size - 1)
+  expect true_pull_error(fast.pulls, pulls) <= options.tolerance
+}
