@@ -65,7 +65,7 @@ map = multipole.blend(readings, [Point { x: 2.0, y: 0.0 }], (dx, dy) => 1.0 / (d
 if map.blends[0] is some(value) { Console.print("halfway, it's {value}") }  // 25
 ```
 
-- `blend` returns `blends`, in the targets' order. One is `none` if its target's total pull is 0 or below `least_pull`. A total that's within the tolerance of `least_pull`, as a fraction of it, may go either way.
+- `blend` returns `blends`, in the targets' order. One is `none` if its target's total pull is below `least_pull`. A total below 1e-308 has lost digits, so in both versions a smaller `least_pull`, such as 0, acts as 1e-308. A total that's within the tolerance of `least_pull`, as a fraction of it, may go either way.
 - A reading of weight 0 counts for nothing. The *spread* is the greatest of the others' values minus the least, and no blend is ever outside those two.
 - It also returns `checked`, `order` and both errors, as `sum` does. `absolute_error` is the largest miss of a checked blend, and `error` is that divided by the spread, or 0 if there's no miss. Both are infinite if the two versions differ on whether a checked target has a blend. Some checks go where the pull is faintest.
 - The kernel may be infinite at (0, 0). A target at the very place of some readings then gets the mean of just their values, by their weights, whatever `least_pull` is.
@@ -81,7 +81,7 @@ A map is as accurate far from the readings as among them, and the time grows wit
 - **A blend is slower than a sum.** With a million readings, a target takes 1 to 12 microseconds on four cores, and three times that at a tolerance of 1e-12. That's 1.5 seconds for two towns on 160,000 pixels, and 4 to 12 seconds for a million pixels among the readings.
 - **At the rim of a kernel that falls to exactly 0,** or at a jump, summaries don't hold, so the readings along the rim are visited directly where they matter. That can make a target's time grow as the square root of the number of readings. A target that only just reaches some readings rests on the kernel's last digits, so write the kernel in a form that can't round to below 0, and raise `least_pull` to leave such targets blank.
 - **A thin ridge or ring in the kernel can fall between a grid's nodes,** and then only a spot check finds it. With a kernel that doesn't just fall with distance, an unchecked target may miss by several times the tolerance, or by any amount on such a ridge.
-- **Numbers below 1e-308 have lost digits.** Where weights, kernel values or pulls that small matter, as they can with a `least_pull` of 0, their readings are visited directly. So are those of a box whose summary isn't finite, as when its weights add up to over 1e308. That's right but slow.
+- **Numbers below 1e-308 have lost digits.** Where weights, kernel values or single pulls that small matter to a total that has a blend, their readings are visited directly. So are those of a box whose summary isn't finite, as when its weights add up to over 1e308. That's right but slow.
 
 ## Total pulls
 To fade a map's faint parts, or to merge two maps, ask for each target's total pull. `blend_with_pulls` takes the same arguments as `blend`, and `blend_directly_with_pulls` returns the pair `(blends, pulls)` by visiting every pair. With the readings above:

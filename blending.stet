@@ -5,8 +5,8 @@ part of multipole
 pub type Reading = points.Reading
 
 pub data Blends {
-  // One for each target, in the targets' order. It's none where the total pull is 0, or is below
-  // `least_pull`.
+  // One for each target, in the targets' order. It's none where the total pull is below
+  // `least_pull`, or below 1e-308.
   blends: List<F64?>,
   // The positions of the targets that were also blended directly.
   checked: List<Int>,
@@ -76,14 +76,14 @@ pub fn blend(
   claim if succeeds {
     given = Survey.new(readings, kernel)
     spot_checks.are_enough(result.checked, options.spot_checks, targets.size)
-      and check_at(result.checked, given, targets, kernel, options.least_pull) returns exact
+      and check_at(result.checked, given, targets, kernel, options.threshold()) returns exact
       and is_measured_at(result, exact, given.range)
   }
 
   claim if fails :shortfall(closest) {
     given = Survey.new(readings, kernel)
     spot_checks.are_enough(closest.checked, options.spot_checks, targets.size)
-      and check_at(closest.checked, given, targets, kernel, options.least_pull) returns exact
+      and check_at(closest.checked, given, targets, kernel, options.threshold()) returns exact
       and is_measured_at(closest, exact, given.range)
   }
 
@@ -120,7 +120,7 @@ pub fn blend_directly(
   claim if succeeds { result.size == targets.size and are_among(result, readings) }
 
   (survey, tallies) = tally_every_pair(readings, targets, kernel)
-  blends_of(survey, targets, tallies, options.least_pull)
+  blends_of(survey, targets, tallies, options.threshold())
 }
 
 fn tally_every_pair(
@@ -161,7 +161,7 @@ fn closest_blends(
   claim if succeeds {
     given = Survey.new(readings, kernel)
     spot_checks.are_enough(result.checked, options.spot_checks, targets.size)
-      and check_at(result.checked, given, targets, kernel, options.least_pull) returns exact
+      and check_at(result.checked, given, targets, kernel, options.threshold()) returns exact
       and is_measured_at(result.without_pulls(), exact, given.range)
       and (not wants_pulls or are_pulls_measured_at(result, exact))
   }
@@ -181,16 +181,16 @@ fn closest_blends(
   survey = Survey.new(readings, kernel)
   layout = survey.lay_out(targets, options.leaf_size)
   var order = first_order(options)
-  first = tally_at_order(survey, targets, layout, order, kernel, options.least_pull)
+  first = tally_at_order(survey, targets, layout, order, kernel, options.threshold())
   chosen = spot_checks.choose(layout, options.spot_checks, faint_targets(layout, first, options))
-  checks = check_at(chosen, survey, targets, kernel, options.least_pull)
+  checks = check_at(chosen, survey, targets, kernel, options.threshold())
   var best = judge(survey, targets, first, order, checks, options, wants_pulls)
   var error = max(best.error, best.pull_error)
   while order < options.max_order and not best.is_well_within(options) {
     decreases options.max_order - order
 
     order = next_order(order, error, options)
-    tallies = tally_at_order(survey, targets, layout, order, kernel, options.least_pull)
+    tallies = tally_at_order(survey, targets, layout, order, kernel, options.threshold())
     latest = judge(survey, targets, tallies, order, checks, options, wants_pulls)
     error = max(latest.error, latest.pull_error)
     is_as_close = if wants_pulls {
@@ -231,7 +231,7 @@ fn faint_targets(layout: Layout, tallies: [Tally], options: Options) -> List<Siz
     (start, end) = (stretch * size / count, (stretch + 1) * size / count)
     faintest = indexes[start..end].find_min_by(target => {
       pull = tallies[target].pull
-      if is_enough(pull, options.least_pull) { (0, pull) } else { (1, -pull) }
+      if is_enough(pull, options.threshold()) { (0, pull) } else { (1, -pull) }
     })
 
     start + (faintest else panic("no stretch is empty"))
@@ -292,22 +292,28 @@ fn judge(
   // that already does is left alone, so that its pull's error can still be measured.
   for check in checks {
     edit tally = tallies[check.target]
-    if is_enough(tally.pull, options.least_pull) == (check.blend is not none) { continue }
+    if is_enough(tally.pull, options.threshold()) == (check.blend is not none) { continue }
     if options.is_tie(tally.pull) and options.is_tie(check.pull) { tally.pull = check.pull }
   }
 
-  blends = blends_of(survey, targets, tallies, options.least_pull)
+  blends = blends_of(survey, targets, tallies, options.threshold())
   absolute_error = largest_miss(checks, blends)
   error = if absolute_error == 0.0 { 0.0 } else { absolute_error / survey.range.spread() }
-  pulls = if wants_pulls { pulls_of(survey, targets, tallies, options.least_pull) } else { [] }
+  pulls = if wants_pulls { pulls_of(survey, targets, tallies, options.threshold()) } else { [] }
   pull_error = if wants_pulls { largest_pull_miss(checks, pulls) } else { 0.0 }
   checked = checks.map(check => check.target)
   BlendsWithPulls { blends, pulls, checked, absolute_error, error, pull_error, order }
 }
 
+// A total below this has lost digits, and so depends on how its readings were grouped.
+const faintest_pull = 1e-308
+
+// The least total pull that gets a blend.
+fn Options.threshold(self) -> Pull { max(@least_pull, faintest_pull) }
+
 // Whether a total pull is so close to the least pull that it may go either way.
 fn Options.is_tie(self, pull: F64) -> Bool {
-  (pull - @least_pull).abs() <= @tolerance * @least_pull
+  (pull - @threshold()).abs() <= @tolerance * @threshold()
 }
 
 fn Blends.miss(self) -> Miss { Miss { absolute: @absolute_error, relative: @error } }

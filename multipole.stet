@@ -38,7 +38,7 @@ pub data Options {
   spot_checks: Count = 128,
   // A box with more points than this is split. A smaller one is too, where that's quicker.
   leaf_size: Count = 64,
-  // A target whose total pull is below this has no blend. Sums don't use it.
+  // A target whose total pull is below this, or below 1e-308, has no blend. Sums don't use it.
   least_pull: Pull = 1e-200,
 }
 

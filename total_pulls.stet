@@ -82,7 +82,7 @@ pub fn blend_with_pulls(
   claim if succeeds {
     given = Survey.new(readings, kernel)
     spot_checks.are_enough(result.checked, options.spot_checks, targets.size)
-      and check_at(result.checked, given, targets, kernel, options.least_pull) returns exact
+      and check_at(result.checked, given, targets, kernel, options.threshold()) returns exact
       and is_measured_at(result.without_pulls(), exact, given.range)
       and are_pulls_measured_at(result, exact)
   }
@@ -90,7 +90,7 @@ pub fn blend_with_pulls(
   claim if fails :shortfall(closest) {
     given = Survey.new(readings, kernel)
     spot_checks.are_enough(closest.checked, options.spot_checks, targets.size)
-      and check_at(closest.checked, given, targets, kernel, options.least_pull) returns exact
+      and check_at(closest.checked, given, targets, kernel, options.threshold()) returns exact
       and is_measured_at(closest.without_pulls(), exact, given.range)
       and are_pulls_measured_at(closest, exact)
   }
@@ -127,8 +127,8 @@ pub fn blend_directly_with_pulls(
     fail PullProblem.from(problem)
   }
 
-  blends = blends_of(survey, targets, tallies, options.least_pull)
-  (blends, pulls_of(survey, targets, tallies, options.least_pull))
+  blends = blends_of(survey, targets, tallies, options.threshold())
+  (blends, pulls_of(survey, targets, tallies, options.threshold()))
 }
 
 fn BlendsWithPulls.without_pulls(take self) -> Blends {

@@ -40,7 +40,7 @@ test "a kernel's rim is found where it reaches into a box between the samples" {
 }
 
 test "a summary isn't trusted once its numbers underflow" {
-  (weight, x) = each((1.0, 0.8), (1e-30, 0.765), (1e100, 0.8))
+  (weight, x) = each((1.0, 0.8), (1e-30, 0.748), (1e100, 0.8))
   expect error_at(town(weight), Point { x, y: 0.02 }, narrow) < 1e-4
   expect error_at(town(5e-324), Point { x, y: 0.02 }, (_, _) => 1e300) < 1e-4
 }

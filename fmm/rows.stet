@@ -29,6 +29,10 @@ pub inline fn larger(a: F64, b: F64) -> F64 {
   if b > a { b } else { a }
 }
 
+pub inline fn smaller(a: F64, b: F64) -> F64 {
+  if b < a { b } else { a }
+}
+
 pub inline fn largest_lane(row: Row) -> F64 {
   var halves = [0.0; 4]
   for k in 0..4 { halves[k] = larger(row[k], row[k + 4]) }

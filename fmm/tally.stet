@@ -1,6 +1,6 @@
 // Adds up the pulls of readings on a target. A value is held as a level, which is from -1 to 1.
 import ./points { Point }
-import ./rows { Row, lanes, larger, largest_lane, sum_of_lanes }
+import ./rows { Row, lanes, larger, largest_lane, smaller, sum_of_lanes }
 
 // The total pull of some readings, and the mean of their levels by their pulls. A mean keeps its
 // digits however faint the pull is, which its product with the pull wouldn't.
@@ -19,9 +19,10 @@ pub fn Tally.add(edit self, other: Tally) {
 // Some readings, with a list for each field. The lists go on for at least a row past them.
 pub data Columns { xs: [F64], ys: [F64], weights: [F64], levels: [F64] }
 
-// Multiplying by this is exact. It keeps the faintest pull's product with a level from
-// underflowing, and can't make a total below 1 overflow.
-const lift = F64(2).powi(1000)
+// A total below `faint` is added up from pulls that are `lift` times as great. Otherwise each could
+// lose digits to underflow, and a pile would lose fewer as one reading than as many.
+const faint = 1e-200
+const lift = F64(2).powi(100)
 
 // Calls the kernel for each of the readings in start..end.
 pub simd fn Columns.tally(
@@ -33,8 +34,8 @@ pub simd fn Columns.tally(
 ) -> Tally {
   // Adding 0 turns -0 into 0, so no displacement is -0.
   (x, y) = (target.x + 0.0, target.y + 0.0)
-  var pulls: Row = [0.0; lanes], deficits: Row = [0.0; lanes]
-  var products: Row = [0.0; lanes], lifted: Row = [0.0; lanes]
+  var pulls: Row = [0.0; lanes], products: Row = [0.0; lanes], deficits: Row = [0.0; lanes]
+  var lifted_pulls: Row = [0.0; lanes], lifted_products: Row = [0.0; lanes]
   for at in start..end by lanes {
     (xs, ys, count) = (@xs[at..at + lanes], @ys[at..at + lanes], end - at)
     (weights, levels) = (@weights[at..at + lanes], @levels[at..at + lanes])
@@ -54,15 +55,18 @@ pub simd fn Columns.tally(
       pulls[k] += pull
       deficits[k] = larger(deficits[k], -influence)
       products[k] = pull.mul_add(levels[k], products[k])
-      lifted[k] = pull.mul_add(lift * levels[k], lifted[k])
+
+      // Lifting the larger factor might overflow.
+      lifted = lift * smaller(weights[k], influence) * larger(weights[k], influence)
+      lifted_pulls[k] += lifted
+      lifted_products[k] = lifted.mul_add(levels[k], lifted_products[k])
     }
   }
 
-  pull = sum_of_lanes(pulls)
-  mean = if pull < 1.0 {
-    sum_of_lanes(lifted) / (lift * pull)
-  } else {
-    sum_of_lanes(products) / pull
+  var pull = sum_of_lanes(pulls), mean = sum_of_lanes(products) / pull
+  if pull.abs() < faint {
+    lifted = sum_of_lanes(lifted_pulls)
+    (pull, mean) = (lifted / lift, sum_of_lanes(lifted_products) / lifted)
   }
 
   Tally {

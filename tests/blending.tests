@@ -100,7 +100,7 @@ test "a total pull that isn't finite is refused" {
 }
 
 test "the sizes of the pulls and the values don't matter" {
-  (influence, size) = (each(5e-324, 1e-199, 1.0, 4e307), each(1e-300, 1.0, 1e300))
+  (influence, size) = (each(2.5e-309, 1e-199, 1.0, 4e307), each(1e-300, 1.0, 1e300))
   readings = [reading(0.0, 1.0, -size), reading(4.0, 3.0, 0.6 * size)]
   blends = blended(readings, origin, (_, _) => influence, Options { least_pull: 0.0 })
   expect true_miss(blends, [0.2 * size]) <= 1e-15 * size

@@ -2,6 +2,18 @@
 import multipole { Options, Point, Reading, blend_directly_with_pulls, blend_with_pulls }
 import ../fmm/samples { true_miss, true_pull_error }
 
+const origin = [Point { x: 0.0, y: 0.0 }]
+
+test "a total below 1e-308 gets no blend, whatever the least pull is" {
+  readings = [Reading { x: 1.0, y: 0.0, weight: 1.0, value: 10.0 }]
+  options = Options { least_pull: each(0.0, 5e-324, 1e-308) }
+  (pull, expected) = each((5e-324, 0.0), (F64(1e-308).nextafter(0.0), 0.0), (1e-308, 1e-308))
+  fast = blend_with_pulls(readings, origin, (_, _) => pull, options)
+  expect fast.pulls == [expected] and (fast.blends == [none]) == (expected == 0.0)
+  expect blend_directly_with_pulls(readings, origin, (_, _) => pull, options)
+    == (fast.blends, fast.pulls)
+}
+
 // Some readings of one weight, which are at one place or close together.
 type Station { is_pile: Bool, weight: u8, weight_digits: i8 }
 type Stations = List<Station> where 1 <= it.size <= 3

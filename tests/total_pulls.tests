@@ -55,7 +55,7 @@ test "a target with no blend has a pull of 0" {
 }
 
 test "just the least pull is told, however faint it is" {
-  least_pull = each(5e-324, 1e-200, 1e308)
+  least_pull = each(1e-308, 1e-200, 1e308)
   options = Options { least_pull }
   expect pulled(three[..1], row[..1], (_, _) => least_pull, options).1 == [least_pull]
   expect pulled(three[..1], row[..1], (_, _) => least_pull.nextafter(0.0), options).1 == [0.0]
