@@ -14,6 +14,13 @@ test "a total below 1e-308 gets no blend, whatever the least pull is" {
     == (fast.blends, fast.pulls)
 }
 
+// The float 0.1 is a little over a tenth, but adding these up in turn gives less than 100.
+test "a thousand pulls of a tenth reach a least pull of 100" {
+  readings = List.filled(1000, Reading { x: 1.0, y: 0.0, weight: 0.1, value: 10.0 })
+  options = Options { least_pull: 100.0 }
+  expect blend_directly_with_pulls(readings, origin, (_, _) => 1.0, options) == ([10.0], [100.0])
+}
+
 // Some readings of one weight, which are at one place or close together.
 type Station { is_pile: Bool, weight: u8, weight_digits: i8 }
 type Stations = List<Station> where 1 <= it.size <= 3
