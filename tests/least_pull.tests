@@ -1,6 +1,7 @@
 // Which targets get a blend, when their totals are at or near the least pull.
+import math
 import multipole { Options, Point, Reading, blend_directly_with_pulls, blend_with_pulls }
-import ../fmm/samples { true_miss, true_pull_error }
+import ../fmm/samples { points_in, true_miss, true_pull_error }
 
 const origin = [Point { x: 0.0, y: 0.0 }]
 
@@ -55,4 +56,52 @@ test "both versions agree however faint the pulls are" (stations: Stations, is_t
   fast = blend_with_pulls(readings, column, fading, options)
   expect true_miss(fast.blends, blends) <= options.tolerance * F64(stations.size - 1)
   expect true_pull_error(fast.pulls, pulls) <= options.tolerance
+}
+
+type Kernel = constant | disk | gentle
+
+fn Kernel.at(self, dx: F64, dy: F64) -> F64 {
+  squared = dx * dx + dy * dy
+  match self {
+    :constant => 1.0
+    :disk => F64(Int(squared < 0.5))
+    :gentle => 1.0 / (0.01 + squared)
+  }
+}
+
+// The least pull is some target's own total, or is that many times as great.
+table Gap | factor: F64 {
+  tie     | 1.0
+  hair    | 1.000_000_000_1
+  wide    | 1.01
+}
+
+test "a total that reaches the least pull gets a blend, and one that's well below gets none" (
+  kernel: Kernel,
+  weight: u8,
+  gap: Gap,
+  tied: u8,
+  digits: u8,
+) {
+  set_time_limit(120s)
+  readings = points_in(:square, 1000, 1).map(it => {
+    Reading { x: 0.2 * it.x, y: 0.2 * it.y, weight: 0.1 * (F64(weight) + 1.0), value: 1.0 }
+  })
+
+  targets = points_in(:square, 101, 2)
+  totals = targets.map(to => {
+    math.exact_sum(readings.map(from => from.weight * kernel.at(to.x - from.x, to.y - from.y)))
+  })
+
+  (least_pull, tolerance) = (gap.factor * totals[tied % 101], F64(0.1).powi(digits % 12 + 1))
+  options = Options { least_pull, tolerance, spot_checks: 2 }
+  fast = blend_with_pulls(readings, targets, (dx, dy) => kernel.at(dx, dy), options)
+  (_, direct) = blend_directly_with_pulls(readings, targets, (dx, dy) => kernel.at(dx, dy), options)
+  for at, total in totals {
+    for pull in [fast.pulls[at], direct[at]] {
+      if total > 0.0 and total >= least_pull { expect pull > 0.0 }
+      if total < (1.0 - tolerance) * least_pull { expect pull == 0.0 }
+      expect pull == 0.0 or (pull >= least_pull and pull.is_near(total, tolerance * total))
+    }
+  }
 }
