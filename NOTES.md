@@ -29,6 +29,7 @@ If I ask for the pulls, rules 3, 4 and 6 cover them too.
 - If every checked total is truly 0, `error` is 0 for an exact match and infinite otherwise.
 - An option that's outside its range is the caller's mistake, and panics.
 - A blend gives an eighth of its spot checks to the faintest targets that have a blend, out of the share for outliers. It goes by the pulls at its first order.
+- A total that's short of the least pull by less than its own likely error is taken to reach it, and its pull is told as the least pull. In a direct version that error is just rounding, which is about 3e-14 of the total with thousands of readings and 2e-13 with a million. A fast one adds at most half of the tolerance. A tolerance that's tighter than the rounding doesn't narrow it.
 - If a checked target's total pull is within the tolerance of the least pull, it has a blend just if the direct version gives it one. So a total that may go either way doesn't cause a shortfall.
 - A negative pull doesn't fail a blend at a target that isn't checked. Such a target gets no blend, or one that's within the values but means nothing, and then its pull means nothing either.
 - The rule for (0, 0) covers a target at a reading's place even if another reading's pull on it is infinite too. A pull there that's negative or NaN still fails the call.

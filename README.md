@@ -65,7 +65,7 @@ map = multipole.blend(readings, [Point { x: 2.0, y: 0.0 }], (dx, dy) => 1.0 / (d
 if map.blends[0] is some(value) { Console.print("halfway, it's {value}") }  // 25
 ```
 
-- `blend` returns `blends`, in the targets' order. One is `none` if its target's total pull is below `least_pull`. A total below 1e-308 has lost digits, so in both versions a smaller `least_pull`, such as 0, acts as 1e-308. A total that's within the tolerance of `least_pull`, as a fraction of it, may go either way.
+- `blend` returns `blends`, in the targets' order. One is `none` if its target's total pull is below `least_pull`. A total below 1e-308 has lost digits, so in both versions a smaller `least_pull`, such as 0, acts as 1e-308. A total that reaches `least_pull` gets a blend. One that's below it by no more than the tolerance, as a fraction of it, may go either way.
 - A reading of weight 0 counts for nothing. The *spread* is the greatest of the others' values minus the least, and no blend is ever outside those two.
 - It also returns `checked`, `order` and both errors, as `sum` does. `absolute_error` is the largest miss of a checked blend, and `error` is that divided by the spread, or 0 if there's no miss. Both are infinite if the two versions differ on whether a checked target has a blend. Some checks go where the pull is faintest.
 - The kernel may be infinite at (0, 0). A target at the very place of some readings then gets the mean of just their values, by their weights, whatever `least_pull` is.
@@ -92,7 +92,7 @@ map = multipole.blend_with_pulls(readings, targets, (dx, dy) => 1.0 / (1.0 + dx 
 Console.print("halfway, the blend rests on a pull of {map.pulls[0]}")  // 0.8
 ```
 
-- `blend_with_pulls` returns all that `blend` does, and `pulls`, in the targets' order and in the units of weight times kernel. A target with no blend has a pull of exactly 0, even if its true total is a little more. Every other pull is above 0.
+- `blend_with_pulls` returns all that `blend` does, and `pulls`, in the targets' order and in the units of weight times kernel. A target with no blend has a pull of exactly 0, even if its true total is a little more. Every other pull is at least `least_pull`, and above 0.
 - Each pull is within `tolerance` of its true total, as a fraction of that total, however faint it is. The limits above apply to pulls too, and where they bite, a pull tends to miss by more than its blend.
 - `pull_error` is the largest such fraction at a checked target. If it misses `tolerance`, the order is raised or the call falls short, even where `blend` would succeed. `absolute_tolerance` doesn't excuse it. An ordinary map needs no higher order, and takes the same time as without the pulls.
 - Both calls fail with a `PullProblem`. It has the cases of a `BlendProblem`, and its `:shortfall(closest)` has the pulls.

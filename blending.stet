@@ -119,7 +119,7 @@ pub fn blend_directly(
 ) -> List<F64?> fails BlendProblem {
   claim if succeeds { result.size == targets.size and are_among(result, readings) }
 
-  (survey, tallies) = tally_every_pair(readings, targets, kernel)
+  (survey, tallies) = tally_every_pair(readings, targets, kernel, options.threshold())
   blends_of(survey, targets, tallies, options.threshold())
 }
 
@@ -127,10 +127,11 @@ fn tally_every_pair(
   readings: [Reading],
   targets: [Point],
   kernel: pure fn(F64, F64) -> F64,
+  least_pull: Pull,
 ) -> (Survey, List<Tally>) fails BlendProblem {
   check_readings(readings, targets)
   survey = Survey.new(readings, kernel)
-  tallies = survey.tally_directly(targets, kernel)
+  tallies = survey.tally_directly(targets, least_pull, kernel)
   for at, tally in tallies { check_pulls(survey, targets, at, tally) }
   (survey, tallies)
 }
@@ -181,7 +182,7 @@ fn closest_blends(
   survey = Survey.new(readings, kernel)
   layout = survey.lay_out(targets, options.leaf_size)
   var order = first_order(options)
-  first = tally_at_order(survey, targets, layout, order, kernel, options.threshold())
+  first = tally_at_order(survey, targets, layout, order, kernel, options)
   chosen = spot_checks.choose(layout, options.spot_checks, faint_targets(layout, first, options))
   checks = check_at(chosen, survey, targets, kernel, options.threshold())
   var best = judge(survey, targets, first, order, checks, options, wants_pulls)
@@ -190,7 +191,7 @@ fn closest_blends(
     decreases options.max_order - order
 
     order = next_order(order, error, options)
-    tallies = tally_at_order(survey, targets, layout, order, kernel, options.threshold())
+    tallies = tally_at_order(survey, targets, layout, order, kernel, options)
     latest = judge(survey, targets, tallies, order, checks, options, wants_pulls)
     error = max(latest.error, latest.pull_error)
     is_as_close = if wants_pulls {
@@ -213,12 +214,12 @@ fn tally_at_order(
   layout: Layout,
   order: Order,
   kernel: pure fn(F64, F64) -> F64,
-  least_pull: Pull,
+  options: Options,
 ) -> List<Tally> {
   if F64(survey.readings.size) * F64(targets.size) <= few_pairs {
-    survey.tally_directly(targets, kernel)
+    survey.tally_directly(targets, options.threshold(), kernel)
   } else {
-    Pulls.new(survey, layout, order, least_pull).tally_all(kernel)
+    Pulls.new(survey, layout, order, options.threshold()).tally_all(options.tolerance, kernel)
   }
 }
 
@@ -252,7 +253,7 @@ fn check_at(
   claim if succeeds { result.map(check => check.target) == chosen }
   claim succeeds or fails :negative_pull(_) or fails :total_not_finite(_)
 
-  tallies = survey.tally_directly(chosen.map(target => targets[target]), kernel)
+  tallies = survey.tally_directly(chosen.map(target => targets[target]), least_pull, kernel)
   for k, target in chosen { check_pulls(survey, targets, target, tallies[k]) }
   List.filled_by(chosen.size, k => {
     (target, tally) = (chosen[k], tallies[k])

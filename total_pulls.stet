@@ -123,7 +123,12 @@ pub fn blend_directly_with_pulls(
     blends.size == targets.size and are_among(blends, readings) and are_pulls_of(pulls, blends)
   }
 
-  (survey, tallies) = tally_every_pair(readings, targets, kernel) catch problem {
+  (survey, tallies) = tally_every_pair(
+    readings,
+    targets,
+    kernel,
+    options.threshold(),
+  ) catch problem {
     fail PullProblem.from(problem)
   }
 

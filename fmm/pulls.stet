@@ -25,6 +25,7 @@ pub type Pulls {
   precision: F64,
   // A total below this gives no blend, so it only has to be told apart from one that does.
   least_pull: F64,
+  rounding: F64,
   levels: List<F64>,
   // One for each box that has more readings than the stencil has places.
   summaries: List<Summary?>,
@@ -49,7 +50,8 @@ pub fn Pulls.new(survey: Survey, layout: Layout, order: Order, least_pull: F64) 
     })
   })
 
-  Pulls { layout, stencil, precision: precision_at(order), least_pull, levels, summaries }
+  (precision, rounding) = (precision_at(order), survey.rounding())
+  Pulls { layout, stencil, precision, least_pull, rounding, levels, summaries }
 }
 
 // This is about an eighth of the tightest tolerance that starts at the order.
@@ -72,13 +74,13 @@ fn levels_in(tree: Tree, survey: Survey) -> List<F64> {
 }
 
 // Returns each target's tally, in the user's order.
-pub fn Pulls.tally_all(self, kernel: pure fn(F64, F64) -> F64) -> List<Tally> {
+pub fn Pulls.tally_all(self, tolerance: F64, kernel: pure fn(F64, F64) -> F64) -> List<Tally> {
   tree = @layout.target_tree()
 
   // A run of targets at one place is only tallied once.
   firsts = parallel.filled_by(tree.indexes.size, at => {
     if at > 0 and tree.point(at) == tree.point(at - 1) { return none }
-    some(@walk(tree.point(at), kernel).total)
+    some(@settled_total(@walk(tree.point(at), kernel), tolerance))
   })
 
   var tallies = List.filled(firsts.size, Tally {}), latest = Tally {}
@@ -88,6 +90,13 @@ pub fn Pulls.tally_all(self, kernel: pure fn(F64, F64) -> F64) -> List<Tally> {
   }
 
   tallies
+}
+
+// The summaries' doubts are only a guide to their errors, so a tie gets several times as much. It
+// may only use half of the tolerance, since the total may be off in the other direction.
+fn Pulls.settled_total(self, walk: Walk, tolerance: F64) -> Tally {
+  doubt = min(4.0 * walk.doubt / walk.total.pull.abs(), 0.5 * tolerance)
+  walk.total.settle(@least_pull, @rounding + doubt)
 }
 
 // What a box's summary says, and how far off its pull may be. A box that's less than its width from
@@ -108,6 +117,8 @@ type Walk {
   samples: List<F64>,
   guesses: Heap<Guess> = Heap(),
   total: Tally = Tally {},
+  // The sum of the doubts of the summaries that are in the total.
+  doubt: F64 = 0.0,
   // The boxes that are in the total. Only proofs read it.
   ledger: ProofOnly<List<Entry>> = proof_only([]),
 }
@@ -138,6 +149,7 @@ fn Pulls.walk(self, place: Point, kernel: pure fn(F64, F64) -> F64) -> Walk {
 
     if not guess.is_near and @can_trust(guess, walk.total) {
       walk.count(guess.box, guess.tally, true)
+      walk.doubt += guess.doubt
     } else {
       walk.open(self, guess.box, kernel)
     }

@@ -11,7 +11,7 @@ fn error_at(readings: [Reading], place: Point, kernel: pure fn(F64, F64) -> F64)
   survey = Survey.new(readings, kernel)
   layout = survey.lay_out([place], 16)
   total = Pulls.new(survey, layout, 6, 0.0).walk(place, kernel).total
-  exact = survey.tally_directly([place], kernel)[0]
+  exact = survey.tally_directly([place], 0.0, kernel)[0]
   max((total.pull / exact.pull - 1.0).abs(), (total.mean - exact.mean).abs())
 }
 
@@ -64,9 +64,9 @@ test "the pull of a pile on its own place is infinite, and not NaN" {
 fn worst_error(readings: [Reading], targets: [Point], kernel: pure fn(F64, F64) -> F64) -> F64 {
   survey = Survey.new(readings, kernel)
   layout = survey.lay_out(targets, 16)
-  exact = survey.tally_directly(targets, kernel)
+  exact = survey.tally_directly(targets, 0.0, kernel)
   var worst = 0.0
-  for at, tally in Pulls.new(survey, layout, 5, 0.0).tally_all(kernel) {
+  for at, tally in Pulls.new(survey, layout, 5, 0.0).tally_all(0.0, kernel) {
     if tally.pull != exact[at].pull {
       worst = max(worst, (tally.pull / exact[at].pull - 1.0).abs())
     }
@@ -96,7 +96,7 @@ test "a pile doesn't take quadratic time, even with a point that no box can part
   readings = List.filled(20_000, one) + [each(0.0, 1e-30), 1.0].map(x => Reading { ..one, x })
   survey = Survey.new(readings, (_, _) => 1.0)
   layout = survey.lay_out(readings.map(it => it.position()), 16)
-  tallies = Pulls.new(survey, layout, 2, 0.0).tally_all((_, _) => 1.0)
+  tallies = Pulls.new(survey, layout, 2, 0.0).tally_all(0.0, (_, _) => 1.0)
   expect tallies.all(tally => tally.pull.is_near(20_002.0, 1e-8))
 }
 
@@ -105,6 +105,6 @@ test "no box is opened for a pull that's far below the least pull" {
   (survey, place) = (Survey.new(town(), narrow), Point { x: 0.79, y: 0.02 })
   layout = survey.lay_out([place], 16)
   rough = Pulls.new(survey, layout, 6, 1e-200).walk(place, narrow).total.pull
-  exact = survey.tally_directly([place], narrow)[0].pull
+  exact = survey.tally_directly([place], 0.0, narrow)[0].pull
   expect rough.is_near(exact, 1e-204) and not rough.is_near(exact, 0.01 * exact)
 }

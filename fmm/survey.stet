@@ -74,10 +74,18 @@ pub fn is_enough(pull: F64, least_pull: F64) -> Bool { pull > 0.0 and pull >= le
 // Tallies this many readings at a time, so that rounding hardly grows with their number.
 const batch_size = 1024
 
+// The most that rounding can take from a total, as a share of it. That goes by how many additions
+// one pull passes through, in its lane, across the lanes and among the batches.
+pub fn Survey.rounding(self) -> F64 {
+  additions = batch_size / lanes + lanes + @readings.size / batch_size
+  F64(min(additions, max(@readings.size - 1, 0))) * F64.epsilon()
+}
+
 // Returns each target's tally, by visiting every pair.
 pub fn Survey.tally_directly(
   self,
   targets: [Point],
+  least_pull: F64,
   kernel: pure fn(F64, F64) -> F64,
 ) -> List<Tally> {
   (xs, ys) = (@column(it => it.x), @column(it => it.y))
@@ -89,7 +97,7 @@ pub fn Survey.tally_directly(
       total.add(columns.tally(start, min(start + batch_size, size), target, kernel))
     }
 
-    total
+    total.settle(least_pull, @rounding())
   })
 }
 
