@@ -1,5 +1,6 @@
 // Runs whole maps with unusual kernels through the built package.
-import multipole { Point, Reading }
+import math { pi }
+import multipole { Point, Reading, Source, sum, sum_directly }
 import ./common/right_maps { check_target, right_map }
 
 // It stands for a kernel that reads a table.
@@ -23,4 +24,47 @@ fn check_map_grid() {
   check_target(map, targets, Point { x: 500_005.0, y: 4_000_005.0 }, 37.896263, 2628.7323)
 }
 
-fn main() { check_map_grid() }
+// Panics unless the sum is right at every target, or reports a shortfall.
+fn check_sum(readings: [Reading], targets: [Point], kernel: pure fn(F64, F64) -> F64) {
+  sources = readings.map(it => Source { x: it.x, y: it.y, strength: it.weight })
+  sums = sum(sources, targets, kernel) catch :shortfall(_) { return }
+  expected = sum_directly(sources, targets, kernel)
+  largest = expected.map(total => total.abs()).max() else panic("the map has targets")
+  for at, total in sums.totals {
+    if not total.is_near(expected[at], 1e-6 * largest) {
+      panic("target {at} got {total}, and should have got {expected[at]}")
+    }
+  }
+}
+
+// A Gaussian that wraps around in longitude.
+fn wrapped(width: F64, dx: F64, dy: F64) -> F64 {
+  east = 360.0 / pi * (pi * dx / 360.0).sin()
+  (-(east * east + dy * dy) / (width * width)).exp()
+}
+
+fn world(count: Size) -> List<Reading> {
+  List.filled_by(count, k => {
+    (u, v) = (0.7548776662 * F64(k), 0.5698402910 * F64(k))
+    (x, y) = (360.0 * (u - u.floor()) - 180.0, 120.0 * (v - v.floor()) - 60.0)
+    Reading { x, y, weight: 1.0, value: F64(k % 100) }
+  })
+}
+
+fn check_date_line() {
+  targets =
+    List.filled_by(360 * 120, k => Point { x: F64(k % 360) - 179.5, y: F64(k / 360) - 59.5 })
+  check_sum(world(2000), targets, (dx, dy) => wrapped(1.0, dx, dy))
+  for (count, width, y, value, pull) in [
+    (2000, 2.0, -44.5, 29.789713, 1.2262144),
+    (10_000, 1.0, -32.5, 70.046655, 0.60354195),
+  ] {
+    map = right_map(world(count), targets, (dx, dy) => wrapped(width, dx, dy))
+    check_target(map, targets, Point { x: -179.5, y }, value, pull)
+  }
+}
+
+fn main() {
+  check_map_grid()
+  check_date_line()
+}
