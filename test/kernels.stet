@@ -1,7 +1,9 @@
 // Runs whole maps with unusual kernels through the built package.
 import math { pi }
 import multipole { Point, Reading, Source, sum, sum_directly }
+import random
 import ./common/right_maps { check_target, right_map }
+import ./common/scenes { pixels }
 
 // It stands for a kernel that reads a table.
 fn up_to_10_km(dx: F64, dy: F64) -> F64 {
@@ -64,7 +66,38 @@ fn check_date_line() {
   }
 }
 
+// A round Gaussian at any displacement.
+data Peak { x: F64, y: F64, width: F64, height: F64 }
+
+fn with_peaks(peaks: [Peak], floor: F64, dx: F64, dy: F64) -> F64 {
+  var influence = floor
+  for Peak { x, y, width, height } in peaks {
+    influence += height * (-((dx - x).powi(2) + (dy - y).powi(2)) / (width * width)).exp()
+  }
+
+  influence
+}
+
+// Each kernel has a peak at (0, 0) and up to three more, some of which only a few pairs reach.
+fn check_drawn_peaks(seed: Int) {
+  var rng = random.new(seed)
+  readings = List.filled_by(2000, _ => {
+    Reading { x: rng.float(), y: rng.float(), weight: rng.normal().exp(), value: rng.float() }
+  })
+
+  var peaks: List<Peak> = [Peak { x: 0.0, y: 0.0, width: 0.02, height: 1.0 }]
+  for _ in 0..=seed % 3 {
+    (x, y) = (2.0 * rng.float() - 1.0, 2.0 * rng.float() - 1.0)
+    peaks.push(Peak { x, y, width: 0.003 + 0.01 * rng.float(), height: rng.normal().exp() })
+  }
+
+  floor = if seed % 2 == 0 { 0.0 } else { 1.0 }
+  check_sum(readings, pixels(70), (dx, dy) => with_peaks(peaks, floor, dx, dy))
+  _ = right_map(readings, pixels(70), (dx, dy) => with_peaks(peaks, floor, dx, dy))
+}
+
 fn main() {
   check_map_grid()
+  for seed in 0..12 { check_drawn_peaks(seed) }
   check_date_line()
 }
