@@ -27,5 +27,9 @@ pub fn Bounds.between(from: Bounds, to: Bounds) -> Bounds {
   Bounds { low: to.low.minus(from.high), high: to.high.minus(from.low) }
 }
 
+pub fn Bounds.nearest_to(self, place: Point) -> Point {
+  Point { x: place.x.clamp(@low.x, @high.x), y: place.y.clamp(@low.y, @high.y) }
+}
+
 // The largest size of a coordinate.
 pub fn Bounds.reach(self) -> F64 { max(@low.reach(), @high.reach()) }

@@ -9,6 +9,8 @@ pub const max_coordinate = 1e300
 
 pub fn Point.is_valid(self) -> Bool { @x.abs() <= max_coordinate and @y.abs() <= max_coordinate }
 
+pub fn Point.plus(self, other: Point) -> Point { Point { x: @x + other.x, y: @y + other.y } }
+
 pub fn Point.minus(self, other: Point) -> Point { Point { x: @x - other.x, y: @y - other.y } }
 
 // The distance from (0, 0), along the axis on which it's further.
