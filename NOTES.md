@@ -24,6 +24,7 @@ If I ask for the pulls, rules 3, 4 and 6 cover them too.
 - In a sum, terms of a summary are left out where they're negligible beside the totals around the target. Where those are far below the largest checked total, up to 8 times as much is left out, so which targets are checked has a slight effect on the totals.
 - If several orders were tried, the answer is the one with the smallest miss, which may not be the last. With pulls, that goes by the larger of `error` and `pull_error`, leaving out an `error` that `absolute_tolerance` excuses.
 - Half of the spot checks are spread evenly over the targets. A quarter are beside strong sources, unless the targets are the sources' own positions. The rest favor outliers and thinly filled regions. One that's picked twice is checked once, and every order uses the same ones.
+- If the kernel has narrow peaks away from (0, 0), a sum shares an eighth of its spot checks among them, out of the share for outliers. They go to the targets that a source reaches most strongly by way of each peak.
 - A coordinate of -0 is the same as 0, and the kernel is never given a -0.
 - With no sources every total is 0, and with no targets there are no totals. The error is 0 in both cases.
 - If every checked total is truly 0, `error` is 0 for an exact match and infinite otherwise.

@@ -51,6 +51,7 @@ demo/main.stet draws the gravity of a galaxy, bench/main.stet times the package 
 ## What to expect
 - **The error comes from a sample.** An unchecked target may miss by more, most of all where its total is far larger than the checked ones, or at the rim of a kernel that falls to exactly 0, where it can be over 100 times the tolerance. More `spot_checks` make that less likely. A total that's far smaller than those may have fewer correct digits than the tolerance suggests.
 - **The kernel has to be smooth away from (0, 0).** A fast call also asks it about displacements that no pair has, and those can be several times as long as the farthest pair's, wherever the points lie. A direct version only asks about its pairs' displacements and (0, 0). One with a jump, or with many waves across the points, usually ends in a shortfall.
+- **A kernel may have narrow peaks away from (0, 0),** as one that wraps around in longitude does. A fast call scans the pairs' displacements for those, in 128 steps each way. A blend then treats each peak as it does (0, 0). A sum spot checks targets that the peaks reach, and usually reports a shortfall. To sum across the date line, use a kernel that doesn't wrap, and repeat the sources 360 degrees to each side.
 - **Boxes go down to about 1e-18 of the largest coordinate.** Different points that are closer than that are summed directly, which is right but slow. So don't mark a missing position with a number such as 1e30.
 
 ## Blending

@@ -219,7 +219,8 @@ fn tally_at_order(
   if F64(survey.readings.size) * F64(targets.size) <= few_pairs {
     survey.tally_directly(targets, options.threshold(), kernel)
   } else {
-    Pulls.new(survey, layout, order, options.threshold()).tally_all(options.tolerance, kernel)
+    Pulls.new(survey, layout, order, options.threshold(), kernel)
+      .tally_all(options.tolerance, kernel)
   }
 }
 

@@ -133,7 +133,13 @@ pub fn sum(
 
   check_points(sources, targets)
   layout = Layout.new(sources, targets, options.leaf_size)
-  chosen = spot_checks.choose(layout, options.spot_checks)
+  wanted = if F64(sources.size) * F64(targets.size) <= few_pairs {
+    List<Size>()
+  } else {
+    spot_checks.at_peaks(layout, options.spot_checks.ceil_div(8), kernel)
+  }
+
+  chosen = spot_checks.choose(layout, options.spot_checks, wanted)
   spots = spot_checks.sum_at(chosen, sources, targets, kernel)
   if spots.first_where(spot => not spot.total.is_finite()) is some(spot) {
     fail :total_not_finite(spot.target)

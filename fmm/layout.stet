@@ -16,6 +16,7 @@ pub type Layout {
   // the strength of them all.
   pub readonly strengths: List<F64>,
   pub readonly leaf_size: Int,
+  pub readonly target_bounds: Bounds,
   // Each pair's displacement is inside these, and some pair's is on each edge.
   pub readonly displacements: Bounds,
 }
@@ -36,7 +37,7 @@ pub fn Layout.new(sources: [Source], targets: [Point], leaf_size: Int) -> Layout
 
   strengths = strengths_in(source_tree, sources)
   displacements = Bounds.between(source_bounds, target_bounds)
-  Layout { scale, source_tree, own_target_tree, strengths, leaf_size, displacements }
+  Layout { scale, source_tree, own_target_tree, strengths, leaf_size, target_bounds, displacements }
 }
 
 pub fn Layout.target_tree(self) -> read Tree {

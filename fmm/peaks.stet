@@ -31,7 +31,9 @@ pub fn find(displacements: Bounds, kernel: pure fn(F64, F64) -> F64) -> List<Poi
   for top in tops.first_items(4 * most_peaks) {
     peak = climb(top, step, displacements, place => height_at(place, kernel))
     is_known = peaks.any(other => other.minus(peak).reach() < 0.1 * step.reach())
-    if not is_known and is_narrow(peak, kernel) { peaks.push(peak) }
+    if not is_known and is_narrow(peak, kernel) and not is_on_ring(peak, kernel) {
+      peaks.push(peak)
+    }
   }
 
   peaks.truncate(most_peaks)
@@ -47,7 +49,7 @@ fn lines_from(low: F64, step: F64) -> List<F64> {
 }
 
 // It doesn't ask about (0, 0), which a sum's kernel needn't allow. A NaN has no height.
-fn height_at(place: Point, kernel: pure fn(F64, F64) -> F64) -> F64 {
+pub fn height_at(place: Point, kernel: pure fn(F64, F64) -> F64) -> F64 {
   if place.reach() == 0.0 { return 0.0 }
   larger(0.0, kernel(place.x + 0.0, place.y + 0.0).abs())
 }
@@ -89,12 +91,23 @@ fn climb(start: Point, step: Point, bounds: Bounds, height: fn(Point) -> F64) ->
 // A peak is narrow if it has mostly died away within this share of its distance from (0, 0).
 pub const narrow_share = 0.125
 
-// Whether a peak breaks the kernel's trend on the way out to it, by more than rounding could.
+// Two heights that differ by less than this share may only differ by rounding.
+const noise = 1e-9
+
+// Whether a peak breaks the kernel's trend on the way out to it.
 fn is_narrow(peak: Point, kernel: pure fn(F64, F64) -> F64) -> Bool {
   [top, near, far] = arrays.map([0.0, narrow_share, 2.0 * narrow_share], back => {
     height_at(Point { x: (1.0 - back) * peak.x, y: (1.0 - back) * peak.y }, kernel)
   })
 
   trend = near - far
-  (top - (near + trend)).abs() > trend.abs() + 1e-12 * near
+  (top - (near + trend)).abs() > trend.abs() + noise * near
+}
+
+// A few places on a ring around (0, 0) can't stand for all of it, and would only cost time.
+fn is_on_ring(peak: Point, kernel: pure fn(F64, F64) -> F64) -> Bool {
+  (sine, cosine) = (narrow_share.sin(), narrow_share.cos())
+  turned = Point { x: cosine * peak.x - sine * peak.y, y: sine * peak.x + cosine * peak.y }
+  aside = height_at(turned, kernel)
+  (height_at(peak, kernel) - aside).abs() <= noise * aside
 }

@@ -2,12 +2,13 @@ import ./samples { bump, gravity, inverse_square, narrow }
 
 const square = Bounds { low: Point { x: -1.0, y: -1.0 }, high: Point { x: 1.0, y: 1.0 } }
 
-test "the usual kernels have no narrow peak" {
+test "the usual kernels have no narrow peak, and nor has a ring" {
   expect find(square, gravity) == [] and find(square, inverse_square) == []
   expect find(square, narrow) == [] and find(square, bump) == []
   expect find(square, (dx, dy) => dx.hypot(dy).ln()) == []
   expect find(square, (dx, dy) => dx * gravity(dx, dy).powi(3)) == []
   expect find(square, (dx, dy) => narrow(0.8 * dx + 0.6 * dy, 0.08 * dy - 0.06 * dx)) == []
+  expect find(square, (dx, dy) => narrow(dx.hypot(dy) - 0.7, 0.0)) == []
   constant = each(0.0, 1.0, F64.nan(), F64.infinity())
   expect find(square, (_, _) => constant) == []
 }
@@ -27,7 +28,7 @@ test "a kernel that wraps around both ways has a peak at each edge and corner" {
   expect found.size == 8 and found.all(it => it.reach() == 1.0 and (it.x * it.y).abs() % 1.0 == 0.0)
 }
 
-test "the scan stays within the displacements, and never asks about (0, 0) or a -0" {
+test "the scan goes no further than the displacements, and never asks about (0, 0) or a -0" {
   bounds = Bounds {
     low: Point { x: each(-1.0, -0.0, 1.0), y: each(-1.0, -0.0) },
     high: Point { x: 1.0, y: each(0.0, 1.0) },

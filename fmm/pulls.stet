@@ -5,10 +5,12 @@
 // summary's doubt is weighed against the target's pull, and the box is opened if it's too great.
 import math
 import parallel
+import ./bounds { Bounds }
 import ./cells { Cell }
 import ./layout { Layout }
 import ./method
 import ./nesting { Nesting }
+import ./peaks
 import ./points { Point }
 import ./rows { Row, lanes, peak }
 import ./series { Order }
@@ -26,6 +28,8 @@ pub type Pulls {
   // A total below this gives no blend, so it only has to be told apart from one that does.
   least_pull: F64,
   rounding: F64,
+  // The displacements of the kernel's narrow peaks, apart from (0, 0).
+  peaks: List<Point>,
   levels: List<F64>,
   // One for each box that has more readings than the stencil has places.
   summaries: List<Summary?>,
@@ -34,7 +38,13 @@ pub type Pulls {
 // Each place's share of a box's weight, and of its weights times their levels.
 data Summary { weight: F64, shares: List<F64>, level_shares: List<F64> }
 
-pub fn Pulls.new(survey: Survey, layout: Layout, order: Order, least_pull: F64) -> Pulls {
+pub fn Pulls.new(
+  survey: Survey,
+  layout: Layout,
+  order: Order,
+  least_pull: F64,
+  kernel: pure fn(F64, F64) -> F64,
+) -> Pulls {
   (tree, weights, stencil) = (layout.source_tree, layout.strengths[..], Stencil.new(order))
   (levels, nesting) = (levels_in(tree, survey), Nesting.new(stencil.grid))
   products = parallel.filled_by(levels.size, at => weights[at] * levels[at])
@@ -50,8 +60,16 @@ pub fn Pulls.new(survey: Survey, layout: Layout, order: Order, least_pull: F64) 
     })
   })
 
-  (precision, rounding) = (precision_at(order), survey.rounding())
-  Pulls { layout, stencil, precision, least_pull, rounding, levels, summaries }
+  Pulls {
+    layout,
+    stencil,
+    precision: precision_at(order),
+    least_pull,
+    rounding: survey.rounding(),
+    peaks: peaks.find(layout.displacements, kernel),
+    levels,
+    summaries,
+  }
 }
 
 // This is about an eighth of the tightest tolerance that starts at the order.
@@ -226,6 +244,16 @@ simd fn Pulls.guess(
 
   // Adding 0 turns -0 into 0, so no displacement is -0.
   (x, y) = (place.x + 0.0 - corner.x, place.y + 0.0 - corner.y)
+  displacements = Bounds { low: Point { x: x - width, y: y - width }, high: Point { x, y } }
+
+  // A grid can't follow the kernel near any of its peaks, just as it can't near (0, 0).
+  var nearest = kernel(x - x.clamp(0.0, width), y - y.clamp(0.0, width))
+  for top in @peaks {
+    side = displacements.nearest_to(top)
+    if side.minus(top).reach() < width { return Guess { box } }
+    nearest = max(nearest, kernel(side.x, side.y))
+  }
+
   for at in 0..samples.size by lanes {
     (across, up) = (@stencil.across[at..at + lanes], @stencil.up[at..at + lanes])
     var row: Row = [0.0; lanes]
@@ -236,7 +264,6 @@ simd fn Pulls.guess(
   influence = math.dot(summary.shares, samples)
   pull = summary.weight * influence
   mean = if pull == 0.0 { 0.0 } else { math.dot(summary.level_shares, samples) / influence }
-  nearest = kernel(x - x.clamp(0.0, width), y - y.clamp(0.0, width))
   doubt = summary.weight * @doubt_in(samples, nearest, summary.weight / F64(node.size()))
   if not (pull.is_finite() and mean.is_finite() and doubt.is_finite()) { return Guess { box } }
   Guess { box, tally: Tally { pull, mean }, doubt }

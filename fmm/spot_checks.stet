@@ -1,8 +1,10 @@
 // Measures an answer's error at a few targets, whose totals are summed directly.
+import parallel
 import random
 import ./cells
 import ./direct
 import ./layout { Layout }
+import ./peaks
 import ./points { Point, Source }
 import ./tree { Node, Tree, indexes_differ }
 
@@ -71,14 +73,70 @@ fn strong_places(layout: Layout, count: Size) -> List<Point> {
   })
 }
 
+// Returns the positions in the tree of some targets that a source reaches most strongly by one of
+// the kernel's narrow peaks. A sum that misses a peak may be wrong at only a few targets.
+pub fn at_peaks(layout: Layout, count: Size, kernel: pure fn(F64, F64) -> F64) -> List<Size> {
+  tops = peaks.find(layout.displacements, kernel)
+  tops.flat_map(top => {
+    reached = reached_by(top, layout, kernel).filter(it => it.influence > 0.0)
+    reached
+      .sorted_by(it => -it.influence)
+      .first_items(count.ceil_div(tops.size))
+      .map(it => it.target)
+  })
+}
+
+// A target, by its position in the tree, and the size of one source's influence on it.
+data Reached { target: Size, influence: F64 }
+
+// Cuts the sources into stretches, and returns the target that each one's best placed source
+// reaches by a peak. To choose that source, the targets are taken to fill their bounds.
+fn reached_by(top: Point, layout: Layout, kernel: pure fn(F64, F64) -> F64) -> List<Reached> {
+  (sources, targets) = (layout.source_tree, layout.target_tree())
+  (size, count) = (sources.indexes.size, min(sources.indexes.size, 256))
+  parallel.filled_by(count, stretch => {
+    (start, end) = (stretch * size / count, (stretch + 1) * size / count)
+    places = List.filled_by(
+      end - start,
+      k => layout.target_bounds.nearest_to(sources.point(start + k).plus(top)),
+    )
+    influences =
+      List.filled_by(places.size, k => influence_by(top, layout, start + k, places[k], kernel))
+    best = influences.find_max_by(it => it) else panic("no stretch is empty")
+    target = nearest_in(targets, leaf_beside(targets, places[best]), places[best])
+    Reached {
+      target,
+      influence: influence_by(top, layout, start + best, targets.point(target), kernel),
+    }
+  })
+}
+
+// Returns the size of a source's influence on a place, or 0 if that isn't by way of the peak.
+fn influence_by(
+  top: Point,
+  layout: Layout,
+  source: Size,
+  place: Point,
+  kernel: pure fn(F64, F64) -> F64,
+) -> F64 {
+  displacement = place.minus(layout.source_tree.point(source))
+  if displacement.minus(top).reach() > peaks.narrow_share * top.reach() { return 0.0 }
+  layout.strengths[source].abs() * peaks.height_at(displacement, kernel)
+}
+
 // Returns the nearest point in the leaf beside a place. If that's been chosen, any of the leaf's
 // will do, since the worst misses are often a little way from the peak.
 fn point_beside(tree: Tree, place: Point, chosen: Set<Int>, edit rng: random.Rng) -> Size {
   box = leaf_beside(tree, place)
+  at = nearest_in(tree, box, place)
+  if chosen.has(tree.indexes[at]) { random_point(box, edit rng) } else { at }
+}
+
+fn nearest_in(tree: Tree, box: Node, place: Point) -> Size {
   points = List.filled_by(box.size(), k => tree.point(box.start + k))
   k = points.find_min_by(it => (it.x - place.x).hypot(it.y - place.y))
     else panic("no leaf is empty")
-  if chosen.has(tree.indexes[box.start + k]) { random_point(box, edit rng) } else { box.start + k }
+  box.start + k
 }
 
 fn leaf_beside(tree: Tree, place: Point) -> Node {
