@@ -1,5 +1,5 @@
 // Runs whole maps with unusual kernels through the built package.
-import math { pi }
+import math { pi, tau }
 import multipole { Point, Reading, Source, sum, sum_directly }
 import random
 import ./common/right_maps { check_target, right_map }
@@ -96,8 +96,36 @@ fn check_drawn_peaks(seed: Int) {
   _ = right_map(readings, pixels(70), (dx, dy) => with_peaks(peaks, floor, dx, dy))
 }
 
+// Returns the square of a displacement's length, in units that are `long` along a direction and
+// `short` across it.
+fn stretched(along: Point, long: F64, short: F64, dx: F64, dy: F64) -> F64 {
+  ((along.x * dx + along.y * dy) / long).powi(2) + ((along.x * dy - along.y * dx) / short).powi(2)
+}
+
+fn circle() -> List<Reading> {
+  List.filled_by(6000, k => {
+    angle = tau * F64(k) / 6000.0
+    (x, y) = (0.5 + 0.3 * angle.cos(), 0.5 + 0.3 * angle.sin())
+    Reading { x, y, weight: 1.0, value: F64(k % 100) }
+  })
+}
+
+fn check_tilted_gaussians() {
+  (targets, along) = (pixels(200), Point { x: 0.8, y: 0.6 })
+  for (long, short, x, y, value, pull) in [
+    (0.005, 0.0005, 0.5, 0.255, 90.695177, 7.6776129e-111),
+    (0.02, 0.002, 0.755, 0.995, 72.540311, 3.7246223e-112),
+    (0.005, 0.001, 0.315, 0.38, 66.217893, 4.2322418e-110),
+    (0.008, 0.002, 0.885, 0.76, 43.656973, 4.2583606e-184),
+  ] {
+    map = right_map(circle(), targets, (dx, dy) => (-stretched(along, long, short, dx, dy)).exp())
+    check_target(map, targets, Point { x, y }, value, pull)
+  }
+}
+
 fn main() {
   check_map_grid()
-  for seed in 0..12 { check_drawn_peaks(seed) }
   check_date_line()
+  for seed in 0..12 { check_drawn_peaks(seed) }
+  check_tilted_gaussians()
 }
