@@ -123,9 +123,36 @@ fn check_tilted_gaussians() {
   }
 }
 
+type Profile = gaussian | exponential | power | bump | flat_top
+
+fn Profile.at(self, squared: F64) -> F64 {
+  match self {
+    :gaussian => (-squared).exp()
+    :exponential => (-4.0 * squared.sqrt()).exp()
+    :power => 1.0 / (1.0 + squared).powi(8)
+    :bump => max(1.0 - squared / 100.0, 0.0).powi(4)
+    :flat_top => (-squared * squared / 100.0).exp()
+  }
+}
+
+// Each hump is from 4 to 10 times as long as it's wide, at any tilt. Some are off center.
+fn check_drawn_hump(seed: Int) {
+  var rng = random.new(seed)
+  (profile, angle) = (Profile.all[seed % Profile.all.size], pi * rng.float())
+  (along, long) = (Point { x: angle.cos(), y: angle.sin() }, 0.004 + 0.02 * rng.float())
+  short = long / if seed % 2 == 0 { 10.0 } else { 4.0 + 6.0 * rng.float() }
+  east = if seed % 3 == 2 { 0.3 } else { 0.0 }
+  _ = right_map(
+    circle(),
+    pixels(70),
+    (dx, dy) => profile.at(stretched(along, long, short, dx - east, dy)),
+  )
+}
+
 fn main() {
   check_map_grid()
   check_date_line()
   for seed in 0..12 { check_drawn_peaks(seed) }
+  for seed in 0..20 { check_drawn_hump(seed) }
   check_tilted_gaussians()
 }
