@@ -78,7 +78,7 @@ if map.blends[0] is some(value) { Console.print("halfway, it's {value}") }  // 2
 | `:negative_pull(i)` | A pull on the checked target `i` is negative |
 | `:total_not_finite(i)` | The total pull on target `i` is infinite or NaN, other than by the rule for (0, 0). In `blend`, weights at one place that add up to over 1e308 can also make it so |
 
-A map is as accurate far from the readings as among them, and the time grows with the points and not the pairs. These are the limits, besides those of a sum:
+A map is as accurate far from the readings as among them, even if the kernel is a smooth hump that's up to ten times as long as it's wide, at any tilt. And the time grows with the points and not the pairs. These are the limits, besides those of a sum:
 - **A blend is slower than a sum.** With a million readings, a target takes 1 to 12 microseconds on four cores, and three times that at a tolerance of 1e-12. That's 1.5 seconds for two towns on 160,000 pixels, and 4 to 12 seconds for a million pixels among the readings.
 - **At the rim of a kernel that falls to exactly 0,** or at a jump, summaries don't hold, so the readings along the rim are visited directly where they matter. That can make a target's time grow as the square root of the number of readings. A target that only just reaches some readings rests on the kernel's last digits, so write the kernel in a form that can't round to below 0, and raise `least_pull` to leave such targets blank.
 - **A thin ridge or ring in the kernel can fall between a grid's nodes,** and then only a spot check finds it. With a kernel that doesn't just fall with distance, an unchecked target may miss by several times the tolerance, or by any amount on such a ridge.

@@ -1,6 +1,5 @@
 // Finds the narrow peaks that a kernel has away from (0, 0), as one that wraps around the world
 // does. A large box's grid can have no node on such a peak, and then shows no sign of it.
-import arrays
 import parallel
 import ./bounds { Bounds }
 import ./points { Point }
@@ -29,7 +28,7 @@ pub fn find(displacements: Bounds, kernel: pure fn(F64, F64) -> F64) -> List<Poi
   tops.sort_by(top => -height_at(top, kernel))
   var peaks = List<Point>()
   for top in tops.first_items(4 * most_peaks) {
-    peak = climb(top, step, displacements, place => height_at(place, kernel))
+    peak = climb(top, step, displacements, kernel)
     is_known = peaks.any(other => other.minus(peak).reach() < 0.1 * step.reach())
     if not is_known and is_narrow(peak, kernel) and not is_on_ring(peak, kernel) {
       peaks.push(peak)
@@ -69,15 +68,15 @@ fn is_top(heights: [List<F64>], row: Size, column: Size) -> Bool {
 
 // Returns the top of the hill that a place is on, within some bounds. It steps to the highest of
 // eight neighbors, or halves its step if none is higher.
-fn climb(start: Point, step: Point, bounds: Bounds, height: fn(Point) -> F64) -> Point {
-  var top = start, highest = height(start), share = 1.0
+pub fn climb(start: Point, step: Point, bounds: Bounds, kernel: pure fn(F64, F64) -> F64) -> Point {
+  var top = start, highest = height_at(start, kernel), share = 1.0
   for _ in 0..200 {
     from = top
     for k in 0..9 {
       (across, up) = (F64(k % 3 - 1) * share * step.x, F64(k / 3 - 1) * share * step.y)
       place = bounds.nearest_to(from.plus(Point { x: across, y: up }))
       if place == from { continue }
-      found = height(place)
+      found = height_at(place, kernel)
       if found > highest { (top, highest) = (place, found) }
     }
 
@@ -96,12 +95,9 @@ const noise = 1e-9
 
 // Whether a peak breaks the kernel's trend on the way out to it.
 fn is_narrow(peak: Point, kernel: pure fn(F64, F64) -> F64) -> Bool {
-  [top, near, far] = arrays.map([0.0, narrow_share, 2.0 * narrow_share], back => {
-    height_at(Point { x: (1.0 - back) * peak.x, y: (1.0 - back) * peak.y }, kernel)
-  })
-
-  trend = near - far
-  (top - (near + trend)).abs() > trend.abs() + noise * near
+  near = height_at(peak.times(1.0 - narrow_share), kernel)
+  trend = near - height_at(peak.times(1.0 - 2.0 * narrow_share), kernel)
+  (height_at(peak, kernel) - (near + trend)).abs() > trend.abs() + noise * near
 }
 
 // A few places on a ring around (0, 0) can't stand for all of it, and would only cost time.

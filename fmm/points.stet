@@ -13,6 +13,8 @@ pub fn Point.plus(self, other: Point) -> Point { Point { x: @x + other.x, y: @y 
 
 pub fn Point.minus(self, other: Point) -> Point { Point { x: @x - other.x, y: @y - other.y } }
 
+pub fn Point.times(self, factor: F64) -> Point { Point { x: factor * @x, y: factor * @y } }
+
 // The distance from (0, 0), along the axis on which it's further.
 pub fn Point.reach(self) -> F64 { max(@x.abs(), @y.abs()) }
 

@@ -7,12 +7,12 @@ import math
 import parallel
 import ./bounds { Bounds }
 import ./cells { Cell }
+import ./humps { Hump }
 import ./layout { Layout }
 import ./method
 import ./nesting { Nesting }
-import ./peaks
 import ./points { Point }
-import ./rows { Row, lanes, peak }
+import ./rows { Row, lanes, least, peak }
 import ./series { Order }
 import ./stencil { Stencil }
 import ./survey { Survey, mean_by_weight }
@@ -28,8 +28,7 @@ pub type Pulls {
   // A total below this gives no blend, so it only has to be told apart from one that does.
   least_pull: F64,
   rounding: F64,
-  // The displacements of the kernel's narrow peaks, apart from (0, 0).
-  peaks: List<Point>,
+  humps: List<Hump>,
   levels: List<F64>,
   // One for each box that has more readings than the stencil has places.
   summaries: List<Summary?>,
@@ -66,7 +65,7 @@ pub fn Pulls.new(
     precision: precision_at(order),
     least_pull,
     rounding: survey.rounding(),
-    peaks: peaks.find(layout.displacements, kernel),
+    humps: humps.find(layout, kernel),
     levels,
     summaries,
   }
@@ -247,11 +246,10 @@ simd fn Pulls.guess(
   displacements = Bounds { low: Point { x: x - width, y: y - width }, high: Point { x, y } }
 
   // A grid can't follow the kernel near any of its peaks, just as it can't near (0, 0).
-  var nearest = kernel(x - x.clamp(0.0, width), y - y.clamp(0.0, width))
-  for top in @peaks {
-    side = displacements.nearest_to(top)
-    if side.minus(top).reach() < width { return Guess { box } }
-    nearest = max(nearest, kernel(side.x, side.y))
+  var highest = 0.0
+  for hump in @humps {
+    if hump.gap_to(displacements) < width { return Guess { box } }
+    highest = max(highest, hump.highest_in(displacements, kernel))
   }
 
   for at in 0..samples.size by lanes {
@@ -264,20 +262,21 @@ simd fn Pulls.guess(
   influence = math.dot(summary.shares, samples)
   pull = summary.weight * influence
   mean = if pull == 0.0 { 0.0 } else { math.dot(summary.level_shares, samples) / influence }
-  doubt = summary.weight * @doubt_in(samples, nearest, summary.weight / F64(node.size()))
+  doubt = summary.weight * @doubt_in(samples, highest, summary.weight / F64(node.size()))
   if not (pull.is_finite() and mean.is_finite() and doubt.is_finite()) { return Guess { box } }
   Guess { box, tally: Tally { pull, mean }, doubt }
 }
 
 // Returns how far the series through some samples of the kernel may be from it. The corners only
-// tell that if the grid follows the kernel. It doesn't if they're far off, if a narrow kernel peaks
-// between the samples at the box's nearest point, or if underflow has eaten the digits.
-inline fn Pulls.doubt_in(self, samples: [F64], nearest: F64, mean_weight: F64) -> F64 {
+// tell that if the grid follows the kernel. It doesn't if they're far off, if underflow has eaten
+// the digits, or if a hump's tip rises between the samples, even from a floor above 0.
+inline fn Pulls.doubt_in(self, samples: [F64], highest: F64, mean_weight: F64) -> F64 {
   (miss, largest) = (@stencil.miss(samples), peak(samples))
   is_followed = miss <= @precision.sqrt() * largest
-    and nearest <= 2.0 * largest
     and min(min(largest, mean_weight), largest * mean_weight) >= F64.smallest_normal()
-  if is_followed { miss } else { max(miss, max(largest, nearest)) }
+  if not is_followed { return max(miss, max(largest, highest)) }
+  floor = least(samples)
+  if highest - floor <= 2.0 * (largest - floor) { miss } else { max(miss, highest - floor) }
 }
 
 // The claims above are written in these terms. A reading is named by its position in the tree.

@@ -39,6 +39,12 @@ test "a kernel's rim is found where it reaches into a box between the samples" {
   expect error_at(town() + [edge], Point { x: -0.09999, y: edge.y }, bump) < 1e-4
 }
 
+test "so is a hump's tip that's lower than the floor that it stands on" {
+  edge = Reading { x: 0.0, y: 1.0 / 64.0, weight: 1e6, value: 0.5 }
+  place = Point { x: -0.09999, y: edge.y }
+  expect error_at(town() + [edge], place, (dx, dy) => 1e-15 + bump(dx, dy)) < 1e-4
+}
+
 test "a summary isn't trusted once its numbers underflow" {
   (weight, x) = each((1.0, 0.8), (1e-30, 0.748), (1e100, 0.8))
   expect error_at(town(weight), Point { x, y: 0.02 }, narrow) < 1e-4

@@ -49,3 +49,14 @@ pub simd fn peak(values: [F64]) -> F64 {
 
   largest_lane(largest)
 }
+
+// Returns the least value in some whole rows, apart from any NaN.
+pub simd fn least(values: [F64]) -> F64 {
+  var negated: Row = [-F64.infinity(); lanes]
+  for at in 0..values.size by lanes {
+    row = values[at..at + lanes]
+    for k in 0..lanes { negated[k] = larger(negated[k], -row[k]) }
+  }
+
+  -largest_lane(negated)
+}

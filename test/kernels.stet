@@ -135,17 +135,18 @@ fn Profile.at(self, squared: F64) -> F64 {
   }
 }
 
-// Each hump is from 4 to 10 times as long as it's wide, at any tilt. Some are off center.
+// Each hump is from 4 to 10 times as long as it's wide, at any tilt. Some are off center,
+// and some stand on a floor.
 fn check_drawn_hump(seed: Int) {
   var rng = random.new(seed)
   (profile, angle) = (Profile.all[seed % Profile.all.size], pi * rng.float())
   (along, long) = (Point { x: angle.cos(), y: angle.sin() }, 0.004 + 0.02 * rng.float())
   short = long / if seed % 2 == 0 { 10.0 } else { 4.0 + 6.0 * rng.float() }
-  east = if seed % 3 == 2 { 0.3 } else { 0.0 }
+  (east, floor) = (if seed % 3 == 2 { 0.3 } else { 0.0 }, if seed % 3 == 1 { 1e-12 } else { 0.0 })
   _ = right_map(
     circle(),
     pixels(70),
-    (dx, dy) => profile.at(stretched(along, long, short, dx - east, dy)),
+    (dx, dy) => floor + profile.at(stretched(along, long, short, dx - east, dy)),
   )
 }
 
@@ -153,6 +154,6 @@ fn main() {
   check_map_grid()
   check_date_line()
   for seed in 0..12 { check_drawn_peaks(seed) }
-  for seed in 0..20 { check_drawn_hump(seed) }
   check_tilted_gaussians()
+  for seed in 0..30 { check_drawn_hump(seed) }
 }
