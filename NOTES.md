@@ -1,8 +1,7 @@
 # Notes
 
 ## Open questions about the spec
-- **What's the pull on a target at a reading's very place, if the kernel is infinite at (0, 0)?** It's told as infinity, which is its true total. Rule 5 is taken to be about the blend, which is finite. Failing instead would refuse maps that succeed without the pulls, and any finite number would merge wrongly.
-- **Does `absolute_tolerance` excuse a pull?** It's in the units of the values, and the ticket holds each pull to a fraction of itself, so it doesn't. A call that asks for the pulls has to meet `tolerance` with them.
+There are none.
 
 ## Rules that must always hold
 These hold for blends too, with readings for sources and blends for totals. A target may have no blend.
@@ -10,11 +9,12 @@ These hold for blends too, with readings for sources and blends for totals. A ta
 2. Boxes that touch, even at a corner, never use summaries with each other.
 3. I never get an answer as a success if its spot checks missed my tolerance. The order is raised, or I'm told of the shortfall.
 4. The error that I'm told is the one that was measured, on the totals that I'm given.
-5. I get one total for each target, in the order of my targets, and none is infinite or NaN.
+5. I get one total for each target, in the order of my targets, and none is infinite or NaN. The one exception is in rule 10.
 6. The same input gives the same answer, on any number of cores.
 7. No blend is ever below the least value or above the greatest, among the readings with a weight above 0. That goes for unchecked targets and shortfalls too.
 8. No pull that I'm told is negative, and a target with no blend always has a pull of 0.
 9. A version that visits every pair asks my kernel about nothing but its pairs' displacements and (0, 0).
+10. No pull that I'm told is infinite, except at a reading's very place when the kernel is infinite at (0, 0).
 
 If I ask for the pulls, rules 3, 4 and 6 cover them too.
 

@@ -140,7 +140,8 @@ These two are claims about the pass down itself, on all of its routes. It keeps 
 - In a target's walk, every reading acts exactly once, directly or through a summary. A box only acts by its summary if it's at least its width from the smallest box that holds the target. These are claims about the walk's ledger of the boxes that it adds. Each box's arithmetic, that the tree is of your readings, and that each target gets the walk of its own place are only tested, as is that a walk ends.
 
 **Total pulls** (total_pulls.stet)
-- Both versions give one pull for each target. It's exactly 0 if the target has no blend and above 0 if it has one, even in a shortfall, so none is negative or NaN. That a pull is only infinite at a reading's very place is only tested. Their blends stay among the values too.
+- Both versions give one pull for each target. It's exactly 0 if the target has no blend and above 0 if it has one, even in a shortfall, so none is negative or NaN. Their blends stay among the values too.
+- A pull is only infinite if the kernel is infinite at (0, 0) and its target is at the very place of a reading with weight. That holds because any other infinite total fails the call, which is checked on every call.
 - If `blend_with_pulls` succeeds, its `pull_error` is within `tolerance`, and its `error` or `absolute_error` is within your tolerance. That's checked on every call. It only reports a shortfall after it has tried `max_order`, and only with an answer that misses one of those two rules.
 - In a success or a shortfall, `pull_error` is the largest miss at a checked target between the pulls that you're given and direct ones, each as a fraction of the direct one. What's said above of a blend's two errors, the number of its checks and its bad points is proved of `blend_with_pulls` too. That it keeps the closest order's answer is only tested.
 

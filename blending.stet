@@ -129,6 +129,8 @@ fn tally_every_pair(
   kernel: pure fn(F64, F64) -> F64,
   least_pull: Pull,
 ) -> (Survey, List<Tally>) fails BlendProblem {
+  claim if succeeds { result.0.can_blend_all(targets, result.1) }
+
   check_readings(readings, targets)
   survey = Survey.new(readings, kernel)
   tallies = survey.tally_directly(targets, least_pull, kernel)
@@ -157,6 +159,10 @@ fn closest_blends(
 
   claim if succeeds {
     if wants_pulls { are_pulls_of(result.pulls, result.blends) } else { result.pull_error == 0.0 }
+  }
+
+  claim if succeeds and wants_pulls {
+    are_finite_unless_pinned(result.pulls, readings, targets, kernel)
   }
 
   claim if succeeds {
@@ -281,14 +287,12 @@ fn judge(
   }
 
   claim if succeeds and wants_pulls {
-    are_pulls_of(result.pulls, result.blends) and are_pulls_measured_at(result, checks)
+    are_pulls_of(result.pulls, result.blends)
+      and are_pulls_measured_at(result, checks)
+      and survey.pins_the_infinite(result.pulls, targets)
   }
 
   claim if succeeds and not wants_pulls { result.pull_error == 0.0 }
-
-  for at, tally in tallies {
-    if not survey.can_blend(targets[at], tally) { fail :total_not_finite(at) }
-  }
 
   // No order could settle a tie with the least pull, so it goes the way that its check did. One
   // that already does is left alone, so that its pull's error can still be measured.
@@ -296,6 +300,10 @@ fn judge(
     edit tally = tallies[check.target]
     if is_enough(tally.pull, options.threshold()) == (check.blend is not none) { continue }
     if options.is_tie(tally.pull) and options.is_tie(check.pull) { tally.pull = check.pull }
+  }
+
+  for at, tally in tallies {
+    if not survey.can_blend(targets[at], tally) { fail :total_not_finite(at) }
   }
 
   blends = blends_of(survey, targets, tallies, options.threshold())

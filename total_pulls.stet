@@ -78,6 +78,15 @@ pub fn blend_with_pulls(
       and are_pulls_of(closest.pulls, closest.blends)
   }
 
+  // A pull is only infinite at a reading's very place, and only if the kernel is infinite there.
+  claim if succeeds {
+    are_finite_unless_pinned(result.pulls, readings, targets, kernel)
+  }
+
+  claim if fails :shortfall(closest) {
+    are_finite_unless_pinned(closest.pulls, readings, targets, kernel)
+  }
+
   // Enough of its targets were checked, and its errors are those of its own blends and pulls.
   claim if succeeds {
     given = Survey.new(readings, kernel)
@@ -123,6 +132,10 @@ pub fn blend_directly_with_pulls(
     blends.size == targets.size and are_among(blends, readings) and are_pulls_of(pulls, blends)
   }
 
+  claim if succeeds {
+    are_finite_unless_pinned(result.1, readings, targets, kernel)
+  }
+
   (survey, tallies) = tally_every_pair(
     readings,
     targets,
@@ -156,6 +169,9 @@ fn BlendsWithPulls.is_well_within(self, options: Options) -> Bool {
 }
 
 fn pulls_of(survey: Survey, targets: [Point], tallies: [Tally], least_pull: Pull) -> List<F64> {
+  proved require survey.can_blend_all(targets, tallies)
+
+  claim survey.pins_the_infinite(result, targets)
   claim result.size == targets.size and every at, pull in result {
     if survey.has_blend(targets[at], tallies[at], least_pull) { pull > 0.0 } else { pull == 0.0 }
   }
@@ -190,6 +206,21 @@ spec fn is_accepted(answer: BlendsWithPulls, options: Options) -> Bool {
 spec fn are_pulls_of(pulls: [F64], blends: [F64?]) -> Bool {
   pulls.size == blends.size and every at, pull in pulls {
     if blends[at] is none { pull == 0.0 } else { pull > 0.0 }
+  }
+}
+
+// Whether each pull is finite, unless the kernel is infinite at (0, 0) and its target is at the
+// place of a reading with weight.
+spec fn are_finite_unless_pinned(
+  pulls: [F64],
+  readings: [Reading],
+  targets: [Point],
+  kernel: pure fn(F64, F64) -> F64,
+) -> Bool {
+  pulls.size == targets.size and every at, pull in pulls {
+    pull.is_finite()
+      or (kernel(0.0, 0.0) == F64.infinity()
+        and any it in readings { it.weight > 0.0 and it.position() == targets[at] })
   }
 }
 

@@ -17,6 +17,10 @@ pub type Survey {
 
 pub fn Survey.new(given: [Reading], kernel: pure fn(F64, F64) -> F64) -> Survey {
   claim identical(result.readings, given.filter(reading => reading.weight > 0.0))
+  claim every place, _ in result.pinned {
+    kernel(0.0, 0.0) == F64.infinity()
+      and any it in given { it.weight > 0.0 and key_of(it.position()) == place }
+  }
 
   readings = given.filter(reading => reading.weight > 0.0)
   var pinned = Map<(u64, u64), F64>()
@@ -160,6 +164,15 @@ pub spec fn Range.is_of(self, readings: [Reading]) -> Bool {
 
 pub spec fn Survey.has_blend(self, target: Point, tally: Tally, least_pull: F64) -> Bool {
   @pinned.has(key_of(target)) or is_enough(tally.pull, least_pull)
+}
+
+pub spec fn Survey.can_blend_all(self, targets: [Point], tallies: [Tally]) -> Bool {
+  every at, tally in tallies { at < targets.size and @can_blend(targets[at], tally) }
+}
+
+pub spec fn Survey.pins_the_infinite(self, pulls: [F64], targets: [Point]) -> Bool {
+  pulls.size == targets.size
+    and every at, pull in pulls { pull.is_finite() or @pinned.has(key_of(targets[at])) }
 }
 
 pub spec fn Survey.holds(self, value: F64) -> Bool {
