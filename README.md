@@ -50,9 +50,18 @@ demo/main.stet draws the gravity of a galaxy, bench/main.stet times the package 
 
 ## What to expect
 - **The error comes from a sample.** An unchecked target may miss by more, most of all where its total is far larger than the checked ones, or at the rim of a kernel that falls to exactly 0, where it can be over 100 times the tolerance. More `spot_checks` make that less likely. A total that's far smaller than those may have fewer correct digits than the tolerance suggests.
-- **The kernel has to be smooth away from (0, 0).** A fast call also asks it about displacements that no pair has, and those can be several times as long as the farthest pair's, wherever the points lie. A direct version only asks about its pairs' displacements and (0, 0). One with a jump, or with many waves across the points, usually ends in a shortfall.
+- **The kernel has to be smooth away from (0, 0).** A fast call also asks it about displacements that no pair has, and those can be several times as long as the farthest pair's, wherever the points lie. A direct version only asks about its pairs' displacements and (0, 0). A kernel with a jump, or with many waves across the points, usually ends in a shortfall.
 - **A kernel may have narrow peaks away from (0, 0),** as one that wraps around in longitude does. A fast call scans the pairs' displacements for those, in 128 steps each way. A blend then treats each peak as it does (0, 0). A sum spot checks targets that the peaks reach, and usually reports a shortfall. To sum across the date line, use a kernel that doesn't wrap, and repeat the sources 360 degrees to each side.
 - **Boxes go down to about 1e-18 of the largest coordinate.** Different points that are closer than that are summed directly, which is right but slow. So don't mark a missing position with a number such as 1e30.
+
+### What can still be missed
+A call only knows the kernel where it has sampled it. So with any of these, **a sum, a blend or a pull can be wrong by any amount at an unchecked target, and the call can still succeed.** To be sure, use a direct version, or set `spot_checks` to the number of targets.
+- **A peak away from (0, 0) that's narrower than one step of the scan.** A step is 1/128 of the range of the displacements, which is 1/64 of the map's width or height if the sources and the targets cover the same map. One far point makes the steps longer. A narrower peak is only found if a sample lands on it or on its tail, which a Gaussian's long tail usually allows.
+- **Other peaks that the scan passes over.** It keeps at most eight, from the highest of its samples. It doesn't see a low peak that's hidden by the slope it stands on, or a narrow dip.
+- **A thin ring or ridge,** which can fall between a grid's nodes. That includes a hump that's over ten times as long as it's wide.
+- **A jump between two levels above 0,** such as a kernel of 1 within some radius and 0.6 beyond. It can cut into a box between the samples. So can a jump down to 0, unless it's in a blend and is on a circle around (0, 0).
+
+A sum with a narrow, stretched hump often falls short. If it succeeds, an unchecked target can miss by tens or even a thousand times the tolerance, at any tilt.
 
 ## Blending
 `blend(readings, targets, kernel, options)` blends readings onto a map. A reading's pull on a target is its `weight` times the kernel, which must never be negative. A target's blend is the mean of the readings' `value`s, weighted by their pulls. `blend_directly` takes the same arguments and gives just the blends, by visiting and checking every pair.
@@ -78,10 +87,10 @@ if map.blends[0] is some(value) { Console.print("halfway, it's {value}") }  // 2
 | `:negative_pull(i)` | A pull on the checked target `i` is negative |
 | `:total_not_finite(i)` | The total pull on target `i` is infinite or NaN, other than by the rule for (0, 0). In `blend`, weights at one place that add up to over 1e308 can also make it so |
 
-A map is as accurate far from the readings as among them, even if the kernel is a smooth hump that's up to ten times as long as it's wide, at any tilt. And the time grows with the points and not the pairs. These are the limits, besides those of a sum:
+A map is as accurate far from the readings as among them, even if the kernel is a smooth hump that's up to ten times as long as it's wide, at any tilt. The time grows with the points and not the pairs. These are the limits, besides those of a sum:
 - **A blend is slower than a sum.** With a million readings, a target takes 1 to 12 microseconds on four cores, and three times that at a tolerance of 1e-12. That's 1.5 seconds for two towns on 160,000 pixels, and 4 to 12 seconds for a million pixels among the readings.
-- **At the rim of a kernel that falls to exactly 0,** or at a jump, summaries don't hold, so the readings along the rim are visited directly where they matter. That can make a target's time grow as the square root of the number of readings. A target that only just reaches some readings rests on the kernel's last digits, so write the kernel in a form that can't round to below 0, and raise `least_pull` to leave such targets blank.
-- **A thin ridge or ring in the kernel can fall between a grid's nodes,** and then only a spot check finds it. With a kernel that doesn't just fall with distance, an unchecked target may miss by several times the tolerance, or by any amount on such a ridge.
+- **At the rim of a kernel that falls to exactly 0,** even by a jump, summaries don't hold, so the readings along the rim are visited directly where they matter. That can make a target's time grow as the square root of the number of readings. A target that only just reaches some readings rests on the kernel's last digits, so write the kernel in a form that can't round to below 0, and raise `least_pull` to leave such targets blank.
+- **With a kernel that isn't a single hump,** an unchecked target may miss by several times the tolerance, or by any amount in the cases under "What can still be missed". Each narrow peak away from (0, 0) takes about as long as the one there.
 - **Numbers below 1e-308 have lost digits.** Where weights, kernel values or single pulls that small matter to a total that has a blend, their readings are visited directly. So are those of a box whose summary isn't finite, as when its weights add up to over 1e308. That's right but slow.
 
 ## Total pulls
@@ -103,9 +112,9 @@ Console.print("halfway, the blend rests on a pull of {map.pulls[0]}")  // 0.8
 ## How it works
 The sources and the targets are each sorted along a Z curve and into a quadtree (fmm/curve.stet, fmm/tree.stet), or into one if they're the same points. Boxes are summarized on grids of Chebyshev nodes, which are held by the terms of their Chebyshev series (fmm/series.stet). A pass up summarizes the larger boxes of sources, and the matrices between grids are made from samples of the kernel (fmm/method.stet, fmm/transfers.stet). They're made ahead for the depths that have the most boxes, and as they're needed at the rest.
 
-The pass down forks over the cores (fmm/passes.stet). At each level, a box of targets either sums the nine boxes that touch it directly, or is split if that's cheaper. Its children then take the summaries of the boxes that no longer touch them (fmm/plan.stet). Each summary is cut to the terms that matter beside the totals around its target, so small boxes use few (fmm/fields.stet). Terms that barely matter are multiplied in single precision (fmm/singles.stet). If the spot checks miss, the passes run again at a higher order. A call with at most 100,000 pairs skips the passes, and visits them all. The lemmas are in fmm/proofs/.
+The pass down forks over the cores (fmm/passes.stet). At each level, a box of targets either sums the nine boxes that touch it directly, or is split if that's cheaper. Its children then take the summaries of the boxes that no longer touch them (fmm/plan.stet). Each summary is cut to the terms that matter beside the totals around its target, so small boxes use few (fmm/fields.stet). Terms that barely matter are multiplied in single precision (fmm/singles.stet). Some spot checks go to the kernel's narrow peaks, if it has any away from (0, 0) (fmm/peaks.stet). If the spot checks miss, the passes run again at a higher order. A call with at most 100,000 pairs skips the passes, and visits them all. The lemmas are in fmm/proofs/.
 
-A blend (blending.stet) shares the trees and the pass up, but has no pass down. Each target walks down the readings' tree on its own (fmm/pulls.stet). For a box that's at least its width away, the kernel is sampled at the grid's nodes and the box's corners, which show how far off the summary may be (fmm/stencil.stet). The summary is used if that's small beside the target's own pull, and otherwise the box is opened. Small boxes are visited directly (fmm/tally.stet). fmm/survey.stet turns the pulls into blends. Asking for the total pulls (total_pulls.stet) doesn't change the walks, but has the spot checks measure those too.
+A blend (blending.stet) shares the trees and the pass up, but has no pass down. Each target walks down the readings' tree on its own (fmm/pulls.stet). For a box that's at least its width away, the kernel is sampled at the grid's nodes and the box's corners, which show how far off the summary may be (fmm/stencil.stet). It's also sampled where it should be highest, and a box that's within its width of a narrow peak is always opened (fmm/humps.stet). The summary is used if that's small beside the target's own pull, and otherwise the box is opened. Small boxes are visited directly (fmm/tally.stet). fmm/survey.stet turns the pulls into blends. Asking for the total pulls (total_pulls.stet) doesn't change the walks, but has the spot checks measure those too.
 
 ## What's proved
 The proofs are about calls that return. They don't rule out a panic, and they're checked for the kernels in demo/, bench/ and test/. Three things are only tested, for sums, blends and pulls alike:
@@ -157,6 +166,8 @@ These two are claims about the pass down itself, on all of its routes. It keeps 
 - That the summaries and the matrices that are made ahead take a fixed amount of memory for each point, beyond three depths' matrices, however deep the tree is.
 - Which targets are chosen for the spot checks, including one beside the strongest source on a map, and which one is named when a total isn't finite.
 - In the built package (test/large.stet): that 1/r reaches 1e-7 on a million awkward points and 1e-12 on fewer, that a Gaussian and a kernel with no symmetry reach the default tolerance at every pixel of a map, and that the answer is the same on one core as on several.
-- For blends: the least pull, the rule for (0, 0), which pulls are refused, that the faintest target is checked, and that a summary's doubt is a fair guide to its error.
+- For blends: the least pull, including ties with it and totals below 1e-308, the rule for (0, 0), which pulls are refused, that the faintest target is checked, and that a summary's doubt is a fair guide to its error.
 - In the built package (test/maps.stet): that blends meet the tolerance at every pixel of maps that are mostly far from the readings, also with weights of very different sizes, that 980,000 readings take far less time than their pairs would, and that the answer is the same on one core as on several.
 - In the built package (test/total_pulls.stet): the same for the pulls, that two towns' maps merge into the map of both, and that asking for their pulls doesn't raise the order.
+- In the built package (test/kernels.stet): that blends and pulls meet the tolerance at every pixel with a kernel that wraps around, has narrow peaks or is a tilted hump, and that a sum with such peaks meets it or falls short.
+- In the built package (test/least_pull.stet): that both versions blend the same pixels when counts tie with the least pull, and when repeated readings fade to nothing.
