@@ -1,7 +1,7 @@
 // Finds where a kernel is highest in a box, which may be far higher than at any of the box's nodes.
 //
 // A round hump is highest at the point that's nearest its top. A tilted one is highest where a
-// crest crosses one of the edges that face its top, so its crests are traced once for each call.
+// crest crosses one of the edges that face its top, so its crests are traced before any walk.
 import ./bounds { Bounds }
 import ./layout { Layout }
 import ./peaks
@@ -29,7 +29,10 @@ pub fn find(layout: Layout, kernel: pure fn(F64, F64) -> F64) -> List<Hump> {
   boxes = layout.source_tree.boxes[..]
   first_power = power_of(layout.scale.length(boxes[boxes.size - 1].cell.width)) - 4
   reach = layout.displacements.reach()
-  tops = peaks.find(layout.displacements, kernel) + [Point { x: 0.0, y: 0.0 }]
+
+  // Adding 0 turns -0 into 0, so no displacement is -0.
+  origin = Point { x: 0.0, y: 0.0 }
+  tops = peaks.find(layout.displacements, kernel).map(top => top.plus(origin)) + [origin]
   tops.map(top => {
     slopes = Side.all.map(side => trace_crest(top, side, first_power, reach, kernel))
     Hump { top, first_power, slopes }
