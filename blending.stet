@@ -129,7 +129,9 @@ fn tally_every_pair(
   kernel: pure fn(F64, F64) -> F64,
   least_pull: Pull,
 ) -> (Survey, List<Tally>) fails BlendProblem {
-  claim if succeeds { result.0.can_blend_all(targets, result.1) }
+  claim if succeeds {
+    result.0.can_blend_all(targets, result.1) and every it in targets { it.is_valid() }
+  }
 
   check_readings(readings, targets)
   survey = Survey.new(readings, kernel)
@@ -162,7 +164,7 @@ fn closest_blends(
   }
 
   claim if succeeds and wants_pulls {
-    are_finite_unless_pinned(result.pulls, readings, targets, kernel)
+    are_finite_unless_pinned(result.pulls, readings, targets, kernel(0.0, 0.0))
   }
 
   claim if succeeds {
@@ -194,6 +196,7 @@ fn closest_blends(
   var best = judge(survey, targets, first, order, checks, options, wants_pulls)
   var error = max(best.error, best.pull_error)
   while order < options.max_order and not best.is_well_within(options) {
+    invariant not wants_pulls or survey.pins_the_infinite(best.pulls, targets)
     decreases options.max_order - order
 
     order = next_order(order, error, options)
@@ -211,6 +214,10 @@ fn closest_blends(
 
   // Without this step, the claims about the values' range take a long search.
   proof covered_are_among(survey, best.blends, readings)
+  proof if wants_pulls {
+    only_pinned_are_infinite(survey, best.pulls, readings, targets, kernel(0.0, 0.0))
+  }
+
   best
 }
 

@@ -80,11 +80,11 @@ pub fn blend_with_pulls(
 
   // A pull is only infinite at a reading's very place, and only if the kernel is infinite there.
   claim if succeeds {
-    are_finite_unless_pinned(result.pulls, readings, targets, kernel)
+    are_finite_unless_pinned(result.pulls, readings, targets, kernel(0.0, 0.0))
   }
 
   claim if fails :shortfall(closest) {
-    are_finite_unless_pinned(closest.pulls, readings, targets, kernel)
+    are_finite_unless_pinned(closest.pulls, readings, targets, kernel(0.0, 0.0))
   }
 
   // Enough of its targets were checked, and its errors are those of its own blends and pulls.
@@ -133,7 +133,7 @@ pub fn blend_directly_with_pulls(
   }
 
   claim if succeeds {
-    are_finite_unless_pinned(result.1, readings, targets, kernel)
+    are_finite_unless_pinned(result.1, readings, targets, kernel(0.0, 0.0))
   }
 
   (survey, tallies) = tally_every_pair(
@@ -146,7 +146,9 @@ pub fn blend_directly_with_pulls(
   }
 
   blends = blends_of(survey, targets, tallies, options.threshold())
-  (blends, pulls_of(survey, targets, tallies, options.threshold()))
+  pulls = pulls_of(survey, targets, tallies, options.threshold())
+  proof only_pinned_are_infinite(survey, pulls, readings, targets, kernel(0.0, 0.0))
+  (blends, pulls)
 }
 
 fn BlendsWithPulls.without_pulls(take self) -> Blends {
@@ -215,13 +217,30 @@ spec fn are_finite_unless_pinned(
   pulls: [F64],
   readings: [Reading],
   targets: [Point],
-  kernel: pure fn(F64, F64) -> F64,
+  at_origin: F64,
 ) -> Bool {
+  opaque
+
   pulls.size == targets.size and every at, pull in pulls {
     pull.is_finite()
-      or (kernel(0.0, 0.0) == F64.infinity()
+      or (at_origin == F64.infinity()
         and any it in readings { it.weight > 0.0 and it.position() == targets[at] })
   }
+}
+
+proof fn only_pinned_are_infinite(
+  given: Survey,
+  pulls: [F64],
+  readings: [Reading],
+  targets: [Point],
+  at_origin: F64,
+) {
+  require given.pins_the_infinite(pulls, targets), every it in targets { it.is_valid() }
+  require identical(given.readings, readings.filter(reading => reading.weight > 0.0))
+  require at_origin == F64.infinity() or given.pins_nothing()
+  claim are_finite_unless_pinned(pulls, readings, targets, at_origin)
+
+  survey.pinned_are_at_readings(given, pulls, targets)
 }
 
 // Whether an answer's `pull_error` is the one that its pulls have at these checks.

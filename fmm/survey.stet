@@ -14,23 +14,33 @@ pub type Survey {
   pinned: Map<(u64, u64), F64>,
 }
   claim @readings.is_empty() or @range.is_of(@readings)
+  claim are_places_of(@pinned, @readings)
 
 pub fn Survey.new(given: [Reading], kernel: pure fn(F64, F64) -> F64) -> Survey {
   claim identical(result.readings, given.filter(reading => reading.weight > 0.0))
-  claim every place, _ in result.pinned {
-    kernel(0.0, 0.0) == F64.infinity()
-      and any it in given { it.weight > 0.0 and key_of(it.position()) == place }
-  }
+  claim kernel(0.0, 0.0) == F64.infinity() or result.pins_nothing()
 
   readings = given.filter(reading => reading.weight > 0.0)
-  var pinned = Map<(u64, u64), F64>()
-  if kernel(0.0, 0.0) == F64.infinity() {
-    for place, here in readings.group_by(reading => key_of(reading.position())) {
-      pinned[place] = mean_by_weight(here)
-    }
+  pinned = if kernel(0.0, 0.0) == F64.infinity() {
+    means_by_place(readings)
+  } else {
+    Map<(u64, u64), F64>()
   }
 
   Survey { range: Range.of(readings), readings, pinned }
+}
+
+fn means_by_place(readings: [Reading]) -> Map<(u64, u64), F64> {
+  claim are_places_of(result, readings)
+
+  var means = Map<(u64, u64), F64>()
+  for place, here in readings.group_by(reading => key_of(reading.position())) {
+    invariant are_places_of(means, readings)
+
+    means[place] = mean_by_weight(here)
+  }
+
+  means
 }
 
 // Adding 0 turns -0 into 0.
@@ -171,8 +181,53 @@ pub spec fn Survey.can_blend_all(self, targets: [Point], tallies: [Tally]) -> Bo
 }
 
 pub spec fn Survey.pins_the_infinite(self, pulls: [F64], targets: [Point]) -> Bool {
+  opaque
+
   pulls.size == targets.size
     and every at, pull in pulls { pull.is_finite() or @pinned.has(key_of(targets[at])) }
+}
+
+pub spec fn Survey.pins_nothing(self) -> Bool { @pinned.is_empty() }
+
+spec fn are_places_of(means: Map<(u64, u64), F64>, readings: [Reading]) -> Bool {
+  opaque
+
+  every place, _ in means {
+    any it in readings { key_of(it.position()) == place }
+  }
+}
+
+pub proof fn pinned_are_at_readings(survey: Survey, pulls: [F64], targets: [Point]) {
+  require survey.pins_the_infinite(pulls, targets), every it in targets { it.is_valid() }
+
+  claim every at, pull in pulls {
+    pull.is_finite()
+      or (not survey.pins_nothing() and any it in survey.readings { it.position() == targets[at] })
+  } by {
+    if not pull.is_finite() { key_is_of_reading(survey.readings, targets[at]) }
+  }
+}
+
+proof fn key_is_of_reading(readings: [Reading], target: Point) {
+  require target.is_valid(), any it in readings { key_of(it.position()) == key_of(target) }
+  claim any it in readings { it.position() == target }
+
+  prove every it in readings {
+    key_of(it.position()) != key_of(target) or it.position() == target
+  } by {
+    same_key(it.position(), target)
+  }
+}
+
+proof fn same_key(a: Point, b: Point) {
+  claim if b.is_valid() and key_of(a) == key_of(b) { a == b }
+
+  same_bits(a.x, b.x)
+  same_bits(a.y, b.y)
+}
+
+proof fn same_bits(a: F64, b: F64) {
+  claim if not b.is_nan() and (a + 0.0).bits() == (b + 0.0).bits() { a == b }
 }
 
 pub spec fn Survey.holds(self, value: F64) -> Bool {
