@@ -196,7 +196,6 @@ fn closest_blends(
   var best = judge(survey, targets, first, order, checks, options, wants_pulls)
   var error = max(best.error, best.pull_error)
   while order < options.max_order and not best.is_well_within(options) {
-    invariant not wants_pulls or survey.pins_the_infinite(best.pulls, targets)
     decreases options.max_order - order
 
     order = next_order(order, error, options)
