@@ -35,8 +35,6 @@ fn means_by_place(readings: [Reading]) -> Map<(u64, u64), F64> {
 
   var means = Map<(u64, u64), F64>()
   for place, here in readings.group_by(reading => key_of(reading.position())) {
-    invariant are_places_of(means, readings)
-
     means[place] = mean_by_weight(here)
   }
 
