@@ -46,7 +46,7 @@ demo/main.stet draws the gravity of a galaxy, bench/main.stet times the package 
 |-|-|
 | `:shortfall(closest)` | Even `max_order` missed the tolerance. To carry on with the closest answer, write `catch :shortfall(closest) { closest }` |
 | `:bad_source(i)`, `:bad_target(i)` | A strength isn't finite, or a coordinate isn't within 1e300 of 0 |
-| `:total_not_finite(i)` | A total is infinite or NaN, usually because the kernel is infinite at (0, 0). In `sum`, a summary can also make it so: if the kernel isn't finite at a displacement that no pair has, or the strengths' sizes add up to over 1e308 |
+| `:total_not_finite(i)` | A total, checked or not, is infinite or NaN, usually because the kernel is infinite at (0, 0). In `sum`, a summary can also make it so: if the kernel isn't finite at a displacement that no pair has, or the strengths' sizes add up to over 1e308 |
 
 ## What to expect
 - **The error comes from a sample.** An unchecked target may miss by more, most of all where its total is far larger than the checked ones, or at the rim of a kernel that falls to exactly 0, where it can be over 100 times the tolerance. More `spot_checks` make that less likely. A total that's far smaller than those may have fewer correct digits than the tolerance suggests.
@@ -83,9 +83,9 @@ if map.blends[0] is some(value) { Console.print("halfway, it's {value}") }  // 2
 | A blend fails with a `BlendProblem` | When |
 |-|-|
 | `:shortfall(closest)`, `:bad_target(i)` | As for a sum |
-| `:bad_reading(i)` | A weight is negative or isn't finite, or a value or a coordinate isn't within 1e300 of 0 |
+| `:bad_reading(i)` | A weight is negative or isn't finite, or a value or a coordinate isn't within 1e300 of 0, even if the weight is 0 |
 | `:negative_pull(i)` | A pull on the checked target `i` is negative |
-| `:total_not_finite(i)` | The total pull on target `i` is infinite or NaN, other than by the rule for (0, 0). In `blend`, weights at one place that add up to over 1e308 can also make it so |
+| `:total_not_finite(i)` | The total pull on target `i`, checked or not, is infinite or NaN, other than by the rule for (0, 0). In `blend`, weights at one place that add up to over 1e308 can also make it so |
 
 A map is as accurate far from the readings as among them, even if the kernel is a smooth hump that's up to ten times as long as it's wide, at any tilt. The time grows with the points and not the pairs. These are the limits, besides those of a sum:
 - **A blend is slower than a sum.** With a million readings, a target takes 1 to 12 microseconds on four cores, and three times that at a tolerance of 1e-12. That's 1.5 seconds for two towns on 160,000 pixels, and 4 to 12 seconds for a million pixels among the readings.
