@@ -42,6 +42,18 @@ BlendProblem is Shown {
   }
 }
 
+// What any blend can fail with, short of having an answer. Each call turns it into its own problem.
+type Refusal = bad_reading(Int) | bad_target(Int) | negative_pull(Int) | total_not_finite(Int)
+
+fn BlendProblem.from(refusal: Refusal) -> BlendProblem {
+  match refusal {
+    :bad_reading(i) => :bad_reading(i)
+    :bad_target(i) => :bad_target(i)
+    :negative_pull(i) => :negative_pull(i)
+    :total_not_finite(i) => :total_not_finite(i)
+  }
+}
+
 // Returns each target's blend, in time that grows about as readings + targets. The kernel must
 // never be negative, and has to be smooth everywhere except at (0, 0). If it's infinite there, a
 // target at the very place of some readings gets the mean of just their values, by their weights.
@@ -104,7 +116,11 @@ pub fn blend(
   claim if fails :bad_reading(i) { readings.get(i) is some(reading) and not reading.is_valid() }
   claim if fails :bad_target(i) { targets.get(i) is some(target) and not target.is_valid() }
 
-  best = closest_blends(readings, targets, kernel, options, wants_pulls: false).without_pulls()
+  best = closest_blends(readings, targets, kernel, options, wants_pulls: false)
+      .without_pulls() catch refusal {
+    fail BlendProblem.from(refusal)
+  }
+
   if not options.accepts(best.miss()) { fail :shortfall(best) }
   best
 }
@@ -119,7 +135,15 @@ pub fn blend_directly(
 ) -> List<F64?> fails BlendProblem {
   claim if succeeds { result.size == targets.size and are_among(result, readings) }
 
-  (survey, tallies) = tally_every_pair(readings, targets, kernel, options.threshold())
+  (survey, tallies) = tally_every_pair(
+    readings,
+    targets,
+    kernel,
+    options.threshold(),
+  ) catch refusal {
+    fail BlendProblem.from(refusal)
+  }
+
   blends_of(survey, targets, tallies, options.threshold())
 }
 
@@ -128,7 +152,7 @@ fn tally_every_pair(
   targets: [Point],
   kernel: pure fn(F64, F64) -> F64,
   least_pull: Pull,
-) -> (Survey, List<Tally>) fails BlendProblem {
+) -> (Survey, List<Tally>) fails Refusal {
   claim if succeeds {
     result.0.can_blend_all(targets, result.1) and every it in targets { it.is_valid() }
   }
@@ -149,8 +173,7 @@ fn closest_blends(
   kernel: pure fn(F64, F64) -> F64,
   options: Options,
   wants_pulls: Bool,
-) -> BlendsWithPulls fails BlendProblem {
-  claim never fails :shortfall(_)
+) -> BlendsWithPulls fails Refusal {
   claim if succeeds {
     result.is_well_within(options) or judge(order: options.max_order) returned _
   }
@@ -262,7 +285,7 @@ fn check_at(
   targets: [Point],
   kernel: pure fn(F64, F64) -> F64,
   least_pull: Pull,
-) -> List<Check> fails BlendProblem {
+) -> List<Check> fails Refusal {
   claim if succeeds { result.map(check => check.target) == chosen }
   claim succeeds or fails :negative_pull(_) or fails :total_not_finite(_)
 
@@ -283,7 +306,7 @@ fn judge(
   checks: [Check],
   options: Options,
   wants_pulls: Bool,
-) -> BlendsWithPulls fails BlendProblem {
+) -> BlendsWithPulls fails Refusal {
   claim succeeds or fails :total_not_finite(_)
   claim if succeeds {
     result.order == order
@@ -360,7 +383,7 @@ fn blends_of(survey: Survey, targets: [Point], tallies: [Tally], least_pull: Pul
   parallel.filled_by(targets.size, at => survey.blend(targets[at], tallies[at], least_pull))
 }
 
-fn check_readings(readings: [Reading], targets: [Point]) fails BlendProblem {
+fn check_readings(readings: [Reading], targets: [Point]) fails Refusal {
   if parallel.find_where(readings, reading => not reading.is_valid()) is some(i) {
     fail :bad_reading(i)
   }
@@ -370,7 +393,7 @@ fn check_readings(readings: [Reading], targets: [Point]) fails BlendProblem {
   }
 }
 
-fn check_pulls(survey: Survey, targets: [Point], at: Int, tally: Tally) fails BlendProblem {
+fn check_pulls(survey: Survey, targets: [Point], at: Int, tally: Tally) fails Refusal {
   if tally.has_negative { fail :negative_pull(at) }
   if not survey.can_blend(targets[at], tally) { fail :total_not_finite(at) }
 }

@@ -38,13 +38,12 @@ PullProblem is Shown {
   }
 }
 
-fn PullProblem.from(problem: BlendProblem) -> PullProblem {
-  match problem {
+fn PullProblem.from(refusal: Refusal) -> PullProblem {
+  match refusal {
     :bad_reading(i) => :bad_reading(i)
     :bad_target(i) => :bad_target(i)
     :negative_pull(i) => :negative_pull(i)
     :total_not_finite(i) => :total_not_finite(i)
-    :shortfall(_) => panic("only `blend` reports a shortfall without pulls")
   }
 }
 
@@ -112,8 +111,8 @@ pub fn blend_with_pulls(
   claim if fails :bad_reading(i) { readings.get(i) is some(reading) and not reading.is_valid() }
   claim if fails :bad_target(i) { targets.get(i) is some(target) and not target.is_valid() }
 
-  best = closest_blends(readings, targets, kernel, options, wants_pulls: true) catch problem {
-    fail PullProblem.from(problem)
+  best = closest_blends(readings, targets, kernel, options, wants_pulls: true) catch refusal {
+    fail PullProblem.from(refusal)
   }
 
   if not best.worst_error(options) <= options.tolerance { fail :shortfall(best) }
@@ -141,8 +140,8 @@ pub fn blend_directly_with_pulls(
     targets,
     kernel,
     options.threshold(),
-  ) catch problem {
-    fail PullProblem.from(problem)
+  ) catch refusal {
+    fail PullProblem.from(refusal)
   }
 
   blends = blends_of(survey, targets, tallies, options.threshold())
