@@ -5,7 +5,7 @@
 
 pub module
 
-part blending, total_pulls
+part orders, blending, total_pulls
 
 import parallel
 import ./fmm/direct
@@ -146,16 +146,9 @@ pub fn sum(
   }
 
   prove spots.map(spot => spot.target) == chosen
-  var best = attempt(sources, targets, layout, first_order(options), kernel, spots)
-  var order = best.order, error = best.error
-  while order < options.max_order and not options.is_well_within(best.miss()) {
-    decreases options.max_order - order
-
-    latest = attempt(sources, targets, layout, next_order(order, error, options), kernel, spots)
-    (order, error) = (latest.order, latest.error)
-    if latest.absolute_error <= best.absolute_error { best = latest }
-  }
-
+  first = attempt(sources, targets, layout, first_order(options), kernel, spots)
+  best =
+    closest_answer(first, options, order => attempt(sources, targets, layout, order, kernel, spots))
   if not options.accepts(best.miss()) { fail :shortfall(best) }
   best
 }
@@ -222,39 +215,8 @@ spec fn is_measured(sums: Sums, spots: [Spot]) -> Bool {
 
 fn Sums.miss(self) -> Miss { Miss { absolute: @absolute_error, relative: @error } }
 
-fn Options.accepts(self, miss: Miss) -> Bool {
-  miss.relative <= @tolerance or miss.absolute <= @absolute_tolerance
-}
-
-// The worst target often misses by two or three times as much as the worst that's checked. So while
-// there's a higher order to try, the checks have to pass by this factor.
-const margin = 4.0
-
-fn Options.is_well_within(self, miss: Miss) -> Bool {
-  @accepts(miss)
-    and (margin * miss.relative <= @tolerance or margin * miss.absolute <= @absolute_tolerance)
-}
-
-// On a kernel such as 1/r, each order divides the error by about 5.8.
-const digits_per_order = 0.76
-
-fn first_order(options: Options) -> Order {
-  claim result <= options.max_order
-
-  digits = -max(options.tolerance / margin, F64.epsilon()).log10()
-  ((digits / digits_per_order).ceil() + 1.0).to_int_clamped(2, options.max_order)
-}
-
-// A kernel that missed may gain slowly, so small steps would waste whole passes. It may also be far
-// off until its grid can follow its wiggles and then gain quickly, so the order at most doubles.
-fn next_order(missed: Order, error: F64, options: Options) -> Order {
-  require missed < options.max_order
-
-  claim missed < result <= options.max_order
-
-  digits = (margin * error / options.tolerance).log10()
-  step = ((digits / digits_per_order).ceil() + 1.0).to_int_clamped(2, missed)
-  min(missed + step, options.max_order)
+Sums is Answer {
+  fn grade(self, options: Options) -> Grade { Grade.of(@order, @miss(), options) }
 }
 
 fn check_points(sources: [Source], targets: [Point]) fails Problem {
