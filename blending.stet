@@ -72,7 +72,12 @@ pub fn blend(
   claim if fails :shortfall(closest) {
     not closest.error <= options.tolerance
       and not closest.absolute_error <= options.absolute_tolerance
-      and judge(order: options.max_order) returned _
+      and was_judged(options.max_order)
+  }
+
+  // Nor does an answer that only just passes succeed before then.
+  claim if succeeds {
+    options.is_well_within(result.miss()) or was_judged(options.max_order)
   }
 
   // Either answer has a blend or none for each target, and no blend is outside the values.
@@ -85,19 +90,8 @@ pub fn blend(
   }
 
   // Enough of its targets were checked, and its errors are those of its own blends.
-  claim if succeeds {
-    given = Survey.new(readings, kernel)
-    spot_checks.are_enough(result.checked, options.spot_checks, targets.size)
-      and check_at(result.checked, given, targets, kernel, options.threshold()) returns exact
-      and is_measured_at(result, exact, given.range)
-  }
-
-  claim if fails :shortfall(closest) {
-    given = Survey.new(readings, kernel)
-    spot_checks.are_enough(closest.checked, options.spot_checks, targets.size)
-      and check_at(closest.checked, given, targets, kernel, options.threshold()) returns exact
-      and is_measured_at(closest, exact, given.range)
-  }
+  claim if succeeds { is_checked(result, readings, targets, kernel, options) }
+  claim if fails :shortfall(closest) { is_checked(closest, readings, targets, kernel, options) }
 
   // No order that was tried came closer.
   claim if succeeds {
@@ -116,11 +110,12 @@ pub fn blend(
   claim if fails :bad_reading(i) { readings.get(i) is some(reading) and not reading.is_valid() }
   claim if fails :bad_target(i) { targets.get(i) is some(target) and not target.is_valid() }
 
-  best = closest_blends(readings, targets, kernel, options, wants_pulls: false)
-      .without_pulls() catch refusal {
+  best = closest_blends(readings, targets, kernel, options, judge) catch refusal {
     fail BlendProblem.from(refusal)
   }
 
+  // Without this step, the claims about the values' range take a long search.
+  proof covered_are_among(Survey.new(readings, kernel), best.blends, readings)
   if not options.accepts(best.miss()) { fail :shortfall(best) }
   best
 }
@@ -164,83 +159,27 @@ fn tally_every_pair(
   (survey, tallies)
 }
 
-// Raises the order until the spot checks pass or there's no higher one, and returns the closest
-// answer. It's for the caller to say whether that's a shortfall. Unless the pulls are wanted, the
-// answer has none, and its `pull_error` is 0.
-fn closest_blends(
+// Returns the closest answer that any order gives. It's for the caller to say what an answer holds,
+// and whether the closest is a shortfall.
+fn closest_blends<A: Answer>(
   readings: [Reading],
   targets: [Point],
   kernel: pure fn(F64, F64) -> F64,
   options: Options,
-  wants_pulls: Bool,
-) -> BlendsWithPulls fails Refusal {
-  claim if succeeds {
-    result.is_well_within(options) or judge(order: options.max_order) returned _
-  }
-
-  claim if succeeds {
-    result.blends.size == targets.size and are_among(result.blends, readings)
-  }
-
-  claim if succeeds {
-    if wants_pulls { are_pulls_of(result.pulls, result.blends) } else { result.pull_error == 0.0 }
-  }
-
-  claim if succeeds and wants_pulls {
-    are_finite_unless_pinned(result.pulls, readings, targets, kernel(0.0, 0.0))
-  }
-
-  claim if succeeds {
-    given = Survey.new(readings, kernel)
-    spot_checks.are_enough(result.checked, options.spot_checks, targets.size)
-      and check_at(result.checked, given, targets, kernel, options.threshold()) returns exact
-      and is_measured_at(result.without_pulls(), exact, given.range)
-      and (not wants_pulls or are_pulls_measured_at(result, exact))
-  }
-
-  claim if succeeds and not wants_pulls {
-    every judge() returned other { not other.absolute_error < result.absolute_error }
-  }
-
-  claim if succeeds {
-    readings.all(it => it.is_valid()) and targets.all(it => it.is_valid())
-  }
-
-  claim if fails :bad_reading(i) { readings.get(i) is some(reading) and not reading.is_valid() }
-  claim if fails :bad_target(i) { targets.get(i) is some(target) and not target.is_valid() }
-
+  answer_from: fn(Draft) -> A,
+) -> A fails Refusal {
   check_readings(readings, targets)
   survey = Survey.new(readings, kernel)
   layout = survey.lay_out(targets, options.leaf_size)
-  var order = first_order(options)
-  first = tally_at_order(survey, targets, layout, order, kernel, options)
-  chosen = spot_checks.choose(layout, options.spot_checks, faint_targets(layout, first, options))
+  lowest = first_order(options)
+  tallies = tally_at_order(survey, targets, layout, lowest, kernel, options)
+  chosen = spot_checks.choose(layout, options.spot_checks, faint_targets(layout, tallies, options))
   checks = check_at(chosen, survey, targets, kernel, options.threshold())
-  var best = judge(survey, targets, first, order, checks, options, wants_pulls)
-  var error = max(best.error, best.pull_error)
-  while order < options.max_order and not best.is_well_within(options) {
-    decreases options.max_order - order
-
-    order = next_order(order, error, options)
-    tallies = tally_at_order(survey, targets, layout, order, kernel, options)
-    latest = judge(survey, targets, tallies, order, checks, options, wants_pulls)
-    error = max(latest.error, latest.pull_error)
-    is_as_close = if wants_pulls {
-      latest.worst_error(options) <= best.worst_error(options)
-    } else {
-      latest.absolute_error <= best.absolute_error
-    }
-
-    if is_as_close { best = latest }
-  }
-
-  // Without this step, the claims about the values' range take a long search.
-  proof covered_are_among(survey, best.blends, readings)
-  proof if wants_pulls {
-    only_pinned_are_infinite(survey, best.pulls, readings, targets, kernel(0.0, 0.0))
-  }
-
-  best
+  first = answer_from(Draft.new(survey, targets, checks, lowest, tallies, options))
+  closest_answer(first, options, order => {
+    latest = tally_at_order(survey, targets, layout, order, kernel, options)
+    answer_from(Draft.new(survey, targets, checks, order, latest, options))
+  })
 }
 
 fn tally_at_order(
@@ -297,31 +236,32 @@ fn check_at(
   })
 }
 
-// Turns one order's tallies into blends, and into pulls if they're wanted, and measures those.
-fn judge(
+// One order's tallies, with all that it takes to turn them into an answer and measure that.
+type Draft {
+  survey: read Survey,
+  targets: [Point],
+  checks: [Check],
+  order: Order,
+  tallies: List<Tally>,
+  least_pull: Pull,
+}
+  claim @survey.can_blend_all(@targets, @tallies)
+
+fn Draft.new(
   survey: Survey,
   targets: [Point],
-  take tallies: List<Tally>,
-  order: Order,
   checks: [Check],
+  order: Order,
+  take tallies: List<Tally>,
   options: Options,
-  wants_pulls: Bool,
-) -> BlendsWithPulls fails Refusal {
+) -> Draft fails Refusal {
   claim succeeds or fails :total_not_finite(_)
   claim if succeeds {
     result.order == order
-      and result.blends.size == targets.size
-      and survey.covers(result.blends)
-      and is_measured_at(result.without_pulls(), checks, survey.range)
+      and identical(result.survey, survey)
+      and identical(result.targets, targets)
+      and identical(result.checks, checks)
   }
-
-  claim if succeeds and wants_pulls {
-    are_pulls_of(result.pulls, result.blends)
-      and are_pulls_measured_at(result, checks)
-      and survey.pins_the_infinite(result.pulls, targets)
-  }
-
-  claim if succeeds and not wants_pulls { result.pull_error == 0.0 }
 
   // No order could settle a tie with the least pull, so it goes the way that its check did. One
   // that already does is left alone, so that its pull's error can still be measured.
@@ -335,13 +275,21 @@ fn judge(
     if not survey.can_blend(targets[at], tally) { fail :total_not_finite(at) }
   }
 
-  blends = blends_of(survey, targets, tallies, options.threshold())
-  absolute_error = largest_miss(checks, blends)
-  error = if absolute_error == 0.0 { 0.0 } else { absolute_error / survey.range.spread() }
-  pulls = if wants_pulls { pulls_of(survey, targets, tallies, options.threshold()) } else { [] }
-  pull_error = if wants_pulls { largest_pull_miss(checks, pulls) } else { 0.0 }
-  checked = checks.map(check => check.target)
-  BlendsWithPulls { blends, pulls, checked, absolute_error, error, pull_error, order }
+  Draft { survey, targets, checks, order, tallies, least_pull: options.threshold() }
+}
+
+// Turns a draft into blends, and measures them.
+fn judge(draft: Draft) -> Blends {
+  claim result.order == draft.order
+    and result.blends.size == draft.targets.size
+    and draft.survey.covers(result.blends)
+    and is_measured_at(result, draft.checks, draft.survey.range)
+
+  blends = blends_of(draft.survey, draft.targets, draft.tallies, draft.least_pull)
+  absolute_error = largest_miss(draft.checks, blends)
+  error = if absolute_error == 0.0 { 0.0 } else { absolute_error / draft.survey.range.spread() }
+  checked = draft.checks.map(check => check.target)
+  Blends { blends, checked, absolute_error, error, order: draft.order }
 }
 
 // A total below this has lost digits, and so depends on how its readings were grouped.
@@ -356,6 +304,10 @@ fn Options.is_tie(self, pull: F64) -> Bool {
 }
 
 fn Blends.miss(self) -> Miss { Miss { absolute: @absolute_error, relative: @error } }
+
+Blends is Answer {
+  fn grade(self, options: Options) -> Grade { Grade.of(@order, @miss(), options) }
+}
 
 fn largest_miss(checks: [Check], blends: [F64?]) -> F64 {
   claim identical(result, spot_checks.largest_size(misses_of(blends, checks)))
@@ -398,7 +350,11 @@ fn check_pulls(survey: Survey, targets: [Point], at: Int, tally: Tally) fails Re
   if not survey.can_blend(targets[at], tally) { fail :total_not_finite(at) }
 }
 
-// The claims above are written in these terms, which call none of the code.
+// The claims above are written in these terms.
+
+spec fn was_judged(order: Order) -> Bool {
+  any judge() returned answer { answer.order == order }
+}
 
 // Whether each blend is at least the value of one reading with weight, and at most that of another.
 spec fn are_among(blends: [F64?], readings: [Reading]) -> Bool {
@@ -414,6 +370,21 @@ proof fn covered_are_among(survey: Survey, blends: [F64?], readings: [Reading]) 
   require survey.covers(blends)
   require identical(survey.readings, readings.filter(reading => reading.weight > 0.0))
   claim are_among(blends, readings)
+}
+
+// Whether enough of an answer's targets were checked, and its errors are those that its blends have
+// against direct ones.
+spec fn is_checked(
+  answer: Blends,
+  readings: [Reading],
+  targets: [Point],
+  kernel: pure fn(F64, F64) -> F64,
+  options: Options,
+) -> Bool {
+  given = Survey.new(readings, kernel)
+  spot_checks.are_enough(answer.checked, options.spot_checks, targets.size)
+    and check_at(answer.checked, given, targets, kernel, options.threshold()) returns exact
+    and is_measured_at(answer, exact, given.range)
 }
 
 // Whether an answer's errors are those that its blends have at these checks.

@@ -61,7 +61,12 @@ pub fn blend_with_pulls(
   // A shortfall misses with one of them, and is only reported once the highest order has been
   // tried.
   claim if fails :shortfall(closest) {
-    not is_accepted(closest, options) and judge(order: options.max_order) returned _
+    not is_accepted(closest, options) and was_judged_with_pulls(options.max_order)
+  }
+
+  // Nor does an answer that only just passes succeed before then.
+  claim if succeeds {
+    result.is_well_within(options) or was_judged_with_pulls(options.max_order)
   }
 
   // Either answer has a blend or none for each target, and a pull that agrees with it.
@@ -88,19 +93,11 @@ pub fn blend_with_pulls(
 
   // Enough of its targets were checked, and its errors are those of its own blends and pulls.
   claim if succeeds {
-    given = Survey.new(readings, kernel)
-    spot_checks.are_enough(result.checked, options.spot_checks, targets.size)
-      and check_at(result.checked, given, targets, kernel, options.threshold()) returns exact
-      and is_measured_at(result.without_pulls(), exact, given.range)
-      and are_pulls_measured_at(result, exact)
+    is_checked_with_pulls(result, readings, targets, kernel, options)
   }
 
   claim if fails :shortfall(closest) {
-    given = Survey.new(readings, kernel)
-    spot_checks.are_enough(closest.checked, options.spot_checks, targets.size)
-      and check_at(closest.checked, given, targets, kernel, options.threshold()) returns exact
-      and is_measured_at(closest.without_pulls(), exact, given.range)
-      and are_pulls_measured_at(closest, exact)
+    is_checked_with_pulls(closest, readings, targets, kernel, options)
   }
 
   // A point is refused if it's bad, and only then.
@@ -111,10 +108,18 @@ pub fn blend_with_pulls(
   claim if fails :bad_reading(i) { readings.get(i) is some(reading) and not reading.is_valid() }
   claim if fails :bad_target(i) { targets.get(i) is some(target) and not target.is_valid() }
 
-  best = closest_blends(readings, targets, kernel, options, wants_pulls: true) catch refusal {
+  best = closest_blends(readings, targets, kernel, options, judge_with_pulls) catch refusal {
     fail PullProblem.from(refusal)
   }
 
+  proof covered_are_among(Survey.new(readings, kernel), best.blends, readings)
+  proof only_pinned_are_infinite(
+    Survey.new(readings, kernel),
+    best.pulls,
+    readings,
+    targets,
+    kernel(0.0, 0.0),
+  )
   if not best.worst_error(options) <= options.tolerance { fail :shortfall(best) }
   best
 }
@@ -150,9 +155,32 @@ pub fn blend_directly_with_pulls(
   (blends, pulls)
 }
 
-fn BlendsWithPulls.without_pulls(take self) -> Blends {
-  BlendsWithPulls { blends, checked, absolute_error, error, order, .. } = take self
-  Blends { blends, checked, absolute_error, error, order }
+// Turns a draft into blends and pulls, and measures both.
+fn judge_with_pulls(draft: Draft) -> BlendsWithPulls {
+  claim result.order == draft.order
+    and result.blends.size == draft.targets.size
+    and draft.survey.covers(result.blends)
+    and is_measured_at(result.without_pulls(), draft.checks, draft.survey.range)
+
+  claim are_pulls_of(result.pulls, result.blends)
+    and are_pulls_measured_at(result, draft.checks)
+    and draft.survey.pins_the_infinite(result.pulls, draft.targets)
+
+  Blends { blends, checked, absolute_error, error, order } = judge(draft)
+  pulls = pulls_of(draft.survey, draft.targets, draft.tallies, draft.least_pull)
+  pull_error = largest_pull_miss(draft.checks, pulls)
+  BlendsWithPulls { blends, pulls, checked, absolute_error, error, pull_error, order }
+}
+
+BlendsWithPulls is Answer {
+  fn grade(self, options: Options) -> Grade {
+    Grade {
+      order: @order,
+      is_well_within: @is_well_within(options),
+      error: max(@error, @pull_error),
+      distance: @worst_error(options),
+    }
+  }
 }
 
 // The larger of the errors that have to be within `tolerance`.
@@ -195,7 +223,11 @@ fn largest_pull_miss(checks: [Check], pulls: [F64]) -> F64 {
   largest
 }
 
-// The claims above are written in these terms, which call none of the code.
+// The claims above are written in these terms.
+
+spec fn was_judged_with_pulls(order: Order) -> Bool {
+  any judge_with_pulls() returned answer { answer.order == order }
+}
 
 spec fn is_accepted(answer: BlendsWithPulls, options: Options) -> Bool {
   answer.pull_error <= options.tolerance
@@ -240,6 +272,26 @@ proof fn only_pinned_are_infinite(
   claim are_finite_unless_pinned(pulls, readings, targets, at_origin)
 
   survey.pinned_are_at_readings(given, pulls, targets)
+}
+
+spec fn BlendsWithPulls.without_pulls(self) -> Blends {
+  BlendsWithPulls { blends, checked, absolute_error, error, order, .. } = self
+  Blends { blends, checked, absolute_error, error, order }
+}
+
+// Whether an answer's blends were checked, and its `pull_error` is the one that its pulls have
+// against direct ones at the same targets.
+spec fn is_checked_with_pulls(
+  answer: BlendsWithPulls,
+  readings: [Reading],
+  targets: [Point],
+  kernel: pure fn(F64, F64) -> F64,
+  options: Options,
+) -> Bool {
+  given = Survey.new(readings, kernel)
+  is_checked(answer.without_pulls(), readings, targets, kernel, options)
+    and check_at(answer.checked, given, targets, kernel, options.threshold()) returns exact
+    and are_pulls_measured_at(answer, exact)
 }
 
 // Whether an answer's `pull_error` is the one that its pulls have at these checks.
