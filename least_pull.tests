@@ -1,7 +1,7 @@
 // Which targets get a blend, when their totals are at or near the least pull.
 import math
-import multipole { Options, Point, Reading, blend_directly_with_pulls, blend_with_pulls }
-import ../fmm/samples { points_in, true_miss, true_pull_error }
+import ./multipole { Options, Point, Reading, blend_directly_with_pulls, blend_with_pulls }
+import ./fmm/samples { points_in, true_miss, true_pull_error }
 
 const origin = [Point { x: 0.0, y: 0.0 }]
 

@@ -1,9 +1,9 @@
 // Which displacements a kernel is asked about.
-import multipole {
+import ./multipole {
   Options, Point, Reading, Source, blend, blend_directly, blend_directly_with_pulls,
   blend_with_pulls, sum, sum_directly,
 }
-import ../fmm/samples { Shape, readings_in, points_in, sources_in, true_miss, true_pull_error }
+import ./fmm/samples { Shape, readings_in, points_in, sources_in, true_miss, true_pull_error }
 
 // It stands for a kernel that reads a table.
 fn up_to(limit: F64, dx: F64, dy: F64) -> F64 {

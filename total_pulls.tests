@@ -1,92 +1,55 @@
-import multipole {
-  BlendsWithPulls, Options, Point, Reading, blend, blend_directly_with_pulls, blend_with_pulls,
-}
-import ../fmm/samples {
+import ./fmm/samples {
   inverse_square, narrow, plain_pulls, points_in, readings_in, true_miss, true_pull_error,
 }
+import ./small_maps { all_four, gentle, loose, map, on_axis, pair, reading, ridge, town }
 
-fn on_axis(xs: [F64]) -> List<Point> { xs.map(x => Point { x, y: 0.0 }) }
-
-fn reading(x: F64, weight: F64, value: F64) -> Reading { Reading { x, y: 0.0, weight, value } }
-
-fn gentle(dx: F64, dy: F64) -> F64 { 1.0 / (1.0 + dx * dx + dy * dy) }
-
-const three = [reading(0.0, 1.0, 10.0), reading(4.0, 3.0, 30.0), reading(1.0, 0.0, 99.0)]
+const three = [pair[0], pair[1], reading(1.0, 0.0, 99.0)]
 const row = on_axis([0.0, 2.0, 4.0])
-
-// Returns or fails with what both versions do.
-fn pulled(
-  readings: [Reading],
-  targets: [Point],
-  kernel: pure fn(F64, F64) -> F64,
-  options: Options = Options {},
-) -> (List<F64?>, List<F64>) {
-  exact = blend_directly_with_pulls(readings, targets, kernel, options) catch problem {
-    _ = blend_with_pulls(readings, targets, kernel, options) catch other {
-      expect other == problem
-      fail problem
-    }
-
-    panic("only the direct version failed")
-  }
-
-  answer = blend_with_pulls(readings, targets, kernel, options) catch _ {
-    panic("only the fast version failed")
-  }
-
-  expect (answer.blends, answer.pulls) == exact and answer.error == 0.0 and answer.pull_error == 0.0
-  exact
-}
 
 test "a pull is the total of weight times kernel" {
   scale = each(1.0, 1000.0)
   (blends, pulls) =
-    pulled(three.map(it => Reading { ..it, weight: scale * it.weight }), row, gentle)
+    all_four(three.map(it => Reading { ..it, weight: scale * it.weight }), row, gentle)
   expect true_miss(blends, [13.0, 25.0, 29.615385]) < 1e-6
   expect true_pull_error(pulls, [1.1764706 * scale, 0.8 * scale, 3.0588235 * scale]) < 1e-7
 }
 
 test "a target with no blend has a pull of 0" {
-  (blends, pulls) = pulled(three, row, gentle, Options { least_pull: 1.0 })
+  (blends, pulls) = all_four(three, row, gentle, Options { least_pull: 1.0 })
   expect true_miss(blends, [13.0, none, 29.615385]) < 1e-6
   expect true_pull_error(pulls, [1.1764706, 0.0, 3.0588235]) < 1e-7
-  expect pulled([], row, gentle) == ([none, none, none], [0.0, 0.0, 0.0])
-  expect pulled(three, [], gentle) == ([], [])
+  expect all_four([], row, gentle) == ([none, none, none], [0.0, 0.0, 0.0])
+  expect all_four(three, [], gentle) == ([], [])
 }
 
 test "just the least pull is told, however faint it is" {
   least_pull = each(1e-308, 1e-200, 1e308)
   options = Options { least_pull }
-  expect pulled(three[..1], row[..1], (_, _) => least_pull, options).1 == [least_pull]
-  expect pulled(three[..1], row[..1], (_, _) => least_pull.nextafter(0.0), options).1 == [0.0]
+  expect all_four(three[..1], row[..1], (_, _) => least_pull, options).1 == [least_pull]
+  expect all_four(three[..1], row[..1], (_, _) => least_pull.nextafter(0.0), options).1 == [0.0]
 }
 
 test "where the kernel is infinite, so is the pull at a reading that has weight" {
   (targets, infinity) = (on_axis([each(0.0, -0.0), 1.0, 2.0]), F64.infinity())
-  expect pulled(three, targets, inverse_square).1 == [infinity, 1.0 + 3.0 / 9.0, 1.0]
+  expect all_four(three, targets, inverse_square).1 == [infinity, 1.0 + 3.0 / 9.0, 1.0]
   options = Options { least_pull: infinity }
-  expect pulled(three, targets, inverse_square, options)
+  expect all_four(three, targets, inverse_square, options)
     == ([10.0, none, none], [infinity, 0.0, 0.0])
 }
 
 test "what a blend refuses is still refused, and named" {
-  expect pulled([three[0], reading(4.0, -1.0, 30.0), three[2]], row, gentle) fails :bad_reading(1)
-  expect pulled(three, on_axis([0.0, 0.0, F64.nan()]), gentle) fails :bad_target(2)
-  expect pulled(three, row[1..], (dx, _) => 3.9 - dx.abs()) fails :negative_pull(1)
-  expect pulled(three, row, (dx, _) => 1.0 / (dx - 2.0).abs()) fails :total_not_finite(1)
+  expect all_four([three[0], reading(4.0, -1.0, 30.0), three[2]], row, gentle) fails :bad_reading(1)
+  expect all_four(three, on_axis([0.0, 0.0, F64.nan()]), gentle) fails :bad_target(2)
+  expect all_four(three, row[1..], (dx, _) => 3.9 - dx.abs()) fails :negative_pull(1)
+  expect all_four(three, row, (dx, _) => 1.0 / (dx - 2.0).abs()) fails :total_not_finite(1)
 }
 
 test "visiting every pair matches a plain double loop" {
   readings = readings_in(each(:square, :few_places), each(7, 2500), 1)
   targets = points_in(:square, 10, 2) + [readings[5].position()]
-  (_, pulls) = pulled(readings, targets, inverse_square)
+  (_, pulls) = all_four(readings, targets, inverse_square)
   expect true_pull_error(pulls, plain_pulls(readings, targets, inverse_square)) <= 1e-13
 }
-
-// With these there are too many pairs to visit, so summaries are used.
-const town = readings_in(:square, 600, 1).map(it => Reading { ..it, x: 0.1 * it.x, y: 0.1 * it.y })
-const map = points_in(:square, 200, 2)
-const loose = Options { tolerance: 1e-3, spot_checks: 16 }
 
 // Its blends are exact at any order, so only the pulls can miss.
 const flat_town = town.map(it => Reading { ..it, value: 0.1 })
@@ -97,9 +60,6 @@ test "a faint pull is as accurate as a strong one, and the blends are as they we
   expect answer.pulls.has(0.0) and answer.pulls.any(pull => 0.0 < pull < 1e-150)
   expect answer.blends == blend(town, map, narrow, loose).blends
 }
-
-// A coarse grid can miss the ridge altogether.
-fn ridge(dx: F64, dy: F64) -> F64 { 1.0 + 1e3 * (-((dx.hypot(dy) - 0.7) / 0.002).powi(2)).exp() }
 
 test "the order is raised for the pulls alone, but only if they were asked for" {
   options = Options { tolerance: 0.1, absolute_tolerance: each(0.0, 1e9), spot_checks: map.size }

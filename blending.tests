@@ -1,37 +1,15 @@
-import multipole { Blends, Options, Point, Reading, blend, blend_directly }
-import ../fmm/samples { inverse_square, narrow, plain_blends, points_in, readings_in, true_miss }
+import ./fmm/samples { inverse_square, narrow, plain_blends, points_in, readings_in, true_miss }
+import ./small_maps { all_four, gentle, loose, map, on_axis, pair, reading, ridge, town }
 
-fn on_axis(xs: [F64]) -> List<Point> { xs.map(x => Point { x, y: 0.0 }) }
-
-fn reading(x: F64, weight: F64, value: F64) -> Reading { Reading { x, y: 0.0, weight, value } }
-
-fn gentle(dx: F64, dy: F64) -> F64 { 1.0 / (1.0 + dx * dx + dy * dy) }
-
-const pair = [reading(0.0, 1.0, 10.0), reading(4.0, 3.0, 30.0)]
 const origin = on_axis([0.0])
 
-// Returns or fails with what both versions do.
 fn blended(
   readings: [Reading],
   targets: [Point],
   kernel: pure fn(F64, F64) -> F64,
   options: Options = Options {},
 ) -> List<F64?> {
-  exact = blend_directly(readings, targets, kernel, options) catch problem {
-    _ = blend(readings, targets, kernel, options) catch other {
-      expect other == problem
-      fail problem
-    }
-
-    panic("only the direct version failed")
-  }
-
-  answer = blend(readings, targets, kernel, options) catch _ {
-    panic("only the fast version failed")
-  }
-
-  expect answer.blends == exact and answer.error == 0.0 and answer.absolute_error == 0.0
-  exact
+  all_four(readings, targets, kernel, options).0
 }
 
 test "a blend is the mean of the values by their pulls, unless it's below the least pull" {
@@ -119,11 +97,6 @@ test "visiting every pair matches a plain double loop" {
   expect true_miss(blended(readings, targets, inverse_square), expected) <= 1e-14
 }
 
-// With these there are too many pairs to visit, so summaries are used.
-const town = readings_in(:square, 600, 1).map(it => Reading { ..it, x: 0.1 * it.x, y: 0.1 * it.y })
-const map = points_in(:square, 200, 2)
-const loose = Options { tolerance: 1e-3, spot_checks: 16 }
-
 test "a map is as accurate far from the readings as among them" {
   offset = each(0.0, 101_325.0, -1e9)
   answer = blend(town.map(it => Reading { ..it, value: it.value + offset }), map, narrow, loose)
@@ -209,9 +182,6 @@ test "the faintest target that has a blend is checked, among many stronger and m
   checked = blend(town, targets, narrow, Options { ..loose, spot_checks: count }).checked
   expect checked.has(among.size) and checked.size <= count
 }
-
-// A coarse grid can miss the ridge altogether.
-fn ridge(dx: F64, dy: F64) -> F64 { 1.0 + 1e3 * (-((dx.hypot(dy) - 0.7) / 0.002).powi(2)).exp() }
 
 test "the order is raised when a spot check misses" {
   options = Options { tolerance: 0.1, spot_checks: map.size }
