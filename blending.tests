@@ -1,5 +1,6 @@
-import ./fmm/samples { inverse_square, narrow, plain_blends, points_in, readings_in, true_miss }
-import ./small_maps { all_four, gentle, loose, map, on_axis, pair, reading, ridge, town }
+import ./fmm/samples { plain_blends, points_in, readings_in, true_miss }
+import ./small_maps { all_four, loose, map, on_axis, pair, reading, town }
+import ./test/common/kernels { gaussian, gentle, inverse_square, ridge }
 
 const origin = on_axis([0.0])
 
@@ -99,15 +100,15 @@ test "visiting every pair matches a plain double loop" {
 
 test "a map is as accurate far from the readings as among them" {
   offset = each(0.0, 101_325.0, -1e9)
-  answer = blend(town.map(it => Reading { ..it, value: it.value + offset }), map, narrow, loose)
-  expected = plain_blends(town, map, narrow).map(it => it.map(value => value + offset))
+  answer = blend(town.map(it => Reading { ..it, value: it.value + offset }), map, gaussian, loose)
+  expected = plain_blends(town, map, gaussian).map(it => it.map(value => value + offset))
   expect 0.0 < true_miss(answer.blends, expected) <= 1e-3
 }
 
 test "values that are all the same blend to just that" {
   readings = town.map(it => Reading { ..it, value: 0.1 }) + [reading(0.0, 0.0, 99.0)]
-  answer = blend(readings, map, narrow, loose)
-  expect answer.blends == plain_blends(town, map, narrow).map(it => it.map(_ => 0.1))
+  answer = blend(readings, map, gaussian, loose)
+  expect answer.blends == plain_blends(town, map, gaussian).map(it => it.map(_ => 0.1))
   expect answer.error == 0.0 and answer.absolute_error == 0.0
 }
 
@@ -119,12 +120,13 @@ fn shortfall_of(readings: [Reading], kernel: pure fn(F64, F64) -> F64, options: 
 test "a shortfall has the closest answer, and its error against the spread of what counts" {
   readings = town + [reading(0.0, 1.0, -3.0), reading(0.1, 1.0, 5.0), reading(0.0, 0.0, 99.0)]
   options = Options { ..loose, tolerance: 1e-12, max_order: 3 }
-  Blends { blends, checked, absolute_error, error, order } = shortfall_of(readings, narrow, options)
-  exact = blend_directly(readings, checked.map(at => map[at]), narrow)
+  Blends { blends, checked, absolute_error, error, order } =
+    shortfall_of(readings, gaussian, options)
+  exact = blend_directly(readings, checked.map(at => map[at]), gaussian)
   expect absolute_error == true_miss(checked.map(at => blends[at]), exact)
   expect order == 3 and error == absolute_error / 8.0 and error > 1e-12
   lenient = Options { ..options, absolute_tolerance: absolute_error }
-  expect blend(readings, map, narrow, lenient).blends == blends
+  expect blend(readings, map, gaussian, lenient).blends == blends
 }
 
 // Summaries add the weights in another order, and so round their total differently.
@@ -179,7 +181,7 @@ test "the faintest target that has a blend is checked, among many stronger and m
   among = map.map(it => Point { x: 0.2 * it.x, y: 0.2 * it.y })
   targets = among + [Point { x: 0.5, y: 0.3 }] + map.map(it => Point { ..it, x: it.x + 1.0 })
   count = each(2, 3, 16, 128)
-  checked = blend(town, targets, narrow, Options { ..loose, spot_checks: count }).checked
+  checked = blend(town, targets, gaussian, Options { ..loose, spot_checks: count }).checked
   expect checked.has(among.size) and checked.size <= count
 }
 
@@ -206,7 +208,7 @@ fn Crowd.reading(self, number: Int) -> Reading {
 test "even the roughest blends stay among the values" (crowds: Crowds) {
   readings = List.filled_by(501, k => crowds[k % crowds.size].reading(k))
   options = Options { max_order: 2, spot_checks: 1, leaf_size: 8, least_pull: 0.0 }
-  answer = blend(readings, map, narrow, options) catch :shortfall(closest) { closest }
+  answer = blend(readings, map, gaussian, options) catch :shortfall(closest) { closest }
   values = readings[..crowds.size].map(it => it.value)
   for value in answer.blends.filter_map(it => it) {
     expect values.any(low => low <= value) and values.any(high => value <= high)

@@ -1,5 +1,6 @@
 import ./fmm/method { Method }
-import ./fmm/samples { Shape, gravity, plain_totals, points_in, sources_in, true_error }
+import ./fmm/samples { Shape, plain_totals, points_in, sources_in, true_error }
+import ./test/common/kernels { gravity }
 
 const origin = Point { x: 0.0, y: 0.0 }
 const unit_source = Source { x: 0.0, y: 0.0, strength: 1.0 }

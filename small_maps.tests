@@ -8,13 +8,6 @@ pub fn on_axis(xs: [F64]) -> List<Point> { xs.map(x => Point { x, y: 0.0 }) }
 
 pub fn reading(x: F64, weight: F64, value: F64) -> Reading { Reading { x, y: 0.0, weight, value } }
 
-pub fn gentle(dx: F64, dy: F64) -> F64 { 1.0 / (1.0 + dx * dx + dy * dy) }
-
-// A coarse grid can miss the ridge altogether.
-pub fn ridge(dx: F64, dy: F64) -> F64 {
-  1.0 + 1e3 * (-((dx.hypot(dy) - 0.7) / 0.002).powi(2)).exp()
-}
-
 pub const pair = [reading(0.0, 1.0, 10.0), reading(4.0, 3.0, 30.0)]
 
 // With these there are too many pairs to visit, so summaries are used.

@@ -1,7 +1,6 @@
-import ./fmm/samples {
-  inverse_square, narrow, plain_pulls, points_in, readings_in, true_miss, true_pull_error,
-}
-import ./small_maps { all_four, gentle, loose, map, on_axis, pair, reading, ridge, town }
+import ./fmm/samples { plain_pulls, points_in, readings_in, true_miss, true_pull_error }
+import ./small_maps { all_four, loose, map, on_axis, pair, reading, town }
+import ./test/common/kernels { gaussian, gentle, inverse_square, ridge }
 
 const three = [pair[0], pair[1], reading(1.0, 0.0, 99.0)]
 const row = on_axis([0.0, 2.0, 4.0])
@@ -55,10 +54,10 @@ test "visiting every pair matches a plain double loop" {
 const flat_town = town.map(it => Reading { ..it, value: 0.1 })
 
 test "a faint pull is as accurate as a strong one, and the blends are as they were" {
-  answer = blend_with_pulls(town, map, narrow, loose)
-  expect 0.0 < true_pull_error(answer.pulls, plain_pulls(town, map, narrow)) <= 1e-3
+  answer = blend_with_pulls(town, map, gaussian, loose)
+  expect 0.0 < true_pull_error(answer.pulls, plain_pulls(town, map, gaussian)) <= 1e-3
   expect answer.pulls.has(0.0) and answer.pulls.any(pull => 0.0 < pull < 1e-150)
-  expect answer.blends == blend(town, map, narrow, loose).blends
+  expect answer.blends == blend(town, map, gaussian, loose).blends
 }
 
 test "the order is raised for the pulls alone, but only if they were asked for" {
@@ -80,11 +79,11 @@ fn shortfall_of(
 test "pulls that miss are a shortfall, which has them and their error" {
   (readings, absolute_tolerance) = each((flat_town, 0.0), (town, F64.infinity()))
   options = Options { ..loose, tolerance: 1e-9, absolute_tolerance, max_order: 3 }
-  closest = shortfall_of(readings, narrow, options)
-  exact = plain_pulls(readings, closest.checked.map(at => map[at]), narrow)
+  closest = shortfall_of(readings, gaussian, options)
+  exact = plain_pulls(readings, closest.checked.map(at => map[at]), gaussian)
   error = true_pull_error(closest.checked.map(at => closest.pulls[at]), exact)
   expect error > 1e-9 and closest.pull_error.is_near(error, 1e-13)
-  expect closest.blends == blend(readings, map, narrow, options).blends
+  expect closest.blends == blend(readings, map, gaussian, options).blends
 }
 
 // The first order is 9, whose nodes happen to catch more of the ridge than those of 10.

@@ -1,4 +1,5 @@
-import ./samples { gravity, plain_totals, points_in, sources_in, true_error }
+import ./samples { plain_totals, points_in, sources_in, true_error }
+import ../test/common/kernels { gravity }
 
 test "direct sums match a plain loop, however the last row, batch and group are filled" {
   sources = sources_in(:square, each(0, 1, 8, 9, capacity, capacity + 3), 1)

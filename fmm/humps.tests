@@ -1,5 +1,6 @@
 import ./points { Source }
-import ./samples { narrow, points_in }
+import ./samples { points_in }
+import ../test/common/kernels { gaussian }
 
 fn humps_of(kernel: pure fn(F64, F64) -> F64) -> List<Hump> {
   places = points_in(:square, 200, 1)
@@ -8,7 +9,7 @@ fn humps_of(kernel: pure fn(F64, F64) -> F64) -> List<Hump> {
 
 // It's ten times as long as it's wide.
 fn tilted(angle: F64, dx: F64, dy: F64) -> F64 {
-  narrow(dx * angle.cos() + dy * angle.sin(), 10.0 * (dy * angle.cos() - dx * angle.sin()))
+  gaussian(dx * angle.cos() + dy * angle.sin(), 10.0 * (dy * angle.cos() - dx * angle.sin()))
 }
 
 test "no point on a box's edge is higher than a tilted hump's highest" (
@@ -30,6 +31,6 @@ test "no point on a box's edge is higher than a tilted hump's highest" (
 }
 
 test "a round hump's crests lie along the axes, so they take no more samples" {
-  [hump] = humps_of(narrow) else panic("there's just one hump")
+  [hump] = humps_of(gaussian) else panic("there's just one hump")
   expect hump.slopes.all(slopes => not slopes.is_empty() and slopes.all(slope => slope == 0.0))
 }

@@ -1,5 +1,6 @@
-import ./samples { Shape, gravity, plain_totals, points_in, sources_in, true_error }
+import ./samples { Shape, plain_totals, points_in, sources_in, true_error }
 import ./points { Point, Source }
+import ../test/common/kernels { gravity }
 
 // Compression at this precision drops nothing but rounding.
 const rounding = 1e-15

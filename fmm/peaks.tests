@@ -1,14 +1,14 @@
-import ./samples { bump, gravity, inverse_square, narrow }
+import ../test/common/kernels { bump, gaussian, gravity, inverse_square }
 
 const square = Bounds { low: Point { x: -1.0, y: -1.0 }, high: Point { x: 1.0, y: 1.0 } }
 
 test "the usual kernels have no narrow peak, and nor has a ring" {
   expect find(square, gravity) == [] and find(square, inverse_square) == []
-  expect find(square, narrow) == [] and find(square, bump) == []
+  expect find(square, gaussian) == [] and find(square, bump) == []
   expect find(square, (dx, dy) => dx.hypot(dy).ln()) == []
   expect find(square, (dx, dy) => dx * gravity(dx, dy).powi(3)) == []
-  expect find(square, (dx, dy) => narrow(0.8 * dx + 0.6 * dy, 0.08 * dy - 0.06 * dx)) == []
-  expect find(square, (dx, dy) => narrow(dx.hypot(dy) - 0.7, 0.0)) == []
+  expect find(square, (dx, dy) => gaussian(0.8 * dx + 0.6 * dy, 0.08 * dy - 0.06 * dx)) == []
+  expect find(square, (dx, dy) => gaussian(dx.hypot(dy) - 0.7, 0.0)) == []
   constant = each(0.0, 1.0, F64.nan(), F64.infinity())
   expect find(square, (_, _) => constant) == []
 }
@@ -24,7 +24,7 @@ test "a peak that's a quarter of a step wide is found, whatever its sign, even o
 }
 
 test "a kernel that wraps around both ways has a peak at each edge and corner" {
-  found = find(square, (dx, dy) => narrow(dx - dx.round(), dy - dy.round()))
+  found = find(square, (dx, dy) => gaussian(dx - dx.round(), dy - dy.round()))
   expect found.size == 8 and found.all(it => it.reach() == 1.0 and (it.x * it.y).abs() % 1.0 == 0.0)
 }
 

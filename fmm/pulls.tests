@@ -1,5 +1,6 @@
 import ./points { Reading }
-import ./samples { Shape, bump, inverse_square, narrow, points_in, readings_in }
+import ./samples { Shape, points_in, readings_in }
+import ../test/common/kernels { bump, gaussian, inverse_square }
 
 // It fills the box from (0, 0) to (1/32, 1/32).
 fn town(weight: F64 = 1.0) -> List<Reading> {
@@ -25,13 +26,13 @@ test "each reading counts once, as a kernel that grids hold exactly shows" {
 
 test "summaries are used, and a faint pull is as accurate as a strong one" {
   place = Point { x: each(0.01, 0.1, 0.3, 0.6), y: 0.02 }
-  expect 1e-12 < error_at(town(), place, narrow) < 1e-4
+  expect 1e-12 < error_at(town(), place, gaussian) < 1e-4
   expect 1e-15 < error_at(town(), place, inverse_square) < 1e-4
 }
 
 test "a heavy reading at the back of a box doesn't drown those at the front" {
   heavy = Reading { x: 0.0, y: 0.0, weight: each(1e6, 1e12, 1e18), value: 1.0 }
-  expect error_at(town() + [heavy], Point { x: 0.5, y: 0.02 }, narrow) < 1e-4
+  expect error_at(town() + [heavy], Point { x: 0.5, y: 0.02 }, gaussian) < 1e-4
 }
 
 test "a kernel's rim is found where it reaches into a box between the samples" {
@@ -47,7 +48,7 @@ test "so is a hump's tip that's lower than the floor that it stands on" {
 
 test "a summary isn't trusted once its numbers underflow" {
   (weight, x) = each((1.0, 0.8), (1e-30, 0.748), (1e100, 0.8))
-  expect error_at(town(weight), Point { x, y: 0.02 }, narrow) < 1e-4
+  expect error_at(town(weight), Point { x, y: 0.02 }, gaussian) < 1e-4
   expect error_at(town(5e-324), Point { x, y: 0.02 }, (_, _) => 1e300) < 1e-4
 }
 
@@ -93,7 +94,7 @@ test "every target is tallied to a share of its own pull" {
   (readings, targets) =
     (readings_in(shape, 700, 1), points_in(each(shape, :square), 300, each(1, 2)))
   expect worst_error(readings, targets, inverse_square) < 1e-3
-  expect worst_error(readings, targets, narrow) < 1e-3
+  expect worst_error(readings, targets, gaussian) < 1e-3
   expect worst_error(readings, targets, bump) < 1e-3
 }
 
@@ -108,9 +109,9 @@ test "a pile doesn't take quadratic time, even with a point that no box can part
 
 // Otherwise a pull that has underflowed would be followed down to every reading.
 test "no box is opened for a pull that's far below the least pull" {
-  (survey, place) = (Survey.new(town(), narrow), Point { x: 0.79, y: 0.02 })
+  (survey, place) = (Survey.new(town(), gaussian), Point { x: 0.79, y: 0.02 })
   layout = survey.lay_out([place], 16)
-  rough = Pulls.new(survey, layout, 6, 1e-200, narrow).walk(place, narrow).total.pull
-  exact = survey.tally_directly([place], 0.0, narrow)[0].pull
+  rough = Pulls.new(survey, layout, 6, 1e-200, gaussian).walk(place, gaussian).total.pull
+  exact = survey.tally_directly([place], 0.0, gaussian)[0].pull
   expect rough.is_near(exact, 1e-204) and not rough.is_near(exact, 0.01 * exact)
 }

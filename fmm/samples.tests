@@ -1,4 +1,4 @@
-// Sets of points that the tests share.
+// The sets of points, and the plain models, that the tests share.
 import math { tau }
 import random
 import ./points { Point, Reading, Source }
@@ -34,11 +34,6 @@ pub fn sources_in(shape: Shape, count: Size, seed: Int) -> List<Source> {
   points_in(shape, count, seed).map(Point { x, y } => Source { x, y, strength: rng.normal() })
 }
 
-pub fn gravity(dx: F64, dy: F64) -> F64 {
-  squared = dx * dx + dy * dy
-  if squared == 0.0 { 0.0 } else { 1.0 / squared.sqrt() }
-}
-
 // The plainest way to get the totals, which shares no code with the package.
 pub fn plain_totals(sources: [Source], targets: [Point], kernel: fn(F64, F64) -> F64) -> List<F64> {
   targets.map(target => {
@@ -71,8 +66,6 @@ pub fn readings_in(shape: Shape, count: Size, seed: Int) -> List<Reading> {
     Reading { x, y, weight: rng.normal().exp(), value: rng.float() }
   })
 }
-
-pub fn inverse_square(dx: F64, dy: F64) -> F64 { 1.0 / (dx * dx + dy * dy) }
 
 // The plainest way to get the blends, which shares no code with the package.
 pub fn plain_blends(
@@ -137,13 +130,4 @@ pub fn true_pull_error(pulls: [F64], expected: [F64]) -> F64 {
   }
 
   error
-}
-
-// This falls to 1e-200 at a distance of about 0.6.
-pub fn narrow(dx: F64, dy: F64) -> F64 { (-(dx * dx + dy * dy) / 0.0008).exp() }
-
-// This falls to exactly 0 at a distance of 0.1.
-pub fn bump(dx: F64, dy: F64) -> F64 {
-  r = (dx * dx + dy * dy).sqrt()
-  if r < 0.1 { (1.0 - 10.0 * r).powi(4) * (40.0 * r + 1.0) } else { 0.0 }
 }

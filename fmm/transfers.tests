@@ -1,5 +1,5 @@
 import math
-import ./samples { gravity }
+import ../test/common/kernels { gravity }
 
 const offset = Offset { across: 2, up: -1 }
 

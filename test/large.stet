@@ -4,11 +4,7 @@ import cores
 import math { tau }
 import multipole { Options, Point, Source, Tolerance }
 import random
-
-fn gravity(dx: F64, dy: F64) -> F64 {
-  squared = dx * dx + dy * dy
-  if squared == 0.0 { 0.0 } else { 1.0 / squared.sqrt() }
-}
+import ./common/kernels { gravity }
 
 // A disk with a dense core, a pile of points at one place, and one point that's far away.
 fn galaxy(size: Size) -> List<Source> {

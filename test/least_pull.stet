@@ -1,7 +1,8 @@
 // Runs whole maps whose totals are at or near the least pull through the built package.
 import multipole { Options, Point, Pull, Reading }
+import ./common/kernels { gaussian }
 import ./common/right_maps { check_target, right_map }
-import ./common/scenes { check, gaussian, pixels, towns }
+import ./common/scenes { check, pixels, towns }
 
 // Ten stations, with the same number of readings each.
 fn stations(count: Size, weight: F64) -> List<Reading> {

@@ -2,7 +2,8 @@
 import cores
 import multipole { Options, Point, Reading, blend, blend_directly }
 import random
-import ./common/scenes { bump, check, gaussian, inverse_square, pixels, towns }
+import ./common/kernels { bump, gaussian, inverse_square }
+import ./common/scenes { check, pixels, towns }
 
 fn check_pixel(blends: [F64?], x: F64, y: F64, expected: F64, allowed: F64 = 0.00002) {
   at = pixels(blends.size.isqrt()).find(Point { x, y }) else panic("the map has that pixel")

@@ -2,7 +2,8 @@
 import cores
 import multipole { Options, Point, Reading, blend, blend_directly_with_pulls, blend_with_pulls }
 import random
-import ./common/scenes { bump, check, gaussian, inverse_square, pixels, towns }
+import ./common/kernels { bump, gaussian, inverse_square }
+import ./common/scenes { check, pixels, towns }
 
 fn pixel_at(x: F64, y: F64, side: Size = 200) -> Size {
   pixels(side).find(Point { x, y }) else panic("the map has that pixel")

@@ -1,14 +1,5 @@
-// The maps and kernels that the scripts on blends share.
+// The maps that the scripts on blends share.
 import multipole { Point, Reading }
-
-pub fn gaussian(dx: F64, dy: F64) -> F64 { (-(dx * dx + dy * dy) / 0.0008).exp() }
-
-pub fn inverse_square(dx: F64, dy: F64) -> F64 { 1.0 / (dx * dx + dy * dy) }
-
-pub fn bump(dx: F64, dy: F64) -> F64 {
-  r = (dx * dx + dy * dy).sqrt()
-  if r < 0.1 { (1.0 - 10.0 * r).powi(4) * (40.0 * r + 1.0) } else { 0.0 }
-}
 
 // Two squares that are 0.1 wide, with values from 10 to 30.
 pub fn towns(side: Size) -> List<Reading> {
