@@ -168,6 +168,6 @@ These two are claims about the pass down itself, on all of its routes. It keeps 
 - In the built package (test/large.stet): that 1/r reaches 1e-7 on a million awkward points and 1e-12 on fewer, that a Gaussian and a kernel with no symmetry reach the default tolerance at every pixel of a map, and that the answer is the same on one core as on several.
 - For blends: the least pull, including ties with it and totals below 1e-308, the rule for (0, 0), which pulls are refused, that the faintest target is checked, and that a summary's doubt is a fair guide to its error.
 - In the built package (test/maps.stet): that blends meet the tolerance at every pixel of maps that are mostly far from the readings, also with weights of very different sizes, that 980,000 readings take far less time than their pairs would, and that the answer is the same on one core as on several.
-- In the built package (test/total_pulls.stet): the same for the pulls, that two towns' maps merge into the map of both, and that asking for their pulls doesn't raise the order.
-- In the built package (test/kernels.stet): that blends and pulls meet the tolerance at every pixel with a kernel that wraps around, has narrow peaks or is a tilted hump, and that a sum with such peaks meets it or falls short.
+- In the built package (test/maps.stet): the same for the pulls, that two towns' maps merge into the map of both, and that asking for their pulls doesn't raise the order.
+- In the built package (test/unusual_kernels.stet): that blends and pulls meet the tolerance at every pixel with a kernel that wraps around, has narrow peaks or is a tilted hump, and that a sum with such peaks meets it or falls short.
 - In the built package (test/least_pull.stet): that both versions blend the same pixels when counts tie with the least pull, and when repeated readings fade to nothing.

@@ -1,8 +1,8 @@
 // Runs whole maps whose totals are at or near the least pull through the built package.
 import multipole { Options, Point, Pull, Reading }
 import ./common/kernels { gaussian }
-import ./common/right_maps { check_target, right_map }
-import ./common/scenes { check, pixels, towns }
+import ./common/right_maps { check, right_maps }
+import ./common/scenes { pixels, towns }
 
 // Ten stations, with the same number of readings each.
 fn stations(count: Size, weight: F64) -> List<Reading> {
@@ -12,10 +12,9 @@ fn stations(count: Size, weight: F64) -> List<Reading> {
 }
 
 fn check_repeated_readings(weight: F64) {
-  targets = pixels(200)
-  map = right_map(stations(1000, weight), targets, gaussian, Options { least_pull: 0.0 })
-  check_target(map, targets, Point { x: 0.1, y: 0.1 }, 1.3023084, 150.33121 * weight / 0.5)
-  check_target(map, targets, Point { x: 0.5, y: 0.5 }, 8.9996198, 4.6839698e-138 * weight / 0.5)
+  maps = right_maps(stations(1000, weight), pixels(200), gaussian, Options { least_pull: 0.0 })
+  maps.check_target(0.1, 0.1, 1.3023084, 150.33121 * weight / 0.5)
+  maps.check_target(0.5, 0.5, 8.9996198, 4.6839698e-138 * weight / 0.5)
 }
 
 fn within(squared_radius: F64, dx: F64, dy: F64) -> F64 {
@@ -25,7 +24,8 @@ fn within(squared_radius: F64, dx: F64, dy: F64) -> F64 {
 // Counts the 10,000 readings of one town, and returns the pixels that get a blend.
 fn counted_pixels(squared_radius: F64, least_pull: Pull) -> List<Point> {
   (town, targets) = (towns(100).filter(it => it.x < 0.5), pixels(200))
-  map = right_map(town, targets, (dx, dy) => within(squared_radius, dx, dy), Options { least_pull })
+  options = Options { least_pull }
+  map = right_maps(town, targets, (dx, dy) => within(squared_radius, dx, dy), options).fast
   var blended = List<Point>()
   for at, found in map.blends {
     value = found else continue

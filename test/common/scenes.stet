@@ -19,7 +19,3 @@ pub fn pixels(side: Size) -> List<Point> {
     Point { x: F64(k % side) / F64(side), y: F64(k / side) / F64(side) }
   })
 }
-
-pub fn check(holds: Bool, what: Str) {
-  if not holds { panic("expected {what}") }
-}

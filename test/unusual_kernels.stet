@@ -2,7 +2,7 @@
 import math { pi, tau }
 import multipole { Point, Reading, Source, sum, sum_directly }
 import random
-import ./common/right_maps { check_target, right_map }
+import ./common/right_maps { right_maps }
 import ./common/scenes { pixels }
 
 // It stands for a kernel that reads a table.
@@ -22,8 +22,8 @@ fn check_map_grid() {
     Point { x: 500_005.0 + 20.0 * F64(k % 50), y: 4_000_005.0 + 20.0 * F64(k / 50) }
   })
 
-  map = right_map(readings, targets, up_to_10_km)
-  check_target(map, targets, Point { x: 500_005.0, y: 4_000_005.0 }, 37.896263, 2628.7323)
+  maps = right_maps(readings, targets, up_to_10_km)
+  maps.check_target(500_005.0, 4_000_005.0, 37.896263, 2628.7323)
 }
 
 // Panics unless the sum is right at every target, or reports a shortfall.
@@ -61,8 +61,8 @@ fn check_date_line() {
     (2000, 2.0, -44.5, 29.789713, 1.2262144),
     (10_000, 1.0, -32.5, 70.046655, 0.60354195),
   ] {
-    map = right_map(world(count), targets, (dx, dy) => wrapped(width, dx, dy))
-    check_target(map, targets, Point { x: -179.5, y }, value, pull)
+    maps = right_maps(world(count), targets, (dx, dy) => wrapped(width, dx, dy))
+    maps.check_target(-179.5, y, value, pull)
   }
 }
 
@@ -93,7 +93,7 @@ fn check_drawn_peaks(seed: Int) {
 
   floor = if seed % 2 == 0 { 0.0 } else { 1.0 }
   check_sum(readings, pixels(70), (dx, dy) => with_peaks(peaks, floor, dx, dy))
-  _ = right_map(readings, pixels(70), (dx, dy) => with_peaks(peaks, floor, dx, dy))
+  _ = right_maps(readings, pixels(70), (dx, dy) => with_peaks(peaks, floor, dx, dy))
 }
 
 // Returns the square of a displacement's length, in units that are `long` along a direction and
@@ -118,8 +118,8 @@ fn check_tilted_gaussians() {
     (0.005, 0.001, 0.315, 0.38, 66.217893, 4.2322418e-110),
     (0.008, 0.002, 0.885, 0.76, 43.656973, 4.2583606e-184),
   ] {
-    map = right_map(circle(), targets, (dx, dy) => (-stretched(along, long, short, dx, dy)).exp())
-    check_target(map, targets, Point { x, y }, value, pull)
+    maps = right_maps(circle(), targets, (dx, dy) => (-stretched(along, long, short, dx, dy)).exp())
+    maps.check_target(x, y, value, pull)
   }
 }
 
@@ -143,7 +143,7 @@ fn check_drawn_hump(seed: Int) {
   (along, long) = (Point { x: angle.cos(), y: angle.sin() }, 0.004 + 0.02 * rng.float())
   short = long / if seed % 2 == 0 { 10.0 } else { 4.0 + 6.0 * rng.float() }
   (east, floor) = (if seed % 3 == 2 { 0.3 } else { 0.0 }, if seed % 3 == 1 { 1e-12 } else { 0.0 })
-  _ = right_map(
+  _ = right_maps(
     circle(),
     pixels(70),
     (dx, dy) => floor + profile.at(stretched(along, long, short, dx - east, dy)),
