@@ -1,5 +1,5 @@
 import ./fmm/samples { plain_blends, points_in, readings_in, true_miss }
-import ./small_maps { all_four, loose, map, on_axis, pair, reading, town }
+import ./small_maps { all_four, loose, map, message_of, on_axis, pair, reading, town }
 import ./test/common/kernels { gaussian, gentle, inverse_square, ridge }
 
 const origin = on_axis([0.0])
@@ -64,6 +64,20 @@ test "a bad reading or target is refused, and named" {
   expect blended(pair, on_axis([0.0, 0.0, beyond]), gentle) fails :bad_target(2)
 }
 
+test "a bad reading is named before a bad target, even if it has no weight" {
+  targets = on_axis([F64.nan()])
+  expect message_of(() => blended([pair[0], reading(4.0, 0.0, F64.nan())], targets, gentle))
+    == "reading 1 needs a finite weight that isn't negative, and a value and coordinates within "
+      + "1e300 of 0"
+  expect message_of(() => blended(pair, targets, gentle))
+    == "target 0 needs coordinates within 1e300 of 0"
+}
+
+test "a negative pull's message names its target" {
+  expect message_of(() => blended(pair, origin, (dx, dy) => 1.0 - dx.hypot(dy)))
+    == "a pull on target 0 is negative, which the kernel must never be"
+}
+
 test "a negative pull is refused, even if the total is positive or the target is on a reading" {
   expect blended(pair, origin, (dx, dy) => 1.0 - dx.hypot(dy)) fails :negative_pull(0)
   targets = on_axis([2.0, 4.0])
@@ -76,6 +90,17 @@ test "a total pull that isn't finite is refused" {
   expect blended(pair, targets, (dx, _) => 1.0 / (dx - 2.0).abs()) fails :total_not_finite(1)
   expect blended(pair, targets, (dx, _) => dx / dx) fails :total_not_finite(2)
   expect blended(pair, origin, (_, _) => 1e308) fails :total_not_finite(0)
+}
+
+fn infinite_at_0_and_4(dx: F64, dy: F64) -> F64 {
+  1.0 / (dx.hypot(dy) * (dx.hypot(dy) - 4.0).abs())
+}
+
+test "another reading's infinite pull is only allowed at a reading's place" {
+  expect all_four(pair, origin, infinite_at_0_and_4) == ([10.0], [F64.infinity()])
+  expect message_of(() => blended(pair, on_axis([-4.0]), infinite_at_0_and_4))
+    == "the total pull on target 0 isn't finite (is the kernel NaN, or infinite away from (0, 0)? "
+      + "do the weights or the pulls add up to over 1e308?)"
 }
 
 test "the sizes of the pulls and the values don't matter" {
@@ -96,6 +121,19 @@ test "visiting every pair matches a plain double loop" {
   targets = points_in(:square, 10, 2) + [readings[5].position()]
   expected = plain_blends(readings, targets, inverse_square)
   expect true_miss(blended(readings, targets, inverse_square), expected) <= 1e-14
+}
+
+test "summaries take over just after 100,000 pairs" {
+  readings = List.filled_by(250, k => {
+    Reading { x: F64(k % 25) / 100.0, y: F64(k / 25) / 100.0, weight: 1.0, value: F64(k) }
+  })
+
+  targets = on_axis(List.filled_by(401, a => 2.0 + F64(a) / 100.0))
+  options = Options { tolerance: 0.0, max_order: 2 }
+  (blends, pulls) = all_four(readings, targets[..400], gentle, options)
+  expect true_miss(blends[..1], [124.88972]) < 5e-6 and pulls[0].is_near(55.233265, 5e-7)
+  expect blend(readings, targets, gentle, options) fails :shortfall(_)
+  expect blend_with_pulls(readings, targets, gentle, options) fails :shortfall(_)
 }
 
 test "a map is as accurate far from the readings as among them" {

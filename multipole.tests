@@ -1,6 +1,7 @@
 import ./fmm/method { Method }
 import ./fmm/samples { Shape, plain_totals, points_in, sources_in, true_error }
-import ./test/common/kernels { gravity }
+import ./small_maps { message_of }
+import ./test/common/kernels { gentle, gravity }
 
 const origin = Point { x: 0.0, y: 0.0 }
 const unit_source = Source { x: 0.0, y: 0.0, strength: 1.0 }
@@ -38,6 +39,14 @@ test "a coordinate may be just 1e300 from 0" {
 test "a strength has to be finite" {
   source = Source { ..unit_source, strength: each(F64.nan(), -F64.infinity()) }
   expect sum_directly([source], [origin], (_, _) => 1.0) fails :bad_source(0)
+}
+
+test "a bad source is named before a bad target" {
+  sources = [unit_source, Source { x: 4.0, y: 0.0, strength: F64.nan() }]
+  targets = [Point { x: F64.nan(), y: 0.0 }]
+  message = "source 1 needs a finite strength, and coordinates within 1e300 of 0"
+  expect message_of(() => sum(sources, targets, gentle)) == message
+  expect message_of(() => sum_directly(sources, targets, gentle)) == message
 }
 
 test "a kernel that's infinite for some pair is reported" {

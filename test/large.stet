@@ -35,6 +35,14 @@ fn check_accuracy(size: Size, tolerance: Tolerance) {
   }
 }
 
+fn check_lattice() {
+  sources = List.filled_by(10_000, k => Source { x: F64(k % 100), y: F64(k / 100), strength: 1.0 })
+  totals = multipole.sum(sources, positions(sources), gravity, Options { tolerance: 1e-8 }).totals
+  if not (totals[0].is_near(179.596247, 4e-6) and totals[5050].is_near(348.639742, 4e-6)) {
+    panic("the lattice got {totals[0]} at its corner, and {totals[5050]} in its middle")
+  }
+}
+
 // A mirror changes this kernel, so each offset needs a matrix of its own.
 fn lopsided(dx: F64, dy: F64) -> F64 {
   (1.0 + dx - 0.3 * dy) / (dx * dx + 0.8 * dx * dy + 2.0 * dy * dy + 1e-6).sqrt()
@@ -89,6 +97,7 @@ fn check_one_core() {
 fn main() {
   check_accuracy(1_000_000, 1e-7)
   check_accuracy(50_000, 1e-12)
+  check_lattice()
   check_map(lopsided)
   check_map((dx, dy) => (-5000.0 * (dx * dx + dy * dy)).exp())
   check_infinite_total()

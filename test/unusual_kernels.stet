@@ -2,7 +2,7 @@
 import math { pi, tau }
 import multipole { Point, Reading, Source, sum, sum_directly }
 import random
-import ./common/right_maps { right_maps }
+import ./common/right_maps { position_of, right_maps }
 import ./common/scenes { pixels }
 
 // It stands for a kernel that reads a table.
@@ -26,17 +26,23 @@ fn check_map_grid() {
   maps.check_target(500_005.0, 4_000_005.0, 37.896263, 2628.7323)
 }
 
-// Panics unless the sum is right at every target, or reports a shortfall.
-fn check_sum(readings: [Reading], targets: [Point], kernel: pure fn(F64, F64) -> F64) {
-  sources = readings.map(it => Source { x: it.x, y: it.y, strength: it.weight })
-  sums = sum(sources, targets, kernel) catch :shortfall(_) { return }
-  expected = sum_directly(sources, targets, kernel)
+fn as_sources(readings: [Reading]) -> List<Source> {
+  readings.map(it => Source { x: it.x, y: it.y, strength: it.weight })
+}
+
+fn check_totals(totals: [F64], expected: [F64]) {
   largest = expected.map(total => total.abs()).max() else panic("the map has targets")
-  for at, total in sums.totals {
+  for at, total in totals {
     if not total.is_near(expected[at], 1e-6 * largest) {
       panic("target {at} got {total}, and should have got {expected[at]}")
     }
   }
+}
+
+// Panics unless the sum is right at every target, or reports a shortfall.
+fn check_sum(readings: [Reading], targets: [Point], kernel: pure fn(F64, F64) -> F64) {
+  sums = sum(as_sources(readings), targets, kernel) catch :shortfall(_) { return }
+  check_totals(sums.totals, sum_directly(as_sources(readings), targets, kernel))
 }
 
 // A Gaussian that wraps around in longitude.
@@ -45,17 +51,24 @@ fn wrapped(width: F64, dx: F64, dy: F64) -> F64 {
   (-(east * east + dy * dy) / (width * width)).exp()
 }
 
-fn world(count: Size) -> List<Reading> {
+// Spreads readings evenly over the unit square, in no rows or columns.
+fn scattered(count: Size) -> List<Reading> {
   List.filled_by(count, k => {
     (u, v) = (0.7548776662 * F64(k), 0.5698402910 * F64(k))
-    (x, y) = (360.0 * (u - u.floor()) - 180.0, 120.0 * (v - v.floor()) - 60.0)
-    Reading { x, y, weight: 1.0, value: F64(k % 100) }
+    Reading { x: u - u.floor(), y: v - v.floor(), weight: 1.0, value: F64(k % 100) }
   })
 }
 
+fn world(count: Size) -> List<Reading> {
+  scattered(count).map(it => Reading { ..it, x: 360.0 * it.x - 180.0, y: 120.0 * it.y - 60.0 })
+}
+
+fn degrees() -> List<Point> {
+  List.filled_by(360 * 120, k => Point { x: F64(k % 360) - 179.5, y: F64(k / 360) - 59.5 })
+}
+
 fn check_date_line() {
-  targets =
-    List.filled_by(360 * 120, k => Point { x: F64(k % 360) - 179.5, y: F64(k / 360) - 59.5 })
+  targets = degrees()
   check_sum(world(2000), targets, (dx, dy) => wrapped(1.0, dx, dy))
   for (count, width, y, value, pull) in [
     (2000, 2.0, -44.5, 29.789713, 1.2262144),
@@ -64,6 +77,26 @@ fn check_date_line() {
     maps = right_maps(world(count), targets, (dx, dy) => wrapped(width, dx, dy))
     maps.check_target(-179.5, y, value, pull)
   }
+}
+
+fn unwrapped(dx: F64, dy: F64) -> F64 { (-(dx * dx + dy * dy)).exp() }
+
+// This is README.md's way to sum across the date line.
+fn check_repeated_world() {
+  (middle, targets) = (as_sources(world(2000)), degrees())
+  sources = [0.0, -360.0, 360.0].flat_map(east => middle.map(it => Source { ..it, x: it.x + east }))
+  totals = sum(sources, targets, unwrapped).totals
+  check_totals(totals, sum_directly(sources, targets, unwrapped))
+  check_totals([totals[position_of(targets, -179.5, -27.5)]], [0.65682379])
+}
+
+fn check_wrapping_both_ways() {
+  maps = right_maps(scattered(5000), pixels(100), (dx, dy) => {
+    (-((dx - dx.round()).powi(2) + (dy - dy.round()).powi(2)) / 0.0001).exp()
+  })
+
+  maps.check_target(0.0, 0.0, 15.690618, 1.9888274)
+  maps.check_target(0.5, 0.0, 24.145804, 1.1780744)
 }
 
 // A round Gaussian at any displacement.
@@ -153,6 +186,8 @@ fn check_drawn_hump(seed: Int) {
 fn main() {
   check_map_grid()
   check_date_line()
+  check_repeated_world()
+  check_wrapping_both_ways()
   for seed in 0..12 { check_drawn_peaks(seed) }
   check_tilted_gaussians()
   for seed in 0..30 { check_drawn_hump(seed) }
