@@ -14,6 +14,9 @@ pub fn towns(side: Size) -> List<Reading> {
   })
 }
 
+// What a blend of the towns may miss by: the default tolerance, times the spread of their values.
+pub const allowed = 0.00002
+
 pub fn pixels(side: Size) -> List<Point> {
   List.filled_by(side * side, k => {
     Point { x: F64(k % side) / F64(side), y: F64(k / side) / F64(side) }
