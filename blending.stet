@@ -115,7 +115,7 @@ pub fn blend(
   }
 
   // Without this step, the claims about the values' range take a long search.
-  proof covered_are_among(Survey.new(readings, kernel), best.blends, readings)
+  proof covered_are_among(survey_of(readings, kernel, options), best.blends, readings)
   if not options.accepts(best.miss()) { fail :shortfall(best) }
   best
 }
@@ -130,31 +130,30 @@ pub fn blend_directly(
 ) -> List<F64?> fails BlendProblem {
   claim if succeeds { result.size == targets.size and are_among(result, readings) }
 
-  (survey, tallies) = tally_every_pair(
-    readings,
-    targets,
-    kernel,
-    options.threshold(),
-  ) catch refusal {
+  (survey, tallies) = tally_every_pair(readings, targets, kernel, options) catch refusal {
     fail BlendProblem.from(refusal)
   }
 
-  blends_of(survey, targets, tallies, options.threshold())
+  blends_of(survey, targets, tallies)
+}
+
+fn survey_of(readings: [Reading], kernel: pure fn(F64, F64) -> F64, options: Options) -> Survey {
+  Survey.new(readings, LeastPull.new(options.least_pull, options.tolerance), kernel)
 }
 
 fn tally_every_pair(
   readings: [Reading],
   targets: [Point],
   kernel: pure fn(F64, F64) -> F64,
-  least_pull: Pull,
+  options: Options,
 ) -> (Survey, List<Tally>) fails Refusal {
   claim if succeeds {
     result.0.can_blend_all(targets, result.1) and every it in targets { it.is_valid() }
   }
 
   check_readings(readings, targets)
-  survey = Survey.new(readings, kernel)
-  tallies = survey.tally_directly(targets, least_pull, kernel)
+  survey = survey_of(readings, kernel, options)
+  tallies = survey.tally_directly(targets, kernel)
   for at, tally in tallies { check_pulls(survey, targets, at, tally) }
   (survey, tallies)
 }
@@ -169,16 +168,20 @@ fn closest_blends<A: Answer>(
   answer_from: fn(Draft) -> A,
 ) -> A fails Refusal {
   check_readings(readings, targets)
-  survey = Survey.new(readings, kernel)
+  survey = survey_of(readings, kernel, options)
   layout = survey.lay_out(targets, options.leaf_size)
   lowest = first_order(options)
-  tallies = tally_at_order(survey, targets, layout, lowest, kernel, options)
-  chosen = spot_checks.choose(layout, options.spot_checks, faint_targets(layout, tallies, options))
-  checks = check_at(chosen, survey, targets, kernel, options.threshold())
-  first = answer_from(Draft.new(survey, targets, checks, lowest, tallies, options))
+  tallies = tally_at_order(survey, targets, layout, lowest, kernel)
+  chosen = spot_checks.choose(
+    layout,
+    options.spot_checks,
+    faint_targets(layout, tallies, survey.least_pull, options),
+  )
+  checks = check_at(chosen, survey, targets, kernel)
+  first = answer_from(Draft.new(survey, targets, checks, lowest, tallies))
   closest_answer(first, options, order => {
-    latest = tally_at_order(survey, targets, layout, order, kernel, options)
-    answer_from(Draft.new(survey, targets, checks, order, latest, options))
+    latest = tally_at_order(survey, targets, layout, order, kernel)
+    answer_from(Draft.new(survey, targets, checks, order, latest))
   })
 }
 
@@ -188,26 +191,29 @@ fn tally_at_order(
   layout: Layout,
   order: Order,
   kernel: pure fn(F64, F64) -> F64,
-  options: Options,
 ) -> List<Tally> {
   if F64(survey.readings.size) * F64(targets.size) <= few_pairs {
-    survey.tally_directly(targets, options.threshold(), kernel)
+    survey.tally_directly(targets, kernel)
   } else {
-    Pulls.new(survey, layout, order, options.threshold(), kernel)
-      .tally_all(options.tolerance, kernel)
+    Pulls.new(survey, layout, order, kernel).tally_all(kernel)
   }
 }
 
 // Cuts the targets into a stretch for every eight checks, and returns the position in the tree of
 // each one's faintest target that has a blend. If none has, it's the one that comes closest.
-fn faint_targets(layout: Layout, tallies: [Tally], options: Options) -> List<Size> {
+fn faint_targets(
+  layout: Layout,
+  tallies: [Tally],
+  least_pull: LeastPull,
+  options: Options,
+) -> List<Size> {
   (indexes, size) = (layout.target_tree().indexes[..], tallies.size)
   count = min(options.spot_checks.ceil_div(8), size)
   List.filled_by(count, stretch => {
     (start, end) = (stretch * size / count, (stretch + 1) * size / count)
     faintest = indexes[start..end].find_min_by(target => {
       pull = tallies[target].pull
-      if is_enough(pull, options.threshold()) { (0, pull) } else { (1, -pull) }
+      if least_pull.is_reached_by(pull) { (0, pull) } else { (1, -pull) }
     })
 
     start + (faintest else panic("no stretch is empty"))
@@ -223,16 +229,15 @@ fn check_at(
   survey: Survey,
   targets: [Point],
   kernel: pure fn(F64, F64) -> F64,
-  least_pull: Pull,
 ) -> List<Check> fails Refusal {
   claim if succeeds { result.map(check => check.target) == chosen }
   claim succeeds or fails :negative_pull(_) or fails :total_not_finite(_)
 
-  tallies = survey.tally_directly(chosen.map(target => targets[target]), least_pull, kernel)
+  tallies = survey.tally_directly(chosen.map(target => targets[target]), kernel)
   for k, target in chosen { check_pulls(survey, targets, target, tallies[k]) }
   List.filled_by(chosen.size, k => {
     (target, tally) = (chosen[k], tallies[k])
-    Check { target, pull: tally.pull, blend: survey.blend(targets[target], tally, least_pull) }
+    Check { target, pull: tally.pull, blend: survey.blend(targets[target], tally) }
   })
 }
 
@@ -243,7 +248,6 @@ type Draft {
   checks: [Check],
   order: Order,
   tallies: List<Tally>,
-  least_pull: Pull,
 }
   claim @survey.can_blend_all(@targets, @tallies)
 
@@ -253,7 +257,6 @@ fn Draft.new(
   checks: [Check],
   order: Order,
   take tallies: List<Tally>,
-  options: Options,
 ) -> Draft fails Refusal {
   claim succeeds or fails :total_not_finite(_)
   claim if succeeds {
@@ -263,19 +266,16 @@ fn Draft.new(
       and identical(result.checks, checks)
   }
 
-  // No order could settle a tie with the least pull, so it goes the way that its check did. One
-  // that already does is left alone, so that its pull's error can still be measured.
   for check in checks {
     edit tally = tallies[check.target]
-    if is_enough(tally.pull, options.threshold()) == (check.blend is not none) { continue }
-    if options.is_tie(tally.pull) and options.is_tie(check.pull) { tally.pull = check.pull }
+    tally.pull = survey.least_pull.break_tie(tally.pull, check.pull)
   }
 
   for at, tally in tallies {
     if not survey.can_blend(targets[at], tally) { fail :total_not_finite(at) }
   }
 
-  Draft { survey, targets, checks, order, tallies, least_pull: options.threshold() }
+  Draft { survey, targets, checks, order, tallies }
 }
 
 // Turns a draft into blends, and measures them.
@@ -285,22 +285,11 @@ fn judge(draft: Draft) -> Blends {
     and draft.survey.covers(result.blends)
     and is_measured_at(result, draft.checks, draft.survey.range)
 
-  blends = blends_of(draft.survey, draft.targets, draft.tallies, draft.least_pull)
+  blends = blends_of(draft.survey, draft.targets, draft.tallies)
   absolute_error = largest_miss(draft.checks, blends)
   error = if absolute_error == 0.0 { 0.0 } else { absolute_error / draft.survey.range.spread() }
   checked = draft.checks.map(check => check.target)
   Blends { blends, checked, absolute_error, error, order: draft.order }
-}
-
-// A total below this has lost digits, and so depends on how its readings were grouped.
-const faintest_pull = 1e-308
-
-// The least total pull that gets a blend.
-fn Options.threshold(self) -> Pull { max(@least_pull, faintest_pull) }
-
-// Whether a total pull is so close to the least pull that it may go either way.
-fn Options.is_tie(self, pull: F64) -> Bool {
-  (pull - @threshold()).abs() <= @tolerance * @threshold()
 }
 
 fn Blends.miss(self) -> Miss { Miss { absolute: @absolute_error, relative: @error } }
@@ -326,13 +315,13 @@ fn largest_miss(checks: [Check], blends: [F64?]) -> F64 {
   largest
 }
 
-fn blends_of(survey: Survey, targets: [Point], tallies: [Tally], least_pull: Pull) -> List<F64?> {
+fn blends_of(survey: Survey, targets: [Point], tallies: [Tally]) -> List<F64?> {
   claim result.size == targets.size and survey.covers(result)
   claim every at, found in result {
-    (found is not none) == survey.has_blend(targets[at], tallies[at], least_pull)
+    (found is not none) == survey.has_blend(targets[at], tallies[at])
   }
 
-  parallel.filled_by(targets.size, at => survey.blend(targets[at], tallies[at], least_pull))
+  parallel.filled_by(targets.size, at => survey.blend(targets[at], tallies[at]))
 }
 
 fn check_readings(readings: [Reading], targets: [Point]) fails Refusal {
@@ -381,9 +370,9 @@ spec fn is_checked(
   kernel: pure fn(F64, F64) -> F64,
   options: Options,
 ) -> Bool {
-  given = Survey.new(readings, kernel)
+  given = survey_of(readings, kernel, options)
   spot_checks.are_enough(answer.checked, options.spot_checks, targets.size)
-    and check_at(answer.checked, given, targets, kernel, options.threshold()) returns exact
+    and check_at(answer.checked, given, targets, kernel) returns exact
     and is_measured_at(answer, exact, given.range)
 }
 

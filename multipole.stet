@@ -10,13 +10,14 @@ part orders, blending, total_pulls
 import parallel
 import ./fmm/direct
 import ./fmm/layout { Layout }
+import ./fmm/least_pull { LeastPull }
 import ./fmm/method { Accuracy }
 import ./fmm/passes
 import ./fmm/points
 import ./fmm/pulls { Pulls }
 import ./fmm/series
 import ./fmm/spot_checks { Miss, Spot }
-import ./fmm/survey { Range, Survey, is_enough }
+import ./fmm/survey { Range, Survey }
 import ./fmm/tally { Tally }
 
 pub type Point = points.Point

@@ -112,9 +112,9 @@ pub fn blend_with_pulls(
     fail PullProblem.from(refusal)
   }
 
-  proof covered_are_among(Survey.new(readings, kernel), best.blends, readings)
+  proof covered_are_among(survey_of(readings, kernel, options), best.blends, readings)
   proof only_pinned_are_infinite(
-    Survey.new(readings, kernel),
+    survey_of(readings, kernel, options),
     best.pulls,
     readings,
     targets,
@@ -140,17 +140,12 @@ pub fn blend_directly_with_pulls(
     are_finite_unless_pinned(result.1, readings, targets, kernel(0.0, 0.0))
   }
 
-  (survey, tallies) = tally_every_pair(
-    readings,
-    targets,
-    kernel,
-    options.threshold(),
-  ) catch refusal {
+  (survey, tallies) = tally_every_pair(readings, targets, kernel, options) catch refusal {
     fail PullProblem.from(refusal)
   }
 
-  blends = blends_of(survey, targets, tallies, options.threshold())
-  pulls = pulls_of(survey, targets, tallies, options.threshold())
+  blends = blends_of(survey, targets, tallies)
+  pulls = pulls_of(survey, targets, tallies)
   proof only_pinned_are_infinite(survey, pulls, readings, targets, kernel(0.0, 0.0))
   (blends, pulls)
 }
@@ -167,7 +162,7 @@ fn judge_with_pulls(draft: Draft) -> BlendsWithPulls {
     and draft.survey.pins_the_infinite(result.pulls, draft.targets)
 
   Blends { blends, checked, absolute_error, error, order } = judge(draft)
-  pulls = pulls_of(draft.survey, draft.targets, draft.tallies, draft.least_pull)
+  pulls = pulls_of(draft.survey, draft.targets, draft.tallies)
   pull_error = largest_pull_miss(draft.checks, pulls)
   BlendsWithPulls { blends, pulls, checked, absolute_error, error, pull_error, order }
 }
@@ -197,15 +192,15 @@ fn BlendsWithPulls.is_well_within(self, options: Options) -> Bool {
     and margin * @pull_error <= options.tolerance
 }
 
-fn pulls_of(survey: Survey, targets: [Point], tallies: [Tally], least_pull: Pull) -> List<F64> {
+fn pulls_of(survey: Survey, targets: [Point], tallies: [Tally]) -> List<F64> {
   proved require survey.can_blend_all(targets, tallies)
 
   claim survey.pins_the_infinite(result, targets)
   claim result.size == targets.size and every at, pull in result {
-    if survey.has_blend(targets[at], tallies[at], least_pull) { pull > 0.0 } else { pull == 0.0 }
+    if survey.has_blend(targets[at], tallies[at]) { pull > 0.0 } else { pull == 0.0 }
   }
 
-  parallel.filled_by(targets.size, at => survey.pull(targets[at], tallies[at], least_pull))
+  parallel.filled_by(targets.size, at => survey.pull(targets[at], tallies[at]))
 }
 
 fn largest_pull_miss(checks: [Check], pulls: [F64]) -> F64 {
@@ -288,9 +283,9 @@ spec fn is_checked_with_pulls(
   kernel: pure fn(F64, F64) -> F64,
   options: Options,
 ) -> Bool {
-  given = Survey.new(readings, kernel)
+  given = survey_of(readings, kernel, options)
   is_checked(answer.without_pulls(), readings, targets, kernel, options)
-    and check_at(answer.checked, given, targets, kernel, options.threshold()) returns exact
+    and check_at(answer.checked, given, targets, kernel) returns exact
     and are_pulls_measured_at(answer, exact)
 }
 

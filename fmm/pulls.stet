@@ -9,6 +9,7 @@ import ./bounds { Bounds }
 import ./cells { Cell }
 import ./humps { Hump }
 import ./layout { Layout }
+import ./least_pull { LeastPull }
 import ./method
 import ./nesting { Nesting }
 import ./points { Point }
@@ -25,9 +26,7 @@ pub type Pulls {
   stencil: Stencil,
   // The most that one summary may be off by, as a share of the target's total pull.
   precision: F64,
-  // A total below this gives no blend, so it only has to be told apart from one that does.
-  least_pull: F64,
-  rounding: F64,
+  least_pull: LeastPull,
   humps: List<Hump>,
   levels: List<F64>,
   // One for each box that has more readings than the stencil has places.
@@ -41,7 +40,6 @@ pub fn Pulls.new(
   survey: Survey,
   layout: Layout,
   order: Order,
-  least_pull: F64,
   kernel: pure fn(F64, F64) -> F64,
 ) -> Pulls {
   (tree, weights, stencil) = (layout.source_tree, layout.strengths[..], Stencil.new(order))
@@ -63,8 +61,7 @@ pub fn Pulls.new(
     layout,
     stencil,
     precision: precision_at(order),
-    least_pull,
-    rounding: survey.rounding(),
+    least_pull: survey.least_pull,
     humps: humps.find(layout, kernel),
     levels,
     summaries,
@@ -91,13 +88,14 @@ fn levels_in(tree: Tree, survey: Survey) -> List<F64> {
 }
 
 // Returns each target's tally, in the user's order.
-pub fn Pulls.tally_all(self, tolerance: F64, kernel: pure fn(F64, F64) -> F64) -> List<Tally> {
+pub fn Pulls.tally_all(self, kernel: pure fn(F64, F64) -> F64) -> List<Tally> {
   tree = @layout.target_tree()
 
   // A run of targets at one place is only tallied once.
   firsts = parallel.filled_by(tree.indexes.size, at => {
     if at > 0 and tree.point(at) == tree.point(at - 1) { return none }
-    some(@settled_total(@walk(tree.point(at), kernel), tolerance))
+    walk = @walk(tree.point(at), kernel)
+    some(@least_pull.settle(walk.total, @layout.source_tree.indexes.size, walk.doubt))
   })
 
   var tallies = List.filled(firsts.size, Tally {}), latest = Tally {}
@@ -107,13 +105,6 @@ pub fn Pulls.tally_all(self, tolerance: F64, kernel: pure fn(F64, F64) -> F64) -
   }
 
   tallies
-}
-
-// The summaries' doubts are only a guide to their errors, so a tie gets several times as much. It
-// may only use half of the tolerance, since the total may be off in the other direction.
-fn Pulls.settled_total(self, walk: Walk, tolerance: F64) -> Tally {
-  doubt = min(4.0 * walk.doubt / walk.total.pull.abs(), 0.5 * tolerance)
-  walk.total.settle(@least_pull, @rounding + doubt)
 }
 
 // What a box's summary says, and how far off its pull may be. A box that's less than its width from
@@ -175,9 +166,10 @@ fn Pulls.walk(self, place: Point, kernel: pure fn(F64, F64) -> F64) -> Walk {
   walk
 }
 
+// A total below the least pull gives no blend, so it only has to be told apart from one that does.
 // A total that's infinite or NaN excuses any doubt, so a faulty kernel doesn't open every box.
 fn Pulls.can_trust(self, guess: Guess, total: Tally) -> Bool {
-  not guess.doubt > @precision * max((total.pull + guess.tally.pull).abs(), @least_pull)
+  not guess.doubt > @precision * max((total.pull + guess.tally.pull).abs(), @least_pull.threshold)
 }
 
 fn is_less_sure(a: Guess, b: Guess) -> Bool { a.doubt > b.doubt }

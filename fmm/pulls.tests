@@ -1,3 +1,4 @@
+import ./least_pull { no_least_pull }
 import ./points { Reading }
 import ./samples { Shape, points_in, readings_in }
 import ../test/common/kernels { bump, gaussian, inverse_square }
@@ -9,10 +10,10 @@ fn town(weight: F64 = 1.0) -> List<Reading> {
 
 // Returns how far a tally at order 6 is from the direct one, in its mean or as a share of its pull.
 fn error_at(readings: [Reading], place: Point, kernel: pure fn(F64, F64) -> F64) -> F64 {
-  survey = Survey.new(readings, kernel)
+  survey = Survey.new(readings, no_least_pull, kernel)
   layout = survey.lay_out([place], 16)
-  total = Pulls.new(survey, layout, 6, 0.0, kernel).walk(place, kernel).total
-  exact = survey.tally_directly([place], 0.0, kernel)[0]
+  total = Pulls.new(survey, layout, 6, kernel).walk(place, kernel).total
+  exact = survey.tally_directly([place], kernel)[0]
   max((total.pull / exact.pull - 1.0).abs(), (total.mean - exact.mean).abs())
 }
 
@@ -60,20 +61,20 @@ test "a box whose summary isn't finite is opened" {
 
 test "the pull of a pile on its own place is infinite, and not NaN" {
   readings = readings_in(:few_places, 30, 1)
-  (survey, place) = (Survey.new(readings, inverse_square), readings[0].position())
+  (survey, place) = (Survey.new(readings, no_least_pull, inverse_square), readings[0].position())
   layout = survey.lay_out([place], 1)
-  total = Pulls.new(survey, layout, 6, 0.0, inverse_square).walk(place, inverse_square).total
+  total = Pulls.new(survey, layout, 6, inverse_square).walk(place, inverse_square).total
   expect total.pull == F64.infinity()
 }
 
 // Returns how far any tally at order 5 is from the direct one, in its mean or as a share of its
 // pull.
 fn worst_error(readings: [Reading], targets: [Point], kernel: pure fn(F64, F64) -> F64) -> F64 {
-  survey = Survey.new(readings, kernel)
+  survey = Survey.new(readings, no_least_pull, kernel)
   layout = survey.lay_out(targets, 16)
-  exact = survey.tally_directly(targets, 0.0, kernel)
+  exact = survey.tally_directly(targets, kernel)
   var worst = 0.0
-  for at, tally in Pulls.new(survey, layout, 5, 0.0, kernel).tally_all(0.0, kernel) {
+  for at, tally in Pulls.new(survey, layout, 5, kernel).tally_all(kernel) {
     if tally.pull != exact[at].pull {
       worst = max(worst, (tally.pull / exact[at].pull - 1.0).abs())
     }
@@ -101,17 +102,18 @@ test "every target is tallied to a share of its own pull" {
 test "a pile doesn't take quadratic time, even with a point that no box can part from it" {
   one = Reading { x: 0.0, y: 0.0, weight: 1.0, value: 0.0 }
   readings = List.filled(20_000, one) + [each(0.0, 1e-30), 1.0].map(x => Reading { ..one, x })
-  survey = Survey.new(readings, (_, _) => 1.0)
+  survey = Survey.new(readings, no_least_pull, (_, _) => 1.0)
   layout = survey.lay_out(readings.map(it => it.position()), 16)
-  tallies = Pulls.new(survey, layout, 2, 0.0, (_, _) => 1.0).tally_all(0.0, (_, _) => 1.0)
+  tallies = Pulls.new(survey, layout, 2, (_, _) => 1.0).tally_all((_, _) => 1.0)
   expect tallies.all(tally => tally.pull.is_near(20_002.0, 1e-8))
 }
 
 // Otherwise a pull that has underflowed would be followed down to every reading.
 test "no box is opened for a pull that's far below the least pull" {
-  (survey, place) = (Survey.new(town(), gaussian), Point { x: 0.79, y: 0.02 })
+  (survey, place) =
+    (Survey.new(town(), LeastPull.new(1e-200, 0.0), gaussian), Point { x: 0.79, y: 0.02 })
   layout = survey.lay_out([place], 16)
-  rough = Pulls.new(survey, layout, 6, 1e-200, gaussian).walk(place, gaussian).total.pull
-  exact = survey.tally_directly([place], 0.0, gaussian)[0].pull
+  rough = Pulls.new(survey, layout, 6, gaussian).walk(place, gaussian).total.pull
+  exact = survey.tally_directly([place], gaussian)[0].pull
   expect rough.is_near(exact, 1e-204) and not rough.is_near(exact, 0.01 * exact)
 }

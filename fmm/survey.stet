@@ -2,21 +2,27 @@
 // pull.
 import parallel
 import ./layout { Layout }
+import ./least_pull { LeastPull }
 import ./points { Point, Reading, Source }
 import ./rows { lanes }
-import ./tally { Columns, Tally }
+import ./tally { Columns, Tally, batch_size }
 
 pub type Survey {
   // Those with a weight above 0.
   pub readonly readings: List<Reading>,
   pub readonly range: Range,
+  pub readonly least_pull: LeastPull,
   // The mean value at each place that has readings, if the kernel is infinite at (0, 0).
   pinned: Map<(u64, u64), F64>,
 }
   claim @readings.is_empty() or @range.is_of(@readings)
   claim are_places_of(@pinned, @readings)
 
-pub fn Survey.new(given: [Reading], kernel: pure fn(F64, F64) -> F64) -> Survey {
+pub fn Survey.new(
+  given: [Reading],
+  least_pull: LeastPull,
+  kernel: pure fn(F64, F64) -> F64,
+) -> Survey {
   claim identical(result.readings, given.filter(reading => reading.weight > 0.0))
   claim kernel(0.0, 0.0) == F64.infinity() or result.pins_nothing()
 
@@ -27,7 +33,7 @@ pub fn Survey.new(given: [Reading], kernel: pure fn(F64, F64) -> F64) -> Survey 
     Map<(u64, u64), F64>()
   }
 
-  Survey { range: Range.of(readings), readings, pinned }
+  Survey { range: Range.of(readings), readings, least_pull, pinned }
 }
 
 fn means_by_place(readings: [Reading]) -> Map<(u64, u64), F64> {
@@ -59,12 +65,12 @@ pub fn Survey.can_blend(self, target: Point, tally: Tally) -> Bool {
     or (tally.pull == F64.infinity() and @pinned.has(key_of(target)))
 }
 
-pub fn Survey.blend(self, target: Point, tally: Tally, least_pull: F64) -> F64? {
+pub fn Survey.blend(self, target: Point, tally: Tally) -> F64? {
   claim if result is some(value) { @holds(value) }
 
   value = if @pinned.get(key_of(target)) is some(mean) {
     mean
-  } else if is_enough(tally.pull, least_pull) {
+  } else if @least_pull.is_reached_by(tally.pull) {
     @range.value_at(tally.mean)
   } else {
     return none
@@ -75,29 +81,15 @@ pub fn Survey.blend(self, target: Point, tally: Tally, least_pull: F64) -> F64? 
 }
 
 // The total pull that the user is told, which is 0 for a target that has no blend.
-pub fn Survey.pull(self, target: Point, tally: Tally, least_pull: F64) -> F64 {
+pub fn Survey.pull(self, target: Point, tally: Tally) -> F64 {
   if @pinned.has(key_of(target)) { return F64.infinity() }
-  if is_enough(tally.pull, least_pull) { tally.pull } else { 0.0 }
-}
-
-// Whether a target with this total pull has a blend.
-pub fn is_enough(pull: F64, least_pull: F64) -> Bool { pull > 0.0 and pull >= least_pull }
-
-// Tallies this many readings at a time, so that rounding hardly grows with their number.
-const batch_size = 1024
-
-// The most that rounding can take from a total, as a share of it. That goes by how many additions
-// one pull passes through, in its lane, across the lanes and among the batches.
-pub fn Survey.rounding(self) -> F64 {
-  additions = batch_size / lanes + lanes + @readings.size / batch_size
-  F64(min(additions, max(@readings.size - 1, 0))) * F64.epsilon()
+  if @least_pull.is_reached_by(tally.pull) { tally.pull } else { 0.0 }
 }
 
 // Returns each target's tally, by visiting every pair.
 pub fn Survey.tally_directly(
   self,
   targets: [Point],
-  least_pull: F64,
   kernel: pure fn(F64, F64) -> F64,
 ) -> List<Tally> {
   (xs, ys) = (@column(it => it.x), @column(it => it.y))
@@ -109,7 +101,7 @@ pub fn Survey.tally_directly(
       total.add(columns.tally(start, min(start + batch_size, size), target, kernel))
     }
 
-    total.settle(least_pull, @rounding())
+    @least_pull.settle(total, size)
   })
 }
 
@@ -170,8 +162,8 @@ pub spec fn Range.is_of(self, readings: [Reading]) -> Bool {
     and every it in readings { not it.value < @least and not it.value > @greatest }
 }
 
-pub spec fn Survey.has_blend(self, target: Point, tally: Tally, least_pull: F64) -> Bool {
-  @pinned.has(key_of(target)) or is_enough(tally.pull, least_pull)
+pub spec fn Survey.has_blend(self, target: Point, tally: Tally) -> Bool {
+  @pinned.has(key_of(target)) or @least_pull.is_reached_by(tally.pull)
 }
 
 pub spec fn Survey.can_blend_all(self, targets: [Point], tallies: [Tally]) -> Bool {

@@ -16,11 +16,8 @@ pub fn Tally.add(edit self, other: Tally) {
   @has_negative |= other.has_negative
 }
 
-// A total that's short of the least pull by less than it may be off could truly reach it, so it's
-// taken to. `doubt` is a share of the total.
-pub fn Tally.settle(self, least_pull: F64, doubt: F64) -> Tally {
-  if 0.0 < least_pull - @pull < doubt * @pull { Tally { ..self, pull: least_pull } } else { self }
-}
+// Readings are tallied this many at a time, so that rounding hardly grows with their number.
+pub const batch_size = 1024
 
 // Some readings, with a list for each field. The lists go on for at least a row past them.
 pub data Columns { xs: [F64], ys: [F64], weights: [F64], levels: [F64] }

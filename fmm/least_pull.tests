@@ -1,7 +1,10 @@
 // Which targets get a blend, when their totals are at or near the least pull.
 import math
-import ./multipole { Options, Point, Reading, blend_directly_with_pulls, blend_with_pulls }
-import ./fmm/samples { points_in, true_miss, true_pull_error }
+import ../multipole { Options, Point, Reading, blend_directly_with_pulls, blend_with_pulls }
+import ./samples { points_in, true_miss, true_pull_error }
+
+// This lets the tests of a walk hold it to totals that are too faint for any blend.
+pub const no_least_pull = LeastPull { threshold: 0.0, tolerance: 0.0 }
 
 const origin = [Point { x: 0.0, y: 0.0 }]
 
