@@ -172,16 +172,13 @@ fn closest_blends<A: Answer>(
   layout = survey.lay_out(targets, options.leaf_size)
   lowest = first_order(options)
   tallies = tally_at_order(survey, targets, layout, lowest, kernel)
-  chosen = spot_checks.choose(
-    layout,
-    options.spot_checks,
-    faint_targets(layout, tallies, survey.least_pull, options),
-  )
-  checks = check_at(chosen, survey, targets, kernel)
-  first = answer_from(Draft.new(survey, targets, checks, lowest, tallies))
+  wanted = spot_checks.at_faintest(layout, options.spot_checks, tallies, survey.least_pull)
+  chosen = spot_checks.choose(layout, options.spot_checks, wanted)
+  spots = blend_at(chosen, survey, targets, kernel)
+  first = answer_from(Draft.new(survey, targets, spots, lowest, tallies))
   closest_answer(first, options, order => {
     latest = tally_at_order(survey, targets, layout, order, kernel)
-    answer_from(Draft.new(survey, targets, checks, order, latest))
+    answer_from(Draft.new(survey, targets, spots, order, latest))
   })
 }
 
@@ -199,45 +196,27 @@ fn tally_at_order(
   }
 }
 
-// Cuts the targets into a stretch for every eight checks, and returns the position in the tree of
-// each one's faintest target that has a blend. If none has, it's the one that comes closest.
-fn faint_targets(
-  layout: Layout,
-  tallies: [Tally],
-  least_pull: LeastPull,
-  options: Options,
-) -> List<Size> {
-  (indexes, size) = (layout.target_tree().indexes[..], tallies.size)
-  count = min(options.spot_checks.ceil_div(8), size)
-  List.filled_by(count, stretch => {
-    (start, end) = (stretch * size / count, (stretch + 1) * size / count)
-    faintest = indexes[start..end].find_min_by(target => {
-      pull = tallies[target].pull
-      if least_pull.is_reached_by(pull) { (0, pull) } else { (1, -pull) }
-    })
-
-    start + (faintest else panic("no stretch is empty"))
-  })
-}
-
-// A target, by its position in the user's list, and its true total pull and blend.
-data Check { target: Int, pull: F64, blend: F64? }
+// What visiting every pair gives a target. The pull is its total, even if that gives no blend.
+data Blended { pull: F64, blend: F64? }
 
 // Blends the chosen targets without the trees, so that a fault in those can't hide.
-fn check_at(
+fn blend_at(
   chosen: [Int],
   survey: Survey,
   targets: [Point],
   kernel: pure fn(F64, F64) -> F64,
-) -> List<Check> fails Refusal {
-  claim if succeeds { result.map(check => check.target) == chosen }
+) -> List<Spot<Blended>> fails Refusal {
+  claim if succeeds { result.map(spot => spot.target) == chosen }
   claim succeeds or fails :negative_pull(_) or fails :total_not_finite(_)
 
   tallies = survey.tally_directly(chosen.map(target => targets[target]), kernel)
   for k, target in chosen { check_pulls(survey, targets, target, tallies[k]) }
   List.filled_by(chosen.size, k => {
     (target, tally) = (chosen[k], tallies[k])
-    Check { target, pull: tally.pull, blend: survey.blend(targets[target], tally) }
+    Spot {
+      target,
+      exact: Blended { pull: tally.pull, blend: survey.blend(targets[target], tally) },
+    }
   })
 }
 
@@ -245,7 +224,7 @@ fn check_at(
 type Draft {
   survey: read Survey,
   targets: [Point],
-  checks: [Check],
+  spots: [Spot<Blended>],
   order: Order,
   tallies: List<Tally>,
 }
@@ -254,7 +233,7 @@ type Draft {
 fn Draft.new(
   survey: Survey,
   targets: [Point],
-  checks: [Check],
+  spots: [Spot<Blended>],
   order: Order,
   take tallies: List<Tally>,
 ) -> Draft fails Refusal {
@@ -263,19 +242,19 @@ fn Draft.new(
     result.order == order
       and identical(result.survey, survey)
       and identical(result.targets, targets)
-      and identical(result.checks, checks)
+      and identical(result.spots, spots)
   }
 
-  for check in checks {
-    edit tally = tallies[check.target]
-    tally.pull = survey.least_pull.break_tie(tally.pull, check.pull)
+  for spot in spots {
+    edit tally = tallies[spot.target]
+    tally.pull = survey.least_pull.break_tie(tally.pull, spot.exact.pull)
   }
 
   for at, tally in tallies {
     if not survey.can_blend(targets[at], tally) { fail :total_not_finite(at) }
   }
 
-  Draft { survey, targets, checks, order, tallies }
+  Draft { survey, targets, spots, order, tallies }
 }
 
 // Turns a draft into blends, and measures them.
@@ -283,12 +262,12 @@ fn judge(draft: Draft) -> Blends {
   claim result.order == draft.order
     and result.blends.size == draft.targets.size
     and draft.survey.covers(result.blends)
-    and is_measured_at(result, draft.checks, draft.survey.range)
+    and is_measured_at(result, draft.spots, draft.survey.range)
 
   blends = blends_of(draft.survey, draft.targets, draft.tallies)
-  absolute_error = largest_miss(draft.checks, blends)
+  absolute_error = largest_miss(draft.spots, blends)
   error = if absolute_error == 0.0 { 0.0 } else { absolute_error / draft.survey.range.spread() }
-  checked = draft.checks.map(check => check.target)
+  checked = draft.spots.map(spot => spot.target)
   Blends { blends, checked, absolute_error, error, order: draft.order }
 }
 
@@ -298,12 +277,12 @@ Blends is Answer {
   fn grade(self, options: Options) -> Grade { Grade.of(@order, @miss(), options) }
 }
 
-fn largest_miss(checks: [Check], blends: [F64?]) -> F64 {
-  claim identical(result, spot_checks.largest_size(misses_of(blends, checks)))
+fn largest_miss(spots: [Spot<Blended>], blends: [F64?]) -> F64 {
+  claim identical(result, spot_checks.largest_size(misses_of(blends, spots)))
 
   var largest = 0.0
-  for check in checks {
-    miss = match (blends[check.target], check.blend) {
+  for spot in spots {
+    miss = match (blends[spot.target], spot.exact.blend) {
       (some(found), some(exact)) => found - exact
       (none, none) => 0.0
       else => F64.infinity()
@@ -372,14 +351,14 @@ spec fn is_checked(
 ) -> Bool {
   given = survey_of(readings, kernel, options)
   spot_checks.are_enough(answer.checked, options.spot_checks, targets.size)
-    and check_at(answer.checked, given, targets, kernel) returns exact
-    and is_measured_at(answer, exact, given.range)
+    and blend_at(answer.checked, given, targets, kernel) returns spots
+    and is_measured_at(answer, spots, given.range)
 }
 
-// Whether an answer's errors are those that its blends have at these checks.
-spec fn is_measured_at(answer: Blends, checks: [Check], range: Range) -> Bool {
-  miss = spot_checks.largest_size(misses_of(answer.blends, checks))
-  answer.checked == checks.map(check => check.target)
+// Whether an answer's errors are those that its blends have at these spots.
+spec fn is_measured_at(answer: Blends, spots: [Spot<Blended>], range: Range) -> Bool {
+  miss = spot_checks.largest_size(misses_of(answer.blends, spots))
+  answer.checked == spots.map(spot => spot.target)
     and identical(answer.absolute_error, miss)
     and identical(
       answer.error,
@@ -387,12 +366,12 @@ spec fn is_measured_at(answer: Blends, checks: [Check], range: Range) -> Bool {
     )
 }
 
-spec fn misses_of(blends: [F64?], checks: [Check]) -> [F64] {
-  checks.map(check => miss_of(blends, check))
+spec fn misses_of(blends: [F64?], spots: [Spot<Blended>]) -> [F64] {
+  spots.map(spot => miss_of(blends, spot))
 }
 
-spec fn miss_of(blends: [F64?], check: Check) -> F64 {
-  found = blends.get(check.target) else return F64.nan()
-  if found is some(value) and check.blend is some(exact) { return value - exact }
-  if found is none and check.blend is none { 0.0 } else { F64.infinity() }
+spec fn miss_of(blends: [F64?], spot: Spot<Blended>) -> F64 {
+  found = blends.get(spot.target) else return F64.nan()
+  if found is some(value) and spot.exact.blend is some(exact) { return value - exact }
+  if found is none and spot.exact.blend is none { 0.0 } else { F64.infinity() }
 }

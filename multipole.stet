@@ -137,12 +137,12 @@ pub fn sum(
   wanted = if F64(sources.size) * F64(targets.size) <= few_pairs {
     List<Size>()
   } else {
-    spot_checks.at_peaks(layout, options.spot_checks.ceil_div(8), kernel)
+    spot_checks.at_peaks(layout, options.spot_checks, kernel)
   }
 
   chosen = spot_checks.choose(layout, options.spot_checks, wanted)
   spots = spot_checks.sum_at(chosen, sources, targets, kernel)
-  if spots.first_where(spot => not spot.total.is_finite()) is some(spot) {
+  if spots.first_where(spot => not spot.exact.is_finite()) is some(spot) {
     fail :total_not_finite(spot.target)
   }
 
@@ -175,7 +175,7 @@ fn attempt(
   layout: Layout,
   order: Order,
   kernel: pure fn(F64, F64) -> F64,
-  spots: [Spot],
+  spots: [Spot<F64>],
 ) -> Sums fails Problem {
   require layout.target_tree().indexes.size == targets.size
 
@@ -196,7 +196,7 @@ fn attempt(
   totals = if F64(sources.size) * F64(targets.size) <= few_pairs {
     direct.careful_totals(sources, targets, kernel)
   } else {
-    largest_total = spots.map(spot => spot.total.abs()).max() else 0.0
+    largest_total = spots.map(spot => spot.exact.abs()).max() else 0.0
     accuracy = Accuracy { order, precision: method.precision_at(order), largest_total }
     passes.evaluate(layout, accuracy, kernel)
   }
@@ -208,7 +208,7 @@ fn attempt(
 }
 
 // Whether an answer's totals are finite, and its errors are those that they have at these spots.
-spec fn is_measured(sums: Sums, spots: [Spot]) -> Bool {
+spec fn is_measured(sums: Sums, spots: [Spot<F64>]) -> Bool {
   sums.totals.all(total => total.is_finite())
     and sums.checked == spots.map(spot => spot.target)
     and spot_checks.are_errors_at(spots, sums.totals, sums.absolute_error, sums.error)

@@ -155,15 +155,15 @@ fn judge_with_pulls(draft: Draft) -> BlendsWithPulls {
   claim result.order == draft.order
     and result.blends.size == draft.targets.size
     and draft.survey.covers(result.blends)
-    and is_measured_at(result.without_pulls(), draft.checks, draft.survey.range)
+    and is_measured_at(result.without_pulls(), draft.spots, draft.survey.range)
 
   claim are_pulls_of(result.pulls, result.blends)
-    and are_pulls_measured_at(result, draft.checks)
+    and are_pulls_measured_at(result, draft.spots)
     and draft.survey.pins_the_infinite(result.pulls, draft.targets)
 
   Blends { blends, checked, absolute_error, error, order } = judge(draft)
   pulls = pulls_of(draft.survey, draft.targets, draft.tallies)
-  pull_error = largest_pull_miss(draft.checks, pulls)
+  pull_error = largest_pull_miss(draft.spots, pulls)
   BlendsWithPulls { blends, pulls, checked, absolute_error, error, pull_error, order }
 }
 
@@ -203,12 +203,13 @@ fn pulls_of(survey: Survey, targets: [Point], tallies: [Tally]) -> List<F64> {
   parallel.filled_by(targets.size, at => survey.pull(targets[at], tallies[at]))
 }
 
-fn largest_pull_miss(checks: [Check], pulls: [F64]) -> F64 {
-  claim identical(result, spot_checks.largest_size(pull_misses_of(pulls, checks)))
+fn largest_pull_miss(spots: [Spot<Blended>], pulls: [F64]) -> F64 {
+  claim identical(result, spot_checks.largest_size(pull_misses_of(pulls, spots)))
 
   var largest = 0.0
-  for check in checks {
-    (found, exact) = (pulls[check.target], if check.blend is none { 0.0 } else { check.pull })
+  for spot in spots {
+    (found, exact) =
+      (pulls[spot.target], if spot.exact.blend is none { 0.0 } else { spot.exact.pull })
 
     // Two pulls that are both 0, or both infinite, would give NaN.
     miss = if found == exact { 0.0 } else { (found - exact) / exact }
@@ -285,21 +286,21 @@ spec fn is_checked_with_pulls(
 ) -> Bool {
   given = survey_of(readings, kernel, options)
   is_checked(answer.without_pulls(), readings, targets, kernel, options)
-    and check_at(answer.checked, given, targets, kernel) returns exact
-    and are_pulls_measured_at(answer, exact)
+    and blend_at(answer.checked, given, targets, kernel) returns spots
+    and are_pulls_measured_at(answer, spots)
 }
 
-// Whether an answer's `pull_error` is the one that its pulls have at these checks.
-spec fn are_pulls_measured_at(answer: BlendsWithPulls, checks: [Check]) -> Bool {
-  identical(answer.pull_error, spot_checks.largest_size(pull_misses_of(answer.pulls, checks)))
+// Whether an answer's `pull_error` is the one that its pulls have at these spots.
+spec fn are_pulls_measured_at(answer: BlendsWithPulls, spots: [Spot<Blended>]) -> Bool {
+  identical(answer.pull_error, spot_checks.largest_size(pull_misses_of(answer.pulls, spots)))
 }
 
-spec fn pull_misses_of(pulls: [F64], checks: [Check]) -> [F64] {
-  checks.map(check => pull_miss_of(pulls, check))
+spec fn pull_misses_of(pulls: [F64], spots: [Spot<Blended>]) -> [F64] {
+  spots.map(spot => pull_miss_of(pulls, spot))
 }
 
-spec fn pull_miss_of(pulls: [F64], check: Check) -> F64 {
-  found = pulls.get(check.target) else return F64.nan()
-  exact = if check.blend is none { 0.0 } else { check.pull }
+spec fn pull_miss_of(pulls: [F64], spot: Spot<Blended>) -> F64 {
+  found = pulls.get(spot.target) else return F64.nan()
+  exact = if spot.exact.blend is none { 0.0 } else { spot.exact.pull }
   if found == exact { 0.0 } else { (found - exact) / exact }
 }

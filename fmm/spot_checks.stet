@@ -1,15 +1,17 @@
-// Measures an answer's error at a few targets, whose totals are summed directly.
+// Chooses the few targets at which a sum or a blend is checked, and measures a sum's error there.
 import parallel
 import random
 import ./cells
 import ./direct
 import ./layout { Layout }
+import ./least_pull { LeastPull }
 import ./peaks
 import ./points { Point, Source }
+import ./tally { Tally }
 import ./tree { Node, Tree, indexes_differ }
 
-// A target, by its position in the user's list, and its true total.
-pub data Spot { target: Int, total: F64 }
+// A target, by its position in the user's list, and what visiting every pair gives it.
+pub data Spot<T> { target: Int, exact: T }
 
 // The largest miss at any spot, and that as a fraction of the largest true total at any spot.
 pub data Miss { absolute: F64, relative: F64 }
@@ -73,6 +75,31 @@ fn strong_places(layout: Layout, count: Size) -> List<Point> {
   })
 }
 
+// This many of the checks may be `wanted`, which leaves as many again for the random walks. A sum
+// wants those from `at_peaks`, and a blend those from `at_faintest`.
+fn wanted_share(count: Size) -> Size { count.ceil_div(8) }
+
+// Cuts the targets into stretches, and returns the position in the tree of each one's faintest
+// target that has a blend. If none has, it's the one that comes closest.
+pub fn at_faintest(
+  layout: Layout,
+  count: Size,
+  tallies: [Tally],
+  least_pull: LeastPull,
+) -> List<Size> {
+  (indexes, size) = (layout.target_tree().indexes[..], tallies.size)
+  stretches = min(wanted_share(count), size)
+  List.filled_by(stretches, stretch => {
+    (start, end) = (stretch * size / stretches, (stretch + 1) * size / stretches)
+    faintest = indexes[start..end].find_min_by(target => {
+      pull = tallies[target].pull
+      if least_pull.is_reached_by(pull) { (0, pull) } else { (1, -pull) }
+    })
+
+    start + (faintest else panic("no stretch is empty"))
+  })
+}
+
 // Returns the positions in the tree of some targets that a source reaches most strongly by one of
 // the kernel's narrow peaks. A sum that misses a peak may be wrong at only a few targets.
 pub fn at_peaks(layout: Layout, count: Size, kernel: pure fn(F64, F64) -> F64) -> List<Size> {
@@ -81,7 +108,7 @@ pub fn at_peaks(layout: Layout, count: Size, kernel: pure fn(F64, F64) -> F64) -
     reached = reached_by(top, layout, kernel).filter(it => it.influence > 0.0)
     reached
       .sorted_by(it => -it.influence)
-      .first_items(count.ceil_div(tops.size))
+      .first_items(wanted_share(count).ceil_div(tops.size))
       .map(it => it.target)
   })
 }
@@ -170,29 +197,29 @@ pub fn sum_at(
   sources: [Source],
   targets: [Point],
   kernel: pure fn(F64, F64) -> F64,
-) -> List<Spot> {
+) -> List<Spot<F64>> {
   spec exact = direct.careful_totals(sources, chosen.map(target => targets[target]), kernel)
 
   claim result.size == chosen.size
-  claim every k, spot in result { spot.target == chosen[k] and identical(spot.total, exact[k]) }
+  claim every k, spot in result { spot.target == chosen[k] and identical(spot.exact, exact[k]) }
 
   totals = direct.careful_totals(sources, chosen.map(target => targets[target]), kernel)
-  List.filled_by(chosen.size, k => Spot { target: chosen[k], total: totals[k] })
+  List.filled_by(chosen.size, k => Spot { target: chosen[k], exact: totals[k] })
 }
 
-pub fn measure(spots: [Spot], totals: [F64]) -> Miss {
+pub fn measure(spots: [Spot<F64>], totals: [F64]) -> Miss {
   claim are_errors_at(spots, totals, result.absolute, result.relative)
   claim every spot in spots {
-    not ((totals[spot.target] - spot.total).abs() > result.absolute)
+    not ((totals[spot.target] - spot.exact).abs() > result.absolute)
   }
 
   var absolute = 0.0, largest = 0.0
   for at, spot in spots {
     invariant identical(absolute, largest_size(misses_at(spots[..at], totals)))
-    invariant identical(largest, largest_size(spots[..at].map(done => done.total)))
+    invariant identical(largest, largest_size(spots[..at].map(done => done.exact)))
 
-    absolute = max(absolute, (totals[spot.target] - spot.total).abs())
-    largest = max(largest, spot.total.abs())
+    absolute = max(absolute, (totals[spot.target] - spot.exact).abs())
+    largest = max(largest, spot.exact.abs())
   }
 
   Miss { absolute, relative: if absolute == 0.0 { 0.0 } else { absolute / largest } }
@@ -209,15 +236,15 @@ pub spec fn are_enough(chosen: [Int], count: Int, size: Int) -> Bool {
 
 // Whether one error is the largest miss at some spots, and the other is that miss divided by the
 // largest of their true totals.
-pub spec fn are_errors_at(spots: [Spot], totals: [F64], absolute: F64, relative: F64) -> Bool {
-  largest = largest_size(spots.map(spot => spot.total))
+pub spec fn are_errors_at(spots: [Spot<F64>], totals: [F64], absolute: F64, relative: F64) -> Bool {
+  largest = largest_size(spots.map(spot => spot.exact))
   (every spot in spots { 0 <= spot.target < totals.size })
     and identical(absolute, largest_size(misses_at(spots, totals)))
     and identical(relative, if absolute == 0.0 { 0.0 } else { absolute / largest })
 }
 
-spec fn misses_at(spots: [Spot], totals: [F64]) -> [F64] {
-  spots.map(spot => (totals.get(spot.target) else F64.nan()) - spot.total)
+spec fn misses_at(spots: [Spot<F64>], totals: [F64]) -> [F64] {
+  spots.map(spot => (totals.get(spot.target) else F64.nan()) - spot.exact)
 }
 
 // A NaN among the values isn't passed over, but makes the result NaN.

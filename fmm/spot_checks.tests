@@ -20,12 +20,12 @@ test "at least half of the checks go to different targets" {
 test "a lone outlier is checked" { expect choose(layout_of(:outlier, 5000), 32).has(0) }
 
 test "the miss is the largest at any spot, against the largest true total" {
-  spots = [Spot { target: 0, total: -8.0 }, Spot { target: 2, total: 1.0 }]
+  spots = [Spot { target: 0, exact: -8.0 }, Spot { target: 2, exact: 1.0 }]
   expect measure(spots, [-7.5, 99.0, -1.0]) == Miss { absolute: 2.0, relative: 0.25 }
 }
 
 test "totals of zero are either matched exactly or missed infinitely" {
-  spots = [Spot { target: 0, total: 0.0 }]
+  spots = [Spot { target: 0, exact: 0.0 }]
   expect measure(spots, [0.0]).relative == 0.0
   expect measure(spots, [1e-30]).relative == F64.infinity()
 }
