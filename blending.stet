@@ -151,10 +151,10 @@ fn tally_every_pair(
     result.0.can_blend_all(targets, result.1) and every it in targets { it.is_valid() }
   }
 
-  check_readings(readings, targets)
+  refuse_bad_readings(readings, targets)
   survey = survey_of(readings, kernel, options)
   tallies = survey.tally_directly(targets, kernel)
-  for at, tally in tallies { check_pulls(survey, targets, at, tally) }
+  for at, tally in tallies { refuse_bad_tally(survey, targets, at, tally) }
   (survey, tallies)
 }
 
@@ -167,7 +167,7 @@ fn closest_blends<A: Answer>(
   options: Options,
   answer_from: fn(Draft) -> A,
 ) -> A fails Refusal {
-  check_readings(readings, targets)
+  refuse_bad_readings(readings, targets)
   survey = survey_of(readings, kernel, options)
   layout = survey.lay_out(targets, options.leaf_size)
   lowest = first_order(options)
@@ -189,7 +189,7 @@ fn tally_at_order(
   order: Order,
   kernel: pure fn(F64, F64) -> F64,
 ) -> List<Tally> {
-  if F64(survey.readings.size) * F64(targets.size) <= few_pairs {
+  if are_few_pairs(survey.readings.size, targets.size) {
     survey.tally_directly(targets, kernel)
   } else {
     Pulls.new(survey, layout, order, kernel).tally_all(kernel)
@@ -210,7 +210,7 @@ fn blend_at(
   claim succeeds or fails :negative_pull(_) or fails :total_not_finite(_)
 
   tallies = survey.tally_directly(chosen.map(target => targets[target]), kernel)
-  for k, target in chosen { check_pulls(survey, targets, target, tallies[k]) }
+  for k, target in chosen { refuse_bad_tally(survey, targets, target, tallies[k]) }
   List.filled_by(chosen.size, k => {
     (target, tally) = (chosen[k], tallies[k])
     Spot {
@@ -303,17 +303,15 @@ fn blends_of(survey: Survey, targets: [Point], tallies: [Tally]) -> List<F64?> {
   parallel.filled_by(targets.size, at => survey.blend(targets[at], tallies[at]))
 }
 
-fn check_readings(readings: [Reading], targets: [Point]) fails Refusal {
-  if parallel.find_where(readings, reading => not reading.is_valid()) is some(i) {
-    fail :bad_reading(i)
-  }
-
-  if parallel.find_where(targets, target => not target.is_valid()) is some(i) {
-    fail :bad_target(i)
+fn refuse_bad_readings(readings: [Reading], targets: [Point]) fails Refusal {
+  bad = first_bad_point(readings, Reading.is_valid, targets) else return
+  match bad {
+    :source(i) => fail :bad_reading(i)
+    :target(i) => fail :bad_target(i)
   }
 }
 
-fn check_pulls(survey: Survey, targets: [Point], at: Int, tally: Tally) fails Refusal {
+fn refuse_bad_tally(survey: Survey, targets: [Point], at: Int, tally: Tally) fails Refusal {
   if tally.has_negative { fail :negative_pull(at) }
   if not survey.can_blend(targets[at], tally) { fail :total_not_finite(at) }
 }

@@ -132,9 +132,9 @@ pub fn sum(
   claim if fails :bad_source(i) { sources.get(i) is some(source) and not source.is_valid() }
   claim if fails :bad_target(i) { targets.get(i) is some(target) and not target.is_valid() }
 
-  check_points(sources, targets)
+  refuse_bad_points(sources, targets)
   layout = Layout.new(sources, targets, options.leaf_size)
-  wanted = if F64(sources.size) * F64(targets.size) <= few_pairs {
+  wanted = if are_few_pairs(sources.size, targets.size) {
     List<Size>()
   } else {
     spot_checks.at_peaks(layout, options.spot_checks, kernel)
@@ -160,14 +160,18 @@ pub fn sum_directly(
   targets: [Point],
   kernel: pure fn(F64, F64) -> F64,
 ) -> List<F64> fails Problem {
-  check_points(sources, targets)
+  refuse_bad_points(sources, targets)
   totals = direct.careful_totals(sources, targets, kernel)
-  check_totals(totals)
+  refuse_bad_totals(totals)
   totals
 }
 
 // Up to this many pairs, visiting them all is quicker than preparing the grids.
 const few_pairs = 100_000.0
+
+fn are_few_pairs(source_count: Size, target_count: Size) -> Bool {
+  F64(source_count) * F64(target_count) <= few_pairs
+}
 
 fn attempt(
   sources: [Source],
@@ -193,7 +197,7 @@ fn attempt(
 
   claim succeeds or fails :total_not_finite(_)
 
-  totals = if F64(sources.size) * F64(targets.size) <= few_pairs {
+  totals = if are_few_pairs(sources.size, targets.size) {
     direct.careful_totals(sources, targets, kernel)
   } else {
     largest_total = spots.map(spot => spot.exact.abs()).max() else 0.0
@@ -201,7 +205,7 @@ fn attempt(
     passes.evaluate(layout, accuracy, kernel)
   }
 
-  check_totals(totals)
+  refuse_bad_totals(totals)
   miss = spot_checks.measure(spots, totals)
   checked = spots.map(spot => spot.target)
   Sums { totals, checked, absolute_error: miss.absolute, error: miss.relative, order }
@@ -220,17 +224,28 @@ Sums is Answer {
   fn grade(self, options: Options) -> Grade { Grade.of(@order, @miss(), options) }
 }
 
-fn check_points(sources: [Source], targets: [Point]) fails Problem {
-  if parallel.find_where(sources, source => not source.is_valid()) is some(i) {
-    fail :bad_source(i)
-  }
+// A position in the list of sources or readings, or in the list of targets.
+type BadPoint = source(Int) | target(Int)
 
-  if parallel.find_where(targets, target => not target.is_valid()) is some(i) {
-    fail :bad_target(i)
+// A bad source or reading is named before any bad target.
+fn first_bad_point<T: Plain>(
+  sources: [T],
+  is_valid: pure fn(T) -> Bool,
+  targets: [Point],
+) -> BadPoint? {
+  if parallel.find_where(sources, source => not is_valid(source)) is some(i) { return :source(i) }
+  :target(try parallel.find_where(targets, target => not target.is_valid()))
+}
+
+fn refuse_bad_points(sources: [Source], targets: [Point]) fails Problem {
+  bad = first_bad_point(sources, Source.is_valid, targets) else return
+  match bad {
+    :source(i) => fail :bad_source(i)
+    :target(i) => fail :bad_target(i)
   }
 }
 
-fn check_totals(totals: [F64]) fails Problem {
+fn refuse_bad_totals(totals: [F64]) fails Problem {
   if parallel.find_where(totals, total => not total.is_finite()) is some(i) {
     fail :total_not_finite(i)
   }
