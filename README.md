@@ -114,7 +114,7 @@ The sources and the targets are each sorted along a Z curve and into a quadtree 
 
 The pass down forks over the cores (fmm/passes.stet). At each level, a box of targets either sums the nine boxes that touch it directly, or is split if that's cheaper. Its children then take the summaries of the boxes that no longer touch them (fmm/plan.stet). Each summary is cut to the terms that matter beside the totals around its target, so small boxes use few (fmm/fields.stet). Terms that barely matter are multiplied in single precision (fmm/singles.stet). Some spot checks go to the kernel's narrow peaks, if it has any away from (0, 0) (fmm/peaks.stet). If the spot checks miss, the passes run again at a higher order. A call with at most 100,000 pairs skips the passes, and visits them all. The lemmas are in fmm/proofs/.
 
-A blend (blending.stet) shares the trees and the pass up, but has no pass down. Each target walks down the readings' tree on its own (fmm/pulls.stet). For a box that's at least its width away, the kernel is sampled at the grid's nodes and the box's corners, which show how far off the summary may be (fmm/stencil.stet). It's also sampled where it should be highest, and a box that's within its width of a narrow peak is always opened (fmm/humps.stet). The summary is used if that's small beside the target's own pull, and otherwise the box is opened. Small boxes are visited directly (fmm/tally.stet). fmm/survey.stet turns the pulls into blends. Asking for the total pulls (total_pulls.stet) doesn't change the walks, but has the spot checks measure those too.
+A blend (blending.stet) shares the trees and the pass up, but has no pass down. Each target walks down the readings' tree on its own (fmm/walks.stet). For a box that's at least its width away, the kernel is sampled at the grid's nodes and the box's corners, which show how far off the summary may be (fmm/stencil.stet). It's also sampled where it should be highest, and a box that's within its width of a narrow peak is always opened (fmm/humps.stet). The summary is used if that's small beside the target's own pull, and otherwise the box is opened. Small boxes are visited directly (fmm/tally.stet). fmm/survey.stet turns the pulls into blends. Asking for the total pulls (total_pulls.stet) doesn't change the walks, but has the spot checks measure those too.
 
 ## What's proved
 The proofs are about calls that return. They don't rule out a panic, and they're checked for the kernels in demo/, bench/ and test/. Three things are only tested, for sums, blends and pulls alike:
@@ -142,7 +142,7 @@ The proofs are about calls that return. They don't rule out a panic, and they're
 
 These two are claims about the pass down itself, on all of its routes. It keeps a ledger that only proofs read (fmm/ledger.stet), and writes there when it queues a row of sources, sums a batch, repeats a total for a target that's proved to be at the same place, or applies a transfer to a list of boxes. **The proofs stop at those four steps.** They take each to do what it writes, and they count a summary once it's been applied to a box's grid. Making the summary, handing it down to the targets, and adding to the right place in the totals are only tested.
 
-**Blends** (blending.stet, and `Pulls.walk` in fmm/pulls.stet)
+**Blends** (blending.stet, and `Walker.walk` in fmm/walks.stet)
 - Both versions give one blend or `none` for each target. No blend is below the least value or above the greatest, among the readings with a weight above 0, even in a shortfall. That holds because each is clamped to that range.
 - If `blend` succeeds, its `error` or `absolute_error` is within your tolerance, which is checked on every call. What's said above of a sum's shortfalls, its closest order, the number of its checks and its bad points is proved of `blend` too.
 - In a success or a shortfall, `absolute_error` is the largest miss at a checked target between the blends that you're given and direct ones, and `error` is that divided by the spread.

@@ -192,7 +192,7 @@ fn tally_at_order(
   if are_few_pairs(survey.readings.size, targets.size) {
     survey.tally_directly(targets, kernel)
   } else {
-    Pulls.new(survey, layout, order, kernel).tally_all(kernel)
+    Walker.new(survey, layout, order, kernel).tally_all(kernel)
   }
 }
 

@@ -14,11 +14,11 @@ import ./fmm/least_pull { LeastPull }
 import ./fmm/method { Accuracy }
 import ./fmm/passes
 import ./fmm/points
-import ./fmm/pulls { Pulls }
 import ./fmm/series
 import ./fmm/spot_checks { Miss, Spot }
 import ./fmm/survey { Range, Survey }
 import ./fmm/tally { Tally }
+import ./fmm/walks { Walker }
 
 pub type Point = points.Point
 pub type Source = points.Source

@@ -8,7 +8,7 @@ import ./ledger { Ledger }
 import ./matrix { Cut, Pair }
 import ./method { Method, frame_of, span_of }
 import ./plan { Box, Family, Id, Level }
-import ./rows { Row, lanes, larger, largest_lane, peak, sum_of_lanes }
+import ./rows { Row, lanes, larger, largest_lane, largest_magnitude, sum_of_lanes }
 import ./series { Tables }
 import ./singles
 import ./transfers { Transfer, times_served }
@@ -165,7 +165,7 @@ simd fn weights_of(method: Method, boxes: [Box]) -> List<F64> {
     bound = if summary.is_empty() {
       sum_of_sizes(method.layout.strengths[box.start..], box.size())
     } else {
-      peak(summary)
+      largest_magnitude(summary)
     }
 
     weights[id] = bound * (F64(box.size()) / 256.0).sqrt().clamp(0.25, 1.0)
@@ -240,10 +240,10 @@ simd fn Fields.note_facts(
     for child in family.children {
       if child == 0 { continue }
       coefficients = below.coefficients.chunk(child, below.width)
-      scale = larger(@facts[family.parent].scale, peak(coefficients[..lanes]))
+      scale = larger(@facts[family.parent].scale, largest_magnitude(coefficients[..lanes]))
       negligible = method.negligible_beside(scale)
       var count = min(coefficients.size, method.grid.terms.size)
-      while count > lanes and peak(coefficients[count - lanes..count]) <= negligible {
+      while count > lanes and largest_magnitude(coefficients[count - lanes..count]) <= negligible {
         decreases count
 
         count -= lanes

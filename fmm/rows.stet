@@ -40,7 +40,7 @@ pub inline fn largest_lane(row: Row) -> F64 {
 }
 
 // Returns the largest magnitude in some whole rows, apart from any NaN.
-pub simd fn peak(values: [F64]) -> F64 {
+pub simd fn largest_magnitude(values: [F64]) -> F64 {
   var largest: Row = [0.0; lanes]
   for at in 0..values.size by lanes {
     row = values[at..at + lanes]

@@ -4,7 +4,7 @@
 // kernel is sampled on one finer grid of displacements, which takes far fewer calls than there are
 // entries, and that series is rewritten in the terms of the two boxes.
 import ./matrix { Band, Cut, Matrix, Pair }
-import ./rows { Row, lanes, larger, largest_lane, peak }
+import ./rows { Row, lanes, larger, largest_lane, largest_magnitude }
 import ./series { Grid, Mirror, max_order }
 
 // From one box to another of the same size, in widths.
@@ -152,11 +152,14 @@ fn shares_of(couples: [(Size, Size)], width: Size, order: Size, count: Size) -> 
   (nodes, fit) = (series.nodes(order), series.fitting_matrix(order))
   at_nodes = nodes.map(x => nodes.map(y => series.polynomials_at(0.5 * (x + y), count)))
   halfway = at_nodes.map(
-    line => List.filled_by(order, degree => blend(fit.chunk(degree, order), j => line[j][..]))
+    line => List.filled_by(
+      order,
+      degree => weighted_sum(fit.chunk(degree, order), j => line[j][..]),
+    )
   )
   var values = List.filled(count * width, 0.0)
   for number, (low, high) in couples {
-    column = blend(fit.chunk(low, order), i => halfway[i][high][..])
+    column = weighted_sum(fit.chunk(low, order), i => halfway[i][high][..])
 
     // The rest are zero but for rounding.
     for m in low + high..count by 2 { values[m * width + number] = column[m] }
@@ -169,7 +172,7 @@ fn shares_of(couples: [(Size, Size)], width: Size, order: Size, count: Size) -> 
   Table { width, values, firsts }
 }
 
-fn blend(weights: [F64], list_at: fn(Size) -> [F64]) -> List<F64> {
+fn weighted_sum(weights: [F64], list_at: fn(Size) -> [F64]) -> List<F64> {
   var sum = List.filled(list_at(0).size, 0.0)
   for k, weight in weights {
     for m, value in list_at(k) { sum[m] += weight * value }
@@ -252,7 +255,7 @@ fn Sampler.transfer_from(self, offset: FarOffset, samples: Table, precision: F64
   claim result.uses.size == 1 and result.uses[0].offset == offset
 
   count = @nodes.size
-  negligible = precision * peak(samples.values)
+  negligible = precision * largest_magnitude(samples.values)
 
   // Each product swaps the axes, so two in a row treat both and leave them as they were.
   coefficients = product(product(samples, @fit, count, count), @fit, count, count)

@@ -12,7 +12,7 @@ fn town(weight: F64 = 1.0) -> List<Reading> {
 fn error_at(readings: [Reading], place: Point, kernel: pure fn(F64, F64) -> F64) -> F64 {
   survey = Survey.new(readings, no_least_pull, kernel)
   layout = survey.lay_out([place], 16)
-  total = Pulls.new(survey, layout, 6, kernel).walk(place, kernel).total
+  total = Walker.new(survey, layout, 6, kernel).walk(place, kernel).total
   exact = survey.tally_directly([place], kernel)[0]
   max((total.pull / exact.pull - 1.0).abs(), (total.mean - exact.mean).abs())
 }
@@ -63,7 +63,7 @@ test "the pull of a pile on its own place is infinite, and not NaN" {
   readings = readings_in(:few_places, 30, 1)
   (survey, place) = (Survey.new(readings, no_least_pull, inverse_square), readings[0].position())
   layout = survey.lay_out([place], 1)
-  total = Pulls.new(survey, layout, 6, inverse_square).walk(place, inverse_square).total
+  total = Walker.new(survey, layout, 6, inverse_square).walk(place, inverse_square).total
   expect total.pull == F64.infinity()
 }
 
@@ -74,7 +74,7 @@ fn worst_error(readings: [Reading], targets: [Point], kernel: pure fn(F64, F64) 
   layout = survey.lay_out(targets, 16)
   exact = survey.tally_directly(targets, kernel)
   var worst = 0.0
-  for at, tally in Pulls.new(survey, layout, 5, kernel).tally_all(kernel) {
+  for at, tally in Walker.new(survey, layout, 5, kernel).tally_all(kernel) {
     if tally.pull != exact[at].pull {
       worst = max(worst, (tally.pull / exact[at].pull - 1.0).abs())
     }
@@ -104,7 +104,7 @@ test "a pile doesn't take quadratic time, even with a point that no box can part
   readings = List.filled(20_000, one) + [each(0.0, 1e-30), 1.0].map(x => Reading { ..one, x })
   survey = Survey.new(readings, no_least_pull, (_, _) => 1.0)
   layout = survey.lay_out(readings.map(it => it.position()), 16)
-  tallies = Pulls.new(survey, layout, 2, (_, _) => 1.0).tally_all((_, _) => 1.0)
+  tallies = Walker.new(survey, layout, 2, (_, _) => 1.0).tally_all((_, _) => 1.0)
   expect tallies.all(tally => tally.pull.is_near(20_002.0, 1e-8))
 }
 
@@ -113,7 +113,7 @@ test "no box is opened for a pull that's far below the least pull" {
   (survey, place) =
     (Survey.new(town(), LeastPull.new(1e-200, 0.0), gaussian), Point { x: 0.79, y: 0.02 })
   layout = survey.lay_out([place], 16)
-  rough = Pulls.new(survey, layout, 6, gaussian).walk(place, gaussian).total.pull
+  rough = Walker.new(survey, layout, 6, gaussian).walk(place, gaussian).total.pull
   exact = survey.tally_directly([place], gaussian)[0].pull
   expect rough.is_near(exact, 1e-204) and not rough.is_near(exact, 0.01 * exact)
 }

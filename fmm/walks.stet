@@ -13,14 +13,15 @@ import ./least_pull { LeastPull }
 import ./method
 import ./nesting { Nesting }
 import ./points { Point }
-import ./rows { Row, lanes, least, peak }
+import ./rows { Row, lanes, largest_magnitude, least }
 import ./series { Order }
 import ./stencil { Stencil }
 import ./survey { Survey, mean_by_weight }
 import ./tally { Columns, Tally }
 import ./tree { Node, Tree, is_tiled, tile }
 
-pub type Pulls {
+// What the walks of all the targets share, at one order.
+pub type Walker {
   // Its sources are the readings, whose strengths are their weights.
   layout: read Layout,
   stencil: Stencil,
@@ -36,12 +37,12 @@ pub type Pulls {
 // Each place's share of a box's weight, and of its weights times their levels.
 data Summary { weight: F64, shares: List<F64>, level_shares: List<F64> }
 
-pub fn Pulls.new(
+pub fn Walker.new(
   survey: Survey,
   layout: Layout,
   order: Order,
   kernel: pure fn(F64, F64) -> F64,
-) -> Pulls {
+) -> Walker {
   (tree, weights, stencil) = (layout.source_tree, layout.strengths[..], Stencil.new(order))
   (levels, nesting) = (levels_in(tree, survey), Nesting.new(stencil.grid))
   products = parallel.filled_by(levels.size, at => weights[at] * levels[at])
@@ -57,7 +58,7 @@ pub fn Pulls.new(
     })
   })
 
-  Pulls {
+  Walker {
     layout,
     stencil,
     precision: precision_at(order),
@@ -88,7 +89,7 @@ fn levels_in(tree: Tree, survey: Survey) -> List<F64> {
 }
 
 // Returns each target's tally, in the user's order.
-pub fn Pulls.tally_all(self, kernel: pure fn(F64, F64) -> F64) -> List<Tally> {
+pub fn Walker.tally_all(self, kernel: pure fn(F64, F64) -> F64) -> List<Tally> {
   tree = @layout.target_tree()
 
   // A run of targets at one place is only tallied once.
@@ -133,7 +134,7 @@ type Walk {
 
 spec data Entry { box: Size, is_summary: Bool }
 
-fn Pulls.walk(self, place: Point, kernel: pure fn(F64, F64) -> F64) -> Walk {
+fn Walker.walk(self, place: Point, kernel: pure fn(F64, F64) -> F64) -> Walk {
   spec tree = @layout.source_tree
 
   // Every reading acts on the target exactly once.
@@ -168,18 +169,18 @@ fn Pulls.walk(self, place: Point, kernel: pure fn(F64, F64) -> F64) -> Walk {
 
 // A total below the least pull gives no blend, so it only has to be told apart from one that does.
 // A total that's infinite or NaN excuses any doubt, so a faulty kernel doesn't open every box.
-fn Pulls.can_trust(self, guess: Guess, total: Tally) -> Bool {
+fn Walker.can_trust(self, guess: Guess, total: Tally) -> Bool {
   not guess.doubt > @precision * max((total.pull + guess.tally.pull).abs(), @least_pull.threshold)
 }
 
 fn is_less_sure(a: Guess, b: Guess) -> Bool { a.doubt > b.doubt }
 
-fn Walk.open(edit self, pulls: Pulls, box: Size, kernel: pure fn(F64, F64) -> F64) {
-  spec boxes = pulls.layout.source_tree.boxes
+fn Walk.open(edit self, walker: Walker, box: Size, kernel: pure fn(F64, F64) -> F64) {
+  spec boxes = walker.layout.source_tree.boxes
 
   claim @has_gained(old self, boxes, box)
 
-  node = pulls.layout.source_tree.boxes[box]
+  node = walker.layout.source_tree.boxes[box]
   if node.is_leaf() { panic("no leaf has a summary") }
   prove node.end_child <= boxes.size
     and tile(boxes[node.first_child..node.end_child], node.cell, node.start, node.end)
@@ -194,23 +195,23 @@ fn Walk.open(edit self, pulls: Pulls, box: Size, kernel: pure fn(F64, F64) -> F6
         )
     }
 
-    @visit(pulls, child, kernel)
+    @visit(walker, child, kernel)
   }
 }
 
 // Adds a small box to the total, or a guess at a larger one to the heap.
-fn Walk.visit(edit self, pulls: Pulls, box: Size, kernel: pure fn(F64, F64) -> F64) {
-  claim @has_gained(old self, pulls.layout.source_tree.boxes, box)
+fn Walk.visit(edit self, walker: Walker, box: Size, kernel: pure fn(F64, F64) -> F64) {
+  claim @has_gained(old self, walker.layout.source_tree.boxes, box)
 
-  (tree, weights) = (pulls.layout.source_tree, pulls.layout.strengths[..])
+  (tree, weights) = (walker.layout.source_tree, walker.layout.strengths[..])
   Node { cell, start, end, is_pile, .. } = tree.boxes[box]
-  if pulls.summaries[box] is none {
-    columns = Columns { xs: tree.xs, ys: tree.ys, weights, levels: pulls.levels }
+  if walker.summaries[box] is none {
+    columns = Columns { xs: tree.xs, ys: tree.ys, weights, levels: walker.levels }
     @count(box, columns.tally(start, if is_pile { start + 1 } else { end }, @place, kernel), false)
   } else if cell.gap_to(@home) < cell.width {
     @guesses.push(Guess { box, is_near: true }, is_less_sure)
   } else {
-    guess = pulls.guess(box, @place, kernel, edit @samples)
+    guess = walker.guess(box, @place, kernel, edit @samples)
     @guesses.push(guess, is_less_sure)
   }
 }
@@ -220,7 +221,7 @@ fn Walk.count(edit self, box: Size, tally: Tally, is_summary: Bool) {
   @ledger = proof_only(@ledger + [Entry { box, is_summary }])
 }
 
-simd fn Pulls.guess(
+simd fn Walker.guess(
   self,
   box: Size,
   place: Point,
@@ -262,8 +263,8 @@ simd fn Pulls.guess(
 // Returns how far the series through some samples of the kernel may be from it. The corners only
 // tell that if the grid follows the kernel. It doesn't if they're far off, if underflow has eaten
 // the digits, or if a hump's tip rises between the samples, even from a floor above 0.
-inline fn Pulls.doubt_in(self, samples: [F64], highest: F64, mean_weight: F64) -> F64 {
-  (miss, largest) = (@stencil.miss(samples), peak(samples))
+inline fn Walker.doubt_in(self, samples: [F64], highest: F64, mean_weight: F64) -> F64 {
+  (miss, largest) = (@stencil.miss(samples), largest_magnitude(samples))
   is_followed = miss <= @precision.sqrt() * largest
     and min(min(largest, mean_weight), largest * mean_weight) >= F64.smallest_normal()
   if not is_followed { return max(miss, max(largest, highest)) }
