@@ -74,9 +74,7 @@ inline fn Batch.totals_at<n>(
   var sums: [Row; n] = [[0.0; lanes]; n]
   for at in 0..@size by lanes {
     for target in 0..n {
-      // Adding 0 turns -0 into 0, so no displacement is -0. A kernel could tell them apart, and a
-      // pile can't.
-      (x, y) = (xs[target] + 0.0, ys[target] + 0.0)
+      Point { x, y } = Point { x: xs[target], y: ys[target] }.without_minus_zero()
       for k in 0..lanes {
         influence = kernel(x - @xs[at + k], y - @ys[at + k])
         sums[target][k] = @strengths[at + k].mul_add(influence, sums[target][k])

@@ -29,10 +29,8 @@ pub fn find(layout: Layout, kernel: pure fn(F64, F64) -> F64) -> List<Hump> {
   boxes = layout.source_tree.boxes[..]
   first_power = power_of(layout.scale.length(boxes[boxes.size - 1].cell.width)) - 4
   reach = layout.displacements.reach()
-
-  // Adding 0 turns -0 into 0, so no displacement is -0.
   origin = Point { x: 0.0, y: 0.0 }
-  tops = peaks.find(layout.displacements, kernel).map(top => top.plus(origin)) + [origin]
+  tops = peaks.find(layout.displacements, kernel).map(top => top.without_minus_zero()) + [origin]
   tops.map(top => {
     slopes = Side.all.map(side => trace_crest(top, side, first_power, reach, kernel))
     Hump { top, first_power, slopes }

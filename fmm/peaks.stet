@@ -50,7 +50,8 @@ fn lines_from(low: F64, step: F64) -> List<F64> {
 // It doesn't ask about (0, 0), which a sum's kernel needn't allow. A NaN has no height.
 pub fn height_at(place: Point, kernel: pure fn(F64, F64) -> F64) -> F64 {
   if place.reach() == 0.0 { return 0.0 }
-  larger(0.0, kernel(place.x + 0.0, place.y + 0.0).abs())
+  Point { x, y } = place.without_minus_zero()
+  larger(0.0, kernel(x, y).abs())
 }
 
 // Whether no neighbor is higher. A tie goes to the earlier one, so that a plateau has few tops.

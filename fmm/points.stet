@@ -15,6 +15,10 @@ pub fn Point.minus(self, other: Point) -> Point { Point { x: @x - other.x, y: @y
 
 pub fn Point.times(self, factor: F64) -> Point { Point { x: factor * @x, y: factor * @y } }
 
+// A kernel could tell -0 from 0, and a pile of points at one place can't, so it's never given a -0.
+// Adding 0 turns -0 into 0, and no difference is -0 unless its first term is.
+pub inline fn Point.without_minus_zero(self) -> Point { Point { x: @x + 0.0, y: @y + 0.0 } }
+
 // The distance from (0, 0), along the axis on which it's further.
 pub fn Point.reach(self) -> F64 { max(@x.abs(), @y.abs()) }
 

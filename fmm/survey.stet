@@ -47,8 +47,10 @@ fn means_by_place(readings: [Reading]) -> Map<(u64, u64), F64> {
   means
 }
 
-// Adding 0 turns -0 into 0.
-fn key_of(place: Point) -> (u64, u64) { ((place.x + 0.0).bits(), (place.y + 0.0).bits()) }
+fn key_of(place: Point) -> (u64, u64) {
+  Point { x, y } = place.without_minus_zero()
+  (x.bits(), y.bits())
+}
 
 // A blend never splits a tree's leaves, and it's always quicker to split a box with more than this.
 const largest_leaf = 64

@@ -35,8 +35,7 @@ pub simd fn Columns.tally(
   target: Point,
   kernel: pure fn(F64, F64) -> F64,
 ) -> Tally {
-  // Adding 0 turns -0 into 0, so no displacement is -0.
-  (x, y) = (target.x + 0.0, target.y + 0.0)
+  Point { x, y } = target.without_minus_zero()
   var pulls: Row = [0.0; lanes], products: Row = [0.0; lanes], deficits: Row = [0.0; lanes]
   var lifted_pulls: Row = [0.0; lanes], lifted_products: Row = [0.0; lanes]
   for at in start..end by lanes {

@@ -233,9 +233,7 @@ simd fn Walker.guess(
   (node, scale) = (@layout.source_tree.boxes[box], @layout.scale)
   summary = @summaries[box] else panic("the box has a summary")
   (corner, width) = (scale.corner(node.cell), scale.length(node.cell.width))
-
-  // Adding 0 turns -0 into 0, so no displacement is -0.
-  (x, y) = (place.x + 0.0 - corner.x, place.y + 0.0 - corner.y)
+  Point { x, y } = place.without_minus_zero().minus(corner)
   displacements = Bounds { low: Point { x: x - width, y: y - width }, high: Point { x, y } }
 
   // A grid can't follow the kernel near any of its peaks, just as it can't near (0, 0).
