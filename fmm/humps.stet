@@ -57,6 +57,9 @@ fn trace_crest(
     if foot.reach() > reach { break }
     step = side.along.times(distance)
     start = square.nearest_to(foot.plus(step.times(slope)))
+
+    // The climb stays on a line that's parallel to an axis, so one of the shift's coordinates is 0,
+    // and their sum is the other.
     shift = peaks.climb(start, step, square, kernel).minus(foot)
     slope = (shift.x + shift.y) / distance
     slopes.push(slope)

@@ -11,6 +11,11 @@ const steps = 128
 // A kernel that wraps around both ways has this many. Each one slows a blend down.
 const most_peaks = 8
 
+// Two climbs that end within this share of a step are taken to have found one peak. It's far more
+// than a climb misses its top by, and far less than the gap between peaks that a scan can tell
+// apart.
+const same_peak_share = 0.1
+
 // Returns the displacements of the narrow peaks that show highest in a scan.
 pub fn find(displacements: Bounds, kernel: pure fn(F64, F64) -> F64) -> List<Point> {
   Bounds { low, high } = displacements
@@ -29,7 +34,7 @@ pub fn find(displacements: Bounds, kernel: pure fn(F64, F64) -> F64) -> List<Poi
   var peaks = List<Point>()
   for top in tops.first_items(4 * most_peaks) {
     peak = climb(top, step, displacements, kernel)
-    is_known = peaks.any(other => other.minus(peak).reach() < 0.1 * step.reach())
+    is_known = peaks.any(other => other.minus(peak).reach() < same_peak_share * step.reach())
     if not is_known and is_narrow(peak, kernel) and not is_on_ring(peak, kernel) {
       peaks.push(peak)
     }
@@ -67,11 +72,15 @@ fn is_top(heights: [List<F64>], row: Size, column: Size) -> Bool {
   height > 0.0
 }
 
+// A climb takes 20 rounds to halve its step to a millionth, and usually a few moves between those.
+// This leaves ample room for that, and stops one that would crawl along a thin ridge.
+const most_rounds = 200
+
 // Returns the top of the hill that a place is on, within some bounds. It steps to the highest of
 // eight neighbors, or halves its step if none is higher.
 pub fn climb(start: Point, step: Point, bounds: Bounds, kernel: pure fn(F64, F64) -> F64) -> Point {
   var top = start, highest = height_at(start, kernel), share = 1.0
-  for _ in 0..200 {
+  for _ in 0..most_rounds {
     from = top
     for k in 0..9 {
       (across, up) = (F64(k % 3 - 1) * share * step.x, F64(k / 3 - 1) * share * step.y)

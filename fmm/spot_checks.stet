@@ -116,11 +116,15 @@ pub fn at_peaks(layout: Layout, count: Size, kernel: pure fn(F64, F64) -> F64) -
 // A target, by its position in the tree, and the size of one source's influence on it.
 data Reached { target: Size, influence: F64 }
 
+// Each one takes a search of the targets' tree, so their number mustn't grow with the sources. This
+// leaves plenty to choose from, as the default options want just 16.
+const most_reached = 256
+
 // Cuts the sources into stretches, and returns the target that each one's best placed source
 // reaches by a peak. To choose that source, the targets are taken to fill their bounds.
 fn reached_by(top: Point, layout: Layout, kernel: pure fn(F64, F64) -> F64) -> List<Reached> {
   (sources, targets) = (layout.source_tree, layout.target_tree())
-  (size, count) = (sources.indexes.size, min(sources.indexes.size, 256))
+  (size, count) = (sources.indexes.size, min(sources.indexes.size, most_reached))
   parallel.filled_by(count, stretch => {
     (start, end) = (stretch * size / count, (stretch + 1) * size / count)
     places = List.filled_by(

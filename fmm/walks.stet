@@ -258,6 +258,11 @@ simd fn Walker.guess(
   Guess { box, tally: Tally { pull, mean }, doubt }
 }
 
+// The highest point on a box's edge is seldom a sample, so even a kernel that the grid follows
+// rises a little past them all. Counting that would open most boxes. Twice as high is a rule of
+// thumb for a rise that no such kernel has.
+const usual_rise = 2.0
+
 // Returns how far the series through some samples of the kernel may be from it. The corners only
 // tell that if the grid follows the kernel. It doesn't if they're far off, if underflow has eaten
 // the digits, or if a hump's tip rises between the samples, even from a floor above 0.
@@ -267,7 +272,8 @@ inline fn Walker.doubt_in(self, samples: [F64], highest: F64, mean_weight: F64) 
     and min(min(largest, mean_weight), largest * mean_weight) >= F64.smallest_normal()
   if not is_followed { return max(miss, max(largest, highest)) }
   floor = least(samples)
-  if highest - floor <= 2.0 * (largest - floor) { miss } else { max(miss, highest - floor) }
+  has_hidden_tip = not highest - floor <= usual_rise * (largest - floor)
+  if has_hidden_tip { max(miss, highest - floor) } else { miss }
 }
 
 // The claims above are written in these terms. A reading is named by its position in the tree.
