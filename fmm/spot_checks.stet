@@ -213,9 +213,6 @@ pub fn sum_at(
 
 pub fn measure(spots: [Spot<F64>], totals: [F64]) -> Miss {
   claim are_errors_at(spots, totals, result.absolute, result.relative)
-  claim every spot in spots {
-    not ((totals[spot.target] - spot.exact).abs() > result.absolute)
-  }
 
   var absolute = 0.0, largest = 0.0
   for at, spot in spots {
