@@ -31,13 +31,14 @@ fn closest_answer<A: Answer, E>(
   answer_at: fn(Order) -> A fails E,
 ) -> A fails E {
   var best = first
-  var latest = best.grade(options)
-  while latest.order < options.max_order and not best.grade(options).is_well_within {
-    decreases options.max_order - latest.order
+  var order = best.grade(options).order, error = best.grade(options).error
+  while order < options.max_order and not best.grade(options).is_well_within {
+    decreases options.max_order - order
 
-    answer = answer_at(next_order(latest.order, latest.error, options))
-    latest = answer.grade(options)
-    if latest.distance <= best.grade(options).distance { best = answer }
+    order = next_order(order, error, options)
+    latest = answer_at(order)
+    error = latest.grade(options).error
+    if latest.grade(options).distance <= best.grade(options).distance { best = latest }
   }
 
   best
