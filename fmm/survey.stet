@@ -215,7 +215,7 @@ proof fn same_key(a: Point, b: Point) {
   claim if b.is_valid() and key_of(a) == key_of(b) { a == b }
 
   same_bits(a.x, b.x)
-  same_bits(a.y, b.y)
+  same_bits(a.y, b.y)  // The prover can do without this, but y needs the same reason as x.
 }
 
 proof fn same_bits(a: F64, b: F64) {

@@ -186,19 +186,7 @@ proof fn one_run(run: [Int], keyed: [Int], units: [Unit], lower: Int, index_bits
 
   if is_presorted(keyed, units, lower, index_bits) {
     prove share_a_cell(indexes_in(keyed, index_bits), units, lower)
-    if lower == 0 {
-      prove every a in run {
-        every b in run { may_precede(unit_at(units, a), unit_at(units, b)) }
-      } by {
-        same_unit(unit_at(units, a), unit_at(units, b))
-      }
-    }
   }
-}
-
-proof fn same_unit(a: Unit, b: Unit) {
-  require a.site(0) == b.site(0)
-  claim may_precede(a, b)
 }
 
 proof fn sorted_by_keys(

@@ -55,8 +55,6 @@ proof fn stays_laid_out(
   require is_laid_out(family, layout, old_targets, old_sources, depth)
   require old_targets.is_prefix_of(targets), old_sources.is_prefix_of(sources)
   claim is_laid_out(family, layout, targets, sources, depth)
-
-  unfold is_laid_out(family, layout, old_targets, old_sources, depth)
 }
 
 proof fn point_nests(tree: Tree, at: Int, level: Int) {
@@ -76,8 +74,6 @@ proof fn node_is_box(tree: Tree, at: Size) {
   prove every point in 0..tree.indexes.size {
     not tree.stands(point)
       or box.holds(point) == (tree.site_of(point, node.cell.site().level) == node.cell.site())
-  } by {
-    cells.holds_by_site(node.cell, node.cell.site(), tree.units()[point])
   }
 }
 
@@ -94,8 +90,6 @@ proof fn root_slots(id: Int, boxes: [Box], tree: Tree) {
       or site == above_root().quarter(0)
       or is_slot(0, site, boxes, tree)
   }
-
-  node_is_box(tree, 0)
 }
 
 proof fn root_is_laid_out(family: Family, layout: Layout, targets: [Box], sources: [Box]) {
@@ -246,10 +240,8 @@ proof fn quarter_is_slot(
 
   (outer, inner) = (parent.cell.site(), parent.cell.site().quarter(quarter))
   unfold are_cuts(parent.cell, parent.start, parent.end, cuts, tree.units())
-  cells.site_of_cell(parent.cell, outer)
   cells.site_of_quarter(parent.cell, outer, quarter)
   cells.site_of_cell(box.cell, inner)
-  prove every at in box.start..box.end { box.cell.holds(tree.units()[at]) }
 
   prove is_inside(box.cell, box.start, box.end, tree.units())
   prove every at in 0..tree.indexes.size {
@@ -331,7 +323,6 @@ proof fn point_has_node(point: Int, at: Int, ids: [Id; 4], boxes: [Box], tree: T
 
   (node, unit) = (tree.boxes[at], tree.units()[point])
   unfold is_tiled(tree.boxes, at)
-  open_child(tree, at, node.first_child)
   point_nests(tree, point, site.level)
   if tree.site_of(point, site.level) == site {
     cells.holds_by_site(node.cell, site, unit)

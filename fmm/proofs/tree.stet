@@ -121,8 +121,6 @@ proof fn cut_is_filled(cell: Cell, cuts: [Size; 5], units: [Unit], quarter: Int)
   cells.site_of_cell(inner, site)
   prove every at, unit in units {
     inner.holds(unit) == (cuts[quarter] <= at < cuts[quarter + 1])
-  } by {
-    cells.holds_by_site(inner, site, unit)
   }
 }
 
@@ -161,8 +159,6 @@ proof fn split_keeps_boxes(
   } by {
     quarter_is_filled(child, cell, cuts, units)
   }
-
-  prove every k in 0..before.size { k == at or is_tiled(now, k) }
 }
 
 // Whether the first few values are at their indexes, where those are in this part of the list.
