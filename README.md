@@ -65,13 +65,13 @@ fn main() {
 ```
 It prints `halfway, the total pull is 0.800`.
 
-Each of the three calls has a *direct* version, which visits every pair: `sum_directly`, `blend_directly` and `blend_directly_with_pulls`. They return just the totals, the blends, or the pair `(blends, pulls)`. The first takes no options.
+Those three are the *fast* calls. Each has a *direct* version, which visits every pair: `sum_directly`, `blend_directly` and `blend_directly_with_pulls`. They return just the totals, the blends, or the pair `(blends, pulls)`. The first takes no options.
 
 ## What's proved
 The proofs are about calls that return, so they don't rule out a panic. They're checked for the kernels in demo/, bench/ and test/.
 
 **For `sum`, `blend` and `blend_with_pulls`:**
-- A success has one result for each target, and its errors meet your tolerance. A sum's totals are all finite. Both hold because they're checked on every call.
+- A success has one result for each target. Its errors meet your tolerance, and a sum's totals are all finite, because those are checked on every call.
 - A shortfall misses your tolerance, and is only reported after `max_order` has been tried.
 - In either case, the errors are those between the results that you're given and direct ones, at the checked targets. Every target is checked if there are no more than `spot_checks`. Otherwise at least half that many different ones are, and no more than that many.
 - In `sum` and `blend`, no order that was tried had a smaller `absolute_error` than the answer.
@@ -116,7 +116,7 @@ The two rules that say "exactly once" are proved of a ledger, in which the code 
 | `totals`, `blends`, `pulls` | One for each target, in the targets' order |
 | `checked` | The positions of the targets that were spot checked |
 | `absolute_error` | The largest miss at a checked target. It's infinite if the fast and direct versions differ on whether one has a blend |
-| `error` | That miss, divided by the largest true total at a checked target. In a blend it's divided by the greatest value minus the least. It's 0 if there's no miss |
+| `error` | That miss, divided by the largest true total at a checked target. In a blend it's divided by the greatest value minus the least, among the readings with weight. It's 0 if there's no miss |
 | `pull_error` | The largest miss of a checked pull, as a fraction of that target's own true pull |
 | `order` | The number of nodes along each side of the grids that were used |
 
@@ -143,14 +143,14 @@ A sum fails with a `Problem`, a blend with a `BlendProblem`, and a blend with pu
 ### The kernel
 - **It has to be smooth away from (0, 0).** With a jump, or with many waves across the points, a call usually falls short.
 - **A fast call asks it about displacements that no pair has.** Those can be several times as long as the farthest pair's, wherever the points lie. A direct version only asks about its pairs' displacements and (0, 0).
-- **It may have narrow peaks away from (0, 0),** as one that wraps around in longitude does. A fast call scans for those. A blend gets them right, but a sum usually falls short. To sum across the date line, use a kernel that doesn't wrap, and repeat the sources 360 degrees to each side.
+- **It may have narrow peaks away from (0, 0),** as one that wraps around in longitude does. A fast call scans for those. A blend treats each one that's found as it does (0, 0). A sum checks the targets that they reach, and usually falls short. To sum across the date line, use a kernel that doesn't wrap, and repeat the sources 360 degrees to each side.
 - **If it falls to exactly 0,** a target that only just reaches some readings rests on its last digits. So write it in a form that can't round to below 0, and raise `least_pull` to leave such targets blank.
 
 ### Targets that aren't checked
 The errors come from a sample, so **a call can succeed and still miss at an unchecked target.** More `spot_checks` make that less likely. To be sure, set it to the number of targets, or use a direct version. Where a blend misses, its pull tends to miss by more.
 
 These can miss by a multiple of the tolerance:
-- A total that's far larger than the checked ones can. One that's far smaller may have fewer correct digits than the tolerance suggests.
+- A total that's far larger than the checked ones can miss by more than they do. One that's far smaller may have fewer correct digits than the tolerance suggests.
 - At the rim of a kernel that falls to exactly 0, a sum can miss by over 100 times.
 - A sum with a narrow, stretched hump often falls short, and otherwise can miss by tens or even a thousand times, at any tilt.
 - A blend whose kernel isn't a single hump can miss by several times.
@@ -159,7 +159,8 @@ A call only knows the kernel where it has sampled it, so with these **a sum, a b
 - A peak away from (0, 0) that's narrower than one step of the scan. A step is 1/128 of the range of the displacements, or 1/64 of the map's width or height if the sources and the targets cover the same map. One far point makes the steps longer. A narrower peak is only found if a sample lands on it or on its tail, which a Gaussian's long tail usually allows.
 - More than eight such peaks, a low peak that's hidden by the slope it stands on, or a narrow dip.
 - A thin ring or ridge, including a hump that's over ten times as long as it's wide.
-- A jump between two levels above 0, such as a kernel of 1 within some radius and 0.6 beyond. So can a jump down to 0, unless it's in a blend and is on a circle around (0, 0).
+- A jump between two levels above 0, such as a kernel of 1 within some radius and 0.6 beyond.
+- A jump down to 0, unless it's in a blend and is on a circle around (0, 0).
 
 ### Speed
 - **A blend is slower than a sum.** With a million readings, a target takes 1 to 12 microseconds on four cores, and three times that at a tolerance of 1e-12. Each narrow peak away from (0, 0) takes about as long as the one there.
